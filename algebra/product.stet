@@ -1,0 +1,63 @@
+// A product of named quantities, with no number in front.
+
+import ./world { World }
+
+// The names are sorted, so that `==` finds like terms, and a square has its name twice. The product
+// of no names is 1.
+pub type Product { pub readonly names: List<Text> }
+
+pub spec fn Product.value(self, world: World) -> Int { multiplied(@names, world) }
+
+pub spec fn multiplied(names: [Text], world: World) -> Int {
+  last = names.last() else return 1
+  multiplied(names[..names.size - 1], world) * world.value(last)
+}
+
+pub fn Product.one() -> Product {
+  claim every world: World { result.value(world) == 1 }
+
+  Product { names: [] }
+}
+
+pub fn Product.of(name: Str) -> Product {
+  claim every world: World { result.value(world) == world.value(name) }
+
+  Product { names: [name] }
+}
+
+pub fn Product.times(self, other: Product) -> Product {
+  claim every world: World { result.value(world) == @value(world) * other.value(world) }
+
+  var names = copy @names
+  for done, name in other.names {
+    invariant every world: World {
+      multiplied(names, world) == @value(world) * multiplied(other.names[..done], world)
+    }
+
+    at = names.partition_point(earlier => earlier <= name)
+    prove every world: World {
+      multiplied(names[..at] + [name] + names[at..], world)
+        == multiplied(names, world) * world.value(name)
+    } by {
+      inserting_multiplies(names, at, name, world)
+    }
+
+    names.insert(at, name)
+  }
+
+  Product { names }
+}
+
+proof fn joining_multiplies(front: [Text], back: [Text], world: World) {
+  claim multiplied(front + back, world) == multiplied(front, world) * multiplied(back, world)
+}
+
+proof fn inserting_multiplies(names: [Text], at: Int, name: Text, world: World) {
+  require 0 <= at <= names.size
+
+  claim multiplied(names[..at] + [name] + names[at..], world)
+    == multiplied(names, world) * world.value(name)
+
+  joining_multiplies(names[..at] + [name], names[at..], world)
+  joining_multiplies(names[..at], names[at..], world)
+}

@@ -1,0 +1,149 @@
+// A sum of terms, each a whole number times a product of quantities.
+
+import big { Integer }
+import ./product { Product }
+import ./world { World }
+
+// Like terms are merged as they're added, so nothing that could cancel is ever left.
+pub type Sum { pub readonly terms: Map<Product, Integer> }
+  claim every _, count in @terms { count.value() != 0 }
+
+pub type Term = MapEntry<Product, Integer>
+
+pub spec fn Sum.value(self, world: World) -> Int { total(@terms.entry_list(), world) }
+
+pub spec fn total(terms: [Term], world: World) -> Int {
+  terms.sum(term => term.value.value() * term.key.value(world))
+}
+
+// The number in front of a product, which is 0 if there's no such term.
+pub spec fn Sum.count_of(self, product: Product) -> Int {
+  if @terms.get(product) is some(count) { count.value() } else { 0 }
+}
+
+pub fn Sum.zero() -> Sum {
+  claim result.terms.is_empty()
+
+  Sum { terms: Map() }
+}
+
+pub fn Sum.of(product: Product, count: Integer = Integer.from_int(1)) -> Sum {
+  claim every world: World { result.value(world) == count.value() * product.value(world) }
+
+  var sum = Sum.zero()
+  sum.add_term(product, count)
+  sum
+}
+
+pub fn Sum.is_zero(self) -> Bool { @terms.is_empty() }
+
+pub fn Sum.add_term(edit self, product: Product, count: Integer) {
+  claim every world: World {
+    @value(world) == (old self).value(world) + count.value() * product.value(world)
+  }
+
+  claim every other: Product {
+    @count_of(other)
+      == (old self).count_of(other) + if other == product { count.value() } else { 0 }
+  }
+
+  total = if @terms.get(product) is some(before) { before.add(count) } else { count }
+  if total.is_zero() { _ = @terms.swap_remove(product) } else { @terms[product] = total }
+}
+
+pub fn Sum.plus(take self, other: Sum) -> Sum {
+  claim every world: World {
+    result.value(world) == (old self).value(world) + other.value(world)
+  }
+
+  var sum = self
+  for product, count in other.terms { sum.add_term(product, count) }
+  sum
+}
+
+pub fn Sum.minus(take self, other: Sum) -> Sum {
+  claim every world: World {
+    result.value(world) == (old self).value(world) - other.value(world)
+  }
+
+  claim if old self == other { result.is_zero() }
+
+  var sum = self
+  for product, count in other.terms {
+    invariant every like: Product {
+      sum.count_of(like)
+        == (old self).count_of(like) - if _rest.has(like) { 0 } else { other.count_of(like) }
+    }
+
+    sum.add_term(product, count.neg())
+  }
+
+  prove if old self == other {
+    every product, _ in sum.terms { sum.count_of(product) == 0 }
+  }
+
+  sum
+}
+
+pub fn Sum.negated(self) -> Sum {
+  claim every world: World { result.value(world) == -@value(world) }
+
+  Sum.zero().minus(self)
+}
+
+pub fn Sum.times_term(self, product: Product, count: Integer) -> Sum {
+  claim every world: World {
+    result.value(world) == @value(world) * (count.value() * product.value(world))
+  }
+
+  var sum = Sum.zero()
+  terms = @terms.entry_list()
+  for done, term in terms {
+    invariant every world: World {
+      sum.value(world) == total(terms[..done], world) * (count.value() * product.value(world))
+    }
+
+    sum.add_term(term.key.times(product), term.value.mul(count))
+  }
+
+  sum
+}
+
+pub fn Sum.times(self, other: Sum) -> Sum {
+  claim every world: World { result.value(world) == @value(world) * other.value(world) }
+
+  var sum = Sum.zero()
+  terms = other.terms.entry_list()
+  for done, term in terms {
+    invariant every world: World {
+      sum.value(world) == @value(world) * total(terms[..done], world)
+    }
+
+    sum = sum.plus(@times_term(term.key, term.value))
+  }
+
+  sum
+}
+
+// Terms that are added come before those that are subtracted, as in "3*a + b*c - 1".
+pub Sum is Shown {
+  fn text(self) -> Text {
+    if @is_zero() { return "0" }
+
+    var text = ""
+    for term in @terms.entry_list().sorted_by(term => (term.value.negative, term.key.names)) {
+      if term.value.negative {
+        text.add(if text.is_empty() { "-" } else { " - " })
+      } else if not text.is_empty() {
+        text.add(" + ")
+      }
+
+      var factors = copy term.key.names
+      count = term.value.abs()
+      if factors.is_empty() or count.to_int() != 1 { factors.insert(0, "{count}") }
+      text.add(factors.join("*"))
+    }
+
+    text
+  }
+}
