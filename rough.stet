@@ -2,6 +2,17 @@
 
 pub module
 
-import ./algebra/signs
+import big { Integer }
+import scan
+import ./src/expr
+import ./src/formula
+import ./src/signs
 
 pub type Signs = signs.Signs
+pub type Expr = expr.Expr
+
+// Returns a whole number as an expression.
+pub fn number(n: Int) -> Expr { expr.number(Integer.from_int(n)) }
+
+// Reads a formula made of names, whole numbers, +, -, * and parentheses.
+pub fn parse(text: Str) -> Expr fails scan.ParseError | TooDeep { formula.parse(text) }

@@ -5,29 +5,29 @@ import ./product { Product }
 import ./world { World }
 
 // Like terms are merged as they're added, so nothing that could cancel is ever left.
-pub type Sum { pub readonly terms: Map<Product, Integer> }
+internal type Sum { internal readonly terms: Map<Product, Integer> }
   claim every _, count in @terms { count.value() != 0 }
 
-pub type Term = MapEntry<Product, Integer>
+internal type Term = MapEntry<Product, Integer>
 
-pub spec fn Sum.value(self, world: World) -> Int { total(@terms.entry_list(), world) }
+internal spec fn Sum.value(self, world: World) -> Int { total(@terms.entry_list(), world) }
 
-pub spec fn total(terms: [Term], world: World) -> Int {
+internal spec fn total(terms: [Term], world: World) -> Int {
   terms.sum(term => term.value.value() * term.key.value(world))
 }
 
 // The number in front of a product, which is 0 if there's no such term.
-pub spec fn Sum.count_of(self, product: Product) -> Int {
+internal spec fn Sum.count_of(self, product: Product) -> Int {
   if @terms.get(product) is some(count) { count.value() } else { 0 }
 }
 
-pub fn Sum.zero() -> Sum {
+internal fn Sum.zero() -> Sum {
   claim result.terms.is_empty()
 
   Sum { terms: Map() }
 }
 
-pub fn Sum.of(product: Product, count: Integer = Integer.from_int(1)) -> Sum {
+internal fn Sum.of(product: Product, count: Integer = Integer.from_int(1)) -> Sum {
   claim every world: World { result.value(world) == count.value() * product.value(world) }
 
   var sum = Sum.zero()
@@ -35,9 +35,9 @@ pub fn Sum.of(product: Product, count: Integer = Integer.from_int(1)) -> Sum {
   sum
 }
 
-pub fn Sum.is_zero(self) -> Bool { @terms.is_empty() }
+internal fn Sum.is_zero(self) -> Bool { @terms.is_empty() }
 
-pub fn Sum.add_term(edit self, product: Product, count: Integer) {
+internal fn Sum.add_term(edit self, product: Product, count: Integer) {
   claim every world: World {
     @value(world) == (old self).value(world) + count.value() * product.value(world)
   }
@@ -51,7 +51,7 @@ pub fn Sum.add_term(edit self, product: Product, count: Integer) {
   if total.is_zero() { _ = @terms.swap_remove(product) } else { @terms[product] = total }
 }
 
-pub fn Sum.plus(take self, other: Sum) -> Sum {
+internal fn Sum.plus(take self, other: Sum) -> Sum {
   claim every world: World {
     result.value(world) == (old self).value(world) + other.value(world)
   }
@@ -61,7 +61,7 @@ pub fn Sum.plus(take self, other: Sum) -> Sum {
   sum
 }
 
-pub fn Sum.minus(take self, other: Sum) -> Sum {
+internal fn Sum.minus(take self, other: Sum) -> Sum {
   claim every world: World {
     result.value(world) == (old self).value(world) - other.value(world)
   }
@@ -85,13 +85,13 @@ pub fn Sum.minus(take self, other: Sum) -> Sum {
   sum
 }
 
-pub fn Sum.negated(self) -> Sum {
+internal fn Sum.negated(self) -> Sum {
   claim every world: World { result.value(world) == -@value(world) }
 
   Sum.zero().minus(self)
 }
 
-pub fn Sum.times_term(self, product: Product, count: Integer) -> Sum {
+internal fn Sum.times_term(self, product: Product, count: Integer) -> Sum {
   claim every world: World {
     result.value(world) == @value(world) * (count.value() * product.value(world))
   }
@@ -109,7 +109,7 @@ pub fn Sum.times_term(self, product: Product, count: Integer) -> Sum {
   sum
 }
 
-pub fn Sum.times(self, other: Sum) -> Sum {
+internal fn Sum.times(self, other: Sum) -> Sum {
   claim every world: World { result.value(world) == @value(world) * other.value(world) }
 
   var sum = Sum.zero()

@@ -4,28 +4,28 @@ import ./world { World }
 
 // The names are sorted, so that `==` finds like terms, and a square has its name twice. The product
 // of no names is 1.
-pub type Product { pub readonly names: List<Text> }
+internal type Product { internal readonly names: List<Text> }
 
-pub spec fn Product.value(self, world: World) -> Int { multiplied(@names, world) }
+internal spec fn Product.value(self, world: World) -> Int { multiplied(@names, world) }
 
-pub spec fn multiplied(names: [Text], world: World) -> Int {
+internal spec fn multiplied(names: [Text], world: World) -> Int {
   last = names.last() else return 1
   multiplied(names[..names.size - 1], world) * world.value(last)
 }
 
-pub fn Product.one() -> Product {
+internal fn Product.one() -> Product {
   claim every world: World { result.value(world) == 1 }
 
   Product { names: [] }
 }
 
-pub fn Product.of(name: Str) -> Product {
+internal fn Product.of(name: Str) -> Product {
   claim every world: World { result.value(world) == world.value(name) }
 
   Product { names: [name] }
 }
 
-pub fn Product.times(self, other: Product) -> Product {
+internal fn Product.times(self, other: Product) -> Product {
   claim every world: World { result.value(world) == @value(world) * other.value(world) }
 
   var names = copy @names

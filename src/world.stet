@@ -1,6 +1,6 @@
 // Claims are made about every way of giving the quantities values. None of this is compiled.
 
 // The prover has no fractions, so the values are whole numbers, of any size.
-pub spec data World { values: SpecMap<Text, Int> }
+internal spec data World { values: SpecMap<Text, Int> }
 
-pub spec fn World.value(self, name: Text) -> Int { @values.get(name) else 0 }
+internal spec fn World.value(self, name: Text) -> Int { @values.get(name) else 0 }

@@ -1,0 +1,64 @@
+// The expressions that a user builds.
+
+import big { Integer }
+import ./product { Product }
+import ./sum { Sum }
+import ./world { World }
+
+// A sum or product of quantities and whole numbers. It's multiplied out as it's built, and like
+// terms cancel then. No term is ever dropped for being small.
+pub type Expr { internal readonly sum: Sum }
+
+internal spec fn Expr.value(self, world: World) -> Int { @sum.value(world) }
+
+internal fn of(take sum: Sum) -> Expr { Expr { sum } }
+
+internal fn quantity(name: Str) -> Expr {
+  claim every world: World { result.value(world) == world.value(name) }
+
+  of(Sum.of(Product.of(name)))
+}
+
+pub fn number(n: Integer) -> Expr {
+  claim every world: World { result.value(world) == n.value() }
+
+  of(Sum.of(Product.one(), n))
+}
+
+// Whether every term has canceled.
+pub fn Expr.is_zero(self) -> Bool { @sum.is_zero() }
+
+pub fn Expr.plus(take self, other: Expr) -> Expr {
+  claim every world: World {
+    result.value(world) == (old self).value(world) + other.value(world)
+  }
+
+  Expr { sum: @sum.plus(other.sum) }
+}
+
+pub fn Expr.minus(take self, other: Expr) -> Expr {
+  claim every world: World {
+    result.value(world) == (old self).value(world) - other.value(world)
+  }
+
+  claim if (old self).sum == other.sum { result.is_zero() }
+
+  Expr { sum: @sum.minus(other.sum) }
+}
+
+pub fn Expr.times(self, other: Expr) -> Expr {
+  claim every world: World { result.value(world) == @value(world) * other.value(world) }
+
+  Expr { sum: @sum.times(other.sum) }
+}
+
+pub fn Expr.negated(self) -> Expr {
+  claim every world: World { result.value(world) == -@value(world) }
+
+  Expr { sum: @sum.negated() }
+}
+
+// The terms that are left after canceling, in a form that `parse` reads back.
+pub Expr is Shown {
+  fn text(self) -> Text { "{@sum}" }
+}
