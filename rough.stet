@@ -5,9 +5,13 @@ pub module
 import big { Integer }
 import scan
 import ./src/expr
+import ./src/facts
 import ./src/formula
 import ./src/signs
 
+pub type Facts = facts.Facts
+pub type Refusal = facts.Refusal
+pub type Assessment = facts.Assessment
 pub type Signs = signs.Signs
 pub type Expr = expr.Expr
 

@@ -1,0 +1,80 @@
+// The declared quantities, and the signs that follow from theirs alone.
+
+import big { Integer }
+import ./product { Product, multiplied }
+import ./signs { Signs }
+import ./sum { Sum, total }
+import ./world { World }
+
+internal data Quantities { declared: Map<Text, Signs> = Map() }
+
+internal spec fn Quantities.allow(self, world: World) -> Bool {
+  every name, signs in @declared { signs.allows(world.value(name)) }
+}
+
+internal fn Quantities.signs(self, name: Str) -> Signs {
+  claim every world: World {
+    if @allow(world) { result.allows(world.value(name)) }
+  }
+
+  @declared.get(name) else :unknown
+}
+
+// A name that comes twice in a row is a square, which is never negative.
+internal fn Quantities.product_signs(self, product: Product) -> Signs {
+  claim every world: World {
+    if @allow(world) { result.allows(product.value(world)) }
+  }
+
+  names = product.names
+  var signs = Signs.positive, done = 0
+  while done < names.size {
+    invariant 0 <= done <= names.size
+    invariant every world: World {
+      if @allow(world) { signs.allows(multiplied(names[..done], world)) }
+    }
+
+    if names.get(done + 1) == names[done] {
+      signs = signs.times(@signs(names[done]).squared())
+      done += 2
+    } else {
+      signs = signs.times(@signs(names[done]))
+      done += 1
+    }
+  }
+
+  signs
+}
+
+internal fn Quantities.term_signs(self, product: Product, count: Integer) -> Signs {
+  claim every world: World {
+    if @allow(world) { result.allows(count.value() * product.value(world)) }
+  }
+
+  @product_signs(product).times(signs_of_number(count))
+}
+
+// The signs that a sum may have if its terms can be of any size.
+internal fn Quantities.sum_signs(self, sum: Sum) -> Signs {
+  claim every world: World {
+    if @allow(world) { result.allows(sum.value(world)) }
+  }
+
+  var signs = Signs.zero
+  terms = sum.terms.entry_list()
+  for done, term in terms {
+    invariant every world: World {
+      if @allow(world) { signs.allows(total(terms[..done], world)) }
+    }
+
+    signs = signs.plus(@term_signs(term.key, term.value))
+  }
+
+  signs
+}
+
+internal fn signs_of_number(n: Integer) -> Signs {
+  claim result.allows(n.value())
+
+  if n.is_zero() { :zero } else if n.negative { :negative } else { :positive }
+}
