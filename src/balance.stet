@@ -96,7 +96,8 @@ fn reduce(edit row: Row) {
     if divisor.to_u64() == 1 { return }
   }
 
-  for _, edit factor in row { factor = quotient(factor, divisor.to_integer()) }
+  common = divisor.to_integer()
+  for _, edit factor in row { factor = quotient(factor, common) }
 }
 
 // Returns the smallest whole weights that meet the equations when `raised` is the only free weight

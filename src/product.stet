@@ -6,6 +6,8 @@ import ./world { World }
 // of no names is 1.
 internal type Product { internal readonly names: List<Text> }
 
+pub Product is Equal
+
 internal spec fn Product.value(self, world: World) -> Int { multiplied(@names, world) }
 
 internal spec fn multiplied(names: [Text], world: World) -> Int {

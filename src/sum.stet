@@ -8,6 +8,8 @@ import ./world { World }
 internal type Sum { internal readonly terms: Map<Product, Integer> }
   claim every _, count in @terms { count.value() != 0 }
 
+pub Sum is Equal
+
 internal type Term = MapEntry<Product, Integer>
 
 internal spec fn Sum.value(self, world: World) -> Int { total(@terms.entry_list(), world) }
@@ -36,6 +38,13 @@ internal fn Sum.of(product: Product, count: Integer = Integer.from_int(1)) -> Su
 }
 
 internal fn Sum.is_zero(self) -> Bool { @terms.is_empty() }
+
+// Returns the term, if there's just one.
+internal fn Sum.only_term(self) -> Term? {
+  claim if result is some(term) { @terms.entry_list() == [term] }
+
+  if @terms.size == 1 { @terms.entry_list()[0] } else { none }
+}
 
 internal fn Sum.add_term(edit self, product: Product, count: Integer) {
   claim every world: World {

@@ -1,0 +1,148 @@
+// Compares two products, by multiplying declared comparisons together.
+//
+// A product's logarithm is the sum of its factors' logarithms, so this is a search for sums that
+// cancel. It finds every conclusion that follows from comparisons of plain products.
+
+import big { Integer }
+import ./balance
+import ./comparison { Relation }
+import ./premises { Premises }
+import ./product { Product }
+import ./sum { Sum }
+
+// Says that a comparison's large side is at least as large as one product from its small side.
+internal data Step { comparison: Size, small: Product }
+
+// Shows that one product is at least as large as another. Multiplying the steps together, each
+// raised to its exponent, gives that conclusion raised to `root`.
+internal data Chain { steps: List<(Step, Integer)>, root: Integer, is_strict: Bool, dwarfs: Bool }
+
+// `ratio` is the logarithm of the large product over the small one.
+data Edge { step: Step, relation: Relation, ratio: Sum }
+
+internal type Chains { edges: List<Edge>, downward: Reach, upward: Reach }
+
+// Uses only the comparisons at the positions in `usable`.
+internal fn Chains.new(premises: Premises, usable: [Size]) -> Chains {
+  var edges = List<Edge>()
+  for at in usable {
+    comparison = premises.comparisons[at]
+    large = premises.nonzero_large_side(comparison) else continue
+    for small, count in comparison.small.terms {
+      if count.compare(large.value) < 0 { continue }
+
+      step = Step { comparison: at, small }
+      edges.push(Edge { step, relation: comparison.relation, ratio: log_ratio(large.key, small) })
+    }
+  }
+
+  Chains { downward: Reach(edges, is_upward: false), upward: Reach(edges, is_upward: true), edges }
+}
+
+// Returns the strongest chain from `large` down to `small`, if there is one.
+internal fn Chains.find(edit self, large: Product, small: Product) -> Chain? {
+  below = @downward.edges_from(large)
+  above = @upward.edges_from(small)
+  candidates = below.keys().filter(at => above.has(at))
+  if candidates.is_empty() { return none }
+
+  chain = try @solve(candidates, large, small, none)
+  if chain.dwarfs { return chain }
+  if @solve(candidates, large, small, :dwarfs) is some(stronger) { return stronger }
+  if chain.is_strict { return chain }
+
+  @solve(candidates, large, small, :larger) else chain
+}
+
+// Returns a chain of the candidate edges. If a relation is needed, some step has it.
+fn Chains.solve(
+  self,
+  candidates: [Size],
+  large: Product,
+  small: Product,
+  needed: Relation?,
+) -> Chain? {
+  var sums = List<Sum>(), wanted = List<Int>()
+  for at in candidates {
+    if needed == @edges[at].relation { wanted.push(sums.size) }
+    sums.push(@edges[at].ratio)
+  }
+
+  if needed is none { wanted.push(sums.size) }
+  if wanted.is_empty() { return none }
+
+  sums.push(log_ratio(small, large))
+  weights = try balance.weights(sums, wanted)
+  var chain = Chain { steps: [], root: weights[candidates.size], is_strict: false, dwarfs: false }
+  for position, at in candidates {
+    if weights[position].is_zero() { continue }
+
+    edge = @edges[at]
+    chain.steps.push((edge.step, weights[position]))
+    if edge.relation is not :same_size { chain.is_strict = true }
+    if edge.relation is :dwarfs { chain.dwarfs = true }
+  }
+
+  if chain.root.is_zero() { none } else { chain }
+}
+
+fn log_ratio(large: Product, small: Product) -> Sum {
+  var ratio = Sum.zero()
+  for name in large.names { ratio.add_term(Product.of(name), Integer.from_int(1)) }
+  for name in small.names { ratio.add_term(Product.of(name), Integer.from_int(-1)) }
+  ratio
+}
+
+// Narrows the search to the edges that could be in a chain from a given product. Going down, an
+// edge needs the factors of its large side and gives those of its small side, and it's no use if
+// nothing gives what it needs. Going up, it's the other way round.
+type Reach {
+  needed_by: Map<Product, List<Size>> = Map(),
+  given: List<List<Product>> = [],
+  giver_counts: Map<Product, Int> = Map(),
+  known: Map<Product, Frozen<Set<Size>>> = Map(),
+}
+
+fn Reach.new(edges: [Edge], is_upward: Bool) -> Reach {
+  var reach = Reach {}
+  for at, edge in edges {
+    var given = List<Product>()
+    for factor, power in edge.ratio.terms {
+      if power.negative == is_upward {
+        reach.needed_by.get_or_insert(factor, []).push(at)
+      } else {
+        given.push(factor)
+        reach.giver_counts.increment(factor)
+      }
+    }
+
+    reach.given.push(given)
+  }
+
+  reach
+}
+
+fn Reach.edges_from(edit self, start: Product) -> Frozen<Set<Size>> {
+  if @known.get(start) is some(edges) { return edges }
+
+  var givers = copy @giver_counts
+  for name in start.names { givers.increment(Product.of(name)) }
+
+  var edges = Set<Size>()
+  for at in 0..@given.size { edges.add(at) }
+
+  var missing = @needed_by.keys().filter(factor => not givers.has(factor))
+  while missing.pop() is some(factor) {
+    for at in @needed_by.get(factor) else continue {
+      if not edges.swap_remove(at) { continue }
+
+      for given in @given[at] {
+        givers[given] -= 1
+        if givers[given] == 0 { missing.push(given) }
+      }
+    }
+  }
+
+  @known[start] = Frozen.of(edges)
+  @known[start]
+}

@@ -1,0 +1,56 @@
+// A claim about the sizes of two things, whatever their signs.
+
+import ./expr { Expr }
+import ./sum { Sum }
+import ./world { World }
+
+pub type Relation = larger | same_size | dwarfs
+
+// Says that `large` is larger than, the same size as, or dwarfs `small`. On each side a name stands
+// for its quantity's size, so `b + c` is the size of b plus the size of c.
+pub type Comparison {
+  internal readonly large: Sum,
+  pub readonly relation: Relation,
+  internal readonly small: Sum,
+}
+  claim is_size(@large) and is_size(@small)
+
+pub Comparison is Equal
+
+// Whether the comparison is true, if to dwarf something is to be over `margin` times its size.
+internal spec fn Comparison.holds(self, world: World, margin: Int) -> Bool {
+  large = @large.value(world.sizes())
+  small = @small.value(world.sizes())
+  match @relation {
+    :larger => large > small
+    :same_size => large == small
+    :dwarfs => large > margin * small
+  }
+}
+
+// Whether a sum can be a side. With a minus in it, it could be negative, and so not a size.
+internal fn is_size(sum: Sum) -> Bool {
+  not sum.is_zero() and sum.terms.all((_, count) => not count.negative)
+}
+
+internal fn Comparison.new(large: Sum, relation: Relation, small: Sum) -> Comparison {
+  require is_size(large) and is_size(small)
+
+  Comparison { large, relation, small }
+}
+
+pub fn Comparison.large_side(self) -> Expr { expr.of(@large) }
+
+pub fn Comparison.small_side(self) -> Expr { expr.of(@small) }
+
+internal fn Comparison.is_strict(self) -> Bool { @relation is not :same_size }
+
+pub Comparison is Shown {
+  fn text(self) -> Text {
+    match @relation {
+      :larger => "{@large} is larger than {@small}"
+      :same_size => "{@large} is the same size as {@small}"
+      :dwarfs => "{@small} is negligible beside {@large}"
+    }
+  }
+}

@@ -1,0 +1,23 @@
+// All that has been declared.
+
+import ./comparison { Comparison }
+import ./quantities { Quantities }
+import ./sum { Term }
+
+// Arguments read a comparison only as "large is at least small", so one of equal sizes is listed
+// both ways round.
+internal data Premises {
+  quantities: Quantities = Quantities {},
+  comparisons: List<Comparison> = [],
+}
+
+// Returns a comparison's large side, if that's a single term which can't be zero. Such comparisons
+// can be multiplied together, and then have their common factors divided out.
+internal fn Premises.nonzero_large_side(self, comparison: Comparison) -> Term? {
+  term = try comparison.large.only_term()
+  if comparison.is_strict() or not @quantities.product_signs(term.key).may_be_zero {
+    term
+  } else {
+    none
+  }
+}
