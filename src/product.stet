@@ -50,6 +50,13 @@ internal fn Product.times(self, other: Product) -> Product {
   Product { names }
 }
 
+// Returns what's left when a factor is divided out, or none if it isn't a factor.
+internal fn Product.without(self, factor: Product) -> Product? {
+  var names = copy @names
+  for name in factor.names { _ = names.remove(try names.find(name)) }
+  Product { names }
+}
+
 proof fn joining_multiplies(front: [Text], back: [Text], world: World) {
   claim multiplied(front + back, world) == multiplied(front, world) * multiplied(back, world)
 }

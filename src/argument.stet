@@ -1,0 +1,49 @@
+// An argument that a sum of sizes isn't negative.
+
+import big { Integer }
+import ./chains { Chain }
+import ./premises { Premises }
+import ./product { Product }
+import ./sum { Sum }
+
+// Each reason says that some sum of sizes, its gap, isn't negative.
+internal type Reason =
+  | size(Product)                  // No size is negative.
+  | zero(Product)                  // This product has a factor that's declared to be zero.
+  | multiple(Size, Product)        // The comparison at this position, times a product.
+  | link(Product, Product, Chain)  // The first product is at least as large as the second.
+
+// Shows that a goal isn't negative, because `goal_weight` times the goal is the sum of the reasons'
+// gaps, each times its weight. If it's strict, one of those gaps is above zero.
+internal data Argument {
+  reasons: List<(Reason, Integer)>,
+  goal_weight: Integer,
+  is_strict: Bool,
+
+  // Wherever one thing dwarfs another, the argument takes it to be this many times as large.
+  factor: Integer,
+}
+
+internal fn Reason.gap(self, premises: Premises, factor: Integer) -> Sum {
+  one = Integer.from_int(1)
+  match self {
+    :size(product) => Sum.of(product)
+    :zero(product) => Sum.of(product).negated()
+    :multiple(at, by) => {
+      comparison = premises.comparisons[at]
+      times = if comparison.relation is :dwarfs { factor } else { one }
+      comparison.large.times_term(by, one).minus(comparison.small.times_term(by, times))
+    }
+    :link(large, small, chain) =>
+      Sum.of(large).minus(Sum.of(small, if chain.dwarfs { factor } else { one }))
+  }
+}
+
+// The positions of the comparisons that the reason rests on.
+internal fn Reason.comparisons(self) -> List<Size> {
+  match self {
+    :size(_) | :zero(_) => []
+    :multiple(at, _) => [at]
+    :link(_, _, chain) => chain.steps.map(((step, _)) => step.comparison)
+  }
+}

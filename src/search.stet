@@ -1,0 +1,176 @@
+// Looks for an argument that a sum of sizes isn't negative.
+//
+// It gathers the reasons that bear on the sum, and asks the solver for a mix of them that adds up
+// to it. So a large term that outweighs either of two others isn't taken to outweigh both.
+
+import big { Integer }
+import ./argument { Argument, Reason }
+import ./balance
+import ./chains { Chains }
+import ./premises { Premises }
+import ./product { Product }
+import ./sum { Sum }
+
+internal type Search {
+  premises: read Premises,
+  chains: Chains,
+
+  // The comparisons that say more than chains can use, such as those of sums.
+  beyond_chains: List<Size>,
+
+  // For each quantity, the comparisons which show that it isn't zero.
+  nonzero_by: Map<Text, List<Size>>,
+}
+
+// Uses only the comparisons at the positions in `usable`.
+internal fn Search.new(premises: Premises, usable: [Size]) -> Search {
+  var beyond_chains = List<Size>(), nonzero_by = Map<Text, List<Size>>()
+  for at in usable {
+    comparison = premises.comparisons[at]
+    large = premises.nonzero_large_side(comparison)
+    if large is none or not is_product(comparison.large) or not is_product(comparison.small) {
+      beyond_chains.push(at)
+    }
+
+    if large is some(term) {
+      for name in term.key.names { nonzero_by.get_or_insert(name, []).push(at) }
+    }
+  }
+
+  Search { premises, chains: Chains(premises, usable), beyond_chains, nonzero_by }
+}
+
+fn is_product(sum: Sum) -> Bool { sum.only_term() is some(term) and term.value.to_int() == 1 }
+
+// Returns an argument that the goal isn't negative, and if possible that it isn't zero either.
+internal fn Search.argue(edit self, goal: Sum) -> Argument? {
+  multiples = @multiples(goal)
+  reasons = @links_and_sizes(goal, multiples) + multiples
+  @mix(goal, reasons, @ample_factor(goal))
+}
+
+// Returns a factor that's larger than any ratio which the numbers in the goal and the comparisons
+// can force. Whatever follows when negligible things are small enough follows at this factor.
+internal fn Search.ample_factor(self, goal: Sum) -> Integer {
+  one = Integer.from_int(1)
+  var factor = total_count(goal).add(one)
+  for reason in @multiples(goal) {
+    factor = factor.mul(total_count(reason.gap(@premises, one)).add(one))
+  }
+
+  factor
+}
+
+fn total_count(sum: Sum) -> Integer {
+  var total = Integer.from_int(0)
+  for _, count in sum.terms { total = total.add(count.abs()) }
+  total
+}
+
+// Returns each comparison that's beyond chains, both as it stands and multiplied to match a term of
+// the goal.
+fn Search.multiples(self, goal: Sum) -> List<Reason> {
+  var reasons = List<Reason>()
+  for at in @beyond_chains {
+    comparison = @premises.comparisons[at]
+    var multipliers = Set.of([Product.one()])
+    for own in comparison.large.terms.keys() + comparison.small.terms.keys() {
+      for product, _ in goal.terms {
+        if product.without(own) is some(by) { multipliers.add(by) }
+      }
+    }
+
+    for by in multipliers { reasons.push(:multiple(at, by)) }
+  }
+
+  reasons
+}
+
+// Returns what's known of the products in the goal and in some multiples of comparisons.
+fn Search.links_and_sizes(edit self, goal: Sum, multiples: [Reason]) -> List<Reason> {
+  // The goal's positive terms have to outweigh its negative ones. A comparison puts its small side
+  // with the first group, as long as its large side is outweighed with the second.
+  var heavy = Set<Product>(), light = Set<Product>()
+  for sum in [goal]
+      + multiples.map(reason => reason.gap(@premises, Integer.from_int(2)).negated()) {
+    for product, count in sum.terms {
+      if count.negative { light.add(product) } else { heavy.add(product) }
+    }
+  }
+
+  var reasons = List<Reason>()
+  for product in heavy.union(light) {
+    reasons.push(:size(product))
+    if @premises.quantities.product_signs(product) is :zero { reasons.push(:zero(product)) }
+  }
+
+  for large in heavy {
+    for small in light {
+      if large != small and @chains.find(large, small) is some(chain) {
+        reasons.push(:link(large, small, chain))
+      }
+    }
+  }
+
+  reasons
+}
+
+// Finds a mix of the reasons that adds up to the goal, with a strict one in it if possible.
+fn Search.mix(self, goal: Sum, reasons: [Reason], factor: Integer) -> Argument? {
+  sums = reasons.map(reason => reason.gap(@premises, factor)) + [goal.negated()]
+  strict = List.filled_by(reasons.size, at => at).filter(at => @is_strict(reasons[at]))
+
+  var weights = try balance.weights(sums, [reasons.size])
+  if strict.all(at => weights[at].is_zero()) and balance.weights(sums, strict) is some(more) {
+    for at, edit weight in weights { weight = weight.add(more[at]) }
+  }
+
+  var used = List<(Reason, Integer)>()
+  for at, reason in reasons {
+    if not weights[at].is_zero() { used.push((reason, weights[at])) }
+  }
+
+  Argument {
+    reasons: used,
+    goal_weight: weights[reasons.size],
+    is_strict: strict.any(at => not weights[at].is_zero()),
+    factor,
+  }
+}
+
+fn Search.is_strict(self, reason: Reason) -> Bool {
+  @strict_unless_zero(reason) is some(product) and product.names.all(name => {
+    not @premises.quantities.signs(name).may_be_zero or @nonzero_by.has(name)
+  })
+}
+
+// If the reason's gap is above zero as long as some product is, returns that product.
+fn Search.strict_unless_zero(self, reason: Reason) -> Product? {
+  match reason {
+    :size(product) => product
+    :zero(_) => none
+    :multiple(at, by) => if @premises.comparisons[at].is_strict() { by } else { none }
+    :link(large, _, chain) => if chain.is_strict { large } else { none }
+  }
+}
+
+// Returns the positions of all the comparisons that an argument rests on.
+internal fn Search.cited(self, argument: Argument) -> Set<Size> {
+  var cited = Set<Size>()
+  for (reason, _) in argument.reasons { cited.extend(reason.comparisons()) }
+
+  // A strict argument may also need a comparison to show that a quantity isn't zero.
+  (strict, _) = argument.reasons.first_where(((reason, _)) => @is_strict(reason)) else return cited
+  for name in (@strict_unless_zero(strict) else panic("the reason is strict")).names {
+    if not @premises.quantities.signs(name).may_be_zero { continue }
+
+    showing = @nonzero_by[name]
+    if showing.any(at => cited.has(at)) { continue }
+
+    cited.add(
+      showing.first_where(at => @premises.comparisons[at].relation is not :dwarfs) else showing[0]
+    )
+  }
+
+  cited
+}

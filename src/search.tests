@@ -1,0 +1,42 @@
+import ./helpers { all_of, premises_of, sum_of }
+import ./signs { Signs }
+
+fn shown(lines: [Str], goal: Str, signs: Signs = :positive) -> Str {
+  premises = premises_of(lines, signs)
+  var search = Search(premises, all_of(premises))
+  argument = search.argue(sum_of(goal)) else return "?"
+  if argument.is_strict { "> 0" } else { ">= 0" }
+}
+
+test "a term's size isn't spent twice" {
+  expect shown(["a > b", "a > c"], "a - b - c") == "?"
+  expect shown(["a > b", "a > c"], "2*a - b - c") == "> 0"
+  expect shown(["a > c", "a > d", "b > c"], "a + b - c - d") == "> 0"
+}
+
+test "a term outweighs any number of those that it dwarfs, if it isn't needed elsewhere" {
+  expect shown(["a >> b", "a >> c"], "a - 1000*b - c") == "> 0"
+  expect shown(["a > b", "a >> c"], "a - b - c") == "?"
+  expect shown(["a > b", "a >> c"], "1001*a - 1000*b - c") == "> 0"
+  expect shown(["1000*a > b", "b >> c"], "a - 1000*c") == "> 0"
+}
+
+test "a comparison of sums is chained and multiplied" {
+  expect shown(["a > b", "b > c+d", "d > e"], "a - c - e") == "> 0"
+  expect shown(["a+b > c"], "a*e + b*e - c*e + f") == "> 0"
+}
+
+test "zero is ruled out only where something rules it out" {
+  expect shown(["a = b"], "a - b") == ">= 0"
+  expect shown(["a > b"], "a*c - b*c", :nonnegative) == ">= 0"
+  expect shown(["a > b", "c > d"], "a*c - b*c", :nonnegative) == "> 0"
+  expect shown(["a+b > c"], "a + b", :nonnegative) == "> 0"
+  expect shown([], "-a", :zero) == ">= 0"
+}
+
+test "an argument cites what it used, even if only to rule out zero" {
+  premises = premises_of(["e > f", "a > b", "c >> d"], :nonnegative)
+  var search = Search(premises, all_of(premises))
+  argument = search.argue(sum_of("a*c - b*c")) else panic("there is one")
+  expect search.cited(argument) == Set.of([1, 2])
+}
