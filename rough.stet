@@ -4,14 +4,18 @@ pub module
 
 import big { Integer }
 import scan
+import ./src/comparison
 import ./src/expr
 import ./src/facts
 import ./src/formula
+import ./src/refusal
 import ./src/signs
 
 pub type Facts = facts.Facts
-pub type Refusal = facts.Refusal
+pub type Refusal = refusal.Refusal
 pub type Assessment = facts.Assessment
+pub type Comparison = comparison.Comparison
+pub type Relation = comparison.Relation
 pub type Signs = signs.Signs
 pub type Expr = expr.Expr
 

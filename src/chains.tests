@@ -1,9 +1,9 @@
-import ./helpers { all_of, premises_of, product_of }
+import ./helpers { premises_of, product_of }
 import ./signs { Signs }
 
 fn compare(lines: [Str], large: Str, small: Str, signs: Signs = :positive) -> Str {
   premises = premises_of(lines, signs)
-  var chains = Chains(premises, all_of(premises))
+  var chains = Chains(premises, premises.positions())
   chain = chains.find(product_of(large), product_of(small)) else return "?"
   if chain.dwarfs { ">>" } else if chain.is_strict { ">" } else { ">=" }
 }

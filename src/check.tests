@@ -1,4 +1,4 @@
-import ./helpers { all_of, premises_of, sum_of }
+import ./helpers { premises_of, sum_of }
 import ./search { Search }
 
 // Argues that one sum isn't negative, and checks that argument as one about another sum.
@@ -10,7 +10,7 @@ fn checked(
   relied_on: [Size] = [0],
 ) -> Signs {
   premises = premises_of(lines)
-  var search = Search(premises, all_of(premises))
+  var search = Search(premises, premises.positions())
   argument = search.argue(sum_of(argued)) else panic("there is one")
   grounds = Grounds { premises, relied_on: copy relied_on, margin: Integer.from_int(margin) }
   finding_signs(grounds, sum_of(asked), Finding { aim: :not_negative, argument })

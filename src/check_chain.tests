@@ -1,5 +1,5 @@
 import ./chains { Chains }
-import ./helpers { all_of, premises_of, product_of }
+import ./helpers { premises_of, product_of }
 
 // Finds a chain from the first lines, and checks it against the second.
 fn checked(
@@ -10,7 +10,7 @@ fn checked(
   relied_on: [Size] = [0],
 ) -> Signs {
   (large, small) = (product_of("a"), product_of("b"))
-  var chains = Chains(premises_of(found_in), all_of(premises_of(found_in)))
+  var chains = Chains(premises_of(found_in), premises_of(found_in).positions())
   chain = chains.find(large, small) else panic("there is one")
   premises = premises_of(checked_in)
   grounds = Grounds { premises, relied_on: copy relied_on, margin: Integer.from_int(margin) }

@@ -1,25 +1,19 @@
 // What a user has declared, and the questions that they can ask of it.
 
+import ./circles
+import ./comparison { Comparison, Relation, is_size }
 import ./expr { Expr }
 import ./formula
+import ./premises { Premises }
 import ./quantities { Quantities }
+import ./refusal { Refusal }
 import ./signs { Signs }
+import ./sum { Sum }
 import ./world { World }
 
-pub type Facts { quantities: Quantities }
-
-// Why a declaration or a question was turned down. The facts are then as they were.
-pub type Refusal = bad_name(Text) | already_declared(Text) | not_declared(Text)
-
-pub Refusal is Shown {
-  fn text(self) -> Text {
-    match self {
-      :bad_name(name) => "\"{name}\" isn't a name: use letters, digits and _, and no digit first"
-      :already_declared(name) => "{name} is already declared"
-      :not_declared(name) => "{name} isn't declared"
-    }
-  }
-}
+// Named quantities, the signs that they may have, and how their sizes compare. It's a plain value,
+// so to try out a supposition, declare it in a copy.
+pub type Facts { premises: Premises }
 
 // What the facts say about an expression.
 pub data Assessment {
@@ -27,35 +21,94 @@ pub data Assessment {
   signs: Signs,
 }
 
-pub fn Facts.new() -> Facts { Facts { quantities: Quantities {} } }
+pub fn Facts.new() -> Facts { Facts { premises: Premises {} } }
 
 // Declares a quantity and the signs that it may have, and returns it as an expression.
 pub fn Facts.declare(edit self, name: Str, signs: Signs) -> Expr fails Refusal {
   claim if fails { identical(self, old self) }
 
   if not formula.is_name(name) { fail :bad_name(name) }
-  if @quantities.declared.has(name) { fail :already_declared(name) }
+  if @premises.quantities.declared.has(name) { fail :already_declared(name) }
 
-  @quantities.declared[name] = signs
+  @premises.quantities.declared[name] = signs
   expr.quantity(name)
+}
+
+// Says more about a declared quantity's sign. It keeps the signs that both declarations allow.
+pub fn Facts.narrow(edit self, name: Str, signs: Signs) fails Refusal {
+  claim if fails { identical(self, old self) }
+
+  before = @premises.quantities.declared.get(name) else fail :not_declared(name)
+  after = before.intersection(signs) else fail :no_sign_left(name)
+
+  // Whether a quantity is zero bears on the comparisons, so they have to be accepted again.
+  var narrowed = Facts { premises: Premises { quantities: @premises.quantities } }
+  narrowed.premises.quantities.declared[name] = after
+  for comparison in @premises.comparisons { narrowed.add(comparison) }
+  self = narrowed
+}
+
+// Declares that the first is greater in size than the second, whatever their signs.
+//
+// In this and the other comparisons, a side may be a quantity, a product or a sum of products. Each
+// name in it stands for its quantity's size, so `b + c` is the size of b plus the size of c.
+pub fn Facts.larger(edit self, large: Expr, than: Expr) fails Refusal {
+  claim if fails { identical(self, old self) }
+
+  @add(Comparison(@side(large), :larger, @side(than)))
+}
+
+// Declares that no multiple of `small` reaches the size of `beside`.
+pub fn Facts.negligible(edit self, small: Expr, beside: Expr) fails Refusal {
+  claim if fails { identical(self, old self) }
+
+  @add(Comparison(@side(beside), :dwarfs, @side(small)))
+}
+
+// Declares that two sizes are exactly equal, whatever their signs.
+pub fn Facts.same_size(edit self, first: Expr, second: Expr) fails Refusal {
+  claim if fails { identical(self, old self) }
+
+  @add(Comparison(@side(first), :same_size, @side(second)))
 }
 
 // Works out which way an expression goes.
 pub fn Facts.assess(self, expression: Expr) -> Assessment fails Refusal {
   claim if succeeds {
     every world: World {
-      if @quantities.allow(world) { result.signs.allows(expression.value(world)) }
+      if @premises.quantities.allow(world) { result.signs.allows(expression.value(world)) }
     }
   }
 
   @check_declared(expression)
-  Assessment { signs: @quantities.sum_signs(expression.sum) }
+  Assessment { signs: @premises.quantities.sum_signs(expression.sum) }
+}
+
+fn Facts.add(edit self, comparison: Comparison) fails Refusal {
+  claim if fails { identical(self, old self) }
+
+  if @premises.comparisons.has(comparison) { return }
+  if circles.objection(@premises, comparison) is some(refusal) { fail refusal }
+
+  @premises.comparisons.push(comparison)
+  if comparison.relation is :same_size {
+    @premises.comparisons.push(Comparison(comparison.small, :same_size, comparison.large))
+  }
+}
+
+// Reads an expression as a side of a comparison. A minus on all of it doesn't change its size.
+fn Facts.side(self, expression: Expr) -> Sum fails Refusal {
+  @check_declared(expression)
+  side = if is_size(expression.sum) { expression.sum } else { expression.sum.negated() }
+  if not is_size(side) { fail :not_a_size("{expression}") }
+
+  side
 }
 
 fn Facts.check_declared(self, expression: Expr) fails Refusal {
   for product, _ in expression.sum.terms {
     for name in product.names {
-      if not @quantities.declared.has(name) { fail :not_declared(name) }
+      if not @premises.quantities.declared.has(name) { fail :not_declared(name) }
     }
   }
 }

@@ -30,7 +30,3 @@ internal fn premises_of(lines: [Str], signs: Signs = :positive) -> Premises {
 
   premises
 }
-
-internal fn all_of(premises: Premises) -> List<Size> {
-  List.filled_by(premises.comparisons.size, at => at)
-}

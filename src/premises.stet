@@ -11,6 +11,8 @@ internal data Premises {
   comparisons: List<Comparison> = [],
 }
 
+internal fn Premises.positions(self) -> List<Size> { List.filled_by(@comparisons.size, at => at) }
+
 // Returns a comparison's large side, if that's a single term which can't be zero. Such comparisons
 // can be multiplied together, and then have their common factors divided out.
 internal fn Premises.nonzero_large_side(self, comparison: Comparison) -> Term? {

@@ -1,9 +1,9 @@
-import ./helpers { all_of, premises_of, sum_of }
+import ./helpers { premises_of, sum_of }
 import ./signs { Signs }
 
 fn shown(lines: [Str], goal: Str, signs: Signs = :positive) -> Str {
   premises = premises_of(lines, signs)
-  var search = Search(premises, all_of(premises))
+  var search = Search(premises, premises.positions())
   argument = search.argue(sum_of(goal)) else return "?"
   if argument.is_strict { "> 0" } else { ">= 0" }
 }
@@ -36,7 +36,7 @@ test "zero is ruled out only where something rules it out" {
 
 test "an argument cites what it used, even if only to rule out zero" {
   premises = premises_of(["e > f", "a > b", "c >> d"], :nonnegative)
-  var search = Search(premises, all_of(premises))
+  var search = Search(premises, premises.positions())
   argument = search.argue(sum_of("a*c - b*c")) else panic("there is one")
   expect search.cited(argument) == Set.of([1, 2])
 }

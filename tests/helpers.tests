@@ -14,3 +14,26 @@ pub fn positive(names: Str) -> Facts {
 pub fn assess(facts: Facts, formula: Str) -> Assessment { facts.assess(rough.parse(formula)) }
 
 pub fn signs_of(facts: Facts, formula: Str) -> Signs { assess(facts, formula).signs }
+
+// Declares comparisons such as "a > b + c; d << a; e = b".
+pub fn state(edit facts: Facts, comparisons: Str) {
+  for line in comparisons.split(';') {
+    if line.cut_text("<<") is (small, some(large)) {
+      facts.negligible(rough.parse(small), beside: rough.parse(large))
+    } else if line.cut('>') is (large, some(small)) {
+      facts.larger(rough.parse(large), than: rough.parse(small))
+    } else if line.cut('=') is (first, some(second)) {
+      facts.same_size(rough.parse(first), rough.parse(second))
+    } else {
+      expect line.is_blank()
+    }
+  }
+}
+
+// Returns facts about the quantities a to f, which all have the same possible signs.
+pub fn given(comparisons: Str, signs: Signs = :positive) -> Facts {
+  var facts = Facts.new()
+  declare_all(edit facts, "a b c d e f", signs)
+  state(edit facts, comparisons)
+  facts
+}

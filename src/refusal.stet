@@ -1,0 +1,25 @@
+import ./comparison { Comparison }
+
+// Why a declaration or a question was turned down. The facts are then as they were.
+pub type Refusal =
+  | bad_name(Text)
+  | already_declared(Text)
+  | not_declared(Text)
+  | not_a_size(Text)  // This side of a comparison is 0, or both adds and subtracts.
+  | circular(List<Comparison>)  // These can't all be true. The latest comes first.
+  | cannot_be_zero(Text)  // This quantity is declared zero, and a comparison needs it not to be.
+  | no_sign_left(Text)  // This quantity was declared not to have any of the given signs.
+
+pub Refusal is Shown {
+  fn text(self) -> Text {
+    match self {
+      :bad_name(name) => "\"{name}\" isn't a name: use letters, digits and _, and no digit first"
+      :already_declared(name) => "{name} is already declared"
+      :not_declared(name) => "{name} isn't declared"
+      :not_a_size(side) => "{side} can't be compared: a side can't be 0, or both add and subtract"
+      :circular(circle) => "circular: {circle.map(comparison => "{comparison}").join("; ")}"
+      :cannot_be_zero(name) => "{name} can't both be zero and have the size that it's said to"
+      :no_sign_left(name) => "{name} was declared not to have that sign"
+    }
+  }
+}
