@@ -2,6 +2,7 @@
 
 import big { Integer }
 import ./chains { Chain }
+import ./check_chain { share_of }
 import ./premises { Premises }
 import ./product { Product }
 import ./sum { Sum }
@@ -24,6 +25,20 @@ internal data Argument {
   factor: Integer,
 }
 
+// Returns the ratio by which each negligible thing has to be dwarfed. It's more than the factor if
+// a chain takes a root: a is 3 times b only if a*a is 9 times b*b.
+internal fn Argument.margin(self) -> Integer {
+  var power = 1
+  for (reason, _) in @reasons {
+    if reason is :link(_, _, chain) and chain.dwarfs() {
+      power =
+        max(power, share_of(chain.root, chain.margins) else panic("the margin fits in memory"))
+    }
+  }
+
+  @factor.pow(power)
+}
+
 internal fn Reason.gap(self, premises: Premises, factor: Integer) -> Sum {
   one = Integer.from_int(1)
   match self {
@@ -35,7 +50,7 @@ internal fn Reason.gap(self, premises: Premises, factor: Integer) -> Sum {
       comparison.large.times_term(by, one).minus(comparison.small.times_term(by, times))
     }
     :link(large, small, chain) =>
-      Sum.of(large).minus(Sum.of(small, if chain.dwarfs { factor } else { one }))
+      Sum.of(large).minus(Sum.of(small, if chain.dwarfs() { factor } else { one }))
   }
 }
 

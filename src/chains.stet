@@ -15,7 +15,16 @@ internal data Step { comparison: Size, small: Product }
 
 // Shows that one product is at least as large as another. Multiplying the steps together, each
 // raised to its exponent, gives that conclusion raised to `root`.
-internal data Chain { steps: List<(Step, Integer)>, root: Integer, is_strict: Bool, dwarfs: Bool }
+internal data Chain {
+  steps: List<(Step, Integer)> = [],
+  root: Integer,
+  is_strict: Bool = false,
+
+  // The total of the exponents of the steps in which one thing dwarfs another.
+  margins: Integer = Integer.from_int(0),
+}
+
+internal fn Chain.dwarfs(self) -> Bool { not @margins.is_zero() }
 
 // `ratio` is the logarithm of the large product over the small one.
 data Edge { step: Step, relation: Relation, ratio: Sum }
@@ -47,7 +56,7 @@ internal fn Chains.find(edit self, large: Product, small: Product) -> Chain? {
   if candidates.is_empty() { return none }
 
   chain = try @solve(candidates, large, small, none)
-  if chain.dwarfs { return chain }
+  if chain.dwarfs() { return chain }
   if @solve(candidates, large, small, :dwarfs) is some(stronger) { return stronger }
   if chain.is_strict { return chain }
 
@@ -73,14 +82,14 @@ fn Chains.solve(
 
   sums.push(log_ratio(small, large))
   weights = try balance.weights(sums, wanted)
-  var chain = Chain { steps: [], root: weights[candidates.size], is_strict: false, dwarfs: false }
+  var chain = Chain { root: weights[candidates.size] }
   for position, at in candidates {
     if weights[position].is_zero() { continue }
 
     edge = @edges[at]
     chain.steps.push((edge.step, weights[position]))
     if edge.relation is not :same_size { chain.is_strict = true }
-    if edge.relation is :dwarfs { chain.dwarfs = true }
+    if edge.relation is :dwarfs { chain.margins = chain.margins.add(weights[position]) }
   }
 
   if chain.root.is_zero() { none } else { chain }

@@ -5,7 +5,7 @@ fn compare(lines: [Str], large: Str, small: Str, signs: Signs = :positive) -> St
   premises = premises_of(lines, signs)
   var chains = Chains(premises, premises.positions())
   chain = chains.find(product_of(large), product_of(small)) else return "?"
-  if chain.dwarfs { ">>" } else if chain.is_strict { ">" } else { ">=" }
+  if chain.dwarfs() { ">>" } else if chain.is_strict { ">" } else { ">=" }
 }
 
 test "a chain is as strong as its strongest step" {

@@ -16,7 +16,13 @@ internal type Aim =
   | not_positive
   | not_zero(Term)  // This term outweighs all the others together.
 
-internal data Finding { aim: Aim, argument: Argument }
+// `cited` has the positions of the comparisons that the argument rests on.
+internal data Finding { aim: Aim, argument: Argument, cited: Set<Size> }
+
+// The signs that the search takes its finding to leave.
+internal fn Finding.expected_signs(self) -> Signs {
+  @aim.signs(if @argument.is_strict { :positive } else { :nonnegative })
+}
 
 // Returns the sum of sizes that an argument for the aim has to show isn't negative.
 internal fn Aim.goal(self, quantities: Quantities, sum: Sum) -> Sum {
@@ -158,7 +164,7 @@ fn read_reason(grounds: Grounds, reason: Reason, factor: Integer) -> (Sum, Signs
     :zero(product) => grounds.size_signs(product).negated()
     :multiple(at, by) => (try comparison_signs(grounds, at, factor)).times(grounds.size_signs(by))
     :link(large, small, chain) => {
-      times = if chain.dwarfs { factor } else { Integer.from_int(1) }
+      times = if chain.dwarfs() { factor } else { Integer.from_int(1) }
       check_chain.link_signs(grounds, large, small, times, chain)
     }
   }

@@ -13,7 +13,11 @@ fn checked(
   var search = Search(premises, premises.positions())
   argument = search.argue(sum_of(argued)) else panic("there is one")
   grounds = Grounds { premises, relied_on: copy relied_on, margin: Integer.from_int(margin) }
-  finding_signs(grounds, sum_of(asked), Finding { aim: :not_negative, argument })
+  finding_signs(grounds, sum_of(asked), Finding {
+    aim: :not_negative,
+    argument,
+    cited: search.cited(argument),
+  })
 }
 
 test "an argument holds up only for its own goal" {

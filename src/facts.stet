@@ -1,9 +1,11 @@
 // What a user has declared, and the questions that they can ask of it.
 
+import big { Integer }
 import ./circles
 import ./comparison { Comparison, Relation, is_size }
 import ./expr { Expr }
 import ./formula
+import ./inquiry
 import ./premises { Premises }
 import ./quantities { Quantities }
 import ./refusal { Refusal }
@@ -19,6 +21,20 @@ pub type Facts { premises: Premises }
 pub data Assessment {
   // The signs that couldn't be ruled out.
   signs: Signs,
+
+  // The declarations of negligibility that `signs` rests on. There are none if it can be found
+  // without them.
+  relies_on: List<Comparison>,
+
+  // It's enough that in each of those, the large side is over this many times the small one.
+  margin: Integer,
+}
+
+// Whether values have the declared signs, and meet every comparison that isn't of negligibility.
+spec fn Facts.allow(self, world: World) -> Bool {
+  @premises.quantities.allow(world) and every comparison in @premises.comparisons {
+    comparison.relation is :dwarfs or comparison.holds(world, 1)
+  }
 }
 
 pub fn Facts.new() -> Facts { Facts { premises: Premises {} } }
@@ -74,14 +90,30 @@ pub fn Facts.same_size(edit self, first: Expr, second: Expr) fails Refusal {
 
 // Works out which way an expression goes.
 pub fn Facts.assess(self, expression: Expr) -> Assessment fails Refusal {
+  // The true sign is among those given, even if nothing is negligible but what's listed.
   claim if succeeds {
     every world: World {
-      if @premises.quantities.allow(world) { result.signs.allows(expression.value(world)) }
+      if @allow(world)
+          and every relied in result.relies_on { relied.holds(world, result.margin.value()) } {
+        result.signs.allows(expression.value(world))
+      }
+    }
+  }
+
+  claim if succeeds {
+    every relied in result.relies_on {
+      relied.relation is :dwarfs and @premises.comparisons.has(relied)
     }
   }
 
   @check_declared(expression)
-  Assessment { signs: @premises.quantities.sum_signs(expression.sum) }
+  evidence = inquiry.gather(@premises, expression)
+  grounds = evidence.grounds(@premises)
+  Assessment {
+    signs: evidence.signs(grounds, expression.sum) else fail :contradictory,
+    relies_on: grounds.relied_on.map(at => @premises.comparisons[at]),
+    margin: grounds.margin,
+  }
 }
 
 fn Facts.add(edit self, comparison: Comparison) fails Refusal {

@@ -9,6 +9,7 @@ pub type Refusal =
   | circular(List<Comparison>)  // These can't all be true. The latest comes first.
   | cannot_be_zero(Text)  // This quantity is declared zero, and a comparison needs it not to be.
   | no_sign_left(Text)  // This quantity was declared not to have any of the given signs.
+  | contradictory  // The facts turned out to leave an expression no sign at all.
 
 pub Refusal is Shown {
   fn text(self) -> Text {
@@ -20,6 +21,7 @@ pub Refusal is Shown {
       :circular(circle) => "circular: {circle.map(comparison => "{comparison}").join("; ")}"
       :cannot_be_zero(name) => "{name} can't both be zero and have the size that it's said to"
       :no_sign_left(name) => "{name} was declared not to have that sign"
+      :contradictory => "the facts can't all be true"
     }
   }
 }

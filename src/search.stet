@@ -12,7 +12,7 @@ import ./product { Product }
 import ./sum { Sum }
 
 internal type Search {
-  premises: read Premises,
+  internal readonly premises: read Premises,
   chains: Chains,
 
   // The comparisons that say more than chains can use, such as those of sums.
@@ -47,6 +47,32 @@ internal fn Search.argue(edit self, goal: Sum) -> Argument? {
   multiples = @multiples(goal)
   reasons = @links_and_sizes(goal, multiples) + multiples
   @mix(goal, reasons, @ample_factor(goal))
+}
+
+// Returns the same argument at the smallest factor for which it works.
+internal fn Search.tightened(self, goal: Sum, argument: Argument) -> Argument {
+  // At another factor, other amounts of the products may be left over.
+  var reasons = argument.reasons.map(((reason, _)) => reason), products = Set.of(goal.terms.keys())
+  for reason in reasons {
+    products.extend(reason.gap(@premises, argument.factor).terms.keys())
+  }
+
+  for product in products { reasons.push(:size(product)) }
+
+  // The factor is usually small, so this works up from 1 before it bisects.
+  var best = argument, too_small = Integer.from_int(0)
+  while too_small.add_int(1).compare(best.factor) < 0 {
+    (doubled, halfway) = (too_small.mul_int(2).add_int(1), too_small.add(best.factor).shr(1))
+    factor = if doubled.compare(halfway) < 0 { doubled } else { halfway }
+    if @mix(goal, reasons, factor) is some(tighter)
+        and (tighter.is_strict or not argument.is_strict) {
+      best = tighter
+    } else {
+      too_small = factor
+    }
+  }
+
+  best
 }
 
 // Returns a factor that's larger than any ratio which the numbers in the goal and the comparisons

@@ -37,3 +37,5 @@ pub fn given(comparisons: Str, signs: Signs = :positive) -> Facts {
   state(edit facts, comparisons)
   facts
 }
+
+pub fn texts<T: Shown>(items: [T]) -> List<Text> { items.map(item => "{item}") }

@@ -1,0 +1,60 @@
+// What follows from comparisons, and what an answer says that it relies on.
+
+import ./helpers { assess, declare_all, given, signs_of, state, texts }
+
+test "the larger term decides" {
+  expect signs_of(given("a > b; b > c"), "a - c") == :positive
+  expect signs_of(given("a > b", :negative), "a - b") == :negative
+  expect signs_of(given("a > b; c > d"), "b*d - a*c") == :negative
+  expect signs_of(given("a = b"), "a - b") == :zero
+  expect signs_of(given("a > b"), "a - 2*b") == :unknown
+}
+
+test "large terms cancel first, and leave the small one to decide" {
+  found = assess(given("b << a"), "(a - b) - a")
+  expect found.signs == :negative and found.relies_on.is_empty()
+  expect signs_of(given("a << 1"), "(1 + a)*(1 - a) - 1") == :negative
+  expect signs_of(given("a = b; c << a"), "a - c - b") == :negative
+}
+
+test "a small term isn't neglected where the large ones may nearly cancel" {
+  facts = given("a > b; c << b")
+  expect signs_of(facts, "a - b - c") == :unknown
+  expect signs_of(facts, "a - b + c") == :positive
+  expect signs_of(facts, "2*a - b - c") == :positive
+}
+
+test "reliance on negligibility is listed, with the margin that it needs" {
+  found = assess(given("b << a; c > d; c << a; f << e"), "a - 1000*b - d")
+  expect found.signs == :positive and found.margin.to_int() == 1001
+  expect texts(found.relies_on) == ["b is negligible beside a", "c is negligible beside a"]
+  expect assess(given("b << a"), "a - b").relies_on.size == 1
+  expect assess(given("b*b << a*a"), "a - 3*b").margin.to_int() == 9
+}
+
+test "a sign that needs no negligibility lists none" {
+  found = assess(given("b << a; a > c; c > b"), each("a + b", "a - b"))
+  expect found.signs == :positive and found.relies_on.is_empty() and found.margin.to_int() == 1
+}
+
+test "negligibility is listed even if it only rules out zero" {
+  found = assess(given("b << a", :nonnegative), "a")
+  expect found.signs == :positive and texts(found.relies_on) == ["b is negligible beside a"]
+}
+
+test "a term of unknown sign can be outweighed, or can outweigh the rest" {
+  var facts = given("")
+  declare_all(edit facts, "noise swing", :unknown)
+  state(edit facts, "noise << a; swing > a + noise")
+  expect signs_of(facts, "a + noise") == :positive
+  expect signs_of(facts, "swing + a - noise") == :nonzero
+  expect signs_of(facts, "b + noise") == :unknown
+}
+
+test "a long chain of squares is checked without being written out" {
+  var facts = given("")
+  for n in 0..=80 { declare_all(edit facts, "x{n}", :positive) }
+  for n in 0..80 { state(edit facts, "x{n} > x{n + 1}*x{n + 1}") }
+  state(edit facts, "x80 > 1")
+  expect signs_of(facts, "x0 - 1") == :positive
+}
