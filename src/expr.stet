@@ -2,16 +2,17 @@
 
 import big { Integer }
 import ./product { Product }
+import ./shape { Shape }
 import ./sum { Sum }
 import ./world { World }
 
 // A sum or product of quantities and whole numbers. It's multiplied out as it's built, and like
 // terms cancel then. No term is ever dropped for being small.
-pub type Expr { internal readonly sum: Sum }
+pub type Expr { internal readonly sum: Sum, internal readonly shape: Shape }
 
 internal spec fn Expr.value(self, world: World) -> Int { @sum.value(world) }
 
-internal fn of(take sum: Sum) -> Expr { Expr { sum } }
+internal fn of(take sum: Sum) -> Expr { Expr { sum, shape: :sum([]) } }
 
 internal fn quantity(name: Str) -> Expr {
   claim every world: World { result.value(world) == world.value(name) }
@@ -33,7 +34,7 @@ pub fn Expr.plus(take self, other: Expr) -> Expr {
     result.value(world) == (old self).value(world) + other.value(world)
   }
 
-  Expr { sum: @sum.plus(other.sum) }
+  Expr { shape: @shape.plus(other.shape), sum: @sum.plus(other.sum) }
 }
 
 pub fn Expr.minus(take self, other: Expr) -> Expr {
@@ -43,19 +44,19 @@ pub fn Expr.minus(take self, other: Expr) -> Expr {
 
   claim if (old self).sum == other.sum { result.is_zero() }
 
-  Expr { sum: @sum.minus(other.sum) }
+  Expr { shape: @shape.plus(other.shape.negated()), sum: @sum.minus(other.sum) }
 }
 
 pub fn Expr.times(self, other: Expr) -> Expr {
   claim every world: World { result.value(world) == @value(world) * other.value(world) }
 
-  Expr { sum: @sum.times(other.sum) }
+  Expr { shape: shape.of_product(@sum, @shape, other.sum, other.shape), sum: @sum.times(other.sum) }
 }
 
 pub fn Expr.negated(self) -> Expr {
   claim every world: World { result.value(world) == -@value(world) }
 
-  Expr { sum: @sum.negated() }
+  Expr { shape: @shape.negated(), sum: @sum.negated() }
 }
 
 // The terms that are left after canceling, in a form that `parse` reads back.

@@ -1,32 +1,81 @@
 // Gathers the evidence on which way an expression goes.
 
 import ./check { Aim, Finding }
-import ./evidence { Evidence }
+import ./evidence { Evidence, Factor, Part }
 import ./expr { Expr }
 import ./premises { Premises }
 import ./refusal { Refusal }
 import ./search { Search }
+import ./shape { Factored }
 import ./signs { Signs }
 import ./sum { Sum }
 
-// It first tries without negligibility, so that an answer relies on that only if it has to.
+// It first tries without negligibility, and only keeps evidence that rules out another sign, so
+// that an answer relies on negligibility only if it has to.
 internal fn gather(premises: Premises, expression: Expr) -> Evidence fails Refusal {
+  sum = expression.sum
   everything = premises.positions()
   exact = everything.filter(at => premises.comparisons[at].relation is not :dwarfs)
+  passes: List<List<Size>> = if exact == everything { [exact] } else { [exact, everything] }
 
-  var evidence = Evidence {}
-  var search = Search(premises, exact)
-  signs = add_findings(edit search, expression.sum, edit evidence.findings)
-  if signs.is_definite() or exact.size == everything.size { return evidence }
+  var best = Best { evidence: Evidence {}, signs: premises.quantities.sum_signs(sum) }
+  var parts = parts_of(expression)
+  for usable in passes {
+    if best.signs.is_definite() { break }
 
-  search = Search(premises, everything)
-  _ = add_findings(edit search, expression.sum, edit evidence.findings)
-  evidence
+    var search = Search(premises, usable), findings = copy best.evidence.findings
+    add_findings(edit search, sum, edit findings)
+    best.offer(Evidence { ..best.evidence, findings }, premises, sum)
+    if best.signs.is_definite() or parts.is_empty() { continue }
+
+    for edit part in parts {
+      for edit factor in part.factors {
+        add_findings(edit search, factor.sum, edit factor.findings)
+      }
+    }
+
+    best.offer(Evidence { ..best.evidence, parts }, premises, sum)
+  }
+
+  best.evidence
 }
 
-// Adds each finding that rules out another sign of the sum, and returns the signs that are left.
-fn add_findings(edit search: Search, sum: Sum, edit findings: List<Finding>) -> Signs
-    fails Refusal {
+data Best { evidence: Evidence, signs: Signs }
+
+fn Best.offer(edit self, take evidence: Evidence, premises: Premises, sum: Sum) fails Refusal {
+  signs = evidence.signs(evidence.grounds(premises), sum) else fail :contradictory
+  if signs != @signs { self = Best { evidence, signs } }
+}
+
+// Splits an expression into its products and its loose terms, unless it has only loose terms.
+fn parts_of(expression: Expr) -> List<Part> {
+  products = expression.shape.parts(expression.sum)
+  if products.is_empty() { return [] }
+
+  var loose = copy expression.sum
+  for factored in products { loose = loose.minus(factored.expanded()) }
+  products.map(with_squares_paired) + [Part { factors: [Factor { sum: loose }] }]
+}
+
+fn with_squares_paired(factored: Factored) -> Part {
+  var factors = List<Factor>(), count = copy factored.count
+  for sum in factored.sums {
+    opposite = sum.negated()
+    if edit factors.first_where(
+      own => not own.is_squared and (own.sum == sum or own.sum == opposite)
+    ) is some(twin) {
+      twin.is_squared = true
+      if twin.sum != sum { count = count.neg() }
+    } else {
+      factors.push(Factor { sum })
+    }
+  }
+
+  Part { factors: factors + [Factor { sum: Sum.of(factored.product, count) }] }
+}
+
+// Adds each finding that rules out another sign of the sum.
+fn add_findings(edit search: Search, sum: Sum, edit findings: List<Finding>) fails Refusal {
   quantities = search.premises.quantities
   var signs = quantities.sum_signs(sum)
   for finding in findings {
@@ -46,6 +95,4 @@ fn add_findings(edit search: Search, sum: Sum, edit findings: List<Finding>) -> 
     if narrowed != signs { findings.push(finding) }
     signs = narrowed
   }
-
-  signs
 }
