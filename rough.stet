@@ -5,6 +5,7 @@ pub module
 import big { Integer }
 import scan
 import ./src/comparison
+import ./src/dwarfed
 import ./src/expr
 import ./src/facts
 import ./src/formula
@@ -14,6 +15,7 @@ import ./src/signs
 pub type Facts = facts.Facts
 pub type Refusal = refusal.Refusal
 pub type Assessment = facts.Assessment
+pub type SetAside = dwarfed.SetAside
 pub type Comparison = comparison.Comparison
 pub type Relation = comparison.Relation
 pub type Signs = signs.Signs

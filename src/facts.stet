@@ -3,12 +3,14 @@
 import big { Integer }
 import ./circles
 import ./comparison { Comparison, Relation, is_size }
+import ./dwarfed { SetAside }
 import ./expr { Expr }
 import ./formula
 import ./inquiry
 import ./premises { Premises }
 import ./quantities { Quantities }
 import ./refusal { Refusal }
+import ./search { Search }
 import ./signs { Signs }
 import ./sum { Sum }
 import ./world { World }
@@ -28,6 +30,11 @@ pub data Assessment {
 
   // It's enough that in each of those, the large side is over this many times the small one.
   margin: Integer,
+
+  // What's left once the dwarfed terms are set aside. If its terms oppose each other they may
+  // nearly cancel, and the dwarfed ones then matter. `signs` allows for that.
+  kept: Expr,
+  set_aside: List<SetAside>,
 }
 
 // Whether values have the declared signs, and meet every comparison that isn't of negligibility.
@@ -109,10 +116,14 @@ pub fn Facts.assess(self, expression: Expr) -> Assessment fails Refusal {
   @check_declared(expression)
   evidence = inquiry.gather(@premises, expression)
   grounds = evidence.grounds(@premises)
+  var search = Search(@premises, @premises.positions())
+  (kept, set_aside) = dwarfed.split(edit search, expression.sum)
   Assessment {
     signs: evidence.signs(grounds, expression.sum) else fail :contradictory,
     relies_on: grounds.relied_on.map(at => @premises.comparisons[at]),
     margin: grounds.margin,
+    kept: expr.of(kept),
+    set_aside,
   }
 }
 

@@ -135,12 +135,16 @@ internal fn Sum.times(self, other: Sum) -> Sum {
 }
 
 // Terms that are added come before those that are subtracted, as in "3*a + b*c - 1".
+internal fn Sum.ordered_terms(self) -> List<Term> {
+  @terms.entry_list().sorted_by(term => (term.value.negative, term.key.names))
+}
+
 pub Sum is Shown {
   fn text(self) -> Text {
     if @is_zero() { return "0" }
 
     var text = ""
-    for term in @terms.entry_list().sorted_by(term => (term.value.negative, term.key.names)) {
+    for term in @ordered_terms() {
       if term.value.negative {
         text.add(if text.is_empty() { "-" } else { " - " })
       } else if not text.is_empty() {

@@ -163,3 +163,25 @@ test "true facts are accepted, and the true sign is never ruled out" (
     expect found.margin.compare(scale.shr(20)) <= 0
   }
 }
+
+test "what's set aside is truly dwarfed by what's kept, and nothing is lost" (
+  figures: [Figure; 4],
+  pairs: [(u8, u8); 6],
+  keys: [Key; 5],
+) {
+  (expression, _) = calculate(keys, figures)
+  found = true_facts(figures, pairs).assess(expression)
+  var rest = expression.minus(found.kept)
+  for aside in found.set_aside {
+    size = size_of_terms(aside.term, figures)
+    expect size.top.is_zero()
+      or exceeds(size_of_terms(found.kept, figures), size, Integer.from_int(1_000_000))
+    rest = rest.minus(aside.term)
+  }
+
+  expect rest.is_zero()
+}
+
+fn size_of_terms(expression: Expr, figures: [Figure]) -> Fraction {
+  size_of("{expression}".trim_prefix("-").replace("-", "+"), figures)
+}

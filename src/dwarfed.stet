@@ -1,0 +1,51 @@
+// Sorts a sum's terms into those that matter and those that are dwarfed.
+//
+// It works on terms that have already been canceled, so only a term that's still there can dwarf
+// another. No sign is ever worked out from the kept terms alone.
+
+import ./check { sizes_of }
+import ./comparison { Comparison }
+import ./expr { Expr }
+import ./search { Search }
+import ./sum { Sum, Term }
+
+// A term that's negligible beside the largest terms of its expression.
+pub data SetAside {
+  term: Expr,
+
+  // The declarations of negligibility that show it. There's at least one.
+  because: List<Comparison>,
+}
+
+// Returns the terms that are kept, and those that are set aside.
+internal fn split(edit search: Search, sum: Sum) -> (Sum, List<SetAside>) {
+  var kept = Sum.zero(), set_aside = List<SetAside>()
+  if not search.premises.comparisons.any(comparison => comparison.relation is :dwarfs) {
+    return (sum, [])
+  }
+
+  sizes = sizes_of(sum)
+  factor = search.ample_factor(sizes)
+  for term in sum.ordered_terms() {
+    // The other terms dwarf this one if they outweigh an ample multiple of it.
+    goal = (copy sizes).minus(Sum.of(term.key, term.value.abs().mul(factor)))
+    because = negligibility_behind(edit search, goal)
+    if because.is_empty() {
+      kept.add_term(term.key, term.value)
+    } else {
+      set_aside.push(SetAside { term: expr.of(Sum.of(term.key, term.value)), because })
+    }
+  }
+
+  (kept, set_aside)
+}
+
+// Returns the declarations of negligibility in an argument for the goal, if there is one.
+fn negligibility_behind(edit search: Search, goal: Sum) -> List<Comparison> {
+  argument = search.argue(goal) else return []
+  positions =
+    Set.of(argument.reasons.flat_map(((reason, _)) => reason.comparisons())).keys().sorted()
+  positions
+    .map(at => search.premises.comparisons[at])
+    .filter(comparison => comparison.relation is :dwarfs)
+}
