@@ -4,18 +4,22 @@ pub module
 
 import big { Integer }
 import scan
+import ./src/assessment
 import ./src/comparison
 import ./src/dwarfed
 import ./src/expr
 import ./src/facts
 import ./src/formula
+import ./src/questions
 import ./src/refusal
 import ./src/signs
 
 pub type Facts = facts.Facts
 pub type Refusal = refusal.Refusal
-pub type Assessment = facts.Assessment
+pub type Assessment = assessment.Assessment
 pub type SetAside = dwarfed.SetAside
+pub type Pair = questions.Pair
+pub type Question = questions.Question
 pub type Comparison = comparison.Comparison
 pub type Relation = comparison.Relation
 pub type Signs = signs.Signs

@@ -1,14 +1,15 @@
 // What a user has declared, and the questions that they can ask of it.
 
-import big { Integer }
+import ./assessment { Assessment }
 import ./circles
 import ./comparison { Comparison, Relation, is_size }
-import ./dwarfed { SetAside }
+import ./dwarfed
 import ./expr { Expr }
 import ./formula
 import ./inquiry
 import ./premises { Premises }
 import ./quantities { Quantities }
+import ./questions { Open }
 import ./refusal { Refusal }
 import ./search { Search }
 import ./signs { Signs }
@@ -18,24 +19,6 @@ import ./world { World }
 // Named quantities, the signs that they may have, and how their sizes compare. It's a plain value,
 // so to try out a supposition, declare it in a copy.
 pub type Facts { premises: Premises }
-
-// What the facts say about an expression.
-pub data Assessment {
-  // The signs that couldn't be ruled out.
-  signs: Signs,
-
-  // The declarations of negligibility that `signs` rests on. There are none if it can be found
-  // without them.
-  relies_on: List<Comparison>,
-
-  // It's enough that in each of those, the large side is over this many times the small one.
-  margin: Integer,
-
-  // What's left once the dwarfed terms are set aside. If its terms oppose each other they may
-  // nearly cancel, and the dwarfed ones then matter. `signs` allows for that.
-  kept: Expr,
-  set_aside: List<SetAside>,
-}
 
 // Whether values have the declared signs, and meet every comparison that isn't of negligibility.
 spec fn Facts.allow(self, world: World) -> Bool {
@@ -116,14 +99,22 @@ pub fn Facts.assess(self, expression: Expr) -> Assessment fails Refusal {
   @check_declared(expression)
   evidence = inquiry.gather(@premises, expression)
   grounds = evidence.grounds(@premises)
-  var search = Search(@premises, @premises.positions())
+  signs = evidence.signs(grounds, expression.sum) else fail :contradictory
+
+  var search = Search(@premises, @premises.positions()), open = Open {}
   (kept, set_aside) = dwarfed.split(edit search, expression.sum)
+  if not signs.is_definite() {
+    for sum in inquiry.open_sums(edit search, expression) { open.add(edit search, sum) }
+  }
+
   Assessment {
-    signs: evidence.signs(grounds, expression.sum) else fail :contradictory,
+    signs,
     relies_on: grounds.relied_on.map(at => @premises.comparisons[at]),
     margin: grounds.margin,
     kept: expr.of(kept),
     set_aside,
+    open_comparisons: open.pairs,
+    questions: open.questions,
   }
 }
 

@@ -24,13 +24,13 @@ internal fn gather(premises: Premises, expression: Expr) -> Evidence fails Refus
     if best.signs.is_definite() { break }
 
     var search = Search(premises, usable), findings = copy best.evidence.findings
-    add_findings(edit search, sum, edit findings)
+    _ = add_findings(edit search, sum, edit findings)
     best.offer(Evidence { ..best.evidence, findings }, premises, sum)
     if best.signs.is_definite() or parts.is_empty() { continue }
 
     for edit part in parts {
       for edit factor in part.factors {
-        add_findings(edit search, factor.sum, edit factor.findings)
+        _ = add_findings(edit search, factor.sum, edit factor.findings)
       }
     }
 
@@ -38,6 +38,24 @@ internal fn gather(premises: Premises, expression: Expr) -> Evidence fails Refus
   }
 
   best.evidence
+}
+
+// Returns the sums to ask about when an expression's sign is open. For a product, those are the
+// factors whose signs are open, since that's less to find out.
+internal fn open_sums(edit search: Search, expression: Expr) -> List<Sum> fails Refusal {
+  [product, loose] = parts_of(expression) else return [expression.sum]
+  if not loose.factors[0].sum.is_zero() { return [expression.sum] }
+
+  var open = List<Sum>()
+  for factor in product.factors {
+    var findings = List<Finding>()
+    signs = add_findings(edit search, factor.sum, edit findings)
+    if not (if factor.is_squared { signs.squared() } else { signs }).is_definite() {
+      open.push(factor.sum)
+    }
+  }
+
+  open
 }
 
 data Best { evidence: Evidence, signs: Signs }
@@ -74,8 +92,9 @@ fn with_squares_paired(factored: Factored) -> Part {
   Part { factors: factors + [Factor { sum: Sum.of(factored.product, count) }] }
 }
 
-// Adds each finding that rules out another sign of the sum.
-fn add_findings(edit search: Search, sum: Sum, edit findings: List<Finding>) fails Refusal {
+// Adds each finding that rules out another sign of the sum, and returns the signs that are left.
+fn add_findings(edit search: Search, sum: Sum, edit findings: List<Finding>) -> Signs
+    fails Refusal {
   quantities = search.premises.quantities
   var signs = quantities.sum_signs(sum)
   for finding in findings {
@@ -95,4 +114,6 @@ fn add_findings(edit search: Search, sum: Sum, edit findings: List<Finding>) fai
     if narrowed != signs { findings.push(finding) }
     signs = narrowed
   }
+
+  signs
 }

@@ -57,6 +57,16 @@ internal fn Product.without(self, factor: Product) -> Product? {
   Product { names }
 }
 
+// Returns both products with the factors that they share divided out.
+internal fn Product.without_common(self, other: Product) -> (Product, Product) {
+  var own = List<Text>(), others = copy other.names
+  for name in @names {
+    if others.find(name) is some(at) { _ = others.remove(at) } else { own.push(name) }
+  }
+
+  (Product { names: own }, Product { names: others })
+}
+
 proof fn joining_multiplies(front: [Text], back: [Text], world: World) {
   claim multiplied(front + back, world) == multiplied(front, world) * multiplied(back, world)
 }

@@ -164,10 +164,12 @@ fn Search.mix(self, goal: Sum, reasons: [Reason], factor: Integer) -> Argument? 
   }
 }
 
+internal fn Search.is_nonzero(self, name: Str) -> Bool {
+  not @premises.quantities.signs(name).may_be_zero or @nonzero_by.has(name)
+}
+
 fn Search.is_strict(self, reason: Reason) -> Bool {
-  @strict_unless_zero(reason) is some(product) and product.names.all(name => {
-    not @premises.quantities.signs(name).may_be_zero or @nonzero_by.has(name)
-  })
+  @strict_unless_zero(reason) is some(product) and product.names.all(name => @is_nonzero(name))
 }
 
 // If the reason's gap is above zero as long as some product is, returns that product.

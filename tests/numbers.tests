@@ -38,6 +38,8 @@ type Halves = Int where -4 <= it <= 4
 type Order = Int where -1 <= it <= 1
 data Figure { halves: Halves, order: Order, declared: Signs }
 
+fn Figure.sign(self) -> Signs { [Signs.negative, :zero, :positive][@halves.sign() + 1] }
+
 fn Figure.value(self) -> Fraction {
   Fraction { top: scale.pow(@order + 1).mul_int(@halves), bottom: scale.mul_int(2) }
 }
@@ -78,31 +80,28 @@ fn true_facts(figures: [Figure], pairs: [(u8, u8)]) -> Facts {
   for at, figure in figures {
     _ = facts.declare(
       sides[at],
-      if allows(figure.declared, figure.value()) {
-        figure.declared
-      } else {
-        [Signs.negative, :zero, :positive][figure.halves.sign() + 1]
-      },
+      if allows(figure.declared, figure.value()) { figure.declared } else { figure.sign() },
     )
   }
 
   for (first, second) in pairs {
-    var left = sides[first % sides.size], right = sides[second % sides.size]
-    if exceeds(size_of(right, figures), size_of(left, figures), Integer.from_int(1)) {
-      swap(edit left, edit right)
-    }
-
-    (large, small) = (size_of(left, figures), size_of(right, figures))
-    if exceeds(large, small, scale.shr(20)) {
-      facts.negligible(rough.parse(right), beside: rough.parse(left))
-    } else if exceeds(large, small, Integer.from_int(1)) {
-      facts.larger(rough.parse(left), than: rough.parse(right))
-    } else {
-      facts.same_size(rough.parse(left), rough.parse(right))
-    }
+    declare_truth(edit facts, sides[first % sides.size], sides[second % sides.size], figures)
   }
 
   facts
+}
+
+fn declare_truth(edit facts: Facts, first: Str, second: Str, figures: [Figure]) {
+  is_reversed = exceeds(size_of(second, figures), size_of(first, figures), Integer.from_int(1))
+  (left, right) = if is_reversed { (second, first) } else { (first, second) }
+  (large, small) = (size_of(left, figures), size_of(right, figures))
+  if exceeds(large, small, scale.shr(20)) {
+    facts.negligible(rough.parse(right), beside: rough.parse(left))
+  } else if exceeds(large, small, Integer.from_int(1)) {
+    facts.larger(rough.parse(left), than: rough.parse(right))
+  } else {
+    facts.same_size(rough.parse(left), rough.parse(right))
+  }
 }
 
 type Quantity = Int where 0 <= it <= 3
@@ -180,6 +179,30 @@ test "what's set aside is truly dwarfed by what's kept, and nothing is lost" (
   }
 
   expect rest.is_zero()
+}
+
+test "answering the questions truly leads to the true sign" (
+  figures: [Figure; 4],
+  pairs: [(u8, u8); 3],
+  keys: [Key; 7],
+) {
+  var facts = true_facts(figures, pairs)
+  (expression, value) = calculate(keys, figures)
+
+  // Each round settles one of the four quantities' signs, or else the sizes.
+  for _ in 0..6 {
+    found = facts.assess(expression)
+    expect allows(found.signs, value)
+    expect found.questions.is_empty() == found.signs.is_definite()
+    for question in found.questions {
+      match question {
+        :sign(name) => facts.narrow(name, figures[name[0] - 'a'].sign())
+        :sizes(pair) => declare_truth(edit facts, "{pair.first}", "{pair.second}", figures)
+      }
+    }
+  }
+
+  expect facts.assess(expression).signs.is_definite()
 }
 
 fn size_of_terms(expression: Expr, figures: [Figure]) -> Fraction {
