@@ -7,7 +7,7 @@ import ./check { sizes_of }
 import ./comparison { Comparison }
 import ./expr { Expr }
 import ./search { Search }
-import ./sum { Sum, Term }
+import ./sum { Sum }
 
 // A term that's negligible beside the largest terms of its expression.
 pub data SetAside {
@@ -26,10 +26,16 @@ internal fn split(edit search: Search, sum: Sum) -> (Sum, List<SetAside>) {
 
   sizes = sizes_of(sum)
   factor = search.ample_factor(sizes)
+  large = large_term(edit search, sum)
   for term in sum.ordered_terms() {
-    // The other terms dwarf this one if they outweigh an ample multiple of it.
-    goal = (copy sizes).minus(Sum.of(term.key, term.value.abs().mul(factor)))
-    because = negligibility_behind(edit search, goal)
+    // The other terms dwarf this one if they outweigh an ample multiple of it. Often one of them
+    // dwarfs most of the rest, and trying that first saves comparing every two terms.
+    multiple = Sum.of(term.key, term.value.abs().mul(factor))
+    var because = negligibility_behind(edit search, (copy large).minus(multiple))
+    if because.is_empty() {
+      because = negligibility_behind(edit search, (copy sizes).minus(multiple))
+    }
+
     if because.is_empty() {
       kept.add_term(term.key, term.value)
     } else {
@@ -38,6 +44,16 @@ internal fn split(edit search: Search, sum: Sum) -> (Sum, List<SetAside>) {
   }
 
   (kept, set_aside)
+}
+
+// Returns the size of a term's product. If one is known to be the largest, it's that one.
+fn large_term(edit search: Search, sum: Sum) -> Sum {
+  var large = Sum.zero()
+  for product, _ in sum.terms {
+    if search.argue(Sum.of(product).minus(large)) is not none { large = Sum.of(product) }
+  }
+
+  large
 }
 
 // Returns the declarations of negligibility in an argument for the goal, if there is one.

@@ -23,11 +23,8 @@ internal fn gather(premises: Premises, expression: Expr) -> Evidence fails Refus
   for usable in passes {
     if best.signs.is_definite() { break }
 
-    var search = Search(premises, usable), findings = copy best.evidence.findings
-    _ = add_findings(edit search, sum, edit findings)
-    best.offer(Evidence { ..best.evidence, findings }, premises, sum)
-    if best.signs.is_definite() or parts.is_empty() { continue }
-
+    // Factors come first, since they have far fewer terms than their product.
+    var search = Search(premises, usable)
     for edit part in parts {
       for edit factor in part.factors {
         _ = add_findings(edit search, factor.sum, edit factor.findings)
@@ -35,6 +32,11 @@ internal fn gather(premises: Premises, expression: Expr) -> Evidence fails Refus
     }
 
     best.offer(Evidence { ..best.evidence, parts }, premises, sum)
+    if best.signs.is_definite() { break }
+
+    var findings = copy best.evidence.findings
+    _ = add_findings(edit search, sum, edit findings)
+    best.offer(Evidence { ..best.evidence, findings }, premises, sum)
   }
 
   best.evidence

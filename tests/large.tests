@@ -1,0 +1,26 @@
+// Sizes well beyond a first sketch of a design.
+
+import rough { Facts }
+import ./helpers { assess, positive, state }
+
+fn numbered(count: Size) -> Facts { positive(List.filled_by(count, n => "x{n}").join(" ")) }
+
+test "a hundred terms are weighed against each other" {
+  var facts = numbered(100)
+  for n in 1..100 { state(edit facts, "x{n - 1} > x{n}") }
+  found = assess(facts, List.filled_by(50, n => "x{2 * n} - x{2 * n + 1}").join(" + "))
+  expect found.signs == :positive
+}
+
+test "a product of a thousand terms comes down to one" {
+  var facts = numbered(20)
+  for n in 1..20 { state(edit facts, "x{n} << x{n - 1}") }
+  found = assess(facts, List.filled_by(10, n => "(x{2 * n} - x{2 * n + 1})").join("*"))
+  expect found.signs == :positive and found.relies_on.size == 10 and found.set_aside.size == 1023
+}
+
+test "a circle of three hundred comparisons is refused" {
+  var facts = numbered(300)
+  for n in 1..300 { state(edit facts, "x{n - 1} > x{n}") }
+  expect state(edit facts, "x299 > x0") fails :circular(_)
+}
