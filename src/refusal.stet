@@ -6,7 +6,7 @@ pub type Refusal =
   | already_declared(Text)
   | not_declared(Text)
   | not_a_size(Text)  // This side of a comparison is 0, or both adds and subtracts.
-  | circular(List<Comparison>)  // These can't all be true. The latest comes first.
+  | circular(List<Comparison>)  // The comparisons in the circle, with the refused one first.
   | cannot_be_zero(Text)  // This quantity is declared zero, and a comparison needs it not to be.
   | no_sign_left(Text)  // This quantity was declared not to have any of the given signs.
   | contradictory  // The facts turned out to leave an expression no sign at all.

@@ -13,6 +13,9 @@ test "a circle is refused, whatever it's made of and whatever the signs" {
     "a > b; a = b",
     "a > b; b = a",
     "a = b; b = c; c > a",
+    "a = b; a*a*a > b*b*b",
+    "a = b; b = c; c = d; a*e > d*e",
+    "a*c = b*c; a > b; c > d",
     "a > b; b*c > a*c",
     "a > b; b*b > a*a",
     "a*b > c*d; c*e > a*f; d*f > b*e",
@@ -79,4 +82,38 @@ test "a sign can be narrowed, but not against what's declared" {
   expect facts.narrow("g", :positive) fails :not_declared("g")
   facts.narrow("b", :nonzero)
   expect facts.assess(rough.parse("b")).signs == :positive
+}
+
+test "equal products needn't have equal factors, while a common one may be zero" {
+  _ = given("a*c = b*c; a > b", :nonnegative)
+}
+
+test "a contradiction that isn't a circle can be accepted, and is reported where it shows" {
+  facts = given("2*a*b > a*a + b*b")
+  expect facts.assess(rough.parse("(a - b)*(a - b)")) fails :contradictory
+}
+
+const sides: List<Text> = [
+  "a", "b", "c", "1", "2*a", "a*b", "a*c", "b*c", "b*b", "a + b", "b + 2*c", "a*a + 1",
+]
+
+// The claims are arbitrary, so those that are accepted may still contradict each other.
+test "once a claim is accepted, its opposite is refused" (
+  signs: [Signs; 3],
+  claims: [(u8, u8, u8); 6],
+) {
+  var facts = rough.Facts.new()
+  for at, own in signs { _ = facts.declare(sides[at], own) }
+  for (left, kind, right) in claims {
+    (first, second) = (sides[left % sides.size], sides[right % sides.size])
+    state(edit facts, "{first} {[">", "<<", "="][kind % 3]} {second}") catch rough.Refusal(_) {
+      continue
+    }
+
+    opposite = if kind % 3 == 1 { "{first} > {second}" } else { "{second} > {first}" }
+    expect state(edit facts, opposite) fails :circular(_) | :cannot_be_zero(_)
+    _ = facts.assess(rough.parse("({first} - ({second}))*(a - b) + c")) catch :contradictory {
+      return
+    }
+  }
 }
