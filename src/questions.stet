@@ -32,30 +32,50 @@ internal data Open { pairs: List<Pair> = [], questions: List<Question> = [] }
 internal fn Open.add(edit self, edit search: Search, sum: Sum) {
   (kept, _) = dwarfed.split(edit search, sum)
   for pair in unordered_pairs(edit search, kept) { @pairs.push_unique(pair) }
-  for question in questions(search, sum, kept) { @questions.push_unique(question) }
+  for question in questions(edit search, sum, kept) { @questions.push_unique(question) }
 }
 
-fn questions(search: Search, sum: Sum, kept: Sum) -> List<Question> {
+fn questions(edit search: Search, sum: Sum, kept: Sum) -> List<Question> {
   // Terms can't be weighed against each other until it's known which way each one pushes.
-  for terms in [kept, sum] {
-    undirected = terms.ordered_terms().flat_map(term => two_way_factors(search, term.key))
-    if not undirected.is_empty() { return undirected.map(name => :sign(name)) }
+  of_kept = direction_questions(search, kept)
+  if not of_kept.is_empty() { return of_kept }
+
+  // A dwarfed term's sign only matters if the kept terms nearly cancel, so ask about them first.
+  of_dwarfed = direction_questions(search, sum)
+  if not of_dwarfed.is_empty() {
+    pair = opposed_sides(search, kept) else return of_dwarfed
+    if is_ordered(edit search, (copy pair.first.sum).minus(pair.second.sum)) { return of_dwarfed }
+
+    return [Question.sizes(pair)] + of_dwarfed
   }
 
-  var up = Sum.zero(), down = Sum.zero(), may_be_zero = List<Text>()
-  for term in sum.ordered_terms() {
-    signs = search.premises.quantities.term_signs(term.key, term.value)
-    if signs is :zero { continue }
+  if opposed_sides(search, sum) is some(pair) { return [:sizes(pair)] }
 
-    edit side = if signs.may_be_positive { up } else { down }
-    side.add_term(term.key, term.value.abs())
-    may_be_zero.extend(term.key.names.filter(name => not search.is_nonzero(name)))
+  // Nothing pushes the other way, so all that's open is whether anything pushes at all.
+  sum.ordered_terms()
+    .filter(term => search.premises.quantities.product_signs(term.key) is not :zero)
+    .flat_map(term => term.key.names.filter(name => not search.is_nonzero(name)))
+    .map(name => :sign(name))
+}
+
+// Returns the sizes of all that pushes a sum up, and of all that pushes it down, if there are both.
+fn opposed_sides(search: Search, sum: Sum) -> Pair? {
+  var up = Sum.zero(), down = Sum.zero()
+  for product, count in sum.terms {
+    signs = search.premises.quantities.term_signs(product, count)
+    if signs.may_be_positive { up.add_term(product, count.abs()) }
+    if signs.may_be_negative { down.add_term(product, count.abs()) }
   }
 
-  // If nothing pushes the other way, all that's open is whether anything pushes at all.
-  if up.is_zero() or down.is_zero() { return may_be_zero.map(name => :sign(name)) }
+  if up.is_zero() or down.is_zero() {
+    none
+  } else {
+    Pair { first: expr.of(up), second: expr.of(down) }
+  }
+}
 
-  [:sizes(Pair { first: expr.of(up), second: expr.of(down) })]
+fn direction_questions(search: Search, sum: Sum) -> List<Question> {
+  sum.ordered_terms().flat_map(term => two_way_factors(search, term.key)).map(name => :sign(name))
 }
 
 // Returns the quantities that leave a product's direction open. Those that are squared don't.

@@ -35,6 +35,9 @@ test "a sign is asked for only where it matters, and a dwarfed term's comes last
   declare_all(edit facts, "x y z", :unknown)
   state(edit facts, "y << x")
   expect assess(facts, "x + y + z*z").questions == [:sign("x")]
+  state(edit facts, "z << a")
+  expect texts(assess(facts, "a - b + z").questions)
+    == ["Which is larger in size, a or b?", "What is the sign of z?"]
   expect assess(facts, "z*z + y*y").questions == [:sign("y"), :sign("z")]
   expect texts(assess(facts, "x + z").open_comparisons) == ["x against z"]
 }
