@@ -27,6 +27,26 @@ pub data Assessment {
   open_comparisons: List<Pair>,
 
   // What would settle the sign, which is nothing just when it's definite. Declare the answers and
-  // assess again. Signs are asked for before sizes, so there may then be more.
+  // assess again. If a sign was asked for, there may then be more.
   questions: List<Question>,
+}
+
+// A report for people, with a line for each thing to say.
+pub Assessment is Shown {
+  fn text(self) -> Text {
+    var lines: List<Text> = ["sign: {@signs.words}"]
+    for comparison in @relies_on { lines.push("relies on: {comparison}") }
+    if not @relies_on.is_empty() { lines.push("margin: a ratio above {@margin} is enough") }
+
+    lines.push("kept: {@kept}")
+    for aside in @set_aside {
+      lines.push(
+        "set aside: {aside.term}, as {aside.because.map(reason => "{reason}").join(" and ")}"
+      )
+    }
+
+    for pair in @open_comparisons { lines.push("open: {pair}") }
+    for question in @questions { lines.push("to settle: {question}") }
+    lines.join("\n")
+  }
 }
