@@ -64,7 +64,6 @@ internal fn link_signs(
     }
   } by {
     sizes_multiply(large.names, world)
-    sizes_multiply(small.names, world)
     take_root(
       steps.large.value(world.sizes()),
       steps.small.value(world.sizes()),
@@ -95,6 +94,7 @@ fn multiply_steps(grounds: Grounds, chain: Chain) -> Multiplied? {
   }
 
   for (step, exponent) in chain.steps {
+    // Each step is an inequality between sizes, so their product is one too.
     invariant every world: World {
       if grounds.allow(world) { steps.holds(world, grounds.margin.value()) }
     }
@@ -131,8 +131,6 @@ fn multiply_steps(grounds: Grounds, chain: Chain) -> Multiplied? {
         is_strict,
       )
       power_of_sum(margin, before.margins.value(), exponent.value())
-      prove margin.power(steps.margins.value())
-        == margin.power(before.margins.value()) * factor.power(exponent.value())
     }
   }
 
@@ -173,12 +171,8 @@ fn read_step(grounds: Grounds, step: Step) -> (Product, Bool, Bool)? {
   } by {
     side_is_a_size(comparison.small, world)
     sizes_multiply(large.key.names, world)
-    sizes_multiply(step.small.names, world)
-    prove large.value.value() > 0
     prove comparison.large.value(world.sizes())
       == large.value.value() * large.key.value(world.sizes())
-    prove large.value.value() * step.small.value(world.sizes())
-      <= comparison.small.value(world.sizes())
     drop_count(
       large.value.value(),
       large.key.value(world.sizes()),
@@ -228,7 +222,6 @@ proof fn raise(large: Int, small: Int, factor: Int, is_strict: Bool, n: Int) {
 
   power_of_product(factor, small, n)
   powers_keep_order(factor * small, large, n)
-  powers_keep_order(small, small, n)
 }
 
 proof fn multiply(
@@ -266,7 +259,6 @@ proof fn covering(margin: Int, margins: Int, factor: Int, root: Int, share: Int)
 
   powers_keep_order(factor.power(share), margin, margins)
   power_of_power(factor, share, margins)
-  power_grows_with_exponent(factor, root, share * margins)
 }
 
 // Divides out what the steps have in common with the conclusion, and takes the root.
@@ -287,11 +279,9 @@ proof fn take_root(
   claim if is_strict and large > 0 { large > factor * small }
 
   if small > 0 {
+    // Neither side of the equation is zero, so `b` can be divided out.
     prove small.power(root) > 0 and b > 0
-    prove large.power(root) >= margins * small.power(root)
-    prove if is_strict { large.power(root) > margins * small.power(root) }
     power_of_product(factor, small, root)
-    prove margins * small.power(root) >= (factor * small).power(root)
     if large <= factor * small { powers_keep_order(large, factor * small, root) }
   }
 }

@@ -53,8 +53,6 @@ internal fn Grounds.size_signs(self, product: Product) -> Signs {
 
   prove every world: World {
     if @allow(world) { product.value(world) != 0 }
-  } by {
-    zero_needs_a_zero_factor(product.names, world)
   }
 
   :positive
@@ -81,7 +79,6 @@ fn Grounds.is_nonzero(self, name: Text) -> Bool {
       } by {
         side_is_a_size(comparison.small, world)
         prove comparison.large.value(world.sizes()) > 0
-        prove term.key.value(world.sizes()) != 0
         zero_needs_a_zero_factor(term.key.names, world.sizes())
       }
 

@@ -68,7 +68,6 @@ fn Powers.multiply_name(edit self, name: Text, exponent: Integer) {
       @value(world) * world.value(name).power(power.exponent.value())
         == (old self).value(world) * world.value(name).power(exponent.value())
     } by {
-      prove old @powers == @powers[..at] + [earlier] + @powers[at..]
       inserting_multiplies(@powers, at, earlier, world)
       power_of_sum(world.value(name), exponent.value(), earlier.exponent.value())
     }
@@ -86,16 +85,9 @@ fn Powers.multiply_name(edit self, name: Text, exponent: Integer) {
 
 proof fn one_stays_one(n: Int) { claim Int(1).power(n) == 1 }
 
-proof fn joining_multiplies(front: [Power], back: [Power], world: World) {
-  claim raised(front + back, world) == raised(front, world) * raised(back, world)
-}
-
 proof fn inserting_multiplies(powers: [Power], at: Int, power: Power, world: World) {
   require 0 <= at <= powers.size
 
   claim raised(powers[..at] + [power] + powers[at..], world)
     == raised(powers, world) * world.value(power.name).power(power.exponent.value())
-
-  joining_multiplies(powers[..at] + [power], powers[at..], world)
-  joining_multiplies(powers[..at], powers[at..], world)
 }

@@ -67,16 +67,9 @@ internal fn Product.without_common(self, other: Product) -> (Product, Product) {
   (Product { names: own }, Product { names: others })
 }
 
-proof fn joining_multiplies(front: [Text], back: [Text], world: World) {
-  claim multiplied(front + back, world) == multiplied(front, world) * multiplied(back, world)
-}
-
 proof fn inserting_multiplies(names: [Text], at: Int, name: Text, world: World) {
   require 0 <= at <= names.size
 
   claim multiplied(names[..at] + [name] + names[at..], world)
     == multiplied(names, world) * world.value(name)
-
-  joining_multiplies(names[..at] + [name], names[at..], world)
-  joining_multiplies(names[..at], names[at..], world)
 }

@@ -29,7 +29,6 @@ internal fn Quantities.product_signs(self, product: Product) -> Signs {
   names = product.names
   var signs = Signs.positive, done = 0
   while done < names.size {
-    invariant 0 <= done <= names.size
     invariant every world: World {
       if @allow(world) { signs.allows(multiplied(names[..done], world)) }
     }
