@@ -16,3 +16,15 @@
 4. Terms cancel before any are neglected, so a small term is still there when the large ones go.
 5. A size claim that goes in a circle is refused, and a refusal leaves my facts as they were.
 6. If the sign is open, I'm told what to find out, and I can give the answer back as a fact.
+
+## Other rules
+- Being negligible beside something includes being smaller than it, and a sign that uses only that
+  much still lists the reliance.
+- Whatever is larger than something, or dwarfs it, isn't zero, even if its declared signs allow zero.
+- A name has letters of any script, digits and underscores, doesn't begin with a digit, and is
+  declared once. A name that cancels out of an expression needn't have been declared.
+- Declaring a comparison twice is harmless, and so is a circle of equal sizes.
+- A side of a comparison can't be 0, or both add and subtract. A minus on all of it is ignored.
+- `relies_on` is enough for the sign, but needn't be the shortest list that is.
+- A product's questions and open comparisons are about its open factors, and an open comparison
+  leaves out the factors that its two terms share.
