@@ -69,7 +69,7 @@ Signs come from all the terms, and not from `kept`. If `a` is larger than `b` an
 
 ## What's proved
 The prover has no fractions, so these are proved for quantities that are whole numbers, of any size.
-Fractions are only tested, and so in effect is anything that's said to be smaller than 1.
+Fractions are only tested, and that includes any nonzero quantity that's smaller than 1.
 - The true sign is among those given, for any values that meet the recorded signs, the recorded
   `larger` and `same_size` comparisons, and just the listed negligibilities, by the given margin. Each
   of those is one that was recorded. The search for an argument isn't proved: its argument is checked
@@ -81,8 +81,8 @@ Fractions are only tested, and so in effect is anything that's said to be smalle
 ## What's only tested
 - That formulas are read, and declarations recorded, as they're written.
 - That circles are refused, and that true claims aren't.
-- That a sign which follows is found. For sums of three quantities, the directions are compared with
-  those that a grid of values reaches.
+- How many signs are ruled out, since the proof would allow ruling out none. For sums of three
+  quantities, the directions are compared with those that a grid of values reaches.
 - That what's set aside is dwarfed, which comparisons are open, and that true answers to the questions
   lead to the true sign.
 
