@@ -44,9 +44,9 @@ fn is_product(sum: Sum) -> Bool { sum.only_term() is some(term) and term.value.t
 
 // Returns an argument that the goal isn't negative, and if possible that it isn't zero either.
 internal fn Search.argue(edit self, goal: Sum) -> Argument? {
-  multiples = @multiples(goal)
-  reasons = @links_and_sizes(goal, multiples) + multiples
-  @mix(goal, reasons, @ample_factor(goal))
+  (multiples, factor) = (@multiples(goal), @ample_factor(goal))
+  reasons = @links_and_sizes(goal, multiples, factor) + multiples
+  @mix(goal, reasons, factor)
 }
 
 // Returns the same argument at the smallest factor for which it works.
@@ -81,7 +81,11 @@ internal fn Search.ample_factor(self, goal: Sum) -> Integer {
   one = Integer.from_int(1)
   var factor = total_count(goal).add(one)
   for reason in @multiples(goal) {
-    factor = factor.mul(total_count(reason.gap(@premises, one)).add(one))
+    // The sides are counted apart, since a term that's on both doesn't cancel at a larger factor.
+    for at in reason.comparisons() {
+      comparison = @premises.comparisons[at]
+      factor = factor.mul(total_count(comparison.large).add(total_count(comparison.small)).add(one))
+    }
   }
 
   factor
@@ -113,12 +117,16 @@ fn Search.multiples(self, goal: Sum) -> List<Reason> {
 }
 
 // Returns what's known of the products in the goal and in some multiples of comparisons.
-fn Search.links_and_sizes(edit self, goal: Sum, multiples: [Reason]) -> List<Reason> {
+fn Search.links_and_sizes(
+  edit self,
+  goal: Sum,
+  multiples: [Reason],
+  factor: Integer,
+) -> List<Reason> {
   // The goal's positive terms have to outweigh its negative ones. A comparison puts its small side
   // with the first group, as long as its large side is outweighed with the second.
   var heavy = Set<Product>(), light = Set<Product>()
-  for sum in [goal]
-      + multiples.map(reason => reason.gap(@premises, Integer.from_int(2)).negated()) {
+  for sum in [goal] + multiples.map(reason => reason.gap(@premises, factor).negated()) {
     for product, count in sum.terms {
       if count.negative { light.add(product) } else { heavy.add(product) }
     }

@@ -40,3 +40,9 @@ test "an argument cites what it used, even if only to rule out zero" {
   argument = search.argue(sum_of("a*c - b*c")) else panic("there is one")
   expect search.cited(argument) == Set.of([1, 2])
 }
+
+test "a term on both sides of a negligibility is weighed at the factor that's used" {
+  expect shown(["b+2*c >> a+c"], "b - a") == "> 0"
+  expect shown(["b+c >> a+c", "c > d"], "b - 1000*d") == "> 0"
+  expect shown(["b+1000*a >> a"], "b - a") == "> 0"
+}

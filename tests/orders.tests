@@ -1,0 +1,72 @@
+// Whether some claims are refused shouldn't depend on the order that they're made in.
+
+import random
+import rough { Signs }
+import ./helpers { given, state }
+
+fn orders(claims: [Text]) -> List<List<Text>> {
+  if claims.is_empty() { return [[]] }
+
+  var all = List<List<Text>>()
+  for at, last in claims {
+    for rest in orders(claims[..at] + claims[at + 1..]) { all.push(rest + [last]) }
+  }
+
+  all
+}
+
+fn is_refused(claims: [Text], signs: Signs) -> Bool {
+  var facts = given("", signs)
+  state(edit facts, claims.join("; ")) catch :circular(_) { return true }
+  false
+}
+
+// Returns the orders in which all of the claims are accepted.
+fn accepted_orders(claims: Str, signs: Signs) -> List<List<Text>> {
+  orders(claims.split(';').map(line => "{line.trim()}"))
+    .filter(order => not is_refused(order, signs))
+}
+
+test "a circle with a term on both sides of a claim is refused in every order" {
+  circle = each(
+    "a > b; a + c << b + 2*c",
+    "a > b; a + c << b + c",
+    "a > b; a + 3*c << b + 6*c",
+    "a + c << b + 2*c; a > d; d > b",
+    "1000*a + c << 1000*a + b; 5000*a > b",
+  )
+
+  expect accepted_orders(circle, each(Signs.positive, :negative, :nonnegative, :unknown)).is_empty()
+}
+
+// Returns a claim between two sums of the terms.
+fn drawn_claim(edit rng: random.Rng, terms: [Str]) -> Text {
+  var sides = List<Text>()
+  for _ in 0..2 {
+    var side = List<Text>()
+    for _ in 0..=rng.below(2) {
+      side.push("{[1, 1, 1, 2][rng.below(4)]}*{terms[rng.below(terms.size)]}")
+    }
+
+    sides.push(side.join(" + "))
+  }
+
+  sides.join([" > ", " > ", " << ", " = "][rng.below(4)])
+}
+
+fn expect_same_in_every_order(seed: u64, terms: [Str]) {
+  var rng = random.new(seed), claims = List<Text>()
+  signs = [Signs.positive, :unknown][rng.below(2)]
+
+  // Most claims are unrelated or impossible by themselves, so it keeps adding to those accepted.
+  for _ in 0..8 {
+    claims.push(drawn_claim(edit rng, terms))
+    refused = is_refused(claims, signs)
+    for order in orders(claims) { expect (order, is_refused(order, signs)) == (order, refused) }
+    if refused or claims.size == 3 { _ = claims.pop() }
+  }
+}
+
+test "claims about sums are refused in every order or in none" (seed: u64) {
+  expect_same_in_every_order(seed, ["a", "b", "c", "1"])
+}
