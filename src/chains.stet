@@ -29,7 +29,14 @@ internal fn Chain.dwarfs(self) -> Bool { not @margins.is_zero() }
 // `ratio` is the logarithm of the large product over the small one.
 data Edge { step: Step, relation: Relation, ratio: Sum }
 
-internal type Chains { edges: List<Edge>, downward: Reach, upward: Reach }
+internal type Chains {
+  edges: List<Edge>,
+  downward: Reach,
+  upward: Reach,
+
+  // The answers so far, since arguments about one set of claims mostly need the same chains.
+  known: Map<(Product, Product), Chain?> = Map(),
+}
 
 // Uses only the comparisons at the positions in `usable`.
 internal fn Chains.new(premises: Premises, usable: [Size]) -> Chains {
@@ -55,6 +62,14 @@ internal fn Chains.find(edit self, large: Product, small: Product) -> Chain? {
   candidates = below.keys().filter(at => above.has(at))
   if candidates.is_empty() { return none }
 
+  if @known.get((large, small)) is some(chain) { return chain }
+
+  chain = @strongest(candidates, large, small)
+  @known[(large, small)] = chain
+  chain
+}
+
+fn Chains.strongest(self, candidates: [Size], large: Product, small: Product) -> Chain? {
   chain = try @solve(candidates, large, small, none)
   if chain.dwarfs() { return chain }
   if @solve(candidates, large, small, :dwarfs) is some(stronger) { return stronger }

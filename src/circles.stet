@@ -1,4 +1,7 @@
-// Refuses a comparison whose opposite already follows.
+// Refuses claims if the opposite of one follows from them.
+//
+// The search multiplies comparisons to match the claim that it's arguing against, so a circle may
+// show from only one of its claims. That needn't be the last one made, so each is tried.
 
 import ./argument { Argument }
 import ./comparison { Comparison }
@@ -8,32 +11,70 @@ import ./quantities { Quantities }
 import ./refusal { Refusal }
 import ./search { Search }
 import ./sum { Sum }
+import ./tangle
 
 // Returns why a comparison can't be added to the premises, if it can't.
 internal fn objection(premises: Premises, comparison: Comparison) -> Refusal? {
   // Equal sizes can be chained only once they're known not to be zero, so suppose that the
   // comparison is true, and see what that shows not to be.
+  claims = premises.stated() + [comparison]
   before = with_zeros_ruled_out(premises.quantities, premises.comparisons)
-  after = with_zeros_ruled_out(before, premises.comparisons + [comparison])
-  supposed = Premises { quantities: after, comparisons: premises.comparisons }
-  var search = Search(supposed, supposed.positions())
-  if objection_to(edit search, comparison) is some(refusal) { return refusal }
+  after = with_zeros_ruled_out(before, claims)
+  tangled = tangle.tangled(after, claims)
+  is_tangled = tangled.last() == comparison
+  changed = differing_names(before, after) + if is_tangled { comparison.names() } else { [] }
+  suspects = tangle.joined_to(changed, tangled)
+  if is_tangled {
+    others = suspects.filter(suspect => suspect != comparison)
+    if objection_among([comparison], after, others) is some(refusal) { return refusal }
 
-  // Earlier comparisons may form a circle that was possible only while equal sizes could be zero.
-  is_affected = premises.comparisons.any(earlier => {
-    not earlier.is_strict()
-      and may_be_zero(before, earlier.large)
-      and not may_be_zero(after, earlier.large)
-  })
-
-  if not is_affected { return none }
-
-  for earlier in premises.comparisons {
-    refusal = objection_to(edit search, earlier) else continue
-    return if refusal is :circular(circle) { :circular([comparison] + circle) } else { refusal }
+    // The search misses nothing about sums of quantities, or about plain products. So if there's a
+    // circle among just one of those kinds, it has shown from this claim.
+    if suspects.all(is_linear) { return none }
+    if is_plain(comparison, after) and others.all(other => is_plain(other, before)) { return none }
   }
 
-  none
+  refusal = try objection_among(suspects, after, suspects)
+  if refusal is :circular(circle) { :circular(led_by(comparison, circle)) } else { refusal }
+}
+
+// Returns why the premises' quantities can't be replaced by narrower ones, if they can't. Whether
+// a quantity is zero bears on the comparisons.
+internal fn objection_to_narrowing(premises: Premises, narrowed: Quantities) -> Refusal? {
+  before = with_zeros_ruled_out(premises.quantities, premises.comparisons)
+  after = with_zeros_ruled_out(narrowed, premises.comparisons)
+  suspects =
+    tangle.joined_to(differing_names(before, after), tangle.tangled(after, premises.stated()))
+  objection_among(suspects, after, suspects)
+}
+
+// Returns the quantities that have come to be zero, or not to be.
+fn differing_names(before: Quantities, after: Quantities) -> List<Text> {
+  after.declared.filter_map((name, signs) => {
+    if signs.squared() != before.signs(name).squared() { some(name) } else { none }
+  })
+}
+
+fn is_linear(comparison: Comparison) -> Bool {
+  comparison.large.is_linear() and comparison.small.is_linear()
+}
+
+// Whether a comparison is between two products, and chains can use all that it says.
+fn is_plain(comparison: Comparison, quantities: Quantities) -> Bool {
+  comparison.large.is_product()
+    and comparison.small.is_product()
+    and (comparison.is_strict() or not quantities.side_may_be_zero(comparison.large))
+}
+
+// Returns a circle with one claim first, and each other one once.
+fn led_by(first: Comparison, circle: [Comparison]) -> List<Comparison> {
+  var claims: List<Comparison> = [first]
+  for comparison in circle {
+    is_turned_round = not comparison.is_strict() and claims.has(comparison.turned_round())
+    if not is_turned_round { claims.push_unique(comparison) }
+  }
+
+  claims
 }
 
 // What's larger than something isn't zero, and nor is what's the same size as something that isn't.
@@ -42,21 +83,17 @@ fn with_zeros_ruled_out(quantities: Quantities, comparisons: [Comparison]) -> Qu
   while has_changed {
     has_changed = false
     for comparison in comparisons {
-      if comparison.is_strict() or not may_be_zero(narrowed, comparison.small) {
+      if comparison.is_strict() or not narrowed.side_may_be_zero(comparison.small) {
         if rule_out_zero(edit narrowed, comparison.large) { has_changed = true }
       }
 
-      if not comparison.is_strict() and not may_be_zero(narrowed, comparison.large) {
+      if not comparison.is_strict() and not narrowed.side_may_be_zero(comparison.large) {
         if rule_out_zero(edit narrowed, comparison.small) { has_changed = true }
       }
     }
   }
 
   narrowed
-}
-
-fn may_be_zero(quantities: Quantities, side: Sum) -> Bool {
-  side.terms.all((product, _) => quantities.product_signs(product).may_be_zero)
 }
 
 // If a side is one term, marks its factors as not zero. Returns whether that's news.
@@ -74,6 +111,23 @@ fn rule_out_zero(edit quantities: Quantities, side: Sum) -> Bool {
   is_news
 }
 
+// Argues against each of the suspects in turn, from the claims.
+fn objection_among(
+  suspects: [Comparison],
+  quantities: Quantities,
+  claims: [Comparison],
+) -> Refusal? {
+  var premises = Premises { quantities }
+  for stated in claims { premises.add(stated) }
+
+  var search = Search(premises, premises.positions())
+  for suspect in suspects {
+    if objection_to(edit search, suspect) is some(refusal) { return refusal }
+  }
+
+  none
+}
+
 fn objection_to(edit search: Search, comparison: Comparison) -> Refusal? {
   premises = search.premises
   argument = try argue_against(edit search, comparison)
@@ -84,9 +138,8 @@ fn objection_to(edit search: Search, comparison: Comparison) -> Refusal? {
     }
   }
 
-  :circular(
-    [comparison] + search.cited(argument).keys().sorted().map(at => premises.comparisons[at])
-  )
+  cited = search.cited(argument).keys().sorted().map(at => premises.comparisons[at])
+  :circular(led_by(comparison, cited))
 }
 
 fn argue_against(edit search: Search, comparison: Comparison) -> Argument? {

@@ -43,6 +43,11 @@ pub fn Comparison.large_side(self) -> Expr { expr.of(@large) }
 
 pub fn Comparison.small_side(self) -> Expr { expr.of(@small) }
 
+internal fn Comparison.turned_round(self) -> Comparison { Comparison(@small, @relation, @large) }
+
+// The quantities on both sides, with repeats.
+internal fn Comparison.names(self) -> List<Text> { @large.names() + @small.names() }
+
 internal fn Comparison.is_strict(self) -> Bool { @relation is not :same_size }
 
 pub Comparison is Shown {

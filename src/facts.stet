@@ -47,11 +47,11 @@ pub fn Facts.narrow(edit self, name: Str, signs: Signs) fails Refusal {
   before = @premises.quantities.declared.get(name) else fail :not_declared(name)
   after = before.intersection(signs) else fail :no_sign_left(name)
 
-  // Whether a quantity is zero bears on the comparisons, so they have to be accepted again.
-  var narrowed = Facts { premises: Premises { quantities: @premises.quantities } }
-  narrowed.premises.quantities.declared[name] = after
-  for comparison in @premises.comparisons { narrowed.add(comparison) }
-  self = narrowed
+  var narrowed = @premises.quantities
+  narrowed.declared[name] = after
+  if circles.objection_to_narrowing(@premises, narrowed) is some(refusal) { fail refusal }
+
+  @premises.quantities = narrowed
 }
 
 // Declares that the first is greater in size than the second, whatever their signs.
@@ -124,10 +124,7 @@ fn Facts.add(edit self, comparison: Comparison) fails Refusal {
   if @premises.comparisons.has(comparison) { return }
   if circles.objection(@premises, comparison) is some(refusal) { fail refusal }
 
-  @premises.comparisons.push(comparison)
-  if comparison.relation is :same_size {
-    @premises.comparisons.push(Comparison(comparison.small, :same_size, comparison.large))
-  }
+  @premises.add(comparison)
 }
 
 // Reads an expression as a side of a comparison. A minus on all of it doesn't change its size.

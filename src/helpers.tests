@@ -23,9 +23,7 @@ internal fn premises_of(lines: [Str], signs: Signs = :positive) -> Premises {
       :same_size
     }
 
-    (left, right) = (sum_of(large), sum_of(small))
-    premises.comparisons.push(Comparison(left, relation, right))
-    if relation is :same_size { premises.comparisons.push(Comparison(right, relation, left)) }
+    premises.add(Comparison(sum_of(large), relation, sum_of(small)))
   }
 
   premises

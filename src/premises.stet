@@ -11,6 +11,22 @@ internal data Premises {
   comparisons: List<Comparison> = [],
 }
 
+internal fn Premises.add(edit self, comparison: Comparison) {
+  @comparisons.push(comparison)
+  if comparison.relation is :same_size { @comparisons.push(comparison.turned_round()) }
+}
+
+// Returns the comparisons as they were added, with each one of equal sizes listed once.
+internal fn Premises.stated(self) -> List<Comparison> {
+  var stated = List<Comparison>(), is_repeat = false
+  for comparison in @comparisons {
+    if not is_repeat { stated.push(comparison) }
+    is_repeat = not is_repeat and comparison.relation is :same_size
+  }
+
+  stated
+}
+
 internal fn Premises.positions(self) -> List<Size> { List.filled_by(@comparisons.size, at => at) }
 
 // Returns a comparison's large side, if that's a single term which can't be zero. Such comparisons

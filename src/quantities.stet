@@ -72,6 +72,10 @@ internal fn Quantities.sum_signs(self, sum: Sum) -> Signs {
   signs
 }
 
+internal fn Quantities.side_may_be_zero(self, side: Sum) -> Bool {
+  side.terms.all((product, _) => @product_signs(product).may_be_zero)
+}
+
 internal fn signs_of_number(n: Integer) -> Signs {
   claim result.allows(n.value())
 

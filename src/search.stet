@@ -28,7 +28,7 @@ internal fn Search.new(premises: Premises, usable: [Size]) -> Search {
   for at in usable {
     comparison = premises.comparisons[at]
     large = premises.nonzero_large_side(comparison)
-    if large is none or not is_product(comparison.large) or not is_product(comparison.small) {
+    if large is none or not comparison.large.is_product() or not comparison.small.is_product() {
       beyond_chains.push(at)
     }
 
@@ -39,8 +39,6 @@ internal fn Search.new(premises: Premises, usable: [Size]) -> Search {
 
   Search { premises, chains: Chains(premises, usable), beyond_chains, nonzero_by }
 }
-
-fn is_product(sum: Sum) -> Bool { sum.only_term() is some(term) and term.value.to_int() == 1 }
 
 // Returns an argument that the goal isn't negative, and if possible that it isn't zero either.
 internal fn Search.argue(edit self, goal: Sum) -> Argument? {

@@ -39,6 +39,15 @@ internal fn Sum.of(product: Product, count: Integer = Integer.from_int(1)) -> Su
 
 internal fn Sum.is_zero(self) -> Bool { @terms.is_empty() }
 
+// Whether it's one product, with no number in front.
+internal fn Sum.is_product(self) -> Bool { @only_term() is some(term) and term.value.to_int() == 1 }
+
+// Whether no term multiplies quantities together.
+internal fn Sum.is_linear(self) -> Bool { @terms.all((product, _) => product.names.size <= 1) }
+
+// The quantities in its terms, with repeats.
+internal fn Sum.names(self) -> List<Text> { @terms.keys().flat_map(product => product.names) }
+
 // Returns the term, if there's just one.
 internal fn Sum.only_term(self) -> Term? {
   claim if result is some(term) { @terms.entry_list() == [term] }

@@ -15,7 +15,7 @@ pub fn assess(facts: Facts, formula: Str) -> Assessment { facts.assess(rough.par
 
 pub fn signs_of(facts: Facts, formula: Str) -> Signs { assess(facts, formula).signs }
 
-// Declares comparisons such as "a > b + c; d << a; e = b".
+// Declares comparisons such as "a > b + c; d << a; e = b", and narrower signs such as "c: zero".
 pub fn state(edit facts: Facts, comparisons: Str) {
   for line in comparisons.split(';') {
     if line.cut_text("<<") is (small, some(large)) {
@@ -24,6 +24,8 @@ pub fn state(edit facts: Facts, comparisons: Str) {
       facts.larger(rough.parse(large), than: rough.parse(small))
     } else if line.cut('=') is (first, some(second)) {
       facts.same_size(rough.parse(first), rough.parse(second))
+    } else if line.cut(':') is (name, some(signs)) {
+      facts.narrow(name.trim(), Signs.from_name(signs.trim()) else panic("those aren't signs"))
     } else {
       expect line.is_blank()
     }

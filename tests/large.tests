@@ -24,3 +24,10 @@ test "a circle of three hundred comparisons is refused" {
   for n in 1..300 { state(edit facts, "x{n - 1} > x{n}") }
   expect state(edit facts, "x299 > x0") fails :circular(_)
 }
+
+test "a chain of a hundred sums is declared, and can't be closed" {
+  var facts = numbered(202)
+  state(edit facts, "1 > x0*x1")
+  for n in 1..=100 { state(edit facts, "x{2 * n - 2} > x{2 * n} + x{2 * n + 1}") }
+  expect state(edit facts, "x200 > x0") fails :circular(_)
+}

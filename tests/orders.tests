@@ -17,7 +17,11 @@ fn orders(claims: [Text]) -> List<List<Text>> {
 
 fn is_refused(claims: [Text], signs: Signs) -> Bool {
   var facts = given("", signs)
-  state(edit facts, claims.join("; ")) catch :circular(_) { return true }
+  state(edit facts, claims.join("; ")) catch rough.Refusal(refusal) {
+    expect refusal is :circular(_) | :cannot_be_zero(_) | :no_sign_left(_)
+    return true
+  }
+
   false
 }
 
@@ -39,8 +43,45 @@ test "a circle with a term on both sides of a claim is refused in every order" {
   expect accepted_orders(circle, each(Signs.positive, :negative, :nonnegative, :unknown)).is_empty()
 }
 
-// Returns a claim between two sums of the terms.
+test "a circle that shows from only one of its claims is refused in every order" {
+  circle = each(
+    "a*c + d > b*c + 2*d; b > a",
+    "a*c > b*c + d*c; b + d > a",
+    "a*c > e; e > b*c + d*c; b + d > a",
+    "a*a + b > a + b; 1 > a",
+    "a*c + b*c > d*c + e*c; d > a; e > b",
+  )
+
+  expect accepted_orders(circle, each(Signs.positive, :negative, :nonnegative, :unknown)).is_empty()
+}
+
+test "claims that conflict only over a zero are refused in every order" {
+  circle = each(
+    "a = 2*a; a > b",
+    "a = 2*a; a: nonzero",
+    "a = b; b: zero; a > c",
+    "a*c = b*c; a > b; c = d; d > e",
+    "a*c + b*c > d; c: zero",
+    "a = b*c + d*c; c: zero; a > e",
+  )
+
+  expect accepted_orders(circle, each(Signs.nonnegative, :unknown)).is_empty()
+}
+
+test "a circle that shows from an earlier claim is listed with the refused one first" {
+  var facts = given("e > f; a*c + d > b*c + 2*d")
+  expect state(edit facts, "b = a") fails :circular(_)
+  state(edit facts, "b = a") catch e {
+    expect "{e}" == "circular: b is the same size as a; a*c + d is larger than b*c + 2*d"
+  }
+}
+
+// Returns a claim between two sums of the terms, or now and then about a zero.
 fn drawn_claim(edit rng: random.Rng, terms: [Str]) -> Text {
+  if rng.below(10) == 0 {
+    return "{terms[rng.below(3)]}: {["zero", "nonzero"][rng.below(2)]}"
+  }
+
   var sides = List<Text>()
   for _ in 0..2 {
     var side = List<Text>()
@@ -69,4 +110,8 @@ fn expect_same_in_every_order(seed: u64, terms: [Str]) {
 
 test "claims about sums are refused in every order or in none" (seed: u64) {
   expect_same_in_every_order(seed, ["a", "b", "c", "1"])
+}
+
+test "claims about products are refused in every order or in none" (seed: u64) {
+  expect_same_in_every_order(seed, ["a", "b", "c", "1", "a*b", "a*c", "b*c", "a*a"])
 }
