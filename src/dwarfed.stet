@@ -17,8 +17,9 @@ pub data SetAside {
   because: List<Comparison>,
 }
 
-// Returns the terms that are kept, and those that are set aside.
-internal fn split(edit search: Search, sum: Sum) -> (Sum, List<SetAside>) {
+// Returns the terms that are kept, and those that are set aside. Returns none if each term is
+// dwarfed by the others, which can only be true if they're all zero.
+internal fn split(edit search: Search, sum: Sum) -> (Sum, List<SetAside>)? {
   var kept = Sum.zero(), set_aside = List<SetAside>()
   if not search.premises.comparisons.any(comparison => comparison.relation is :dwarfs) {
     return (sum, [])
@@ -42,6 +43,8 @@ internal fn split(edit search: Search, sum: Sum) -> (Sum, List<SetAside>) {
       set_aside.push(SetAside { term: expr.of(Sum.of(term.key, term.value)), because })
     }
   }
+
+  if kept.is_zero() and not set_aside.is_empty() { return none }
 
   (kept, set_aside)
 }

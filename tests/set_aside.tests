@@ -23,3 +23,13 @@ test "each term that's set aside comes with its reason" {
   expect texts(found.set_aside.map(aside => aside.term)) == ["-b"]
   expect texts(found.set_aside[0].because) == ["b is negligible beside a"]
 }
+
+test "terms that all have to be zero aren't set aside for each other" {
+  found = assess(given("1 << a; a*b = b", :unknown), "a*a*b - b")
+  expect found.signs == :zero and found.set_aside.is_empty() and "{found.kept}" == "a*a*b - b"
+}
+
+test "terms that dwarf each other and can't be zero show that the facts conflict" {
+  facts = given("3 << 1 + 3*c*c; c*c + 1 > a*c; c*c = a")
+  expect assess(facts, "2*c + a*c - 1 - 3*a") fails :contradictory
+}
