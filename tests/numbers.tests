@@ -2,7 +2,8 @@
 // package.
 
 import big { Integer }
-import rough { Expr, Facts, Signs }
+import rough { Assessment, Expr, Facts, Relation, Signs }
+import ./helpers { given }
 
 data Fraction { top: Integer, bottom: Integer }
 
@@ -22,6 +23,8 @@ fn Fraction.plus(self, other: Fraction) -> Fraction {
 }
 
 fn Fraction.minus(self, other: Fraction) -> Fraction { @plus(other.times(whole(-1))) }
+
+fn Fraction.size(self) -> Fraction { Fraction { ..self, top: @top.abs() } }
 
 fn allows(signs: Signs, value: Fraction) -> Bool {
   match value.top.sign() {
@@ -44,25 +47,24 @@ fn Figure.value(self) -> Fraction {
   Fraction { top: scale.pow(@order + 1).mul_int(@halves), bottom: scale.mul_int(2) }
 }
 
-// Works out a formula with no parentheses, such as a side of a comparison, on the figures' sizes.
-fn size_of(side: Str, figures: [Figure]) -> Fraction {
+// Works out a formula with no parentheses, such as "2*a + -3*b*c", given the values of a to d.
+fn value_of(formula: Str, values: [Fraction]) -> Fraction {
   var total = whole(0)
-  for term in side.split('+') {
+  for term in formula.split('+') {
     var product = whole(1)
     for word in term.split('*') {
-      factor = if word.trim().to_int() is some(n) {
-        whole(n)
-      } else {
-        figures[word.trim()[0] - 'a'].value()
-      }
-
-      product = product.times(Fraction { ..factor, top: factor.top.abs() })
+      factor = if word.trim().to_int() is some(n) { whole(n) } else { values[word.trim()[0] - 'a'] }
+      product = product.times(factor)
     }
 
     total = total.plus(product)
   }
 
   total
+}
+
+fn size_of(side: Str, figures: [Figure]) -> Fraction {
+  value_of(side, figures.map(figure => figure.value().size()))
 }
 
 fn exceeds(large: Fraction, small: Fraction, times: Integer) -> Bool {
@@ -91,16 +93,30 @@ fn true_facts(figures: [Figure], pairs: [(u8, u8)]) -> Facts {
   facts
 }
 
-fn declare_truth(edit facts: Facts, first: Str, second: Str, figures: [Figure]) {
+data Claim { large: Text, relation: Relation, small: Text }
+
+fn true_claim(first: Str, second: Str, figures: [Figure]) -> Claim {
   is_reversed = exceeds(size_of(second, figures), size_of(first, figures), Integer.from_int(1))
   (left, right) = if is_reversed { (second, first) } else { (first, second) }
   (large, small) = (size_of(left, figures), size_of(right, figures))
-  if exceeds(large, small, scale.shr(20)) {
-    facts.negligible(rough.parse(right), beside: rough.parse(left))
+  relation: Relation = if exceeds(large, small, scale.shr(20)) {
+    :dwarfs
   } else if exceeds(large, small, Integer.from_int(1)) {
-    facts.larger(rough.parse(left), than: rough.parse(right))
+    :larger
   } else {
-    facts.same_size(rough.parse(left), rough.parse(right))
+    :same_size
+  }
+
+  Claim { large: left, relation, small: right }
+}
+
+fn declare_truth(edit facts: Facts, first: Str, second: Str, figures: [Figure]) {
+  truth = true_claim(first, second, figures)
+  (large, small) = (rough.parse(truth.large), rough.parse(truth.small))
+  match truth.relation {
+    :dwarfs => facts.negligible(small, beside: large)
+    :larger => facts.larger(large, than: small)
+    :same_size => facts.same_size(large, small)
   }
 }
 
@@ -207,4 +223,120 @@ test "answering the questions truly leads to the true sign" (
 
 fn size_of_terms(expression: Expr, figures: [Figure]) -> Fraction {
   size_of("{expression}".trim_prefix("-").replace("-", "+"), figures)
+}
+
+fn Claim.is_met(self, values: [Fraction], margin: Integer) -> Bool {
+  sizes = values.map(value => value.size())
+  (large, small) = (value_of(@large, sizes), value_of(@small, sizes))
+  match @relation {
+    :dwarfs => exceeds(large, small, margin)
+    :larger => exceeds(large, small, Integer.from_int(1))
+    :same_size => large.minus(small).top.is_zero()
+  }
+}
+
+fn listed(found: Assessment) -> List<Claim> {
+  found.relies_on.map(relied => Claim {
+    large: "{relied.large_side()}",
+    relation: relied.relation,
+    small: "{relied.small_side()}",
+  })
+}
+
+// Grows or shrinks one value for as long as the claims are met, to within a part in 2^20.
+fn push(edit values: List<Fraction>, at: Size, grows: Bool, claims: [Claim], margin: Integer) {
+  one = Integer.from_int(1)
+  coarse = [256, 128, 64, 32, 16, 8, 4, 2, 1].map(bits => (one.shl(bits), one))
+  fine = List.filled_by(20, n => (one.shl(n + 1).add(one), one.shl(n + 1)))
+  for (more, less) in coarse + fine {
+    var moved = copy values
+    step = if grows {
+      Fraction { top: more, bottom: less }
+    } else {
+      Fraction { top: less, bottom: more }
+    }
+
+    moved[at] = values[at].times(step)
+    if claims.all(stated => stated.is_met(moved, margin)) { values = moved }
+  }
+}
+
+// Starts from values that meet the claims, and moves each in turn to both ends of the room it has.
+fn keeps_its_sign(
+  formula: Str,
+  signs: Signs,
+  start: [Fraction],
+  claims: [Claim],
+  margin: Integer,
+) -> Bool {
+  expect claims.all(stated => stated.is_met(start, margin))
+
+  for grows in [true, false] {
+    var together = copy start
+    for at in 0..start.size {
+      var alone = copy start
+      push(edit alone, at, grows, claims, margin)
+
+      // Moving the values toward each other uses up several margins at once.
+      is_small = exceeds(whole(1), start[at].size(), Integer.from_int(1000))
+      push(edit together, at, grows == is_small, claims, margin)
+      if not [alone, together].all(values => allows(signs, value_of(formula, values))) {
+        return false
+      }
+    }
+  }
+
+  true
+}
+
+test "a tiny fraction may come right up to the margin" {
+  (claims, formula) = each(
+    ("a << 1", "1 + -3*a"),
+    ("a << 1", "a + -7*a*a"),
+    ("a << 1; b << 1", "1 + -2*a + -3*b"),
+    ("a*a << 1", "1 + -3*a"),
+    ("a + b << 1", "1 + -5*a"),
+    ("a << c; b << d", "c + -4*a"),
+  )
+
+  found = given(claims).assess(rough.parse(formula))
+  tiny = Fraction { ..whole(1), bottom: scale }
+  third = Fraction { ..whole(1), bottom: Integer.from_int(3) }
+  start = [tiny, tiny, third, third]
+  expect found.signs == :positive
+  expect keeps_its_sign(formula, :positive, start, listed(found), found.margin)
+
+  // These margins and lists are the least that would do, so the values have to expose smaller ones.
+  expect not keeps_its_sign(formula, :positive, start, listed(found), found.margin.add_int(-1))
+  expect not keeps_its_sign(formula, :positive, start, listed(found)[1..], found.margin)
+}
+
+type Count = Int where 1 <= it <= 9
+
+test "the sign holds where only the listed negligibilities are met, by just the margin" (
+  figures: [Figure; 4],
+  pairs: [(u8, u8); 4],
+  counts: [Count; 2],
+) {
+  facts = true_facts(figures, pairs)
+  claims = pairs.map(((first, second)) => {
+    true_claim(sides[first % sides.size], sides[second % sides.size], figures)
+  })
+
+  exact = claims.filter(stated => stated.relation is not :dwarfs)
+  for at, stated in claims {
+    if stated.relation is not :dwarfs { continue }
+
+    // The large side is set against multiples of its own small side, and of another claim's.
+    var formula = copy stated.large
+    for offset, count in counts {
+      for term in claims[(at + offset) % claims.size].small.split('+') {
+        formula.add(" + -{count}*{term}")
+      }
+
+      found = facts.assess(rough.parse(formula))
+      start = figures.map(figure => figure.value())
+      expect keeps_its_sign(formula, found.signs, start, exact + listed(found), found.margin)
+    }
+  }
 }
