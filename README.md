@@ -68,8 +68,8 @@ Signs come from all the terms, and not from `kept`. If `a` is larger than `b` an
 `a - b - c` is still open, because `a - b` may be smaller than `c`.
 
 ## What's proved
-The prover has no fractions, so these are proved for quantities that are whole numbers, of any size.
-Fractions are only tested, and that includes any nonzero quantity that's smaller than 1.
+These are proved for quantities that are any fractions, however large or tiny. They say nothing of
+irrational values, such as those that `a*a` being the same size as 2 would take.
 - The true sign is among those given, for any values that meet the recorded signs, the recorded
   `larger` and `same_size` comparisons, and just the listed negligibilities, by the given margin. Each
   of those is one that was recorded. The search for an argument isn't proved: its argument is checked

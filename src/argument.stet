@@ -6,6 +6,7 @@ import ./check_chain { share_of }
 import ./premises { Premises }
 import ./product { Product }
 import ./sum { Sum }
+import ./world { World }
 
 // Each reason says that some sum of sizes, its gap, isn't negative.
 internal type Reason =
@@ -40,6 +41,15 @@ internal fn Argument.margin(self) -> Integer {
 }
 
 internal fn Reason.gap(self, premises: Premises, factor: Integer) -> Sum {
+  claim if self is :multiple(at, by) and at < premises.comparisons.size {
+    every world: World {
+      spec comparison = premises.comparisons[at]
+      spec times = if comparison.relation is :dwarfs { factor.value() } else { 1 }
+      result.value(world) * world.one()
+        == (comparison.large.value(world) - times * comparison.small.value(world)) * by.value(world)
+    }
+  }
+
   one = Integer.from_int(1)
   match self {
     :size(product) => Sum.of(product)

@@ -139,15 +139,11 @@ fn goal_signs(grounds: Grounds, goal: Sum, argument: Argument) -> Signs {
     }
 
     (gap, gap_signs) = read_reason(grounds, reason, argument.factor) else return :unknown
-    gaps = gaps.plus(gap.times_term(Product.one(), weight))
+    gaps = gaps.plus(gap.times_number(weight))
     signs = signs.plus(gap_signs.times(signs_of_number(weight)))
   }
 
-  if gaps.minus(goal.times_term(Product.one(), argument.goal_weight)).is_zero() {
-    signs
-  } else {
-    :unknown
-  }
+  if gaps.minus(goal.times_number(argument.goal_weight)).is_zero() { signs } else { :unknown }
 }
 
 // Returns a reason's gap and the signs that it may have, or none if it mustn't be relied on.
@@ -169,7 +165,14 @@ fn read_reason(grounds: Grounds, reason: Reason, factor: Integer) -> (Sum, Signs
     }
   }
 
-  (reason.gap(grounds.premises, factor), signs)
+  gap = reason.gap(grounds.premises, factor)
+  prove if reason is :multiple(_, _) {
+    every world: World {
+      if grounds.allow(world) { signs.allows(gap.value(world.sizes()) * world.sizes().one()) }
+    }
+  }
+
+  (gap, signs)
 }
 
 // Returns the sign of a comparison's large side less its small one, which is first multiplied by

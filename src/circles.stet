@@ -151,7 +151,7 @@ fn argue_against(edit search: Search, comparison: Comparison) -> Argument? {
     :dwarfs => {
       // Nothing is negligible beside what some multiple of it would reach.
       factor = search.ample_factor(comparison.small.plus(comparison.large))
-      search.argue(comparison.small.times_term(Product.one(), factor).minus(comparison.large))
+      search.argue(comparison.small.times_number(factor).minus(comparison.large))
     }
   }
 }

@@ -1,8 +1,9 @@
 // A claim about the sizes of two things, whatever their signs.
 
+import big { Integer }
 import ./expr { Expr }
 import ./sum { Sum }
-import ./world { World }
+import ./world { World, scale_clears }
 
 pub type Relation = larger | same_size | dwarfs
 
@@ -58,4 +59,22 @@ pub Comparison is Shown {
       :dwarfs => "{@small} is negligible beside {@large}"
     }
   }
+}
+
+// The claims do cover tiny quantities. At any margin m, the positive fraction 1 / (m + 1) is
+// negligible beside 1.
+pub proof fn a_fraction_can_be_tiny(name: Text, margin: Integer) {
+  require margin.value() > 0
+
+  spec world = World {
+    numerators: SpecMap<Text, Int>().with_entry(name, 1),
+    denominator: margin.value() + 1,
+    drops_signs: false,
+  }
+
+  claim expr.quantity(name).value(world) > 0
+  claim expr.number(Integer.from_int(1)).value(world.sizes())
+    > margin.value() * expr.quantity(name).value(world.sizes())
+
+  scale_clears(world, 1)
 }

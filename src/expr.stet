@@ -15,13 +15,15 @@ internal spec fn Expr.value(self, world: World) -> Int { @sum.value(world) }
 internal fn of(take sum: Sum) -> Expr { Expr { sum, shape: :sum([]) } }
 
 internal fn quantity(name: Str) -> Expr {
-  claim every world: World { result.value(world) == world.value(name) }
+  claim every world: World {
+    result.value(world) == world.numerator(name) * world.scale(1)
+  }
 
   of(Sum.of(Product.of(name)))
 }
 
 pub fn number(n: Integer) -> Expr {
-  claim every world: World { result.value(world) == n.value() }
+  claim every world: World { result.value(world) == n.value() * world.one() }
 
   of(Sum.of(Product.one(), n))
 }
@@ -48,7 +50,9 @@ pub fn Expr.minus(take self, other: Expr) -> Expr {
 }
 
 pub fn Expr.times(self, other: Expr) -> Expr {
-  claim every world: World { result.value(world) == @value(world) * other.value(world) }
+  claim every world: World {
+    result.value(world) * world.one() == @value(world) * other.value(world)
+  }
 
   Expr { shape: shape.of_product(@sum, @shape, other.sum, other.shape), sum: @sum.times(other.sum) }
 }

@@ -63,7 +63,7 @@ internal fn Grounds.size_signs(self, product: Product) -> Signs {
 fn Grounds.is_nonzero(self, name: Text) -> Bool {
   claim if result {
     every world: World {
-      if @allow(world) { world.value(name) != 0 }
+      if @allow(world) { world.numerator(name) != 0 }
     }
   }
 
@@ -75,7 +75,7 @@ fn Grounds.is_nonzero(self, name: Text) -> Bool {
         and comparison.large.only_term() is some(term)
         and term.key.names.has(name) {
       prove every world: World {
-        if @allow(world) { world.value(name) != 0 }
+        if @allow(world) { world.numerator(name) != 0 }
       } by {
         side_is_a_size(comparison.small, world)
         prove comparison.large.value(world.sizes()) > 0
@@ -95,7 +95,7 @@ internal proof fn sizes_multiply(names: [Text], world: World) {
 }
 
 proof fn zero_needs_a_zero_factor(names: [Text], world: World) {
-  claim (multiplied(names, world) == 0) == any name in names { world.value(name) == 0 }
+  claim (multiplied(names, world) == 0) == any name in names { world.numerator(name) == 0 }
 }
 
 // A side of a comparison isn't negative, and is at least as large as each of its terms.

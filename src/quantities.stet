@@ -9,12 +9,12 @@ import ./world { World }
 internal data Quantities { declared: Map<Text, Signs> = Map() }
 
 internal spec fn Quantities.allow(self, world: World) -> Bool {
-  every name, signs in @declared { signs.allows(world.value(name)) }
+  every name, signs in @declared { signs.allows(world.numerator(name)) }
 }
 
 internal fn Quantities.signs(self, name: Str) -> Signs {
   claim every world: World {
-    if @allow(world) { result.allows(world.value(name)) }
+    if @allow(world) { result.allows(world.numerator(name)) }
   }
 
   @declared.get(name) else :unknown

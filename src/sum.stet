@@ -111,14 +111,15 @@ internal fn Sum.negated(self) -> Sum {
 
 internal fn Sum.times_term(self, product: Product, count: Integer) -> Sum {
   claim every world: World {
-    result.value(world) == @value(world) * (count.value() * product.value(world))
+    result.value(world) * world.one() == @value(world) * (count.value() * product.value(world))
   }
 
   var sum = Sum.zero()
   terms = @terms.entry_list()
   for done, term in terms {
     invariant every world: World {
-      sum.value(world) == total(terms[..done], world) * (count.value() * product.value(world))
+      sum.value(world) * world.one()
+        == total(terms[..done], world) * (count.value() * product.value(world))
     }
 
     sum.add_term(term.key.times(product), term.value.mul(count))
@@ -127,14 +128,22 @@ internal fn Sum.times_term(self, product: Product, count: Integer) -> Sum {
   sum
 }
 
+internal fn Sum.times_number(self, count: Integer) -> Sum {
+  claim every world: World { result.value(world) == @value(world) * count.value() }
+
+  @times_term(Product.one(), count)
+}
+
 internal fn Sum.times(self, other: Sum) -> Sum {
-  claim every world: World { result.value(world) == @value(world) * other.value(world) }
+  claim every world: World {
+    result.value(world) * world.one() == @value(world) * other.value(world)
+  }
 
   var sum = Sum.zero()
   terms = other.terms.entry_list()
   for done, term in terms {
     invariant every world: World {
-      sum.value(world) == @value(world) * total(terms[..done], world)
+      sum.value(world) * world.one() == @value(world) * total(terms[..done], world)
     }
 
     sum = sum.plus(@times_term(term.key, term.value))
