@@ -76,10 +76,12 @@ irrational values, such as those that `a*a` being the same size as 2 would take.
   on every call, by a check that is, and the call panics if that fails.
 - Adding, subtracting, multiplying and negating keep an expression's exact value, so no term is lost.
 - An expression minus itself has no terms left.
+- An accepted declaration, narrowing or comparison records just what was said, and keeps all that
+  was there before.
 - A refused declaration leaves the facts as they were.
 
 ## What's only tested
-- That formulas are read, and declarations recorded, as they're written.
+- That formulas are read as they're written.
 - That circles are refused, and that true claims aren't.
 - How many signs are ruled out, since the proof would allow ruling out none. For sums of three
   quantities, the directions are compared with those that a grid of values reaches.

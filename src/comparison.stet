@@ -29,6 +29,14 @@ internal spec fn Comparison.holds(self, world: World, margin: Int) -> Bool {
   }
 }
 
+// Whether this is the comparison that a caller stated.
+internal spec fn Comparison.says(self, large: Expr, relation: Relation, small: Expr) -> Bool {
+  @relation == relation and every world: World {
+    @large.value(world.sizes()) == large.size(world)
+      and @small.value(world.sizes()) == small.size(world)
+  }
+}
+
 // Whether a sum can be a side. With a minus in it, it could be negative, and so not a size.
 internal fn is_size(sum: Sum) -> Bool {
   not sum.is_zero() and sum.terms.all((_, count) => not count.negative)

@@ -12,6 +12,10 @@ pub type Expr { internal readonly sum: Sum, internal readonly shape: Shape }
 
 internal spec fn Expr.value(self, world: World) -> Int { @sum.value(world) }
 
+// What the expression stands for as a side of a comparison. Each name stands for its quantity's
+// size, and a minus on all of it is ignored.
+internal spec fn Expr.size(self, world: World) -> Int { @value(world.sizes()).abs() }
+
 internal fn of(take sum: Sum) -> Expr { Expr { sum, shape: :sum([]) } }
 
 internal fn quantity(name: Str) -> Expr {

@@ -6,6 +6,7 @@ import ./comparison { Comparison, Relation, is_size }
 import ./dwarfed
 import ./expr { Expr }
 import ./formula
+import ./grounds { side_is_a_size }
 import ./inquiry
 import ./premises { Premises }
 import ./quantities { Quantities }
@@ -13,7 +14,7 @@ import ./questions { Open }
 import ./refusal { Refusal }
 import ./search { Search }
 import ./signs { Signs }
-import ./sum { Sum }
+import ./sum { Sum, equal_sums_agree }
 import ./world { World }
 
 // Named quantities, the signs that they may have, and how their sizes compare. It's a plain value,
@@ -27,11 +28,46 @@ spec fn Facts.allow(self, world: World) -> Bool {
   }
 }
 
-pub fn Facts.new() -> Facts { Facts { premises: Premises {} } }
+// Whether the facts are those from before and one comparison, which says just what the caller did.
+// It isn't listed again if it was there already.
+spec fn Facts.adds_to(self, before: Facts, large: Expr, relation: Relation, small: Expr) -> Bool {
+  (earlier, comparisons) = (before.premises.comparisons, @premises.comparisons)
+  identical(@premises.quantities, before.premises.quantities)
+    and earlier.size <= comparisons.size
+    and identical(comparisons[..earlier.size], earlier)
+    and (any comparison in comparisons { comparison.says(large, relation, small) })
+    and every at in earlier.size..comparisons.size {
+      comparisons[at].says(large, relation, small)
+        or (relation is :same_size and comparisons[at].says(small, relation, large))
+    }
+}
+
+// Whether the facts are those from before, apart from the signs of one quantity.
+spec fn Facts.differ_only_in(self, before: Facts, name: Text) -> Bool {
+  identical(@premises.comparisons, before.premises.comparisons)
+    and every other: Text { other == name or @declared(other) == before.declared(other) }
+}
+
+spec fn Facts.declared(self, name: Text) -> Signs? { @premises.quantities.declared.get(name) }
+
+pub fn Facts.new() -> Facts {
+  claim result.premises.comparisons.is_empty()
+    and every name: Text { result.declared(name) is none }
+
+  Facts { premises: Premises {} }
+}
 
 // Declares a quantity and the signs that it may have, and returns it as an expression.
 pub fn Facts.declare(edit self, name: Str, signs: Signs) -> Expr fails Refusal {
+  claim fails == (not formula.is_name(name) or (old self).declared(name) is not none)
   claim if fails { identical(self, old self) }
+  claim if succeeds { @declared(name) == signs and @differ_only_in(old self, name) }
+  claim if succeeds {
+    every world: World {
+      result.value(world) == world.numerator(name) * world.scale(1)
+        and @allow(world) == ((old self).allow(world) and signs.allows(result.value(world)))
+    }
+  }
 
   if not formula.is_name(name) { fail :bad_name(name) }
   if @premises.quantities.declared.has(name) { fail :already_declared(name) }
@@ -43,6 +79,18 @@ pub fn Facts.declare(edit self, name: Str, signs: Signs) -> Expr fails Refusal {
 // Says more about a declared quantity's sign. It keeps the signs that both declarations allow.
 pub fn Facts.narrow(edit self, name: Str, signs: Signs) fails Refusal {
   claim if fails { identical(self, old self) }
+  claim if succeeds {
+    (old self).declared(name) is some(before)
+      and @declared(name) is some(after)
+      and before.intersection(signs) == after
+      and @differ_only_in(old self, name)
+  }
+
+  claim if succeeds {
+    every world: World {
+      @allow(world) == ((old self).allow(world) and signs.allows(world.numerator(name)))
+    }
+  }
 
   before = @premises.quantities.declared.get(name) else fail :not_declared(name)
   after = before.intersection(signs) else fail :no_sign_left(name)
@@ -60,22 +108,40 @@ pub fn Facts.narrow(edit self, name: Str, signs: Signs) fails Refusal {
 // name in it stands for its quantity's size, so `b + c` is the size of b plus the size of c.
 pub fn Facts.larger(edit self, large: Expr, than: Expr) fails Refusal {
   claim if fails { identical(self, old self) }
+  claim if succeeds { @adds_to(old self, large, :larger, than) }
+  claim if succeeds {
+    every world: World {
+      @allow(world) == ((old self).allow(world) and large.size(world) > than.size(world))
+    }
+  }
 
-  @add(Comparison(@side(large), :larger, @side(than)))
+  @add(large, :larger, than)
 }
 
 // Declares that no multiple of `small` reaches the size of `beside`.
 pub fn Facts.negligible(edit self, small: Expr, beside: Expr) fails Refusal {
   claim if fails { identical(self, old self) }
+  claim if succeeds { @adds_to(old self, beside, :dwarfs, small) }
 
-  @add(Comparison(@side(beside), :dwarfs, @side(small)))
+  // Nothing is taken as true for it, unless an answer lists it.
+  claim if succeeds {
+    every world: World { @allow(world) == (old self).allow(world) }
+  }
+
+  @add(beside, :dwarfs, small)
 }
 
 // Declares that two sizes are exactly equal, whatever their signs.
 pub fn Facts.same_size(edit self, first: Expr, second: Expr) fails Refusal {
   claim if fails { identical(self, old self) }
+  claim if succeeds { @adds_to(old self, first, :same_size, second) }
+  claim if succeeds {
+    every world: World {
+      @allow(world) == ((old self).allow(world) and first.size(world) == second.size(world))
+    }
+  }
 
-  @add(Comparison(@side(first), :same_size, @side(second)))
+  @add(first, :same_size, second)
 }
 
 // Works out which way an expression goes.
@@ -119,10 +185,23 @@ pub fn Facts.assess(self, expression: Expr) -> Assessment fails Refusal {
   }
 }
 
-fn Facts.add(edit self, comparison: Comparison) fails Refusal {
+fn Facts.add(edit self, large: Expr, relation: Relation, small: Expr) fails Refusal {
   claim if fails { identical(self, old self) }
+  claim if succeeds { @adds_to(old self, large, relation, small) }
 
-  if @premises.comparisons.has(comparison) { return }
+  comparison = Comparison(@side(large), relation, @side(small))
+  if @premises.comparisons.first_where(earlier => earlier == comparison) is some(earlier) {
+    prove every world: World {
+      earlier.large.value(world) == comparison.large.value(world)
+        and earlier.small.value(world) == comparison.small.value(world)
+    } by {
+      equal_sums_agree(earlier.large, comparison.large, world)
+      equal_sums_agree(earlier.small, comparison.small, world)
+    }
+
+    return
+  }
+
   if circles.objection(@premises, comparison) is some(refusal) { fail refusal }
 
   @premises.add(comparison)
@@ -130,10 +209,15 @@ fn Facts.add(edit self, comparison: Comparison) fails Refusal {
 
 // Reads an expression as a side of a comparison. A minus on all of it doesn't change its size.
 fn Facts.side(self, expression: Expr) -> Sum fails Refusal {
+  claim if succeeds {
+    is_size(result) and every world: World { result.value(world.sizes()) == expression.size(world) }
+  }
+
   @check_declared(expression)
   side = if is_size(expression.sum) { expression.sum } else { expression.sum.negated() }
   if not is_size(side) { fail :not_a_size("{expression}") }
 
+  prove every world: World { side.value(world.sizes()) >= 0 } by { side_is_a_size(side, world) }
   side
 }
 

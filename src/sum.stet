@@ -178,3 +178,12 @@ pub Sum is Shown {
     text
   }
 }
+
+// Sums that are `==` may have their terms in different orders.
+internal proof fn equal_sums_agree(a: Sum, b: Sum, world: World) {
+  require a == b
+
+  claim a.value(world) == b.value(world)
+
+  permutation_of_equal_maps(a.terms, b.terms)
+}
