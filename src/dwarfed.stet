@@ -7,7 +7,8 @@ import ./check { sizes_of }
 import ./comparison { Comparison }
 import ./expr { Expr }
 import ./search { Search }
-import ./sum { Sum }
+import ./sum { Sum, total }
+import ./world { World }
 
 // A term that's negligible beside the largest terms of its expression.
 pub data SetAside {
@@ -17,9 +18,27 @@ pub data SetAside {
   because: List<Comparison>,
 }
 
+internal spec fn total_set_aside(set_aside: [SetAside], world: World) -> Int {
+  set_aside.sum(aside => aside.term.value(world))
+}
+
+internal spec fn SetAside.is_explained_by(self, comparisons: [Comparison]) -> Bool {
+  not @because.is_empty()
+    and every reason in @because { reason.relation is :dwarfs and comparisons.has(reason) }
+}
+
 // Returns the terms that are kept, and those that are set aside. Returns none if each term is
 // dwarfed by the others, which can only be true if they're all zero.
 internal fn split(edit search: Search, sum: Sum) -> (Sum, List<SetAside>)? {
+  claim if sum.is_zero() { result is not none }
+  claim if result is some((kept, set_aside)) {
+    (set_aside.is_empty() or not kept.is_zero())
+      and (every aside in set_aside { aside.is_explained_by(old search.premises.comparisons) })
+      and every world: World {
+        kept.value(world) + total_set_aside(set_aside, world) == sum.value(world)
+      }
+  }
+
   var kept = Sum.zero(), set_aside = List<SetAside>()
   if not search.premises.comparisons.any(comparison => comparison.relation is :dwarfs) {
     return (sum, [])
@@ -28,7 +47,13 @@ internal fn split(edit search: Search, sum: Sum) -> (Sum, List<SetAside>)? {
   sizes = sizes_of(sum)
   factor = search.ample_factor(sizes)
   large = large_term(edit search, sum)
-  for term in sum.ordered_terms() {
+  terms = sum.ordered_terms()
+  for done, term in terms {
+    invariant every aside in set_aside { aside.is_explained_by(search.premises.comparisons) }
+    invariant every world: World {
+      kept.value(world) + total_set_aside(set_aside, world) == total(terms[..done], world)
+    }
+
     // The other terms dwarf this one if they outweigh an ample multiple of it. Often one of them
     // dwarfs most of the rest, and trying that first saves comparing every two terms.
     multiple = Sum.of(term.key, term.value.abs().mul(factor))
@@ -61,6 +86,10 @@ fn large_term(edit search: Search, sum: Sum) -> Sum {
 
 // Returns the declarations of negligibility in an argument for the goal, if there is one.
 fn negligibility_behind(edit search: Search, goal: Sum) -> List<Comparison> {
+  claim every reason in result {
+    reason.relation is :dwarfs and search.premises.comparisons.has(reason)
+  }
+
   argument = search.argue(goal) else return []
   positions =
     Set.of(argument.reasons.flat_map(((reason, _)) => reason.comparisons())).keys().sorted()

@@ -12,6 +12,8 @@ import ./world { World }
 // `findings` are about the whole expression. If there are parts, they add up to it.
 internal data Evidence { findings: List<Finding> = [], parts: List<Part> = [] }
 
+internal spec fn Evidence.is_empty(self) -> Bool { @findings.is_empty() and @parts.is_empty() }
+
 internal data Part { factors: List<Factor> }
 
 internal data Factor { sum: Sum, is_squared: Bool = false, findings: List<Finding> = [] }
@@ -22,6 +24,8 @@ internal fn Evidence.grounds(self, premises: Premises) -> Grounds {
   claim every at in result.relied_on {
     at < premises.comparisons.size and premises.comparisons[at].relation is :dwarfs
   }
+
+  claim if @is_empty() { result.relied_on.is_empty() }
 
   var cited = Set<Size>(), margin = Integer.from_int(1)
   for finding in @findings
@@ -41,6 +45,8 @@ internal fn Evidence.signs(self, grounds: Grounds, sum: Sum) -> Signs? {
   claim every world: World {
     if grounds.allow(world) { result is some(signs) and signs.allows(sum.value(world)) }
   }
+
+  claim if @is_empty() and sum.is_zero() { result == :zero }
 
   whole = try checked_signs(grounds, sum, @findings)
   if @parts.is_empty() { return whole }
@@ -91,6 +97,8 @@ fn checked_signs(grounds: Grounds, sum: Sum, findings: [Finding]) -> Signs? {
   claim every world: World {
     if grounds.allow(world) { result is some(signs) and signs.allows(sum.value(world)) }
   }
+
+  claim if findings.is_empty() and sum.is_zero() { result == :zero }
 
   var signs = grounds.premises.quantities.sum_signs(sum)
   for finding in findings {

@@ -3,7 +3,7 @@
 import ./assessment { Assessment }
 import ./circles
 import ./comparison { Comparison, Relation, is_size }
-import ./dwarfed
+import ./dwarfed { total_set_aside }
 import ./expr { Expr }
 import ./formula
 import ./grounds { side_is_a_size }
@@ -160,6 +160,23 @@ pub fn Facts.assess(self, expression: Expr) -> Assessment fails Refusal {
     every relied in result.relies_on {
       relied.relation is :dwarfs and @premises.comparisons.has(relied)
     }
+  }
+
+  // What has canceled is exactly zero, whatever the facts.
+  claim if expression.is_zero() {
+    succeeds and result.signs is :zero and result.relies_on.is_empty()
+  }
+
+  // Setting terms aside loses none of them, and never leaves nothing.
+  claim if succeeds {
+    every world: World {
+      result.kept.value(world) + total_set_aside(result.set_aside, world) == expression.value(world)
+    }
+  }
+
+  claim if succeeds and not result.set_aside.is_empty() { not result.kept.is_zero() }
+  claim if succeeds {
+    every aside in result.set_aside { aside.is_explained_by(@premises.comparisons) }
   }
 
   @check_declared(expression)

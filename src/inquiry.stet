@@ -13,6 +13,8 @@ import ./sum { Sum }
 // It first tries without negligibility, and only keeps evidence that rules out another sign, so
 // that an answer relies on negligibility only if it has to.
 internal fn gather(premises: Premises, expression: Expr) -> Evidence fails Refusal {
+  claim if expression.is_zero() { succeeds and result.is_empty() }
+
   sum = expression.sum
   everything = premises.positions()
   exact = everything.filter(at => premises.comparisons[at].relation is not :dwarfs)
@@ -21,6 +23,8 @@ internal fn gather(premises: Premises, expression: Expr) -> Evidence fails Refus
   var best = Best { evidence: Evidence {}, signs: premises.quantities.sum_signs(sum) }
   var parts = parts_of(expression)
   for usable in passes {
+    invariant if expression.is_zero() { best.signs is :zero and best.evidence.is_empty() }
+
     if best.signs.is_definite() { break }
 
     // Factors come first, since they have far fewer terms than their product.

@@ -59,9 +59,12 @@ internal fn Quantities.sum_signs(self, sum: Sum) -> Signs {
     if @allow(world) { result.allows(sum.value(world)) }
   }
 
+  claim if sum.is_zero() { result is :zero }
+
   var signs = Signs.zero
   terms = sum.terms.entry_list()
   for done, term in terms {
+    invariant if done == 0 { signs is :zero }
     invariant every world: World {
       if @allow(world) { signs.allows(total(terms[..done], world)) }
     }

@@ -24,6 +24,8 @@ internal type Search {
 
 // Uses only the comparisons at the positions in `usable`.
 internal fn Search.new(premises: Premises, usable: [Size]) -> Search {
+  claim identical(result.premises, premises)
+
   var beyond_chains = List<Size>(), nonzero_by = Map<Text, List<Size>>()
   for at in usable {
     comparison = premises.comparisons[at]

@@ -79,3 +79,18 @@ pub proof fn arithmetic_is_sound(a: Signs, b: Signs, x: Int, y: Int) {
   claim a.plus(b).allows(x + y) and a.times(b).allows(x * y)
   claim if x == y { a.intersection(b) is some(both) and both.allows(x) }
 }
+
+// Each name means what it says, and a definite answer leaves no room for another sign.
+pub proof fn names_are_right(signs: Signs, x: Int, y: Int) {
+  claim signs.allows(x) == match signs {
+    :negative => x < 0
+    :zero => x == 0
+    :positive => x > 0
+    :nonpositive => x <= 0
+    :nonnegative => x >= 0
+    :nonzero => x != 0
+    :unknown => true
+  }
+
+  claim if signs.is_definite() and signs.allows(x) and signs.allows(y) { x.sign() == y.sign() }
+}

@@ -154,6 +154,8 @@ internal fn Sum.times(self, other: Sum) -> Sum {
 
 // Terms that are added come before those that are subtracted, as in "3*a + b*c - 1".
 internal fn Sum.ordered_terms(self) -> List<Term> {
+  claim every world: World { total(result, world) == @value(world) }
+
   @terms.entry_list().sorted_by(term => (term.value.negative, term.key.names))
 }
 
