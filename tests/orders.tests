@@ -115,3 +115,23 @@ test "claims about sums are refused in every order or in none" (seed: u64) {
 test "claims about products are refused in every order or in none" (seed: u64) {
   expect_same_in_every_order(seed, ["a", "b", "c", "1", "a*b", "a*c", "b*c", "a*a"])
 }
+
+test "the claims that a refusal lists are a circle by themselves" (seed: u64) {
+  var rng = random.new(seed), facts = given("")
+  for _ in 0..8 {
+    stated = drawn_claim(edit rng, ["a", "b", "c", "d", "1", "a*b", "b*c"])
+    state(edit facts, stated) catch rough.Refusal(refusal) {
+      :circular(circle) = refusal else continue
+      listed = circle.map(comparison => {
+        (large, small) = (comparison.large_side(), comparison.small_side())
+        match comparison.relation {
+          :larger => "{large} > {small}"
+          :dwarfs => "{small} << {large}"
+          :same_size => "{large} = {small}"
+        }
+      })
+
+      expect is_refused(listed, :positive)
+    }
+  }
+}
