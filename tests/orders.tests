@@ -61,6 +61,7 @@ test "claims that conflict only over a zero are refused in every order" {
     "a = 2*a; a: nonzero",
     "a = b; b: zero; a > c",
     "a*c = b*c; a > b; c = d; d > e",
+    "a*c = b*c; a > b; c > d; d*d > c",
     "a*c + b*c > d; c: zero",
     "a = b*c + d*c; c: zero; a > e",
   )
