@@ -36,3 +36,47 @@ test "what's printed reads back" (terms: List<(i8, Bool, Bool)>) {
 
   expect parse("{sum}").sum == sum.sum
 }
+
+type Name = a | b | c
+
+type Tree =
+  | name(Name)
+  | number(u8)
+  | negated(Tree)
+  | plus(Tree, Tree)
+  | minus(Tree, Tree)
+  | times(Tree, Tree)
+
+// Writes a formula with only the parentheses that it needs. `binding` is how tightly the operator
+// beside it binds: 1 for + and -, and 2 for *.
+fn written(tree: Tree, binding: Int = 0) -> Text {
+  (text, own) = match tree {
+    :name(name) => ("{name.name}", 3)
+    :number(n) => ("{n}", 3)
+    :negated(inner) => ("-{written(inner, 2)}", 3)
+    :plus(left, right) => ("{written(left)} + {written(right, 1)}", 1)
+    :minus(left, right) => ("{written(left)} - {written(right, 1)}", 1)
+    :times(left, right) => ("{written(left, 1)}*{written(right, 2)}", 2)
+  }
+
+  if own <= binding { "({text})" } else { text }
+}
+
+// With `is_swapped`, it adds and multiplies in the opposite order.
+fn built(tree: Tree, is_swapped: Bool) -> Expr {
+  match tree {
+    :name(name) => expr.quantity(name.name)
+    :number(n) => expr.number(Integer.from_int(n))
+    :negated(inner) => built(inner, is_swapped).negated()
+    :minus(left, right) => built(left, is_swapped).minus(built(right, is_swapped))
+    :plus(left, right) | :times(left, right) => {
+      var first = built(left, is_swapped), second = built(right, is_swapped)
+      if is_swapped { swap(edit first, edit second) }
+      if tree is :plus(_, _) { first.plus(second) } else { first.times(second) }
+    }
+  }
+}
+
+test "a formula reads as it's written, and cancels the same terms in any order" (tree: Tree) {
+  expect parse(written(tree)).minus(built(tree, each(false, true))).is_zero()
+}
