@@ -63,6 +63,7 @@ fn lowest(quantities: Quantities, sum: Sum) -> Sum {
   var sizes = Sum.zero()
   terms = sum.terms.entry_list()
   for done, term in terms {
+    // What's been added so far is no more than the terms that it stands for.
     invariant every world: World {
       if quantities.allow(world) { sizes.value(world.sizes()) <= total(terms[..done], world) }
     }

@@ -208,6 +208,7 @@ fn Facts.add(edit self, large: Expr, relation: Relation, small: Expr) fails Refu
 
   comparison = Comparison(@side(large), relation, @side(small))
   if @premises.comparisons.first_where(earlier => earlier == comparison) is some(earlier) {
+    // The earlier one may have its terms in another order, but both its sides mean the same.
     prove every world: World {
       earlier.large.value(world) == comparison.large.value(world)
         and earlier.small.value(world) == comparison.small.value(world)

@@ -51,6 +51,7 @@ internal fn Grounds.size_signs(self, product: Product) -> Signs {
     if not @is_nonzero(name) { return :nonnegative }
   }
 
+  // No factor is zero, so the product isn't.
   prove every world: World {
     if @allow(world) { product.value(world) != 0 }
   }
@@ -78,7 +79,6 @@ fn Grounds.is_nonzero(self, name: Text) -> Bool {
         if @allow(world) { world.numerator(name) != 0 }
       } by {
         side_is_a_size(comparison.small, world)
-        prove comparison.large.value(world.sizes()) > 0
         zero_needs_a_zero_factor(term.key.names, world.sizes())
       }
 

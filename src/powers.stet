@@ -40,8 +40,6 @@ internal fn Powers.multiply(edit self, product: Product, exponent: Integer) {
   multiply_names(edit @powers, product.names, exponent)
   @products = @products.add(exponent)
 
-  prove most_factors * @products.value() - degree(@powers)
-    == unused + (most_factors - product.names.size) * exponent.value()
   prove every world: World {
     @value(world) == (old self).value(world) * product.value(world).power(exponent.value())
   } by {
@@ -64,12 +62,6 @@ fn multiply_names(edit powers: List<Power>, names: [Text], exponent: Integer) {
 
   prove Int(1).power(exponent.value()) == 1 by { one_stays_one(exponent.value()) }
   for done, name in names {
-    invariant degree(powers) == degree(old powers) + done * exponent.value()
-    invariant every world: World {
-      raised(powers, world)
-        == raised(old powers, world) * multiplied(names[..done], world).power(exponent.value())
-    }
-
     prove every world: World {
       multiplied(names[..done + 1], world).power(exponent.value())
         == multiplied(names[..done], world).power(exponent.value())

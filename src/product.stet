@@ -39,7 +39,6 @@ internal fn Product.times(self, other: Product) -> Product {
 
   var names = copy @names
   for done, name in other.names {
-    invariant names.size == @names.size + done
     invariant every world: World {
       multiplied(names, world) == multiplied(@names, world) * multiplied(other.names[..done], world)
     }

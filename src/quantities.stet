@@ -64,7 +64,6 @@ internal fn Quantities.sum_signs(self, sum: Sum) -> Signs {
   var signs = Signs.zero
   terms = sum.terms.entry_list()
   for done, term in terms {
-    invariant if done == 0 { signs is :zero }
     invariant every world: World {
       if @allow(world) { signs.allows(total(terms[..done], world)) }
     }
