@@ -8,14 +8,18 @@
   larger than `b` and dwarfs `c`, then `c` is set aside in `a - b - c`, but the sign stays open.
 - **What does a comparison of sums compare?** Each name stands for its size, so `b + c` as a side
   means `|b| + |c|`, and not `|b + c|`.
+- **Is every impossible set of claims "circular"?** It's read as: the opposite of one claim follows
+  from the claims, by the reasoning that `assess` uses. Some that need deeper algebra are accepted.
 
 ## Rules that must always hold
 1. I'm never told a sign that my facts don't force.
 2. If an answer leans on something being negligible, it tells me so.
 3. A quantity minus itself is exactly zero, however little I know about it.
 4. Terms cancel before any are neglected, so a small term is still there when the large ones go.
-5. A size claim that goes in a circle is refused, and a refusal leaves my facts as they were.
+5. A size claim that goes in a circle is refused, whatever order I made the claims in, and a refusal
+   leaves my facts as they were.
 6. If the sign is open, I'm told what to find out, and I can give the answer back as a fact.
+7. What I declare is recorded as I said it, and nothing that I declared before is lost.
 
 ## Other rules
 - Being negligible beside something includes being smaller than it, and a sign that uses only that
@@ -25,6 +29,8 @@
   declared once. A name that cancels out of an expression needn't have been declared.
 - Declaring a comparison twice is harmless, and so is a circle of equal sizes.
 - A side of a comparison can't be 0, or both add and subtract. A minus on all of it is ignored.
-- `relies_on` is enough for the sign, but needn't be the shortest list that is.
+- `relies_on` and `margin` are enough for the sign, but needn't be the least that is.
+- An expression's terms are never all set aside. If they all dwarf each other they have to be zero,
+  so they're kept, or the facts are reported as contradictory if the expression can't be zero.
 - A product's questions and open comparisons are about its open factors, and an open comparison
   leaves out the factors that its two terms share.

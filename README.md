@@ -69,31 +69,42 @@ Signs come from all the terms, and not from `kept`. If `a` is larger than `b` an
 
 ## What's proved
 These are proved for quantities that are any fractions, however large or tiny. They say nothing of
-irrational values, such as those that `a*a` being the same size as 2 would take.
-- The true sign is among those given, for any values that meet the recorded signs, the recorded
-  `larger` and `same_size` comparisons, and just the listed negligibilities, by the given margin. Each
-  of those is one that was recorded. The search for an argument isn't proved: its argument is checked
-  on every call, by a check that is, and the call panics if that fails.
-- Adding, subtracting, multiplying and negating keep an expression's exact value, so no term is lost.
-- An expression minus itself has no terms left.
+irrational values, such as the one that `a` would need for `a*a` to be the same size as 2. They're
+about calls that return, and assume that the package `big` does its arithmetic correctly.
+- The true sign is among those given, for any values that meet the declared signs, the `larger` and
+  `same_size` comparisons, and just the listed negligibilities, by the given margin. Each of those is
+  one that was declared. The search for an argument isn't proved: its argument is checked on every
+  call, by a check that is, and the call panics if that fails.
 - An accepted declaration, narrowing or comparison records just what was said, and keeps all that
-  was there before.
-- A refused declaration leaves the facts as they were.
+  was there before. A refused one leaves the facts as they were.
+- `declare` refuses a name only if it's malformed or already declared. Which names count as malformed
+  is only tested.
+- Adding, subtracting, multiplying and negating keep an expression's exact value, so no term is lost.
+- An expression minus itself has no terms left, and an expression with none is assessed as zero,
+  relying on nothing.
+- The kept and the set-aside terms add up to the expression. If any are set aside then some are kept,
+  and each reason that's given is a declared negligibility.
 
 ## What's only tested
-- That formulas are read as they're written.
-- That circles are refused, and that true claims aren't.
+- That formulas and `rough.number` are read as they're written, that answers are printed as they are,
+  and that like terms cancel in whatever order their factors were multiplied.
+- That circles are refused, and that true comparisons and narrowings aren't. The proofs would allow
+  refusing all of them, or none. Drawn sets of claims are tried in every order, and have to be refused
+  in all or in none.
 - How many signs are ruled out, since the proof would allow ruling out none. For sums of three
   quantities, the directions are compared with those that a grid of values reaches.
+- That `relies_on` and `margin` aren't needlessly large, on a few examples, and that `assess` doesn't
+  panic or call true facts contradictory.
 - That what's set aside is dwarfed, which comparisons are open, and that true answers to the questions
   lead to the true sign.
 
 ## Limits
 - A sign may be left open that deeper algebra would settle. `(a - b)*(a - b)` is known not to be
   negative, but `a*a - 2*a*b + b*b` isn't.
-- For the same reason, an impossible claim that isn't a circle may be accepted, such as that `2*a*b`
-  is larger than `a*a + b*b`. `assess` fails with `:contradictory` if it runs into one.
+- For the same reason, impossible claims that mix sums and products may be accepted, such as that
+  `2*a*b` is larger than `a*a + b*b`. `assess` fails with `:contradictory` if it runs into one.
 - There's no division, and a formula's parentheses can nest 199 deep.
-- It's meant for dozens of quantities. Assessing a sum of 100 related terms takes under a second.
-  Comparisons of sums cost the most to declare: a chain of 50 takes about a second, and one of 100
-  about fifteen.
+- It's meant for dozens of quantities. Assessing a sum of 100 related terms takes under a second, and
+  so does declaring a chain of 100 sums. What costs the most to declare is a tangle of sums and
+  products whose quantities are bounded from both sides, since each new claim has all of its claims
+  tried again. A tangle of 50 takes about a third of a second, and one of 100 over ten seconds.
