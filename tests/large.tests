@@ -1,7 +1,7 @@
 // Sizes well beyond a first sketch of a design.
 
 import rough { Facts }
-import ./helpers { assess, positive, state }
+import ./helpers { assess, declare_all, positive, state }
 
 fn numbered(count: Size) -> Facts { positive(List.filled_by(count, n => "x{n}").join(" ")) }
 
@@ -30,4 +30,20 @@ test "a chain of a hundred sums is declared, and can't be closed" {
   state(edit facts, "1 > x0*x1")
   for n in 1..=100 { state(edit facts, "x{2 * n - 2} > x{2 * n} + x{2 * n + 1}") }
   expect state(edit facts, "x200 > x0") fails :circular(_)
+}
+
+test "thirty quantities that each lie between two numbers are weighed in a moment" {
+  var facts = numbered(30)
+  for n in 0..30 { state(edit facts, "x{n} > {n + 2}; {2 * n + 5} > x{n}") }
+  found = assess(facts, List.filled_by(15, n => "x{2 * n} - x{2 * n + 1}").join(" + "))
+  expect found.signs == :unknown and found.open_comparisons.size > 100
+}
+
+test "six claims about sums of products are weighed in a moment" {
+  var facts = positive("a b c")
+  declare_all(edit facts, "d", :unknown)
+  declare_all(edit facts, "e", :negative)
+  state(edit facts, "20 + 2*e << b*c; 10*a*a*e + 3*d > 1 + 3*e; e + 10*c > 2*b*c + a + d*e")
+  state(edit facts, "a*b + 3*d << 10*c*c + a*b*d + c*d; 10*a*b + 2*b > a; b = e")
+  expect assess(facts, "(3*a - 3*d*e + a*b + a*b*e)*(b*d*e - e)*(a*e - d)").signs == :unknown
 }
