@@ -1,0 +1,57 @@
+// No kind of comparison should keep a user waiting. What fails these tests is their time limit.
+
+import random
+import rough
+import ./helpers { assess, given, positive, state }
+
+test "a sum of forty terms is weighed, however they're related" {
+  // Each one is declared of every three neighbors, as A, B and C.
+  pattern = each(
+    "A > B",
+    "A = B",
+    "B << A",
+    "A > 2*B",
+    "2*A = 3*B",
+    "A > B + C",
+    "A + B > 2*C",
+    "10 > A",
+    "A > 2; 3 > A",
+    "A << 1000",
+  )
+
+  var facts = positive(List.filled_by(42, n => "x{n}").join(" ") + " leak")
+  state(edit facts, "leak << x0")
+  for n in 0..40 {
+    state(
+      edit facts,
+      pattern.replace("A", "x{n}").replace("B", "x{n + 1}").replace("C", "x{n + 2}"),
+    )
+  }
+
+  found = assess(facts, List.filled_by(20, n => "x{2 * n} - x{2 * n + 1}").join(" + ") + " - leak")
+  expect found.set_aside.any(aside => "{aside.term}" == "-leak")
+}
+
+fn drawn_sum(edit rng: random.Rng, between: Str) -> Text {
+  var terms = List<Text>()
+  for _ in 0..2 + rng.below(2) {
+    var term = "{[1, 1, 2, 3, 10][rng.below(5)]}"
+    for _ in 0..rng.below(4) { term.add("*{["a", "b", "c", "d", "e"][rng.below(5)]}") }
+    terms.push(term)
+  }
+
+  terms.join(between)
+}
+
+// The seeds are fixed, since a rare set of claims is still slow (see Limits in README.md).
+test "a product of sums is weighed under a handful of claims about sums of products" {
+  var rng = random.new(u64(each(0..12))), facts = given("")
+  for _ in 0..6 {
+    symbol = [">", ">", "<<"][rng.below(3)]
+    stated = "{drawn_sum(edit rng, " + ")} {symbol} {drawn_sum(edit rng, " + ")}"
+    state(edit facts, stated) catch rough.Refusal(_) {}
+  }
+
+  found = assess(facts, "({drawn_sum(edit rng, " - ")})*({drawn_sum(edit rng, " - ")}) - a")
+  expect found.questions.is_empty() == found.signs.is_definite()
+}
