@@ -57,15 +57,16 @@ internal fn Chains.new(premises: Premises, usable: [Size]) -> Chains {
 
 // Returns the strongest chain from `large` down to `small`, if there is one.
 internal fn Chains.find(edit self, large: Product, small: Product) -> Chain? {
-  below = @downward.edges_from(large)
-  above = @upward.edges_from(small)
+  // Common factors don't matter, so many pairs of products share an answer.
+  ends = large.without_common(small)
+  if @known.get(ends) is some(chain) { return chain }
+
+  (top, bottom) = ends
+  below = @downward.edges_from(top)
+  above = @upward.edges_from(bottom)
   candidates = below.keys().filter(at => above.has(at))
-  if candidates.is_empty() { return none }
-
-  if @known.get((large, small)) is some(chain) { return chain }
-
-  chain = @strongest(candidates, large, small)
-  @known[(large, small)] = chain
+  chain = if candidates.is_empty() { none } else { @strongest(candidates, top, bottom) }
+  @known[ends] = chain
   chain
 }
 

@@ -30,7 +30,7 @@ internal fn objection(premises: Premises, comparison: Comparison) -> Refusal? {
 
     // The search misses nothing about sums of quantities, or about plain products. So if there's a
     // circle among just one of those kinds, it has shown from this claim.
-    if suspects.all(is_linear) { return none }
+    if suspects.all(suspect => suspect.is_linear()) { return none }
     if is_plain(comparison, after) and others.all(other => is_plain(other, before)) { return none }
   }
 
@@ -53,10 +53,6 @@ fn differing_names(before: Quantities, after: Quantities) -> List<Text> {
   after.declared.filter_map((name, signs) => {
     if signs.squared() != before.signs(name).squared() { some(name) } else { none }
   })
-}
-
-fn is_linear(comparison: Comparison) -> Bool {
-  comparison.large.is_linear() and comparison.small.is_linear()
 }
 
 // Whether a comparison is between two products, and chains can use all that it says.

@@ -57,6 +57,8 @@ internal fn Comparison.turned_round(self) -> Comparison { Comparison(@small, @re
 // The quantities on both sides, with repeats.
 internal fn Comparison.names(self) -> List<Text> { @large.names() + @small.names() }
 
+internal fn Comparison.is_linear(self) -> Bool { @large.is_linear() and @small.is_linear() }
+
 internal fn Comparison.is_strict(self) -> Bool { @relation is not :same_size }
 
 pub Comparison is Shown {

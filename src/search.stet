@@ -10,6 +10,7 @@ import ./chains { Chains }
 import ./premises { Premises }
 import ./product { Product }
 import ./sum { Sum }
+import ./tangle
 
 internal type Search {
   internal readonly premises: read Premises,
@@ -17,6 +18,10 @@ internal type Search {
 
   // The comparisons that say more than chains can use, such as those of sums.
   beyond_chains: List<Size>,
+
+  // The quantities that comparisons join to a product of several, and the comparisons of the rest.
+  multiplied: Set<Text>,
+  linear: List<Size>,
 
   // For each quantity, the comparisons which show that it isn't zero.
   nonzero_by: Map<Text, List<Size>>,
@@ -39,13 +44,20 @@ internal fn Search.new(premises: Premises, usable: [Size]) -> Search {
     }
   }
 
-  Search { premises, chains: Chains(premises, usable), beyond_chains, nonzero_by }
+  claims = usable.map(at => premises.comparisons[at])
+  in_products = claims.filter(stated => not stated.is_linear()).flat_map(stated => stated.names())
+  multiplied = Set.of(tangle.joined_to(in_products, claims).flat_map(stated => stated.names()))
+  linear =
+    usable.filter(at => not premises.comparisons[at].names().any(name => multiplied.has(name)))
+
+  chains = Chains(premises, usable)
+  Search { premises, chains, beyond_chains, multiplied, linear, nonzero_by }
 }
 
 // Returns an argument that the goal isn't negative, and if possible that it isn't zero either.
 internal fn Search.argue(edit self, goal: Sum) -> Argument? {
-  (multiples, factor) = (@multiples(goal), @ample_factor(goal))
-  reasons = @links_and_sizes(goal, multiples, factor) + multiples
+  factor = @ample_factor(goal)
+  reasons = @reasons(goal, factor)
   @mix(goal, reasons, factor)
 }
 
@@ -97,9 +109,19 @@ fn total_count(sum: Sum) -> Integer {
   total
 }
 
-// Returns each comparison that's beyond chains, both as it stands and multiplied to match a term of
-// the goal.
+// Whether no quantities are multiplied together in the goal, or in any comparison that bears on it.
+// Then all that follows can be had by adding up the comparisons as they stand.
+fn Search.is_linear(self, goal: Sum) -> Bool {
+  goal.is_linear() and not goal.names().any(name => @multiplied.has(name))
+}
+
+// Returns each comparison that's beyond chains, both as it stands and, if that could help,
+// multiplied to match a term of the goal.
 fn Search.multiples(self, goal: Sum) -> List<Reason> {
+  if @is_linear(goal) {
+    return @beyond_chains.map(at => :multiple(at, Product.one()))
+  }
+
   var reasons = List<Reason>()
   for at in @beyond_chains {
     comparison = @premises.comparisons[at]
@@ -116,15 +138,38 @@ fn Search.multiples(self, goal: Sum) -> List<Reason> {
   reasons
 }
 
-// Returns what's known of the products in the goal and in some multiples of comparisons.
-fn Search.links_and_sizes(
-  edit self,
+// Returns the reasons that bear on a goal.
+fn Search.reasons(edit self, goal: Sum, factor: Integer) -> List<Reason> {
+  multiples = @multiples(goal)
+  (heavy, light) = @heavy_and_light(goal, multiples, factor)
+
+  // The comparisons themselves may be far fewer than the links that they make.
+  if @is_linear(goal) and heavy.size * light.size > @linear.size {
+    stated: List<Reason> = @linear.map(at => :multiple(at, Product.one()))
+    (all_heavy, all_light) = @heavy_and_light(goal, stated, factor)
+    return @sizes(all_heavy.union(all_light)) + stated
+  }
+
+  var reasons = @sizes(heavy.union(light))
+  for large in heavy {
+    for small in light {
+      if large != small and @chains.find(large, small) is some(chain) {
+        reasons.push(:link(large, small, chain))
+      }
+    }
+  }
+
+  reasons + multiples
+}
+
+// The goal's positive terms have to outweigh its negative ones. A comparison puts its small side
+// with the first group, as long as its large side is outweighed with the second.
+fn Search.heavy_and_light(
+  self,
   goal: Sum,
   multiples: [Reason],
   factor: Integer,
-) -> List<Reason> {
-  // The goal's positive terms have to outweigh its negative ones. A comparison puts its small side
-  // with the first group, as long as its large side is outweighed with the second.
+) -> (Set<Product>, Set<Product>) {
   var heavy = Set<Product>(), light = Set<Product>()
   for sum in [goal] + multiples.map(reason => reason.gap(@premises, factor).negated()) {
     for product, count in sum.terms {
@@ -132,18 +177,15 @@ fn Search.links_and_sizes(
     }
   }
 
+  (heavy, light)
+}
+
+// Returns what's known of each product by itself.
+fn Search.sizes(self, products: Set<Product>) -> List<Reason> {
   var reasons = List<Reason>()
-  for product in heavy.union(light) {
+  for product in products {
     reasons.push(:size(product))
     if @premises.quantities.product_signs(product) is :zero { reasons.push(:zero(product)) }
-  }
-
-  for large in heavy {
-    for small in light {
-      if large != small and @chains.find(large, small) is some(chain) {
-        reasons.push(:link(large, small, chain))
-      }
-    }
   }
 
   reasons
