@@ -18,6 +18,22 @@ test "a term isn't set aside for one that has canceled" {
   expect kept("a << 1", "(1 + a)*(1 + a) - 1") == "2*a"
 }
 
+test "a term isn't set aside for ones that cancel because their sizes are equal" {
+  expect kept("a = b; c << a", "a - b - c") == "a - b - c"
+  expect kept("a = b + e; c << a", "a - b - e + c") == "a + c - b - e"
+  expect kept("a = b; c << a", "a - b + c + d") == "a + c + d - b"
+  expect kept("a = b; c << a", "(a + c)*(a + c) - b*b") == "a*a + 2*a*c - b*b"
+  expect texts(assess(given("a = b; c << a; d << a"), "a - b + c - d").open_comparisons)
+    == ["c against d"]
+}
+
+test "what's left when equal sizes cancel can still dwarf a term" {
+  expect kept("a = b; c << a", each("2*a - b + c", "2*a - b - c")) == "2*a - b"
+  expect kept("a = b; c << a", "a + b + c") == "a + b"
+  expect kept("a = b; c << a; d << c", "a - b + c - d") == "a + c - b"
+  expect kept("a = b; a << c", "a - b + c") == "c"
+}
+
 test "each term that's set aside comes with its reason" {
   found = assess(given("b << a; c > d"), "a - b")
   expect texts(found.set_aside.map(aside => aside.term)) == ["-b"]
