@@ -3,7 +3,7 @@
 
 import big { Integer }
 import rough { Assessment, Expr, Facts, Relation, Signs }
-import ./helpers { given }
+import ./helpers { declare_all, given, state }
 
 data Fraction { top: Integer, bottom: Integer }
 
@@ -197,6 +197,40 @@ test "what's set aside is truly dwarfed by what's kept, and nothing is lost" (
   expect rest.is_zero()
 }
 
+test "terms that are known to cancel set nothing aside, however large they are" (
+  figures: [Figure; 4],
+  pairs: [(u8, u8); 3],
+  keys: [Key; 4],
+  kind: u8,
+) {
+  kinds = [
+    ("up = out", "up - out"),
+    ("up = down", "up + down"),
+    ("2*up = 3*out", "6*out - 4*up"),
+    ("up = out + down", "up - out + down"),
+    ("up = out; out = down", "up*down + out*out"),
+    ("up = out", "swing*up - swing*out"),
+  ]
+
+  (claims, canceling) = kinds[kind % kinds.size]
+  var facts = true_facts(figures, pairs)
+  declare_all(edit facts, "up out", :positive)
+  declare_all(edit facts, "down", :negative)
+  declare_all(edit facts, "swing", :nonzero)
+  state(edit facts, claims)
+
+  (expression, _) = calculate(keys, figures)
+  if expression.is_zero() { return }
+
+  for term in terms_of(expression) {
+    state(edit facts, "{term} << {terms_of(rough.parse(canceling))[0]}")
+  }
+
+  alone = facts.assess(expression).set_aside.map(aside => "{aside.term}")
+  beside = facts.assess(expression.plus(rough.parse(canceling))).set_aside
+  expect beside.map(aside => "{aside.term}") == alone
+}
+
 test "answering the questions truly leads to the true sign" (
   figures: [Figure; 4],
   pairs: [(u8, u8); 3],
@@ -221,8 +255,13 @@ test "answering the questions truly leads to the true sign" (
   expect facts.assess(expression).signs.is_definite()
 }
 
+// Returns an expression's terms without their signs.
+fn terms_of(expression: Expr) -> List<Text> {
+  "{expression}".trim_prefix("-").replace("-", "+").split('+').map(term => "{term}")
+}
+
 fn size_of_terms(expression: Expr, figures: [Figure]) -> Fraction {
-  size_of("{expression}".trim_prefix("-").replace("-", "+"), figures)
+  size_of(terms_of(expression).join("+"), figures)
 }
 
 fn Claim.is_met(self, values: [Fraction], margin: Integer) -> Bool {
