@@ -15,7 +15,8 @@
 1. I'm never told a sign that my facts don't force.
 2. If an answer leans on something being negligible, it tells me so.
 3. A quantity minus itself is exactly zero, however little I know about it.
-4. Terms cancel before any are neglected, so a small term is still there when the large ones go.
+4. Terms cancel before any are neglected, so a small term is still there when the large ones go,
+   whether they're like terms or I've declared their sizes equal.
 5. A size claim that goes in a circle is refused, whatever order I made the claims in, and a refusal
    leaves my facts as they were.
 6. If the sign is open, I'm told what to find out, and I can give the answer back as a fact.
@@ -30,6 +31,7 @@
 - Declaring a comparison twice is harmless, and so is a circle of equal sizes.
 - A side of a comparison can't be 0, or both add and subtract. A minus on all of it is ignored.
 - `relies_on` and `margin` are enough for the sign, but needn't be the least that is.
+- Terms that cancel by equal sizes stay in `kept`, unless something else dwarfs them.
 - An expression's terms are never all set aside. If they all dwarf each other they have to be zero,
   so they're kept, or the facts are reported as contradictory if the expression can't be zero.
 - A product's questions and open comparisons are about its open factors, and an open comparison

@@ -1,8 +1,9 @@
 // Sorts a sum's terms into those that matter and those that are dwarfed.
 //
-// It works on terms that have already been canceled, so only a term that's still there can dwarf
-// another. No sign is ever worked out from the kept terms alone.
+// Only a term that doesn't cancel can dwarf another, whether it would cancel with a like term or by
+// equal sizes. No sign is ever worked out from the kept terms alone.
 
+import ./canceling
 import ./check { sizes_of }
 import ./comparison { Comparison }
 import ./expr { Expr }
@@ -10,7 +11,7 @@ import ./search { Search }
 import ./sum { Sum, total }
 import ./world { World }
 
-// A term that's negligible beside the largest terms of its expression.
+// A term that's negligible beside the largest terms of its expression that don't cancel.
 pub data SetAside {
   term: Expr,
 
@@ -44,9 +45,10 @@ internal fn split(edit search: Search, sum: Sum) -> (Sum, List<SetAside>)? {
     return (sum, [])
   }
 
-  sizes = sizes_of(sum)
-  factor = search.ample_factor(sizes)
-  large = large_term(edit search, sum)
+  factor = search.ample_factor(sizes_of(sum))
+  uncanceled = canceling.uncanceled(edit search, sum)
+  sizes = sizes_of(uncanceled)
+  large = large_term(edit search, uncanceled)
   terms = sum.ordered_terms()
   for done, term in terms {
     invariant every aside in set_aside { aside.is_explained_by(search.premises.comparisons) }

@@ -74,6 +74,18 @@ internal fn Quantities.sum_signs(self, sum: Sum) -> Signs {
   signs
 }
 
+// Returns the quantities that leave a product's direction open, once each. Those that are squared
+// don't.
+internal fn Quantities.two_way_factors(self, product: Product) -> List<Text> {
+  if not @product_signs(product).is_two_way() { return [] }
+
+  Set.of(product.names)
+    .keys()
+    .filter(
+      name => @signs(name).is_two_way() and product.names.count(other => other == name) % 2 == 1
+    )
+}
+
 internal fn Quantities.side_may_be_zero(self, side: Sum) -> Bool {
   side.terms.all((product, _) => @product_signs(product).may_be_zero)
 }

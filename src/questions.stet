@@ -2,7 +2,6 @@
 
 import ./dwarfed
 import ./expr { Expr }
-import ./product { Product }
 import ./search { Search }
 import ./sum { Sum, Term }
 
@@ -75,18 +74,9 @@ fn opposed_sides(search: Search, sum: Sum) -> Pair? {
 }
 
 fn direction_questions(search: Search, sum: Sum) -> List<Question> {
-  sum.ordered_terms().flat_map(term => two_way_factors(search, term.key)).map(name => :sign(name))
-}
-
-// Returns the quantities that leave a product's direction open. Those that are squared don't.
-fn two_way_factors(search: Search, product: Product) -> List<Text> {
-  quantities = search.premises.quantities
-  if not quantities.product_signs(product).is_two_way() { return [] }
-
-  product.names.filter(
-    name => quantities.signs(name).is_two_way()
-      and product.names.count(other => other == name) % 2 == 1
-  )
+  sum.ordered_terms()
+    .flat_map(term => search.premises.quantities.two_way_factors(term.key))
+    .map(name => :sign(name))
 }
 
 // Returns each two terms that may push opposite ways, and that the facts don't put in order.

@@ -61,6 +61,24 @@ internal fn Search.argue(edit self, goal: Sum) -> Argument? {
   @mix(goal, reasons, factor)
 }
 
+// Returns sums of sizes that are exactly zero, and that bear on the goal.
+internal fn Search.exact_zeros(edit self, goal: Sum) -> List<Sum> {
+  one = Integer.from_int(1)
+  var zeros = List<Sum>()
+  for reason in @reasons(goal, one) {
+    is_exact = match reason {
+      :size(_) => false
+      :zero(_) => true
+      :multiple(at, _) => not @premises.comparisons[at].is_strict()
+      :link(large, small, chain) => not chain.is_strict and @chains.find(small, large) is not none
+    }
+
+    if is_exact { zeros.push(reason.gap(@premises, one)) }
+  }
+
+  zeros
+}
+
 // Returns the same argument at the smallest factor for which it works.
 internal fn Search.tightened(self, goal: Sum, argument: Argument) -> Argument {
   // At another factor, other amounts of the products may be left over.

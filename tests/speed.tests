@@ -29,7 +29,9 @@ test "a sum of forty terms is weighed, however they're related" {
   }
 
   found = assess(facts, List.filled_by(20, n => "x{2 * n} - x{2 * n + 1}").join(" + ") + " - leak")
-  expect found.set_aside.any(aside => "{aside.term}" == "-leak")
+
+  // Equal sizes cancel, and leave the leak.
+  expect found.set_aside.any(aside => "{aside.term}" == "-leak") == (pattern != "A = B")
 }
 
 fn drawn_sum(edit rng: random.Rng, between: Str) -> Text {
