@@ -40,6 +40,12 @@ test "each term that's set aside comes with its reason" {
   expect texts(found.set_aside[0].because) == ["b is negligible beside a"]
 }
 
+test "a term that's zero isn't set aside for a negligibility that has nothing to do with it" {
+  facts = given("b: positive; c: positive; d: positive; e: zero; a << a*d*d + 3*a*c", :unknown)
+  found = assess(facts, "a*d*d + 3*a*c - a + e")
+  expect texts(found.set_aside.map(aside => aside.term)) == ["-a"]
+}
+
 test "terms that all have to be zero aren't set aside for each other" {
   found = assess(given("1 << a; a*b = b", :unknown), "a*a*b - b")
   expect found.signs == :zero and found.set_aside.is_empty() and "{found.kept}" == "a*a*b - b"
