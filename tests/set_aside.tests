@@ -1,6 +1,8 @@
 // Which terms are set aside.
 
-import ./helpers { assess, given, texts }
+import random
+import rough
+import ./helpers { assess, given, state, texts }
 
 fn kept(comparisons: Str, formula: Str) -> Text { "{assess(given(comparisons), formula).kept}" }
 
@@ -44,6 +46,23 @@ test "a term that's zero isn't set aside for a negligibility that has nothing to
   facts = given("b: positive; c: positive; d: positive; e: zero; a << a*d*d + 3*a*c", :unknown)
   found = assess(facts, "a*d*d + 3*a*c - a + e")
   expect texts(found.set_aside.map(aside => aside.term)) == ["-a"]
+}
+
+test "a term is set aside only if it takes negligibility to make it small" (seed: u64) {
+  var rng = random.new(seed), facts = given("", :nonnegative)
+  state(edit facts, ["e: zero", "e = 2*e", "e = f; f: zero"][rng.below(3)])
+  without_negligibility = facts
+
+  pool = ["a", "b", "c", "e", "1", "a*b", "b*e", "a*c"]
+  terms = List.filled_by(6, _ => pool[rng.below(pool.size)])
+  for at in [0, 3] {
+    stated = "{terms[at]} << {terms[at + 1]} + {terms[at + 2]}"
+    state(edit facts, stated) catch rough.Refusal(_) {}
+  }
+
+  for aside in assess(facts, terms.join(" + ")).set_aside {
+    expect without_negligibility.assess(aside.term).signs != :zero
+  }
 }
 
 test "terms that all have to be zero aren't set aside for each other" {
