@@ -7,6 +7,7 @@ import ./canceling
 import ./check { sizes_of }
 import ./comparison { Comparison }
 import ./expr { Expr }
+import ./product { Product }
 import ./search { Search }
 import ./sum { Sum, total }
 import ./world { World }
@@ -64,7 +65,8 @@ internal fn split(edit search: Search, sum: Sum) -> (Sum, List<SetAside>)? {
       because = negligibility_behind(edit search, (copy sizes).minus(multiple))
     }
 
-    if because.is_empty() {
+    // Anything outweighs zero, so a negligibility in that argument would be there by chance.
+    if because.is_empty() or has_to_be_zero(edit search, term.key) {
       kept.add_term(term.key, term.value)
     } else {
       set_aside.push(SetAside { term: expr.of(Sum.of(term.key, term.value)), because })
@@ -74,6 +76,11 @@ internal fn split(edit search: Search, sum: Sum) -> (Sum, List<SetAside>)? {
   if kept.is_zero() and not set_aside.is_empty() { return none }
 
   (kept, set_aside)
+}
+
+fn has_to_be_zero(edit search: Search, product: Product) -> Bool {
+  search.premises.quantities.product_signs(product).may_be_zero
+    and search.argue(Sum.of(product).negated()) is not none
 }
 
 // Returns the size of a term's product. If one is known to be the largest, it's that one.
