@@ -55,6 +55,17 @@ test "a circle that shows from only one of its claims is refused in every order"
   expect accepted_orders(circle, each(Signs.positive, :negative, :nonnegative, :unknown)).is_empty()
 }
 
+test "a circle is refused in every order when a claim has a factor on both sides" {
+  circle = each(
+    "a > 2*b; b > 2*c; c > 2*d; 8*d*e > a*e",
+    "2*a > b; 2*b > c; 2*c > d; d*e > 8*a*e",
+    "a*f > b*f + c*f; b + c > 2*d; 2*d > 3*e; 3*e > a",
+    "a*e > 2*b*e; 2*b*f > a*f",
+  )
+
+  expect accepted_orders(circle, each(Signs.positive, :negative, :nonnegative, :unknown)).is_empty()
+}
+
 test "claims that conflict only over a zero are refused in every order" {
   circle = each(
     "a = 2*a; a > b",
