@@ -94,18 +94,19 @@ fn drawn_claim(edit rng: random.Rng, terms: [Str]) -> Text {
     return "{terms[rng.below(3)]}: {["zero", "nonzero"][rng.below(2)]}"
   }
 
-  var sides = List<Text>()
-  for _ in 0..2 {
-    var side = List<Text>()
-    for _ in 0..=rng.below(2) {
-      side.push("{[1, 1, 1, 2][rng.below(4)]}*{terms[rng.below(terms.size)]}")
-    }
+  [drawn_side(edit rng, terms), drawn_side(edit rng, terms)].join(drawn_symbol(edit rng))
+}
 
-    sides.push(side.join(" + "))
+fn drawn_side(edit rng: random.Rng, terms: [Str]) -> Text {
+  var side = List<Text>()
+  for _ in 0..=rng.below(2) {
+    side.push("{[1, 1, 1, 2][rng.below(4)]}*{terms[rng.below(terms.size)]}")
   }
 
-  sides.join([" > ", " > ", " << ", " = "][rng.below(4)])
+  side.join(" + ")
 }
+
+fn drawn_symbol(edit rng: random.Rng) -> Text { [" > ", " > ", " << ", " = "][rng.below(4)] }
 
 fn expect_same_in_every_order(seed: u64, terms: [Str]) {
   var rng = random.new(seed), claims = List<Text>()
@@ -126,6 +127,23 @@ test "claims about sums are refused in every order or in none" (seed: u64) {
 
 test "claims about products are refused in every order or in none" (seed: u64) {
   expect_same_in_every_order(seed, ["a", "b", "c", "1", "a*b", "a*c", "b*c", "a*a"])
+}
+
+test "multiplying both sides of each claim by any quantities hides no circle" (seed: u64) {
+  var rng = random.new(seed), plain = given(""), scaled = given("")
+  names = ["a", "b", "c", "d"]
+  for _ in 0..10 {
+    (large, small) = (drawn_side(edit rng, names), drawn_side(edit rng, names))
+    symbol = drawn_symbol(edit rng)
+    factor = ["1", "e", "f", "e*f", "a"][rng.below(5)]
+    multiplied = "{factor}*({large}){symbol}{factor}*({small})"
+    state(edit plain, "{large}{symbol}{small}") catch rough.Refusal(_) {
+      expect state(edit scaled, multiplied) fails :circular(_)
+      continue
+    }
+
+    state(edit scaled, multiplied)
+  }
 }
 
 test "the claims that a refusal lists are a circle by themselves" (seed: u64) {
