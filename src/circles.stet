@@ -108,33 +108,64 @@ fn rule_out_zero(edit quantities: Quantities, side: Sum) -> Bool {
 }
 
 // Argues against each of the suspects in turn, from the claims.
+//
+// The search never divides a comparison, so a factor on both sides of one could hide a circle. But
+// that factor may also be what joins it to the next claim, so they're tried with and without.
 fn objection_among(
   suspects: [Comparison],
   quantities: Quantities,
   claims: [Comparison],
 ) -> Refusal? {
-  var premises = Premises { quantities }
-  for stated in claims { premises.add(stated) }
+  var stated = Premises { quantities }, divided = Premises { quantities }
+  for comparison in claims {
+    stated.add(comparison)
+    divided.add(without_common_factor(comparison, quantities))
+  }
 
-  var search = Search(premises, premises.positions())
+  var search = Search(stated, stated.positions())
   for suspect in suspects {
-    if objection_to(edit search, suspect) is some(refusal) { return refusal }
+    if argue_against(edit search, suspect) is some(argument) {
+      return refusal_of(suspect, argument, search, stated)
+    }
+  }
+
+  divided_suspects = suspects.map(suspect => without_common_factor(suspect, quantities))
+  if divided_suspects == suspects and divided.comparisons == stated.comparisons { return none }
+
+  search = Search(divided, divided.positions())
+  for at, suspect in divided_suspects {
+    if argue_against(edit search, suspect) is some(argument) {
+      return refusal_of(suspects[at], argument, search, stated)
+    }
   }
 
   none
 }
 
-fn objection_to(edit search: Search, comparison: Comparison) -> Refusal? {
-  premises = search.premises
-  argument = try argue_against(edit search, comparison)
+// Divides both sides by what they have in common and can't be zero. If one side is larger than the
+// other, nothing that they have in common is.
+fn without_common_factor(comparison: Comparison, quantities: Quantities) -> Comparison {
+  (large, small) = (comparison.large, comparison.small)
+  common = large.plus(small)
+    .common_factor(name => comparison.is_strict() or not quantities.signs(name).may_be_zero)
+  Comparison(large.divided_by(common), comparison.relation, small.divided_by(common))
+}
+
+// Words the argument against a claim in terms of the premises as they were stated.
+fn refusal_of(
+  comparison: Comparison,
+  argument: Argument,
+  search: Search,
+  stated: Premises,
+) -> Refusal {
   for (reason, _) in argument.reasons {
     if reason is :zero(product) {
-      name = product.names.first_where(each => premises.quantities.signs(each) is :zero)
+      name = product.names.first_where(each => stated.quantities.signs(each) is :zero)
       return :cannot_be_zero(name else panic("a product is zero only if a factor is"))
     }
   }
 
-  cited = search.cited(argument).keys().sorted().map(at => premises.comparisons[at])
+  cited = search.cited(argument).keys().sorted().map(at => stated.comparisons[at])
   :circular(led_by(comparison, cited))
 }
 

@@ -98,19 +98,8 @@ internal fn Shape.parts(self, sum: Sum) -> List<Factored> {
 fn with_common_factor(sum: Sum) -> Factored? {
   if sum.terms.size < 2 { return none }
 
-  var common = Product.one(), rest = sum.terms.entry_list()
-  for name in copy rest[0].key.names {
-    if not rest.all(term => term.key.names.has(name)) { continue }
-
-    common = common.times(Product.of(name))
-    for edit term in rest {
-      term.key = term.key.without(Product.of(name)) else panic("it has that factor")
-    }
-  }
-
+  common = sum.common_factor(_ => true)
   if common.names.is_empty() { return none }
 
-  var remaining = Sum.zero()
-  for term in rest { remaining.add_term(term.key, term.value) }
-  Factored { count: Integer.from_int(1), product: common, sums: [remaining] }
+  Factored { count: Integer.from_int(1), product: common, sums: [sum.divided_by(common)] }
 }

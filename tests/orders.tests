@@ -88,6 +88,18 @@ test "a circle that shows from an earlier claim is listed with the refused one f
   }
 }
 
+test "a circle that shows once a factor is divided out is listed as it was stated" {
+  var facts = given("c > d; a*e > 2*b*e")
+  expect state(edit facts, "a*f = 2*b*f") fails :circular(_)
+  state(edit facts, "a*f = 2*b*f") catch e {
+    expect "{e}" == "circular: a*f is the same size as 2*b*f; a*e is larger than 2*b*e"
+  }
+}
+
+test "a factor that may be zero isn't divided out of equal sizes" {
+  _ = given("a*e > 2*b*e; a*f = 2*b*f", :nonnegative)
+}
+
 // Returns a claim between two sums of the terms, or now and then about a zero.
 fn drawn_claim(edit rng: random.Rng, terms: [Str]) -> Text {
   if rng.below(10) == 0 {
