@@ -1,5 +1,6 @@
 // What follows from comparisons, and what an answer says that it relies on.
 
+import rough { Facts }
 import ./helpers { assess, declare_all, given, signs_of, state, texts }
 
 test "the larger term decides" {
@@ -57,4 +58,21 @@ test "a long chain of squares is checked without being written out" {
   for n in 0..80 { state(edit facts, "x{n} > x{n + 1}*x{n + 1}") }
   state(edit facts, "x80 > 1")
   expect signs_of(facts, "x0 - 1") == :positive
+}
+
+// Declares that each quantity, to some power, is larger than the next, and that the last is huge.
+fn chain_of_roots(length: Size, power: Size) -> Facts {
+  var facts = given("")
+  for n in 0..=length { declare_all(edit facts, "x{n}", :positive) }
+  for n in 0..length {
+    state(edit facts, "{List.filled(power, "x{n}").join("*")} > x{n + 1}")
+  }
+
+  state(edit facts, "1 << x{length}")
+  facts
+}
+
+test "a long chain of square roots needs no margin to stay above 1" {
+  found = assess(chain_of_roots(60, 2), "x0 - 1")
+  expect found.signs == :positive and found.margin.to_int() == 1
 }
