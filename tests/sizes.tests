@@ -76,3 +76,9 @@ test "a long chain of square roots needs no margin to stay above 1" {
   found = assess(chain_of_roots(60, 2), "x0 - 1")
   expect found.signs == :positive and found.margin.to_int() == 1
 }
+
+test "however large a margin would have to be, there's an answer or a question" {
+  facts = chain_of_roots(each(2, 8, 30, 70), each(2, 7))
+  found = assess(facts, each("x0 - 1", "x0 - 3", "(x0 - 3)*(x0 - 1)", "x0*a - 1000*a"))
+  expect found.signs == :positive or (found.signs == :unknown and not found.questions.is_empty())
+}
