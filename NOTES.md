@@ -32,6 +32,7 @@
 - A side of a comparison can't be 0, or both add and subtract. A minus on all of it is ignored.
 - `relies_on` and `margin` are enough for the sign, but needn't be the least that is.
 - Terms that cancel by equal sizes stay in `kept`, unless something else dwarfs them.
+- A sign is left open if its margin would run to about a million digits, as after 20 square roots.
 - A term that's known to be zero is kept, since it doesn't take negligibility to make it small.
 - An expression's terms are never all set aside. If they all dwarf each other they have to be zero,
   so they're kept, or the facts are reported as contradictory if the expression can't be zero.

@@ -26,16 +26,24 @@ internal data Argument {
   factor: Integer,
 }
 
+// Each root doubles a margin's length, so a few dozen would fill any memory. This many bits are
+// about a million digits, which take under a second.
+const most_margin_bits = 1 << 22
+
 // Returns the ratio by which each negligible thing has to be dwarfed. It's more than the factor if
 // a chain takes a root: a is 3 times b only if a*a is 9 times b*b.
-internal fn Argument.margin(self) -> Integer {
+// Returns none if it's too long to write out.
+internal fn Argument.margin(self) -> Integer? {
+  if @factor.to_int() == 1 { return @factor }
+
   var power = 1
   for (reason, _) in @reasons {
     if reason is :link(_, _, chain) and chain.dwarfs() {
-      power =
-        max(power, share_of(chain.root, chain.margins) else panic("the margin fits in memory"))
+      power = max(power, try share_of(chain.root, chain.margins))
     }
   }
+
+  if power > 1 and power > most_margin_bits / @factor.magnitude.bit_length() { return none }
 
   @factor.pow(power)
 }

@@ -31,7 +31,7 @@ internal fn Evidence.grounds(self, premises: Premises) -> Grounds {
   for finding in @findings
       + @parts.flat_map(part => part.factors.flat_map(factor => factor.findings)) {
     cited.add_all(finding.cited)
-    needed = finding.argument.margin()
+    needed = finding.argument.margin() else panic("a finding has a margin")
     if needed.compare(margin) > 0 { margin = needed }
   }
 

@@ -115,6 +115,8 @@ fn add_findings(edit search: Search, sum: Sum, edit findings: List<Finding>) -> 
     goal = aim.goal(quantities, sum)
     found = search.argue(goal) else continue
     argument = search.tightened(goal, found)
+    if argument.margin() is none { continue }
+
     finding = Finding { aim, cited: search.cited(argument), argument }
     narrowed = signs.intersection(finding.expected_signs()) else fail :contradictory
     if narrowed != signs { findings.push(finding) }
