@@ -43,7 +43,7 @@ fn without_zeros(take sum: Sum, zeros: [Sum]) -> Sum {
   var left = sum
   loop {
     terms = left.terms.entry_list()
-    sums = terms.map(term => Sum.of(term.key, term.value)) + either_way
+    sums = terms.map(term => Sum.of(term.key, term.value)) + copy either_way
     shares = balance.weights(sums, List.filled_by(terms.size, at => at)) else return left
 
     // The term with the largest share is used up.
