@@ -47,3 +47,13 @@ test "six claims about sums of products are weighed in a moment" {
   state(edit facts, "a*b + 3*d << 10*c*c + a*b*d + c*d; 10*a*b + 2*b > a; b = e")
   expect assess(facts, "(3*a - 3*d*e + a*b + a*b*e)*(b*d*e - e)*(a*e - d)").signs == :unknown
 }
+
+test "thirty bounded quantities are weighed in seconds, with a product among the claims" {
+  set_time_limit(90s)
+
+  var facts = numbered(30)
+  for n in 0..30 { state(edit facts, "x{n} > {n + 2}; {2 * n + 5} > x{n}") }
+  state(edit facts, "x0*x1 > x2")
+  found = assess(facts, List.filled_by(15, n => "x{2 * n} - x{2 * n + 1}").join(" + "))
+  expect found.signs == :unknown
+}
