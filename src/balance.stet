@@ -24,6 +24,10 @@ const wanted_line = 0
 // A row keeps its head start under this key, which is no line's.
 const head_start = -1
 
+// For this many steps, low positions are raised first. Callers put their plainest sums there, so a
+// small problem gets a plain answer. After that it goes by the gain, which takes far fewer steps.
+const plain_steps = 30
+
 // A row that has to come to zero. The weight at `solved` has a positive factor here, and is in no
 // other row.
 data Equation { row: Row, solved: Int }
@@ -34,8 +38,8 @@ data Equation { row: Row, solved: Int }
 // This is the simplex method in exact arithmetic. Any multiple of an answer is another, so it looks
 // for a direction in which the total of the wanted weights grows without end. From all zeros, every
 // step would be of no length and it would wander, so the first weights get a head start, which
-// doesn't change the directions. Always choosing the lowest position (Bland's rule) keeps it from
-// going round in circles.
+// doesn't change the directions. After a step of no length it raises the weight with the lowest
+// position (Bland's rule), which keeps it from going round in circles.
 internal fn weights(sums: [Sum], wanted: [Int]) -> List<Integer>? {
   grid = Table(sums, wanted)
   if grid.lines[wanted_line].is_empty() { return none }
@@ -43,16 +47,34 @@ internal fn weights(sums: [Sum], wanted: [Int]) -> List<Integer>? {
   var equations = grid.first_equations(), goal = only(wanted_line)
   for equation in equations { grid.eliminate(edit goal, equation) }
 
+  var steps = 0, is_stalled = false
   loop {
-    gains = grid.factors(goal)
-    raised = try gains.filter_map((at, gain) => if gain.negative { none } else { some(at) }).min()
+    gains = grid.factors(goal).entry_list().filter(gain => not gain.value.negative)
+    raised = try if is_stalled or steps < plain_steps {
+      gains.map(gain => gain.key).min()
+    } else {
+      greatest(gains)
+    }
+
     first = grid.first_to_run_out(equations, raised)
       else return grid.weights_when_raised(equations, raised)
 
     equation = Equation { row: equations.swap_remove(first).row, solved: raised }
     grid.eliminate(edit goal, equation)
+    is_stalled = not equation.row.has(head_start)
     grid.add_equation(edit equations, equation)
+    steps += 1
   }
+}
+
+// Returns the position that has the greatest gain.
+fn greatest(gains: [MapEntry<Int, Integer>]) -> Int? {
+  var best = try gains.first()
+  for gain in gains {
+    if gain.value.compare(best.value) > 0 { best = gain }
+  }
+
+  best.key
 }
 
 fn only(line: Int) -> Row { Map.of_pairs([(line, Integer.from_int(1))]) }

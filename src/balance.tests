@@ -1,3 +1,4 @@
+import random
 import ./formula
 
 fn sums_of(formulas: [Str]) -> List<Sum> { formulas.map(text => formula.parse(text).sum) }
@@ -44,5 +45,27 @@ test "weights are found whenever there are any" (first: [Factor; 3], others: Lis
     expect not found.any(weight => weight.negative)
   } else {
     expect has_values_against(factors)
+  }
+}
+
+// Values are drawn first, so the answer is known, at a size that takes more than the plain steps.
+test "weights are found in a large problem just when there are any" (seed: u64, is_solvable: Bool) {
+  var rng = random.new(seed), sums = List<Sum>(), total = Sum.zero()
+  values = List.filled_by(24, _ => 1 + rng.below(9))
+  while sums.size < 120 {
+    picks = List.filled_by(3, _ => (rng.below(values.size), rng.below(7) - 3))
+    if picks.sum(((at, count)) => count * values[at]) < 0 { continue }
+
+    sum = formula.parse(picks.map(((at, count)) => "{count}*x{at}").join(" + ")).sum
+    if rng.below(3) == 0 { total = total.plus(sum) }
+    sums.push(sum)
+  }
+
+  // No sum is negative at those values, so nothing can cancel one that's positive.
+  sums.push(if is_solvable { total.negated() } else { formula.parse("x0").sum })
+  found = weights(sums, [120])
+  expect (found is not none) == is_solvable
+  if found is some(all) {
+    expect cancels(sums, all) and all[120].sign() == 1 and not all.any(weight => weight.negative)
   }
 }
