@@ -6,10 +6,14 @@
   answer says what factor it needed.
 - **May a dwarfed term decide a sign?** Yes, where the larger terms may nearly cancel. If `a` is
   larger than `b` and dwarfs `c`, then `c` is set aside in `a - b - c`, but the sign stays open.
+  It's set aside even if other claims show that it outweighs `a - b`, and two such terms aren't
+  listed as an open comparison. Only terms that are known to cancel exactly don't dwarf others.
 - **What does a comparison of sums compare?** Each name stands for its size, so `b + c` as a side
-  means `|b| + |c|`, and not `|b + c|`.
+  means `|b| + |c|`, and not `|b + c|`. That holds even if their signs are opposite, as in
+  `gain + loss`, and there's no warning. The alternative is to refuse such a side.
 - **Is every impossible set of claims "circular"?** It's read as: the opposite of one claim follows
-  from the claims, by the reasoning that `assess` uses. Some that need deeper algebra are accepted.
+  from the claims by adding and chaining them, with or without the factors that both sides of one
+  share. Some that need deeper algebra are accepted, such as `2 > a` with `a*a*a > 8`.
 
 ## Rules that must always hold
 1. I'm never told a sign that my facts don't force.
@@ -29,10 +33,12 @@
 - A name has letters of any script, digits and underscores, doesn't begin with a digit, and is
   declared once. A name that cancels out of an expression needn't have been declared.
 - Declaring a comparison twice is harmless, and so is a circle of equal sizes.
+- A refusal may not list a claim that only shows that a quantity in the circle isn't zero.
 - A side of a comparison can't be 0, or both add and subtract. A minus on all of it is ignored.
 - `relies_on` and `margin` are enough for the sign, but needn't be the least that is.
 - Terms that cancel by equal sizes stay in `kept`, unless something else dwarfs them.
-- A sign is left open if its margin would run to about a million digits, as after 20 square roots.
+- A sign is left open if its margin would run to about a million digits, as after some 20 square
+  roots.
 - A term that's known to be zero is kept, since it doesn't take negligibility to make it small.
 - An expression's terms are never all set aside. If they all dwarf each other they have to be zero,
   so they're kept, or the facts are reported as contradictory if the expression can't be zero.

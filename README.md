@@ -65,12 +65,14 @@ with `rough.parse`. Like terms cancel at once, and small ones are never dropped 
 | `questions` | What would settle the sign. Declare the answers, and assess again. |
 
 Signs come from all the terms, and not from `kept`. If `a` is larger than `b` and dwarfs `c`, then
-`a - b - c` is still open, because `a - b` may be smaller than `c`.
+`a - b - c` is still open, because `a - b` may be smaller than `c`. If `a` and `b` are the same size
+they cancel, so `c` isn't set aside at all.
 
 ## What's proved
 These are proved for quantities that are any fractions, however large or tiny. They say nothing of
 irrational values, such as the one that `a` would need for `a*a` to be the same size as 2. They're
-about calls that return, and assume that the package `big` does its arithmetic correctly.
+about calls that return, and assume that the package `big` does its arithmetic correctly. If the facts
+can't all be true and were accepted anyway (see Limits), the sign that's given may be any.
 - The true sign is among those given, for any values that meet the declared signs, the `larger` and
   `same_size` comparisons, and just the listed negligibilities, by the given margin. Each of those is
   one that was declared. The search for an argument isn't proved: its argument is checked on every
@@ -95,16 +97,22 @@ about calls that return, and assume that the package `big` does its arithmetic c
   quantities, the directions are compared with those that a grid of values reaches.
 - That `relies_on` and `margin` aren't needlessly large, on a few examples, and that `assess` doesn't
   panic or call true facts contradictory.
-- That what's set aside is dwarfed, which comparisons are open, and that true answers to the questions
-  lead to the true sign.
+- That what's set aside is dwarfed by terms that don't cancel, which comparisons are open, and that
+  true answers to the questions lead to the true sign.
 
 ## Limits
 - A sign may be left open that deeper algebra would settle. `(a - b)*(a - b)` is known not to be
   negative, but `a*a - 2*a*b + b*b` isn't.
-- For the same reason, impossible claims that mix sums and products may be accepted, such as that
-  `2*a*b` is larger than `a*a + b*b`. `assess` fails with `:contradictory` if it runs into one.
+- For the same reason, impossible claims about products may be accepted if they also have sums or
+  numbers. Examples are that `2*a*b` is larger than `a*a + b*b`, and that `a*a*a` is larger than 8
+  while `a` is smaller than 2. `assess` fails with `:contradictory` only if it runs into one.
 - There's no division, and a formula's parentheses can nest 199 deep.
-- It's meant for dozens of quantities. Assessing a sum of 100 related terms takes under a second, and
-  so does declaring a chain of 100 sums. What costs the most to declare is a tangle of sums and
-  products whose quantities are bounded from both sides, since each new claim has all of its claims
-  tried again. A tangle of 50 takes about a third of a second, and one of 100 over ten seconds.
+- It's meant for dozens of quantities. These are the longest times that were measured:
+
+| Job | Time |
+|-|-|
+| Assessing a sum of related terms, with no products | 2 s for 50 terms, and 20 s for 100 |
+| The same, with each term between two numbers and a product among the claims | 3 s for 30, and 12 s for 40 |
+| Assessing a product of brackets such as `(1 - e)`, less 1 | Under 1 s for 8, and 16 s for 10 |
+| Assessing a product of sums, under a dozen claims that mix sums and products | Usually under 1 s, but 45 s for one drawn set in 2,500 |
+| Declaring a tangle of sums and products that are bounded from both sides | 2 s for 50 claims, and 30 s for 100 |
