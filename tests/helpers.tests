@@ -32,6 +32,12 @@ pub fn state(edit facts: Facts, comparisons: Str) {
   }
 }
 
+// Returns what's said in refusing the comparisons, or "accepted".
+pub fn refusal(take facts: Facts, comparisons: Str) -> Text {
+  state(edit facts, comparisons) catch rough.Refusal(refused) { return "{refused}" }
+  "accepted"
+}
+
 // Returns facts about the quantities a to f, which all have the same possible signs.
 pub fn given(comparisons: Str, signs: Signs = :positive) -> Facts {
   var facts = Facts.new()

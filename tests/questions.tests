@@ -1,6 +1,6 @@
 // What an answer says is still open.
 
-import ./helpers { assess, declare_all, given, signs_of, state, texts }
+import ./helpers { assess, declare_all, given, positive, refusal, signs_of, state, texts }
 
 test "the open comparisons are between kept terms that push opposite ways" {
   found = assess(given("a > c; e << a"), "a + b - c - d - e")
@@ -45,4 +45,32 @@ test "a sign is asked for only where it matters, and a dwarfed term's comes last
 test "nothing is open about a definite sign" {
   found = assess(given("a > c; b > d"), "a + b - c - d")
   expect found.questions.is_empty() and found.open_comparisons.is_empty()
+}
+
+test "a question about terms of opposite signs shows that their sizes are added" {
+  var facts = positive("gain fee")
+  declare_all(edit facts, "loss", :negative)
+  questions = assess(facts, "gain + loss - fee").questions
+  expect texts(questions) == ["Which is larger in size, gain or |fee| + |loss|?"]
+
+  [:sizes(pair)] = questions else panic("there's one question, about sizes")
+  expect "{pair}" == "gain against |fee| + |loss|" and "{pair.second}" == "fee + loss"
+  facts.larger(pair.second, than: pair.first)
+  expect signs_of(facts, "gain + loss - fee") == :negative
+  expect refusal(facts, "gain > fee + loss")
+    == "circular: gain is larger than |fee| + |loss|; |fee| + |loss| is larger than gain"
+}
+
+test "only names go inside bars, and only in a side of several terms" {
+  expect texts(assess(given(""), "2*c*d - 2*a*b - 3").questions)
+    == ["Which is larger in size, 2*c*d or 2*|a*b| + 3?"]
+  expect refusal(given("a + b = 2*c"), "a + b > 2*c")
+    == "circular: |a| + |b| is larger than 2*c; 2*c is the same size as |a| + |b|"
+  expect "{assess(given("c << a + b"), "a + b - c")}".lines() == [
+    "sign: positive",
+    "relies on: c is negligible beside |a| + |b|",
+    "margin: a ratio above 1 is enough",
+    "kept: a + b",
+    "set aside: -c, as c is negligible beside |a| + |b|",
+  ]
 }
