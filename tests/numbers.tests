@@ -3,7 +3,7 @@
 
 import big { Integer }
 import rough { Assessment, Expr, Facts, Relation, Signs }
-import ./helpers { declare_all, given, state }
+import ./helpers { assess, declare_all, given, refusal, state }
 
 data Fraction { top: Integer, bottom: Integer }
 
@@ -253,6 +253,49 @@ test "answering the questions truly leads to the true sign" (
   }
 
   expect facts.assess(expression).signs.is_definite()
+}
+
+// Works out a side's size as a reader would, who drops a sign only where there are bars.
+fn size_as_printed(side: Str, figures: [Figure]) -> Fraction {
+  var total = whole(0)
+  for term in side.split('+') {
+    value = value_of(term.replace("|", ""), figures.map(figure => figure.value()))
+    total = total.plus(if term.has('|') { value.size() } else { value })
+  }
+
+  total.size()
+}
+
+// Returns the sign of the first side's size less the second's, given words such as "a or b".
+fn order_as_printed(words: Str, between: Str, figures: [Figure]) -> Int {
+  (first, some(second)) = words.cut_text(between) else panic("there are two sides")
+  size_as_printed(first, figures).minus(size_as_printed(second, figures)).top.sign()
+}
+
+test "a true answer to a question as it's printed leads to the true sign, and prints as true" (
+  figures: [Figure; 4],
+  counts: [Small; 6],
+) {
+  var facts = true_facts(figures.map(figure => Figure { ..figure, declared: figure.sign() }), [])
+  terms = ["a", "b", "c", "d", "a*b", "1"]
+  formula = List.filled_by(terms.size, at => "{counts[at]}*{terms[at]}").join(" + ")
+  [question] = assess(facts, formula).questions else return
+  :sizes(pair) = question else panic("the signs are known")
+
+  asked = "{question}".trim_prefix("Which is larger in size, ").trim_suffix("?")
+  order = order_as_printed(asked, " or ", figures)
+  expect order_as_printed("{pair}", " against ", figures) == order
+
+  (large, small) = if order > 0 { (pair.first, pair.second) } else { (pair.second, pair.first) }
+  if order == 0 { facts.same_size(large, small) } else { facts.larger(large, than: small) }
+  found = assess(facts, formula).signs
+  expect found.is_definite()
+  expect allows(found, value_of(formula, figures.map(figure => figure.value())))
+
+  // The refusal of the opposite answer ends with the true one.
+  said = refusal(facts, "{small} > {large}").split(';').last() else panic("there's a circle")
+  between = if order == 0 { " is the same size as " } else { " is larger than " }
+  expect order_as_printed(said, between, figures) == order.abs()
 }
 
 // Returns an expression's terms without their signs.
