@@ -8,9 +8,6 @@
   larger than `b` and dwarfs `c`, then `c` is set aside in `a - b - c`, but the sign stays open.
   It's set aside even if other claims show that it outweighs `a - b`, and two such terms aren't
   listed as an open comparison. Only terms that are known to cancel exactly don't dwarf others.
-- **What does a comparison of sums compare?** Each name stands for its size, so `b + c` as a side
-  means `|b| + |c|`, and not `|b + c|`. That holds even if their signs are opposite, as in
-  `gain + loss`, and there's no warning. The alternative is to refuse such a side.
 - **Is every impossible set of claims "circular"?** It's read as: the opposite of one claim follows
   from the claims by adding and chaining them, with or without the factors that both sides of one
   share. Some that need deeper algebra are accepted, such as `2 > a` with `a*a*a > 8`.
@@ -25,6 +22,7 @@
    leaves my facts as they were.
 6. If the sign is open, I'm told what to find out, and I can give the answer back as a fact.
 7. What I declare is recorded as I said it, and nothing that I declared before is lost.
+8. If I truthfully answer a question as it's printed, I'm never led to a wrong sign.
 
 ## Other rules
 - Being negligible beside something includes being smaller than it, and a sign that uses only that
@@ -34,6 +32,9 @@
   declared once. A name that cancels out of an expression needn't have been declared.
 - Declaring a comparison twice is harmless, and so is a circle of equal sizes.
 - A refusal may not list a claim that only shows that a quantity in the circle isn't zero.
+- A side means the sum of its terms' sizes, and opposite signs in it aren't refused. Wherever a side
+  of two or more terms is printed, each term's names go inside bars, and a plain number comes last,
+  as in `2*|a*b| + 3`.
 - A side of a comparison can't be 0, or both add and subtract. A minus on all of it is ignored.
 - `relies_on` and `margin` are enough for the sign, but needn't be the least that is.
 - Terms that cancel by equal sizes stay in `kept`, unless something else dwarfs them.

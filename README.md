@@ -47,6 +47,11 @@ The signs are `:positive`, `:negative`, `:zero`, `:nonnegative`, `:nonpositive`,
 product, or a sum of those in which each name stands for its size. To say that `e` is tiny, make it
 negligible beside `rough.number(1)`.
 
+So terms of opposite signs don't offset each other in a side. If `fee` is 4 and `loss` is -7, the side
+`fee + loss` is 4 + 7, and a `gain` of 10 is smaller than it. To show that, a side of two or more
+terms is printed with bars, as in "Which is larger in size, gain or |fee| + |loss|?" An expression by
+itself has none, even one that a question hands back.
+
 A call that's turned down fails with a `Refusal`, and changes nothing. For a circle, that lists the
 comparisons in it.
 

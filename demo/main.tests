@@ -7,7 +7,7 @@ const report = """
         kept: chip + fan + sun
         set aside: draft, as draft is negligible beside chip
         open: chip against fan
-        to settle: Which is larger in size, chip + sun or fan?
+        to settle: Which is larger in size, |chip| + |sun| or fan?
         to settle: What is the sign of draft?
     And if the chip gives off more than two fans remove?
       chip + sun + fan + draft

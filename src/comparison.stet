@@ -63,10 +63,11 @@ internal fn Comparison.is_strict(self) -> Bool { @relation is not :same_size }
 
 pub Comparison is Shown {
   fn text(self) -> Text {
+    (large, small) = (@large.side_text(), @small.side_text())
     match @relation {
-      :larger => "{@large} is larger than {@small}"
-      :same_size => "{@large} is the same size as {@small}"
-      :dwarfs => "{@small} is negligible beside {@large}"
+      :larger => "{large} is larger than {small}"
+      :same_size => "{large} is the same size as {small}"
+      :dwarfs => "{small} is negligible beside {large}"
     }
   }
 }

@@ -13,14 +13,15 @@ pub type Question =
   | sizes(Pair)  // Which is larger? The first pushes the result, or a factor of it, up.
 
 pub Pair is Shown {
-  fn text(self) -> Text { "{@first} against {@second}" }
+  fn text(self) -> Text { "{@first.sum.side_text()} against {@second.sum.side_text()}" }
 }
 
 pub Question is Shown {
   fn text(self) -> Text {
     match self {
       :sign(name) => "What is the sign of {name}?"
-      :sizes(pair) => "Which is larger in size, {pair.first} or {pair.second}?"
+      :sizes(pair) =>
+        "Which is larger in size, {pair.first.sum.side_text()} or {pair.second.sum.side_text()}?"
     }
   }
 }

@@ -183,25 +183,38 @@ internal fn Sum.ordered_terms(self) -> List<Term> {
 }
 
 pub Sum is Shown {
-  fn text(self) -> Text {
-    if @is_zero() { return "0" }
+  fn text(self) -> Text { written(@ordered_terms(), bar: "") }
+}
 
-    var text = ""
-    for term in @ordered_terms() {
-      if term.value.negative {
-        text.add(if text.is_empty() { "-" } else { " - " })
-      } else if not text.is_empty() {
-        text.add(" + ")
-      }
+// Writes the sum as a side of a comparison, as in "2*|a*b| + 3". Without the bars, a reader would
+// take terms of opposite signs to offset each other.
+internal fn Sum.side_text(self) -> Text {
+  if @terms.size < 2 { return "{self}" }
 
-      var factors = copy term.key.names
-      count = term.value.abs()
-      if factors.is_empty() or count.to_int() != 1 { factors.insert(0, "{count}") }
-      text.add(factors.join("*"))
+  written(@ordered_terms().sorted_by(term => term.key.names.is_empty()), bar: "|")
+}
+
+fn written(terms: [Term], bar: Str) -> Text {
+  if terms.is_empty() { return "0" }
+
+  var text = ""
+  for term in terms {
+    if term.value.negative {
+      text.add(if text.is_empty() { "-" } else { " - " })
+    } else if not text.is_empty() {
+      text.add(" + ")
     }
 
-    text
+    (count, names) = (term.value.abs(), term.key.names.join("*"))
+    if names.is_empty() {
+      text.add("{count}")
+    } else {
+      if count.to_int() != 1 { text.add("{count}*") }
+      text.add("{bar}{names}{bar}")
+    }
   }
+
+  text
 }
 
 // Sums that are `==` may have their terms in different orders.

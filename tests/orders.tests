@@ -84,7 +84,7 @@ test "a circle that shows from an earlier claim is listed with the refused one f
   var facts = given("e > f; a*c + d > b*c + 2*d")
   expect state(edit facts, "b = a") fails :circular(_)
   state(edit facts, "b = a") catch e {
-    expect "{e}" == "circular: b is the same size as a; a*c + d is larger than b*c + 2*d"
+    expect "{e}" == "circular: b is the same size as a; |a*c| + |d| is larger than |b*c| + 2*|d|"
   }
 }
 

@@ -5,7 +5,7 @@ import ./helpers { assess, declare_all, given, positive, refusal, signs_of, stat
 test "the open comparisons are between kept terms that push opposite ways" {
   found = assess(given("a > c; e << a"), "a + b - c - d - e")
   expect texts(found.open_comparisons) == ["a against d", "b against c", "b against d"]
-  expect texts(found.questions) == ["Which is larger in size, a + b or c + d + e?"]
+  expect texts(found.questions) == ["Which is larger in size, |a| + |b| or |c| + |d| + |e|?"]
 }
 
 test "a question is left even when every two terms are in order, and its answer settles the sign" {
