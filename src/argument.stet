@@ -5,6 +5,7 @@ import ./chains { Chain }
 import ./check_chain { share_of }
 import ./premises { Premises }
 import ./product { Product }
+import ./ratio { most_bits }
 import ./sum { Sum }
 import ./world { World }
 
@@ -26,13 +27,9 @@ internal data Argument {
   factor: Integer,
 }
 
-// Each root doubles a margin's length, so a few dozen would fill any memory. This many bits are
-// about a million digits, which take under a second.
-const most_margin_bits = 1 << 22
-
 // Returns the ratio by which each negligible thing has to be dwarfed. It's more than the factor if
 // a chain takes a root: a is 3 times b only if a*a is 9 times b*b.
-// Returns none if it's too long to write out.
+// Returns none if it's too long to write out, since each root doubles its length.
 internal fn Argument.margin(self) -> Integer? {
   if @factor.to_int() == 1 { return @factor }
 
@@ -43,7 +40,7 @@ internal fn Argument.margin(self) -> Integer? {
     }
   }
 
-  if power > 1 and power > most_margin_bits / @factor.magnitude.bit_length() { return none }
+  if power > 1 and power > most_bits / @factor.magnitude.bit_length() { return none }
 
   @factor.pow(power)
 }

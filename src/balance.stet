@@ -56,8 +56,10 @@ internal fn weights(sums: [Sum], wanted: [Int]) -> List<Integer>? {
       greatest(gains)
     }
 
-    first = grid.first_to_run_out(equations, raised)
-      else return grid.weights_when_raised(equations, raised)
+    first = grid.first_to_run_out(equations, raised) else {
+      found = grid.weights_when_raised(equations, raised)
+      return List.filled_by(sums.size, at => found.get(at) else Integer.from_int(0))
+    }
 
     equation = Equation { row: equations.swap_remove(first).row, solved: raised }
     grid.eliminate(edit goal, equation)
@@ -65,6 +67,39 @@ internal fn weights(sums: [Sum], wanted: [Int]) -> List<Integer>? {
     grid.add_equation(edit equations, equation)
     steps += 1
   }
+}
+
+// Like `weights`, but for a gain that isn't a whole number, such as a logarithm. It returns the
+// weights that are above zero, by their positions.
+//
+// `is_gain` is asked whether the gain of some weights is above zero, and some may be negative. That
+// gain has to be linear in them. Where it can't tell, the sum that was being tried is left out.
+internal fn gainful(sums: [Sum], is_gain: fn(Map<Int, Integer>) -> Bool?) -> Map<Int, Integer>? {
+  grid = Table(sums, List.filled_by(sums.size, at => at))
+  var equations = grid.first_equations(), free = grid.lines[wanted_line].map(((at, _)) => at)
+  free.retain(at => not equations.any(equation => equation.solved == at))
+
+  // It always raises the lowest position that gains, which is Bland's rule.
+  var tried = 0
+  while free.get(tried) is some(raised) {
+    found = grid.weights_when_raised(equations, raised)
+    gains = is_gain(found) else {
+      _ = free.remove(tried)
+      continue
+    }
+
+    if gains {
+      spent = equations.swap_remove(grid.first_to_run_out(equations, raised) else return found)
+      grid.add_equation(edit equations, Equation { row: spent.row, solved: raised })
+      free[tried] = spent.solved
+      free.sort()
+      tried = 0
+    } else {
+      tried += 1
+    }
+  }
+
+  none
 }
 
 // Returns the position that has the greatest gain.
@@ -250,8 +285,8 @@ fn reduce(edit row: Row) {
 }
 
 // Returns the smallest whole weights that meet the equations when `raised` is the only free weight
-// above zero.
-fn Table.weights_when_raised(self, equations: [Equation], raised: Int) -> List<Integer> {
+// above zero. It leaves out those that are zero.
+fn Table.weights_when_raised(self, equations: [Equation], raised: Int) -> Map<Int, Integer> {
   moved = equations.filter(equation => not @factor(equation.row, raised).is_zero())
   scales = moved.map(equation => @factor(equation.row, equation.solved))
   var common = Integer.from_int(1)
@@ -265,7 +300,7 @@ fn Table.weights_when_raised(self, equations: [Equation], raised: Int) -> List<I
   }
 
   reduce(edit found)
-  List.filled_by(@columns.size, at => found.get(at) else Integer.from_int(0))
+  found
 }
 
 internal fn quotient(n: Integer, divisor: Integer) -> Integer {

@@ -69,3 +69,21 @@ test "weights are found in a large problem just when there are any" (seed: u64, 
     expect cancels(sums, all) and all[120].sign() == 1 and not all.any(weight => weight.negative)
   }
 }
+
+test "gainful weights are found just when the gain can be made a wanted sum" (
+  factors: List<[Factor; 3]>,
+) {
+  sums = factors.map(f => formula.parse("{f[0]}*a + {f[1]}*b").sum)
+  with_gains = factors.map(f => formula.parse("{f[0]}*a + {f[1]}*b + {f[2]}*gain").sum)
+  found = gainful(sums, tried => gain_of(tried, factors) > 0)
+  expect (found is none) == (weights(with_gains + sums_of(["-gain"]), [sums.size]) is none)
+  if found is some(used) {
+    expect cancels(sums, List.filled_by(sums.size, at => used.get(at) else Integer.from_int(0)))
+    expect gain_of(used, factors) > 0 and used.all((_, weight) => weight.sign() == 1)
+  }
+}
+
+fn gain_of(found: Map<Int, Integer>, factors: [[Factor; 3]]) -> Int {
+  found.entry_list()
+    .sum(used => factors[used.key][2] * (used.value.to_int() else panic("it's small")))
+}

@@ -111,7 +111,7 @@ fn Chains.solve(
   if chain.root.is_zero() { none } else { chain }
 }
 
-fn log_ratio(large: Product, small: Product) -> Sum {
+internal fn log_ratio(large: Product, small: Product) -> Sum {
   var ratio = Sum.zero()
   for name in large.names { ratio.add_term(Product.of(name), Integer.from_int(1)) }
   for name in small.names { ratio.add_term(Product.of(name), Integer.from_int(-1)) }

@@ -4,6 +4,7 @@
 // show from only one of its claims. That needn't be the last one made, so each is tried.
 
 import ./argument { Argument }
+import ./bounds
 import ./comparison { Comparison }
 import ./premises { Premises }
 import ./product { Product }
@@ -34,7 +35,7 @@ internal fn objection(premises: Premises, comparison: Comparison) -> Refusal? {
     if is_plain(comparison, after) and others.all(other => is_plain(other, before)) { return none }
   }
 
-  refusal = try objection_among(suspects, after, suspects)
+  refusal = try objection_to_all(after, suspects)
   if refusal is :circular(circle) { :circular(led_by(comparison, circle)) } else { refusal }
 }
 
@@ -45,7 +46,17 @@ internal fn objection_to_narrowing(premises: Premises, narrowed: Quantities) -> 
   after = with_zeros_ruled_out(narrowed, premises.comparisons)
   suspects =
     tangle.joined_to(differing_names(before, after), tangle.tangled(after, premises.stated()))
-  objection_among(suspects, after, suspects)
+  objection_to_all(after, suspects)
+}
+
+// Looks for a circle anywhere among the claims, by adding them up and then by multiplying them.
+fn objection_to_all(quantities: Quantities, claims: [Comparison]) -> Refusal? {
+  if objection_among(claims, quantities, claims) is some(refusal) { return refusal }
+
+  var premises = Premises { quantities }
+  for comparison in claims { premises.add(comparison) }
+  circle = (try bounds.circle(premises)).map(at => premises.comparisons[at])
+  :circular(led_by(circle[0], circle))
 }
 
 // Returns the quantities that have come to be zero, or not to be.

@@ -5,7 +5,7 @@ import ./signs { Signs }
 
 // Argues against every claim from all of them, with none left out and no shortcut.
 fn has_circle(quantities: Quantities, claims: [Comparison]) -> Bool {
-  objection_among(claims, with_zeros_ruled_out(quantities, claims), claims) is not none
+  objection_to_all(with_zeros_ruled_out(quantities, claims), claims) is not none
 }
 
 fn drawn_side(edit rng: random.Rng, terms: [Str]) -> Sum {
