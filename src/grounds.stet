@@ -45,48 +45,105 @@ internal fn Grounds.size_signs(self, product: Product) -> Signs {
     sizes_multiply(product.names, world)
   }
 
-  if @premises.quantities.product_signs(product) is :zero { return :zero }
+  signs = @premises.quantities.product_signs(product)
+  if signs is :zero { return :zero }
+  if not signs.may_be_zero { return :positive }
 
-  for name in product.names {
-    if not @is_nonzero(name) { return :nonnegative }
-  }
-
-  // No factor is zero, so the product isn't.
-  prove every world: World {
-    if @allow(world) { product.value(world) != 0 }
-  }
-
-  :positive
+  if @nonzero(Product.one()).covers(product) { :positive } else { :nonnegative }
 }
 
-// A quantity isn't zero if it's declared not to be, or is a factor of something that's larger than
-// something else.
-fn Grounds.is_nonzero(self, name: Text) -> Bool {
+// Quantities that aren't zero, each with the positions of the comparisons that show it.
+internal type Nonzero { internal readonly shown_by: Map<Text, Set<Size>> = Map() }
+
+internal spec fn Nonzero.holds(self, world: World) -> Bool {
+  every name, _ in @shown_by { world.numerator(name) != 0 }
+}
+
+internal fn Nonzero.covers(self, product: Product) -> Bool {
   claim if result {
     every world: World {
-      if @allow(world) { world.numerator(name) != 0 }
+      if @holds(world) { product.value(world.sizes()) > 0 }
     }
   }
 
-  if not @premises.quantities.signs(name).may_be_zero { return true }
-
-  for at in 0..@premises.comparisons.size {
-    comparison = @comparison(at) else continue
-    if comparison.is_strict()
-        and comparison.large.only_term() is some(term)
-        and term.key.names.has(name) {
-      prove every world: World {
-        if @allow(world) { world.numerator(name) != 0 }
-      } by {
-        side_is_a_size(comparison.small, world)
-        zero_needs_a_zero_factor(term.key.names, world.sizes())
-      }
-
-      return true
-    }
+  prove every world: World {
+    (product.value(world.sizes()) > 0) == every name in product.names { world.numerator(name) != 0 }
+  } by {
+    sizes_multiply(product.names, world)
+    zero_needs_a_zero_factor(product.names, world)
   }
 
-  false
+  product.names.all(name => @shown_by.has(name))
+}
+
+// Returns the positions of the comparisons which show that a covered product isn't zero.
+internal fn Nonzero.behind(self, product: Product) -> Set<Size> {
+  Set.of(product.names.flat_map(name => @shown_by[name].keys()))
+}
+
+fn Nonzero.add(edit self, product: Product, shown_by: Set<Size>) {
+  claim every world: World {
+    if (old self).holds(world) and product.value(world.sizes()) != 0 { @holds(world) }
+  }
+
+  prove every world: World {
+    if product.value(world.sizes()) != 0 {
+      every name in product.names { world.numerator(name) != 0 }
+    }
+  } by {
+    zero_needs_a_zero_factor(product.names, world.sizes())
+  }
+
+  for name in product.names {
+    if not @shown_by.has(name) { @shown_by[name] = shown_by }
+  }
+}
+
+// Returns the quantities that can't be zero, supposing that a product isn't. Besides those that are
+// declared not to be, they're the factors of a term that's larger than something, or is the same
+// size as something that isn't zero.
+internal fn Grounds.nonzero(self, supposed: Product) -> Nonzero {
+  claim every world: World {
+    if @allow(world) and supposed.value(world.sizes()) != 0 { result.holds(world) }
+  }
+
+  var nonzero = Nonzero {}
+  for name, signs in @premises.quantities.declared {
+    if not signs.may_be_zero { nonzero.shown_by[name] = Set() }
+  }
+
+  nonzero.add(supposed, Set())
+  loop {
+    count = nonzero.shown_by.size
+    for at in 0..@premises.comparisons.size { @rule_out_zero(edit nonzero, at) }
+    if nonzero.shown_by.size == count { return nonzero }
+  }
+}
+
+// Adds the factors of a comparison's large side, if it shows that they aren't zero.
+fn Grounds.rule_out_zero(self, edit nonzero: Nonzero, at: Size) {
+  claim every world: World {
+    if @allow(world) and (old nonzero).holds(world) { nonzero.holds(world) }
+  }
+
+  comparison = @comparison(at) else return
+  large = comparison.large.only_term() else return
+  if nonzero.covers(large.key) { return }
+
+  var shown_by = Set.of([at])
+  if not comparison.is_strict() {
+    small =
+      comparison.small.terms.keys().first_where(product => nonzero.covers(product)) else return
+    shown_by.add_all(nonzero.behind(small))
+  }
+
+  prove every world: World {
+    if @allow(world) and nonzero.holds(world) { large.key.value(world.sizes()) != 0 }
+  } by {
+    side_is_a_size(comparison.small, world)
+  }
+
+  nonzero.add(large.key, shown_by)
 }
 
 // The size of a product is the product of the sizes.

@@ -7,6 +7,7 @@ import big { Integer }
 import ./argument { Argument, Reason }
 import ./balance
 import ./chains { Chains }
+import ./grounds { Grounds, Nonzero }
 import ./premises { Premises }
 import ./product { Product }
 import ./sum { Sum }
@@ -23,7 +24,8 @@ internal type Search {
   multiplied: Set<Text>,
   linear: List<Size>,
 
-  // For each quantity, the comparisons which show that it isn't zero.
+  // The quantities that aren't zero, and for each, any comparisons which show that by themselves.
+  nonzero: Nonzero,
   nonzero_by: Map<Text, List<Size>>,
 }
 
@@ -51,7 +53,9 @@ internal fn Search.new(premises: Premises, usable: [Size]) -> Search {
     usable.filter(at => not premises.comparisons[at].names().any(name => multiplied.has(name)))
 
   chains = Chains(premises, usable)
-  Search { premises, chains, beyond_chains, multiplied, linear, nonzero_by }
+  grounds = Grounds { premises, relied_on: copy usable, margin: Integer.from_int(1) }
+  nonzero = grounds.nonzero(Product.one())
+  Search { premises, chains, beyond_chains, multiplied, linear, nonzero, nonzero_by }
 }
 
 // Returns an argument that the goal isn't negative, and if possible that it isn't zero either.
@@ -232,12 +236,10 @@ fn Search.mix(self, goal: Sum, reasons: [Reason], factor: Integer) -> Argument? 
   }
 }
 
-internal fn Search.is_nonzero(self, name: Str) -> Bool {
-  not @premises.quantities.signs(name).may_be_zero or @nonzero_by.has(name)
-}
+internal fn Search.is_nonzero(self, name: Str) -> Bool { @nonzero.shown_by.has(name) }
 
 fn Search.is_strict(self, reason: Reason) -> Bool {
-  @strict_unless_zero(reason) is some(product) and product.names.all(name => @is_nonzero(name))
+  @strict_unless_zero(reason) is some(product) and @nonzero.covers(product)
 }
 
 // If the reason's gap is above zero as long as some product is, returns that product.
@@ -260,7 +262,11 @@ internal fn Search.cited(self, argument: Argument) -> Set<Size> {
   for name in (@strict_unless_zero(strict) else panic("the reason is strict")).names {
     if not @premises.quantities.signs(name).may_be_zero { continue }
 
-    showing = @nonzero_by[name]
+    showing = @nonzero_by.get(name) else {
+      cited.add_all(@nonzero.shown_by[name])
+      continue
+    }
+
     if showing.any(at => cited.has(at)) { continue }
 
     cited.add(

@@ -43,6 +43,12 @@ test "negligibility is listed even if it only rules out zero" {
   expect found.signs == :positive and texts(found.relies_on) == ["b is negligible beside a"]
 }
 
+test "what's the same size as something that isn't zero isn't zero either" {
+  found = assess(given("a = b*b; b = 2*c; d << c", :nonnegative), "a*a*a + e")
+  expect found.signs == :positive and texts(found.relies_on) == ["d is negligible beside c"]
+  expect signs_of(given("a = b*c; b > d", :nonnegative), "a*a*a") == :nonnegative
+}
+
 test "a term of unknown sign can be outweighed, or can outweigh the rest" {
   var facts = given("")
   declare_all(edit facts, "noise swing", :unknown)
