@@ -6,15 +6,15 @@ import ./check_chain { share_of }
 import ./premises { Premises }
 import ./product { Product }
 import ./ratio { most_bits }
-import ./sum { Sum }
+import ./sum { Sum, Term }
 import ./world { World }
 
 // Each reason says that some sum of sizes, its gap, isn't negative.
 internal type Reason =
-  | size(Product)                  // No size is negative.
-  | zero(Product)                  // This product has a factor that's declared to be zero.
-  | multiple(Size, Product)        // The comparison at this position, times a product.
-  | link(Product, Product, Chain)  // The first product is at least as large as the second.
+  | size(Product)            // No size is negative.
+  | zero(Product)            // This product has a factor that's declared to be zero.
+  | multiple(Size, Product)  // The comparison at this position, times a product.
+  | link(Term, Term, Chain)  // The first term is at least as large as the second.
 
 // Shows that a goal isn't negative, because `goal_weight` times the goal is the sum of the reasons'
 // gaps, each times its weight. If it's strict, one of those gaps is above zero.
@@ -28,21 +28,20 @@ internal data Argument {
 }
 
 // Returns the ratio by which each negligible thing has to be dwarfed. It's more than the factor if
-// a chain takes a root: a is 3 times b only if a*a is 9 times b*b.
+// a chain needs leeway, or takes a root: a is 3 times b only if a*a is 9 times b*b.
 // Returns none if it's too long to write out, since each root doubles its length.
 internal fn Argument.margin(self) -> Integer? {
-  if @factor.to_int() == 1 { return @factor }
-
-  var power = 1
+  var power = 1, leeway = Integer.from_int(1)
   for (reason, _) in @reasons {
     if reason is :link(_, _, chain) and chain.dwarfs() {
-      power = max(power, try share_of(chain.root, chain.margins))
+      if chain.leeway().compare(leeway) > 0 { leeway = chain.leeway() }
+      if @factor.to_int() != 1 { power = max(power, try share_of(chain.root, chain.margins)) }
     }
   }
 
   if power > 1 and power > most_bits / @factor.magnitude.bit_length() { return none }
 
-  @factor.pow(power)
+  @factor.pow(power).mul(leeway)
 }
 
 internal fn Reason.gap(self, premises: Premises, factor: Integer) -> Sum {
@@ -64,8 +63,10 @@ internal fn Reason.gap(self, premises: Premises, factor: Integer) -> Sum {
       times = if comparison.relation is :dwarfs { factor } else { one }
       comparison.large.times_term(by, one).minus(comparison.small.times_term(by, times))
     }
-    :link(large, small, chain) =>
-      Sum.of(large).minus(Sum.of(small, if chain.dwarfs() { factor } else { one }))
+    :link(large, small, chain) => {
+      count = if chain.dwarfs() { small.value.mul(factor) } else { small.value }
+      Sum.of(large.key, large.value).minus(Sum.of(small.key, count))
+    }
   }
 }
 

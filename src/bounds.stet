@@ -5,14 +5,16 @@
 
 import big { Integer }
 import ./balance
-import ./chains { Step, log_ratio }
+import ./chains { Chain, Numbers, Step, log_ratio }
 import ./comparison { Relation }
+import ./grounds { Grounds, Nonzero }
 import ./premises { Premises }
 import ./ratio { Ratio }
-import ./sum { Sum, Term }
+import ./sum { Term }
+import ./tangle
 
-// A comparison of a large side that's one term with one term from its small side.
-data Edge { step: Step, large: Term, relation: Relation, small: Term }
+// The comparison at a position, whose large side is one term, with one term from its small side.
+data Edge { at: Size, large: Term, relation: Relation, small: Term }
 
 // Returns the positions of comparisons that multiply into a circle, if any do.
 internal fn circle(premises: Premises) -> List<Size>? {
@@ -20,7 +22,98 @@ internal fn circle(premises: Premises) -> List<Size>? {
     .filter(at => premises.nonzero_large_side(premises.comparisons[at]) is not none)
   edges = edges_of(premises, usable)
   exponents = try exponents_of_circle(edges)
-  exponents.keys().sorted().map(at => edges[at].step.comparison)
+  exponents.keys().sorted().map(at => edges[at].at)
+}
+
+// Returns a chain from `large` down to `small`, and a strict one if possible. It supposes the
+// opposite, and looks for a circle. If the large term's count is 0, the small one has to be zero.
+internal fn chain(grounds: Grounds, large: Term, small: Term) -> Chain? {
+  premises = grounds.premises
+  nonzero = grounds.nonzero(small.key)
+  if nonzero.declared_zero(premises.quantities) is some(name) {
+    numbers = Numbers { leeway: Integer.from_int(1), nonzero_by: nonzero.shown_by[name] }
+    return Chain { root: Integer.from_int(0), is_strict: true, numbers }
+  }
+
+  usable = tangle.positions_joined_to(large.key.names + small.key.names, premises.comparisons)
+    .filter(at => grounds.comparison(at) is not none)
+  edges = edges_of(premises, usable).filter(edge => nonzero.covers(edge.large.key))
+  supposed = premises.comparisons.size
+  if large.value.is_zero() { return short_chain(edges, supposed, nonzero) }
+
+  opposite = Edge { at: supposed, large: small, relation: :larger, small: large }
+  found = try short_chain(edges + [opposite], supposed, nonzero)
+  if found.is_strict { return found }
+
+  short_chain(edges + [Edge { ..opposite, relation: :same_size }], supposed, nonzero) else found
+}
+
+// Finds a circle, and returns it as a chain against the edge at the position `supposed`. A circle
+// whose numbers are too long to write out mustn't hide another, so it then tries without each edge.
+fn short_chain(take edges: List<Edge>, supposed: Size, nonzero: Nonzero) -> Chain? {
+  var exponents = try exponents_of_circle(edges)
+  loop {
+    if chain_of(edges, exponents, supposed, nonzero) is some(found) { return found }
+
+    var spares = exponents.keys()
+    loop {
+      var fewer = copy edges
+      _ = fewer.remove(try spares.pop())
+      exponents = exponents_of_circle(fewer) else continue
+      edges = fewer
+      break
+    }
+  }
+}
+
+// Returns none if the circle's numbers are too long to write out.
+fn chain_of(
+  edges: [Edge],
+  exponents: Map<Int, Integer>,
+  supposed: Size,
+  nonzero: Nonzero,
+) -> Chain? {
+  var found = Chain { root: Integer.from_int(0) }, nonzero_by = Set<Size>()
+  var large_numbers = Ratio.one(), small_numbers = Ratio.one()
+  for at, exponent in exponents {
+    edge = edges[at]
+    large_numbers.multiply(edge.large.value, exponent)
+    small_numbers.multiply(edge.small.value, exponent)
+    if edge.at == supposed {
+      found.root = exponent
+    } else {
+      found.add(Step { comparison: edge.at, small: edge.small.key }, edge.relation, exponent)
+      if edge.relation is :same_size { nonzero_by.add_all(nonzero.behind(edge.large.key)) }
+    }
+  }
+
+  (large, small) = (try large_numbers.numerator(), try small_numbers.numerator())
+  if small.compare(large) > 0 { found.is_strict = true }
+
+  leeway = if large.compare(small) > 0 {
+    root_at_least(try large.div_rounded(small, :ceiling), found.margins)
+  } else {
+    Integer.from_int(1)
+  }
+
+  Chain { ..found, numbers: Numbers { leeway, nonzero_by } }
+}
+
+// Returns a whole number whose power is at least n. It's the least one, to within a part in 2^32.
+fn root_at_least(n: Integer, exponent: Integer) -> Integer {
+  bits = n.magnitude.bit_length()
+  power = exponent.to_int() else bits
+  if power >= bits { return Integer.from_int(2) }
+  if power == 1 { return n }
+
+  var enough = Integer.from_int(1).shl(bits.ceil_div(power)), step = enough.shr(1)
+  for _ in 0..33 {
+    if step.is_zero() { break }
+    if enough.sub(step).pow(power).compare(n) >= 0 { enough = enough.sub(step) }
+    step = step.shr(1)
+  }
+
+  enough
 }
 
 fn edges_of(premises: Premises, usable: [Size]) -> List<Edge> {
@@ -29,8 +122,7 @@ fn edges_of(premises: Premises, usable: [Size]) -> List<Edge> {
     comparison = premises.comparisons[at]
     large = comparison.large.only_term() else continue
     for small in comparison.small.terms.entry_list() {
-      step = Step { comparison: at, small: small.key }
-      edges.push(Edge { step, large, relation: comparison.relation, small })
+      edges.push(Edge { at, large, relation: comparison.relation, small })
     }
   }
 

@@ -13,8 +13,9 @@ import ./sum { Sum }
 // Says that a comparison's large side is at least as large as one product from its small side.
 internal data Step { comparison: Size, small: Product }
 
-// Shows that one product is at least as large as another. Multiplying the steps together, each
-// raised to its exponent, gives that conclusion raised to `root`.
+// Shows that one term is at least as large as another. Multiplying the steps together, each raised
+// to its exponent, gives that conclusion raised to `root`. A root of 0 shows that the small term is
+// zero, since otherwise the steps would be a circle.
 internal data Chain {
   steps: List<(Step, Integer)> = [],
   root: Integer,
@@ -22,9 +23,29 @@ internal data Chain {
 
   // The total of the exponents of the steps in which one thing dwarfs another.
   margins: Integer = Integer.from_int(0),
+
+  // Without these, each step's numbers are left out, which it has to be true without.
+  numbers: Numbers? = none,
 }
 
+// What a chain needs if it multiplies its steps with their numbers.
+internal data Numbers {
+  // Where one thing dwarfs another, this ratio makes up for the numbers that go the other way.
+  leeway: Integer,
+
+  // The comparisons which show that its steps aren't zero, as long as its small term isn't.
+  nonzero_by: Set<Size>,
+}
+
+internal fn Chain.leeway(self) -> Integer { @numbers?.leeway else Integer.from_int(1) }
+
 internal fn Chain.dwarfs(self) -> Bool { not @margins.is_zero() }
+
+internal fn Chain.add(edit self, step: Step, relation: Relation, exponent: Integer) {
+  @steps.push((step, exponent))
+  if relation is not :same_size { @is_strict = true }
+  if relation is :dwarfs { @margins = @margins.add(exponent) }
+}
 
 // `ratio` is the logarithm of the large product over the small one.
 data Edge { step: Step, relation: Relation, ratio: Sum }
@@ -103,9 +124,7 @@ fn Chains.solve(
     if weights[position].is_zero() { continue }
 
     edge = @edges[at]
-    chain.steps.push((edge.step, weights[position]))
-    if edge.relation is not :same_size { chain.is_strict = true }
-    if edge.relation is :dwarfs { chain.margins = chain.margins.add(weights[position]) }
+    chain.add(edge.step, edge.relation, weights[position])
   }
 
   if chain.root.is_zero() { none } else { chain }

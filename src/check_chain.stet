@@ -2,15 +2,23 @@
 
 import big { Integer }
 import ./chains { Chain, Step }
-import ./grounds { Grounds, side_is_a_size, sizes_multiply }
-import ./powers { Powers }
-import ./product { Product }
+import ./grounds { Grounds, Nonzero, side_is_a_size, sizes_multiply }
+import ./powers { Powers, one_stays_one }
 import ./signs { Signs }
+import ./sum { Term, once }
 import ./world { World }
 
 // What multiplying some steps together has shown: `large` is above zero, and is at least `small`
 // times the margin to the power `margins`.
-data Multiplied { large: Powers, small: Powers, margins: Integer, is_strict: Bool }
+data Multiplied { large: Side, small: Side, margins: Integer, is_strict: Bool }
+
+data Side { number: Integer = Integer.from_int(1), powers: Powers = Powers.one() }
+
+spec fn Side.value(self, world: World) -> Int { @number.value() * @powers.value(world) }
+
+spec fn size_of(term: Term, world: World) -> Int {
+  term.value.value() * term.key.value(world.sizes())
+}
 
 spec fn Multiplied.holds(self, world: World, margin: Int) -> Bool {
   @margins.value() >= 0
@@ -34,61 +42,137 @@ spec fn outweighs(large: Int, small: Int, factor: Int, is_strict: Bool) -> Bool 
 // `small`. A chain that doesn't hold up leaves them unknown.
 internal fn link_signs(
   grounds: Grounds,
-  large: Product,
-  small: Product,
+  large: Term,
+  small: Term,
   factor: Integer,
   chain: Chain,
 ) -> Signs {
   claim every world: World {
     if grounds.allow(world) {
-      result.allows(large.value(world.sizes()) - factor.value() * small.value(world.sizes()))
+      result.allows(size_of(large, world) - factor.value() * size_of(small, world))
     }
   }
 
-  if chain.root.sign() <= 0 or factor.sign() <= 0 { return :unknown }
+  if large.value.negative or small.value.sign() <= 0 or factor.sign() <= 0 { return :unknown }
 
-  steps = multiply_steps(grounds, chain) else return :unknown
-  if not margin_covers(grounds.margin, steps.margins, factor, chain.root) { return :unknown }
+  prove every world: World { size_of(large, world) >= 0 and size_of(small, world) >= 0 } by {
+    sizes_multiply(large.key.names, world)
+    sizes_multiply(small.key.names, world)
+  }
 
-  var left = copy steps.small, right = copy steps.large
-  left.multiply(large, chain.root)
-  right.multiply(small, chain.root)
-  if left != right { return :unknown }
+  // If the small term is zero, there's nothing to show.
+  is_strict = read_chain(grounds, large, small, factor, chain) else return :unknown
+  is_positive = not large.value.is_zero() and grounds.size_signs(large.key) is :positive
+  if is_strict and is_positive { :positive } else { :nonnegative }
+}
 
-  is_strict = steps.is_strict and grounds.size_signs(large) is :positive
+// Supposes that the small term isn't zero, and returns whether the chain shows that the large one
+// is over `factor` times as large, or just at least that. Returns none if it shows neither.
+fn read_chain(grounds: Grounds, large: Term, small: Term, factor: Integer, chain: Chain) -> Bool? {
+  require factor.sign() > 0
+  claim if result is some(is_strict) {
+    every world: World {
+      if grounds.allow(world) and size_of(large, world) >= 0 and size_of(small, world) > 0 {
+        outweighs(size_of(large, world), size_of(small, world), factor.value(), is_strict)
+      }
+    }
+  }
+
+  nonzero = grounds.nonzero(small.key)
+  if nonzero.declared_zero(grounds.premises.quantities) is not none { return true }
+  if chain.root.negative { return none }
+
+  steps = try multiply_steps(grounds, nonzero, chain)
+  left = try steps.small.times(large, chain.root)
+  right = try steps.large.times(small, chain.root)
+  if left.powers != right.powers or right.number.sign() <= 0 { return none }
+
+  slack = try slack_of(grounds.margin, steps.margins, factor, chain, right.number)
+  order = slack.mul(left.number).compare(right.number)
+  is_strict = steps.is_strict or order > 0
+  if order < 0 or (chain.root.is_zero() and not is_strict) { return none }
+
   prove every world: World {
-    if grounds.allow(world) {
-      large.value(world.sizes()) >= factor.value() * small.value(world.sizes())
-        and (large.value(world.sizes()) > factor.value() * small.value(world.sizes())
-          or not is_strict)
+    if grounds.allow(world) and size_of(large, world) >= 0 and size_of(small, world) > 0 {
+      outweighs(size_of(large, world), size_of(small, world), factor.value(), is_strict)
     }
   } by {
-    sizes_multiply(large.names, world)
+    spec shared = left.powers.value(world.sizes())
+    prove right.powers.value(world.sizes()) == shared
+    prove steps.small.value(world.sizes()) * size_of(large, world).power(chain.root.value())
+      == left.number.value() * shared
+    prove steps.large.value(world.sizes()) * size_of(small, world).power(chain.root.value())
+      == right.number.value() * shared
     take_root(
       steps.large.value(world.sizes()),
       steps.small.value(world.sizes()),
       grounds.margin.value().power(steps.margins.value()),
       steps.is_strict,
-      large.value(world.sizes()),
-      small.value(world.sizes()),
+      size_of(large, world),
+      size_of(small, world),
       factor.value(),
       chain.root.value(),
+      slack.value(),
+      left.number.value(),
+      right.number.value(),
+      shared,
     )
   }
 
-  if is_strict { :positive } else { :nonnegative }
+  is_strict
 }
 
-fn multiply_steps(grounds: Grounds, chain: Chain) -> Multiplied? {
-  claim if result is some(steps) {
+// Returns a side times a power of a term, unless the exponent is too large for its number.
+fn Side.times(self, term: Term, exponent: Integer) -> Side? {
+  require not exponent.negative
+  claim if result is some(side) {
     every world: World {
-      if grounds.allow(world) { steps.holds(world, grounds.margin.value()) }
+      side.value(world.sizes())
+        == @value(world.sizes()) * size_of(term, world).power(exponent.value())
+    }
+  }
+
+  // A name with an exponent of 0 would keep equal powers from being `==`.
+  if exponent.is_zero() { return self }
+
+  var side = copy self
+  side.number = side.number.mul(try raised(term.value, exponent))
+  side.powers.multiply(term.key, exponent)
+  prove every world: World {
+    size_of(term, world).power(exponent.value())
+      == term.value.value().power(exponent.value())
+        * term.key.value(world.sizes()).power(exponent.value())
+  } by {
+    power_of_product(term.value.value(), term.key.value(world.sizes()), exponent.value())
+  }
+
+  side
+}
+
+fn raised(number: Integer, exponent: Integer) -> Integer? {
+  require not exponent.negative
+  claim if result is some(power) { power.value() == number.value().power(exponent.value()) }
+
+  proof one_stays_one(exponent.value())
+  if number.to_int() == 1 { return number }
+
+  times = try Size.of(try exponent.to_int())
+  proof powers_agree(number.value(), times)
+  number.pow(times)
+}
+
+fn multiply_steps(grounds: Grounds, nonzero: Nonzero, chain: Chain) -> Multiplied? {
+  claim if result is some(steps) {
+    not steps.margins.negative and every world: World {
+      if grounds.allow(world) and nonzero.holds(world) {
+        steps.holds(world, grounds.margin.value())
+      }
     }
   }
 
   var steps = Multiplied {
-    large: Powers.one(),
-    small: Powers.one(),
+    large: Side {},
+    small: Side {},
     margins: Integer.from_int(0),
     is_strict: false,
   }
@@ -96,37 +180,37 @@ fn multiply_steps(grounds: Grounds, chain: Chain) -> Multiplied? {
   for (step, exponent) in chain.steps {
     // Each step is an inequality between sizes, so their product is one too.
     invariant every world: World {
-      if grounds.allow(world) { steps.holds(world, grounds.margin.value()) }
+      if grounds.allow(world) and nonzero.holds(world) {
+        steps.holds(world, grounds.margin.value())
+      }
     }
+
+    invariant not steps.margins.negative
 
     if exponent.sign() <= 0 { return none }
 
-    (large, is_strict, dwarfs) = try read_step(grounds, step)
+    (large, small, is_strict, dwarfs) = try read_step(grounds, nonzero, step, chain.numbers is none)
     spec before = steps
-    steps.large.multiply(large, exponent)
-    steps.small.multiply(step.small, exponent)
+    steps.large = try steps.large.times(large, exponent)
+    steps.small = try steps.small.times(small, exponent)
     if dwarfs { steps.margins = steps.margins.add(exponent) }
     if is_strict { steps.is_strict = true }
 
     prove every world: World {
-      if grounds.allow(world) { steps.holds(world, grounds.margin.value()) }
+      if grounds.allow(world) and nonzero.holds(world) {
+        steps.holds(world, grounds.margin.value())
+      }
     } by {
       spec margin = grounds.margin.value()
       spec factor = if dwarfs { margin } else { 1 }
-      raise(
-        large.value(world.sizes()),
-        step.small.value(world.sizes()),
-        factor,
-        is_strict,
-        exponent.value(),
-      )
+      raise(size_of(large, world), size_of(small, world), factor, is_strict, exponent.value())
       multiply(
         before.large.value(world.sizes()),
         before.small.value(world.sizes()),
         margin.power(before.margins.value()),
         before.is_strict,
-        large.value(world.sizes()).power(exponent.value()),
-        step.small.value(world.sizes()).power(exponent.value()),
+        size_of(large, world).power(exponent.value()),
+        size_of(small, world).power(exponent.value()),
         factor.power(exponent.value()),
         is_strict,
       )
@@ -137,15 +221,20 @@ fn multiply_steps(grounds: Grounds, chain: Chain) -> Multiplied? {
   steps
 }
 
-// Returns a step's large product, whether it's strictly larger than the small one, and whether it
-// dwarfs it.
-fn read_step(grounds: Grounds, step: Step) -> (Product, Bool, Bool)? {
-  claim if result is some((large, is_strict, dwarfs)) {
+// Returns a step's large and small terms, whether the first is strictly larger, and whether it
+// dwarfs the second.
+fn read_step(
+  grounds: Grounds,
+  nonzero: Nonzero,
+  step: Step,
+  drops_numbers: Bool,
+) -> (Term, Term, Bool, Bool)? {
+  claim if result is some((large, small, is_strict, dwarfs)) {
     every world: World {
-      if grounds.allow(world) {
+      if grounds.allow(world) and nonzero.holds(world) {
         outweighs(
-          large.value(world.sizes()),
-          step.small.value(world.sizes()),
+          size_of(large, world),
+          size_of(small, world),
           if dwarfs { grounds.margin.value() } else { 1 },
           is_strict,
         )
@@ -154,44 +243,78 @@ fn read_step(grounds: Grounds, step: Step) -> (Product, Bool, Bool)? {
   }
 
   comparison = try grounds.comparison(step.comparison)
-  large = try grounds.premises.nonzero_large_side(comparison)
-  count = try comparison.small.terms.get(step.small)
-  if count.compare(large.value) < 0 { return none }
+  large = try comparison.large.only_term()
+  small: Term = MapEntry { key: step.small, value: try comparison.small.terms.get(step.small) }
+  if not nonzero.covers(large.key) { return none }
 
-  dwarfs = comparison.relation is :dwarfs
+  (is_strict, dwarfs) = (comparison.is_strict(), comparison.relation is :dwarfs)
+  spec factor = if dwarfs { grounds.margin.value() } else { 1 }
   prove every world: World {
-    if grounds.allow(world) {
-      outweighs(
-        large.key.value(world.sizes()),
-        step.small.value(world.sizes()),
-        if dwarfs { grounds.margin.value() } else { 1 },
-        comparison.is_strict(),
-      )
+    if grounds.allow(world) and nonzero.holds(world) {
+      outweighs(size_of(large, world), size_of(small, world), factor, is_strict)
     }
   } by {
     side_is_a_size(comparison.small, world)
-    sizes_multiply(large.key.names, world)
-    prove comparison.large.value(world.sizes())
-      == large.value.value() * large.key.value(world.sizes())
+    prove comparison.large.value(world.sizes()) == size_of(large, world)
+  }
+
+  if not drops_numbers { return (large, small, is_strict, dwarfs) }
+  if small.value.compare(large.value) < 0 { return none }
+
+  prove every world: World {
+    if grounds.allow(world) and nonzero.holds(world) {
+      outweighs(large.key.value(world.sizes()), small.key.value(world.sizes()), factor, is_strict)
+    }
+  } by {
+    sizes_multiply(small.key.names, world)
     drop_count(
       large.value.value(),
       large.key.value(world.sizes()),
-      step.small.value(world.sizes()),
-      comparison.small.value(world.sizes()),
-      if dwarfs { grounds.margin.value() } else { 1 },
+      small.key.value(world.sizes()),
+      size_of(small, world),
+      factor,
     )
   }
 
-  (large.key, comparison.is_strict(), dwarfs)
+  (once(large.key), once(small.key), is_strict, dwarfs)
+}
+
+// Returns a number by which margin^margins exceeds factor^root, if it allows for the chain's
+// leeway. It needn't be more than `enough`, and the most that it could be may be too large to work
+// out.
+fn slack_of(
+  margin: Integer,
+  margins: Integer,
+  factor: Integer,
+  chain: Chain,
+  enough: Integer,
+) -> Integer? {
+  require factor.sign() > 0 and not margins.negative and not chain.root.negative
+  claim if result is some(slack) {
+    slack.value() >= 1
+      and margin.value().power(margins.value())
+        >= slack.value() * factor.value().power(chain.root.value())
+  }
+
+  leeway = chain.leeway()
+  rest = (try margin.div_rem_floor(leeway)).quotient
+  if leeway.sign() <= 0 or rest.sign() <= 0 { return none }
+  if not margin_covers(rest, margins, factor, chain.root) { return none }
+
+  doublings = Integer.from_int(enough.magnitude.bit_length())
+  used = if margins.compare(doublings) < 0 { margins } else { doublings }
+  proof sharing(margin.value(), leeway.value(), rest.value(), margins.value(), used.value())
+  raised(leeway, used)
 }
 
 // Whether margin^margins is at least factor^root. Those may be too large to work out.
 fn margin_covers(margin: Integer, margins: Integer, factor: Integer, root: Integer) -> Bool {
-  require margin.sign() > 0 and factor.sign() > 0 and root.sign() > 0
-  claim if result and margins.value() >= 0 {
+  require margin.sign() > 0 and factor.sign() > 0 and not root.negative and not margins.negative
+  claim if result {
     margin.value().power(margins.value()) >= factor.value().power(root.value())
   }
 
+  proof one_stays_one(root.value())
   if factor.to_int() == 1 { return true }
 
   share = share_of(root, margins) else return false
@@ -206,6 +329,14 @@ fn margin_covers(margin: Integer, margins: Integer, factor: Integer, root: Integ
 // Returns how many factors each of a chain's margins has to stand for, once the root is taken.
 internal fn share_of(root: Integer, margins: Integer) -> Size? {
   Size.of(try (try root.div_rounded(margins, :ceiling)).to_int())
+}
+
+proof fn powers_agree(base: Int, n: Int) {
+  require n >= 0
+
+  claim big.power(base, n) == base.power(n)
+
+  if n > 0 { powers_agree(base, n - 1) }
 }
 
 proof fn powers_keep_order(a: Int, b: Int, n: Int) {
@@ -248,17 +379,28 @@ proof fn drop_count(count: Int, large: Int, small: Int, side: Int, factor: Int) 
 
 proof fn covering(margin: Int, margins: Int, factor: Int, root: Int, share: Int) {
   require factor >= 1,
-    root >= 1,
+    root >= 0,
+    margins >= 0,
     share >= 0,
     margins * share >= root,
     margin >= big.power(factor, share)
 
   claim margin.power(margins) >= factor.power(root)
 
-  prove big.power(factor, share) == factor.power(share)
-
-  powers_keep_order(factor.power(share), margin, margins)
+  powers_agree(factor, share)
+  if margins > 0 { powers_keep_order(factor.power(share), margin, margins) }
   power_of_power(factor, share, margins)
+}
+
+proof fn sharing(margin: Int, leeway: Int, rest: Int, margins: Int, used: Int) {
+  require leeway >= 1, rest >= 1, margin >= leeway * rest, 0 <= used <= margins
+
+  claim leeway.power(used) >= 1
+  claim margin.power(margins) >= leeway.power(used) * rest.power(margins)
+
+  if margins > 0 { powers_keep_order(leeway * rest, margin, margins) }
+  power_of_product(leeway, rest, margins)
+  power_of_sum(leeway, used, margins - used)
 }
 
 // Divides out what the steps have in common with the conclusion, and takes the root.
@@ -271,17 +413,26 @@ proof fn take_root(
   small: Int,
   factor: Int,
   root: Int,
+  slack: Int,
+  left: Int,
+  right: Int,
+  shared: Int,
 ) {
-  require outweighs(a, b, margins, is_strict), large >= 0, small >= 0, factor >= 1, root >= 1
-  require b * large.power(root) == a * small.power(root), margins >= factor.power(root)
+  spec has_spare = slack * left > right
 
-  claim large >= factor * small
-  claim if is_strict and large > 0 { large > factor * small }
+  require outweighs(a, b, margins, is_strict), large >= 0, small > 0, factor >= 1, slack >= 1
+  require margins >= slack * factor.power(root), root >= 0, root >= 1 or is_strict or has_spare
+  require b * large.power(root) == left * shared, a * small.power(root) == right * shared
+  require right > 0, slack * left >= right
 
-  if small > 0 {
-    // Neither side of the equation is zero, so `b` can be divided out.
-    prove small.power(root) > 0 and b > 0
-    power_of_product(factor, small, root)
-    if large <= factor * small { powers_keep_order(large, factor * small, root) }
-  }
+  claim outweighs(large, small, factor, is_strict or has_spare)
+
+  spec (x, y, f) = (large.power(root), small.power(root), factor.power(root))
+  prove y > 0 and f >= 1 and shared > 0
+  prove slack * b * x >= a * y and (slack * b * x > a * y or not has_spare)
+  prove x > 0
+  prove a * x >= f * (slack * b * x) and (a * x > f * (slack * b * x) or not is_strict)
+  prove x >= f * y and (x > f * y or not (is_strict or has_spare))
+  power_of_product(factor, small, root)
+  if large <= factor * small and root >= 1 { powers_keep_order(large, factor * small, root) }
 }

@@ -14,7 +14,7 @@ fn checked(
   chain = chains.find(large, small) else panic("there is one")
   premises = premises_of(checked_in)
   grounds = Grounds { premises, relied_on: copy relied_on, margin: Integer.from_int(margin) }
-  link_signs(grounds, large, small, Integer.from_int(factor), chain)
+  link_signs(grounds, once(large), once(small), Integer.from_int(factor), chain)
 }
 
 test "a chain holds up only on the comparisons that it was made from" {

@@ -4,6 +4,7 @@ import big { Integer }
 import ./comparison { Comparison, is_size }
 import ./premises { Premises }
 import ./product { Product, multiplied }
+import ./quantities { Quantities }
 import ./signs { Signs }
 import ./sum { Sum, Term, total }
 import ./world { World }
@@ -79,6 +80,20 @@ internal fn Nonzero.covers(self, product: Product) -> Bool {
 // Returns the positions of the comparisons which show that a covered product isn't zero.
 internal fn Nonzero.behind(self, product: Product) -> Set<Size> {
   Set.of(product.names.flat_map(name => @shown_by[name].keys()))
+}
+
+// Returns one of the quantities that's declared to be zero, in which case they can't all be
+// nonzero.
+internal fn Nonzero.declared_zero(self, quantities: Quantities) -> Text? {
+  claim if result is not none {
+    every world: World { not (quantities.allow(world) and @holds(world)) }
+  }
+
+  for name, _ in @shown_by {
+    if quantities.signs(name) is :zero { return name }
+  }
+
+  none
 }
 
 fn Nonzero.add(edit self, product: Product, shown_by: Set<Size>) {

@@ -116,7 +116,7 @@ proof fn scale_raised(world: World, unused: Int, factors: Int, n: Int) {
   power_of_power(world.denominator, most_factors - factors, n)
 }
 
-proof fn one_stays_one(n: Int) { claim Int(1).power(n) == 1 }
+internal proof fn one_stays_one(n: Int) { claim Int(1).power(n) == 1 }
 
 proof fn inserting_multiplies(powers: [Power], at: Int, power: Power, world: World) {
   require 0 <= at <= powers.size

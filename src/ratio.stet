@@ -34,8 +34,11 @@ internal fn Ratio.against_one(self) -> Int? {
 
   if estimate.abs().compare(error) > 0 { return estimate.sign() }
 
-  (try @part(1)).compare(try @part(-1)).sign()
+  (try @numerator()).compare(try @part(-1)).sign()
 }
+
+// Returns none if it's too long to write out.
+internal fn Ratio.numerator(self) -> Integer? { @part(1) }
 
 // Multiplies out the numbers whose exponents have a sign, unless that would be too long.
 fn Ratio.part(self, sign: Int) -> Integer? {

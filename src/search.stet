@@ -6,19 +6,23 @@
 import big { Integer }
 import ./argument { Argument, Reason }
 import ./balance
+import ./bounds
 import ./chains { Chains }
 import ./grounds { Grounds, Nonzero }
 import ./premises { Premises }
 import ./product { Product }
-import ./sum { Sum }
+import ./sum { Sum, Term, once }
 import ./tangle
 
 internal type Search {
   internal readonly premises: read Premises,
+  grounds: Grounds,
   chains: Chains,
 
-  // The comparisons that say more than chains can use, such as those of sums.
+  // The comparisons that say more than plain chains can use, such as those with sums or numbers,
+  // and the quantities that comparisons join to one.
   beyond_chains: List<Size>,
+  joined_beyond: Set<Text>,
 
   // The quantities that comparisons join to a product of several, and the comparisons of the rest.
   multiplied: Set<Text>,
@@ -52,17 +56,66 @@ internal fn Search.new(premises: Premises, usable: [Size]) -> Search {
   linear =
     usable.filter(at => not premises.comparisons[at].names().any(name => multiplied.has(name)))
 
+  beyond = beyond_chains.flat_map(at => premises.comparisons[at].names())
+  joined_beyond = Set.of(tangle.joined_to(beyond, claims).flat_map(stated => stated.names()))
+
   chains = Chains(premises, usable)
   grounds = Grounds { premises, relied_on: copy usable, margin: Integer.from_int(1) }
   nonzero = grounds.nonzero(Product.one())
-  Search { premises, chains, beyond_chains, multiplied, linear, nonzero, nonzero_by }
+  Search {
+    premises,
+    grounds,
+    chains,
+    beyond_chains,
+    joined_beyond,
+    multiplied,
+    linear,
+    nonzero,
+    nonzero_by,
+  }
 }
 
 // Returns an argument that the goal isn't negative, and if possible that it isn't zero either.
 internal fn Search.argue(edit self, goal: Sum) -> Argument? {
+  added = @add_up(goal)
+  if added?.is_strict == true or @is_linear(goal) or @is_plain(goal) { return added }
+
+  multiplied = @multiply_up(goal) else return added
+  if multiplied.is_strict { multiplied } else { added else multiplied }
+}
+
+// Argues by adding up comparisons and plain chains.
+internal fn Search.add_up(edit self, goal: Sum) -> Argument? {
   factor = @ample_factor(goal)
   reasons = @reasons(goal, factor)
   @mix(goal, reasons, factor)
+}
+
+// Argues that one term outweighs the goal's only negative term, by multiplying comparisons together
+// with their numbers. A goal of just two negative terms may hold too, if both have to be zero.
+fn Search.multiply_up(self, goal: Sum) -> Argument? {
+  var heavy = goal.terms.entry_list().filter(term => not term.value.negative)
+  light = goal.negated().terms.entry_list().filter(term => not term.value.negative)
+  if light.size > 1 and goal.terms.size > 2 { return none }
+  if heavy.is_empty() {
+    heavy.push(MapEntry { key: Product.one(), value: Integer.from_int(0) })
+  }
+
+  var reasons = @sizes(Set.of(goal.terms.keys()))
+  for small in light {
+    for large in heavy {
+      chain = bounds.chain(@grounds, large, small) else continue
+      reasons.push(:link(large, small, chain))
+      if chain.is_strict { break }
+    }
+  }
+
+  @mix(goal, reasons, Integer.from_int(1))
+}
+
+// Whether each comparison that bears on a sum is between two products, with no numbers.
+internal fn Search.is_plain(self, sum: Sum) -> Bool {
+  not sum.names().any(name => @joined_beyond.has(name))
 }
 
 // Returns sums of sizes that are exactly zero, and that bear on the goal.
@@ -74,7 +127,8 @@ internal fn Search.exact_zeros(edit self, goal: Sum) -> List<Sum> {
       :size(_) => false
       :zero(_) => true
       :multiple(at, _) => not @premises.comparisons[at].is_strict()
-      :link(large, small, chain) => not chain.is_strict and @chains.find(small, large) is not none
+      :link(large, small, chain) =>
+        not chain.is_strict and @chains.find(small.key, large.key) is not none
     }
 
     if is_exact { zeros.push(reason.gap(@premises, one)) }
@@ -109,8 +163,8 @@ internal fn Search.tightened(self, goal: Sum, argument: Argument) -> Argument {
   best
 }
 
-// Returns a factor that's larger than any ratio which the numbers in the goal and the comparisons
-// can force. Whatever follows when negligible things are small enough follows at this factor.
+// Returns a factor that's larger than any ratio which adding up the goal and the comparisons can
+// force. Whatever follows that way when negligible things are small enough follows at this factor.
 internal fn Search.ample_factor(self, goal: Sum) -> Integer {
   one = Integer.from_int(1)
   var factor = total_count(goal).add(one)
@@ -176,7 +230,7 @@ fn Search.reasons(edit self, goal: Sum, factor: Integer) -> List<Reason> {
   for large in heavy {
     for small in light {
       if large != small and @chains.find(large, small) is some(chain) {
-        reasons.push(:link(large, small, chain))
+        reasons.push(:link(once(large), once(small), chain))
       }
     }
   }
@@ -248,14 +302,23 @@ fn Search.strict_unless_zero(self, reason: Reason) -> Product? {
     :size(product) => product
     :zero(_) => none
     :multiple(at, by) => if @premises.comparisons[at].is_strict() { by } else { none }
-    :link(large, _, chain) => if chain.is_strict { large } else { none }
+    :link(large, _, chain) => if chain.is_strict and not large.value.is_zero() {
+      large.key
+    } else {
+      none
+    }
   }
 }
 
 // Returns the positions of all the comparisons that an argument rests on.
 internal fn Search.cited(self, argument: Argument) -> Set<Size> {
   var cited = Set<Size>()
-  for (reason, _) in argument.reasons { cited.extend(reason.comparisons()) }
+  for (reason, _) in argument.reasons {
+    cited.extend(reason.comparisons())
+    if reason is :link(_, _, chain) and chain.numbers is some(numbers) {
+      cited.add_all(numbers.nonzero_by)
+    }
+  }
 
   // A strict argument may also need a comparison to show that a quantity isn't zero.
   (strict, _) = argument.reasons.first_where(((reason, _)) => @is_strict(reason)) else return cited

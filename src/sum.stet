@@ -12,6 +12,8 @@ pub Sum is Equal
 
 internal type Term = MapEntry<Product, Integer>
 
+internal fn once(product: Product) -> Term { MapEntry { key: product, value: Integer.from_int(1) } }
+
 internal spec fn Sum.value(self, world: World) -> Int { total(@terms.entry_list(), world) }
 
 internal spec fn total(terms: [Term], world: World) -> Int {

@@ -83,7 +83,11 @@ fn is_set_by(product: Product, quantities: Quantities, is_free: fn(Text) -> Bool
 }
 
 // Returns the claims that are about one of the names, or are joined to one by other claims.
-internal fn joined_to(take names: List<Text>, take claims: List<Comparison>) -> List<Comparison> {
+internal fn joined_to(take names: List<Text>, claims: [Comparison]) -> List<Comparison> {
+  positions_joined_to(names, claims).map(at => claims[at])
+}
+
+internal fn positions_joined_to(take names: List<Text>, claims: [Comparison]) -> List<Size> {
   var by_name = Map<Text, List<Size>>(), found = Set<Size>()
   for at, stated in claims {
     for name in stated.names() { by_name.get_or_insert(name, []).push(at) }
@@ -95,5 +99,5 @@ internal fn joined_to(take names: List<Text>, take claims: List<Comparison>) -> 
     }
   }
 
-  found.keys().sorted().map(at => claims[at])
+  found.keys().sorted()
 }
