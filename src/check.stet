@@ -15,6 +15,7 @@ internal type Aim =
   | not_negative
   | not_positive
   | not_zero(Term)  // This term outweighs all the others together.
+  | zero            // Its square isn't positive, which may show where its terms' signs are open.
 
 // `cited` has the positions of the comparisons that the argument rests on.
 internal data Finding { aim: Aim, argument: Argument, cited: Set<Size> }
@@ -30,6 +31,7 @@ internal fn Aim.goal(self, quantities: Quantities, sum: Sum) -> Sum {
     :not_negative => lowest(quantities, sum)
     :not_positive => lowest(quantities, sum.negated())
     :not_zero(term) => lead(sum, term)
+    :zero => lowest(quantities, sum.times(sum).negated())
   }
 }
 
@@ -40,6 +42,7 @@ internal table Aim.signs(self, goal: Signs) -> Signs {
   :not_positive | :positive             => :negative
   :not_positive | :nonnegative or :zero => :nonpositive
   :not_zero(_)  | :positive             => :nonzero
+  :zero         | :nonnegative or :zero => :zero
   _             | _                     => :unknown
 }
 

@@ -109,11 +109,13 @@ fn add_findings(edit search: Search, sum: Sum, edit findings: List<Finding>) -> 
 
   // A term of known sign that outweighed the rest would be found by one of the first two aims.
   two_way = sum.terms.entry_list().filter(term => quantities.product_signs(term.key).is_two_way())
-  for aim in [Aim.not_negative, Aim.not_positive] + two_way.map(term => Aim.not_zero(term)) {
-    if signs.is_definite() or (aim is :not_zero(_) and signs is not :unknown) { break }
+  var aims = [Aim.not_negative, Aim.not_positive] + two_way.map(term => Aim.not_zero(term))
+  if sum.terms.size == 2 and two_way.size == 2 { aims.push(:zero) }
+  for aim in aims {
+    if signs.is_definite() or (aim is :not_zero(_) | :zero and signs is not :unknown) { break }
 
     goal = aim.goal(quantities, sum)
-    found = search.argue(goal) else continue
+    found = (if aim is :zero { search.multiply_up(goal) } else { search.argue(goal) }) else continue
     argument = search.tightened(goal, found)
     if argument.margin() is none { continue }
 

@@ -80,6 +80,9 @@ internal fn Search.argue(edit self, goal: Sum) -> Argument? {
   added = @add_up(goal)
   if added?.is_strict == true or @is_linear(goal) or @is_plain(goal) { return added }
 
+  // With more negative terms it could show a goal whose opposite isn't refused as a circle.
+  if goal.terms.size > 2 and goal.terms.count((_, count) => count.negative) > 1 { return added }
+
   multiplied = @multiply_up(goal) else return added
   if multiplied.is_strict { multiplied } else { added else multiplied }
 }
@@ -91,18 +94,18 @@ internal fn Search.add_up(edit self, goal: Sum) -> Argument? {
   @mix(goal, reasons, factor)
 }
 
-// Argues that one term outweighs the goal's only negative term, by multiplying comparisons together
-// with their numbers. A goal of just two negative terms may hold too, if both have to be zero.
-fn Search.multiply_up(self, goal: Sum) -> Argument? {
+// Argues by multiplying comparisons together with their numbers. Each negative term of the goal has
+// to be outweighed by an equal share of one positive term, or else be zero.
+internal fn Search.multiply_up(self, goal: Sum) -> Argument? {
   var heavy = goal.terms.entry_list().filter(term => not term.value.negative)
   light = goal.negated().terms.entry_list().filter(term => not term.value.negative)
-  if light.size > 1 and goal.terms.size > 2 { return none }
   if heavy.is_empty() {
     heavy.push(MapEntry { key: Product.one(), value: Integer.from_int(0) })
   }
 
   var reasons = @sizes(Set.of(goal.terms.keys()))
-  for small in light {
+  for term in light {
+    small: Term = MapEntry { key: term.key, value: term.value.mul_int(light.size) }
     for large in heavy {
       chain = bounds.chain(@grounds, large, small) else continue
       reasons.push(:link(large, small, chain))

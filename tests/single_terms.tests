@@ -85,3 +85,8 @@ test "an argument that's too long doesn't hide a short one" {
   state(edit facts, each("x0 > 1000", "x0 > 10*x30*x30*x30*x30*x30*x30*x30", "1 << x30"))
   expect signs_of(facts, "y - 10") == :positive
 }
+
+test "equal terms cancel though they share a factor that may have any sign" {
+  facts = given("a: positive; a*a*a*b = 8*b", :unknown)
+  expect signs_of(facts, "a*b - 2*b") == :zero and signs_of(facts, "a*b - 3*b") == :unknown
+}
