@@ -97,8 +97,8 @@ internal fn Search.add_up(edit self, goal: Sum) -> Argument? {
 // Argues by multiplying comparisons together with their numbers. Each negative term of the goal has
 // to be outweighed by an equal share of one positive term, or else be zero.
 internal fn Search.multiply_up(self, goal: Sum) -> Argument? {
-  var heavy = goal.terms.entry_list().filter(term => not term.value.negative)
-  light = goal.negated().terms.entry_list().filter(term => not term.value.negative)
+  var heavy = added_terms(goal)
+  light = added_terms(goal.negated())
   if heavy.is_empty() {
     heavy.push(MapEntry { key: Product.one(), value: Integer.from_int(0) })
   }
@@ -114,6 +114,10 @@ internal fn Search.multiply_up(self, goal: Sum) -> Argument? {
   }
 
   @mix(goal, reasons, Integer.from_int(1))
+}
+
+fn added_terms(sum: Sum) -> List<Term> {
+  sum.terms.entry_list().filter(term => not term.value.negative)
 }
 
 // Whether each comparison that bears on a sum is between two products, with no numbers.
@@ -135,6 +139,28 @@ internal fn Search.exact_zeros(edit self, goal: Sum) -> List<Sum> {
     }
 
     if is_exact { zeros.push(reason.gap(@premises, one)) }
+  }
+
+  zeros + @equal_terms(goal)
+}
+
+// Returns the differences of opposed terms that multiplying with numbers shows to be equal.
+fn Search.equal_terms(self, goal: Sum) -> List<Sum> {
+  if @is_linear(goal)
+      or @is_plain(goal)
+      or @beyond_chains.all(at => @premises.comparisons[at].is_strict()) {
+    return []
+  }
+
+  var zeros = List<Sum>()
+  for down in added_terms(goal.negated()) {
+    for up in added_terms(goal) {
+      if bounds.chain(@grounds, up, down) is some(chain)
+          and not chain.is_strict
+          and bounds.chain(@grounds, down, up) is not none {
+        zeros.push(Sum.of(up.key, up.value).minus(Sum.of(down.key, down.value)))
+      }
+    }
   }
 
   zeros

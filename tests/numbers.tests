@@ -209,6 +209,7 @@ test "terms that are known to cancel set nothing aside, however large they are" 
     ("2*up = 3*out", "6*out - 4*up"),
     ("up = out + down", "up - out + down"),
     ("up = out; out = down", "up*down + out*out"),
+    ("up*up*up = 8*out*out*out", "up - 2*out"),
     ("up = out", "swing*up - swing*out"),
   ]
 

@@ -25,6 +25,7 @@ test "a term isn't set aside for ones that cancel because their sizes are equal"
   expect kept("a = b + e; c << a", "a - b - e + c") == "a + c - b - e"
   expect kept("a = b; c << a", "a - b + c + d") == "a + c + d - b"
   expect kept("a = b; c << a", "(a + c)*(a + c) - b*b") == "a*a + 2*a*c - b*b"
+  expect kept("a*a*a = 8; c << a; d << a", "a - 2 + c - d") == "a + c - 2 - d"
   expect texts(assess(given("a = b; c << a; d << a"), "a - b + c - d").open_comparisons)
     == ["c against d"]
 }
