@@ -2,7 +2,7 @@
 
 import random
 import rough
-import ./helpers { assess, given, state, texts }
+import ./helpers { assess, given, signs_of, state, texts }
 
 fn kept(comparisons: Str, formula: Str) -> Text { "{assess(given(comparisons), formula).kept}" }
 
@@ -74,4 +74,30 @@ test "terms that all have to be zero aren't set aside for each other" {
 test "terms that dwarf each other and can't be zero show that the facts conflict" {
   facts = given("3 << 1 + 3*c*c; c*c + 1 > a*c; c*c = a")
   expect assess(facts, "2*c + a*c - 1 - 3*a") fails :contradictory
+}
+
+// The first is larger than the second by less than c, which is negligible beside it.
+const narrow_gap = "a > b; c << a; b + c > a"
+
+test "a dwarfed term is kept once it's known to outweigh what the kept terms come to" {
+  found = assess(given("a > b; c << a"), "a - b - c")
+  expect found.signs == :unknown and "{found.kept}" == "a - b"
+
+  facts = given(narrow_gap)
+  expect signs_of(facts, "a - b - c") == :negative and signs_of(facts, "a - b + c") == :positive
+  expect kept(narrow_gap, "a - b - c") == "a - b - c"
+  expect kept(narrow_gap, "a - b + c") == "a + c - b"
+}
+
+test "a term that the deciding one dwarfs is still set aside" {
+  found = assess(given("{narrow_gap}; d << c"), "a - b - c - d")
+  expect found.signs == :negative and "{found.kept}" == "a - b - c"
+  expect texts(found.set_aside.map(aside => aside.term)) == ["-d"]
+}
+
+test "where dwarfed terms decide the sign together, enough of them are kept to allow it" {
+  facts = given("a > b; c << a; d << a; b + c + d > a")
+  found = assess(facts, "a - b - c - d")
+  expect found.signs == :negative and found.set_aside.size <= 1
+  expect facts.assess(found.kept).signs.may_be_negative
 }
