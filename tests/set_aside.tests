@@ -1,7 +1,7 @@
 // Which terms are set aside.
 
 import random
-import rough
+import rough { Expr, Facts, Signs }
 import ./helpers { assess, given, signs_of, state, texts }
 
 fn kept(comparisons: Str, formula: Str) -> Text { "{assess(given(comparisons), formula).kept}" }
@@ -100,4 +100,46 @@ test "where dwarfed terms decide the sign together, enough of them are kept to a
   found = assess(facts, "a - b - c - d")
   expect found.signs == :negative and found.set_aside.size <= 1
   expect facts.assess(found.kept).signs.may_be_negative
+}
+
+// Whether the package shows that a term, of positive quantities, is larger in size than a sum.
+fn outweighs(facts: Facts, term: Expr, sum: Expr) -> Bool {
+  size = "{term}".trim_prefix("-")
+  ["+", "-"].all(way => signs_of(facts, "{size} {way} ({sum})") == :positive)
+}
+
+fn misleads(facts: Facts, signs: Signs, kept_terms: Expr, set_aside: [Expr]) -> Bool {
+  (signs.is_definite() and facts.assess(kept_terms).signs.intersection(signs) is none)
+    or set_aside.any(term => outweighs(facts, term, kept_terms))
+}
+
+test "what's kept never misleads, and no dwarfed term is kept without need" (seed: u64) {
+  var rng = random.new(seed), facts = given("c << a; d << a; e << a")
+  small = ["c", "d", "e", "2*c", "c + d", "d + e", "c + d + e"]
+  state(edit facts, ["a > b", "a > b", "b > a", ""][rng.below(4)])
+  without_gaps = facts
+  for _ in 0..=rng.below(4) {
+    (first, second) = (small[rng.below(small.size)], small[rng.below(small.size)])
+    claims = [
+      "b + {first} > a",
+      "a + {first} > b",
+      "a > b + {first}",
+      "{first} > {second}",
+      "{first} << {second}",
+    ]
+    state(edit facts, claims[rng.below(claims.size)]) catch rough.Refusal(_) {}
+  }
+
+  counts = List.filled_by(3, _ => rng.below(5) - 2)
+  factor = ["1", "-1", "f"][rng.below(3)]
+  formula = "{factor}*(a - b + {counts[0]}*c + {counts[1]}*d + {counts[2]}*e)"
+  found = assess(facts, formula)
+  set_aside = found.set_aside.map(aside => aside.term)
+  expect not misleads(facts, found.signs, found.kept, set_aside)
+
+  for dwarfed in assess(without_gaps, formula).set_aside.map(aside => aside.term) {
+    if texts(set_aside).has("{dwarfed}") { continue }
+
+    expect misleads(facts, found.signs, (copy found.kept).minus(dwarfed), set_aside + [dwarfed])
+  }
 }
