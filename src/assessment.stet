@@ -18,7 +18,8 @@ pub data Assessment {
   margin: Integer,
 
   // What's left once the dwarfed terms are set aside. If its terms oppose each other they may
-  // nearly cancel, and the dwarfed ones then matter. `signs` allows for that.
+  // nearly cancel, and the dwarfed ones then matter. `signs` allows for that, and a dwarfed term is
+  // kept where it's known to matter.
   kept: Expr,
   set_aside: List<SetAside>,
 

@@ -6,13 +6,16 @@
 import ./canceling
 import ./check { sizes_of }
 import ./comparison { Comparison }
+import ./deciding
 import ./expr { Expr }
 import ./product { Product }
 import ./search { Search }
+import ./signs { Signs }
 import ./sum { Sum, total }
 import ./world { World }
 
-// A term that's negligible beside the largest terms of its expression that don't cancel.
+// A term that's negligible beside the largest terms of its expression that don't cancel, and isn't
+// known to decide the result.
 pub data SetAside {
   term: Expr,
 
@@ -25,13 +28,17 @@ internal spec fn total_set_aside(set_aside: [SetAside], world: World) -> Int {
 }
 
 internal spec fn SetAside.is_explained_by(self, comparisons: [Comparison]) -> Bool {
-  not @because.is_empty()
-    and every reason in @because { reason.relation is :dwarfs and comparisons.has(reason) }
+  explains(@because, comparisons)
+}
+
+spec fn explains(because: [Comparison], comparisons: [Comparison]) -> Bool {
+  not because.is_empty()
+    and every reason in because { reason.relation is :dwarfs and comparisons.has(reason) }
 }
 
 // Returns the terms that are kept, and those that are set aside. Returns none if each term is
-// dwarfed by the others, which can only be true if they're all zero.
-internal fn split(edit search: Search, sum: Sum) -> (Sum, List<SetAside>)? {
+// dwarfed by the others, which can only be true if they're all zero. `signs` are the sum's.
+internal fn split(edit search: Search, sum: Sum, signs: Signs) -> (Sum, List<SetAside>)? {
   claim if sum.is_zero() { result is not none }
   claim if result is some((kept, set_aside)) {
     (set_aside.is_empty() or not kept.is_zero())
@@ -41,15 +48,21 @@ internal fn split(edit search: Search, sum: Sum) -> (Sum, List<SetAside>)? {
       }
   }
 
-  var kept = Sum.zero(), set_aside = List<SetAside>()
   if not search.premises.comparisons.any(comparison => comparison.relation is :dwarfs) {
     return (sum, [])
   }
 
-  factor = search.ample_factor(sizes_of(sum))
-  uncanceled = canceling.uncanceled(edit search, sum)
-  sizes = sizes_of(uncanceled)
-  large = large_term(edit search, uncanceled)
+  reasons = reasons_for_dwarfed(edit search, sum)
+  var dwarfed = Sum.zero()
+  for product, count in sum.terms {
+    if reasons.has(product) { dwarfed.add_term(product, count) }
+  }
+
+  if dwarfed.is_zero() { return (sum, []) }
+  if dwarfed == sum { return none }
+
+  needed = deciding.terms_to_keep(edit search, sum, dwarfed, signs)
+  var kept = Sum.zero(), set_aside = List<SetAside>()
   terms = sum.ordered_terms()
   for done, term in terms {
     invariant every aside in set_aside { aside.is_explained_by(search.premises.comparisons) }
@@ -57,25 +70,44 @@ internal fn split(edit search: Search, sum: Sum) -> (Sum, List<SetAside>)? {
       kept.value(world) + total_set_aside(set_aside, world) == total(terms[..done], world)
     }
 
+    if reasons.get(term.key) is some(because) and not needed.terms.has(term.key) {
+      set_aside.push(SetAside { term: expr.of(Sum.of(term.key, term.value)), because })
+    } else {
+      kept.add_term(term.key, term.value)
+    }
+  }
+
+  if kept.is_zero() { panic("a term that isn't dwarfed is kept") }
+
+  (kept, set_aside)
+}
+
+// Returns the product of each term that's dwarfed, with the negligibilities that show it.
+fn reasons_for_dwarfed(edit search: Search, sum: Sum) -> Map<Product, List<Comparison>> {
+  claim identical(search.premises, old search.premises)
+  claim every _, because in result { explains(because, search.premises.comparisons) }
+
+  factor = search.ample_factor(sizes_of(sum))
+  uncanceled = canceling.uncanceled(edit search, sum)
+  sizes = sizes_of(uncanceled)
+  large = large_term(edit search, uncanceled)
+  var reasons = Map<Product, List<Comparison>>()
+  for product, count in sum.terms {
     // The other terms dwarf this one if they outweigh an ample multiple of it. Often one of them
     // dwarfs most of the rest, and trying that first saves comparing every two terms.
-    multiple = Sum.of(term.key, term.value.abs().mul(factor))
+    multiple = Sum.of(product, count.abs().mul(factor))
     var because = negligibility_behind(edit search, (copy large).minus(multiple))
     if because.is_empty() {
       because = negligibility_behind(edit search, (copy sizes).minus(multiple))
     }
 
     // Anything outweighs zero, so a negligibility in that argument would be there by chance.
-    if because.is_empty() or has_to_be_zero(edit search, term.key) {
-      kept.add_term(term.key, term.value)
-    } else {
-      set_aside.push(SetAside { term: expr.of(Sum.of(term.key, term.value)), because })
+    if not because.is_empty() and not has_to_be_zero(edit search, product) {
+      reasons[product] = because
     }
   }
 
-  if kept.is_zero() and not set_aside.is_empty() { return none }
-
-  (kept, set_aside)
+  reasons
 }
 
 fn has_to_be_zero(edit search: Search, product: Product) -> Bool {

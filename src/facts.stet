@@ -185,7 +185,7 @@ pub fn Facts.assess(self, expression: Expr) -> Assessment fails Refusal {
   signs = evidence.signs(grounds, expression.sum) else fail :contradictory
 
   var search = Search(@premises, @premises.positions()), open = Open {}
-  (kept, set_aside) = dwarfed.split(edit search, expression.sum)
+  (kept, set_aside) = dwarfed.split(edit search, expression.sum, signs)
     else if signs.may_be_zero { (expression.sum, []) } else { fail :contradictory }
   if not signs.is_definite() {
     for sum in inquiry.open_sums(edit search, expression) { open.add(edit search, sum) }

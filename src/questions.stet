@@ -30,7 +30,7 @@ internal data Open { pairs: List<Pair> = [], questions: List<Question> = [] }
 
 // Adds what's open about a sum whose sign isn't definite. There's always at least one question.
 internal fn Open.add(edit self, edit search: Search, sum: Sum) {
-  (kept, _) = dwarfed.split(edit search, sum) else (copy sum, [])
+  (kept, _) = dwarfed.split(edit search, sum, :unknown) else (copy sum, [])
   for pair in unordered_pairs(edit search, kept) { @pairs.push_unique(pair) }
   for question in questions(edit search, sum, kept) { @questions.push_unique(question) }
 }

@@ -143,3 +143,14 @@ test "what's kept never misleads, and no dwarfed term is kept without need" (see
     expect misleads(facts, found.signs, (copy found.kept).minus(dwarfed), set_aside + [dwarfed])
   }
 }
+
+test "a term is kept for its size, even where its sign or a shared factor's is open" {
+  expect kept("{narrow_gap}; d << a", "a - b - c + d") == "a - b - c"
+
+  facts = given("a: positive; b: positive; {narrow_gap}", :nonzero)
+  expect assess(facts, each("a - b + c", "f*(a - b - c)")).set_aside.is_empty()
+}
+
+test "of the terms that could leave the sign open, the ones that decide it are kept" {
+  expect kept("a > b; c << a; d << a; e << a; b + d + e > a", "a - b - c - d - e") == "a - b - e"
+}
