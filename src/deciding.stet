@@ -73,7 +73,7 @@ fn rules_out(search: Search, sum: Sum, aside: Sum, signs: Signs) -> Bool {
     and signs_without(search, sum, aside)?.intersection(signs) is none
 }
 
-// Returns as many of the terms as can be set aside with the sign still definite.
+// Returns as many of the terms as can be set aside with the sign still definite, but never all.
 fn unneeded_for_sign(search: Search, sum: Sum, aside: Sum, signs: Signs) -> Sum {
   var unneeded = Sum.zero()
   for term in aside.ordered_terms() {

@@ -1,5 +1,6 @@
 // Gathers the evidence on which way an expression goes.
 
+import ./argument { Argument }
 import ./check { Aim, Finding }
 import ./evidence { Evidence, Factor, Part }
 import ./expr { Expr }
@@ -115,10 +116,7 @@ fn add_findings(edit search: Search, sum: Sum, edit findings: List<Finding>) -> 
     if signs.is_definite() or (aim is :not_zero(_) | :zero and signs is not :unknown) { break }
 
     goal = aim.goal(quantities, sum)
-    found = (if aim is :zero { search.multiply_up(goal) } else { search.argue(goal) }) else continue
-    argument = search.tightened(goal, found)
-    if argument.margin() is none { continue }
-
+    argument = argument_for(edit search, aim, goal) else continue
     finding = Finding { aim, cited: search.cited(argument), argument }
     narrowed = signs.intersection(finding.expected_signs()) else fail :contradictory
     if narrowed != signs { findings.push(finding) }
@@ -126,4 +124,15 @@ fn add_findings(edit search: Search, sum: Sum, edit findings: List<Finding>) -> 
   }
 
   signs
+}
+
+// Returns an argument for an aim's goal, with a margin that can be written out.
+fn argument_for(edit search: Search, aim: Aim, goal: Sum) -> Argument? {
+  if aim is not :zero {
+    found = try search.argue(goal)
+    tight = search.tightened(goal, found)
+    if tight.margin() is not none { return tight }
+  }
+
+  search.multiply_up(goal)
 }

@@ -90,3 +90,15 @@ test "equal terms cancel though they share a factor that may have any sign" {
   facts = given("a: positive; a*a*a*b = 8*b", :unknown)
   expect signs_of(facts, "a*b - 2*b") == :zero and signs_of(facts, "a*b - 3*b") == :unknown
 }
+
+test "a margin that's too long doesn't hide an argument with a short one" {
+  var facts = positive(List.filled_by(31, n => "x{n}").join(" "))
+  for n in 0..30 { state(edit facts, "x{n}*x{n} > x{n + 1}") }
+  state(edit facts, "1 << x30; 1 << 6*x0*x0*x0")
+  expect signs_of(facts, "x0 - 3") == :positive
+}
+
+test "a narrowing is refused if it lets a circle through numbers be divided out" {
+  var facts = given("a*a*a*b = 8*b; 2 > a", :nonnegative)
+  expect facts.narrow("b", :positive) fails :circular(_)
+}
