@@ -1,16 +1,7 @@
 # Notes
 
 ## Open questions
-- **How small is "negligible"?** The spec gives no figure, so it's read as "smaller by whatever
-  factor the argument needs". `1000 * leak` is still negligible beside `flow` if `leak` is, and an
-  answer says what factor it needed.
-- **May a dwarfed term decide a sign?** Yes, where the larger terms may nearly cancel. If `a` is
-  larger than `b` and dwarfs `c`, then `c` is set aside in `a - b - c`, but the sign stays open.
-  It's set aside even if other claims show that it outweighs `a - b`, and two such terms aren't
-  listed as an open comparison. Only terms that are known to cancel exactly don't dwarf others.
-- **Is every impossible set of claims "circular"?** It's read as: the opposite of one claim follows
-  from the claims by adding and chaining them, with or without the factors that both sides of one
-  share. Some that need deeper algebra are accepted, such as `2 > a` with `a*a*a > 8`.
+None.
 
 ## Rules that must always hold
 1. I'm never told a sign that my facts don't force.
@@ -23,13 +14,21 @@
 6. If the sign is open, I'm told what to find out, and I can give the answer back as a fact.
 7. What I declare is recorded as I said it, and nothing that I declared before is lost.
 8. If I truthfully answer a question as it's printed, I'm never led to a wrong sign.
+9. A circle among single terms is refused, numbers and all, and facts that can all be true never are.
+10. What's kept is never known to go a different way from a definite result.
 
 ## Other rules
+- "Negligible" means smaller by any factor. `1000 * leak` is still negligible beside `flow` if `leak`
+  is, and an answer gives the margin that it needed.
 - Being negligible beside something includes being smaller than it, and a sign that uses only that
   much still lists the reliance.
 - Whatever is larger than something, or dwarfs it, isn't zero, even if its declared signs allow zero.
 - A name has letters of any script, digits and underscores, doesn't begin with a digit, and is
   declared once. A name that cancels out of an expression needn't have been declared.
+- Claims are circular if the opposite of one follows by adding and chaining them, with or without the
+  factors that both sides of one share. So are those with one term on each side that multiply into
+  something false, each any number of times. Others that are impossible may be accepted.
+- Where comparisons of single terms force the sign of one term minus another, that sign is given.
 - Declaring a comparison twice is harmless, and so is a circle of equal sizes.
 - A refusal may not list a claim that only shows that a quantity in the circle isn't zero.
 - A side means the sum of its terms' sizes, and opposite signs in it aren't refused. Wherever a side
@@ -38,8 +37,11 @@
 - A side of a comparison can't be 0, or both add and subtract. A minus on all of it is ignored.
 - `relies_on` and `margin` are enough for the sign, but needn't be the least that is.
 - Terms that cancel by equal sizes stay in `kept`, unless something else dwarfs them.
-- A sign is left open if its margin would run to about a million digits, as after some 20 square
-  roots.
+- A dwarfed term is kept if it's shown to be larger in size than what the other kept terms come to, or
+  if what's kept would otherwise rule out a definite sign. Where any of several would do, just enough
+  are kept. Otherwise it's set aside, even where the large terms might nearly cancel.
+- An argument may be passed over if its margin or its numbers would run to about a million digits, as
+  after some 20 squares or square roots.
 - A term that's known to be zero is kept, since it doesn't take negligibility to make it small.
 - An expression's terms are never all set aside. If they all dwarf each other they have to be zero,
   so they're kept, or the facts are reported as contradictory if the expression can't be zero.

@@ -55,6 +55,10 @@ itself has none, even one that a question hands back.
 A call that's turned down fails with a `Refusal`, and changes nothing. For a circle, that lists the
 comparisons in it.
 
+Comparisons with one term on each side are multiplied together, and their numbers count exactly. If
+`w` is under 2, `h` under 3 and `d` under 4, then `24 - w*h*d` is positive, and declaring `w*h*d`
+larger than 24 is refused as a circle.
+
 ## Asking
 Build an `Expr` with `plus`, `minus`, `times`, `negated` and `rough.number`, or read one from text
 with `rough.parse`. Like terms cancel at once, and small ones are never dropped from it.
@@ -71,7 +75,8 @@ with `rough.parse`. Like terms cancel at once, and small ones are never dropped 
 
 Signs come from all the terms, and not from `kept`. If `a` is larger than `b` and dwarfs `c`, then
 `a - b - c` is still open, because `a - b` may be smaller than `c`. If `a` and `b` are the same size
-they cancel, so `c` isn't set aside at all.
+they cancel, so `c` isn't set aside at all. Nor is it once it's known to outweigh `a - b`, as when
+`b + c` is larger than `a`. If the sign is definite, enough is kept that assessing `kept` allows it.
 
 ## What's proved
 These are proved for quantities that are any fractions, however large or tiny. They say nothing of
@@ -89,28 +94,32 @@ can't all be true and were accepted anyway (see Limits), the sign that's given m
 - Adding, subtracting, multiplying and negating keep an expression's exact value, so no term is lost.
 - An expression minus itself has no terms left, and an expression with none is assessed as zero,
   relying on nothing.
-- The kept and the set-aside terms add up to the expression. If any are set aside then some are kept,
-  and each reason that's given is a declared negligibility.
+- The kept and the set-aside terms add up to the expression, and each reason that's given is a
+  declared negligibility. That some are kept if any are set aside is checked on every call.
 
 ## What's only tested
 - That formulas and `rough.number` are read as they're written, that answers are printed as they are,
   and that like terms cancel in whatever order their factors were multiplied.
 - That circles are refused, and that true comparisons and narrowings aren't. The proofs would allow
   refusing all of them, or none. Drawn sets of claims are tried in every order, and have to be refused
-  in all or in none.
+  in all or in none. Those between single terms are compared with a slow model of what's possible.
 - How many signs are ruled out, since the proof would allow ruling out none. For sums of three
-  quantities, the directions are compared with those that a grid of values reaches.
+  quantities, the directions are compared with those that a grid of values reaches. For one term minus
+  another, each sign that the model forces has to be given.
 - That `relies_on` and `margin` aren't needlessly large, on a few examples, and that `assess` doesn't
   panic or call true facts contradictory.
 - That what's set aside is dwarfed by terms that don't cancel, which comparisons are open, and that
-  true answers to the questions lead to the true sign.
+  true answers to the questions, as they're printed, lead to the true sign.
+- That a term which is known to decide the result is kept, and that `kept` allows a definite sign.
 
 ## Limits
 - A sign may be left open that deeper algebra would settle. `(a - b)*(a - b)` is known not to be
   negative, but `a*a - 2*a*b + b*b` isn't.
-- For the same reason, impossible claims about products may be accepted if they also have sums or
-  numbers. Examples are that `2*a*b` is larger than `a*a + b*b`, and that `a*a*a` is larger than 8
-  while `a` is smaller than 2. `assess` fails with `:contradictory` only if it runs into one.
+- Bounds are multiplied with their numbers only to weigh one term against another. For the box above,
+  `25 - w*h*d - x` is left open even if `x` is under 1.
+- Impossible claims that need deeper algebra on sums may be accepted, such as that `2*a*b` is larger
+  than `a*a + b*b`. `assess` fails with `:contradictory` only if it runs into one.
+- An argument that needs numbers of about a million digits may be passed over.
 - There's no division, and a formula's parentheses can nest 199 deep.
 - It's meant for dozens of quantities. These are the longest times that were measured:
 
