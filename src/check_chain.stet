@@ -98,11 +98,6 @@ fn read_chain(grounds: Grounds, large: Term, small: Term, factor: Integer, chain
     }
   } by {
     spec shared = left.powers.value(world.sizes())
-    prove right.powers.value(world.sizes()) == shared
-    prove steps.small.value(world.sizes()) * size_of(large, world).power(chain.root.value())
-      == left.number.value() * shared
-    prove steps.large.value(world.sizes()) * size_of(small, world).power(chain.root.value())
-      == right.number.value() * shared
     take_root(
       steps.large.value(world.sizes()),
       steps.small.value(world.sizes()),
@@ -266,7 +261,6 @@ fn read_step(
       outweighs(large.key.value(world.sizes()), small.key.value(world.sizes()), factor, is_strict)
     }
   } by {
-    sizes_multiply(small.key.names, world)
     drop_count(
       large.value.value(),
       large.key.value(world.sizes()),
@@ -430,8 +424,9 @@ proof fn take_root(
   spec (x, y, f) = (large.power(root), small.power(root), factor.power(root))
   prove y > 0 and f >= 1 and shared > 0
   prove slack * b * x >= a * y and (slack * b * x > a * y or not has_spare)
-  prove x > 0
   prove a * x >= f * (slack * b * x) and (a * x > f * (slack * b * x) or not is_strict)
+
+  // With `a` divided out, this is the conclusion raised to the root.
   prove x >= f * y and (x > f * y or not (is_strict or has_spare))
   power_of_product(factor, small, root)
   if large <= factor * small and root >= 1 { powers_keep_order(large, factor * small, root) }

@@ -65,7 +65,6 @@ internal fn split(edit search: Search, sum: Sum, signs: Signs) -> (Sum, List<Set
   var kept = Sum.zero(), set_aside = List<SetAside>()
   terms = sum.ordered_terms()
   for done, term in terms {
-    invariant every aside in set_aside { aside.is_explained_by(search.premises.comparisons) }
     invariant every world: World {
       kept.value(world) + total_set_aside(set_aside, world) == total(terms[..done], world)
     }
