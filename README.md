@@ -126,7 +126,7 @@ can't all be true and were accepted anyway (see Limits), the sign that's given m
 | Job | Time |
 |-|-|
 | Assessing a sum of related terms, with no products | 2 s for 50 terms, and 20 s for 100 |
-| The same, with each term between two numbers and a product among the claims | 3 s for 30, and 12 s for 40 |
+| The same, with each term between two numbers and a product among the claims | 3 s for 30, and 12 s for 40, but 90 s for 30 and a negligible one |
 | Assessing a product of brackets such as `(1 - e)`, less 1 | Under 1 s for 8, and 16 s for 10 |
 | Assessing a product of sums, under a dozen claims that mix sums and products | Usually under 1 s, but 45 s for one drawn set in 2,500 |
 | Declaring a tangle of sums and products that are bounded from both sides | 2 s for 50 claims, and 30 s for 100 |
