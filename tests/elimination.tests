@@ -2,7 +2,6 @@
 // each choice of the quantities that are zero, and eliminates the others one at a time
 // (Fourier-Motzkin elimination, with multiplying in place of adding).
 
-import arrays
 import big { Integer }
 import random
 import rough { Facts, Relation, Signs }
@@ -34,10 +33,10 @@ fn Term.sign(self, signs: [Int; 3]) -> Int {
 
 // Says that `top` times the powers of the sizes is at least `bottom`. A strength of 1 says that
 // it's more, and 2 that it's more than any multiple.
-data Bound { powers: [Int; 3], top: Integer, bottom: Integer, strength: Int }
+data Bound { powers: List<Int>, top: Integer, bottom: Integer, strength: Int }
 
 fn bound_of(large: Term, small: Term, strength: Int) -> Bound {
-  powers = arrays.map([0, 1, 2], at => large.powers[at] - small.powers[at])
+  powers = List.filled_by(3, at => large.powers[at] - small.powers[at])
   Bound { powers, top: large.count, bottom: small.count, strength }
 }
 
@@ -45,7 +44,7 @@ fn combined(above: Bound, below: Bound, without: Size) -> Bound {
   divisor = above.powers[without].gcd(below.powers[without])
   (m, n) = (-below.powers[without] / divisor, above.powers[without] / divisor)
   Bound {
-    powers: arrays.map([0, 1, 2], at => m * above.powers[at] + n * below.powers[at]),
+    powers: List.filled_by(3, at => m * above.powers[at] + n * below.powers[at]),
     top: above.top.pow(m).mul(below.top.pow(n)),
     bottom: above.bottom.pow(m).mul(below.bottom.pow(n)),
     strength: max(above.strength, below.strength),
