@@ -6,7 +6,8 @@ None.
 ## Rules that must always hold
 1. I'm never told a sign that my facts don't force.
 2. If an answer leans on something being negligible, it tells me so.
-3. A quantity minus itself is exactly zero, however little I know about it.
+3. A quantity minus itself is exactly zero, however little I know about it. So is a ratio minus
+   itself, once its divisors are known not to be.
 4. Terms cancel before any are neglected, so a small term is still there when the large ones go,
    whether they're like terms or I've declared their sizes equal.
 5. A size claim that goes in a circle is refused, whatever order I made the claims in, and a refusal
@@ -16,6 +17,9 @@ None.
 8. If I truthfully answer a question as it's printed, I'm never led to a wrong sign.
 9. A circle among single terms is refused, numbers and all, and facts that can all be true never are.
 10. What's kept is never known to go a different way from a definite result.
+11. I'm never given a sign for something that may divide by zero, even if the divisor cancels.
+12. A rough form is off by only a negligible part of itself, and says what it leans on.
+13. Rules 1 to 10 hold for ratios too, wherever they have a value.
 
 ## Other rules
 - "Negligible" means smaller by any factor. `1000 * leak` is still negligible beside `flow` if `leak`
@@ -24,7 +28,8 @@ None.
   much still lists the reliance.
 - Whatever is larger than something, or dwarfs it, isn't zero, even if its declared signs allow zero.
 - A name has letters of any script, digits and underscores, doesn't begin with a digit, and is
-  declared once. A name that cancels out of an expression needn't have been declared.
+  declared once. A name that cancels out of an expression needn't have been declared, unless it's in
+  a divisor.
 - Claims are circular if the opposite of one follows by adding and chaining them, with or without the
   factors that both sides of one share. So are those with one term on each side that multiply into
   something false, each any number of times. Others that are impossible may be accepted.
@@ -34,7 +39,11 @@ None.
 - A side means the sum of its terms' sizes, and opposite signs in it aren't refused. Wherever a side
   of two or more terms is printed, each term's names go inside bars, and a plain number comes last,
   as in `2*|a*b| + 3`.
-- A side of a comparison can't be 0, or both add and subtract. A minus on all of it is ignored.
+- A side of a comparison can't be 0, and neither its top nor any divisor in it can both add and
+  subtract. A minus on all of one is ignored.
+- A divisor in a side is read as sizes, and has to be known not to be zero already.
+- For circles, signs and margins, a comparison of ratios counts as the one made by multiplying both
+  sides by their bottoms. It still prints as the ratios, with bars in any sum.
 - `relies_on` and `margin` are enough for the sign, but needn't be the least that is.
 - Terms that cancel by equal sizes stay in `kept`, unless something else dwarfs them.
 - A dwarfed term is kept if it's shown to be larger in size than what the other kept terms come to, or
@@ -47,3 +56,12 @@ None.
   so they're kept, or the facts are reported as contradictory if the expression can't be zero.
 - A product's questions and open comparisons are about its open factors, and an open comparison
   leaves out the factors that its two terms share.
+- A ratio prints as one top over one bottom, in whole numbers. Numbers and names that divide every
+  term of both are canceled, and terms over the same divisor stay over it once.
+- A divisor that's known to be zero is refused. One that may be zero is listed, and then all three
+  signs are left, nothing is set aside, there's no rough form, and the questions are about it.
+- A ratio's sign is given where those of its top and bottom are known, and so is that of a sum of
+  ratios that are each known to push the same way.
+- A ratio's dwarfed terms are those of its top, and each is set aside over the whole bottom.
+- A rough form drops the dwarfed terms of the top and the bottom, and then cancels. Either stays whole
+  if what would be left there might nearly cancel. If nothing is dropped, there's no rough form.
