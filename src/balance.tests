@@ -1,7 +1,7 @@
 import random
-import ./formula
+import ./helpers { sum_of }
 
-fn sums_of(formulas: [Str]) -> List<Sum> { formulas.map(text => formula.parse(text).sum) }
+fn sums_of(formulas: [Str]) -> List<Sum> { formulas.map(text => sum_of(text)) }
 
 fn small_weights(formulas: [Str], wanted: [Int]) -> List<Int?>? {
   weights(sums_of(formulas), wanted).map(found => found.map(weight => weight.to_int()))
@@ -39,7 +39,7 @@ fn has_values_against(factors: [[Factor; 3]]) -> Bool {
 
 test "weights are found whenever there are any" (first: [Factor; 3], others: List<[Factor; 3]>) {
   factors = [first] + others
-  sums = factors.map(f => formula.parse("{f[0]}*a + {f[1]}*b + {f[2]}*c").sum)
+  sums = factors.map(f => sum_of("{f[0]}*a + {f[1]}*b + {f[2]}*c"))
   if weights(sums, [0]) is some(found) {
     expect cancels(sums, found) and found[0].sign() == 1
     expect not found.any(weight => weight.negative)
@@ -56,13 +56,13 @@ test "weights are found in a large problem just when there are any" (seed: u64, 
     picks = List.filled_by(3, _ => (rng.below(values.size), rng.below(7) - 3))
     if picks.sum(((at, count)) => count * values[at]) < 0 { continue }
 
-    sum = formula.parse(picks.map(((at, count)) => "{count}*x{at}").join(" + ")).sum
+    sum = sum_of(picks.map(((at, count)) => "{count}*x{at}").join(" + "))
     if rng.below(3) == 0 { total = total.plus(sum) }
     sums.push(sum)
   }
 
   // No sum is negative at those values, so nothing can cancel one that's positive.
-  sums.push(if is_solvable { total.negated() } else { formula.parse("x0").sum })
+  sums.push(if is_solvable { total.negated() } else { sum_of("x0") })
   found = weights(sums, [120])
   expect (found is not none) == is_solvable
   if found is some(all) {
@@ -73,8 +73,8 @@ test "weights are found in a large problem just when there are any" (seed: u64, 
 test "gainful weights are found just when the gain can be made a wanted sum" (
   factors: List<[Factor; 3]>,
 ) {
-  sums = factors.map(f => formula.parse("{f[0]}*a + {f[1]}*b").sum)
-  with_gains = factors.map(f => formula.parse("{f[0]}*a + {f[1]}*b + {f[2]}*gain").sum)
+  sums = factors.map(f => sum_of("{f[0]}*a + {f[1]}*b"))
+  with_gains = factors.map(f => sum_of("{f[0]}*a + {f[1]}*b + {f[2]}*gain"))
   found = gainful(sums, tried => gain_of(tried, factors) > 0)
   expect (found is none) == (weights(with_gains + sums_of(["-gain"]), [sums.size]) is none)
   if found is some(used) {

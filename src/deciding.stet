@@ -1,8 +1,8 @@
 // Finds the dwarfed terms that decide a result all the same, because the large ones nearly cancel.
 
 import ./check { Aim }
-import ./expr
 import ./inquiry
+import ./polynomial { Polynomial }
 import ./search { Search }
 import ./signs { Signs }
 import ./sum { Sum, Term }
@@ -87,6 +87,6 @@ fn unneeded_for_sign(search: Search, sum: Sum, aside: Sum, signs: Signs) -> Sum 
 // Returns the signs that `assess` gives for the rest of a sum, or none if it finds a contradiction.
 fn signs_without(search: Search, sum: Sum, aside: Sum) -> Signs? {
   kept = (copy sum).minus(aside)
-  evidence = inquiry.gather(search.premises, expr.of(kept)) catch _ { return none }
+  evidence = inquiry.gather(search.premises, Polynomial { sum: kept }) catch _ { return none }
   evidence.signs(evidence.grounds(search.premises), kept)
 }

@@ -1,22 +1,22 @@
 // The expressions that a user builds.
 
 import big { Integer }
+import ./polynomial { Polynomial }
 import ./product { Product }
-import ./shape { Shape }
 import ./sum { Sum }
 import ./world { World }
 
 // A sum or product of quantities and whole numbers. It's multiplied out as it's built, and like
 // terms cancel then. No term is ever dropped for being small.
-pub type Expr { internal readonly sum: Sum, internal readonly shape: Shape }
+pub type Expr { internal readonly top: Polynomial }
 
-internal spec fn Expr.value(self, world: World) -> Int { @sum.value(world) }
+internal spec fn Expr.value(self, world: World) -> Int { @top.value(world) }
 
 // What the expression stands for as a side of a comparison. Each name stands for its quantity's
 // size, and a minus on all of it is ignored.
 internal spec fn Expr.size(self, world: World) -> Int { @value(world.sizes()).abs() }
 
-internal fn of(take sum: Sum) -> Expr { Expr { sum, shape: :sum([]) } }
+internal fn of(take sum: Sum) -> Expr { Expr { top: Polynomial { sum } } }
 
 internal fn quantity(name: Str) -> Expr {
   claim every world: World {
@@ -33,14 +33,14 @@ pub fn number(n: Integer) -> Expr {
 }
 
 // Whether every term has canceled.
-pub fn Expr.is_zero(self) -> Bool { @sum.is_zero() }
+pub fn Expr.is_zero(self) -> Bool { @top.is_zero() }
 
 pub fn Expr.plus(take self, other: Expr) -> Expr {
   claim every world: World {
     result.value(world) == (old self).value(world) + other.value(world)
   }
 
-  Expr { shape: @shape.plus(other.shape), sum: @sum.plus(other.sum) }
+  Expr { top: @top.plus(other.top) }
 }
 
 pub fn Expr.minus(take self, other: Expr) -> Expr {
@@ -48,9 +48,9 @@ pub fn Expr.minus(take self, other: Expr) -> Expr {
     result.value(world) == (old self).value(world) - other.value(world)
   }
 
-  claim if (old self).sum == other.sum { result.is_zero() }
+  claim if (old self).top.sum == other.top.sum { result.is_zero() }
 
-  Expr { shape: @shape.plus(other.shape.negated()), sum: @sum.minus(other.sum) }
+  Expr { top: @top.minus(other.top) }
 }
 
 pub fn Expr.times(self, other: Expr) -> Expr {
@@ -58,16 +58,16 @@ pub fn Expr.times(self, other: Expr) -> Expr {
     result.value(world) * world.one() == @value(world) * other.value(world)
   }
 
-  Expr { shape: shape.of_product(@sum, @shape, other.sum, other.shape), sum: @sum.times(other.sum) }
+  Expr { top: @top.times(other.top) }
 }
 
 pub fn Expr.negated(self) -> Expr {
   claim every world: World { result.value(world) == -@value(world) }
 
-  Expr { shape: @shape.negated(), sum: @sum.negated() }
+  Expr { top: @top.negated() }
 }
 
 // The terms that are left after canceling, in a form that `parse` reads back.
 pub Expr is Shown {
-  fn text(self) -> Text { "{@sum}" }
+  fn text(self) -> Text { "{@top.sum}" }
 }

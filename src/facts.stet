@@ -180,15 +180,15 @@ pub fn Facts.assess(self, expression: Expr) -> Assessment fails Refusal {
   }
 
   @check_declared(expression)
-  evidence = inquiry.gather(@premises, expression)
+  evidence = inquiry.gather(@premises, expression.top)
   grounds = evidence.grounds(@premises)
-  signs = evidence.signs(grounds, expression.sum) else fail :contradictory
+  signs = evidence.signs(grounds, expression.top.sum) else fail :contradictory
 
   var search = Search(@premises, @premises.positions()), open = Open {}
-  (kept, set_aside) = dwarfed.split(edit search, expression.sum, signs)
-    else if signs.may_be_zero { (expression.sum, []) } else { fail :contradictory }
+  (kept, set_aside) = dwarfed.split(edit search, expression.top.sum, signs)
+    else if signs.may_be_zero { (expression.top.sum, []) } else { fail :contradictory }
   if not signs.is_definite() {
-    for sum in inquiry.open_sums(edit search, expression) { open.add(edit search, sum) }
+    for sum in inquiry.open_sums(edit search, expression.top) { open.add(edit search, sum) }
   }
 
   Assessment {
@@ -232,7 +232,7 @@ fn Facts.side(self, expression: Expr) -> Sum fails Refusal {
   }
 
   @check_declared(expression)
-  side = if is_size(expression.sum) { expression.sum } else { expression.sum.negated() }
+  side = if is_size(expression.top.sum) { expression.top.sum } else { expression.top.sum.negated() }
   if not is_size(side) { fail :not_a_size("{expression}") }
 
   prove every world: World { side.value(world.sizes()) >= 0 } by { side_is_a_size(side, world) }
@@ -240,7 +240,7 @@ fn Facts.side(self, expression: Expr) -> Sum fails Refusal {
 }
 
 fn Facts.check_declared(self, expression: Expr) fails Refusal {
-  for product, _ in expression.sum.terms {
+  for product, _ in expression.top.sum.terms {
     for name in product.names {
       if not @premises.quantities.declared.has(name) { fail :not_declared(name) }
     }

@@ -34,7 +34,7 @@ test "what's printed reads back" (terms: List<(i8, Bool, Bool)>) {
     sum = sum.plus(parse("{count}{if has_a { "*a" } else { "" }}{if has_b { "*b*b" } else { "" }}"))
   }
 
-  expect parse("{sum}").sum == sum.sum
+  expect parse("{sum}").top.sum == sum.top.sum
 }
 
 type Name = a | b | c

@@ -3,7 +3,7 @@
 import ./argument { Argument }
 import ./check { Aim, Finding }
 import ./evidence { Evidence, Factor, Part }
-import ./expr { Expr }
+import ./polynomial { Polynomial }
 import ./premises { Premises }
 import ./refusal { Refusal }
 import ./search { Search }
@@ -13,7 +13,7 @@ import ./sum { Sum }
 
 // It first tries without negligibility, and only keeps evidence that rules out another sign, so
 // that an answer relies on negligibility only if it has to.
-internal fn gather(premises: Premises, expression: Expr) -> Evidence fails Refusal {
+internal fn gather(premises: Premises, expression: Polynomial) -> Evidence fails Refusal {
   claim if expression.is_zero() { succeeds and result.is_empty() }
 
   sum = expression.sum
@@ -49,7 +49,7 @@ internal fn gather(premises: Premises, expression: Expr) -> Evidence fails Refus
 
 // Returns the sums to ask about when an expression's sign is open. For a product, those are the
 // factors whose signs are open, since that's less to find out.
-internal fn open_sums(edit search: Search, expression: Expr) -> List<Sum> fails Refusal {
+internal fn open_sums(edit search: Search, expression: Polynomial) -> List<Sum> fails Refusal {
   [product, loose] = parts_of(expression) else return [expression.sum]
   if not loose.factors[0].sum.is_zero() { return [expression.sum] }
 
@@ -73,7 +73,7 @@ fn Best.offer(edit self, take evidence: Evidence, premises: Premises, sum: Sum) 
 }
 
 // Splits an expression into its products and its loose terms, unless it has only loose terms.
-fn parts_of(expression: Expr) -> List<Part> {
+fn parts_of(expression: Polynomial) -> List<Part> {
   products = expression.shape.parts(expression.sum)
   if products.is_empty() { return [] }
 

@@ -13,15 +13,16 @@ pub type Question =
   | sizes(Pair)  // Which is larger? The first pushes the result, or a factor of it, up.
 
 pub Pair is Shown {
-  fn text(self) -> Text { "{@first.sum.side_text()} against {@second.sum.side_text()}" }
+  fn text(self) -> Text {
+    "{@first.top.sum.side_text()} against {@second.top.sum.side_text()}"
+  }
 }
 
 pub Question is Shown {
   fn text(self) -> Text {
     match self {
       :sign(name) => "What is the sign of {name}?"
-      :sizes(pair) =>
-        "Which is larger in size, {pair.first.sum.side_text()} or {pair.second.sum.side_text()}?"
+      :sizes(pair) => "Which is larger in size, {pair.first.top.sum.side_text()} or {pair.second.top.sum.side_text()}?"
     }
   }
 }
@@ -44,7 +45,9 @@ fn questions(edit search: Search, sum: Sum, kept: Sum) -> List<Question> {
   of_dwarfed = direction_questions(search, sum)
   if not of_dwarfed.is_empty() {
     pair = opposed_sides(search, kept) else return of_dwarfed
-    if is_ordered(edit search, (copy pair.first.sum).minus(pair.second.sum)) { return of_dwarfed }
+    if is_ordered(edit search, (copy pair.first.top.sum).minus(pair.second.top.sum)) {
+      return of_dwarfed
+    }
 
     return [Question.sizes(pair)] + of_dwarfed
   }

@@ -1,0 +1,46 @@
+// A sum of terms that remembers the sums it was multiplied out from.
+
+import ./shape { Shape }
+import ./sum { Sum }
+import ./world { World }
+
+internal data Polynomial { sum: Sum, shape: Shape = :sum([]) }
+
+internal spec fn Polynomial.value(self, world: World) -> Int { @sum.value(world) }
+
+internal fn Polynomial.is_zero(self) -> Bool { @sum.is_zero() }
+
+internal fn Polynomial.plus(take self, other: Polynomial) -> Polynomial {
+  claim every world: World {
+    result.value(world) == (old self).value(world) + other.value(world)
+  }
+
+  Polynomial { shape: @shape.plus(other.shape), sum: @sum.plus(other.sum) }
+}
+
+internal fn Polynomial.minus(take self, other: Polynomial) -> Polynomial {
+  claim every world: World {
+    result.value(world) == (old self).value(world) - other.value(world)
+  }
+
+  claim if (old self).sum == other.sum { result.is_zero() }
+
+  Polynomial { shape: @shape.plus(other.shape.negated()), sum: @sum.minus(other.sum) }
+}
+
+internal fn Polynomial.times(self, other: Polynomial) -> Polynomial {
+  claim every world: World {
+    result.value(world) * world.one() == @value(world) * other.value(world)
+  }
+
+  Polynomial {
+    shape: shape.of_product(@sum, @shape, other.sum, other.shape),
+    sum: @sum.times(other.sum),
+  }
+}
+
+internal fn Polynomial.negated(self) -> Polynomial {
+  claim every world: World { result.value(world) == -@value(world) }
+
+  Polynomial { shape: @shape.negated(), sum: @sum.negated() }
+}
