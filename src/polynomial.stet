@@ -1,6 +1,8 @@
 // A sum of terms that remembers the sums it was multiplied out from.
 
-import ./shape { Shape }
+import ./division
+import ./product { Product }
+import ./shape { Factored, Shape }
 import ./sum { Sum }
 import ./world { World }
 
@@ -8,7 +10,15 @@ internal data Polynomial { sum: Sum, shape: Shape = :sum([]) }
 
 internal spec fn Polynomial.value(self, world: World) -> Int { @sum.value(world) }
 
+internal fn Polynomial.one() -> Polynomial {
+  claim every world: World { result.value(world) == world.one() }
+
+  Polynomial { sum: Sum.of(Product.one()) }
+}
+
 internal fn Polynomial.is_zero(self) -> Bool { @sum.is_zero() }
+
+internal fn Polynomial.factors(self) -> Factored { @shape.factors(@sum) }
 
 internal fn Polynomial.plus(take self, other: Polynomial) -> Polynomial {
   claim every world: World {
@@ -43,4 +53,15 @@ internal fn Polynomial.negated(self) -> Polynomial {
   claim every world: World { result.value(world) == -@value(world) }
 
   Polynomial { shape: @shape.negated(), sum: @sum.negated() }
+}
+
+// Returns what's left when a factor is divided out, or none if it isn't a factor.
+internal fn Polynomial.over(self, factor: Sum) -> Polynomial? {
+  claim if result is some(rest) {
+    every world: World {
+      rest.value(world) * factor.value(world) == @value(world) * world.one()
+    }
+  }
+
+  Polynomial { sum: try division.exactly(@sum, factor), shape: @shape.over(factor) }
 }

@@ -4,6 +4,7 @@
 // A shape is only a hint. What's concluded from it is checked against the expression's terms.
 
 import big { Integer }
+import ./division
 import ./product { Product }
 import ./sum { Sum }
 
@@ -61,6 +62,54 @@ fn Shape.scaled(self, term: Factored) -> Shape {
     :product(factored) => :product(factored.times(term))
     :sum(products) => :sum(products.map(factored => factored.times(term)))
   }
+}
+
+// Returns the shape of an expression once one of its factors has been divided out. A product that
+// doesn't show that factor joins the loose terms.
+internal fn Shape.over(self, factor: Sum) -> Shape {
+  match self {
+    :product(factored) => if factored.over(factor) is some(rest) {
+      :product(rest)
+    } else {
+      :sum([])
+    }
+    :sum(products) => :sum(products.filter_map(factored => factored.over(factor)))
+  }
+}
+
+fn Factored.over(self, factor: Sum) -> Factored? {
+  var rest = @with_terms_taken_out()
+  if division.exactly(Sum.of(rest.product, rest.count), factor) is some(quotient) {
+    term = try quotient.only_term()
+    return Factored { count: term.value, product: term.key, sums: rest.sums }
+  }
+
+  for at, sum in copy rest.sums {
+    quotient = division.exactly(sum, factor) else continue
+    _ = rest.sums.remove(at)
+    return rest.times(as_factored(quotient, :sum([])))
+  }
+
+  none
+}
+
+// Moves the numbers and names that divide all of a sum out in front.
+fn Factored.with_terms_taken_out(self) -> Factored {
+  var factored = Factored { count: @count, product: @product, sums: [] }
+  for sum in @sums {
+    if sum.is_zero() { return self }
+
+    common = division.common_term(sum)
+    rest = division.exactly(sum, common) else panic("each term has the factor")
+    factored = factored.times(as_factored(common, :sum([]))).times(as_factored(rest, :sum([])))
+  }
+
+  factored
+}
+
+// Returns an expression as one product, with no number or name that divides all of a sum.
+internal fn Shape.factors(self, sum: Sum) -> Factored {
+  as_factored(sum, self).with_terms_taken_out()
 }
 
 // Returns the shape of the product of two expressions, given the terms and the shape of each.

@@ -44,6 +44,8 @@ internal fn Sum.is_zero(self) -> Bool { @terms.is_empty() }
 // Whether it's one product, with no number in front.
 internal fn Sum.is_product(self) -> Bool { @only_term() is some(term) and term.value.to_int() == 1 }
 
+internal fn Sum.is_one(self) -> Bool { @is_product() and @terms.has(Product.one()) }
+
 // Whether no term multiplies quantities together.
 internal fn Sum.is_linear(self) -> Bool { @terms.all((product, _) => product.names.size <= 1) }
 

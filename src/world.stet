@@ -30,6 +30,28 @@ internal spec fn World.one(self) -> Int { @scale(0) }
 // The same world, with each name standing for its quantity's size.
 internal spec fn World.sizes(self) -> World { World { ..self, drops_signs: true } }
 
+// What a ratio comes to. Its top and bottom have the same multiplier, so this is the true fraction.
+internal spec data Value { top: Int, bottom: Int }
+
+internal spec fn Value.exists(self) -> Bool { @bottom != 0 }
+
+// Whether it's the same number as another, wherever that exists.
+internal spec fn Value.can_replace(self, other: Value) -> Bool {
+  not other.exists() or (@exists() and @top * other.bottom == other.top * @bottom)
+}
+
+internal spec fn Value.plus(self, other: Value) -> Value {
+  Value { top: @top * other.bottom + other.top * @bottom, bottom: @bottom * other.bottom }
+}
+
+internal spec fn Value.times(self, other: Value) -> Value {
+  Value { top: @top * other.top, bottom: @bottom * other.bottom }
+}
+
+internal spec fn Value.negated(self) -> Value { Value { top: -@top, bottom: @bottom } }
+
+internal spec fn Value.inverted(self) -> Value { Value { top: @bottom, bottom: @top } }
+
 spec fn leftover(denominator: Int, factors: Int) -> Int {
   opaque
 

@@ -1,0 +1,132 @@
+// One top over one bottom, and the arithmetic on them.
+
+import ./division
+import ./polynomial { Polynomial }
+import ./sum { Sum, equal_sums_agree }
+import ./world { Value, World }
+
+// The bottom may be zero, and a factor that's canceled may have been. `Expr` keeps track of that.
+internal data Fraction { top: Polynomial, bottom: Polynomial = Polynomial.one() }
+
+internal spec fn Fraction.value(self, world: World) -> Value {
+  Value { top: @top.value(world), bottom: @bottom.value(world) }
+}
+
+// Cancels the numbers and names that divide every term of both, and a minus on all of the bottom.
+internal fn Fraction.reduced(take self) -> Fraction {
+  claim every world: World { result.value(world).can_replace((old self).value(world)) }
+  claim if (old self).top.is_zero() { result.top.is_zero() }
+
+  if @bottom.sum.is_one() or @bottom.is_zero() { return self }
+  if @top.is_zero() { return Fraction { top: @top } }
+
+  var common = division.common_term(@bottom.sum, @top.sum)
+  if @bottom.sum.terms.all((_, count) => count.negative) { common = common.negated() }
+  if common.is_one() { return self }
+
+  @without(common) else panic("each term has the factor")
+}
+
+// Cancels a factor, unless the top or the bottom lacks it.
+fn Fraction.without(self, factor: Sum) -> Fraction? {
+  claim if result is some(rest) {
+    every world: World { rest.value(world).can_replace(@value(world)) }
+  }
+
+  bottom = try @bottom.over(factor)
+  Fraction { top: try @top.over(factor), bottom }
+}
+
+// Returns one bottom over another, without the divisors that they share.
+fn unshared(first: Polynomial, second: Polynomial) -> Fraction {
+  claim every world: World {
+    result.value(world).can_replace(Value { top: first.value(world), bottom: second.value(world) })
+  }
+
+  // A short sum comes first, since it may be a factor of a longer one.
+  sums = (second.factors().sums + first.factors().sums).sorted_by(sum => sum.terms.size)
+  var rest = Fraction { top: first, bottom: second }.reduced()
+  for sum in sums {
+    invariant every world: World {
+      rest.value(world).can_replace(Value { top: first.value(world), bottom: second.value(world) })
+    }
+
+    if rest.without(sum) is some(less) { rest = less }
+  }
+
+  rest
+}
+
+internal fn Fraction.plus(take self, other: Fraction) -> Fraction {
+  claim every world: World {
+    result.value(world).can_replace((old self).value(world).plus(other.value(world)))
+  }
+
+  if @bottom.sum == other.bottom.sum {
+    return Fraction { top: @top.plus(other.top), bottom: @bottom }.reduced()
+  }
+
+  rest = unshared(@bottom, other.bottom)
+  Fraction {
+    top: @top.times(rest.bottom).plus(other.top.times(rest.top)),
+    bottom: @bottom.times(rest.bottom),
+  }.reduced()
+}
+
+internal fn Fraction.minus(take self, other: Fraction) -> Fraction {
+  claim every world: World {
+    result.value(world).can_replace((old self).value(world).plus(other.value(world).negated()))
+  }
+
+  claim if (old self).has_terms_of(other) { result.top.is_zero() }
+
+  if @bottom.sum != other.bottom.sum { return @plus(other.negated()) }
+
+  Fraction { top: @top.minus(other.top), bottom: @bottom }.reduced()
+}
+
+internal fn Fraction.times(self, other: Fraction) -> Fraction {
+  claim every world: World {
+    result.value(world).can_replace(@value(world).times(other.value(world)))
+  }
+
+  Fraction { top: @top.times(other.top), bottom: @bottom.times(other.bottom) }.reduced()
+}
+
+internal fn Fraction.over(self, other: Fraction) -> Fraction {
+  claim every world: World {
+    if other.value(world).exists() {
+      result.value(world).can_replace(@value(world).times(other.value(world).inverted()))
+    }
+  }
+
+  rest = unshared(@bottom, other.bottom)
+  Fraction { top: @top.times(rest.bottom), bottom: other.top.times(rest.top) }.reduced()
+}
+
+internal fn Fraction.negated(self) -> Fraction {
+  claim every world: World { result.value(world) == @value(world).negated() }
+
+  Fraction { top: @top.negated(), bottom: @bottom }
+}
+
+// Whether two fractions are written alike, however they were multiplied out.
+internal fn Fraction.has_terms_of(self, other: Fraction) -> Bool {
+  @top.sum == other.top.sum and @bottom.sum == other.bottom.sum
+}
+
+pub Fraction is Shown {
+  fn text(self) -> Text { @written("{@top.sum}", "{@bottom.sum}") }
+}
+
+// Puts the top's text over the bottom's, with parentheses where reading it back needs them.
+fn Fraction.written(self, top: Str, bottom: Str) -> Text {
+  if @bottom.sum.is_one() { return top }
+
+  above = if @top.sum.terms.size > 1 { "({top})" } else { "{top}" }
+  if @bottom.sum.terms.size > 1 or bottom.has('*') {
+    "{above}/({bottom})"
+  } else {
+    "{above}/{bottom}"
+  }
+}
