@@ -15,6 +15,7 @@ import ./refusal { Refusal }
 import ./search { Search }
 import ./signs { Signs }
 import ./sum { Sum, equal_sums_agree }
+import ./verdict { Verdict }
 import ./world { World }
 
 // Named quantities, the signs that they may have, and how their sizes compare. It's a plain value,
@@ -180,9 +181,7 @@ pub fn Facts.assess(self, expression: Expr) -> Assessment fails Refusal {
   }
 
   @check_declared(expression)
-  evidence = inquiry.gather(@premises, expression.top)
-  grounds = evidence.grounds(@premises)
-  signs = evidence.signs(grounds, expression.top.sum) else fail :contradictory
+  Verdict { signs, reliance } = verdict.of(@premises, expression.top)
 
   var search = Search(@premises, @premises.positions()), open = Open {}
   (kept, set_aside) = dwarfed.split(edit search, expression.top.sum, signs)
@@ -193,8 +192,8 @@ pub fn Facts.assess(self, expression: Expr) -> Assessment fails Refusal {
 
   Assessment {
     signs,
-    relies_on: grounds.relied_on.map(at => @premises.comparisons[at]),
-    margin: grounds.margin,
+    relies_on: reliance.listed(@premises),
+    margin: reliance.margin,
     kept: expr.of(kept),
     set_aside,
     open_comparisons: open.pairs,

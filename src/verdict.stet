@@ -1,0 +1,83 @@
+// The signs that something may have, with the negligibility that it takes to say so.
+
+import big { Integer }
+import ./comparison { Comparison }
+import ./grounds { Grounds, side_is_a_size }
+import ./inquiry
+import ./polynomial { Polynomial }
+import ./premises { Premises }
+import ./refusal { Refusal }
+import ./signs { Signs }
+import ./world { World }
+
+// The positions of some declarations of negligibility, and a ratio that's enough for each.
+internal data Reliance { positions: List<Size> = [], margin: Integer = Integer.from_int(1) }
+  where margin.sign() > 0
+
+// Whether values meet these negligibilities, and all the facts that aren't of negligibility.
+internal spec fn Reliance.is_met(self, premises: Premises, world: World) -> Bool {
+  Grounds { premises, relied_on: @positions, margin: @margin }.allow(world)
+}
+
+internal fn Reliance.joined(self, other: Reliance) -> Reliance {
+  claim every premises: Premises, world: World {
+    if result.is_met(premises, world) { @is_met(premises, world) and other.is_met(premises, world) }
+  }
+
+  Reliance {
+    positions: (copy @positions) + other.positions.filter(at => not @positions.has(at)),
+    margin: if other.margin.compare(@margin) > 0 { other.margin } else { @margin },
+  }
+}
+
+// Returns the negligibilities in the order that they were declared.
+internal fn Reliance.listed(self, premises: Premises) -> List<Comparison> {
+  premises.positions()
+    .filter(at => @positions.has(at) and premises.comparisons[at].relation is :dwarfs)
+    .map(at => premises.comparisons[at])
+}
+
+internal data Verdict { signs: Signs, reliance: Reliance = Reliance {} }
+
+internal spec fn Verdict.allows(self, premises: Premises, world: World, value: Int) -> Bool {
+  not @reliance.is_met(premises, world) or @signs.allows(value)
+}
+
+internal fn of(premises: Premises, polynomial: Polynomial) -> Verdict fails Refusal {
+  claim if succeeds {
+    every world: World { result.allows(premises, world, polynomial.value(world)) }
+  }
+
+  claim if polynomial.is_zero() {
+    succeeds and result.signs is :zero and result.reliance.positions.is_empty()
+  }
+
+  evidence = inquiry.gather(premises, polynomial)
+  grounds = evidence.grounds(premises)
+  Verdict {
+    signs: evidence.signs(grounds, polynomial.sum) else fail :contradictory,
+    reliance: Reliance { positions: grounds.relied_on, margin: grounds.margin },
+  }
+}
+
+// Zero times anything is zero, whatever it takes to find the other sign.
+internal fn Verdict.times(self, other: Verdict) -> Verdict {
+  claim every premises: Premises, world: World, x: Int, y: Int {
+    if @allows(premises, world, x) and other.allows(premises, world, y) {
+      result.allows(premises, world, x * y)
+    }
+  }
+
+  if @signs is :zero { return self }
+  if other.signs is :zero { return other }
+
+  resting_on(@signs.times(other.signs), @reliance, other.reliance)
+}
+
+fn resting_on(signs: Signs, first: Reliance, second: Reliance) -> Verdict {
+  if signs is :unknown {
+    Verdict { signs }
+  } else {
+    Verdict { signs, reliance: first.joined(second) }
+  }
+}
