@@ -10,8 +10,12 @@ pub data Assessment {
   // The signs that couldn't be ruled out.
   signs: Signs,
 
-  // The declarations of negligibility that `signs` rests on. There are none if it can be found
-  // without them.
+  // The divisors that may be zero. If there are any, all three signs are left, nothing is set
+  // aside, and the open comparisons and questions are about them.
+  doubtful_divisors: List<Expr>,
+
+  // The declarations of negligibility that it takes to find `signs`, and to show that the other
+  // divisors aren't zero. There are none if that can be done without them.
   relies_on: List<Comparison>,
 
   // It's enough that in each of those, the large side is over this many times the small one.
@@ -19,7 +23,7 @@ pub data Assessment {
 
   // What's left once the dwarfed terms are set aside. If its terms oppose each other they may
   // nearly cancel, and the dwarfed ones then matter. `signs` allows for that, and a dwarfed term is
-  // kept where it's known to matter.
+  // kept where it's known to matter. A ratio's terms are those of its top, over the whole bottom.
   kept: Expr,
   set_aside: List<SetAside>,
 
@@ -36,6 +40,7 @@ pub data Assessment {
 pub Assessment is Shown {
   fn text(self) -> Text {
     var lines: List<Text> = ["sign: {@signs.words}"]
+    for divisor in @doubtful_divisors { lines.push("may divide by zero: {divisor}") }
     for comparison in @relies_on { lines.push("relies on: {comparison}") }
     if not @relies_on.is_empty() { lines.push("margin: a ratio above {@margin} is enough") }
 

@@ -32,8 +32,8 @@ internal spec fn Comparison.holds(self, world: World, margin: Int) -> Bool {
 // Whether this is the comparison that a caller stated.
 internal spec fn Comparison.says(self, large: Expr, relation: Relation, small: Expr) -> Bool {
   @relation == relation and every world: World {
-    @large.value(world.sizes()) == large.size(world)
-      and @small.value(world.sizes()) == small.size(world)
+    @large.value(world.sizes()) == large.size(world).top
+      and @small.value(world.sizes()) == small.size(world).top
   }
 }
 
@@ -83,9 +83,9 @@ pub proof fn a_fraction_can_be_tiny(name: Text, margin: Integer) {
     drops_signs: false,
   }
 
-  claim expr.quantity(name).value(world) > 0
-  claim expr.number(Integer.from_int(1)).value(world.sizes())
-    > margin.value() * expr.quantity(name).value(world.sizes())
+  claim expr.quantity(name).value(world).top > 0
+  claim expr.number(Integer.from_int(1)).size(world).top
+    > margin.value() * expr.quantity(name).size(world).top
 
   scale_clears(world, 1)
 }

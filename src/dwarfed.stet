@@ -8,11 +8,13 @@ import ./check { sizes_of }
 import ./comparison { Comparison }
 import ./deciding
 import ./expr { Expr }
+import ./fraction { Fraction }
+import ./polynomial { Polynomial }
 import ./product { Product }
 import ./search { Search }
 import ./signs { Signs }
 import ./sum { Sum, total }
-import ./world { World }
+import ./world { Value, World }
 
 // A term that's negligible beside the largest terms of its expression that don't cancel, and isn't
 // known to decide the result.
@@ -23,8 +25,16 @@ pub data SetAside {
   because: List<Comparison>,
 }
 
-internal spec fn total_set_aside(set_aside: [SetAside], world: World) -> Int {
-  set_aside.sum(aside => aside.term.value(world))
+// The same for a term of a top or a bottom, by itself.
+internal data Dwarfed { term: Sum, because: List<Comparison> }
+
+internal spec fn total_set_aside(set_aside: [SetAside], world: World) -> Value {
+  last = set_aside.last() else return world.whole(0)
+  total_set_aside(set_aside[..set_aside.size - 1], world).plus(last.term.value(world))
+}
+
+internal spec fn total_dwarfed(terms: [Dwarfed], world: World) -> Int {
+  terms.sum(small => small.term.value(world))
 }
 
 internal spec fn SetAside.is_explained_by(self, comparisons: [Comparison]) -> Bool {
@@ -36,15 +46,33 @@ spec fn explains(because: [Comparison], comparisons: [Comparison]) -> Bool {
     and every reason in because { reason.relation is :dwarfs and comparisons.has(reason) }
 }
 
+// Puts each of a top's dwarfed terms over the whole bottom.
+internal fn over(terms: [Dwarfed], bottom: Polynomial) -> List<SetAside> {
+  claim result.size == terms.size
+  claim every at in 0..terms.size { identical(result[at].because, terms[at].because) }
+  claim every world: World {
+    total_set_aside(result, world)
+      .can_replace(Value { top: total_dwarfed(terms, world), bottom: bottom.value(world) })
+  }
+
+  var set_aside = List<SetAside>()
+  for small in terms {
+    term = expr.of_fraction(Fraction { top: Polynomial { sum: small.term }, bottom: copy bottom })
+    set_aside.push(SetAside { term, because: small.because })
+  }
+
+  set_aside
+}
+
 // Returns the terms that are kept, and those that are set aside. Returns none if each term is
 // dwarfed by the others, which can only be true if they're all zero. `signs` are the sum's.
-internal fn split(edit search: Search, sum: Sum, signs: Signs) -> (Sum, List<SetAside>)? {
+internal fn split(edit search: Search, sum: Sum, signs: Signs) -> (Sum, List<Dwarfed>)? {
   claim if sum.is_zero() { result is not none }
   claim if result is some((kept, set_aside)) {
     (set_aside.is_empty() or not kept.is_zero())
-      and (every aside in set_aside { aside.is_explained_by(old search.premises.comparisons) })
+      and (every aside in set_aside { explains(aside.because, old search.premises.comparisons) })
       and every world: World {
-        kept.value(world) + total_set_aside(set_aside, world) == sum.value(world)
+        kept.value(world) + total_dwarfed(set_aside, world) == sum.value(world)
       }
   }
 
@@ -62,15 +90,15 @@ internal fn split(edit search: Search, sum: Sum, signs: Signs) -> (Sum, List<Set
   if dwarfed == sum { return none }
 
   needed = deciding.terms_to_keep(edit search, sum, dwarfed, signs)
-  var kept = Sum.zero(), set_aside = List<SetAside>()
+  var kept = Sum.zero(), set_aside = List<Dwarfed>()
   terms = sum.ordered_terms()
   for done, term in terms {
     invariant every world: World {
-      kept.value(world) + total_set_aside(set_aside, world) == total(terms[..done], world)
+      kept.value(world) + total_dwarfed(set_aside, world) == total(terms[..done], world)
     }
 
     if reasons.get(term.key) is some(because) and not needed.terms.has(term.key) {
-      set_aside.push(SetAside { term: expr.of(Sum.of(term.key, term.value)), because })
+      set_aside.push(Dwarfed { term: Sum.of(term.key, term.value), because })
     } else {
       kept.add_term(term.key, term.value)
     }

@@ -1,73 +1,151 @@
 // The expressions that a user builds.
 
 import big { Integer }
+import ./fraction { Fraction }
 import ./polynomial { Polynomial }
 import ./product { Product }
-import ./sum { Sum }
-import ./world { World }
+import ./sum { Sum, equal_sums_agree }
+import ./world { Value, World }
 
-// A sum or product of quantities and whole numbers. It's multiplied out as it's built, and like
-// terms cancel then. No term is ever dropped for being small.
-pub type Expr { internal readonly top: Polynomial }
+// Quantities and numbers that are added, multiplied or divided. It's multiplied out and put over
+// one bottom as it's built, and like terms cancel then. No term is ever dropped for being small.
+pub type Expr {
+  internal readonly fraction: Fraction,
 
-internal spec fn Expr.value(self, world: World) -> Int { @top.value(world) }
+  // All that was divided by, even if it has canceled since. One that's inside another comes first.
+  internal readonly divisors: List<Fraction> = [],
+}
+  claim every world: World {
+    has_zero(@divisors, world) or @fraction.value(world).exists()
+  }
+
+internal spec fn has_zero(divisors: [Fraction], world: World) -> Bool {
+  any divisor in divisors { divisor.top.value(world) == 0 }
+}
+
+internal spec fn Expr.divides_by_zero(self, world: World) -> Bool { has_zero(@divisors, world) }
+
+internal spec fn Expr.value(self, world: World) -> Value { @fraction.value(world) }
 
 // What the expression stands for as a side of a comparison. Each name stands for its quantity's
 // size, and a minus on all of it is ignored.
-internal spec fn Expr.size(self, world: World) -> Int { @value(world.sizes()).abs() }
+internal spec fn Expr.size(self, world: World) -> Value { @value(world.sizes()).abs() }
 
-internal fn of(take sum: Sum) -> Expr { Expr { top: Polynomial { sum } } }
+internal fn of(take sum: Sum) -> Expr {
+  claim result.divisors.is_empty()
+  claim every world: World { result.value(world) == world.whole(old sum.value(world)) }
+
+  Expr { fraction: Fraction { top: Polynomial { sum } } }
+}
+
+// Returns a fraction as it would be read from its top and bottom.
+internal fn of_fraction(fraction: Fraction) -> Expr {
+  claim every world: World { result.value(world).can_replace(fraction.value(world)) }
+
+  if fraction.bottom.sum.is_one() { return Expr { fraction } }
+
+  Expr { fraction: Fraction { top: fraction.top } }.divided_by(Expr {
+    fraction: Fraction { top: fraction.bottom },
+  })
+}
 
 internal fn quantity(name: Str) -> Expr {
+  claim result.divisors.is_empty()
   claim every world: World {
-    result.value(world) == world.numerator(name) * world.scale(1)
+    result.value(world) == world.whole(world.numerator(name) * world.scale(1))
   }
 
   of(Sum.of(Product.of(name)))
 }
 
 pub fn number(n: Integer) -> Expr {
-  claim every world: World { result.value(world) == n.value() * world.one() }
+  claim result.divisors.is_empty()
+  claim every world: World { result.value(world) == world.whole(n.value() * world.one()) }
 
   of(Sum.of(Product.one(), n))
 }
 
-// Whether every term has canceled.
-pub fn Expr.is_zero(self) -> Bool { @top.is_zero() }
+// Whether every term has canceled. It may still divide by zero, as `1/x - 1/x` does if x is zero.
+pub fn Expr.is_zero(self) -> Bool { @fraction.top.is_zero() }
+
+// Whether it was written with a division or a decimal.
+internal fn Expr.is_ratio(self) -> Bool { not @divisors.is_empty() }
 
 pub fn Expr.plus(take self, other: Expr) -> Expr {
   claim every world: World {
-    result.value(world) == (old self).value(world) + other.value(world)
+    result.value(world).can_replace((old self).value(world).plus(other.value(world)))
+      and result.divides_by_zero(world)
+        == ((old self).divides_by_zero(world) or other.divides_by_zero(world))
   }
 
-  Expr { top: @top.plus(other.top) }
+  Expr { divisors: joined(@divisors, other.divisors), fraction: @fraction.plus(other.fraction) }
 }
 
 pub fn Expr.minus(take self, other: Expr) -> Expr {
   claim every world: World {
-    result.value(world) == (old self).value(world) - other.value(world)
+    result.value(world).can_replace((old self).value(world).plus(other.value(world).negated()))
+      and result.divides_by_zero(world)
+        == ((old self).divides_by_zero(world) or other.divides_by_zero(world))
   }
 
-  claim if (old self).top.sum == other.top.sum { result.is_zero() }
+  claim if (old self).fraction.has_terms_of(other.fraction) { result.is_zero() }
 
-  Expr { top: @top.minus(other.top) }
+  Expr { divisors: joined(@divisors, other.divisors), fraction: @fraction.minus(other.fraction) }
 }
 
 pub fn Expr.times(self, other: Expr) -> Expr {
   claim every world: World {
-    result.value(world) * world.one() == @value(world) * other.value(world)
+    result.value(world).can_replace(@value(world).times(other.value(world)))
+      and result.divides_by_zero(world) == (@divides_by_zero(world) or other.divides_by_zero(world))
   }
 
-  Expr { top: @top.times(other.top) }
+  Expr {
+    divisors: joined(copy @divisors, other.divisors),
+    fraction: @fraction.times(other.fraction),
+  }
+}
+
+// The divisor may be anything. Whether it's zero is checked when the result is assessed or
+// compared.
+pub fn Expr.divided_by(self, divisor: Expr) -> Expr {
+  claim every world: World {
+    if divisor.value(world).exists() {
+      result.value(world).can_replace(@value(world).times(divisor.value(world).inverted()))
+    }
+  }
+
+  claim every world: World {
+    result.divides_by_zero(world)
+      == (@divides_by_zero(world)
+        or divisor.divides_by_zero(world)
+        or divisor.value(world).top == 0)
+  }
+
+  Expr {
+    divisors: joined(joined(copy @divisors, divisor.divisors), [copy divisor.fraction]),
+    fraction: @fraction.over(divisor.fraction),
+  }
 }
 
 pub fn Expr.negated(self) -> Expr {
-  claim every world: World { result.value(world) == -@value(world) }
+  claim every world: World {
+    result.value(world) == @value(world).negated()
+      and result.divides_by_zero(world) == @divides_by_zero(world)
+  }
 
-  Expr { top: @top.negated() }
+  Expr { divisors: @divisors, fraction: @fraction.negated() }
+}
+
+fn joined(take divisors: List<Fraction>, others: [Fraction]) -> List<Fraction> {
+  claim every world: World {
+    has_zero(result, world) == (has_zero(old divisors, world) or has_zero(others, world))
+  }
+
+  added = others.filter(other => not divisors.any(own => own.has_terms_of(other)))
+  divisors + added
 }
 
 // The terms that are left after canceling, in a form that `parse` reads back.
 pub Expr is Shown {
-  fn text(self) -> Text { "{@top.sum}" }
+  fn text(self) -> Text { "{@fraction}" }
 }

@@ -1,16 +1,16 @@
 // What a user has declared, and the questions that they can ask of it.
 
 import ./assessment { Assessment }
+import ./breakdown
 import ./circles
 import ./comparison { Comparison, Relation, is_size }
 import ./dwarfed { total_set_aside }
 import ./expr { Expr }
 import ./formula
 import ./grounds { side_is_a_size }
-import ./inquiry
+import ./ledger
 import ./premises { Premises }
 import ./quantities { Quantities }
-import ./questions { Open }
 import ./refusal { Refusal }
 import ./search { Search }
 import ./signs { Signs }
@@ -65,8 +65,9 @@ pub fn Facts.declare(edit self, name: Str, signs: Signs) -> Expr fails Refusal {
   claim if succeeds { @declared(name) == signs and @differ_only_in(old self, name) }
   claim if succeeds {
     every world: World {
-      result.value(world) == world.numerator(name) * world.scale(1)
-        and @allow(world) == ((old self).allow(world) and signs.allows(result.value(world)))
+      result.value(world) == world.whole(world.numerator(name) * world.scale(1))
+        and not result.divides_by_zero(world)
+        and @allow(world) == ((old self).allow(world) and signs.allows(result.value(world).top))
     }
   }
 
@@ -112,7 +113,7 @@ pub fn Facts.larger(edit self, large: Expr, than: Expr) fails Refusal {
   claim if succeeds { @adds_to(old self, large, :larger, than) }
   claim if succeeds {
     every world: World {
-      @allow(world) == ((old self).allow(world) and large.size(world) > than.size(world))
+      @allow(world) == ((old self).allow(world) and large.size(world).top > than.size(world).top)
     }
   }
 
@@ -138,7 +139,7 @@ pub fn Facts.same_size(edit self, first: Expr, second: Expr) fails Refusal {
   claim if succeeds { @adds_to(old self, first, :same_size, second) }
   claim if succeeds {
     every world: World {
-      @allow(world) == ((old self).allow(world) and first.size(world) == second.size(world))
+      @allow(world) == ((old self).allow(world) and first.size(world).top == second.size(world).top)
     }
   }
 
@@ -147,14 +148,20 @@ pub fn Facts.same_size(edit self, first: Expr, second: Expr) fails Refusal {
 
 // Works out which way an expression goes.
 pub fn Facts.assess(self, expression: Expr) -> Assessment fails Refusal {
-  // The true sign is among those given, even if nothing is negligible but what's listed.
+  // The true sign is among those given, even if nothing is negligible but what's listed. And it
+  // doesn't divide by zero, unless the answer says that it may.
   claim if succeeds {
     every world: World {
       if @allow(world)
           and every relied in result.relies_on { relied.holds(world, result.margin.value()) } {
-        result.signs.allows(expression.value(world))
+        result.signs.allows(expression.value(world).signed())
+          and (not result.doubtful_divisors.is_empty() or not expression.divides_by_zero(world))
       }
     }
+  }
+
+  claim if succeeds and not result.doubtful_divisors.is_empty() {
+    result.signs is :unknown and result.set_aside.is_empty()
   }
 
   claim if succeeds {
@@ -163,15 +170,21 @@ pub fn Facts.assess(self, expression: Expr) -> Assessment fails Refusal {
     }
   }
 
-  // What has canceled is exactly zero, whatever the facts.
-  claim if expression.is_zero() {
+  // What has canceled is exactly zero, whatever the facts, unless it may divide by zero.
+  claim if expression.is_zero() and not expression.is_ratio() {
     succeeds and result.signs is :zero and result.relies_on.is_empty()
+  }
+
+  claim if expression.is_zero() and succeeds and result.doubtful_divisors.is_empty() {
+    result.signs is :zero
   }
 
   // Setting terms aside loses none of them, and never leaves nothing.
   claim if succeeds {
     every world: World {
-      result.kept.value(world) + total_set_aside(result.set_aside, world) == expression.value(world)
+      result.kept.value(world)
+        .plus(total_set_aside(result.set_aside, world))
+        .can_replace(expression.value(world))
     }
   }
 
@@ -181,23 +194,24 @@ pub fn Facts.assess(self, expression: Expr) -> Assessment fails Refusal {
   }
 
   @check_declared(expression)
-  Verdict { signs, reliance } = verdict.of(@premises, expression.top)
-
-  var search = Search(@premises, @premises.positions()), open = Open {}
-  (kept, set_aside) = dwarfed.split(edit search, expression.top.sum, signs)
-    else if signs.may_be_zero { (expression.top.sum, []) } else { fail :contradictory }
-  if not signs.is_definite() {
-    for sum in inquiry.open_sums(edit search, expression.top) { open.add(edit search, sum) }
+  judgment = ledger.judge(@premises, expression)
+  Verdict { signs, reliance } = judgment.verdict
+  var search = Search(@premises, @premises.positions())
+  terms = if judgment.doubtful.is_empty() {
+    breakdown.of(edit search, expression, signs)
+  } else {
+    breakdown.of_doubtful(edit search, expression, judgment.doubtful)
   }
 
   Assessment {
     signs,
+    doubtful_divisors: judgment.doubtful.map(expr.of_fraction),
     relies_on: reliance.listed(@premises),
     margin: reliance.margin,
-    kept: expr.of(kept),
-    set_aside,
-    open_comparisons: open.pairs,
-    questions: open.questions,
+    kept: terms.kept,
+    set_aside: terms.set_aside,
+    open_comparisons: terms.open.pairs,
+    questions: terms.open.questions,
   }
 }
 
@@ -227,21 +241,22 @@ fn Facts.add(edit self, large: Expr, relation: Relation, small: Expr) fails Refu
 // Reads an expression as a side of a comparison. A minus on all of it doesn't change its size.
 fn Facts.side(self, expression: Expr) -> Sum fails Refusal {
   claim if succeeds {
-    is_size(result) and every world: World { result.value(world.sizes()) == expression.size(world) }
+    is_size(result)
+      and every world: World { result.value(world.sizes()) == expression.size(world).top }
   }
 
   @check_declared(expression)
-  side = if is_size(expression.top.sum) { expression.top.sum } else { expression.top.sum.negated() }
-  if not is_size(side) { fail :not_a_size("{expression}") }
+  top = expression.fraction.top.sum
+  side = if is_size(top) { top } else { top.negated() }
+  if expression.is_ratio() or not is_size(side) { fail :not_a_size("{expression}") }
 
   prove every world: World { side.value(world.sizes()) >= 0 } by { side_is_a_size(side, world) }
   side
 }
 
 fn Facts.check_declared(self, expression: Expr) fails Refusal {
-  for product, _ in expression.top.sum.terms {
-    for name in product.names {
-      if not @premises.quantities.declared.has(name) { fail :not_declared(name) }
-    }
+  in_divisors = expression.divisors.flat_map(divisor => divisor.top.sum.names())
+  for name in expression.fraction.top.sum.names() + in_divisors {
+    if not @premises.quantities.declared.has(name) { fail :not_declared(name) }
   }
 }

@@ -42,8 +42,15 @@ fn parse_sum(edit input: Scanner) -> Expr {
 
 fn parse_product(edit input: Scanner) -> Expr {
   var total = parse_signed(edit input)
-  while input.eat_token("*") { total = total.times(parse_signed(edit input)) }
-  total
+  loop {
+    if input.eat_token("*") {
+      total = total.times(parse_signed(edit input))
+    } else if input.eat_token("/") {
+      total = total.divided_by(parse_signed(edit input))
+    } else {
+      return total
+    }
+  }
 }
 
 fn parse_signed(edit input: Scanner) -> Expr {

@@ -6,6 +6,13 @@ expect expanded(" (1 + e) * (1 - e)\n- 1 ") == "-e*e"
 expect expanded("- -a * -2") == "-2*a"
 expect expanded("Δt * गति + x_1") == "x_1 + Δt*गति"
 
+expect expanded("1/a + 1/b") == "(a + b)/(a*b)"
+expect expanded("a/(b + c) + d/(b + c)") == "(a + d)/(b + c)"
+expect expanded("a/b*c") == "a*c/b"
+expect expanded("a/b/c") == "a/(b*c)"
+expect expanded("a/-2/b") == "-a/(2*b)"
+expect expanded("V*R2/(R1 + R2) - V") == "-R1*V/(R1 + R2)"
+
 test "a quantity minus itself is exactly zero" {
   expect parse("x - x").is_zero() and expanded("x - x") == "0"
   expect parse("(a + b) * (a + b) - a*a - 2*a*b - b*b").is_zero()
@@ -13,7 +20,7 @@ test "a quantity minus itself is exactly zero" {
 
 test "text that isn't a formula is refused" {
   expect parse(
-    each("", "a +", "a b", "2a", "(a", "a)", "a / b", "1.5", "a ^ 2", "a − b")
+    each("", "a +", "a b", "2a", "(a", "a)", "a/", "a/ /b", "1.5", "a ^ 2", "a − b")
   ) fails scan.ParseError { .. }
 }
 
@@ -34,7 +41,7 @@ test "what's printed reads back" (terms: List<(i8, Bool, Bool)>) {
     sum = sum.plus(parse("{count}{if has_a { "*a" } else { "" }}{if has_b { "*b*b" } else { "" }}"))
   }
 
-  expect parse("{sum}").top.sum == sum.top.sum
+  expect parse("{sum}").fraction.has_terms_of(sum.fraction)
 }
 
 type Name = a | b | c
@@ -46,9 +53,10 @@ type Tree =
   | plus(Tree, Tree)
   | minus(Tree, Tree)
   | times(Tree, Tree)
+  | over(Tree, Tree)
 
 // Writes a formula with only the parentheses that it needs. `binding` is how tightly the operator
-// beside it binds: 1 for + and -, and 2 for *.
+// beside it binds: 1 for + and -, and 2 for * and /.
 fn written(tree: Tree, binding: Int = 0) -> Text {
   (text, own) = match tree {
     :name(name) => ("{name.name}", 3)
@@ -57,6 +65,7 @@ fn written(tree: Tree, binding: Int = 0) -> Text {
     :plus(left, right) => ("{written(left)} + {written(right, 1)}", 1)
     :minus(left, right) => ("{written(left)} - {written(right, 1)}", 1)
     :times(left, right) => ("{written(left, 1)}*{written(right, 2)}", 2)
+    :over(left, right) => ("{written(left, 1)}/{written(right, 2)}", 2)
   }
 
   if own <= binding { "({text})" } else { text }
@@ -69,6 +78,7 @@ fn built(tree: Tree, is_swapped: Bool) -> Expr {
     :number(n) => expr.number(Integer.from_int(n))
     :negated(inner) => built(inner, is_swapped).negated()
     :minus(left, right) => built(left, is_swapped).minus(built(right, is_swapped))
+    :over(left, right) => built(left, is_swapped).divided_by(built(right, is_swapped))
     :plus(left, right) | :times(left, right) => {
       var first = built(left, is_swapped), second = built(right, is_swapped)
       if is_swapped { swap(edit first, edit second) }
@@ -79,4 +89,9 @@ fn built(tree: Tree, is_swapped: Bool) -> Expr {
 
 test "a formula reads as it's written, and cancels the same terms in any order" (tree: Tree) {
   expect parse(written(tree)).minus(built(tree, each(false, true))).is_zero()
+}
+
+test "a ratio that's printed reads back" (tree: Tree) {
+  printed = "{built(tree, false)}"
+  expect expanded(printed) == printed
 }

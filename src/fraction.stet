@@ -45,7 +45,7 @@ fn unshared(first: Polynomial, second: Polynomial) -> Fraction {
 
   // A short sum comes first, since it may be a factor of a longer one.
   sums = (second.factors().sums + first.factors().sums).sorted_by(sum => sum.terms.size)
-  var rest = Fraction { top: first, bottom: second }.reduced()
+  var rest = Fraction { top: copy first, bottom: copy second }.reduced()
   for sum in sums {
     invariant every world: World {
       rest.value(world).can_replace(Value { top: first.value(world), bottom: second.value(world) })
@@ -117,6 +117,11 @@ internal fn Fraction.has_terms_of(self, other: Fraction) -> Bool {
 
 pub Fraction is Shown {
   fn text(self) -> Text { @written("{@top.sum}", "{@bottom.sum}") }
+}
+
+// Writes it as a side of a comparison, with bars in any sum.
+internal fn Fraction.side_text(self) -> Text {
+  @written(@top.sum.side_text(), @bottom.sum.side_text())
 }
 
 // Puts the top's text over the bottom's, with parentheses where reading it back needs them.

@@ -1,7 +1,7 @@
 import ./formula
 
 fn over(top: Str, bottom: Str) -> Fraction {
-  Fraction { top: formula.parse(top).top }.over(Fraction { top: formula.parse(bottom).top })
+  formula.parse(top).fraction.over(formula.parse(bottom).fraction)
 }
 
 test "numbers and names that divide every term are canceled, and nothing else is" {

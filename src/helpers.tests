@@ -5,7 +5,7 @@ import ./product { Product }
 import ./signs { Signs }
 import ./sum { Sum }
 
-internal fn sum_of(text: Str) -> Sum { formula.parse(text).top.sum }
+internal fn sum_of(text: Str) -> Sum { formula.parse(text).fraction.top.sum }
 
 internal fn product_of(text: Str) -> Product { sum_of(text).terms.keys()[0] }
 

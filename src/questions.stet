@@ -2,8 +2,13 @@
 
 import ./dwarfed
 import ./expr { Expr }
+import ./inquiry
+import ./polynomial { Polynomial }
+import ./product { Product }
+import ./refusal { Refusal }
 import ./search { Search }
 import ./sum { Sum, Term }
+import ./verdict
 
 // Two sizes whose order isn't known. Either may be passed to `larger`, `negligible` or `same_size`.
 pub data Pair { first: Expr, second: Expr }
@@ -14,7 +19,7 @@ pub type Question =
 
 pub Pair is Shown {
   fn text(self) -> Text {
-    "{@first.top.sum.side_text()} against {@second.top.sum.side_text()}"
+    "{@first.fraction.side_text()} against {@second.fraction.side_text()}"
   }
 }
 
@@ -22,7 +27,7 @@ pub Question is Shown {
   fn text(self) -> Text {
     match self {
       :sign(name) => "What is the sign of {name}?"
-      :sizes(pair) => "Which is larger in size, {pair.first.top.sum.side_text()} or {pair.second.top.sum.side_text()}?"
+      :sizes(pair) => "Which is larger in size, {pair.first.fraction.side_text()} or {pair.second.fraction.side_text()}?"
     }
   }
 }
@@ -30,10 +35,27 @@ pub Question is Shown {
 internal data Open { pairs: List<Pair> = [], questions: List<Question> = [] }
 
 // Adds what's open about a sum whose sign isn't definite. There's always at least one question.
-internal fn Open.add(edit self, edit search: Search, sum: Sum) {
+fn Open.add(edit self, edit search: Search, sum: Sum) {
   (kept, _) = dwarfed.split(edit search, sum, :unknown) else (copy sum, [])
   for pair in unordered_pairs(edit search, kept) { @pairs.push_unique(pair) }
   for question in questions(edit search, sum, kept) { @questions.push_unique(question) }
+}
+
+// Adds what's open about a top or a bottom whose sign isn't definite.
+internal fn Open.add_factors(edit self, edit search: Search, polynomial: Polynomial) fails Refusal {
+  for sum in inquiry.open_sums(edit search, polynomial) { @add(edit search, sum) }
+}
+
+// Adds what would show whether a divisor is zero. That's only about the factors that may be.
+internal fn Open.add_divisor(edit self, edit search: Search, divisor: Polynomial) fails Refusal {
+  factored = divisor.factors()
+  var doubtful = List<Sum>()
+  for sum in factored.product.names.map(name => Sum.of(Product.of(name))) + factored.sums {
+    if verdict.of(search.premises, Polynomial { sum }).signs.may_be_zero { doubtful.push(sum) }
+  }
+
+  if doubtful.is_empty() { doubtful.push(divisor.sum) }
+  for sum in doubtful { @add(edit search, sum) }
 }
 
 fn questions(edit search: Search, sum: Sum, kept: Sum) -> List<Question> {
@@ -45,7 +67,10 @@ fn questions(edit search: Search, sum: Sum, kept: Sum) -> List<Question> {
   of_dwarfed = direction_questions(search, sum)
   if not of_dwarfed.is_empty() {
     pair = opposed_sides(search, kept) else return of_dwarfed
-    if is_ordered(edit search, (copy pair.first.top.sum).minus(pair.second.top.sum)) {
+    if is_ordered(
+      edit search,
+      (copy pair.first.fraction.top.sum).minus(pair.second.fraction.top.sum),
+    ) {
       return of_dwarfed
     }
 

@@ -9,6 +9,7 @@ pub type Refusal =
   | circular(List<Comparison>)  // The comparisons in the circle, with the refused one first.
   | cannot_be_zero(Text)  // This quantity is declared zero, and a comparison needs it not to be.
   | no_sign_left(Text)  // This quantity was declared not to have any of the given signs.
+  | divides_by_zero(Text)  // This divisor is known to be zero.
   | contradictory  // The facts turned out to leave an expression no sign at all.
 
 pub Refusal is Shown {
@@ -21,6 +22,7 @@ pub Refusal is Shown {
       :circular(circle) => "circular: {circle.map(comparison => "{comparison}").join("; ")}"
       :cannot_be_zero(name) => "{name} can't both be zero and have the size that it's said to"
       :no_sign_left(name) => "{name} was declared not to have that sign"
+      :divides_by_zero(divisor) => "divides by zero: {divisor}"
       :contradictory => "the facts can't all be true"
     }
   }

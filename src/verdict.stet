@@ -19,13 +19,15 @@ internal spec fn Reliance.is_met(self, premises: Premises, world: World) -> Bool
   Grounds { premises, relied_on: @positions, margin: @margin }.allow(world)
 }
 
-internal fn Reliance.joined(self, other: Reliance) -> Reliance {
+internal fn Reliance.joined(take self, other: Reliance) -> Reliance {
   claim every premises: Premises, world: World {
-    if result.is_met(premises, world) { @is_met(premises, world) and other.is_met(premises, world) }
+    if result.is_met(premises, world) {
+      (old self).is_met(premises, world) and other.is_met(premises, world)
+    }
   }
 
   Reliance {
-    positions: (copy @positions) + other.positions.filter(at => not @positions.has(at)),
+    positions: @positions + other.positions.filter(at => not @positions.has(at)),
     margin: if other.margin.compare(@margin) > 0 { other.margin } else { @margin },
   }
 }
@@ -58,6 +60,18 @@ internal fn of(premises: Premises, polynomial: Polynomial) -> Verdict fails Refu
     signs: evidence.signs(grounds, polynomial.sum) else fail :contradictory,
     reliance: Reliance { positions: grounds.relied_on, margin: grounds.margin },
   }
+}
+
+// For a bottom, once the divisors are known not to be zero.
+internal fn of_nonzero(premises: Premises, polynomial: Polynomial) -> Verdict fails Refusal {
+  claim if succeeds {
+    every world: World {
+      if polynomial.value(world) != 0 { result.allows(premises, world, polynomial.value(world)) }
+    }
+  }
+
+  found = of(premises, polynomial)
+  Verdict { ..found, signs: found.signs.intersection(:nonzero) else fail :contradictory }
 }
 
 // Zero times anything is zero, whatever it takes to find the other sign.

@@ -33,6 +33,9 @@ internal spec fn World.sizes(self) -> World { World { ..self, drops_signs: true 
 // What a ratio comes to. Its top and bottom have the same multiplier, so this is the true fraction.
 internal spec data Value { top: Int, bottom: Int }
 
+// The value of something with no bottom.
+internal spec fn World.whole(self, top: Int) -> Value { Value { top, bottom: @one() } }
+
 internal spec fn Value.exists(self) -> Bool { @bottom != 0 }
 
 // Whether it's the same number as another, wherever that exists.
@@ -51,6 +54,11 @@ internal spec fn Value.times(self, other: Value) -> Value {
 internal spec fn Value.negated(self) -> Value { Value { top: -@top, bottom: @bottom } }
 
 internal spec fn Value.inverted(self) -> Value { Value { top: @bottom, bottom: @top } }
+
+internal spec fn Value.abs(self) -> Value { Value { top: @top.abs(), bottom: @bottom.abs() } }
+
+// A whole number with the same sign.
+internal spec fn Value.signed(self) -> Int { @top * @bottom }
 
 spec fn leftover(denominator: Int, factors: Int) -> Int {
   opaque
