@@ -67,12 +67,22 @@ fn parse_factor(edit input: Scanner) -> Expr {
     return inner
   }
 
-  if Integer.parse_decimal(input.eat_word(digits), system.no_limit) is some(n) {
-    return expr.number(n)
-  }
+  if parse_number(edit input) is some(number) { return number }
 
   name = input.eat_chars_while(is_name_char)
-  if name.is_empty() { fail input.error("expected a name, a whole number or \"(\"") }
+  if name.is_empty() { fail input.error("expected a name, a number or \"(\"") }
 
   expr.quantity(name)
+}
+
+// A decimal is exactly its digits over a power of ten.
+fn parse_number(edit input: Scanner) -> Expr? {
+  whole = try Integer.parse_decimal(input.eat_word(digits), system.no_limit)
+  if not input.eat(".") { return expr.number(whole) }
+
+  places = input.eat_while(digits)
+  part = Integer.parse_decimal(places, system.no_limit)
+    else fail input.error("expected a digit after the point")
+  scale = Integer.from_int(10).pow(places.size)
+  expr.number(whole.mul(scale).add(part)).divided_by(expr.number(scale))
 }

@@ -20,7 +20,16 @@ test "a quantity minus itself is exactly zero" {
 
 test "text that isn't a formula is refused" {
   expect parse(
-    each("", "a +", "a b", "2a", "(a", "a)", "a/", "a/ /b", "1.5", "a ^ 2", "a − b")
+    each("", "a +", "a b", "2a", "(a", "a)", "a/", "a/ /b", "a ^ 2", "a − b")
+  ) fails scan.ParseError { .. }
+}
+
+test "a decimal is exact, and has digits on both sides of its point" {
+  expect expanded("0.25*a") == "a/4" and expanded("12.050") == "241/20" and expanded("3.0") == "3"
+  expect parse("0.1 + 0.2 - 0.3").is_zero()
+  expect expanded("1.{"0".repeat(5999)}1 - 1") == "1/1{"0".repeat(6000)}"
+  expect parse(
+    each(".5", "5.", "5.*a", "1. 5", "1 .5", "1.-5", "1.5.2", "1.5a", "a.5")
   ) fails scan.ParseError { .. }
 }
 

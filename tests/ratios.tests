@@ -87,3 +87,11 @@ test "each dwarfed term of the top is set aside over the whole bottom" {
   parts = assess(given("b << a"), "1/a + 1/b")
   expect "{parts.kept}" == "1/b" and texts(parts.set_aside.map(aside => aside.term)) == ["1/a"]
 }
+
+test "decimals are weighed exactly, and leave the factors of a product apart" {
+  facts = given("a > b; c > d; e > f")
+  expect signs_of(facts, "0.1 + 0.2 - 0.3") == :zero
+  expect signs_of(facts, "0.3*a - 0.29*b") == :positive
+  expect signs_of(facts, "0.29*a - 0.3*b") == :unknown
+  expect signs_of(facts, "e + 0.5*(a - b)*(c - d) - 0.75*f") == :positive
+}
