@@ -4,6 +4,7 @@ import big { Integer }
 import ./fraction { Fraction }
 import ./polynomial { Polynomial }
 import ./product { Product }
+import ./steps { Step }
 import ./sum { Sum, equal_sums_agree }
 import ./world { Value, World }
 
@@ -14,6 +15,9 @@ pub type Expr {
 
   // All that was divided by, even if it has canceled since. One that's inside another comes first.
   internal readonly divisors: List<Fraction> = [],
+
+  // There are none unless it's a ratio.
+  internal readonly steps: List<Step> = [],
 }
   claim every world: World {
     has_zero(@divisors, world) or @fraction.value(world).exists()
@@ -78,7 +82,15 @@ pub fn Expr.plus(take self, other: Expr) -> Expr {
         == ((old self).divides_by_zero(world) or other.divides_by_zero(world))
   }
 
-  Expr { divisors: joined(@divisors, other.divisors), fraction: @fraction.plus(other.fraction) }
+  if not @is_ratio() and not other.is_ratio() {
+    return Expr { fraction: @fraction.plus(other.fraction) }
+  }
+
+  Expr {
+    divisors: joined(@divisors, other.divisors),
+    steps: steps.with_addend(@steps, @fraction, other.steps, other.fraction),
+    fraction: @fraction.plus(other.fraction),
+  }
 }
 
 pub fn Expr.minus(take self, other: Expr) -> Expr {
@@ -90,7 +102,16 @@ pub fn Expr.minus(take self, other: Expr) -> Expr {
 
   claim if (old self).fraction.has_terms_of(other.fraction) { result.is_zero() }
 
-  Expr { divisors: joined(@divisors, other.divisors), fraction: @fraction.minus(other.fraction) }
+  if not @is_ratio() and not other.is_ratio() {
+    return Expr { fraction: @fraction.minus(other.fraction) }
+  }
+
+  opposite = other.negated()
+  Expr {
+    divisors: joined(@divisors, other.divisors),
+    steps: steps.with_addend(@steps, @fraction, opposite.steps, opposite.fraction),
+    fraction: @fraction.minus(other.fraction),
+  }
 }
 
 pub fn Expr.times(self, other: Expr) -> Expr {
@@ -99,8 +120,13 @@ pub fn Expr.times(self, other: Expr) -> Expr {
       and result.divides_by_zero(world) == (@divides_by_zero(world) or other.divides_by_zero(world))
   }
 
+  if not @is_ratio() and not other.is_ratio() {
+    return Expr { fraction: @fraction.times(other.fraction) }
+  }
+
   Expr {
     divisors: joined(copy @divisors, other.divisors),
+    steps: steps.combined(copy @steps, other.steps, :product(copy @fraction, copy other.fraction)),
     fraction: @fraction.times(other.fraction),
   }
 }
@@ -123,6 +149,11 @@ pub fn Expr.divided_by(self, divisor: Expr) -> Expr {
 
   Expr {
     divisors: joined(joined(copy @divisors, divisor.divisors), [copy divisor.fraction]),
+    steps: steps.combined(
+      copy @steps,
+      divisor.steps,
+      :quotient(copy @fraction, copy divisor.fraction),
+    ),
     fraction: @fraction.over(divisor.fraction),
   }
 }
@@ -133,7 +164,13 @@ pub fn Expr.negated(self) -> Expr {
       and result.divides_by_zero(world) == @divides_by_zero(world)
   }
 
-  Expr { divisors: @divisors, fraction: @fraction.negated() }
+  if not @is_ratio() { return Expr { fraction: @fraction.negated() } }
+
+  Expr {
+    divisors: @divisors,
+    steps: steps.combined(@steps, [], :negation(@fraction)),
+    fraction: @fraction.negated(),
+  }
 }
 
 fn joined(take divisors: List<Fraction>, others: [Fraction]) -> List<Fraction> {

@@ -32,6 +32,10 @@ internal fn Reliance.joined(take self, other: Reliance) -> Reliance {
   }
 }
 
+internal fn Reliance.count_beyond(self, given: Reliance) -> Size {
+  @positions.count(at => not given.positions.has(at))
+}
+
 // Returns the negligibilities in the order that they were declared.
 internal fn Reliance.listed(self, premises: Premises) -> List<Comparison> {
   premises.positions()
@@ -86,6 +90,35 @@ internal fn Verdict.times(self, other: Verdict) -> Verdict {
   if other.signs is :zero { return other }
 
   resting_on(@signs.times(other.signs), @reliance, other.reliance)
+}
+
+internal fn Verdict.plus(self, other: Verdict) -> Verdict {
+  claim every premises: Premises, world: World, x: Int, y: Int {
+    if @allows(premises, world, x) and other.allows(premises, world, y) {
+      result.allows(premises, world, x + y)
+    }
+  }
+
+  resting_on(@signs.plus(other.signs), @reliance, other.reliance)
+}
+
+// Combines two verdicts on the same thing. If either says it all, it's the one that adds less to
+// what's `given` anyway.
+internal fn Verdict.with_second(self, other: Verdict, given: Reliance) -> Verdict fails Refusal {
+  claim if succeeds {
+    every premises: Premises, world: World, x: Int {
+      if @allows(premises, world, x) and other.allows(premises, world, x) {
+        result.allows(premises, world, x)
+      }
+    }
+  }
+
+  signs = @signs.intersection(other.signs) else fail :contradictory
+  is_lighter = other.reliance.count_beyond(given) < @reliance.count_beyond(given)
+  if signs == other.signs and (signs != @signs or is_lighter) { return other }
+  if signs == @signs { return self }
+
+  resting_on(signs, @reliance, other.reliance)
 }
 
 fn resting_on(signs: Signs, first: Reliance, second: Reliance) -> Verdict {
