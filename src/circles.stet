@@ -159,6 +159,8 @@ fn without_common_factor(comparison: Comparison, quantities: Quantities) -> Comp
   (large, small) = (comparison.large, comparison.small)
   common = large.plus(small)
     .common_factor(name => comparison.is_strict() or not quantities.signs(name).may_be_zero)
+  if common.names.is_empty() { return comparison }
+
   Comparison(large.divided_by(common), comparison.relation, small.divided_by(common))
 }
 

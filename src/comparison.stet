@@ -2,6 +2,7 @@
 
 import big { Integer }
 import ./expr { Expr }
+import ./fraction { Fraction }
 import ./sum { Sum }
 import ./world { World, scale_clears }
 
@@ -13,10 +14,16 @@ pub type Comparison {
   internal readonly large: Sum,
   pub readonly relation: Relation,
   internal readonly small: Sum,
+
+  // The sides as they were stated, if either has a bottom. Each of the sums above is then one
+  // side's top times the other's bottom. It's shared, since comparisons are often copied.
+  internal readonly ratios: Frozen<Ratios>? = none,
 }
   claim is_size(@large) and is_size(@small)
 
 pub Comparison is Equal
+
+internal data Ratios { large: Fraction, small: Fraction }
 
 // Whether the comparison is true, if to dwarf something is to be over `margin` times its size.
 internal spec fn Comparison.holds(self, world: World, margin: Int) -> Bool {
@@ -29,11 +36,11 @@ internal spec fn Comparison.holds(self, world: World, margin: Int) -> Bool {
   }
 }
 
-// Whether this is the comparison that a caller stated.
+// Whether this is the comparison that a caller stated, with both sides multiplied by their bottoms.
 internal spec fn Comparison.says(self, large: Expr, relation: Relation, small: Expr) -> Bool {
   @relation == relation and every world: World {
-    @large.value(world.sizes()) == large.size(world).top
-      and @small.value(world.sizes()) == small.size(world).top
+    @large.value(world.sizes()) * world.one() == large.size(world).against(small.size(world))
+      and @small.value(world.sizes()) * world.one() == small.size(world).against(large.size(world))
   }
 }
 
@@ -48,11 +55,48 @@ internal fn Comparison.new(large: Sum, relation: Relation, small: Sum) -> Compar
   Comparison { large, relation, small }
 }
 
-pub fn Comparison.large_side(self) -> Expr { expr.of(@large) }
+// Multiplies both sides by their bottoms.
+internal fn Comparison.of_ratios(
+  large: Fraction,
+  relation: Relation,
+  small: Fraction,
+) -> Comparison {
+  require is_size(large.top.sum) and is_size(large.bottom.sum)
+  require is_size(small.top.sum) and is_size(small.bottom.sum)
+  claim result.relation == relation
+  claim every world: World {
+    result.large.value(world) * world.one() == large.value(world).against(small.value(world))
+      and result.small.value(world) * world.one() == small.value(world).against(large.value(world))
+  }
 
-pub fn Comparison.small_side(self) -> Expr { expr.of(@small) }
+  if large.bottom.sum.is_one() and small.bottom.sum.is_one() {
+    return Comparison(large.top.sum, relation, small.top.sum)
+  }
 
-internal fn Comparison.turned_round(self) -> Comparison { Comparison(@small, @relation, @large) }
+  multiplied = Comparison(
+    large.top.sum.times(small.bottom.sum),
+    relation,
+    small.top.sum.times(large.bottom.sum),
+  )
+  Comparison { ..multiplied, ratios: Frozen.of(Ratios { large, small }) }
+}
+
+pub fn Comparison.large_side(self) -> Expr { expr.of_fraction(@stated().large) }
+
+pub fn Comparison.small_side(self) -> Expr { expr.of_fraction(@stated().small) }
+
+fn Comparison.stated(self) -> Ratios {
+  @ratios?.value else Ratios { large: Fraction.of(@large), small: Fraction.of(@small) }
+}
+
+internal fn Comparison.turned_round(self) -> Comparison {
+  Comparison {
+    large: @small,
+    relation: @relation,
+    small: @large,
+    ratios: @ratios.map(ratios => Frozen.of(Ratios { large: ratios.small, small: ratios.large })),
+  }
+}
 
 // The quantities on both sides, with repeats.
 internal fn Comparison.names(self) -> List<Text> { @large.names() + @small.names() }
@@ -63,7 +107,8 @@ internal fn Comparison.is_strict(self) -> Bool { @relation is not :same_size }
 
 pub Comparison is Shown {
   fn text(self) -> Text {
-    (large, small) = (@large.side_text(), @small.side_text())
+    sides = @stated()
+    (large, small) = (sides.large.side_text(), sides.small.side_text())
     match @relation {
       :larger => "{large} is larger than {small}"
       :same_size => "{large} is the same size as {small}"

@@ -2,7 +2,6 @@
 
 import big { Integer }
 import ./fraction { Fraction }
-import ./polynomial { Polynomial }
 import ./product { Product }
 import ./steps { Step }
 import ./sum { Sum, equal_sums_agree }
@@ -39,7 +38,7 @@ internal fn of(take sum: Sum) -> Expr {
   claim result.divisors.is_empty()
   claim every world: World { result.value(world) == world.whole(old sum.value(world)) }
 
-  Expr { fraction: Fraction { top: Polynomial { sum } } }
+  Expr { fraction: Fraction.of(sum) }
 }
 
 // Returns a fraction as it would be read from its top and bottom.

@@ -3,18 +3,18 @@
 import ./assessment { Assessment }
 import ./breakdown
 import ./circles
-import ./comparison { Comparison, Relation, is_size }
+import ./comparison { Comparison, Relation }
 import ./dwarfed { total_set_aside }
 import ./expr { Expr }
 import ./formula
-import ./grounds { side_is_a_size }
 import ./ledger
 import ./premises { Premises }
 import ./quantities { Quantities }
 import ./refusal { Refusal }
 import ./search { Search }
+import ./sides
 import ./signs { Signs }
-import ./sum { Sum, equal_sums_agree }
+import ./sum { equal_sums_agree }
 import ./verdict { Verdict }
 import ./world { World }
 
@@ -106,14 +106,16 @@ pub fn Facts.narrow(edit self, name: Str, signs: Signs) fails Refusal {
 
 // Declares that the first is greater in size than the second, whatever their signs.
 //
-// In this and the other comparisons, a side may be a quantity, a product or a sum of products. Each
-// name in it stands for its quantity's size, so `b + c` is the size of b plus the size of c.
+// In this and the other comparisons, a side may be a quantity, a product, a sum of products, or a
+// ratio of those. Each name in it stands for its quantity's size, so `b + c` is the size of b plus
+// the size of c. A divisor has to be known not to be zero already.
 pub fn Facts.larger(edit self, large: Expr, than: Expr) fails Refusal {
   claim if fails { identical(self, old self) }
   claim if succeeds { @adds_to(old self, large, :larger, than) }
   claim if succeeds {
     every world: World {
-      @allow(world) == ((old self).allow(world) and large.size(world).top > than.size(world).top)
+      @allow(world)
+        == ((old self).allow(world) and large.size(world).lead_over(than.size(world)) > 0)
     }
   }
 
@@ -139,7 +141,8 @@ pub fn Facts.same_size(edit self, first: Expr, second: Expr) fails Refusal {
   claim if succeeds { @adds_to(old self, first, :same_size, second) }
   claim if succeeds {
     every world: World {
-      @allow(world) == ((old self).allow(world) and first.size(world).top == second.size(world).top)
+      @allow(world)
+        == ((old self).allow(world) and first.size(world).lead_over(second.size(world)) == 0)
     }
   }
 
@@ -219,7 +222,10 @@ fn Facts.add(edit self, large: Expr, relation: Relation, small: Expr) fails Refu
   claim if fails { identical(self, old self) }
   claim if succeeds { @adds_to(old self, large, relation, small) }
 
-  comparison = Comparison(@side(large), relation, @side(small))
+  @check_declared(large)
+  large_side = sides.of(@premises, large)
+  @check_declared(small)
+  comparison = Comparison.of_ratios(large_side, relation, sides.of(@premises, small))
   if @premises.comparisons.first_where(earlier => earlier == comparison) is some(earlier) {
     // The earlier one may have its terms in another order, but both its sides mean the same.
     prove every world: World {
@@ -236,22 +242,6 @@ fn Facts.add(edit self, large: Expr, relation: Relation, small: Expr) fails Refu
   if circles.objection(@premises, comparison) is some(refusal) { fail refusal }
 
   @premises.add(comparison)
-}
-
-// Reads an expression as a side of a comparison. A minus on all of it doesn't change its size.
-fn Facts.side(self, expression: Expr) -> Sum fails Refusal {
-  claim if succeeds {
-    is_size(result)
-      and every world: World { result.value(world.sizes()) == expression.size(world).top }
-  }
-
-  @check_declared(expression)
-  top = expression.fraction.top.sum
-  side = if is_size(top) { top } else { top.negated() }
-  if expression.is_ratio() or not is_size(side) { fail :not_a_size("{expression}") }
-
-  prove every world: World { side.value(world.sizes()) >= 0 } by { side_is_a_size(side, world) }
-  side
 }
 
 fn Facts.check_declared(self, expression: Expr) fails Refusal {

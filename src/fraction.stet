@@ -2,6 +2,7 @@
 
 import ./division
 import ./polynomial { Polynomial }
+import ./product { Product }
 import ./sum { Sum, equal_sums_agree }
 import ./world { Value, World }
 
@@ -10,6 +11,10 @@ internal data Fraction { top: Polynomial, bottom: Polynomial = Polynomial.one() 
 
 internal spec fn Fraction.value(self, world: World) -> Value {
   Value { top: @top.value(world), bottom: @bottom.value(world) }
+}
+
+internal fn Fraction.of(take top: Sum, take bottom: Sum = Sum.of(Product.one())) -> Fraction {
+  Fraction { top: Polynomial { sum: top }, bottom: Polynomial { sum: bottom } }
 }
 
 // Cancels the numbers and names that divide every term of both, and a minus on all of the bottom.

@@ -5,11 +5,12 @@ pub type Refusal =
   | bad_name(Text)
   | already_declared(Text)
   | not_declared(Text)
-  | not_a_size(Text)  // This side of a comparison is 0, or both adds and subtracts.
+  | not_a_size(Text)  // This side is 0, or it or this divisor in it both adds and subtracts.
   | circular(List<Comparison>)  // The comparisons in the circle, with the refused one first.
   | cannot_be_zero(Text)  // This quantity is declared zero, and a comparison needs it not to be.
   | no_sign_left(Text)  // This quantity was declared not to have any of the given signs.
   | divides_by_zero(Text)  // This divisor is known to be zero.
+  | may_divide_by_zero(Text)  // This divisor is in a comparison, and may be zero.
   | contradictory  // The facts turned out to leave an expression no sign at all.
 
 pub Refusal is Shown {
@@ -23,6 +24,7 @@ pub Refusal is Shown {
       :cannot_be_zero(name) => "{name} can't both be zero and have the size that it's said to"
       :no_sign_left(name) => "{name} was declared not to have that sign"
       :divides_by_zero(divisor) => "divides by zero: {divisor}"
+      :may_divide_by_zero(divisor) => "may divide by zero: {divisor}"
       :contradictory => "the facts can't all be true"
     }
   }

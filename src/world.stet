@@ -57,6 +57,14 @@ internal spec fn Value.inverted(self) -> Value { Value { top: @bottom, bottom: @
 
 internal spec fn Value.abs(self) -> Value { Value { top: @top.abs(), bottom: @bottom.abs() } }
 
+// What it becomes when it and another, which it's compared with, are multiplied by both bottoms.
+internal spec fn Value.against(self, other: Value) -> Int { @top * other.bottom }
+
+// Returns a number that's above, at or below 0 as one size is above, at or below another.
+internal spec fn Value.lead_over(self, other: Value) -> Int {
+  @against(other) - other.against(self)
+}
+
 // A whole number with the same sign.
 internal spec fn Value.signed(self) -> Int { @top * @bottom }
 
