@@ -3,6 +3,7 @@
 import big { Integer }
 import ./expr { Expr }
 import ./fraction { Fraction }
+import ./polynomial { Polynomial }
 import ./sum { Sum }
 import ./world { World, scale_clears }
 
@@ -87,6 +88,21 @@ pub fn Comparison.small_side(self) -> Expr { expr.of_fraction(@stated().small) }
 
 fn Comparison.stated(self) -> Ratios {
   @ratios?.value else Ratios { large: Fraction.of(@large), small: Fraction.of(@small) }
+}
+
+// Returns the product of those factors of a bottom that both sides were divided by, if there are
+// any.
+internal fn Comparison.shared_divisor(self, bottom: Polynomial) -> Sum? {
+  ratios = try @ratios
+  var shared = Polynomial.one().sum
+  for factor in bottom.factors() {
+    wider = shared.times(factor)
+    if [ratios.large, ratios.small].all(side => side.bottom.over(wider) is not none) {
+      shared = wider
+    }
+  }
+
+  if shared.is_one() { none } else { shared }
 }
 
 internal fn Comparison.turned_round(self) -> Comparison {

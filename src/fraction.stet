@@ -49,7 +49,7 @@ fn unshared(first: Polynomial, second: Polynomial) -> Fraction {
   }
 
   // A short sum comes first, since it may be a factor of a longer one.
-  sums = (second.factors().sums + first.factors().sums).sorted_by(sum => sum.terms.size)
+  sums = (second.sums() + first.sums()).sorted_by(sum => sum.terms.size)
   var rest = Fraction { top: copy first, bottom: copy second }.reduced()
   for sum in sums {
     invariant every world: World {

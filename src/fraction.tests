@@ -26,5 +26,5 @@ test "terms over the same divisor stay over it once, however it's written" {
 
 test "the sums that were multiplied are remembered through canceling" {
   top = over("(2*a*e - 2*b*e)*(c - d)", "4*e").top
-  expect top.factors().sums.map(sum => "{sum}") == ["a - b", "c - d"]
+  expect top.sums().map(sum => "{sum}") == ["a - b", "c - d"]
 }

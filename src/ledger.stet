@@ -5,6 +5,7 @@
 
 import ./expr { Expr }
 import ./fraction { Fraction }
+import ./polynomial { Polynomial }
 import ./premises { Premises }
 import ./refusal { Refusal }
 import ./signs { Signs }
@@ -130,7 +131,7 @@ fn Entry.plus(take self, other: Entry) -> Entry {
 fn pooled(parts: [Entry]) -> List<List<Entry>> {
   var keys = List<List<Sum>>(), pools = List<List<Entry>>()
   for part in parts {
-    key = part.fraction.bottom.factors().sums
+    key = part.fraction.bottom.sums()
     if keys.find(key) is some(at) {
       pools[at].push(part)
     } else {
@@ -186,8 +187,33 @@ fn Ledger.by_top_and_bottom(self, fraction: Fraction) -> Verdict fails Refusal {
     }
   }
 
-  top = verdict.of(@premises, fraction.top)
+  top = @of_top(fraction)
   if top.signs is :zero | :unknown { return top }
 
   top.times(verdict.of_nonzero(@premises, fraction.bottom))
+}
+
+// Comparing a/(b + c) with d/(b + c) says how a*(b + c) and d*(b + c) compare. The top of their
+// difference is just a - d, so that's also weighed times the divisor.
+fn Ledger.of_top(self, fraction: Fraction) -> Verdict fails Refusal {
+  claim if succeeds {
+    every world: World { result.allows(@premises, world, fraction.top.value(world)) }
+  }
+
+  var found = verdict.of(@premises, fraction.top), tried = List<Sum>()
+  for comparison in @premises.comparisons {
+    if found.signs.is_definite() { break }
+
+    divisor = Polynomial { sum: comparison.shared_divisor(fraction.bottom) else continue }
+    if tried.has(divisor.sum) { continue }
+
+    tried.push(divisor.sum)
+    of_divisor = verdict.of(@premises, divisor)
+    if of_divisor.signs.may_be_zero { continue }
+
+    multiplied = verdict.of(@premises, Polynomial { sum: fraction.top.sum.times(divisor.sum) })
+    found = found.with_second(multiplied.times(of_divisor), @given)
+  }
+
+  found
 }

@@ -2,7 +2,7 @@
 
 import ./division
 import ./product { Product }
-import ./shape { Factored, Shape }
+import ./shape { Shape }
 import ./sum { Sum }
 import ./world { World }
 
@@ -18,7 +18,15 @@ internal fn Polynomial.one() -> Polynomial {
 
 internal fn Polynomial.is_zero(self) -> Bool { @sum.is_zero() }
 
-internal fn Polynomial.factors(self) -> Factored { @shape.factors(@sum) }
+// Returns the sums that it's known to be a product of, with no number or name common to one's
+// terms.
+internal fn Polynomial.sums(self) -> List<Sum> { @shape.factors(@sum).sums }
+
+// Returns those sums and the names in front of them, with repeats.
+internal fn Polynomial.factors(self) -> List<Sum> {
+  factored = @shape.factors(@sum)
+  factored.product.names.map(name => Sum.of(Product.of(name))) + factored.sums
+}
 
 internal fn Polynomial.plus(take self, other: Polynomial) -> Polynomial {
   claim every world: World {

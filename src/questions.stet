@@ -4,7 +4,6 @@ import ./dwarfed
 import ./expr { Expr }
 import ./inquiry
 import ./polynomial { Polynomial }
-import ./product { Product }
 import ./refusal { Refusal }
 import ./search { Search }
 import ./sum { Sum, Term }
@@ -48,9 +47,8 @@ internal fn Open.add_factors(edit self, edit search: Search, polynomial: Polynom
 
 // Adds what would show whether a divisor is zero. That's only about the factors that may be.
 internal fn Open.add_divisor(edit self, edit search: Search, divisor: Polynomial) fails Refusal {
-  factored = divisor.factors()
   var doubtful = List<Sum>()
-  for sum in factored.product.names.map(name => Sum.of(Product.of(name))) + factored.sums {
+  for sum in divisor.factors() {
     if verdict.of(search.premises, Polynomial { sum }).signs.may_be_zero { doubtful.push(sum) }
   }
 

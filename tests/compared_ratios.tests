@@ -79,3 +79,31 @@ test "a divisor that's a sum is zero only if all its terms are" {
   expect refusal(facts, "1/x + 1/0 > 2") == "divides by zero: 0"
   expect refusal(facts, "2 > gain*z/z") == "z isn't declared"
 }
+
+const sides: List<Text> = [
+  "1",
+  "0.9",
+  "a",
+  "a/b",
+  "a/(b + c)",
+  "d/(b + c)",
+  "b/(b + c)",
+  "(a + d)/c",
+  "e/c",
+  "f/(2*b*e + 2*c*e)",
+  "1/a + 1/b",
+  "(d + e)/(b + c)/(a + 1)",
+  "f/(b + c)/(d + 1)",
+]
+
+test "a comparison of two ratios settles their difference, even if they share a divisor" {
+  (first, second) = (sides[each(0..sides.size)], sides[each(0..sides.size)])
+  var facts = given("")
+  state(edit facts, "{first} > {second}") catch :circular(_) {
+    expect not signs_of(facts, "{first} - ({second})").may_be_positive
+    return
+  }
+
+  expect signs_of(facts, "{first} - ({second})") == :positive
+  expect state(edit facts, "{second} {each(">", "=")} {first}") fails :circular(_)
+}
