@@ -12,12 +12,14 @@ import ./src/facts
 import ./src/formula
 import ./src/questions
 import ./src/refusal
+import ./src/roughly
 import ./src/signs
 
 pub type Facts = facts.Facts
 pub type Refusal = refusal.Refusal
 pub type Assessment = assessment.Assessment
 pub type SetAside = dwarfed.SetAside
+pub type RoughForm = roughly.RoughForm
 pub type Pair = questions.Pair
 pub type Question = questions.Question
 pub type Comparison = comparison.Comparison

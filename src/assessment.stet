@@ -3,6 +3,7 @@ import ./comparison { Comparison }
 import ./dwarfed { SetAside }
 import ./expr { Expr }
 import ./questions { Pair, Question }
+import ./roughly { RoughForm }
 import ./signs { Signs }
 
 // What the facts say about an expression.
@@ -27,6 +28,10 @@ pub data Assessment {
   kept: Expr,
   set_aside: List<SetAside>,
 
+  // A ratio with the dwarfed terms of its top and bottom dropped. There's none if nothing can be
+  // dropped, or it isn't a ratio. `signs` doesn't depend on it.
+  rough_form: RoughForm?,
+
   // Each two kept terms that may push opposite ways, and that the facts don't put in order. It's
   // empty if the sign is definite.
   open_comparisons: List<Pair>,
@@ -46,9 +51,11 @@ pub Assessment is Shown {
 
     lines.push("kept: {@kept}")
     for aside in @set_aside {
-      lines.push(
-        "set aside: {aside.term}, as {aside.because.map(reason => "{reason}").join(" and ")}"
-      )
+      lines.push("set aside: {aside.term}, as {all_of(aside.because)}")
+    }
+
+    if @rough_form is some(rough) {
+      lines.push("roughly: {rough.form}, as {all_of(rough.because)}")
     }
 
     for pair in @open_comparisons { lines.push("open: {pair}") }
@@ -56,3 +63,5 @@ pub Assessment is Shown {
     lines.join("\n")
   }
 }
+
+fn all_of(reasons: [Comparison]) -> Text { reasons.map(reason => "{reason}").join(" and ") }

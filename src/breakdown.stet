@@ -1,4 +1,5 @@
-// What an answer says besides the sign: which terms matter, and what's still open.
+// What an answer says besides the sign: which terms matter, what it roughly is, and what's still
+// open.
 
 import ./dwarfed { SetAside, total_set_aside }
 import ./expr { Expr }
@@ -6,12 +7,18 @@ import ./fraction { Fraction }
 import ./polynomial { Polynomial }
 import ./questions { Open }
 import ./refusal { Refusal }
+import ./roughly { RoughForm }
 import ./search { Search }
 import ./signs { Signs }
 import ./verdict
 import ./world { World }
 
-internal data Breakdown { kept: Expr, set_aside: List<SetAside> = [], open: Open }
+internal data Breakdown {
+  kept: Expr,
+  set_aside: List<SetAside> = [],
+  rough_form: RoughForm? = none,
+  open: Open,
+}
 
 // For an expression whose divisors aren't zero. `signs` are its own.
 internal fn of(edit search: Search, expression: Expr, signs: Signs) -> Breakdown fails Refusal {
@@ -35,6 +42,11 @@ internal fn of(edit search: Search, expression: Expr, signs: Signs) -> Breakdown
   Breakdown {
     kept: expr.of_fraction(Fraction { top: Polynomial { sum: kept }, bottom }),
     set_aside: dwarfed.over(small, bottom),
+    rough_form: if expression.is_ratio() {
+      roughly.of(edit search, expression.fraction, kept)
+    } else {
+      none
+    },
     open,
   }
 }

@@ -31,7 +31,7 @@ internal fn uncanceled(edit search: Search, sum: Sum) -> Sum {
 }
 
 // Returns how many times its product's size a term is, if each unknown sign is positive.
-fn push_of(term: Term, quantities: Quantities) -> Integer {
+internal fn push_of(term: Term, quantities: Quantities) -> Integer {
   flips = term.key.names.count(name => quantities.signs(name) is :negative | :nonpositive)
   if flips % 2 == 0 { term.value } else { term.value.neg() }
 }

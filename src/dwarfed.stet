@@ -41,7 +41,7 @@ internal spec fn SetAside.is_explained_by(self, comparisons: [Comparison]) -> Bo
   explains(@because, comparisons)
 }
 
-spec fn explains(because: [Comparison], comparisons: [Comparison]) -> Bool {
+internal spec fn explains(because: [Comparison], comparisons: [Comparison]) -> Bool {
   not because.is_empty()
     and every reason in because { reason.relation is :dwarfs and comparisons.has(reason) }
 }

@@ -4,7 +4,7 @@ import ./assessment { Assessment }
 import ./breakdown
 import ./circles
 import ./comparison { Comparison, Relation }
-import ./dwarfed { total_set_aside }
+import ./dwarfed { explains, total_set_aside }
 import ./expr { Expr }
 import ./formula
 import ./ledger
@@ -164,7 +164,7 @@ pub fn Facts.assess(self, expression: Expr) -> Assessment fails Refusal {
   }
 
   claim if succeeds and not result.doubtful_divisors.is_empty() {
-    result.signs is :unknown and result.set_aside.is_empty()
+    result.signs is :unknown and result.set_aside.is_empty() and result.rough_form is none
   }
 
   claim if succeeds {
@@ -196,6 +196,10 @@ pub fn Facts.assess(self, expression: Expr) -> Assessment fails Refusal {
     every aside in result.set_aside { aside.is_explained_by(@premises.comparisons) }
   }
 
+  claim if succeeds and result.rough_form is some(rough) {
+    expression.is_ratio() and explains(rough.because, @premises.comparisons)
+  }
+
   @check_declared(expression)
   judgment = ledger.judge(@premises, expression)
   Verdict { signs, reliance } = judgment.verdict
@@ -213,6 +217,7 @@ pub fn Facts.assess(self, expression: Expr) -> Assessment fails Refusal {
     margin: reliance.margin,
     kept: terms.kept,
     set_aside: terms.set_aside,
+    rough_form: terms.rough_form,
     open_comparisons: terms.open.pairs,
     questions: terms.open.questions,
   }
