@@ -3,36 +3,8 @@
 
 import big { Integer }
 import rough { Assessment, Expr, Facts, Relation, Signs }
+import ./fractions { Fraction, allows, exceeds, whole }
 import ./helpers { assess, declare_all, given, refusal, state }
-
-data Fraction { top: Integer, bottom: Integer }
-
-fn whole(n: Int) -> Fraction {
-  Fraction { top: Integer.from_int(n), bottom: Integer.from_int(1) }
-}
-
-fn Fraction.times(self, other: Fraction) -> Fraction {
-  Fraction { top: @top.mul(other.top), bottom: @bottom.mul(other.bottom) }
-}
-
-fn Fraction.plus(self, other: Fraction) -> Fraction {
-  Fraction {
-    top: @top.mul(other.bottom).add(other.top.mul(@bottom)),
-    bottom: @bottom.mul(other.bottom),
-  }
-}
-
-fn Fraction.minus(self, other: Fraction) -> Fraction { @plus(other.times(whole(-1))) }
-
-fn Fraction.size(self) -> Fraction { Fraction { ..self, top: @top.abs() } }
-
-fn allows(signs: Signs, value: Fraction) -> Bool {
-  match value.top.sign() {
-    -1 => signs.may_be_negative
-    0 => signs.may_be_zero
-    else => signs.may_be_positive
-  }
-}
 
 // A figure is a number of halves, times a power of a scale that's far larger than any count here.
 const scale = Integer.from_int(10).pow(60)
@@ -65,10 +37,6 @@ fn value_of(formula: Str, values: [Fraction]) -> Fraction {
 
 fn size_of(side: Str, figures: [Figure]) -> Fraction {
   value_of(side, figures.map(figure => figure.value().size()))
-}
-
-fn exceeds(large: Fraction, small: Fraction, times: Integer) -> Bool {
-  large.minus(small.times(Fraction { ..whole(1), top: times })).top.sign() > 0
 }
 
 const sides: List<Text> = [

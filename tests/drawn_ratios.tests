@@ -1,0 +1,264 @@
+// Tries drawn ratios on real figures, which are worked out without the package. The figures may be
+// zero, far apart, equal, or so nearly equal that their difference is negligible.
+
+import big { Integer }
+import random { Rng }
+import rough { Assessment, Facts, Signs }
+import scan { Scanner }
+import ./fractions { Fraction, allows, exceeds, whole }
+import ./helpers { assess, given, refusal, signs_of, state }
+
+const names: List<Text> = ["a", "b", "c", "d"]
+const scale = Integer.from_int(10).pow(60)
+const tiny = Fraction { ..whole(1), bottom: scale }
+
+// Sizes are either within a few powers of ten of each other, or about a scale apart.
+const far = Integer.from_int(10).pow(40)
+
+fn pick(edit rng: Rng, words: [Text]) -> Text { words[rng.below(words.size)] }
+
+fn drawn_values(edit rng: Rng) -> List<Fraction> {
+  var values = List<Fraction>()
+  for _ in names {
+    order =
+      [tiny, whole(1), whole(1), whole(1).over(tiny) else panic("it isn't zero")][rng.below(4)]
+    nudge = [whole(0), whole(0), tiny, tiny.times(tiny)][rng.below(4)]
+    count = [1, 1, 1, 1, 2, 3, -1, -1, -2, 0][rng.below(10)]
+    values.push(whole(count).times(order).times(whole(1).plus(nudge)))
+  }
+
+  values
+}
+
+fn drawn_formula(edit rng: Rng, depth: Int) -> Text {
+  if depth <= 0 {
+    simple = pick(edit rng, ["a", "b", "c", "d", "1", "2", "0.5", "a*b"])
+    if rng.below(2) == 0 { return "({simple})" }
+
+    return "({simple} {pick(edit rng, ["+", "+", "-"])} {pick(edit rng, names)})"
+  }
+
+  left = drawn_formula(edit rng, depth - 1)
+  right = drawn_formula(edit rng, depth - 1 - rng.below(2))
+  "({left} {pick(edit rng, ["+", "-", "*", "/", "/", "/"])} {right})"
+}
+
+// Returns none if the formula divides by zero anywhere.
+fn value_of(formula: Str, values: [Fraction]) -> Fraction? {
+  var input = scan.new(formula)
+  read_sum(edit input, values)
+}
+
+fn read_sum(edit input: Scanner, values: [Fraction]) -> Fraction? {
+  var total = whole(0), term = try read_factor(edit input, values)
+  loop {
+    if input.eat_token("*") {
+      term = term.times(try read_factor(edit input, values))
+    } else if input.eat_token("/") {
+      term = try term.over(try read_factor(edit input, values))
+    } else if input.eat_token("+") or input.skip_to_token() == '-' {
+      total = total.plus(term)
+      term = try read_factor(edit input, values)
+    } else {
+      return total.plus(term)
+    }
+  }
+}
+
+fn read_factor(edit input: Scanner, values: [Fraction]) -> Fraction? {
+  if input.eat_token("-") { return whole(-1).times(try read_factor(edit input, values)) }
+  if input.eat_token("0.5") { return whole(1).over(whole(2)) }
+  if input.eat_token("(") {
+    inner = try read_sum(edit input, values)
+    expect input.eat_token(")")
+    return inner
+  }
+
+  word = input.eat_word(ascii_set("abcd0123456789"))
+  if word.to_int() is some(n) { whole(n) } else { values[word[0] - 'a'] }
+}
+
+fn exact_value(formula: Str, values: [Fraction]) -> Fraction {
+  value_of(formula, values) else panic("it doesn't divide by zero")
+}
+
+fn is_equal(first: Fraction, second: Fraction) -> Bool { first.minus(second).top.is_zero() }
+
+// Returns the strongest claim that's true of two sides, unless one divides by zero.
+fn true_claim(first: Str, second: Str, values: [Fraction]) -> Text? {
+  sizes = values.map(value => value.size())
+  (left, right) = (try value_of(first, sizes), try value_of(second, sizes))
+  if is_equal(left, right) { return "{first} = {second}" }
+  if exceeds(right, left, Integer.from_int(1)) { return true_claim(second, first, values) }
+
+  if exceeds(left, right, far) { "{second} << {first}" } else { "{first} > {second}" }
+}
+
+fn sign_of(value: Fraction) -> Signs { [Signs.negative, :zero, :positive][value.top.sign() + 1] }
+
+const sides: List<Text> = [
+  "a", "b", "c", "d", "a", "b", "c", "d", "1", "1", "0.5", "a*b", "c + d", "a/b", "c/d", "1/c",
+  "b/(a + b)", "(a + 2*c)/d",
+]
+
+// The declared signs and the claims are all true of the values.
+data Drawn { values: List<Fraction>, signs: List<Signs>, claims: List<Text>, facts: Facts }
+
+fn drawn_facts(edit rng: Rng) -> Drawn {
+  var drawn = Drawn { values: drawn_values(edit rng), signs: [], claims: [], facts: Facts.new() }
+  for at, value in copy drawn.values {
+    loose = Signs.all[rng.below(Signs.all.size)]
+    signs = if allows(loose, value) { loose } else { sign_of(value) }
+    _ = drawn.facts.declare(names[at], signs)
+    drawn.signs.push(signs)
+  }
+
+  for _ in 0..rng.below(9) {
+    stated = true_claim(pick(edit rng, sides), pick(edit rng, sides), drawn.values) else continue
+    state(edit drawn.facts, stated) catch :may_divide_by_zero(_) { continue }
+    drawn.claims.push(stated)
+  }
+
+  drawn
+}
+
+// Returns none if it's refused, which it may only be if it truly divides by zero.
+fn Drawn.answer(self, formula: Str) -> Assessment? {
+  assess(@facts, formula) catch :divides_by_zero(_) {
+    expect value_of(formula, @values) is none
+    return none
+  }
+}
+
+test "a ratio is given its true sign, and none if it divides by zero" (seed: u64) {
+  var rng = random.new(seed)
+  drawn = drawn_facts(edit rng)
+  formula = drawn_formula(edit rng, 1 + rng.below(2))
+  found = drawn.answer(formula) else return
+  expect found.questions.is_empty() == found.signs.is_definite()
+
+  value = value_of(formula, drawn.values) else {
+    expect found.signs == :unknown and not found.doubtful_divisors.is_empty()
+    return
+  }
+
+  expect allows(found.signs, value)
+  expect is_equal(exact_value("{rough.parse(formula)}", drawn.values), value)
+
+  var total = exact_value("{found.kept}", drawn.values)
+  for aside in found.set_aside {
+    total = total.plus(exact_value("{aside.term}", drawn.values))
+  }
+
+  expect is_equal(total, value)
+  expect drawn.facts.assess(found.kept).signs.intersection(found.signs) is not none
+}
+
+test "answering the questions truly leads to a ratio's sign, or to its refusal" (seed: u64) {
+  var rng = random.new(seed), drawn = drawn_facts(edit rng)
+  formula = drawn_formula(edit rng, 1 + rng.below(2))
+
+  // Each round settles one of the four quantities' signs, a level of divisors, or else the sizes.
+  for _ in 0..9 {
+    found = drawn.answer(formula) else return
+    if found.signs.is_definite() {
+      expect allows(found.signs, exact_value(formula, drawn.values))
+      return
+    }
+
+    for question in found.questions {
+      match question {
+        :sign(name) => drawn.facts.narrow(name, sign_of(drawn.values[name[0] - 'a']))
+        :sizes(pair) => state(
+          edit drawn.facts,
+          true_claim("{pair.first}", "{pair.second}", drawn.values)
+            else panic("there's no divisor"),
+        )
+      }
+    }
+  }
+
+  panic("the questions never end")
+}
+
+fn is_met(stated: Str, values: [Fraction]) -> Bool {
+  symbol = if stated.contains("<<") { " << " } else if stated.has('>') { " > " } else { " = " }
+  (first, some(second)) = stated.cut_text(symbol) else panic("there are two sides")
+  truth = true_claim(first, second, values)
+  truth == "{stated}" or (symbol == " > " and truth == "{second} << {first}")
+}
+
+test "a rough form is off by a negligible part of itself, wherever what it lists is true" (
+  seed: u64,
+) {
+  var rng = random.new(seed)
+  drawn = drawn_facts(edit rng)
+  for _ in 0..4 {
+    formula = "{drawn_formula(edit rng, rng.below(2))}/{drawn_formula(edit rng, rng.below(2))}"
+    found = drawn.answer(formula)?.rough_form else continue
+    needed = drawn.claims.filter(stated => not stated.contains("<<"))
+      + found.because.map(reason => "{reason.small_side()} << {reason.large_side()}")
+
+    // One value at a time is drawn again, so the negligibilities that aren't listed may fail.
+    var values = copy drawn.values
+    for _ in 0..30 {
+      if value_of(formula, values) is some(value) {
+        form = exact_value("{found.form}", values)
+        error = form.minus(value).size()
+        expect error.top.is_zero() or exceeds(form.size(), error, Integer.from_int(1_000_000))
+      }
+
+      var moved = copy values
+      at = rng.below(names.size)
+      moved[at] = drawn_values(edit rng)[0]
+      if allows(drawn.signs[at], moved[at]) and needed.all(stated => is_met(stated, moved)) {
+        values = moved
+      }
+    }
+  }
+}
+
+test "what follows from the signs of two ratios is known of what's made from them" (seed: u64) {
+  var rng = random.new(seed)
+  drawn = drawn_facts(edit rng)
+  var formulas = List<Text>(), signs = List<Signs>()
+  for _ in 0..2 {
+    formulas.push("({drawn_formula(edit rng, rng.below(2))}/{drawn_formula(edit rng, 0)})")
+    signs.push((drawn.answer(formulas.last() else panic("it's there")) else return).signs)
+  }
+
+  if not signs.all(own => own.is_definite()) { return }
+
+  expected = [
+    ("+", signs[0].plus(signs[1])),
+    ("-", signs[0].plus(signs[1].negated())),
+    ("*", signs[0].times(signs[1])),
+    ("/", signs[0].times(signs[1])),
+  ]
+  for (symbol, follows) in expected {
+    if follows.is_definite() and (symbol != "/" or signs[1] is not :zero) {
+      expect signs_of(drawn.facts, formulas.join(symbol)) == follows
+    }
+  }
+}
+
+test "a comparison of ratios counts as the one made by multiplying by their bottoms" (seed: u64) {
+  var rng = random.new(seed), as_ratios = given(""), multiplied = given("")
+  (tops, bottoms) = (["a", "b", "c", "(a + c)", "1"], ["1", "5", "d", "e", "(d + e)"])
+  for _ in 0..4 {
+    (top, bottom) = (tops[rng.below(5)], bottoms[rng.below(5)])
+    (other_top, other_bottom) = (tops[rng.below(5)], bottoms[rng.below(5)])
+    symbol = pick(edit rng, [">", ">", "<<", "="])
+    ratios = "{top}/{bottom} {symbol} {other_top}/{other_bottom}"
+    products = "{top}*{other_bottom} {symbol} {other_top}*{bottom}"
+    is_accepted = refusal(multiplied, products) == "accepted"
+    expect (refusal(as_ratios, ratios) == "accepted") == is_accepted
+    if not is_accepted { continue }
+
+    state(edit as_ratios, ratios)
+    state(edit multiplied, products)
+    formula = "{top}*{other_bottom} - {1 + rng.below(3)}*{tops[rng.below(5)]}*{bottom}"
+    (found, expected) = (assess(as_ratios, formula), assess(multiplied, formula))
+    expect found.signs == expected.signs and found.margin == expected.margin
+  }
+}
