@@ -31,7 +31,7 @@ internal fn of(edit search: Search, expression: Expr, signs: Signs) -> Breakdown
   }
 
   (kept, small) = dwarfed.split(edit search, top.sum, top_signs)
-    else if signs.may_be_zero { (top.sum, []) } else { fail :contradictory }
+    else if signs.may_be_zero { (copy top.sum, []) } else { fail :contradictory }
 
   var open = Open {}
   if not signs.is_definite() {

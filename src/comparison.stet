@@ -97,7 +97,7 @@ internal fn Comparison.shared_divisor(self, bottom: Polynomial) -> Sum? {
   var shared = Polynomial.one().sum
   for factor in bottom.factors() {
     wider = shared.times(factor)
-    if [ratios.large, ratios.small].all(side => side.bottom.over(wider) is not none) {
+    if ratios.large.bottom.over(wider) is not none and ratios.small.bottom.over(wider) is not none {
       shared = wider
     }
   }

@@ -76,9 +76,7 @@ internal fn split(edit search: Search, sum: Sum, signs: Signs) -> (Sum, List<Dwa
       }
   }
 
-  if not search.premises.comparisons.any(comparison => comparison.relation is :dwarfs) {
-    return (sum, [])
-  }
+  if not search.is_near_negligibility(sum) { return (sum, []) }
 
   reasons = reasons_for_dwarfed(edit search, sum)
   var dwarfed = Sum.zero()

@@ -3,7 +3,7 @@
 import big { Integer }
 import ./fraction { Fraction }
 import ./product { Product }
-import ./steps { Step }
+import ./steps { Steps }
 import ./sum { Sum, equal_sums_agree }
 import ./world { Value, World }
 
@@ -13,16 +13,18 @@ pub type Expr {
   internal readonly fraction: Fraction,
 
   // All that was divided by, even if it has canceled since. One that's inside another comes first.
-  internal readonly divisors: List<Fraction> = [],
+  internal readonly divisors: Divisors = [],
 
   // There are none unless it's a ratio.
-  internal readonly steps: List<Step> = [],
+  internal readonly steps: Steps = [],
 }
   claim every world: World {
     has_zero(@divisors, world) or @fraction.value(world).exists()
   }
 
-internal spec fn has_zero(divisors: [Fraction], world: World) -> Bool {
+internal type Divisors = List<Frozen<Fraction>>
+
+internal spec fn has_zero(divisors: [Frozen<Fraction>], world: World) -> Bool {
   any divisor in divisors { divisor.top.value(world) == 0 }
 }
 
@@ -147,7 +149,7 @@ pub fn Expr.divided_by(self, divisor: Expr) -> Expr {
   }
 
   Expr {
-    divisors: joined(joined(copy @divisors, divisor.divisors), [copy divisor.fraction]),
+    divisors: joined(joined(copy @divisors, divisor.divisors), [Frozen.of(copy divisor.fraction)]),
     steps: steps.combined(
       copy @steps,
       divisor.steps,
@@ -172,7 +174,7 @@ pub fn Expr.negated(self) -> Expr {
   }
 }
 
-fn joined(take divisors: List<Fraction>, others: [Fraction]) -> List<Fraction> {
+fn joined(take divisors: Divisors, others: Divisors) -> Divisors {
   claim every world: World {
     has_zero(result, world) == (has_zero(old divisors, world) or has_zero(others, world))
   }

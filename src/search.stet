@@ -125,6 +125,14 @@ internal fn Search.is_plain(self, sum: Sum) -> Bool {
   not sum.names().any(name => @joined_beyond.has(name))
 }
 
+// Whether a declaration of negligibility bears on a sum.
+internal fn Search.is_near_negligibility(self, sum: Sum) -> Bool {
+  comparisons = @premises.comparisons
+  comparisons.any(comparison => comparison.relation is :dwarfs)
+    and tangle.positions_joined_to(sum.names(), comparisons)
+      .any(at => comparisons[at].relation is :dwarfs)
+}
+
 // Returns sums of sizes that are exactly zero, and that bear on the goal.
 internal fn Search.exact_zeros(edit self, goal: Sum) -> List<Sum> {
   one = Integer.from_int(1)

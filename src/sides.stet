@@ -1,7 +1,7 @@
 // Reads an expression as a side of a comparison, in which each name stands for its size.
 
 import ./comparison { is_size }
-import ./expr { Expr }
+import ./expr { Divisors, Expr }
 import ./fraction { Fraction }
 import ./grounds { side_is_a_size }
 import ./premises { Premises }
@@ -34,7 +34,7 @@ internal fn of(premises: Premises, expression: Expr) -> Fraction fails Refusal {
   side
 }
 
-fn check_divisors(premises: Premises, divisors: [Fraction]) fails Refusal {
+fn check_divisors(premises: Premises, divisors: Divisors) fails Refusal {
   if divisors.is_empty() { return }
   if divisors.first_where(divisor => is_mixed(divisor.top.sum)) is some(mixed) {
     fail :not_a_size("{mixed}")

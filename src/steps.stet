@@ -12,29 +12,25 @@ internal type Step =
   | product(Fraction, Fraction)
   | quotient(Fraction, Fraction)
 
+// They're shared, since each expression that's built from a ratio has all of that one's steps.
+internal type Steps = List<Frozen<Step>>
+
 // Returns the steps behind two operands, and then the one that combines them. Those that they share
 // are listed once, or an expression that's built from itself would keep doubling in length.
-internal fn combined(take steps: List<Step>, others: [Step], take last: Step) -> List<Step> {
+internal fn combined(take steps: Steps, others: Steps, take last: Step) -> Steps {
   added = others.filter(other => not steps.has(other))
-  steps + added + [last]
+  steps + added + [Frozen.of(last)]
 }
 
 // A run of additions is one step, so that its subtotals needn't all be stored and assessed.
 internal fn with_addend(
-  take steps: List<Step>,
+  take steps: Steps,
   total: Fraction,
-  others: [Step],
+  others: Steps,
   addend: Fraction,
-) -> List<Step> {
-  var addends = List<Fraction>()
-  match take steps.pop() {
-    some(:sum(earlier)) => addends = earlier
-    some(step) => {
-      steps.push(step)
-      addends.push(total)
-    }
-    none => addends.push(total)
-  }
+) -> Steps {
+  var addends: List<Fraction> = if steps.last() is some(:sum(earlier)) { earlier } else { [total] }
+  if addends.size > 1 { _ = steps.pop() }
 
   addends.push(addend)
   combined(steps, others, :sum(addends))

@@ -125,6 +125,6 @@ fn resting_on(signs: Signs, first: Reliance, second: Reliance) -> Verdict {
   if signs is :unknown {
     Verdict { signs }
   } else {
-    Verdict { signs, reliance: first.joined(second) }
+    Verdict { signs, reliance: (copy first).joined(second) }
   }
 }

@@ -57,3 +57,15 @@ test "a product of sums is weighed under a handful of claims about sums of produ
   found = assess(facts, "({drawn_sum(edit rng, " - ")})*({drawn_sum(edit rng, " - ")}) - a")
   expect found.questions.is_empty() == found.signs.is_definite()
 }
+
+test "a sum of many ratios is weighed without going through all of its top" {
+  var facts = positive(List.filled_by(8, n => "a{n} b{n} x{n}").join(" ") + " leak flow")
+  for n in 0..8 { state(edit facts, "a{n} > b{n}") }
+  state(edit facts, "leak << flow")
+  found = assess(facts, List.filled_by(8, n => "x{n}/(a{n} - b{n})").join(" + "))
+  expect found.signs == :positive and found.set_aside.is_empty()
+}
+
+test "divisors may be nested forty deep" {
+  expect assess(given(""), "{"1/(a + ".repeat(40)}b{")".repeat(40)}").signs == :positive
+}
