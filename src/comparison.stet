@@ -106,6 +106,10 @@ internal fn Comparison.shared_divisor(self, bottom: Polynomial) -> Sum? {
 }
 
 internal fn Comparison.turned_round(self) -> Comparison {
+  claim identical(result.large, @small)
+    and identical(result.small, @large)
+    and result.relation == @relation
+
   Comparison {
     large: @small,
     relation: @relation,

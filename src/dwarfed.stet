@@ -14,7 +14,8 @@ import ./product { Product }
 import ./search { Search }
 import ./signs { Signs }
 import ./sum { Sum, total }
-import ./world { Value, World }
+import ./value { Value, adding_shares }
+import ./world { World }
 
 // A term that's negligible beside the largest terms of its expression that don't cancel, and isn't
 // known to decide the result.
@@ -56,8 +57,30 @@ internal fn over(terms: [Dwarfed], bottom: Polynomial) -> List<SetAside> {
   }
 
   var set_aside = List<SetAside>()
-  for small in terms {
+  for done, small in terms {
+    invariant every world: World {
+      total_set_aside(set_aside, world).can_replace(Value {
+        top: total_dwarfed(terms[..done], world),
+        bottom: bottom.value(world),
+      })
+    }
+
     term = expr.of_fraction(Fraction { top: Polynomial { sum: small.term }, bottom: copy bottom })
+    prove every world: World {
+      total_set_aside(set_aside, world).plus(term.value(world)).can_replace(Value {
+        top: total_dwarfed(terms[..done], world) + small.term.value(world),
+        bottom: bottom.value(world),
+      })
+    } by {
+      adding_shares(
+        total_set_aside(set_aside, world),
+        term.value(world),
+        total_dwarfed(terms[..done], world),
+        small.term.value(world),
+        bottom.value(world),
+      )
+    }
+
     set_aside.push(SetAside { term, because: small.because })
   }
 

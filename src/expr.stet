@@ -4,8 +4,9 @@ import big { Integer }
 import ./fraction { Fraction }
 import ./product { Product }
 import ./steps { Steps }
-import ./sum { Sum, equal_sums_agree }
-import ./world { Value, World }
+import ./sum { Sum }
+import ./value { Value }
+import ./world { World }
 
 // Quantities and numbers that are added, multiplied or divided. It's multiplied out and put over
 // one bottom as it's built, and like terms cancel then. No term is ever dropped for being small.
@@ -21,6 +22,8 @@ pub type Expr {
   claim every world: World {
     has_zero(@divisors, world) or @fraction.value(world).exists()
   }
+
+  claim not @divisors.is_empty() or @steps.is_empty()
 
 internal type Divisors = List<Frozen<Fraction>>
 
@@ -179,8 +182,20 @@ fn joined(take divisors: Divisors, others: Divisors) -> Divisors {
     has_zero(result, world) == (has_zero(old divisors, world) or has_zero(others, world))
   }
 
-  added = others.filter(other => not divisors.any(own => own.has_terms_of(other)))
-  divisors + added
+  claim result.is_empty() == (old divisors.is_empty() and others.is_empty())
+
+  count = divisors.size
+  for done, other in others {
+    invariant count <= divisors.size and (done == 0 or not divisors.is_empty())
+    invariant every world: World {
+      has_zero(divisors, world)
+        == (has_zero(old divisors, world) or has_zero(others[..done], world))
+    }
+
+    if not divisors[..count].any(own => own.has_terms_of(other)) { divisors.push(other) }
+  }
+
+  divisors
 }
 
 // The terms that are left after canceling, in a form that `parse` reads back.

@@ -230,7 +230,10 @@ fn Facts.add(edit self, large: Expr, relation: Relation, small: Expr) fails Refu
   @check_declared(large)
   large_side = sides.of(@premises, large)
   @check_declared(small)
-  comparison = Comparison.of_ratios(large_side, relation, sides.of(@premises, small))
+  small_side = sides.of(@premises, small)
+  comparison = Comparison.of_ratios(large_side, relation, small_side)
+  prove comparison.says(large, relation, small)
+  prove if relation is :same_size { comparison.turned_round().says(small, relation, large) }
   if @premises.comparisons.first_where(earlier => earlier == comparison) is some(earlier) {
     // The earlier one may have its terms in another order, but both its sides mean the same.
     prove every world: World {

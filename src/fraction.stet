@@ -3,8 +3,9 @@
 import ./division
 import ./polynomial { Polynomial }
 import ./product { Product }
-import ./sum { Sum, equal_sums_agree }
-import ./world { Value, World }
+import ./sum { Sum }
+import ./value { Value, adding_across, dividing_across, replacing_twice }
+import ./world { World }
 
 // The bottom may be zero, and a factor that's canceled may have been. `Expr` keeps track of that.
 internal data Fraction { top: Polynomial, bottom: Polynomial = Polynomial.one() }
@@ -20,6 +21,12 @@ internal fn Fraction.of(take top: Sum, take bottom: Sum = Sum.of(Product.one()))
 // Cancels the numbers and names that divide every term of both, and a minus on all of the bottom.
 internal fn Fraction.reduced(take self) -> Fraction {
   claim every world: World { result.value(world).can_replace((old self).value(world)) }
+  claim every world: World, exact: Value {
+    if (old self).value(world).can_replace(exact) { result.value(world).can_replace(exact) }
+  } by {
+    replacing_twice(result.value(world), (old self).value(world), exact)
+  }
+
   claim if (old self).top.is_zero() { result.top.is_zero() }
 
   if @bottom.sum.is_one() or @bottom.is_zero() { return self }
@@ -67,15 +74,39 @@ internal fn Fraction.plus(take self, other: Fraction) -> Fraction {
     result.value(world).can_replace((old self).value(world).plus(other.value(world)))
   }
 
-  if @bottom.sum == other.bottom.sum {
-    return Fraction { top: @top.plus(other.top), bottom: @bottom }.reduced()
+  sum = if @bottom.has_terms_of(other.bottom) {
+    Fraction { top: @top.plus(other.top), bottom: @bottom }
+  } else {
+    @plus_across(other)
+  }
+
+  sum.reduced()
+}
+
+fn Fraction.plus_across(self, other: Fraction) -> Fraction {
+  claim every world: World {
+    result.value(world).can_replace(@value(world).plus(other.value(world)))
   }
 
   rest = unshared(@bottom, other.bottom)
-  Fraction {
+  sum = Fraction {
     top: @top.times(rest.bottom).plus(other.top.times(rest.top)),
     bottom: @bottom.times(rest.bottom),
-  }.reduced()
+  }
+
+  prove every world: World {
+    sum.value(world).can_replace(@value(world).plus(other.value(world)))
+  } by {
+    adding_across(
+      sum.value(world),
+      @value(world),
+      other.value(world),
+      rest.value(world),
+      world.one(),
+    )
+  }
+
+  sum
 }
 
 internal fn Fraction.minus(take self, other: Fraction) -> Fraction {
@@ -85,7 +116,7 @@ internal fn Fraction.minus(take self, other: Fraction) -> Fraction {
 
   claim if (old self).has_terms_of(other) { result.top.is_zero() }
 
-  if @bottom.sum != other.bottom.sum { return @plus(other.negated()) }
+  if not @bottom.has_terms_of(other.bottom) { return @plus(other.negated()) }
 
   Fraction { top: @top.minus(other.top), bottom: @bottom }.reduced()
 }
@@ -106,7 +137,22 @@ internal fn Fraction.over(self, other: Fraction) -> Fraction {
   }
 
   rest = unshared(@bottom, other.bottom)
-  Fraction { top: @top.times(rest.bottom), bottom: other.top.times(rest.top) }.reduced()
+  quotient = Fraction { top: @top.times(rest.bottom), bottom: other.top.times(rest.top) }
+  prove every world: World {
+    if other.value(world).exists() {
+      quotient.value(world).can_replace(@value(world).times(other.value(world).inverted()))
+    }
+  } by {
+    dividing_across(
+      quotient.value(world),
+      @value(world),
+      other.value(world),
+      rest.value(world),
+      world.one(),
+    )
+  }
+
+  quotient.reduced()
 }
 
 internal fn Fraction.negated(self) -> Fraction {
@@ -117,7 +163,12 @@ internal fn Fraction.negated(self) -> Fraction {
 
 // Whether two fractions are written alike, however they were multiplied out.
 internal fn Fraction.has_terms_of(self, other: Fraction) -> Bool {
-  @top.sum == other.top.sum and @bottom.sum == other.bottom.sum
+  @top.has_terms_of(other.top) and @bottom.has_terms_of(other.bottom)
+}
+
+// Whether they also remember the same factors, so that as much can be found out about each.
+internal fn Fraction.is_built_like(self, other: Fraction) -> Bool {
+  @has_terms_of(other) and @top.shape == other.top.shape and @bottom.shape == other.bottom.shape
 }
 
 pub Fraction is Shown {

@@ -3,12 +3,12 @@
 // It goes through the steps that built the expression. Each one's sign is taken from its operands'
 // where that's enough, and otherwise from its own top and bottom.
 
-import ./expr { Expr }
+import ./entry { Entry, all_hold }
+import ./expr { Expr, has_zero }
 import ./fraction { Fraction }
 import ./polynomial { Polynomial }
 import ./premises { Premises }
 import ./refusal { Refusal }
-import ./signs { Signs }
 import ./steps { Step }
 import ./sum { Sum }
 import ./verdict { Reliance, Verdict }
@@ -28,154 +28,218 @@ internal fn judge(premises: Premises, expression: Expr) -> Judgment fails Refusa
   }
 
   claim if succeeds and not result.doubtful.is_empty() { result.verdict.signs is :unknown }
+  claim if succeeds and result.doubtful.is_empty() and expression.is_zero() {
+    result.verdict.signs is :zero
+  }
+
+  claim if expression.is_zero() and not expression.is_ratio() {
+    succeeds and result.doubtful.is_empty() and result.verdict.reliance.positions.is_empty()
+  }
 
   var ledger = Ledger { premises }, doubtful = List<Fraction>()
   for step in expression.steps {
-    if ledger.outcome(step) is some(entry) { ledger.entries.push(entry) }
+    invariant identical(ledger.premises, premises)
+    invariant expression.is_ratio() or ledger.given.positions.is_empty()
+
+    ledger.take_step(step)
   }
 
-  for divisor in expression.divisors {
-    found = ledger.entry(divisor)?.verdict else verdict.of(premises, divisor.top)
-    if found.signs is :zero { fail :divides_by_zero("{divisor}") }
-
-    if found.signs.may_be_zero {
-      doubtful.push(divisor)
-    } else {
-      ledger.given = ledger.given.joined(found.reliance)
+  for done, divisor in expression.divisors {
+    invariant identical(ledger.premises, premises)
+    invariant expression.is_ratio() or (ledger.given.positions.is_empty() and doubtful.is_empty())
+    invariant every world: World {
+      if doubtful.is_empty() and ledger.applies_to(world) {
+        not has_zero(expression.divisors[..done], world)
+      }
     }
+
+    if not ledger.passes(divisor) { doubtful.push(divisor) }
   }
 
-  found = if doubtful.is_empty() {
-    ledger.entry(expression.fraction)?.verdict else ledger.by_top_and_bottom(expression.fraction)
-  } else {
+  found = if not doubtful.is_empty() {
     Verdict { signs: :unknown }
+  } else if expression.is_zero() {
+    Verdict { signs: :zero }
+  } else {
+    ledger.entry(expression.fraction)?.verdict else ledger.by_top_and_bottom(expression.fraction)
   }
 
   Judgment { verdict: Verdict { ..found, reliance: found.reliance.joined(ledger.given) }, doubtful }
 }
 
-// A fraction that has a value, and what's known of its sign.
-data Entry { fraction: Fraction, verdict: Verdict }
-
 // `given` is what it takes to show that the divisors which have passed so far aren't zero.
 type Ledger { premises: read Premises, given: Reliance = Reliance {}, entries: List<Entry> = [] }
+  claim every world: World {
+    if @given.is_met(@premises, world) { all_hold(@entries, @premises, world) }
+  }
+
+spec fn Ledger.applies_to(self, world: World) -> Bool { @given.is_met(@premises, world) }
 
 // Returns none if the fraction isn't known to have a value.
 fn Ledger.entry(edit self, fraction: Fraction) -> Entry? fails Refusal {
-  if @entries.last_where(entry => entry.fraction == fraction) is some(entry) { return entry }
-  if not fraction.bottom.sum.is_one() { return none }
-
-  entry = Entry { fraction, verdict: @by_top_and_bottom(fraction) }
-  @entries.push(entry)
-  entry
-}
-
-// Returns what a step comes to, unless it may divide by zero.
-fn Ledger.outcome(edit self, step: Step) -> Entry? fails Refusal {
-  match step {
-    :sum(addends) => {
-      var parts = List<Entry>()
-      for addend in addends { parts.push(try @entry(addend)) }
-      @sum(parts)
-    }
-    :negation(operand) => {
-      found = (try @entry(operand)).verdict
-      Entry {
-        fraction: operand.negated(),
-        verdict: Verdict { ..found, signs: found.signs.negated() },
-      }
-    }
-    :product(left, right) => {
-      found = (try @entry(left)).verdict.times((try @entry(right)).verdict)
-      @sharpened(Entry { fraction: left.times(right), verdict: found })
-    }
-    :quotient(left, right) => {
-      divisor = (try @entry(right)).verdict
-      if divisor.signs.may_be_zero { return none }
-
-      @given = @given.joined(divisor.reliance)
-      found = (try @entry(left)).verdict.times(divisor)
-      @sharpened(Entry { fraction: left.over(right), verdict: found })
+  claim identical(@premises, old @premises) and identical(@given, old @given)
+  claim if succeeds and result is some(found) {
+    every world: World {
+      found.fraction.value(world) == fraction.value(world)
+        and (not @applies_to(world) or found.holds(@premises, world))
     }
   }
+
+  if @entries.last_where(earlier => earlier.fraction.is_built_like(fraction)) is some(earlier) {
+    return earlier
+  }
+
+  if not fraction.bottom.sum.is_one() { return none }
+
+  found = Entry { fraction, verdict: @by_top_and_bottom(fraction) }
+  @entries.push(found)
+  found
+}
+
+// Returns whether a divisor is known not to be zero. What it takes to show that is then given.
+fn Ledger.passes(edit self, divisor: Fraction) -> Bool fails Refusal {
+  claim identical(@premises, old @premises)
+  claim every world: World {
+    if @applies_to(world) {
+      (old self).applies_to(world) and (fails or not result or divisor.top.value(world) != 0)
+    }
+  }
+
+  found = @entry(divisor)?.verdict else verdict.of(@premises, divisor.top)
+  if found.signs is :zero { fail :divides_by_zero("{divisor}") }
+  if found.signs.may_be_zero { return false }
+
+  @given = (copy @given).joined(found.reliance)
+  true
+}
+
+// Enters what a step comes to, unless it may divide by zero.
+fn Ledger.take_step(edit self, step: Step) fails Refusal {
+  claim identical(@premises, old @premises)
+
+  outcome = match step {
+    :sum(addends) => @sum(@all_entries(addends) else return)
+    :negation(operand) => (@entry(operand) else return).negated()
+    :product(left, right) => @sharpened((@entry(left) else return).times(@entry(right) else return))
+    :quotient(left, right) => {
+      divisor = @entry(right) else return
+      if not @passes(right) { return }
+
+      @sharpened((@entry(left) else return).over(divisor))
+    }
+  }
+
+  @entries.push(outcome)
+}
+
+fn Ledger.all_entries(edit self, fractions: [Fraction]) -> List<Entry>? fails Refusal {
+  claim identical(@premises, old @premises) and identical(@given, old @given)
+  claim if succeeds and result is some(found) {
+    every world: World {
+      if @applies_to(world) { all_hold(found, @premises, world) }
+    }
+  }
+
+  var found = List<Entry>()
+  for fraction in fractions {
+    invariant identical(@premises, old @premises) and identical(@given, old @given)
+    invariant every world: World {
+      if @applies_to(world) { all_hold(found, @premises, world) }
+    }
+
+    found.push(try @entry(fraction))
+  }
+
+  found
 }
 
 // The top of a whole sum may be very long, so that's only weighed if its parts leave it open.
 fn Ledger.sum(self, parts: [Entry]) -> Entry fails Refusal {
-  var total = added(parts)
-  if @is_settled(total) { return total }
-
-  pools = pooled(parts)
-  if 1 < pools.size < parts.size {
-    var subtotals = List<Entry>()
-    for pool in pools { subtotals.push(@running_total(pool)) }
-    total = @with_second(total, added(subtotals))
-    if @is_settled(total) { return total }
-  }
-
-  @with_second(total, @running_total(parts))
-}
-
-fn added(parts: [Entry]) -> Entry {
-  var total = copy parts[0]
-  for part in parts[1..] { total = total.plus(part) }
-  total
-}
-
-fn Entry.plus(take self, other: Entry) -> Entry {
-  Entry { verdict: @verdict.plus(other.verdict), fraction: @fraction.plus(other.fraction) }
-}
-
-// Groups the parts whose bottoms differ only by numbers and names, as c and -d do in x/(a - b) +
-// c - d.
-fn pooled(parts: [Entry]) -> List<List<Entry>> {
-  var keys = List<List<Sum>>(), pools = List<List<Entry>>()
-  for part in parts {
-    key = part.fraction.bottom.sums()
-    if keys.find(key) is some(at) {
-      pools[at].push(part)
-    } else {
-      keys.push(key)
-      pools.push([part])
+  claim if succeeds {
+    every world: World {
+      if all_hold(parts, @premises, world) { result.holds(@premises, world) }
     }
   }
 
-  pools
+  var total = entry.total(parts)
+  if @is_settled(total) { return total }
+
+  if @pooled_total(parts) is some(pooled) {
+    total = total.with_second(pooled, @given)
+    if @is_settled(total) { return total }
+  }
+
+  total.with_second(@running_total(parts), @given)
+}
+
+// First adds up the parts whose bottoms differ only by numbers and names, such as the last two of
+// x/(a - b) + c - d. Returns none if that's all of them, or no two.
+fn Ledger.pooled_total(self, parts: [Entry]) -> Entry? fails Refusal {
+  claim if succeeds and result is some(total) {
+    every world: World {
+      if all_hold(parts, @premises, world) { total.holds(@premises, world) }
+    }
+  }
+
+  var pools = List<List<Sum>>()
+  for part in parts { pools.push_unique(part.fraction.bottom.sums()) }
+  if not (1 < pools.size < parts.size) { return none }
+
+  var subtotals = List<Entry>()
+  for pool in pools {
+    invariant every world: World {
+      if all_hold(parts, @premises, world) { all_hold(subtotals, @premises, world) }
+    }
+
+    subtotals.push(@running_total(parts.filter(part => part.fraction.bottom.sums() == pool)))
+  }
+
+  entry.total(subtotals)
 }
 
 // Adds up the parts in order. A subtotal is weighed if the parts after it all push the same way,
 // since its sign could then settle the sum's.
 fn Ledger.running_total(self, parts: [Entry]) -> Entry fails Refusal {
+  claim if succeeds {
+    every world: World {
+      if all_hold(parts, @premises, world) { result.holds(@premises, world) }
+    }
+  }
+
   var total = copy parts[0]
   for at in 1..parts.size {
+    invariant every world: World {
+      if all_hold(parts, @premises, world) { total.holds(@premises, world) }
+    }
+
     total = total.plus(parts[at])
-    var rest = Signs.zero
-    for part in parts[at + 1..] { rest = rest.plus(part.verdict.signs) }
-    if not rest.is_two_way() { total = @sharpened(total) }
+    if push_one_way(parts[at + 1..]) { total = @sharpened(total) }
   }
 
   total
 }
 
+fn push_one_way(parts: [Entry]) -> Bool {
+  parts.all(part => not part.verdict.signs.may_be_negative)
+    or parts.all(part => not part.verdict.signs.may_be_positive)
+}
+
 // Whether another way of finding an entry's sign couldn't do better.
-fn Ledger.is_settled(self, entry: Entry) -> Bool {
-  entry.verdict.signs.is_definite() and entry.verdict.reliance.count_beyond(@given) == 0
+fn Ledger.is_settled(self, found: Entry) -> Bool {
+  found.verdict.signs.is_definite() and found.verdict.reliance.count_beyond(@given) == 0
 }
 
-fn Ledger.sharpened(self, take entry: Entry) -> Entry fails Refusal {
-  if @is_settled(entry) { return entry }
-
-  found = entry.verdict.with_second(@by_top_and_bottom(entry.fraction), @given)
-  Entry { fraction: entry.fraction, verdict: found }
-}
-
-// Adds what was found by adding up the same parts another way.
-fn Ledger.with_second(self, take entry: Entry, other: Entry) -> Entry fails Refusal {
-  if not (copy entry.fraction).minus(other.fraction).top.is_zero() {
-    panic("a sum came to two different things")
+fn Ledger.sharpened(self, take found: Entry) -> Entry fails Refusal {
+  claim if succeeds {
+    every world: World {
+      if (old found).holds(@premises, world) { result.holds(@premises, world) }
+    }
   }
 
-  Entry { fraction: entry.fraction, verdict: entry.verdict.with_second(other.verdict, @given) }
+  if @is_settled(found) { return found }
+
+  second = @by_top_and_bottom(found.fraction)
+  Entry { verdict: found.verdict.with_second(second, @given), fraction: found.fraction }
 }
 
 fn Ledger.by_top_and_bottom(self, fraction: Fraction) -> Verdict fails Refusal {
@@ -202,17 +266,16 @@ fn Ledger.of_top(self, fraction: Fraction) -> Verdict fails Refusal {
 
   var found = verdict.of(@premises, fraction.top), tried = List<Sum>()
   for comparison in @premises.comparisons {
+    invariant every world: World { found.allows(@premises, world, fraction.top.value(world)) }
+
     if found.signs.is_definite() { break }
 
     divisor = Polynomial { sum: comparison.shared_divisor(fraction.bottom) else continue }
     if tried.has(divisor.sum) { continue }
 
     tried.push(divisor.sum)
-    of_divisor = verdict.of(@premises, divisor)
-    if of_divisor.signs.may_be_zero { continue }
-
-    multiplied = verdict.of(@premises, Polynomial { sum: fraction.top.sum.times(divisor.sum) })
-    found = found.with_second(multiplied.times(of_divisor), @given)
+    second = verdict.by_way_of(@premises, fraction.top, divisor) else continue
+    found = found.with_second(second, @given)
   }
 
   found

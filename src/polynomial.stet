@@ -3,7 +3,7 @@
 import ./division
 import ./product { Product }
 import ./shape { Shape }
-import ./sum { Sum }
+import ./sum { Sum, equal_sums_agree }
 import ./world { World }
 
 internal data Polynomial { sum: Sum, shape: Shape = :sum([]) }
@@ -17,6 +17,20 @@ internal fn Polynomial.one() -> Polynomial {
 }
 
 internal fn Polynomial.is_zero(self) -> Bool { @sum.is_zero() }
+
+internal fn Polynomial.has_terms_of(self, other: Polynomial) -> Bool {
+  claim if result {
+    every world: World { @value(world) == other.value(world) }
+  }
+
+  prove every world: World {
+    if @sum == other.sum { @value(world) == other.value(world) }
+  } by {
+    equal_sums_agree(@sum, other.sum, world)
+  }
+
+  @sum == other.sum
+}
 
 // Returns the sums that it's known to be a product of, with no number or name common to one's
 // terms.

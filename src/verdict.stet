@@ -16,19 +16,50 @@ internal data Reliance { positions: List<Size> = [], margin: Integer = Integer.f
 
 // Whether values meet these negligibilities, and all the facts that aren't of negligibility.
 internal spec fn Reliance.is_met(self, premises: Premises, world: World) -> Bool {
+  opaque
+
   Grounds { premises, relied_on: @positions, margin: @margin }.allow(world)
 }
 
 internal fn Reliance.joined(take self, other: Reliance) -> Reliance {
+  claim if (old self).positions.is_empty() and other.positions.is_empty() {
+    result.positions.is_empty()
+  }
+
   claim every premises: Premises, world: World {
     if result.is_met(premises, world) {
       (old self).is_met(premises, world) and other.is_met(premises, world)
     }
   }
 
-  Reliance {
+  spec before = self
+  both = Reliance {
     positions: @positions + other.positions.filter(at => not @positions.has(at)),
     margin: if other.margin.compare(@margin) > 0 { other.margin } else { @margin },
+  }
+
+  prove every premises: Premises, world: World {
+    if both.is_met(premises, world) {
+      before.is_met(premises, world) and other.is_met(premises, world)
+    }
+  } by {
+    less_is_met(before, both, premises, world)
+    less_is_met(other, both, premises, world)
+  }
+
+  both
+}
+
+proof fn less_is_met(less: Reliance, more: Reliance, premises: Premises, world: World) {
+  require more.is_met(premises, world), less.margin.value() <= more.margin.value()
+  require every at in less.positions { more.positions.has(at) }
+
+  claim less.is_met(premises, world)
+
+  prove every comparison in premises.comparisons {
+    if comparison.holds(world, more.margin.value()) { comparison.holds(world, less.margin.value()) }
+  } by {
+    side_is_a_size(comparison.small, world)
   }
 }
 
@@ -38,6 +69,12 @@ internal fn Reliance.count_beyond(self, given: Reliance) -> Size {
 
 // Returns the negligibilities in the order that they were declared.
 internal fn Reliance.listed(self, premises: Premises) -> List<Comparison> {
+  claim every relied in result {
+    relied.relation is :dwarfs and premises.comparisons.has(relied)
+  }
+
+  claim if @positions.is_empty() { result.is_empty() }
+
   premises.positions()
     .filter(at => @positions.has(at) and premises.comparisons[at].relation is :dwarfs)
     .map(at => premises.comparisons[at])
@@ -76,6 +113,32 @@ internal fn of_nonzero(premises: Premises, polynomial: Polynomial) -> Verdict fa
 
   found = of(premises, polynomial)
   Verdict { ..found, signs: found.signs.intersection(:nonzero) else fail :contradictory }
+}
+
+// Goes by the sign of a multiple. Returns none if the multiplier may be zero.
+internal fn by_way_of(
+  premises: Premises,
+  polynomial: Polynomial,
+  multiplier: Polynomial,
+) -> Verdict? fails Refusal {
+  claim if succeeds and result is some(found) {
+    every world: World { found.allows(premises, world, polynomial.value(world)) }
+  }
+
+  of_multiplier = of(premises, multiplier)
+  if of_multiplier.signs.may_be_zero { return none }
+
+  multiple = Polynomial { sum: polynomial.sum.times(multiplier.sum) }
+  of_multiple = of(premises, multiple)
+  prove every world: World {
+    multiple.value(world).sign() == polynomial.value(world).sign() * multiplier.value(world).sign()
+  }
+
+  resting_on(
+    of_multiple.signs.times(of_multiplier.signs),
+    of_multiple.reliance,
+    of_multiplier.reliance,
+  )
 }
 
 // Zero times anything is zero, whatever it takes to find the other sign.

@@ -6,6 +6,8 @@
 // from any product. A value of v in a claim then stands for the fraction v / `world.one()`, which
 // has the same sign.
 
+import ./value { Value }
+
 internal spec data World { numerators: SpecMap<Text, Int>, denominator: Int, drops_signs: Bool }
   where denominator > 0
 
@@ -30,43 +32,8 @@ internal spec fn World.one(self) -> Int { @scale(0) }
 // The same world, with each name standing for its quantity's size.
 internal spec fn World.sizes(self) -> World { World { ..self, drops_signs: true } }
 
-// What a ratio comes to. Its top and bottom have the same multiplier, so this is the true fraction.
-internal spec data Value { top: Int, bottom: Int }
-
 // The value of something with no bottom.
 internal spec fn World.whole(self, top: Int) -> Value { Value { top, bottom: @one() } }
-
-internal spec fn Value.exists(self) -> Bool { @bottom != 0 }
-
-// Whether it's the same number as another, wherever that exists.
-internal spec fn Value.can_replace(self, other: Value) -> Bool {
-  not other.exists() or (@exists() and @top * other.bottom == other.top * @bottom)
-}
-
-internal spec fn Value.plus(self, other: Value) -> Value {
-  Value { top: @top * other.bottom + other.top * @bottom, bottom: @bottom * other.bottom }
-}
-
-internal spec fn Value.times(self, other: Value) -> Value {
-  Value { top: @top * other.top, bottom: @bottom * other.bottom }
-}
-
-internal spec fn Value.negated(self) -> Value { Value { top: -@top, bottom: @bottom } }
-
-internal spec fn Value.inverted(self) -> Value { Value { top: @bottom, bottom: @top } }
-
-internal spec fn Value.abs(self) -> Value { Value { top: @top.abs(), bottom: @bottom.abs() } }
-
-// What it becomes when it and another, which it's compared with, are multiplied by both bottoms.
-internal spec fn Value.against(self, other: Value) -> Int { @top * other.bottom }
-
-// Returns a number that's above, at or below 0 as one size is above, at or below another.
-internal spec fn Value.lead_over(self, other: Value) -> Int {
-  @against(other) - other.against(self)
-}
-
-// A whole number with the same sign.
-internal spec fn Value.signed(self) -> Int { @top * @bottom }
 
 spec fn leftover(denominator: Int, factors: Int) -> Int {
   opaque
