@@ -14,7 +14,7 @@ import ./product { Product }
 import ./search { Search }
 import ./signs { Signs }
 import ./sum { Sum, total }
-import ./value { Value, adding_shares }
+import ./value { Value }
 import ./world { World }
 
 // A term that's negligible beside the largest terms of its expression that don't cancel, and isn't
@@ -71,14 +71,6 @@ internal fn over(terms: [Dwarfed], bottom: Polynomial) -> List<SetAside> {
         top: total_dwarfed(terms[..done], world) + small.term.value(world),
         bottom: bottom.value(world),
       })
-    } by {
-      adding_shares(
-        total_set_aside(set_aside, world),
-        term.value(world),
-        total_dwarfed(terms[..done], world),
-        small.term.value(world),
-        bottom.value(world),
-      )
     }
 
     set_aside.push(SetAside { term, because: small.because })

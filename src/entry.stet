@@ -134,13 +134,7 @@ internal fn total(parts: [Entry]) -> Entry {
   }
 
   var sum = copy parts[0]
-  for at in 1..parts.size {
-    invariant every premises: Premises, world: World {
-      if all_hold(parts, premises, world) { sum.holds(premises, world) }
-    }
-
-    sum = sum.plus(parts[at])
-  }
+  for at in 1..parts.size { sum = sum.plus(parts[at]) }
 
   sum
 }

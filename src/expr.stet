@@ -185,13 +185,7 @@ fn joined(take divisors: Divisors, others: Divisors) -> Divisors {
   claim result.is_empty() == (old divisors.is_empty() and others.is_empty())
 
   count = divisors.size
-  for done, other in others {
-    invariant count <= divisors.size and (done == 0 or not divisors.is_empty())
-    invariant every world: World {
-      has_zero(divisors, world)
-        == (has_zero(old divisors, world) or has_zero(others[..done], world))
-    }
-
+  for other in others {
     if not divisors[..count].any(own => own.has_terms_of(other)) { divisors.push(other) }
   }
 

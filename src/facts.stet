@@ -233,7 +233,6 @@ fn Facts.add(edit self, large: Expr, relation: Relation, small: Expr) fails Refu
   small_side = sides.of(@premises, small)
   comparison = Comparison.of_ratios(large_side, relation, small_side)
   prove comparison.says(large, relation, small)
-  prove if relation is :same_size { comparison.turned_round().says(small, relation, large) }
   if @premises.comparisons.first_where(earlier => earlier == comparison) is some(earlier) {
     // The earlier one may have its terms in another order, but both its sides mean the same.
     prove every world: World {

@@ -4,7 +4,7 @@ import ./division
 import ./polynomial { Polynomial }
 import ./product { Product }
 import ./sum { Sum }
-import ./value { Value, adding_across, dividing_across, replacing_twice }
+import ./value { Value, adding_across, dividing_across }
 import ./world { World }
 
 // The bottom may be zero, and a factor that's canceled may have been. `Expr` keeps track of that.
@@ -23,8 +23,6 @@ internal fn Fraction.reduced(take self) -> Fraction {
   claim every world: World { result.value(world).can_replace((old self).value(world)) }
   claim every world: World, exact: Value {
     if (old self).value(world).can_replace(exact) { result.value(world).can_replace(exact) }
-  } by {
-    replacing_twice(result.value(world), (old self).value(world), exact)
   }
 
   claim if (old self).top.is_zero() { result.top.is_zero() }
@@ -59,10 +57,6 @@ fn unshared(first: Polynomial, second: Polynomial) -> Fraction {
   sums = (second.sums() + first.sums()).sorted_by(sum => sum.terms.size)
   var rest = Fraction { top: copy first, bottom: copy second }.reduced()
   for sum in sums {
-    invariant every world: World {
-      rest.value(world).can_replace(Value { top: first.value(world), bottom: second.value(world) })
-    }
-
     if rest.without(sum) is some(less) { rest = less }
   }
 

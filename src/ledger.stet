@@ -38,15 +38,12 @@ internal fn judge(premises: Premises, expression: Expr) -> Judgment fails Refusa
 
   var ledger = Ledger { premises }, doubtful = List<Fraction>()
   for step in expression.steps {
-    invariant identical(ledger.premises, premises)
     invariant expression.is_ratio() or ledger.given.positions.is_empty()
 
     ledger.take_step(step)
   }
 
   for done, divisor in expression.divisors {
-    invariant identical(ledger.premises, premises)
-    invariant expression.is_ratio() or (ledger.given.positions.is_empty() and doubtful.is_empty())
     invariant every world: World {
       if doubtful.is_empty() and ledger.applies_to(world) {
         not has_zero(expression.divisors[..done], world)
@@ -141,14 +138,7 @@ fn Ledger.all_entries(edit self, fractions: [Fraction]) -> List<Entry>? fails Re
   }
 
   var found = List<Entry>()
-  for fraction in fractions {
-    invariant identical(@premises, old @premises) and identical(@given, old @given)
-    invariant every world: World {
-      if @applies_to(world) { all_hold(found, @premises, world) }
-    }
-
-    found.push(try @entry(fraction))
-  }
+  for fraction in fractions { found.push(try @entry(fraction)) }
 
   found
 }
@@ -208,10 +198,6 @@ fn Ledger.running_total(self, parts: [Entry]) -> Entry fails Refusal {
 
   var total = copy parts[0]
   for at in 1..parts.size {
-    invariant every world: World {
-      if all_hold(parts, @premises, world) { total.holds(@premises, world) }
-    }
-
     total = total.plus(parts[at])
     if push_one_way(parts[at + 1..]) { total = @sharpened(total) }
   }

@@ -35,18 +35,10 @@ internal spec fn Value.lead_over(self, other: Value) -> Int {
 // A whole number with the same sign.
 internal spec fn Value.signed(self) -> Int { @top * @bottom }
 
-internal proof fn replacing_twice(a: Value, b: Value, c: Value) {
-  require a.can_replace(b), b.can_replace(c)
-
-  claim a.can_replace(c)
-}
-
 internal proof fn replacing_keeps_the_sign(a: Value, b: Value) {
   require a.can_replace(b), b.exists()
 
   claim a.signed().sign() == b.signed().sign()
-
-  prove a.signed() * (b.bottom * b.bottom) == b.signed() * (a.bottom * a.bottom)
 }
 
 // Two terms over one bottom add up over it, however each has been canceled.
@@ -66,9 +58,7 @@ internal proof fn adding_across(sum: Value, a: Value, b: Value, rest: Value, one
 
   if a.exists() and b.exists() {
     spec both = a.plus(b)
-    prove b.top * rest.top * b.bottom == b.top * a.bottom * rest.bottom
     prove sum.top * one * b.bottom == both.top * rest.bottom
-    prove sum.top * both.bottom * one == both.top * sum.bottom * one
   }
 }
 
@@ -79,7 +69,6 @@ internal proof fn dividing_across(quotient: Value, a: Value, b: Value, rest: Val
   claim quotient.can_replace(a.times(b.inverted()))
 
   if a.exists() and b.top != 0 {
-    prove quotient.top * one * a.bottom == a.top * rest.top * b.bottom
     prove quotient.top * (a.bottom * b.top) * one == (a.top * b.bottom) * quotient.bottom * one
   }
 }
@@ -93,6 +82,8 @@ internal proof fn sign_of_sum(sum: Value, a: Value, b: Value) {
   claim if x <= 0 and y <= 0 { z <= 0 and (z == 0) == (x + y == 0) }
 
   replacing_keeps_the_sign(sum, a.plus(b))
+
+  // Each addend's sign is weighted by a square, which is above zero.
   prove a.plus(b).signed() == x * (b.bottom * b.bottom) + y * (a.bottom * a.bottom)
 }
 
@@ -102,7 +93,6 @@ internal proof fn sign_of_product(product: Value, a: Value, b: Value) {
   claim product.exists() and product.signed().sign() == (a.signed() * b.signed()).sign()
 
   replacing_keeps_the_sign(product, a.times(b))
-  prove a.times(b).signed() == a.signed() * b.signed()
 }
 
 internal proof fn no_difference(difference: Value, a: Value, b: Value) {

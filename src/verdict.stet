@@ -43,6 +43,7 @@ internal fn Reliance.joined(take self, other: Reliance) -> Reliance {
       before.is_met(premises, world) and other.is_met(premises, world)
     }
   } by {
+    // Each of the two asks for no more than both do.
     less_is_met(before, both, premises, world)
     less_is_met(other, both, premises, world)
   }
@@ -130,10 +131,6 @@ internal fn by_way_of(
 
   multiple = Polynomial { sum: polynomial.sum.times(multiplier.sum) }
   of_multiple = of(premises, multiple)
-  prove every world: World {
-    multiple.value(world).sign() == polynomial.value(world).sign() * multiplier.value(world).sign()
-  }
-
   resting_on(
     of_multiple.signs.times(of_multiplier.signs),
     of_multiple.reliance,
