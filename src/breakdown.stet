@@ -5,6 +5,7 @@ import ./comparison { Comparison }
 import ./dwarfed { SetAside, explains, total_set_aside }
 import ./expr { Expr }
 import ./fraction { Fraction }
+import ./ledger
 import ./polynomial { Polynomial }
 import ./questions { Open }
 import ./refusal { Refusal }
@@ -53,8 +54,14 @@ internal fn of(edit search: Search, expression: Expr, signs: Signs) -> Breakdown
     verdict.of(search.premises, top).signs
   }
 
-  (kept, small) = dwarfed.split(edit search, top.sum, top_signs)
+  var (kept, small) = dwarfed.split(edit search, top.sum, top_signs)
     else if signs.may_be_zero { (copy top.sum, []) } else { fail :contradictory }
+
+  // That only weighs the top, and more may be known of the kept terms once they're over the bottom.
+  if expression.is_ratio() and signs.is_definite() and not small.is_empty() {
+    of_kept = ledger.judge(search.premises, over(kept, bottom)).verdict
+    if of_kept.signs.intersection(signs) is none { (kept, small) = (copy top.sum, []) }
+  }
 
   var open = Open {}
   if not signs.is_definite() {
@@ -62,7 +69,7 @@ internal fn of(edit search: Search, expression: Expr, signs: Signs) -> Breakdown
     if not bottom_signs.is_definite() { open.add_factors(edit search, bottom) }
   }
 
-  kept_part = expr.of_fraction(Fraction { top: Polynomial { sum: kept }, bottom })
+  kept_part = over(kept, bottom)
   set_aside = dwarfed.over(small, bottom)
   if kept_part.is_zero() and not set_aside.is_empty() { panic("what's kept isn't zero") }
 
@@ -90,6 +97,10 @@ internal fn of(edit search: Search, expression: Expr, signs: Signs) -> Breakdown
     },
     open,
   }
+}
+
+fn over(top: Sum, bottom: Polynomial) -> Expr {
+  expr.of_fraction(Fraction { top: Polynomial { sum: top }, bottom })
 }
 
 // For an expression with divisors that may be zero.

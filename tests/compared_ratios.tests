@@ -107,3 +107,10 @@ test "a comparison of two ratios settles their difference, even if they share a 
   expect signs_of(facts, "{first} - ({second})") == :positive
   expect state(edit facts, "{second} {each(">", "=")} {first}") fails :circular(_)
 }
+
+test "what's kept doesn't go the other way, where it takes a shared divisor to see that" {
+  facts = given("a/(d + e) > b/(d + e); (b + c)/(d + e) > a/(d + e); c << a")
+  found = assess(facts, "(a - b - c)/(d + e)")
+  expect found.signs == :negative and found.set_aside.is_empty()
+  expect signs_of(facts, "(a - b)/(d + e)") == :positive
+}
