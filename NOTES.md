@@ -65,3 +65,15 @@ None.
 - A ratio's dwarfed terms are those of its top, and each is set aside over the whole bottom.
 - A rough form drops the dwarfed terms of the top and the bottom, and then cancels. Either stays whole
   if what would be left there might nearly cancel. If nothing is dropped, there's no rough form.
+- Opposed terms are left in a rough form if each dropped term is shown to be negligible beside what
+  they come to, as in `2*a - b + c` where `a` is larger than `b` and dwarfs `c`.
+- Anything written with `/` or a decimal counts as a ratio, even if its bottom comes to 1. Nothing
+  else has a rough form.
+- Dividing one ratio by another cancels the divisors that they share. A ratio whose top is 0 prints as
+  0, a minus on all of a bottom moves to the top, and a decimal prints as a ratio, such as `9/10`.
+- Every divisor that may be zero is listed, and only those of its factors that may be zero are asked
+  about. One that's known to be zero is refused, even if another is in doubt.
+- A divisor that's a sum prints with bars when a comparison is refused for it. If a side is refused
+  for a divisor that adds and subtracts but has left its bottom, the refusal names that divisor.
+- If what's kept of a ratio would rule out its definite sign only once it's over the bottom, every
+  term is kept.

@@ -43,9 +43,9 @@ demo/main.stet is a longer example.
 | `same_size(a, b)` | Their sizes are exactly equal. |
 
 The signs are `:positive`, `:negative`, `:zero`, `:nonnegative`, `:nonpositive`, `:nonzero` and
-`:unknown`. Comparisons are of sizes, whatever the signs. A side may be a quantity, a whole number, a
-product, or a sum of those in which each name stands for its size. To say that `e` is tiny, make it
-negligible beside `rough.number(1)`.
+`:unknown`. Comparisons are of sizes, whatever the signs. A side may be a quantity, a number, a
+product, or a sum or ratio of those, in which each name stands for its size. To say that `e` is tiny,
+make it negligible beside `rough.number(1)`.
 
 So terms of opposite signs don't offset each other in a side. If `fee` is 4 and `loss` is -7, the side
 `fee + loss` is 4 + 7, and a `gain` of 10 is smaller than it. To show that, a side of two or more
@@ -60,16 +60,18 @@ Comparisons with one term on each side are multiplied together, and their number
 larger than 24 is refused as a circle.
 
 ## Asking
-Build an `Expr` with `plus`, `minus`, `times`, `negated` and `rough.number`, or read one from text
-with `rough.parse`. Like terms cancel at once, and small ones are never dropped from it.
+Build an `Expr` with `plus`, `minus`, `times`, `divided_by`, `negated` and `rough.number`, or read one
+from text with `rough.parse`. Like terms cancel at once, and small ones are never dropped from it.
 `facts.assess(expr)` returns these:
 
 | Field | What it holds |
 |-|-|
 | `signs` | The signs that couldn't be ruled out. `is_definite()` says whether there's just one. |
-| `relies_on` | The declarations of negligibility that `signs` rests on. |
+| `doubtful_divisors` | The divisors that may be zero. |
+| `relies_on` | The declarations of negligibility that `signs` rests on, or that keep a divisor from zero. |
 | `margin` | A ratio that's enough for each of those. For `a - 1000*b` it's 1000. |
 | `kept`, `set_aside` | The terms that matter, and the dwarfed ones with the reason for each. |
+| `rough_form` | What a ratio roughly comes to, if anything can be dropped. It has a `form`, and the negligibilities behind it in `because`. |
 | `open_comparisons` | Each two kept terms that may push opposite ways, and aren't in a known order. |
 | `questions` | What would settle the sign. Declare the answers, and assess again. |
 
@@ -77,6 +79,43 @@ Signs come from all the terms, and not from `kept`. If `a` is larger than `b` an
 `a - b - c` is still open, because `a - b` may be smaller than `c`. If `a` and `b` are the same size
 they cancel, so `c` isn't set aside at all. Nor is it once it's known to outweigh `a - b`, as when
 `b + c` is larger than `a`. If the sign is definite, enough is kept that assessing `kept` allows it.
+
+## Ratios
+`/` binds like `*`, and a decimal such as `0.9` is exact. A ratio is kept and printed as one top over
+one bottom, so `1/a + 0.5/b` is `(a + 2*b)/(2*a*b)`.
+
+```
+var facts = Facts.new()
+_ = facts.declare("A", :positive)
+_ = facts.declare("b", :positive)
+facts.negligible(rough.number(1), beside: rough.parse("A*b"))
+
+Console.print("{facts.assess(rough.parse("A/(1 + A*b)"))}")
+// sign: positive
+// kept: A/(1 + A*b)
+// roughly: 1/b, as 1 is negligible beside A*b
+
+Console.print("{facts.assess(rough.parse("1/(A - b)"))}")
+// sign: positive, negative or zero
+// may divide by zero: A - b
+// kept: 1/(A - b)
+// open: A against b
+// to settle: Which is larger in size, A or b?
+```
+
+Every divisor counts, even one that's nested or has canceled. So `1/x - 1/x` prints as 0, but is only
+assessed as zero once `x` is known not to be. A divisor that's known to be zero is refused with
+`:divides_by_zero`.
+
+A ratio's terms are those of its top, and each one that's set aside is over the whole bottom. The rough
+form drops the dwarfed terms of both the top and the bottom, but leaves either whole if the rest might
+nearly cancel. With `fee` negligible beside `price`, `rent/(price - cost + fee)` has no rough form,
+since `price - cost` may be smaller than `fee`. No sign is worked out from a rough form.
+
+In a side of a comparison, neither the top nor a divisor may both add and subtract. Each divisor, read
+as sizes, has to be known not to be zero already, or it's refused with `:may_divide_by_zero`. The
+comparison counts as the one made by multiplying both sides by their bottoms, and prints as the
+ratios, as in "gain/(|fee| + |loss|) is larger than 1".
 
 ## What's proved
 These are proved for quantities that are any fractions, however large or tiny. They say nothing of
@@ -87,15 +126,22 @@ can't all be true and were accepted anyway (see Limits), the sign that's given m
   `same_size` comparisons, and just the listed negligibilities, by the given margin. Each of those is
   one that was declared. The search for an argument isn't proved: its argument is checked on every
   call, by a check that is, and the call panics if that fails.
+- None of those values makes any divisor zero, unless the answer lists a divisor that may be. If it
+  does, all three signs are left, nothing is set aside and there's no rough form.
 - An accepted declaration, narrowing or comparison records just what was said, and keeps all that
-  was there before. A refused one leaves the facts as they were.
+  was there before. For ratios, that's what they say once both sides are multiplied by their bottoms.
+  A refused one leaves the facts as they were.
 - `declare` refuses a name only if it's malformed or already declared. Which names count as malformed
   is only tested.
-- Adding, subtracting, multiplying and negating keep an expression's exact value, so no term is lost.
+- Adding, subtracting, multiplying, dividing and negating keep an expression's exact value wherever it
+  has one, and lose no term or divisor. That a canceled factor really divides what it's taken from is
+  checked on every call.
 - An expression minus itself has no terms left, and an expression with none is assessed as zero,
-  relying on nothing.
-- The kept and the set-aside terms add up to the expression, and each reason that's given is a
-  declared negligibility. That some are kept if any are set aside is checked on every call.
+  relying on nothing. If it has divisors, it may instead be refused or have one listed, and it may
+  rely on negligibility.
+- The kept and the set-aside terms add up to the expression, and each reason that's given, for them or
+  for a rough form, is a declared negligibility. That some are kept if any are set aside is checked
+  on every call.
 
 ## What's only tested
 - That formulas and `rough.number` are read as they're written, that answers are printed as they are,
@@ -111,6 +157,12 @@ can't all be true and were accepted anyway (see Limits), the sign that's given m
 - That what's set aside is dwarfed by terms that don't cancel, which comparisons are open, and that
   true answers to the questions, as they're printed, lead to the true sign.
 - That a term which is known to decide the result is kept, and that `kept` allows a definite sign.
+- That a rough form is off by only a negligible part of itself, wherever the negligibilities that it
+  lists hold. Drawn ratios are tried on exact figures, some of which nearly cancel.
+- That a divisor is refused only if it's zero, and that the right ones are listed. The proof would
+  allow refusing or listing them all. That a side's divisors are checked is only tested too.
+- That ratios which each push the same way give their sum's sign, which factors of a ratio are
+  canceled, and that a comparison of ratios prints as it was stated.
 
 ## Limits
 - A sign may be left open that deeper algebra would settle. `(a - b)*(a - b)` is known not to be
@@ -120,7 +172,10 @@ can't all be true and were accepted anyway (see Limits), the sign that's given m
 - Impossible claims that need deeper algebra on sums may be accepted, such as that `2*a*b` is larger
   than `a*a + b*b`. `assess` fails with `:contradictory` only if it runs into one.
 - An argument that needs numbers of about a million digits may be passed over.
-- There's no division, and a formula's parentheses can nest 199 deep.
+- A sum that divides both a top and its bottom isn't canceled, so `(a - b)/(a - b)` prints as that.
+- A top or a bottom stays whole in the rough form unless adding up comparisons shows that its opposed
+  terms are far enough apart.
+- A formula's parentheses can nest 199 deep.
 - It's meant for dozens of quantities. These are the longest times that were measured:
 
 | Job | Time |
@@ -130,3 +185,9 @@ can't all be true and were accepted anyway (see Limits), the sign that's given m
 | Assessing a product of brackets such as `(1 - e)`, less 1 | Under 1 s for 8, and 16 s for 10 |
 | Assessing a product of sums, under a dozen claims that mix sums and products | Usually under 1 s, but 45 s for one drawn set in 2,500 |
 | Declaring a tangle of sums and products that are bounded from both sides | 2 s for 50 claims, and 30 s for 100 |
+| Assessing a sum of ratios over one divisor | Under 1 s for 1,000 |
+| A sum of ratios over different names, such as `1/a + 1/b` | Under 1 s for 100, and 16 s for 400 |
+| A sum of ratios over different sums, such as `x/(a - b)`, that all push one way | Under 1 s for 12, 3 s for 14, and 17 s and 3 GB for 16 |
+| The same, where each `b` is negligible beside its `a` | Under 1 s for 6, 3 s for 7, and 18 s for 8 |
+| The same, where they push opposite ways and the sign is open | 1 s for 6, and 24 s for 7 |
+| Divisors that are nested, as in `1/(a + 1/(a + 1))` | Under 1 s for 50, and 13 s and 1 GB for 198 |

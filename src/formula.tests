@@ -9,6 +9,7 @@ expect expanded("Δt * गति + x_1") == "x_1 + Δt*गति"
 expect expanded("1/a + 1/b") == "(a + b)/(a*b)"
 expect expanded("a/(b + c) + d/(b + c)") == "(a + d)/(b + c)"
 expect expanded("a/b*c") == "a*c/b"
+expect expanded("1/a + 0.5/b") == "(a + 2*b)/(2*a*b)"
 expect expanded("a/b/c") == "a/(b*c)"
 expect expanded("a/-2/b") == "-a/(2*b)"
 expect expanded("V*R2/(R1 + R2) - V") == "-R1*V/(R1 + R2)"
