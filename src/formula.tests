@@ -98,7 +98,14 @@ fn built(tree: Tree, is_swapped: Bool) -> Expr {
 }
 
 test "a formula reads as it's written, and cancels the same terms in any order" (tree: Tree) {
-  expect parse(written(tree)).minus(built(tree, each(false, true))).is_zero()
+  (from_text, from_calls) = (parse(written(tree)), built(tree, each(false, true)))
+  expect divides_by_0(from_text) == divides_by_0(from_calls)
+  if not divides_by_0(from_text) { expect from_text.minus(from_calls).is_zero() }
+}
+
+// Such an expression has no value to compare, and assessing it is always refused.
+fn divides_by_0(expression: Expr) -> Bool {
+  expression.divisors.any(divisor => divisor.top.is_zero())
 }
 
 test "a ratio that's printed reads back" (tree: Tree) {

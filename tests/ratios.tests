@@ -41,6 +41,7 @@ test "a divisor that's known to be zero is refused" {
     given(""),
     each("1/0", "0/0", "a/(b - b)", "1/(c - d) + 1/(1/0)"),
   ) fails :divides_by_zero("0")
+  expect assess(given(""), each("c/0 + 1/b", "1/b + c/0")) fails :divides_by_zero("0")
   expect "{rough.Refusal.divides_by_zero("a - b")}" == "divides by zero: a - b"
 }
 
