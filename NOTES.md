@@ -20,6 +20,7 @@ None.
 11. I'm never given a sign for something that may divide by zero, even if the divisor cancels.
 12. A rough form is off by only a negligible part of itself, and says what it leans on.
 13. Rules 1 to 10 hold for ratios too, wherever they have a value.
+14. A positive or negative power gets the same signs as it does written out.
 
 ## Other rules
 - "Negligible" means smaller by any factor. `1000 * leak` is still negligible beside `flow` if `leak`
@@ -67,8 +68,8 @@ None.
   if what would be left there might nearly cancel. If nothing is dropped, there's no rough form.
 - Opposed terms are left in a rough form if each dropped term is shown to be negligible beside what
   they come to, as in `2*a - b + c` where `a` is larger than `b` and dwarfs `c`.
-- Anything written with `/` or a decimal counts as a ratio, even if its bottom comes to 1. Nothing
-  else has a rough form.
+- Anything written with `/`, a decimal or a negative power counts as a ratio, even if its bottom comes
+  to 1. Nothing else has a rough form.
 - Dividing one ratio by another cancels the divisors that they share. A ratio whose top is 0 prints as
   0, a minus on all of a bottom moves to the top, and a decimal prints as a ratio, such as `9/10`.
 - Every divisor that may be zero is listed, and only those of its factors that may be zero are asked
@@ -77,3 +78,10 @@ None.
   for a divisor that adds and subtracts but has left its bottom, the refusal names that divisor.
 - If what's kept of a ratio would rule out its definite sign only once it's over the bottom, every
   term is kept.
+- An exponent is a whole number from -999 to 999. In a formula it's digits, with at most one minus in
+  front, and a space may follow that minus as it may any other.
+- `^` binds tighter than `*`, `/` and a leading minus. A power of a power needs parentheses.
+- A power is written out as if in parentheses, and a negative one as a product of reciprocals. So
+  `a/b^2` is `a/(b*b)`, and the divisor in `(a - b)^-2` is `a - b`.
+- A power of 0 or -0 is 1, even if its base is zero. The divisors inside its base still count, by rule
+  11, so `(1/x)^0` prints as 1 but has no sign while `x` may be zero.
