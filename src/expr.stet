@@ -3,10 +3,13 @@
 import big { Integer }
 import ./fraction { Fraction }
 import ./product { Product }
+import ./refusal { Refusal }
 import ./steps { Steps }
 import ./sum { Sum }
 import ./value { Value }
 import ./world { World }
+
+internal const max_exponent = 999
 
 // Quantities and numbers that are added, multiplied or divided. It's multiplied out and put over
 // one bottom as it's built, and like terms cancel then. No term is ever dropped for being small.
@@ -175,6 +178,34 @@ pub fn Expr.negated(self) -> Expr {
     steps: steps.combined(@steps, [], :negation(@fraction)),
     fraction: @fraction.negated(),
   }
+}
+
+// Multiplies that many of an expression together, or of its reciprocal if the exponent is negative.
+// A power of 0 is 1, even if the base is zero. An exponent runs from -999 to 999.
+pub fn Expr.power(self, exponent: Int) -> Expr fails Refusal {
+  if not (-max_exponent <= exponent <= max_exponent) { fail :exponent_out_of_range }
+
+  one = number(Integer.from_int(1))
+  if exponent > 0 { return @repeated(exponent) }
+  if exponent < 0 { return one.divided_by(self).repeated(-exponent) }
+  if not @is_ratio() { return one }
+
+  // What the base divides by still counts. The last step has to come to 1, since a sum builds on
+  // it.
+  Expr {
+    divisors: @divisors,
+    steps: steps.combined(@steps, [], :sum([one.fraction])),
+    fraction: one.fraction,
+  }
+}
+
+// It multiplies from left to right, as a formula does, so that just as much is known of the result.
+fn Expr.repeated(self, count: Int) -> Expr {
+  require count > 0
+
+  var product = copy self
+  for _ in 1..count { product = product.times(self) }
+  product
 }
 
 fn joined(take divisors: Divisors, others: Divisors) -> Divisors {

@@ -1,6 +1,7 @@
 import ./comparison { Comparison }
+import ./expr { max_exponent }
 
-// Why a declaration or a question was turned down. The facts are then as they were.
+// Why a declaration, a question or a power was turned down. The facts are then as they were.
 pub type Refusal =
   | bad_name(Text)
   | already_declared(Text)
@@ -12,6 +13,7 @@ pub type Refusal =
   | divides_by_zero(Text)  // This divisor is known to be zero.
   | may_divide_by_zero(Text)  // This divisor is in a comparison, and may be zero.
   | contradictory  // The facts turned out to leave an expression no sign at all.
+  | exponent_out_of_range
 
 pub Refusal is Shown {
   fn text(self) -> Text {
@@ -26,6 +28,7 @@ pub Refusal is Shown {
       :divides_by_zero(divisor) => "divides by zero: {divisor}"
       :may_divide_by_zero(divisor) => "may divide by zero: {divisor}"
       :contradictory => "the facts can't all be true"
+      :exponent_out_of_range => "an exponent runs from -{max_exponent} to {max_exponent}"
     }
   }
 }
