@@ -30,5 +30,5 @@ pub type Expr = expr.Expr
 // Returns a whole number as an expression.
 pub fn number(n: Int) -> Expr { expr.number(Integer.from_int(n)) }
 
-// Reads a formula made of names, whole numbers, decimals, +, -, *, / and parentheses.
+// Reads a formula made of names, whole numbers, decimals, +, -, *, /, ^ and parentheses.
 pub fn parse(text: Str) -> Expr fails scan.ParseError | TooDeep { formula.parse(text) }

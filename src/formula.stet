@@ -5,6 +5,7 @@ import scan { Scanner }
 import system
 import unicode
 import ./expr { Expr }
+import ./refusal { Refusal }
 
 const digits = ascii_set("0123456789")
 
@@ -56,8 +57,26 @@ fn parse_product(edit input: Scanner) -> Expr {
 fn parse_signed(edit input: Scanner) -> Expr {
   var is_negated = false
   while input.eat_token("-") { is_negated = not is_negated }
-  factor = parse_factor(edit input)
+  factor = parse_power(edit input)
   if is_negated { factor.negated() } else { factor }
+}
+
+fn parse_power(edit input: Scanner) -> Expr {
+  base = parse_factor(edit input)
+  if not input.eat_token("^") { return base }
+
+  _ = input.skip_to_token()
+  start = input.offset()
+  sign = if input.eat("-") { -1 } else { 1 }
+  written = input.eat_word(digits)
+  if written.is_empty() or input.peek() == '.' {
+    fail input.error_at(start, "expected a whole number as the exponent")
+  }
+
+  if input.skip_to_token() == '^' { fail input.error("a power of a power needs parentheses") }
+
+  count = written.to_int() else fail input.error_at(start, "{Refusal.exponent_out_of_range}")
+  base.power(sign * count) catch refusal { fail input.error_at(start, "{refusal}") }
 }
 
 fn parse_factor(edit input: Scanner) -> Expr {

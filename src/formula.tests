@@ -21,7 +21,7 @@ test "a quantity minus itself is exactly zero" {
 
 test "text that isn't a formula is refused" {
   expect parse(
-    each("", "a +", "a b", "2a", "(a", "a)", "a/", "a/ /b", "a ^ 2", "a − b")
+    each("", "a +", "a b", "2a", "(a", "a)", "a/", "a/ /b", "a ** 2", "a − b")
   ) fails scan.ParseError { .. }
 }
 
@@ -32,6 +32,34 @@ test "a decimal is exact, and has digits on both sides of its point" {
   expect parse(
     each(".5", "5.", "5.*a", "1. 5", "1 .5", "1.-5", "1.5.2", "1.5a", "a.5")
   ) fails scan.ParseError { .. }
+}
+
+test "a power binds tighter than anything else, and prints as it's written out" {
+  expect expanded("(a + b)^2") == "a*a + 2*a*b + b*b"
+  expect expanded("-a^2") == "-a*a" and expanded("(-a)^2") == "a*a" and expanded("-2^2") == "-4"
+  expect expanded("2*a^3/b^2") == "2*a*a*a/(b*b)" and expanded("a^-2*b - 3") == "(b - 3*a*a)/(a*a)"
+  expect expanded("2 ^ 10") == "1024" and expanded("2^0000000000000000000010") == "1024"
+  expect expanded("0.5^2") == "1/4" and expanded(each("10^-3", "10 ^ -3", "10^- 3")) == "1/1000"
+  expect expanded("3*x^0 + 2*x^1 + x^2") == "3 + 2*x + x*x"
+  expect expanded(each("0^0", "0^-0")) == "1"
+  expect parse("a^999 - (a^333)^3").is_zero() and expanded("a^999 * a^-999") == "1"
+}
+
+test "an exponent is only digits, with or without a minus" {
+  expect parse(each("^2", "a^2b", "a^2 3", "a*^2")) fails scan.ParseError { .. }
+  expect parse(
+    each("a^", "a^-", "a^b", "a^0.5", "a^2.0", "a^(2)", "a^+2", "a^--2", "a^^2")
+  ) fails scan.ParseError { message: "expected a whole number as the exponent", column: 3, .. }
+  expect parse(each("a^2^3", "a^2 ^ 3")) fails scan.ParseError {
+    message: "a power of a power needs parentheses",
+    ..,
+  }
+}
+
+test "an exponent beyond 999 either way can't be read, and the error says what the limit is" {
+  expect parse(
+    "a^{each("", "-")}{each("1000", "9223372036854775808", "9".repeat(100))}"
+  ) fails scan.ParseError { message: "an exponent runs from -999 to 999", column: 3, .. }
 }
 
 test "an error says where it is" {

@@ -1,7 +1,7 @@
 // Whole powers, as a user meets them.
 
 import rough
-import ./helpers { given }
+import ./helpers { assess, given, positive, refusal, signs_of, state }
 
 fn raised(base: Str, exponent: Int) -> Text { "{rough.parse(base).power(exponent)}" }
 
@@ -27,4 +27,52 @@ test "a power of 0 is positive whatever its base is, unless that may divide by z
 
   found = facts.assess(rough.parse("1/a").power(0))
   expect found.signs == :unknown and found.doubtful_divisors == [rough.parse("a")]
+}
+
+test "compound interest beats simple interest" {
+  var facts = positive("P r")
+  found = assess(facts, "P*(1 + r)^12 - P*(1 + 12*r)")
+  expect found.signs == :positive and found.relies_on.is_empty()
+
+  state(edit facts, "r << 1")
+  expect "{assess(facts, "P*(1 + r)^12 - P*(1 + 12*r)").kept}" == "66*P*r*r"
+}
+
+test "a negative power is a ratio, and has a rough form" {
+  var facts = positive("r")
+  state(edit facts, "r << 1")
+  found = assess(facts, "(1 + r)^-3 - (1 - 3*r)")
+  expect found.signs == :positive
+  expect found.rough_form is some(rough_form) and "{rough_form.form}" == "6*r*r"
+}
+
+test "an even power isn't negative, and an odd one goes the way of its base" {
+  expect signs_of(given(""), "(a - b)^2") == :nonnegative
+  expect signs_of(given("b > a"), each("(a - b)^2", "(a - b)^-2")) == :positive
+  expect signs_of(given("b > a"), each("(a - b)^3", "(a - b)^-3")) == :negative
+}
+
+test "a negative power divides by its base" {
+  expect assess(given(""), "(a - b)^-2").doubtful_divisors == [rough.parse("a - b")]
+  expect assess(given(""), "0^-1") fails :divides_by_zero("0")
+  expect refusal(given("", :unknown), "a^-2 > b") == "may divide by zero: a"
+}
+
+test "a power can be a side wherever what it comes to can" {
+  var facts = positive("v w")
+  state(edit facts, "2 > v")
+  expect signs_of(facts, "8 - v^3") == :positive
+  expect state(edit facts, "v^3 > 8") fails :circular(_)
+  expect state(edit facts, "(v - w)^2 > 1") fails :not_a_size(_)
+  expect refusal(facts, "(v + w)^2 > w^-2; (v - w)^0 > w") == "accepted"
+}
+
+test "a series may begin with a power of 0, whatever is known of its base" {
+  expect signs_of(given("", :unknown), "a^0") == :positive
+  expect signs_of(given("a: zero; b: positive", :unknown), "b*a^0 + c*a^1 + d*a^2") == :positive
+}
+
+test "a power of 0 counts as 1 in a sum of ratios" {
+  facts = given("a > b; c > d")
+  expect signs_of(facts, "(1/e - 1/f)^0 + e/(a - b) + f/(c - d)") == :positive
 }
