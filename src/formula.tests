@@ -1,3 +1,5 @@
+import random
+
 fn expanded(text: Str) -> Text { "{parse(text)}" }
 
 expect expanded("a + b * c - a") == "b*c"
@@ -139,4 +141,18 @@ fn divides_by_0(expression: Expr) -> Bool {
 test "a ratio that's printed reads back" (tree: Tree) {
   printed = "{built(tree, false)}"
   expect expanded(printed) == printed
+}
+
+// An expression holds all that its assessment goes by, so these two get the same answers and
+// reports.
+test "a power is the very expression that's written out" (seed: u64) {
+  var rng = random.new(seed)
+  leaves =
+    List.filled_by(3, _ => ["a", "-b", "0", "0.5", "(a - b)", "(1 + c)", "a^2"][rng.below(7)])
+  signs = List.filled_by(2, _ => ["+", "-", "*", "/"][rng.below(4)])
+  base = "({leaves[0]} {signs[0]} {leaves[1]} {signs[1]} {leaves[2]})"
+  for count in 1..=4 {
+    expect parse("{base}^{count}") == parse(List.filled(count, base).join("*"))
+    expect parse("{base}^-{count}") == parse(List.filled(count, "(1/{base})").join("*"))
+  }
 }

@@ -67,6 +67,16 @@ fn read_sum(edit input: Scanner, values: [Fraction]) -> Fraction? {
 
 fn read_factor(edit input: Scanner, values: [Fraction]) -> Fraction? {
   if input.eat_token("-") { return whole(-1).times(try read_factor(edit input, values)) }
+
+  base = try read_base(edit input, values)
+  if not input.eat_token("^") { return base }
+
+  exponent = input.eat_word(ascii_set("-0123456789")).to_int() else panic("there's an exponent")
+  raised = Fraction { top: base.top.pow(exponent.abs()), bottom: base.bottom.pow(exponent.abs()) }
+  if exponent < 0 { whole(1).over(raised) } else { raised }
+}
+
+fn read_base(edit input: Scanner, values: [Fraction]) -> Fraction? {
   if input.eat_token("0.5") { return whole(1).over(whole(2)) }
   if input.eat_token("(") {
     inner = try read_sum(edit input, values)
@@ -133,7 +143,18 @@ fn Drawn.answer(self, formula: Str) -> Assessment? {
 test "a ratio is given its true sign, and none if it divides by zero" (seed: u64) {
   var rng = random.new(seed)
   drawn = drawn_facts(edit rng)
-  formula = drawn_formula(edit rng, 1 + rng.below(2))
+  expect_true_answer(drawn, drawn_formula(edit rng, 1 + rng.below(2)))
+}
+
+test "a power is given its true sign, and none if it or its base divides by zero" (seed: u64) {
+  var rng = random.new(seed)
+  drawn = drawn_facts(edit rng)
+  power = "{drawn_formula(edit rng, rng.below(2))}^{rng.below(5) - 2}"
+  before = pick(edit rng, ["", "-", "a*", "b/", "c + ", "1 - "])
+  expect_true_answer(drawn, "{before}{power}")
+}
+
+fn expect_true_answer(drawn: Drawn, formula: Str) {
   found = drawn.answer(formula) else return
   expect found.questions.is_empty() == found.signs.is_definite()
 
@@ -261,4 +282,16 @@ test "a comparison of ratios counts as the one made by multiplying by their bott
     (found, expected) = (assess(as_ratios, formula), assess(multiplied, formula))
     expect found.signs == expected.signs and found.margin == expected.margin
   }
+}
+
+test "a power of a short sum gets the same signs as it does written out" (seed: u64) {
+  var rng = random.new(seed)
+  drawn = drawn_facts(edit rng)
+  (other, base) = (drawn_formula(edit rng, 0), drawn_formula(edit rng, 0))
+  exponent = [-3, -2, -1, 1, 2, 3][rng.below(6)]
+  written_out =
+    List.filled(exponent.abs(), if exponent < 0 { "(1/{base})" } else { base }).join("*")
+  before = "{other}{pick(edit rng, ["*", "*", " + ", " - "])}"
+  expect drawn.answer("{before}{base}^{exponent}")?.signs
+    == drawn.answer("{before}{written_out}")?.signs
 }
