@@ -56,8 +56,12 @@ fn unshared(first: Polynomial, second: Polynomial) -> Fraction {
   // A short sum comes first, since it may be a factor of a longer one.
   sums = (second.sums() + first.sums()).sorted_by(sum => sum.terms.size)
   var rest = Fraction { top: copy first, bottom: copy second }.reduced()
+
+  // A power lists its base many times, and once that fails to cancel it always will.
+  var failed = List<Sum>()
   for sum in sums {
-    if rest.without(sum) is some(less) { rest = less }
+    if failed.has(sum) { continue }
+    if rest.without(sum) is some(less) { rest = less } else { failed.push(sum) }
   }
 
   rest

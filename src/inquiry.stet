@@ -22,6 +22,8 @@ internal fn gather(premises: Premises, expression: Polynomial) -> Evidence fails
   passes: List<List<Size>> = if exact == everything { [exact] } else { [exact, everything] }
 
   var best = Best { evidence: Evidence {}, signs: premises.quantities.sum_signs(sum) }
+  if best.signs.is_definite() { return best.evidence }
+
   var parts = parts_of(expression)
   for usable in passes {
     invariant if expression.is_zero() { best.signs is :zero and best.evidence.is_empty() }

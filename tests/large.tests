@@ -57,3 +57,11 @@ test "thirty bounded quantities are weighed in seconds, with a product among the
   found = assess(facts, List.filled_by(15, n => "x{2 * n} - x{2 * n + 1}").join(" + "))
   expect found.signs == :unknown
 }
+
+test "the largest powers of a single term are weighed" {
+  var facts = numbered(2)
+  state(edit facts, "2 > x0; x0 > x1")
+  expect assess(facts, each("2^999 - x0^999", "x1^-999 - x0^-999", "1.05^999 - 1")).signs
+    == :positive
+  expect state(edit facts, "x0^999 > 2^999") fails :circular(_)
+}

@@ -69,3 +69,7 @@ test "a sum of many ratios is weighed without going through all of its top" {
 test "divisors may be nested forty deep" {
   expect assess(given(""), "{"1/(a + ".repeat(40)}b{")".repeat(40)}").signs == :positive
 }
+
+test "the payment on a loan of two hundred months is weighed" {
+  expect assess(positive("P r"), "P*r/(1 - (1 + r)^-200) - P*r").signs == :positive
+}
