@@ -6,7 +6,7 @@ import ./product { Product }
 import ./refusal { Refusal }
 import ./steps { Steps }
 import ./sum { Sum }
-import ./value { Value }
+import ./value { Value, multiplying_alike }
 import ./world { World }
 
 internal const max_exponent = 999
@@ -183,11 +183,28 @@ pub fn Expr.negated(self) -> Expr {
 // Multiplies that many of an expression together, or of its reciprocal if the exponent is negative.
 // A power of 0 is 1, even if the base is zero. An exponent runs from -999 to 999.
 pub fn Expr.power(self, exponent: Int) -> Expr fails Refusal {
+  claim fails == (exponent < -999 or exponent > 999)
+  claim if succeeds {
+    every world: World {
+      if @value(world).exists() {
+        result.value(world).can_replace(@value(world).power(exponent))
+      }
+    }
+  }
+
+  claim if succeeds {
+    every world: World {
+      result.divides_by_zero(world)
+        == (@divides_by_zero(world) or (exponent < 0 and @value(world).top == 0))
+    }
+  }
+
   if not (-max_exponent <= exponent <= max_exponent) { fail :exponent_out_of_range }
 
-  one = number(Integer.from_int(1))
   if exponent > 0 { return @repeated(exponent) }
-  if exponent < 0 { return one.divided_by(self).repeated(-exponent) }
+  if exponent < 0 { return @reciprocal().repeated(-exponent) }
+
+  one = number(Integer.from_int(1))
   if not @is_ratio() { return one }
 
   // What the base divides by still counts. The last step has to come to 1, since a sum builds on
@@ -199,12 +216,46 @@ pub fn Expr.power(self, exponent: Int) -> Expr fails Refusal {
   }
 }
 
+fn Expr.reciprocal(self) -> Expr {
+  claim every world: World {
+    (not @value(world).exists() or result.value(world).can_replace(@value(world).inverted()))
+      and result.divides_by_zero(world) == (@divides_by_zero(world) or @value(world).top == 0)
+  }
+
+  number(Integer.from_int(1)).divided_by(self)
+}
+
 // It multiplies from left to right, as a formula does, so that just as much is known of the result.
 fn Expr.repeated(self, count: Int) -> Expr {
   require count > 0
+  claim every world: World { result.divides_by_zero(world) == @divides_by_zero(world) }
+  claim every world: World, base: Value {
+    if @value(world).can_replace(base) { result.value(world).can_replace(base.power(count)) }
+  }
 
   var product = copy self
-  for _ in 1..count { product = product.times(self) }
+  for done in 1..count {
+    invariant every world: World { product.divides_by_zero(world) == @divides_by_zero(world) }
+    invariant every world: World, base: Value {
+      if @value(world).can_replace(base) { product.value(world).can_replace(base.power(done)) }
+    }
+
+    next = product.times(self)
+    prove every world: World, base: Value {
+      if @value(world).can_replace(base) { next.value(world).can_replace(base.power(done + 1)) }
+    } by {
+      multiplying_alike(
+        next.value(world),
+        product.value(world),
+        @value(world),
+        base.power(done),
+        base,
+      )
+    }
+
+    product = next
+  }
+
   product
 }
 

@@ -22,6 +22,11 @@ internal spec fn Value.negated(self) -> Value { Value { top: -@top, bottom: @bot
 
 internal spec fn Value.inverted(self) -> Value { Value { top: @bottom, bottom: @top } }
 
+internal spec fn Value.power(self, exponent: Int) -> Value {
+  base = if exponent < 0 { @inverted() } else { self }
+  Value { top: base.top.power(exponent.abs()), bottom: base.bottom.power(exponent.abs()) }
+}
+
 internal spec fn Value.abs(self) -> Value { Value { top: @top.abs(), bottom: @bottom.abs() } }
 
 // What it becomes when it and another, which it's compared with, are multiplied by both bottoms.
@@ -71,6 +76,15 @@ internal proof fn dividing_across(quotient: Value, a: Value, b: Value, rest: Val
   if a.exists() and b.top != 0 {
     prove quotient.top * (a.bottom * b.top) * one == (a.top * b.bottom) * quotient.bottom * one
   }
+}
+
+// Two factors multiply to the same thing, however each has been canceled.
+internal proof fn multiplying_alike(product: Value, a: Value, b: Value, x: Value, y: Value) {
+  require a.can_replace(x), b.can_replace(y), product.can_replace(a.times(b))
+
+  claim product.can_replace(x.times(y))
+
+  if x.exists() and y.exists() { prove a.times(b).can_replace(x.times(y)) }
 }
 
 internal proof fn sign_of_sum(sum: Value, a: Value, b: Value) {
