@@ -235,7 +235,6 @@ fn Expr.repeated(self, count: Int) -> Expr {
 
   var product = copy self
   for done in 1..count {
-    invariant every world: World { product.divides_by_zero(world) == @divides_by_zero(world) }
     invariant every world: World, base: Value {
       if @value(world).can_replace(base) { product.value(world).can_replace(base.power(done)) }
     }

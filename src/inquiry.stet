@@ -26,8 +26,6 @@ internal fn gather(premises: Premises, expression: Polynomial) -> Evidence fails
 
   var parts = parts_of(expression)
   for usable in passes {
-    invariant if expression.is_zero() { best.signs is :zero and best.evidence.is_empty() }
-
     if best.signs.is_definite() { break }
 
     // Factors come first, since they have far fewer terms than their product.

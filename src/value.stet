@@ -83,8 +83,6 @@ internal proof fn multiplying_alike(product: Value, a: Value, b: Value, x: Value
   require a.can_replace(x), b.can_replace(y), product.can_replace(a.times(b))
 
   claim product.can_replace(x.times(y))
-
-  if x.exists() and y.exists() { prove a.times(b).can_replace(x.times(y)) }
 }
 
 internal proof fn sign_of_sum(sum: Value, a: Value, b: Value) {
