@@ -60,9 +60,9 @@ Comparisons with one term on each side are multiplied together, and their number
 larger than 24 is refused as a circle.
 
 ## Asking
-Build an `Expr` with `plus`, `minus`, `times`, `divided_by`, `negated` and `rough.number`, or read one
-from text with `rough.parse`. Like terms cancel at once, and small ones are never dropped from it.
-`facts.assess(expr)` returns these:
+Build an `Expr` with `plus`, `minus`, `times`, `divided_by`, `power`, `negated` and `rough.number`, or
+read one from text with `rough.parse`. Like terms cancel at once, and small ones are never dropped
+from it. `facts.assess(expr)` returns these:
 
 | Field | What it holds |
 |-|-|
@@ -117,6 +117,29 @@ as sizes, has to be known not to be zero already, or it's refused with `:may_div
 comparison counts as the one made by multiplying both sides by their bottoms, and prints as the
 ratios, as in "gain/(|fee| + |loss|) is larger than 1".
 
+## Powers
+`^` raises anything to a whole power, and so does `expr.power(n)`. It binds tighter than `*`, `/` and
+a leading minus, so `-a^2` is `-(a*a)`. A power is assessed, compared and printed as if it had been
+written out, so `(a + b)^2` prints as `a*a + 2*a*b + b*b`.
+
+```
+var facts = Facts.new()
+_ = facts.declare("P", :positive)
+r = facts.declare("r", :positive)
+facts.negligible(r, beside: rough.number(1))
+
+found = facts.assess(rough.parse("P*(1 + r)^12 - P*(1 + 12*r)"))
+Console.print("{found.signs.words}, and mostly {found.kept}")
+// positive, and mostly 66*P*r*r
+```
+
+A negative power is a ratio: `x^-2` is `(1/x)*(1/x)`. A power of 0 is 1, even if its base is zero. But
+a divisor inside the base still counts, so `(1/x)^0` has no sign until `x` is known not to be zero.
+
+An exponent runs from -999 to 999. Beyond that a formula can't be read, and `power` is refused with
+`:exponent_out_of_range`. In a formula it's digits, with or without a minus, so `a^b`, `a^0.5`,
+`a^(2)` and `a^2^3` can't be read.
+
 ## What's proved
 These are proved for quantities that are any fractions, however large or tiny. They say nothing of
 irrational values, such as the one that `a` would need for `a*a` to be the same size as 2. They're
@@ -136,6 +159,9 @@ can't all be true and were accepted anyway (see Limits), the sign that's given m
 - Adding, subtracting, multiplying, dividing and negating keep an expression's exact value wherever it
   has one, and lose no term or divisor. That a canceled factor really divides what it's taken from is
   checked on every call.
+- A power has the exact value of its base raised to that exponent, wherever the base has a value and
+  the power does. It divides by zero just where its base does, or where the base is zero and the
+  exponent is negative. `power` is refused just when the exponent is beyond 999 either way.
 - An expression minus itself has no terms left, and an expression with none is assessed as zero,
   relying on nothing. If it has divisors, it may instead be refused or have one listed, and it may
   rely on negligibility.
@@ -163,6 +189,8 @@ can't all be true and were accepted anyway (see Limits), the sign that's given m
   allow refusing or listing them all. That a side's divisors are checked is only tested too.
 - That ratios which each push the same way give their sum's sign, which factors of a ratio are
   canceled, and that a comparison of ratios prints as it was stated.
+- That a positive or negative power gets the same signs as it does written out. Drawn powers have to
+  be the very same expression as their written-out forms.
 
 ## Limits
 - A sign may be left open that deeper algebra would settle. `(a - b)*(a - b)` is known not to be
@@ -175,6 +203,9 @@ can't all be true and were accepted anyway (see Limits), the sign that's given m
 - A sum that divides both a top and its bottom isn't canceled, so `(a - b)/(a - b)` prints as that.
 - A top or a bottom stays whole in the rough form unless adding up comparisons shows that its opposed
   terms are far enough apart.
+- A power is multiplied out in full, so a large one takes as long as it would written out, and
+  `(a + b + c)^999` is out of reach. A negative power of a sum also keeps each lower power, so
+  `1/(1 + r)^999` needs far less memory than `(1 + r)^-999`.
 - A formula's parentheses can nest 199 deep.
 - It's meant for dozens of quantities. These are the longest times that were measured:
 
@@ -191,3 +222,10 @@ can't all be true and were accepted anyway (see Limits), the sign that's given m
 | The same, where each `b` is negligible beside its `a` | Under 1 s for 6, 3 s for 7, and 18 s for 8 |
 | The same, where they push opposite ways and the sign is open | 1 s for 6, and 24 s for 7 |
 | Divisors that are nested, as in `1/(a + 1/(a + 1))` | Under 1 s for 50, and 13 s and 1 GB for 198 |
+| Reading and assessing a power of one term, such as `a^999`, `a^-999` or `1.05^999` | Under 1 s, but 100 s for `(a^999)^999` |
+| The same for `(1 + r)^n - 1` | 2 s for 360, and 40 s for 999 |
+| The same for `(a - b)^n`, where `b` is larger than `a` | 11 s for 360, and over 200 s for 999 |
+| The same for `(a + b + c)^n` | 5 s for 100 |
+| The same for `(1 + r)^-n` | 4 s and 0.7 GB for 360, and 20 s and 3 GB for 600 |
+| A loan's payment, `P*r/(1 - (1 + r)^-360)` | 5 s and 0.7 GB, or 12 s and 4 GB if `r` is negligible beside 1 |
+| Declaring that 2 is larger than `(1 + r)^n`, and then assessing `1 - r` | Under 1 s for 60, and 24 s and 4 GB for 360 |
