@@ -141,37 +141,43 @@ An exponent runs from -999 to 999. Beyond that a formula can't be read, and `pow
 `a^(2)` and `a^2^3` can't be read.
 
 ## What's proved
-These are proved for quantities that are any fractions, however large or tiny. They say nothing of
+The proofs are about quantities that are any fractions, however large or tiny. They say nothing of
 irrational values, such as the one that `a` would need for `a*a` to be the same size as 2. They're
-about calls that return, and assume that the package `big` does its arithmetic correctly. If the facts
-can't all be true and were accepted anyway (see Limits), the sign that's given may be any.
-- The true sign is among those given, for any values that meet the declared signs, the `larger` and
-  `same_size` comparisons, and just the listed negligibilities, by the given margin. Each of those is
-  one that was declared. The search for an argument isn't proved: its argument is checked on every
-  call, by a check that is, and the call panics if that fails.
-- None of those values makes any divisor zero, unless the answer lists a divisor that may be. If it
-  does, all three signs are left, nothing is set aside and there's no rough form.
-- An accepted declaration, narrowing or comparison records just what was said, and keeps all that
-  was there before. For ratios, that's what they say once both sides are multiplied by their bottoms.
-  A refused one leaves the facts as they were.
-- `declare` refuses a name only if it's malformed or already declared. Which names count as malformed
-  is only tested.
-- Adding, subtracting, multiplying, dividing and negating keep an expression's exact value wherever it
-  has one, and lose no term or divisor. That a canceled factor really divides what it's taken from is
-  checked on every call.
-- A power has the exact value of its base raised to that exponent, wherever the base has a value and
-  the power does. It divides by zero just where its base does, or where the base is zero and the
-  exponent is negative. `power` is refused just when the exponent is beyond 999 either way.
-- An expression minus itself has no terms left, and an expression with none is assessed as zero,
-  relying on nothing. If it has divisors, it may instead be refused or have one listed, and it may
-  rely on negligibility.
-- The kept and the set-aside terms add up to the expression, and each reason that's given, for them or
-  for a rough form, is a declared negligibility. That some are kept if any are set aside is checked
-  on every call.
+about calls that return, and assume that the package `big` does its arithmetic correctly. They start
+from an `Expr`, so reading a formula and printing an answer are only tested. Where a rule is "checked
+on every call", the call panics rather than break it.
+- **The true sign is among those given.** That holds for any values that meet the declared signs, the
+  `larger` and `same_size` comparisons, and the negligibilities in `relies_on`, by the given `margin`.
+  Each of those negligibilities is one that was declared. The search for an argument isn't proved, but
+  what it finds is checked on every call, and that check is proved. If the facts can't all be true and
+  were accepted anyway (see Limits), any sign may be given.
+- **A division by zero isn't hidden.** None of those values makes a divisor zero, unless the answer
+  lists a divisor that may be. Then all three signs are left, nothing is set aside and there's no rough
+  form.
+- **Facts are recorded as they were given.** An accepted declaration, narrowing or comparison adds just
+  what was said, and keeps all that was there before. A refused one changes nothing. A comparison is
+  recorded with each name standing for its size, and with both sides multiplied by their bottoms.
+- **`declare` refuses a name only if it's malformed or already declared.** Which names count as
+  malformed is only tested.
+- **Arithmetic is exact.** Adding, subtracting, multiplying, dividing and negating give the exact value
+  wherever there is one, and forget no divisor. That a canceled factor really divides what it's taken
+  from is checked on every call.
+- **So is `power`,** wherever both the base and the power have a value. A power divides by zero just
+  where its base does, or where the base is zero and the exponent is negative. The call is refused just
+  when the exponent is beyond 999 either way.
+- **An expression minus itself is zero.** It has no terms left, and an expression with none is assessed
+  as zero, relying on nothing. If it has a divisor, it may rely on negligibility, be refused, or have a
+  divisor listed and no sign.
+- **Setting terms aside loses none.** The kept and the set-aside terms add up to the expression. That
+  some are kept if any are set aside is checked on every call. That the right ones are set aside isn't
+  proved, and REVIEWS.md has a case where they aren't.
+- **Each reason for a set-aside term or a rough form is a negligibility that was declared.** That it's
+  a good reason, and that the rough form is close, are only tested.
 
 ## What's only tested
-- That formulas and `rough.number` are read as they're written, that answers are printed as they are,
-  and that like terms cancel in whatever order their factors were multiplied.
+- That formulas, with their decimals and `^`, and `rough.number` are read as they're written, that
+  answers are printed as they are, and that like terms cancel in whatever order their factors were
+  multiplied.
 - That circles are refused, and that true comparisons and narrowings aren't. The proofs would allow
   refusing all of them, or none. Drawn sets of claims are tried in every order, and have to be refused
   in all or in none. Those between single terms are compared with a slow model of what's possible.
@@ -189,8 +195,9 @@ can't all be true and were accepted anyway (see Limits), the sign that's given m
   allow refusing or listing them all. That a side's divisors are checked is only tested too.
 - That ratios which each push the same way give their sum's sign, which factors of a ratio are
   canceled, and that a comparison of ratios prints as it was stated.
-- That a positive or negative power gets the same signs as it does written out. Drawn powers have to
-  be the very same expression as their written-out forms.
+- That a positive or negative power gets the same signs as it does written out in parentheses. Drawn
+  powers have to be the very same expression as those forms. Without the parentheses, as in `c*B*B`
+  for `c*B^2`, more or fewer signs may be left open.
 
 ## Limits
 - A sign may be left open that deeper algebra would settle. `(a - b)*(a - b)` is known not to be
