@@ -1,6 +1,8 @@
 // Comparisons that meet end to end, where the small side of one is the large side of the next.
 
-import ./helpers { assess, given, positive, refusal, signs_of, state }
+import random { Rng }
+import rough { Facts, Signs }
+import ./helpers { assess, declare_all, given, positive, refusal, signs_of, state }
 
 const shares: List<Text> = ["a/(a + b)", "c/(c + d)", "e/(e + f)"]
 
@@ -44,4 +46,71 @@ test "a chain runs through a ratio in its middle" {
   state(edit prices, "price > fee + tax; fee + tax > cost/n; cost/n > rival")
   found = assess(prices, "price - rival")
   expect found.signs == :positive and found.questions.is_empty()
+}
+
+// X stands for a quantity that's in no other side. If b and c are 1 and a is tiny, it can give the
+// side any size between a and 1, so any chain of these can be true.
+const forms: List<Text> = [
+  "X", "X*b", "X + a", "0.5*X", "X^2 + a", "1/X", "X/b", "X/c", "(X + a)/b", "X/(b + c)",
+  "(X + a)/(b + c)", "X/(X + b)", "b/(X + c)", "X + a/b", "X + a/(b + c)", "X/(b + c)/(1 + b)",
+  "X/(b + c)^2", "(X/(1 + c))^2", "a/c + X/(1 + b)",
+]
+
+// `symbols` has the relation of each side to the next, which it's at least as large as.
+data Chain { sides: List<Text>, symbols: List<Text> }
+
+fn drawn_chain(edit rng: Rng) -> Chain {
+  var sides =
+    List.filled_by(2 + rng.below(4), at => { forms[rng.below(forms.size)].replace("X", "x{at}") })
+
+  if rng.below(4) == 0 { sides[0] = "0.9" }
+  symbols: List<Text> = List.filled_by(sides.size - 1, _ => [">", ">>", "=", "="][rng.below(4)])
+  Chain { sides, symbols }
+}
+
+fn worded(edit rng: Rng, large: Str, symbol: Str, small: Str) -> Text {
+  if symbol == ">>" { return "{small} << {large}" }
+  if symbol == "=" and rng.below(2) == 0 { return "{small} = {large}" }
+
+  "{large} {symbol} {small}"
+}
+
+fn Chain.claims(self, edit rng: Rng) -> List<Text> {
+  List.filled_by(@symbols.size, at => worded(edit rng, @sides[at], @symbols[at], @sides[at + 1]))
+}
+
+fn in_any_order(edit rng: Rng, take claims: List<Text>) -> Text {
+  rng.shuffle(edit claims)
+  claims.join("; ")
+}
+
+test "one end of any chain minus the other has the sign that the chain forces" (seed: u64) {
+  var rng = random.new(seed), facts = positive("a b c x0 x1 x2 x3 x4")
+  chain = drawn_chain(edit rng)
+  state(edit facts, in_any_order(edit rng, chain.claims(edit rng)))
+
+  (first, last) = (chain.sides[0], chain.sides[chain.symbols.size])
+  forced = if chain.symbols.all(symbol => symbol == "=") { Signs.zero } else { :positive }
+  found = assess(facts, "{first} - ({last})")
+  expect found.signs == forced and signs_of(facts, "{last} - ({first})") == forced.negated()
+  expect chain.symbols.has(">>") or found.relies_on.is_empty()
+}
+
+test "any ring is refused in any order, unless it's all of equal sizes" (seed: u64) {
+  var rng = random.new(seed), facts = Facts.new()
+  declare_all(edit facts, "x0 x1 x2 x3 x4", [Signs.positive, :negative, :nonzero][rng.below(3)])
+  declare_all(edit facts, "a b c", [Signs.positive, :unknown][rng.below(2)])
+
+  // The second leaves each of b and c free to be zero, though their sum isn't.
+  state(edit facts, ["b > 0.5; c > 0.5", "b + c > 0.5"][rng.below(2)])
+  chain = drawn_chain(edit rng)
+  closing = [">", ">>", "=", "="][rng.below(4)]
+  ring = chain.claims(edit rng)
+    + [worded(edit rng, chain.sides[chain.symbols.size], closing, chain.sides[0])]
+
+  said = refusal(facts, in_any_order(edit rng, ring))
+  if said.starts_with("may divide by zero") { return }
+
+  can_be_true = closing == "=" and chain.symbols.all(symbol => symbol == "=")
+  expect if can_be_true { said == "accepted" } else { said.starts_with("circular") }
 }
