@@ -10,12 +10,33 @@ import ./premises { Premises }
 import ./product { Product }
 import ./quantities { Quantities }
 import ./refusal { Refusal }
+import ./routes { Routes }
 import ./search { Search }
 import ./sum { Sum }
 import ./tangle
 
 // Returns why a comparison can't be added to the premises, if it can't.
 internal fn objection(premises: Premises, comparison: Comparison) -> Refusal? {
+  objection_by_search(premises, comparison) else ring_closed_by(premises, comparison)
+}
+
+// Finds a ring of comparisons that meet end to end, and aren't all of equal sizes. Their divisors
+// were known not to be zero when they were declared.
+fn ring_closed_by(premises: Premises, comparison: Comparison) -> Refusal? {
+  routes = Routes(premises, premises.positions())
+  var readings: List<Comparison> = [comparison]
+  if not comparison.is_strict() { readings.push(comparison.turned_round()) }
+  for reading in readings {
+    back = routes.between(reading.stated().small, reading.stated().large) else continue
+    if comparison.is_strict() or back.ends.is_strict() {
+      return :circular(led_by(comparison, back.positions.sorted().map(at => premises.comparisons[at])))
+    }
+  }
+
+  none
+}
+
+fn objection_by_search(premises: Premises, comparison: Comparison) -> Refusal? {
   // Equal sizes can be chained only once they're known not to be zero, so suppose that the
   // comparison is true, and see what that shows not to be.
   claims = premises.stated() + [comparison]

@@ -9,6 +9,14 @@ import ./world { World, scale_clears }
 
 pub type Relation = larger | same_size | dwarfs
 
+// This is also how the ends compare, where two comparisons meet end to end.
+internal table Relation.stronger(self, other: Relation) -> Relation {
+  :dwarfs    | _          => :dwarfs
+  _          | :dwarfs    => :dwarfs
+  :same_size | :same_size => :same_size
+  _          | _          => :larger
+}
+
 // Says that `large` is larger than, the same size as, or dwarfs `small`. On each side a name stands
 // for its quantity's size, so `b + c` is the size of b plus the size of c.
 pub type Comparison {
@@ -86,8 +94,13 @@ pub fn Comparison.large_side(self) -> Expr { expr.of_fraction(@stated().large) }
 
 pub fn Comparison.small_side(self) -> Expr { expr.of_fraction(@stated().small) }
 
-fn Comparison.stated(self) -> Ratios {
+internal fn Comparison.stated(self) -> Ratios {
   @ratios?.value else Ratios { large: Fraction.of(@large), small: Fraction.of(@small) }
+}
+
+internal fn Comparison.divides_by_quantity(self) -> Bool {
+  @ratios is some(ratios)
+    and (ratios.large.divides_by_quantity() or ratios.small.divides_by_quantity())
 }
 
 // Returns the product of those factors of a bottom that both sides were divided by, if there are

@@ -159,6 +159,10 @@ internal fn Fraction.negated(self) -> Fraction {
   Fraction { top: @top.negated(), bottom: @bottom }
 }
 
+internal fn Fraction.divides_by_quantity(self) -> Bool {
+  @bottom.sum.terms.any((product, _) => not product.names.is_empty())
+}
+
 // Whether two fractions are written alike, however they were multiplied out.
 internal fn Fraction.has_terms_of(self, other: Fraction) -> Bool {
   @top.has_terms_of(other.top) and @bottom.has_terms_of(other.bottom)
