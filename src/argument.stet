@@ -6,6 +6,7 @@ import ./check_chain { share_of }
 import ./premises { Premises }
 import ./product { Product }
 import ./ratio { most_bits }
+import ./routes { Route }
 import ./sum { Sum, Term }
 import ./world { World }
 
@@ -14,6 +15,7 @@ internal type Reason =
   | size(Product)            // No size is negative.
   | zero(Product)            // This product has a factor that's declared to be zero.
   | multiple(Size, Product)  // The comparison at this position, times a product.
+  | route(Route, Product)    // What a route says of its ends, times a product.
   | link(Term, Term, Chain)  // The first term is at least as large as the second.
 
 // Shows that a goal isn't negative, because `goal_weight` times the goal is the sum of the reasons'
@@ -45,24 +47,11 @@ internal fn Argument.margin(self) -> Integer? {
 }
 
 internal fn Reason.gap(self, premises: Premises, factor: Integer) -> Sum {
-  claim if self is :multiple(at, by) and at < premises.comparisons.size {
-    every world: World {
-      spec comparison = premises.comparisons[at]
-      spec times = if comparison.relation is :dwarfs { factor.value() } else { 1 }
-      result.value(world) * world.one()
-        == (comparison.large.value(world) - times * comparison.small.value(world)) * by.value(world)
-    }
-  }
-
-  one = Integer.from_int(1)
   match self {
     :size(product) => Sum.of(product)
     :zero(product) => Sum.of(product).negated()
-    :multiple(at, by) => {
-      comparison = premises.comparisons[at]
-      times = if comparison.relation is :dwarfs { factor } else { one }
-      comparison.large.times_term(by, one).minus(comparison.small.times_term(by, times))
-    }
+    :multiple(at, by) => premises.comparisons[at].gap(by, factor)
+    :route(route, by) => route.ends.gap(by, factor)
     :link(large, small, chain) => {
       count = if chain.dwarfs() { small.value.mul(factor) } else { small.value }
       Sum.of(large.key, large.value).minus(Sum.of(small.key, count))
@@ -75,6 +64,7 @@ internal fn Reason.comparisons(self) -> List<Size> {
   match self {
     :size(_) | :zero(_) => []
     :multiple(at, _) => [at]
+    :route(route, _) => route.positions
     :link(_, _, chain) => chain.steps.map(((step, _)) => step.comparison)
   }
 }

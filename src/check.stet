@@ -3,6 +3,8 @@
 import big { Integer }
 import ./argument { Argument, Reason }
 import ./check_chain
+import ./check_route
+import ./comparison { Comparison }
 import ./grounds { Grounds, side_is_a_size, sizes_multiply }
 import ./product { Product }
 import ./quantities { Quantities, signs_of_number }
@@ -162,17 +164,38 @@ fn read_reason(grounds: Grounds, reason: Reason, factor: Integer) -> (Sum, Signs
   signs = match reason {
     :size(product) => grounds.size_signs(product)
     :zero(product) => grounds.size_signs(product).negated()
-    :multiple(at, by) => (try comparison_signs(grounds, at, factor)).times(grounds.size_signs(by))
+    :multiple(at, by) => return read_multiple(grounds, try grounds.comparison(at), by, factor)
+    :route(route, by) =>
+      return read_multiple(grounds, try check_route.ends(grounds, route.positions), by, factor)
     :link(large, small, chain) => {
       times = if chain.dwarfs() { factor } else { Integer.from_int(1) }
       check_chain.link_signs(grounds, large, small, times, chain)
     }
   }
 
-  gap = reason.gap(grounds.premises, factor)
-  prove if reason is :multiple(_, _) {
+  (reason.gap(grounds.premises, factor), signs)
+}
+
+// The same for a comparison that's known to hold, times a product.
+fn read_multiple(
+  grounds: Grounds,
+  comparison: Comparison,
+  by: Product,
+  factor: Integer,
+) -> (Sum, Signs)? {
+  claim if result is some((gap, signs)) {
     every world: World {
-      if grounds.allow(world) { signs.allows(gap.value(world.sizes()) * world.sizes().one()) }
+      if grounds.allow(world) and comparison.holds(world, grounds.margin.value()) {
+        signs.allows(gap.value(world.sizes()))
+      }
+    }
+  }
+
+  signs = (try comparison_signs(comparison, grounds.margin, factor)).times(grounds.size_signs(by))
+  gap = comparison.gap(by, factor)
+  prove every world: World {
+    if grounds.allow(world) and comparison.holds(world, grounds.margin.value()) {
+      signs.allows(gap.value(world.sizes()) * world.sizes().one())
     }
   }
 
@@ -181,12 +204,11 @@ fn read_reason(grounds: Grounds, reason: Reason, factor: Integer) -> (Sum, Signs
 
 // Returns the sign of a comparison's large side less its small one, which is first multiplied by
 // `factor` if it's negligible.
-fn comparison_signs(grounds: Grounds, at: Size, factor: Integer) -> Signs? {
+fn comparison_signs(comparison: Comparison, margin: Integer, factor: Integer) -> Signs? {
   claim if result is some(signs) {
-    at < grounds.premises.comparisons.size and every world: World {
-      spec comparison = grounds.premises.comparisons[at]
+    every world: World {
       spec times = if comparison.relation is :dwarfs { factor.value() } else { 1 }
-      if grounds.allow(world) {
+      if comparison.holds(world, margin.value()) {
         signs.allows(
           comparison.large.value(world.sizes()) - times * comparison.small.value(world.sizes())
         )
@@ -194,7 +216,6 @@ fn comparison_signs(grounds: Grounds, at: Size, factor: Integer) -> Signs? {
     }
   }
 
-  comparison = try grounds.comparison(at)
   prove every world: World { comparison.small.value(world.sizes()) >= 0 } by {
     side_is_a_size(comparison.small, world)
   }
@@ -202,6 +223,6 @@ fn comparison_signs(grounds: Grounds, at: Size, factor: Integer) -> Signs? {
   match comparison.relation {
     :larger => :positive
     :same_size => :zero
-    :dwarfs => if factor.compare(grounds.margin) <= 0 { :positive } else { none }
+    :dwarfs => if factor.compare(margin) <= 0 { :positive } else { none }
   }
 }

@@ -4,6 +4,7 @@ import big { Integer }
 import ./expr { Expr }
 import ./fraction { Fraction }
 import ./polynomial { Polynomial }
+import ./product { Product }
 import ./sum { Sum }
 import ./world { World, scale_clears }
 
@@ -88,6 +89,20 @@ internal fn Comparison.of_ratios(
     small.top.sum.times(large.bottom.sum),
   )
   Comparison { ..multiplied, ratios: Frozen.of(Ratios { large, small }) }
+}
+
+// Returns the large side less the small one, times a product. If the small side is negligible, it's
+// first multiplied by `factor`.
+internal fn Comparison.gap(self, by: Product, factor: Integer) -> Sum {
+  claim every world: World {
+    spec times = if @relation is :dwarfs { factor.value() } else { 1 }
+    result.value(world) * world.one()
+      == (@large.value(world) - times * @small.value(world)) * by.value(world)
+  }
+
+  one = Integer.from_int(1)
+  times = if @relation is :dwarfs { factor } else { one }
+  @large.times_term(by, one).minus(@small.times_term(by, times))
 }
 
 pub fn Comparison.large_side(self) -> Expr { expr.of_fraction(@stated().large) }

@@ -6,12 +6,21 @@
 import ./comparison { Comparison, Relation }
 import ./fraction { Fraction }
 import ./premises { Premises }
+import ./sum { Sum }
 
 // The comparisons at some positions, in order, and what they say of the first and the last side.
 internal data Route { positions: List<Size>, ends: Comparison }
 
 // `exits` has the position of each comparison in which it's the large side, and the small side.
-data Side { fraction: Fraction, exits: List<(Size, Text)> = [] }
+data Side { is_ratio: Bool, names: Set<Text>, exits: List<(Size, Text)> = [] }
+
+// Here a side isn't a ratio if it only divides by a number.
+fn Side.new(fraction: Fraction) -> Side {
+  Side {
+    is_ratio: fraction.divides_by_quantity(),
+    names: Set.of(fraction.top.sum.names() + fraction.bottom.sum.names()),
+  }
+}
 
 // The sides, by how they print.
 internal type Routes { premises: read Premises, sides: Map<Text, Side> = Map() }
@@ -25,8 +34,8 @@ internal fn Routes.new(premises: Premises, usable: [Size]) -> Routes {
   for at in usable {
     stated = premises.comparisons[at].stated()
     small = "{stated.small}"
-    _ = routes.sides.get_or_insert(small, Side { fraction: stated.small })
-    routes.sides.get_or_insert("{stated.large}", Side { fraction: stated.large })
+    _ = routes.sides.get_or_insert(small, Side(stated.small))
+    routes.sides.get_or_insert("{stated.large}", Side(stated.large))
       .exits
       .push((at, small))
   }
@@ -39,14 +48,54 @@ internal fn Routes.between(self, large: Fraction, small: Fraction) -> Route? {
   start = "{large}"
   if not @sides.has(start) { return none }
 
-  @route(try @walk(start).get("{small}"))
+  @route(try @walk(start, is_bridge: false).get("{small}"))
+}
+
+// Returns the routes that run only through ratios, between two sides that aren't ratios. With
+// these, adding up comparisons can cross any ratio.
+internal fn Routes.bridges(self) -> List<Route> {
+  var bridges = List<Route>()
+  for start, side in @sides {
+    if side.is_ratio { continue }
+
+    for end, way in @walk(start, is_bridge: true) {
+      if way.positions.size > 1 and end != start and not @sides[end].is_ratio {
+        bridges.push(@route(way))
+      }
+    }
+  }
+
+  bridges
+}
+
+// Returns the routes that begin or end at a ratio, and whose ends have all of a sum's quantities.
+internal fn Routes.about(self, sum: Sum) -> List<Route> {
+  var routes = List<Route>()
+  if @sides.is_empty() { return routes }
+
+  names = Set.of(sum.names()).keys()
+  for start, first in @sides {
+    rest = names.filter(name => not first.names.has(name))
+    ends = @sides.filter_map((end, last) => {
+      is_wanted = (first.is_ratio or last.is_ratio) and rest.all(name => last.names.has(name))
+      if is_wanted and end != start { some(end) } else { none }
+    })
+
+    if ends.is_empty() { continue }
+
+    ways = @walk(start, is_bridge: false)
+    for end in ends { routes.push(@route(ways.get(end) else continue)) }
+  }
+
+  routes
 }
 
 // The comparisons that lead down to a side, and how the first side compares with it.
 data Way { positions: List<Size> = [], relation: Relation = :same_size }
 
 // Returns the strongest way down to each side that can be reached. It's the shortest of those.
-fn Routes.walk(self, start: Text) -> Map<Text, Way> {
+// A bridge goes no further than the first side that isn't a ratio.
+fn Routes.walk(self, start: Text, is_bridge: Bool) -> Map<Text, Way> {
   var ways = Map<Text, Way>(), waiting = Deque<(Text, Way)>()
   waiting.push_back((start, Way {}))
   while waiting.pop_front() is some((side, way)) {
@@ -56,7 +105,7 @@ fn Routes.walk(self, start: Text) -> Map<Text, Way> {
 
       longer = Way { positions: way.positions + [at], relation }
       ways[next] = longer
-      waiting.push_back((next, longer))
+      if not is_bridge or @sides[next].is_ratio { waiting.push_back((next, longer)) }
     }
   }
 

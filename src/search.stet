@@ -8,9 +8,11 @@ import ./argument { Argument, Reason }
 import ./balance
 import ./bounds
 import ./chains { Chains }
+import ./comparison { Comparison }
 import ./grounds { Grounds, Nonzero }
 import ./premises { Premises }
 import ./product { Product }
+import ./routes { Route, Routes }
 import ./sum { Sum, Term, once }
 import ./tangle
 
@@ -18,6 +20,8 @@ internal type Search {
   internal readonly premises: read Premises,
   grounds: Grounds,
   chains: Chains,
+  routes: Routes,
+  bridges: List<Route>,
 
   // The comparisons that say more than plain chains can use, such as those with sums or numbers,
   // and the quantities that comparisons join to one.
@@ -60,12 +64,15 @@ internal fn Search.new(premises: Premises, usable: [Size]) -> Search {
   joined_beyond = Set.of(tangle.joined_to(beyond, claims).flat_map(stated => stated.names()))
 
   chains = Chains(premises, usable)
+  routes = Routes(premises, usable.filter(at => has_nonzero_bottoms(premises, at)))
   grounds = Grounds { premises, relied_on: copy usable, margin: Integer.from_int(1) }
   nonzero = grounds.nonzero(Product.one())
   Search {
     premises,
     grounds,
     chains,
+    bridges: routes.bridges(),
+    routes,
     beyond_chains,
     joined_beyond,
     multiplied,
@@ -73,6 +80,13 @@ internal fn Search.new(premises: Premises, usable: [Size]) -> Search {
     nonzero,
     nonzero_by,
   }
+}
+
+// Whether the declared signs show that, so that a route needn't cite anything else.
+fn has_nonzero_bottoms(premises: Premises, at: Size) -> Bool {
+  ratios = premises.comparisons[at].ratios else return true
+  not premises.quantities.side_may_be_zero(ratios.large.bottom.sum)
+    and not premises.quantities.side_may_be_zero(ratios.small.bottom.sum)
 }
 
 // Returns an argument that the goal isn't negative, and if possible that it isn't zero either.
@@ -142,6 +156,7 @@ internal fn Search.exact_zeros(edit self, goal: Sum) -> List<Sum> {
       :size(_) => false
       :zero(_) => true
       :multiple(at, _) => not @premises.comparisons[at].is_strict()
+      :route(route, _) => not route.ends.is_strict()
       :link(large, small, chain) =>
         not chain.is_strict and @chains.find(small.key, large.key) is not none
     }
@@ -229,7 +244,7 @@ fn Search.is_linear(self, goal: Sum) -> Bool {
 }
 
 // Returns each comparison that's beyond chains, both as it stands and, if that could help,
-// multiplied to match a term of the goal.
+// multiplied to match a term of the goal. So is each bridge, and any other route is as it stands.
 fn Search.multiples(self, goal: Sum) -> List<Reason> {
   if @is_linear(goal) {
     return @beyond_chains.map(at => :multiple(at, Product.one()))
@@ -237,18 +252,34 @@ fn Search.multiples(self, goal: Sum) -> List<Reason> {
 
   var reasons = List<Reason>()
   for at in @beyond_chains {
-    comparison = @premises.comparisons[at]
-    var multipliers = Set.of([Product.one()])
-    for own in comparison.large.terms.keys() + comparison.small.terms.keys() {
-      for product, _ in goal.terms {
-        if product.without(own) is some(by) { multipliers.add(by) }
-      }
-    }
+    for by in multipliers(@premises.comparisons[at], goal) { reasons.push(:multiple(at, by)) }
+  }
 
-    for by in multipliers { reasons.push(:multiple(at, by)) }
+  if @is_plain(goal) { return reasons }
+
+  for bridge in @bridges {
+    for by in multipliers(bridge.ends, goal) { reasons.push(:route(bridge, by)) }
+  }
+
+  for route in @routes.about(goal) {
+    gap = (copy route.ends.large).minus(route.ends.small)
+    if route.positions.size > 1 and gap.terms.all((product, _) => goal.terms.has(product)) {
+      reasons.push(:route(route, Product.one()))
+    }
   }
 
   reasons
+}
+
+fn multipliers(comparison: Comparison, goal: Sum) -> Set<Product> {
+  var found = Set.of([Product.one()])
+  for own in comparison.large.terms.keys() + comparison.small.terms.keys() {
+    for product, _ in goal.terms {
+      if product.without(own) is some(by) { found.add(by) }
+    }
+  }
+
+  found
 }
 
 // Returns the reasons that bear on a goal.
@@ -339,6 +370,7 @@ fn Search.strict_unless_zero(self, reason: Reason) -> Product? {
     :size(product) => product
     :zero(_) => none
     :multiple(at, by) => if @premises.comparisons[at].is_strict() { by } else { none }
+    :route(route, by) => if route.ends.is_strict() { by } else { none }
     :link(large, _, chain) => if chain.is_strict and not large.value.is_zero() {
       large.key
     } else {
