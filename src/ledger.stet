@@ -9,6 +9,7 @@ import ./fraction { Fraction }
 import ./polynomial { Polynomial }
 import ./premises { Premises }
 import ./refusal { Refusal }
+import ./routes { Routes }
 import ./steps { Step }
 import ./sum { Sum }
 import ./verdict { Reliance, Verdict }
@@ -250,19 +251,25 @@ fn Ledger.of_top(self, fraction: Fraction) -> Verdict fails Refusal {
     every world: World { result.allows(@premises, world, fraction.top.value(world)) }
   }
 
-  var found = verdict.of(@premises, fraction.top), tried = List<Sum>()
-  for comparison in @premises.comparisons {
+  var found = verdict.of(@premises, fraction.top)
+  if found.signs.is_definite() { return found }
+
+  for divisor in @canceled_divisors(fraction) {
     invariant every world: World { found.allows(@premises, world, fraction.top.value(world)) }
 
-    if found.signs.is_definite() { break }
-
-    divisor = Polynomial { sum: comparison.shared_divisor(fraction.bottom) else continue }
-    if tried.has(divisor.sum) { continue }
-
-    tried.push(divisor.sum)
-    second = verdict.by_way_of(@premises, fraction.top, divisor) else continue
+    second = verdict.by_way_of(@premises, fraction.top, Polynomial { sum: divisor }) else continue
     found = found.with_second(second, @given)
+    if found.signs.is_definite() { break }
   }
 
   found
+}
+
+// Returns what may have canceled from a top, if it's the difference of sides that were compared.
+fn Ledger.canceled_divisors(self, fraction: Fraction) -> List<Sum> {
+  shared = @premises.comparisons.filter_map(stated => stated.shared_divisor(fraction.bottom))
+  by_routes = Routes(@premises, @premises.positions()).canceled_from(fraction.top.sum)
+  var divisors = List<Sum>()
+  for divisor in shared + by_routes { divisors.push_unique(divisor) }
+  divisors
 }

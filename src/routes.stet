@@ -4,8 +4,10 @@
 // then multiplied by its bottoms, and no longer has anything in common with the next.
 
 import ./comparison { Comparison, Relation }
+import ./division
 import ./fraction { Fraction }
 import ./premises { Premises }
+import ./product { Product }
 import ./sum { Sum }
 
 // The comparisons at some positions, in order, and what they say of the first and the last side.
@@ -88,6 +90,20 @@ internal fn Routes.about(self, sum: Sum) -> List<Route> {
   }
 
   routes
+}
+
+// Returns what a top has to be multiplied by to be the difference of a route's ends, once they're
+// multiplied by their bottoms. That's what cancels when one end is taken from the other.
+internal fn Routes.canceled_from(self, top: Sum) -> List<Sum> {
+  if @sides.is_empty() or top.is_zero() { return [] }
+
+  // The top may have a number in it that the ends don't.
+  number = Sum.of(Product.one(), division.common_term(top).terms.values()[0])
+  plain = division.exactly(top, number) else panic("each term has the factor")
+  @about(top).filter_map(route => {
+    quotient = try division.exactly((copy route.ends.large).minus(route.ends.small), plain)
+    if quotient.names().is_empty() { none } else { some(quotient) }
+  })
 }
 
 // The comparisons that lead down to a side, and how the first side compares with it.

@@ -2,7 +2,7 @@
 
 import random { Rng }
 import rough { Facts, Signs }
-import ./helpers { assess, declare_all, given, positive, refusal, signs_of, state }
+import ./helpers { assess, declare_all, given, positive, refusal, signs_of, state, texts }
 
 const shares: List<Text> = ["a/(a + b)", "c/(c + d)", "e/(e + f)"]
 
@@ -113,4 +113,33 @@ test "any ring is refused in any order, unless it's all of equal sizes" (seed: u
 
   can_be_true = closing == "=" and chain.symbols.all(symbol => symbol == "=")
   expect if can_be_true { said == "accepted" } else { said.starts_with("circular") }
+}
+
+test "a chain through a ratio counts in a longer formula, and in a circle that adds up" {
+  facts = given("a > d/(b + c); d/(b + c) > 3")
+  expect signs_of(facts, each("a - 2", "a - 3 + e", "f*(a - 3)", "(a - 3)/(e + f)")) == :positive
+  expect signs_of(facts, "a - 4") == :unknown
+  expect refusal(facts, "2 > a").starts_with("circular")
+}
+
+test "a chain lists the negligibility that it leans on, with the margin that it needs" {
+  facts = given("a/(a + b) > c/(c + d); e/(e + f) << c/(c + d)")
+  found = assess(facts, "a/(a + b) - 1000*e/(e + f)")
+  expect found.signs == :positive and found.margin.to_int() == 1000
+  expect texts(found.relies_on) == ["e/(|e| + |f|) is negligible beside c/(|c| + |d|)"]
+}
+
+test "a chain is of sizes, so its ends' signs still count" {
+  var facts = positive("b c d")
+  declare_all(edit facts, "a", :negative)
+  declare_all(edit facts, "x", :unknown)
+  state(edit facts, "a > d/(b + c); x > d/(b + c); d/(b + c) > 3")
+  expect signs_of(facts, "a + 3") == :negative and signs_of(facts, "x - 3") == :nonzero
+}
+
+test "what's kept doesn't go the other way, where it takes a canceled divisor to see that" {
+  facts = given("a/(d + e) > b/(d + e); (b + c)/(d + e) > a/(d + e); c << a")
+  found = assess(facts, "a - b - c")
+  expect found.signs == :negative and found.set_aside.is_empty()
+  expect signs_of(facts, "a - b") == :positive
 }
