@@ -1,5 +1,6 @@
 // Large terms that cancel once quantities are replaced by what they're the same size as.
 
+import random { Rng }
 import rough { Facts }
 import ./helpers { assess, positive, signs_of, state, texts }
 
@@ -43,4 +44,51 @@ test "a small term is kept when the large ones are equal by several replacements
     stated("area w h a b c d e", "area = w*h; w = a + b; h = c + d; e << area"),
     "area - (a + b)*(c + d) + e",
   )
+}
+
+// P and Q stand for two different quantities.
+const forms: List<Text> = [
+  "P", "2*P", "P/3", "P + Q", "1 + P", "P*Q", "P/Q", "(P + 1)/Q", "P/(1 + Q)", "P/(P + Q)",
+  "P^2 + Q^2", "(1 + P)^2",
+]
+
+fn drawn_side(edit rng: Rng, names: [Str]) -> Text {
+  first = rng.below(names.size)
+  second = (first + 1 + rng.below(names.size - 1)) % names.size
+  "({forms[rng.below(forms.size)].replace("P", names[first]).replace("Q", names[second])})"
+}
+
+fn equal(edit rng: Rng, first: Str, second: Str) -> Text {
+  if rng.below(2) == 0 { "{first} = {second}" } else { "{second} = {first}" }
+}
+
+// Returns facts, a product that dwarfs t, and what that becomes when quantities are replaced.
+fn drawn_replacement(edit rng: Rng) -> (Facts, Text, Text) {
+  (of_x, of_y) = (drawn_side(edit rng, ["y", "a"]), drawn_side(edit rng, ["a", "b", "c"]))
+  var claims: List<Text> = [equal(edit rng, "x", of_x), equal(edit rng, "y", of_y)]
+  var replacements: List<Text> = [of_x, of_x.replace("y", of_y)]
+
+  // Something else may be the same size as x too, directly or along a chain.
+  if rng.below(2) == 0 {
+    other = drawn_side(edit rng, ["u", "v"])
+    claims.push(equal(edit rng, other, if rng.below(2) == 0 { "x" } else { of_x }))
+    replacements.push(other)
+  }
+
+  large = ["x", "x*x", "x*y", "x*b"][rng.below(4)]
+  var replaced = ""
+  for c in large.chars {
+    replaced.add(if c == 'x' { replacements[rng.below(replacements.size)] } else { "{c}" })
+  }
+
+  claims.push("t << {large}")
+  rng.shuffle(edit claims)
+  (stated("x y a b c u v t", claims.join("; ")), large, replaced)
+}
+
+test "a small term is kept just when the large ones come to zero by replacing" (seed: u64) {
+  var rng = random.new(seed)
+  (facts, large, replaced) = drawn_replacement(edit rng)
+  expect_all_kept(facts, "{large} - {replaced} + t")
+  expect not set_aside(facts, "2*{large} - {replaced} + t").is_empty()
 }
