@@ -56,7 +56,9 @@ fn joined(grounds: Grounds, first: Comparison, second: Comparison) -> Comparison
 // Whether one sum times another is a third times a fourth.
 fn are_equal(a: Sum, b: Sum, c: Sum, d: Sum) -> Bool {
   claim if result {
-    every world: World { a.value(world) * b.value(world) == c.value(world) * d.value(world) }
+    every world: World {
+      a.value(world) * b.value(world) == c.value(world) * d.value(world)
+    }
   }
 
   a.times(b).minus(c.times(d)).is_zero()

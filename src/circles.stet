@@ -29,7 +29,9 @@ fn ring_closed_by(premises: Premises, comparison: Comparison) -> Refusal? {
   for reading in readings {
     back = routes.between(reading.stated().small, reading.stated().large) else continue
     if comparison.is_strict() or back.ends.is_strict() {
-      return :circular(led_by(comparison, back.positions.sorted().map(at => premises.comparisons[at])))
+      return :circular(
+        led_by(comparison, back.positions.sorted().map(at => premises.comparisons[at]))
+      )
     }
   }
 

@@ -70,3 +70,15 @@ fn narrow_to_divide(edit product: Product, edit count: Nat, sum: Sum) {
     count = count.gcd(own_count.magnitude)
   }
 }
+
+// Returns the largest number that divides every term of both sums.
+internal fn common_number(first: Sum, second: Sum = Sum.zero()) -> Integer {
+  common_term(first, second).terms.values()[0]
+}
+
+internal fn by_number(sum: Sum, number: Integer) -> Sum {
+  exactly(sum, Sum.of(Product.one(), number)) else panic("each term has the factor")
+}
+
+// Returns a sum with the largest number that divides every term divided out.
+internal fn without_number(sum: Sum) -> Sum { by_number(sum, common_number(sum)) }

@@ -64,6 +64,15 @@ internal fn Product.times(self, other: Product) -> Product {
   Product { names }
 }
 
+internal fn Product.power(name: Str, degree: Size) -> Product {
+  Product { names: List.filled(degree, "{name}") }
+}
+
+// How many times a name is a factor.
+internal fn Product.degree(self, name: Str) -> Size {
+  @names.partition_point(own => own <= name) - @names.partition_point(own => own < name)
+}
+
 // Returns what's left when a factor is divided out, or none if it isn't a factor.
 internal fn Product.without(self, factor: Product) -> Product? {
   var names = copy @names

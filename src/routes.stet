@@ -7,7 +7,6 @@ import ./comparison { Comparison, Relation }
 import ./division
 import ./fraction { Fraction }
 import ./premises { Premises }
-import ./product { Product }
 import ./sum { Sum }
 
 // The comparisons at some positions, in order, and what they say of the first and the last side.
@@ -37,9 +36,7 @@ internal fn Routes.new(premises: Premises, usable: [Size]) -> Routes {
     stated = premises.comparisons[at].stated()
     small = "{stated.small}"
     _ = routes.sides.get_or_insert(small, Side(stated.small))
-    routes.sides.get_or_insert("{stated.large}", Side(stated.large))
-      .exits
-      .push((at, small))
+    routes.sides.get_or_insert("{stated.large}", Side(stated.large)).exits.push((at, small))
   }
 
   routes
@@ -98,8 +95,7 @@ internal fn Routes.canceled_from(self, top: Sum) -> List<Sum> {
   if @sides.is_empty() or top.is_zero() { return [] }
 
   // The top may have a number in it that the ends don't.
-  number = Sum.of(Product.one(), division.common_term(top).terms.values()[0])
-  plain = division.exactly(top, number) else panic("each term has the factor")
+  plain = division.without_number(top)
   @about(top).filter_map(route => {
     quotient = try division.exactly((copy route.ends.large).minus(route.ends.small), plain)
     if quotient.names().is_empty() { none } else { some(quotient) }

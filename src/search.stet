@@ -12,6 +12,7 @@ import ./comparison { Comparison }
 import ./grounds { Grounds, Nonzero }
 import ./premises { Premises }
 import ./product { Product }
+import ./replacing
 import ./routes { Route, Routes }
 import ./sum { Sum, Term, once }
 import ./tangle
@@ -164,16 +165,15 @@ internal fn Search.exact_zeros(edit self, goal: Sum) -> List<Sum> {
     if is_exact { zeros.push(reason.gap(@premises, one)) }
   }
 
-  zeros + @equal_terms(goal)
+  // The reasons miss nothing about sums of quantities, or about plain products.
+  if @is_linear(goal) or @is_plain(goal) { return zeros }
+
+  zeros + @equal_terms(goal) + replacing.zeros(@premises, goal)
 }
 
 // Returns the differences of opposed terms that multiplying with numbers shows to be equal.
 fn Search.equal_terms(self, goal: Sum) -> List<Sum> {
-  if @is_linear(goal)
-      or @is_plain(goal)
-      or @beyond_chains.all(at => @premises.comparisons[at].is_strict()) {
-    return []
-  }
+  if @beyond_chains.all(at => @premises.comparisons[at].is_strict()) { return [] }
 
   var zeros = List<Sum>()
   for down in added_terms(goal.negated()) {

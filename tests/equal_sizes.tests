@@ -2,7 +2,7 @@
 
 import random { Rng }
 import rough { Facts }
-import ./helpers { assess, positive, signs_of, state, texts }
+import ./helpers { assess, declare_all, positive, signs_of, state, texts }
 
 fn stated(names: Str, comparisons: Str) -> Facts {
   var facts = positive(names)
@@ -46,16 +46,49 @@ test "a small term is kept when the large ones are equal by several replacements
   )
 }
 
+test "terms cancel by their sizes, where their signs oppose them" {
+  var facts = positive("r fee")
+  declare_all(edit facts, "g", :negative)
+  declare_all(edit facts, "swing", :nonzero)
+  state(edit facts, "g = 1 + r; fee << 1")
+  expect_all_kept(facts, each("g^3 + (1 + r)^3 + fee", "swing*(g^4 - (1 + r)^4 + fee)"))
+  expect set_aside(facts, "g^3 - (1 + r)^3 + fee") == ["fee"]
+}
+
+test "a quantity that's declared in terms of itself is replaced too" {
+  facts = stated("a b c t", "a = b + c; b = a*a; t << b^3")
+  expect_all_kept(facts, "b^3 - (b + c)^6 + t")
+}
+
+test "a long run of replacements isn't multiplied out to see that nothing cancels" {
+  var facts = positive(List.filled_by(25, n => "x{n} r{n}").join(" ") + " t")
+  step = each("A = B*B", "A = B*(1 + R)")
+  for n in 0..24 {
+    state(edit facts, step.replace("A", "x{n}").replace("B", "x{n + 1}").replace("R", "r{n}"))
+  }
+
+  state(edit facts, "t << x0")
+  expect set_aside(facts, "x0 - x24 + t") == ["t"]
+}
+
+test "a small term is kept where the equal sizes are too knotted to tell" {
+  facts = stated("g h r s fee", "g = 1 + r + s; h = 1 + r + s*s; s = 2*r*r; fee << 1")
+  expect_all_kept(facts, "g^200 - h^200 + fee")
+}
+
 // P and Q stand for two different quantities.
 const forms: List<Text> = [
   "P", "2*P", "P/3", "P + Q", "1 + P", "P*Q", "P/Q", "(P + 1)/Q", "P/(1 + Q)", "P/(P + Q)",
   "P^2 + Q^2", "(1 + P)^2",
 ]
 
-fn drawn_side(edit rng: Rng, names: [Str]) -> Text {
+// These can be any size, so a claim that one is the same size as something can always be true.
+const free_forms: List<Text> = ["2*P", "P + Q", "P*Q", "(P + 1)/Q", "P/(1 + Q)", "P^2 + Q^2"]
+
+fn drawn_side(edit rng: Rng, names: [Str], choices: [Text] = forms) -> Text {
   first = rng.below(names.size)
   second = (first + 1 + rng.below(names.size - 1)) % names.size
-  "({forms[rng.below(forms.size)].replace("P", names[first]).replace("Q", names[second])})"
+  "({choices[rng.below(choices.size)].replace("P", names[first]).replace("Q", names[second])})"
 }
 
 fn equal(edit rng: Rng, first: Str, second: Str) -> Text {
@@ -70,7 +103,7 @@ fn drawn_replacement(edit rng: Rng) -> (Facts, Text, Text) {
 
   // Something else may be the same size as x too, directly or along a chain.
   if rng.below(2) == 0 {
-    other = drawn_side(edit rng, ["u", "v"])
+    other = drawn_side(edit rng, ["u", "v"], free_forms)
     claims.push(equal(edit rng, other, if rng.below(2) == 0 { "x" } else { of_x }))
     replacements.push(other)
   }
