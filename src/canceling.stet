@@ -8,26 +8,55 @@ import ./quantities { Quantities }
 import ./search { Search }
 import ./sum { Sum, Term }
 
-// Returns a sum's terms, less those that are known to cancel completely.
-internal fn uncanceled(edit search: Search, sum: Sum) -> Sum {
+// What's left of a sum, once all that's known to cancel has.
+internal type Leftover { groups: List<Group> }
+
+// Two terms are known to be opposed only if the same unknown signs bear on both. `left` is a
+// multiple of what's left of some such terms, as sizes.
+data Group { left: Sum, zeros: List<Sum> }
+
+internal fn of(edit search: Search, sum: Sum) -> Leftover {
   claim identical(search.premises, old search.premises)
 
-  if not search.premises.comparisons.any(comparison => not comparison.is_strict()) { return sum }
+  if not search.premises.comparisons.any(comparison => not comparison.is_strict()) {
+    return Leftover { groups: [Group { left: sum, zeros: [] }] }
+  }
 
-  // Two terms are known to be opposed only if the same unknown signs bear on both.
   quantities = search.premises.quantities
-  var left = Sum.zero()
+  var groups = List<Group>()
   for _, terms in sum.terms.entry_list().group_by(term => quantities.two_way_factors(term.key)) {
     var pushes = Sum.zero()
     for term in terms { pushes.add_term(term.key, push_of(term, quantities)) }
 
-    rest = without_zeros(pushes, search.exact_zeros(pushes))
-    for term in terms {
-      if rest.terms.has(term.key) { left.add_term(term.key, term.value) }
-    }
+    var group = Group { zeros: search.exact_zeros(pushes), left: pushes }
+    _ = group.cancel([])
+    groups.push(group)
+  }
+
+  Leftover { groups }
+}
+
+// Returns the terms of the original sum that haven't canceled completely.
+internal fn Leftover.terms_of(self, sum: Sum) -> Sum {
+  var left = Sum.zero()
+  for product, count in sum.terms {
+    if @groups.any(group => group.left.terms.has(product)) { left.add_term(product, count) }
   }
 
   left
+}
+
+// Replaces the large terms that come to a mix of some small ones. Returns whether there were any.
+internal fn Leftover.cancel_down_to(edit self, small: [Product]) -> Bool {
+  var has_changed = false
+  for edit group in @groups {
+    if group.cancel(small) {
+      _ = group.cancel([])
+      has_changed = true
+    }
+  }
+
+  has_changed
 }
 
 // Returns how many times its product's size a term is, if each unknown sign is positive.
@@ -36,15 +65,19 @@ internal fn push_of(term: Term, quantities: Quantities) -> Integer {
   if flips % 2 == 0 { term.value } else { term.value.neg() }
 }
 
-// Takes out each share of the terms that adds up to a mix of the zeros. Returns a multiple of
-// what's left, so that the counts stay whole.
-fn without_zeros(take sum: Sum, zeros: [Sum]) -> Sum {
-  either_way = zeros + zeros.map(zero => zero.negated())
-  var left = sum
+// Takes out each share of the other terms that adds up to a mix of the zeros and the small
+// products, and puts in those products instead. Returns whether there was any.
+fn Group.cancel(edit self, small: [Product]) -> Bool {
+  if @zeros.is_empty() { return false }
+
+  stand_ins = either_way(small.map(product => Sum.of(product)))
+  zeros = either_way(@zeros)
+  var has_changed = false
   loop {
-    terms = left.terms.entry_list()
-    sums = terms.map(term => Sum.of(term.key, term.value)) + copy either_way
-    shares = balance.weights(sums, List.filled_by(terms.size, at => at)) else return left
+    terms = @left.terms.entry_list().filter(term => not small.has(term.key))
+    sums = terms.map(term => Sum.of(term.key, term.value)) + copy stand_ins
+    shares =
+      balance.weights(sums + zeros, List.filled_by(terms.size, at => at)) else return has_changed
 
     // The term with the largest share is used up.
     var whole = Integer.from_int(0)
@@ -52,9 +85,10 @@ fn without_zeros(take sum: Sum, zeros: [Sum]) -> Sum {
       if share.compare(whole) > 0 { whole = share }
     }
 
-    left = Sum.zero()
-    for at, term in terms {
-      left.add_term(term.key, term.value.mul(whole.sub(shares[at])))
-    }
+    @left = @left.times_number(whole)
+    for at, sum in sums { @left = (copy @left).minus(sum.times_number(shares[at])) }
+    has_changed = true
   }
 }
+
+fn either_way(sums: [Sum]) -> List<Sum> { sums + sums.map(sum => sum.negated()) }

@@ -127,8 +127,25 @@ fn reasons_for_dwarfed(edit search: Search, sum: Sum) -> Map<Product, List<Compa
   claim identical(search.premises, old search.premises)
   claim every _, because in result { explains(because, search.premises.comparisons) }
 
+  var leftover = canceling.of(edit search, sum)
+  var reasons = dwarfed_by(edit search, sum, leftover.terms_of(sum))
+
+  // Large terms that come to no more than the dwarfed ones can't dwarf them after all. Each round
+  // leaves smaller terms to do the dwarfing.
+  for _ in 0..sum.terms.size {
+    if reasons.is_empty() or not leftover.cancel_down_to(reasons.keys()) { break }
+
+    reasons = dwarfed_by(edit search, sum, leftover.terms_of(sum))
+  }
+
+  reasons
+}
+
+fn dwarfed_by(edit search: Search, sum: Sum, uncanceled: Sum) -> Map<Product, List<Comparison>> {
+  claim identical(search.premises, old search.premises)
+  claim every _, because in result { explains(because, search.premises.comparisons) }
+
   factor = search.ample_factor(sizes_of(sum))
-  uncanceled = canceling.uncanceled(edit search, sum)
   sizes = sizes_of(uncanceled)
   large = large_term(edit search, uncanceled)
   var reasons = Map<Product, List<Comparison>>()

@@ -46,6 +46,16 @@ test "a small term is kept when the large ones are equal by several replacements
   )
 }
 
+test "what's left is kept, even if it's like one of the terms that cancel" {
+  facts = stated("g r t", "g = 1 + r; r << 1; t = r")
+  (left, kept) = each(("t", "t"), ("r", "2*r"), ("5*r", "2*r"), ("r*r", "2*r*r"))
+  found = assess(facts, "g^3 - (1 + r)^3 + {left}")
+  expect "{found.kept}".replace(" - ", " + ").split_text(" + ").has(kept)
+
+  // These large terms only nearly cancel, since r*r isn't all that they come to.
+  expect set_aside(facts, "g - 1 + r*r") == ["r*r"]
+}
+
 test "terms cancel by their sizes, where their signs oppose them" {
   var facts = positive("r fee")
   declare_all(edit facts, "g", :negative)
