@@ -73,3 +73,9 @@ test "divisors may be nested forty deep" {
 test "the payment on a loan of two hundred months is weighed" {
   expect assess(positive("P r"), "P*r/(1 - (1 + r)^-200) - P*r").signs == :positive
 }
+
+test "five years' growth is bounded from both sides" {
+  var facts = positive("r")
+  state(edit facts, each("(1 + r)^60 > 2; 3 > (1 + r)^60", "3 > (1 + r)^60; (1 + r)^60 > 2"))
+  expect state(edit facts, "(1 + r)^60 > 4") fails :circular(_)
+}
