@@ -79,3 +79,19 @@ test "five years' growth is bounded from both sides" {
   state(edit facts, each("(1 + r)^60 > 2; 3 > (1 + r)^60", "3 > (1 + r)^60; (1 + r)^60 > 2"))
   expect state(edit facts, "(1 + r)^60 > 4") fails :circular(_)
 }
+
+test "any large power is bounded from both sides, and can't then be put outside" (seed: u64) {
+  var rng = random.new(seed), facts = positive("r s P")
+  form = ["(1 + r)^N", "(1 + r/12)^N", "P*(1 + r)^N", "(1 + r)^N + s", "(r + s)^N"][rng.below(5)]
+  power = form.replace("N", "{48 + rng.below(25)}")
+  low = 2 + rng.below(100)
+  high = "{low}{[".001", ".5", "0"][rng.below(3)]}"
+  var claims: List<Text> = [
+    "{power} > {low}",
+    "{high} > {power}",
+    ["", "2 > r", "s > r"][rng.below(3)],
+  ]
+  rng.shuffle(edit claims)
+  state(edit facts, claims.join("; "))
+  expect state(edit facts, "{power} > {high}") fails :circular(_)
+}
