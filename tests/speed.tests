@@ -1,7 +1,7 @@
 // No kind of comparison should keep a user waiting. What fails these tests is their time limit.
 
 import random
-import rough
+import rough { Facts }
 import ./helpers { assess, given, positive, state }
 
 test "a sum of forty terms is weighed, however they're related" {
@@ -94,4 +94,27 @@ test "any large power is bounded from both sides, and can't then be put outside"
   rng.shuffle(edit claims)
   state(edit facts, claims.join("; "))
   expect state(edit facts, "{power} > {high}") fails :circular(_)
+}
+
+// Returns the facts about all but the last of some prices and their weights, and their average.
+fn weighted_average(count: Size, low: Str, high: Str) -> (List<Text>, Text) {
+  claims = List.filled_by(count - 1, n => "{high} > p{n + 1}; p{n + 1} > {low}")
+    + List.filled_by(count - 1, n => "100 > q{n + 1}; q{n + 1} > 2")
+  top = List.filled_by(count, n => "p{n + 1}*q{n + 1}").join(" + ")
+  (claims, "({top})/({List.filled_by(count, n => "q{n + 1}").join(" + ")})")
+}
+
+fn prices() -> Facts {
+  positive(List.filled_by(12, n => "p{n + 1} q{n + 1}").join(" "))
+}
+
+test "an average of twelve prices is weighed, whether or not one weight is negligible" {
+  (claims, average) = weighted_average(12, low: "1", high: "5")
+  is_negligible = each(true, false)
+  var facts = prices()
+  state(edit facts, claims.join("; "))
+  state(edit facts, "5 > p12; {if is_negligible { "q12 << q1" } else { "q1 > q12" }}")
+  found = assess(facts, "{average} - 5")
+  expect found.signs == :negative and found.relies_on.is_empty()
+  expect found.set_aside.size == if is_negligible { 2 } else { 0 }
 }
