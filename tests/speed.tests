@@ -118,3 +118,17 @@ test "an average of twelve prices is weighed, whether or not one weight is negli
   expect found.signs == :negative and found.relies_on.is_empty()
   expect found.set_aside.size == if is_negligible { 2 } else { 0 }
 }
+
+test "an average of prices is weighed, whatever its bounds and whatever is negligible" {
+  var rng = random.new(u64(each(0..6))), facts = prices()
+  (low, high) = [("1", "5"), ("0.3", "4.99"), ("20", "1000")][rng.below(3)]
+  var (claims, average) = weighted_average(11, low, high)
+  other = 1 + rng.below(10)
+  claims.push("{high} > p11")
+  claims.push(["q11 << q{other}", "q11 << 1", "q11/q{other} << 1", "p11 << p{other}"][rng.below(4)])
+  claims.push(["", "p1 = p2", "q1 > q2", "p1*q1 > 3"][rng.below(4)])
+  rng.shuffle(edit claims)
+  state(edit facts, claims.join("; "))
+  found = assess(facts, "{average} - {high}")
+  expect found.signs == :negative and not found.set_aside.is_empty()
+}
