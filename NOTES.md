@@ -21,6 +21,9 @@ None.
 12. A rough form is off by only a negligible part of itself, and says what it leans on.
 13. Rules 1 to 10 hold for ratios too, wherever they have a value.
 14. A positive or negative power gets the same signs as it does written out.
+15. Comparisons chain wherever a side of one prints the same as a side of another. A ring of them is
+    refused unless all are equal sizes, and with positive quantities, one end of a chain minus the
+    other gets the sign that the chain forces.
 
 ## Other rules
 - "Negligible" means smaller by any factor. `1000 * leak` is still negligible beside `flow` if `leak`
@@ -44,7 +47,8 @@ None.
   subtract. A minus on all of one is ignored.
 - A divisor in a side is read as sizes, and has to be known not to be zero already.
 - For circles, signs and margins, a comparison of ratios counts as the one made by multiplying both
-  sides by their bottoms. It still prints as the ratios, with bars in any sum.
+  sides by their bottoms, besides chaining as in rule 15. It still prints as the ratios, with bars in
+  any sum.
 - `relies_on` and `margin` are enough for the sign, but needn't be the least that is.
 - Terms that cancel by equal sizes stay in `kept`, unless something else dwarfs them.
 - A dwarfed term is kept if it's shown to be larger in size than what the other kept terms come to, or

@@ -57,11 +57,8 @@ internal fn of(edit search: Search, expression: Expr, signs: Signs) -> Breakdown
   var (kept, small) = dwarfed.split(edit search, top.sum, top_signs)
     else if signs.may_be_zero { (copy top.sum, []) } else { fail :contradictory }
 
-  // That only weighs the top, and more may be known of the kept terms once they're over the bottom,
-  // or from a comparison of ratios.
-  has_ratios = expression.is_ratio()
-    or search.premises.comparisons.any(comparison => comparison.divides_by_quantity())
-  if has_ratios and signs.is_definite() and not small.is_empty() {
+  // That only weighs the top, and more may be known of the kept terms once they're over the bottom.
+  if expression.is_ratio() and signs.is_definite() and not small.is_empty() {
     of_kept = ledger.judge(search.premises, over(kept, bottom)).verdict
     if of_kept.signs.intersection(signs) is none { (kept, small) = (copy top.sum, []) }
   }

@@ -37,7 +37,8 @@ internal fn judge(premises: Premises, expression: Expr) -> Judgment fails Refusa
     succeeds and result.doubtful.is_empty() and result.verdict.reliance.positions.is_empty()
   }
 
-  var ledger = Ledger { premises }, doubtful = List<Fraction>()
+  routes = Routes(premises, if expression.is_ratio() { premises.positions() } else { [] })
+  var ledger = Ledger { premises, routes }, doubtful = List<Fraction>()
   for step in expression.steps {
     invariant expression.is_ratio() or ledger.given.positions.is_empty()
 
@@ -66,7 +67,7 @@ internal fn judge(premises: Premises, expression: Expr) -> Judgment fails Refusa
 }
 
 // `given` is what it takes to show that the divisors which have passed so far aren't zero.
-type Ledger { premises: read Premises, given: Reliance = Reliance {}, entries: List<Entry> = [] }
+type Ledger { premises: read Premises, routes: Routes, given: Reliance = Reliance {}, entries: List<Entry> = [] }
   claim every world: World {
     if @given.is_met(@premises, world) { all_hold(@entries, @premises, world) }
   }
@@ -268,8 +269,7 @@ fn Ledger.of_top(self, fraction: Fraction) -> Verdict fails Refusal {
 // Returns what may have canceled from a top, if it's the difference of sides that were compared.
 fn Ledger.canceled_divisors(self, fraction: Fraction) -> List<Sum> {
   shared = @premises.comparisons.filter_map(stated => stated.shared_divisor(fraction.bottom))
-  by_routes = Routes(@premises, @premises.positions()).canceled_from(fraction.top.sum)
   var divisors = List<Sum>()
-  for divisor in shared + by_routes { divisors.push_unique(divisor) }
+  for divisor in shared + @routes.canceled_from(fraction.top.sum) { divisors.push_unique(divisor) }
   divisors
 }

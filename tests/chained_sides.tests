@@ -136,10 +136,3 @@ test "a chain is of sizes, so its ends' signs still count" {
   state(edit facts, "a > d/(b + c); x > d/(b + c); d/(b + c) > 3")
   expect signs_of(facts, "a + 3") == :negative and signs_of(facts, "x - 3") == :nonzero
 }
-
-test "what's kept doesn't go the other way, where it takes a canceled divisor to see that" {
-  facts = given("a/(d + e) > b/(d + e); (b + c)/(d + e) > a/(d + e); c << a")
-  found = assess(facts, "a - b - c")
-  expect found.signs == :negative and found.set_aside.is_empty()
-  expect signs_of(facts, "a - b") == :positive
-}

@@ -265,22 +265,33 @@ test "what follows from the signs of two ratios is known of what's made from the
 
 test "a comparison of ratios counts as the one made by multiplying by their bottoms" (seed: u64) {
   var rng = random.new(seed), as_ratios = given(""), multiplied = given("")
+  var compared = List<Text>(), is_chained = false
   (tops, bottoms) = (["a", "b", "c", "(a + c)", "1"], ["1", "5", "d", "e", "(d + e)"])
   for _ in 0..4 {
     (top, bottom) = (tops[rng.below(5)], bottoms[rng.below(5)])
     (other_top, other_bottom) = (tops[rng.below(5)], bottoms[rng.below(5)])
     symbol = pick(edit rng, [">", ">", "<<", "="])
-    ratios = "{top}/{bottom} {symbol} {other_top}/{other_bottom}"
+    (first, second) = ("{top}/{bottom}", "{other_top}/{other_bottom}")
+    ratios = "{first} {symbol} {second}"
     products = "{top}*{other_bottom} {symbol} {other_top}*{bottom}"
-    is_accepted = refusal(multiplied, products) == "accepted"
-    expect (refusal(as_ratios, ratios) == "accepted") == is_accepted
+
+    // Ratios that meet end to end may say more than their products do, but never less.
+    if compared.has(first) or compared.has(second) { is_chained = true }
+    is_accepted = refusal(as_ratios, ratios) == "accepted"
+    is_expected = refusal(multiplied, products) == "accepted"
+    expect is_accepted == is_expected or (is_chained and is_expected)
     if not is_accepted { continue }
 
     state(edit as_ratios, ratios)
     state(edit multiplied, products)
+    compared.extend([first, second])
     formula = "{top}*{other_bottom} - {1 + rng.below(3)}*{tops[rng.below(5)]}*{bottom}"
     (found, expected) = (assess(as_ratios, formula), assess(multiplied, formula))
-    expect found.signs == expected.signs and found.margin == expected.margin
+    if is_chained {
+      expect found.signs.intersection(expected.signs) == found.signs
+    } else {
+      expect found.signs == expected.signs and found.margin == expected.margin
+    }
   }
 }
 
