@@ -59,6 +59,11 @@ internal fn Reason.gap(self, premises: Premises, factor: Integer) -> Sum {
   }
 }
 
+// Whether it takes a root of some negligibilities, as in finding that a dwarfs b if a*a dwarfs b*b.
+internal fn Reason.takes_root(self) -> Bool {
+  self is :link(_, _, chain) and chain.dwarfs() and chain.root.compare(chain.margins) > 0
+}
+
 // The positions of the comparisons that the reason rests on.
 internal fn Reason.comparisons(self) -> List<Size> {
   match self {

@@ -76,8 +76,8 @@ fn Group.cancel(edit self, small: [Product]) -> Bool {
   loop {
     terms = @left.terms.entry_list().filter(term => not small.has(term.key))
     sums = terms.map(term => Sum.of(term.key, term.value)) + copy stand_ins
-    shares =
-      balance.weights(sums + zeros, List.filled_by(terms.size, at => at)) else return has_changed
+    shares = balance.weights((copy sums) + copy zeros, List.filled_by(terms.size, at => at))
+      else return has_changed
 
     // The term with the largest share is used up.
     var whole = Integer.from_int(0)

@@ -67,7 +67,12 @@ internal fn judge(premises: Premises, expression: Expr) -> Judgment fails Refusa
 }
 
 // `given` is what it takes to show that the divisors which have passed so far aren't zero.
-type Ledger { premises: read Premises, routes: Routes, given: Reliance = Reliance {}, entries: List<Entry> = [] }
+type Ledger {
+  premises: read Premises,
+  routes: Routes,
+  given: Reliance = Reliance {},
+  entries: List<Entry> = [],
+}
   claim every world: World {
     if @given.is_met(@premises, world) { all_hold(@entries, @premises, world) }
   }

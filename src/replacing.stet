@@ -64,17 +64,13 @@ type System {
 data Rule { equation: Sum, name: Text, degree: Size, factor: Sum }
 
 fn Rule.new(equation: Sum, name: Str) -> Rule {
-  degree = degree_of(equation, name)
+  degree = equation.degree(name)
   factor = leading(equation, name, degree, degree)
   if is_size(factor.negated()) {
     Rule { equation: equation.negated(), name, degree, factor: factor.negated() }
   } else {
     Rule { equation, name, degree, factor }
   }
-}
-
-fn degree_of(sum: Sum, name: Str) -> Size {
-  sum.terms.map((product, _) => product.degree(name)).max() else 0
 }
 
 // Returns the terms that have a name `degree` times, with `taken` of those divided out.
@@ -95,7 +91,7 @@ fn Rule.replacements_in(self, sum: Sum) -> Int {
 // the factor, as many times as any of them needs. Returns none if that takes too many steps.
 fn System.applied(edit self, rule: Rule, take sums: List<Sum>) -> List<Sum>? {
   var results = sums
-  highest = results.map(sum => degree_of(sum, rule.name)).max() else 0
+  highest = results.map(sum => sum.degree(rule.name)).max() else 0
   for degree in reverse rule.degree..highest + 1 {
     for edit sum in results {
       multiple = leading(sum, rule.name, degree, rule.degree)
@@ -135,7 +131,7 @@ fn System.add_equation(edit self, equation: Sum) {
 // Returns the best equation to solve for a name. It has the lowest power of it.
 fn System.rule_for(self, name: Str) -> Rule? {
   @equations
-    .filter(equation => degree_of(equation, name) > 0)
+    .filter(equation => equation.degree(name) > 0)
     .map(equation => Rule(equation, name))
     .min_by(rule => (rule.degree, not @is_nonzero(rule.factor), rule.equation.terms.size))
 }
@@ -144,7 +140,7 @@ fn System.rule_for(self, name: Str) -> Rule? {
 // and then replacing a square would leave terms that only come to zero times that divisor.
 fn System.may_miss(self, rule: Rule) -> Bool {
   rule.degree > 1 and @divisors.any(divisor => {
-    degree_of(divisor, rule.name) > 0 and (divisor.terms.size > 1 or not @is_nonzero(divisor))
+    divisor.degree(rule.name) > 0 and (divisor.terms.size > 1 or not @is_nonzero(divisor))
   })
 }
 
@@ -181,7 +177,7 @@ fn System.eliminate(edit self, name: Str) -> Bool {
     }
 
     for equation in replace(edit @equations, []) {
-      if degree_of(equation, name) == 0 {
+      if equation.degree(name) == 0 {
         @equations.push(equation)
       } else {
         @add_equation((@applied(rule, [equation]) else return false)[0])

@@ -9,6 +9,7 @@ import ./balance
 import ./bounds
 import ./chains { Chains }
 import ./comparison { Comparison }
+import ./counterexample
 import ./grounds { Grounds, Nonzero }
 import ./premises { Premises }
 import ./product { Product }
@@ -16,6 +17,10 @@ import ./replacing
 import ./routes { Route, Routes }
 import ./sum { Sum, Term, once }
 import ./tangle
+
+// With fewer multiples of comparisons than this, the solver is quick to find that there's no
+// argument.
+const many_multiples = 64
 
 internal type Search {
   internal readonly premises: read Premises,
@@ -105,8 +110,26 @@ internal fn Search.argue(edit self, goal: Sum) -> Argument? {
 // Argues by adding up comparisons and plain chains.
 internal fn Search.add_up(edit self, goal: Sum) -> Argument? {
   factor = @ample_factor(goal)
-  reasons = @reasons(goal, factor)
+  multiples = @multiples(goal)
+  is_refuted = multiples.size >= many_multiples and @has_counterexample(goal, factor)
+
+  // A chain that takes a root leans on more than this factor, so a counterexample may not count.
+  // That takes a negligibility and a product among the comparisons.
+  if is_refuted and (@multiplied.is_empty() or not @is_near_negligibility(goal)) { return none }
+
+  reasons = @reasons(goal, multiples, factor)
+  if is_refuted and not reasons.any(reason => reason.takes_root()) { return none }
+
   @mix(goal, reasons, factor)
+}
+
+// Whether it finds sizes that meet the comparisons at a factor, and make the goal negative.
+fn Search.has_counterexample(self, goal: Sum, factor: Integer) -> Bool {
+  claims = @grounds.relied_on.map(at => @premises.comparisons[at])
+  names = goal.names() + claims.flat_map(stated => stated.names())
+  if names.any(name => @premises.quantities.signs(name) is :zero) { return false }
+
+  counterexample.is_found(claims.map(stated => stated.gap(Product.one(), factor)), goal)
 }
 
 // Argues by multiplying comparisons together with their numbers. Each negative term of the goal has
@@ -152,7 +175,7 @@ internal fn Search.is_near_negligibility(self, sum: Sum) -> Bool {
 internal fn Search.exact_zeros(edit self, goal: Sum) -> List<Sum> {
   one = Integer.from_int(1)
   var zeros = List<Sum>()
-  for reason in @reasons(goal, one) {
+  for reason in @reasons(goal, @multiples(goal), one) {
     is_exact = match reason {
       :size(_) => false
       :zero(_) => true
@@ -283,8 +306,7 @@ fn multipliers(comparison: Comparison, goal: Sum) -> Set<Product> {
 }
 
 // Returns the reasons that bear on a goal.
-fn Search.reasons(edit self, goal: Sum, factor: Integer) -> List<Reason> {
-  multiples = @multiples(goal)
+fn Search.reasons(edit self, goal: Sum, multiples: [Reason], factor: Integer) -> List<Reason> {
   (heavy, light) = @heavy_and_light(goal, multiples, factor)
 
   // The comparisons themselves may be far fewer than the links that they make.

@@ -1,3 +1,4 @@
+import random
 import ./helpers { premises_of, sum_of }
 import ./signs { Signs }
 
@@ -45,4 +46,39 @@ test "a term on both sides of a negligibility is weighed at the factor that's us
   expect shown(["b+2*c >> a+c"], "b - a") == "> 0"
   expect shown(["b+c >> a+c", "c > d"], "b - 1000*d") == "> 0"
   expect shown(["b+1000*a >> a"], "b - a") == "> 0"
+}
+
+fn drawn_sum(edit rng: random.Rng, between: Str) -> Text {
+  terms = ["1", "3", "a", "b", "c", "2*a", "a*b", "b*c", "a*a", "10*c*c"]
+  List.filled_by(1 + rng.below(2), _ => terms[rng.below(terms.size)]).join(between)
+}
+
+// The claims needn't be possible, since the search for a circle goes by counterexamples too.
+test "a counterexample hides no argument" (seed: u64) {
+  var rng = random.new(seed)
+  lines = List.filled_by(rng.below(5), _ => {
+    "{drawn_sum(edit rng, "+")} {[">", ">", ">>", "="][rng.below(4)]} {drawn_sum(edit rng, "+")}"
+  })
+
+  signs = [Signs.positive, :positive, :unknown, :zero][rng.below(4)]
+  premises = premises_of(lines.map(line => line[..]), signs)
+  var search = Search(premises, premises.positions())
+  for _ in 0..5 {
+    goal = sum_of("{drawn_sum(edit rng, "+")} - {drawn_sum(edit rng, "-")}")
+    factor = search.ample_factor(goal)
+    if not search.has_counterexample(goal, factor) { continue }
+
+    reasons = search.reasons(goal, search.multiples(goal), factor)
+    takes_root = reasons.any(reason => reason.takes_root())
+    expect takes_root or search.mix(goal, reasons, factor) is none
+    expect not takes_root or not search.multiplied.is_empty()
+  }
+}
+
+test "an argument that takes a root is found, however many comparisons there are" {
+  roots = List.filled_by(12, n => "x{n}*x{n} > x{n + 1}") + ["x12 >> 1"]
+  others = List.filled_by(40, n => "2*y{n} > y{n + 1}")
+  premises = premises_of((roots + others).map(line => line[..]))
+  var search = Search(premises, premises.positions())
+  expect search.add_up(sum_of("x0 - 3")) is not none
 }

@@ -52,6 +52,11 @@ internal fn Sum.is_linear(self) -> Bool { @terms.all((product, _) => product.nam
 // The quantities in its terms, with repeats.
 internal fn Sum.names(self) -> List<Text> { @terms.keys().flat_map(product => product.names) }
 
+// The most times that a name is a factor of one term.
+internal fn Sum.degree(self, name: Str) -> Size {
+  @terms.map((product, _) => product.degree(name)).max() else 0
+}
+
 // Returns the term, if there's just one.
 internal fn Sum.only_term(self) -> Term? {
   claim if result is some(term) { @terms.entry_list() == [term] }

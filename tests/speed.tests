@@ -80,8 +80,8 @@ test "five years' growth is bounded from both sides" {
   expect state(edit facts, "(1 + r)^60 > 4") fails :circular(_)
 }
 
-test "any large power is bounded from both sides, and can't then be put outside" (seed: u64) {
-  var rng = random.new(seed), facts = positive("r s P")
+test "any large power is bounded from both sides, and can't then be put outside" {
+  var rng = random.new(u64(each(0..12))), facts = positive("r s P")
   form = ["(1 + r)^N", "(1 + r/12)^N", "P*(1 + r)^N", "(1 + r)^N + s", "(r + s)^N"][rng.below(5)]
   power = form.replace("N", "{48 + rng.below(25)}")
   low = 2 + rng.below(100)

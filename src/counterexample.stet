@@ -1,0 +1,146 @@
+// Looks for sizes that meet the comparisons, and make a goal negative.
+//
+// The solver is slowest where there's no argument to find, since it has to rule out every one. A
+// counterexample does that at once. Finding one is guesswork, but the arithmetic is exact, so one
+// that's found is real.
+
+import big { Integer }
+import ./balance { quotient }
+import ./sum { Sum }
+
+// Both are above zero.
+data Figure { top: Integer, bottom: Integer }
+
+// It gives up after this many moves for each comparison and each quantity.
+const moves_each = 3
+
+// It also gives up if a term would have about this many bits.
+const most_bits = 1 << 18
+
+// A size that's rounded has this many bits after its first.
+const places = 24
+
+// Returns whether it finds sizes above zero at which no gap is negative, and the goal is. It starts
+// with each at 1, and keeps moving one just far enough to meet something that isn't met.
+internal fn is_found(gaps: [Sum], goal: Sum) -> Bool {
+  needs = gaps + [goal.negated()]
+  names = needs.map(need => Set.of(need.names()).keys())
+  var sizes = Map<Text, Figure>(), last_moved = Map<Text, Int>()
+  for name in names.flat_map(own => own) {
+    sizes[name] = Figure { top: Integer.from_int(1), bottom: Integer.from_int(1) }
+  }
+
+  // The goal comes last, so it's only pursued while the comparisons are met.
+  var is_met = List.filled(needs.size, false)
+  for move in 1..=moves_each * (needs.size + sizes.size) {
+    var at = 0
+    while is_met[at] or meets(coefficients(needs[at], "", sizes)[0], is_strict: at == gaps.size) {
+      is_met[at] = true
+      if at == gaps.size { return true }
+
+      at += 1
+    }
+
+    name = names[at].min_by(own => last_moved.get(own) else 0) else return false
+    size = moved(coefficients(needs[at], name, sizes), sizes[name], is_strict: at == gaps.size)
+    for other, need in needs {
+      if not names[other].has(name) { continue }
+      if size.bits() * need.degree(name) > most_bits { return false }
+
+      is_met[other] = false
+    }
+
+    sizes[name] = size
+    last_moved[name] = move
+  }
+
+  false
+}
+
+fn meets(value: Integer, is_strict: Bool) -> Bool {
+  value.sign() > 0 or (value.is_zero() and not is_strict)
+}
+
+fn Figure.bits(self) -> Int { @top.magnitude.bit_length() + @bottom.magnitude.bit_length() }
+
+// Returns the number in front of each power of one name, once the others have their sizes. They're
+// all multiplied by the same thing, so that they're whole.
+fn coefficients(sum: Sum, name: Str, sizes: Map<Text, Figure>) -> List<Integer> {
+  var common = Integer.from_int(1)
+  for other in Set.of(sum.names()) {
+    if other != name {
+      common = common.mul(sizes[other].bottom.pow(sum.degree(other)))
+    }
+  }
+
+  var found = List.filled(sum.degree(name) + 1, Integer.from_int(0))
+  for product, count in sum.terms {
+    var top = copy count, bottom = Integer.from_int(1)
+    for other in Set.of(product.names) {
+      if other == name { continue }
+
+      top = top.mul(sizes[other].top.pow(product.degree(other)))
+      bottom = bottom.mul(sizes[other].bottom.pow(product.degree(other)))
+    }
+
+    edit total = found[product.degree(name)]
+    total = total.add(top.mul(quotient(common, bottom)))
+  }
+
+  found
+}
+
+// Returns a size at which a polynomial is only just met. If there's none in sight, the other
+// quantities have to move too, and this one makes room for them.
+fn moved(polynomial: [Integer], size: Figure, is_strict: Bool) -> Figure {
+  // A bound has to be met exactly, or there may be no room between it and the goal.
+  if polynomial is [constant, slope] and constant.sign() * slope.sign() < 0 {
+    nudge = if is_strict { slope.sign() } else { 0 }
+    return lowest_terms(
+      constant.abs().mul_int((1 << places) + nudge),
+      slope.abs().mul_int(1 << places),
+    )
+  }
+
+  // Beyond these ranks, the highest or the lowest power outweighs all the rest.
+  reach = ((polynomial.map(number => number.magnitude.bit_length()).max() else 0) + 1) << places
+  var unmet = (size.top.magnitude.bit_length() - size.bottom.magnitude.bit_length()) << places
+  signs = polynomial.map(number => number.sign()).filter(sign => sign != 0)
+  var met = if signs.last() == 1 {
+    reach
+  } else if signs.first() == 1 {
+    -reach
+  } else {
+    return of_rank(unmet - (8 << places))
+  }
+
+  while (met - unmet).abs() > 1 {
+    middle = (met + unmet) >> 1
+    if value_at(polynomial, of_rank(middle)).sign() > 0 { met = middle } else { unmet = middle }
+  }
+
+  of_rank(met)
+}
+
+fn lowest_terms(top: Integer, bottom: Integer) -> Figure {
+  common = top.magnitude.gcd(bottom.magnitude).to_integer()
+  Figure { top: quotient(top, common), bottom: quotient(bottom, common) }
+}
+
+// Rounded sizes are ranked in order, like floats. Rank 0 is 1, and each 2^places ranks double it.
+fn of_rank(rank: Int) -> Figure {
+  digits = Integer.from_int((1 << places) + rank.floor_mod(1 << places))
+  shift = (rank >> places) - places
+  Figure { top: digits.shl(max(shift, 0)), bottom: Integer.from_int(1).shl(max(-shift, 0)) }
+}
+
+// Returns a whole number with the sign of the polynomial's value.
+fn value_at(polynomial: [Integer], size: Figure) -> Integer {
+  var total = Integer.from_int(0), scale = Integer.from_int(1)
+  for number in reverse polynomial {
+    total = total.mul(size.top).add(number.mul(scale))
+    scale = scale.mul(size.bottom)
+  }
+
+  total
+}
