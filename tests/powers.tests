@@ -76,3 +76,14 @@ test "a power of 0 counts as 1 in a sum of ratios" {
   facts = given("a > b; c > d")
   expect signs_of(facts, "(1/e - 1/f)^0 + e/(a - b) + f/(c - d)") == :positive
 }
+
+test "a large negative power has the same report as one over the power" {
+  facts = positive("r")
+  found = assess(facts, "(1 + r)^-100")
+  expect found.signs == :positive and "{found}" == "{assess(facts, "1/(1 + r)^100")}"
+}
+
+test "a negative power lists its base as the divisor, and goes its way once that's known" {
+  expect assess(given(""), "(a - b)^-3").doubtful_divisors == [rough.parse("a - b")]
+  expect signs_of(given("b > a"), "(a - b)^-3") == :negative
+}
