@@ -199,6 +199,9 @@ pub fn Expr.power(self, exponent: Int) -> Expr fails Refusal {
     }
   }
 
+  // However large the exponent is, the lower powers aren't held.
+  claim if succeeds { result.steps.size <= @steps.size + 2 }
+
   if not (-max_exponent <= exponent <= max_exponent) { fail :exponent_out_of_range }
 
   if exponent > 0 { return @repeated(exponent) }
