@@ -2,6 +2,7 @@
 
 import ./fraction { Fraction }
 import ./premises { Premises }
+import ./raising { Raised }
 import ./refusal { Refusal }
 import ./value { no_difference, sign_of_product, sign_of_sum }
 import ./verdict { Reliance, Verdict }
@@ -72,6 +73,18 @@ internal fn Entry.times(self, other: Entry) -> Entry {
   }
 
   product
+}
+
+// The entry has to be that of the power's base.
+internal fn Entry.raised(self, power: Raised) -> Entry {
+  claim every premises: Premises, world: World {
+    if @holds(premises, world) and @fraction.value(world) == power.base.value(world) {
+      result.holds(premises, world)
+    }
+  }
+
+  signs = if power.count % 2 == 0 { @verdict.signs.times(@verdict.signs) } else { @verdict.signs }
+  Entry { fraction: power.outcome, verdict: Verdict { ..@verdict, signs } }
 }
 
 internal fn Entry.over(self, other: Entry) -> Entry {

@@ -3,10 +3,11 @@
 import big { Integer }
 import ./fraction { Fraction }
 import ./product { Product }
+import ./raising { Raised }
 import ./refusal { Refusal }
 import ./steps { Steps }
 import ./sum { Sum }
-import ./value { Value, multiplying_alike }
+import ./value { Value }
 import ./world { World }
 
 internal const max_exponent = 999
@@ -228,7 +229,6 @@ fn Expr.reciprocal(self) -> Expr {
   number(Integer.from_int(1)).divided_by(self)
 }
 
-// It multiplies from left to right, as a formula does, so that just as much is known of the result.
 fn Expr.repeated(self, count: Int) -> Expr {
   require count > 0
   claim every world: World { result.divides_by_zero(world) == @divides_by_zero(world) }
@@ -236,29 +236,16 @@ fn Expr.repeated(self, count: Int) -> Expr {
     if @value(world).can_replace(base) { result.value(world).can_replace(base.power(count)) }
   }
 
-  var product = copy self
-  for done in 1..count {
-    invariant every world: World, base: Value {
-      if @value(world).can_replace(base) { product.value(world).can_replace(base.power(done)) }
-    }
+  if count == 1 { return self }
 
-    next = product.times(self)
-    prove every world: World, base: Value {
-      if @value(world).can_replace(base) { next.value(world).can_replace(base.power(done + 1)) }
-    } by {
-      multiplying_alike(
-        next.value(world),
-        product.value(world),
-        @value(world),
-        base.power(done),
-        base,
-      )
-    }
+  raised = Raised(@fraction, count)
+  if not @is_ratio() { return Expr { fraction: raised.outcome } }
 
-    product = next
+  Expr {
+    divisors: @divisors,
+    fraction: raised.outcome,
+    steps: steps.combined(@steps, [], :power(raised)),
   }
-
-  product
 }
 
 fn joined(take divisors: Divisors, others: Divisors) -> Divisors {

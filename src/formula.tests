@@ -143,16 +143,20 @@ test "a ratio that's printed reads back" (tree: Tree) {
   expect expanded(printed) == printed
 }
 
-// An expression holds all that its assessment goes by, so these two get the same answers and
-// reports.
-test "a power is the very expression that's written out" (seed: u64) {
+// Only its steps differ. tests/drawn_ratios.tests compares the reports that those lead to.
+fn is_same_but_for_steps(first: Str, second: Str) -> Bool {
+  (one, other) = (parse(first), parse(second))
+  one.fraction == other.fraction and one.divisors == other.divisors
+}
+
+test "a power has the terms, the factors and the divisors that it has written out" (seed: u64) {
   var rng = random.new(seed)
   leaves =
     List.filled_by(3, _ => ["a", "-b", "0", "0.5", "(a - b)", "(1 + c)", "a^2"][rng.below(7)])
   signs = List.filled_by(2, _ => ["+", "-", "*", "/"][rng.below(4)])
   base = "({leaves[0]} {signs[0]} {leaves[1]} {signs[1]} {leaves[2]})"
   for count in 1..=4 {
-    expect parse("{base}^{count}") == parse(List.filled(count, base).join("*"))
-    expect parse("{base}^-{count}") == parse(List.filled(count, "(1/{base})").join("*"))
+    expect is_same_but_for_steps("{base}^{count}", List.filled(count, base).join("*"))
+    expect is_same_but_for_steps("{base}^-{count}", List.filled(count, "(1/{base})").join("*"))
   }
 }

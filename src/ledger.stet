@@ -8,6 +8,7 @@ import ./expr { Expr, has_zero }
 import ./fraction { Fraction }
 import ./polynomial { Polynomial }
 import ./premises { Premises }
+import ./raising { Raised }
 import ./refusal { Refusal }
 import ./routes { Routes }
 import ./steps { Step }
@@ -125,6 +126,7 @@ fn Ledger.take_step(edit self, step: Step) fails Refusal {
     :sum(addends) => @sum(@all_entries(addends) else return)
     :negation(operand) => (@entry(operand) else return).negated()
     :product(left, right) => @sharpened((@entry(left) else return).times(@entry(right) else return))
+    :power(power) => @raised(@entry(power.base) else return, power)
     :quotient(left, right) => {
       divisor = @entry(right) else return
       if not @passes(right) { return }
@@ -148,6 +150,25 @@ fn Ledger.all_entries(edit self, fractions: [Fraction]) -> List<Entry>? fails Re
   for fraction in fractions { found.push(try @entry(fraction)) }
 
   found
+}
+
+fn Ledger.raised(self, base: Entry, power: Raised) -> Entry fails Refusal {
+  claim if succeeds {
+    every world: World {
+      if base.holds(@premises, world) and base.fraction.value(world) == power.base.value(world) {
+        result.holds(@premises, world)
+      }
+    }
+  }
+
+  signs = base.verdict.signs
+  if signs.is_definite() or not signs.may_be_zero { return @sharpened(base.raised(power)) }
+
+  // A lower power may be known to be zero, where the base isn't.
+  var product = copy base
+  for _ in 1..power.count { product = @sharpened(product.times(base)) }
+
+  product
 }
 
 // The top of a whole sum may be very long, so that's only weighed if its parts leave it open.

@@ -4,6 +4,7 @@
 // Steps are only a hint. What's concluded from one is about the fraction that it really comes to.
 
 import ./fraction { Fraction }
+import ./raising { Raised }
 
 // Each fraction in a step has no divisors, or is what an earlier step came to.
 internal type Step =
@@ -11,6 +12,7 @@ internal type Step =
   | negation(Fraction)
   | product(Fraction, Fraction)
   | quotient(Fraction, Fraction)
+  | power(Raised)
 
 // They're shared, since each expression that's built from a ratio has all of that one's steps.
 internal type Steps = List<Frozen<Step>>

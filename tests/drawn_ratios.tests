@@ -306,3 +306,14 @@ test "a power of a short sum gets the same signs as it does written out" (seed: 
   expect drawn.answer("{before}{base}^{exponent}")?.signs
     == drawn.answer("{before}{written_out}")?.signs
 }
+
+test "a power of a ratio gets the same report as it does written out" (seed: u64) {
+  var rng = random.new(seed)
+  drawn = drawn_facts(edit rng)
+  base = "({drawn_formula(edit rng, 0)}{pick(edit rng, ["/", "/", " + 1/"])}{drawn_formula(edit rng, 0)})"
+  exponent = [-3, -2, 2, 3, 4][rng.below(5)]
+  written_out =
+    List.filled(exponent.abs(), if exponent < 0 { "(1/{base})" } else { base }).join("*")
+  expect drawn.answer("{base}^{exponent}").map(found => "{found}")
+    == drawn.answer(written_out).map(found => "{found}")
+}

@@ -87,3 +87,7 @@ test "a negative power lists its base as the divisor, and goes its way once that
   expect assess(given(""), "(a - b)^-3").doubtful_divisors == [rough.parse("a - b")]
   expect signs_of(given("b > a"), "(a - b)^-3") == :negative
 }
+
+test "a power is zero where a lower one is known to be" {
+  expect signs_of(given("a*a + b*b = 2*a*b"), each("((a - b)/c)^2", "((a - b)/c)^5")) == :zero
+}
