@@ -1,6 +1,6 @@
 // Checks a route, without trusting the search that found it.
 
-import ./comparison { Comparison, is_size }
+import ./comparison { Comparison, Relation, is_size }
 import ./grounds { Grounds, side_is_a_size }
 import ./sum { Sum }
 import ./world { World }
@@ -50,7 +50,30 @@ fn joined(grounds: Grounds, first: Comparison, second: Comparison) -> Comparison
   is_joined = are_equal(both.large, q, first.large, r)
     and are_equal(first.small, r, second.large, p)
     and are_equal(second.small, p, both.small, q)
-  if is_joined { both } else { none }
+  if not is_joined { return none }
+
+  prove every world: World {
+    spec margin = grounds.margin.value()
+    if grounds.allow(world) and first.holds(world, margin) and second.holds(world, margin) {
+      both.holds(world, margin)
+    }
+  } by {
+    spec (sizes, margin) = (world.sizes(), grounds.margin.value())
+    side_is_a_size(second.small, world)
+    scaling(first, r.value(sizes), world, margin)
+    scaling(second, p.value(sizes), world, margin)
+    scaling(both, q.value(sizes), world, margin)
+    chaining(
+      first.relation,
+      second.relation,
+      first.large.value(sizes) * r.value(sizes),
+      first.small.value(sizes) * r.value(sizes),
+      second.small.value(sizes) * p.value(sizes),
+      margin,
+    )
+  }
+
+  both
 }
 
 // Whether one sum times another is a third times a fourth.
@@ -71,5 +94,35 @@ fn is_above_zero(grounds: Grounds, side: Sum) -> Bool {
     }
   }
 
-  is_size(side) and side.terms.any((product, _) => grounds.size_signs(product) is :positive)
+  if not is_size(side) { return false }
+
+  for product, count in side.terms {
+    if grounds.size_signs(product) is not :positive { continue }
+
+    prove every world: World {
+      if grounds.allow(world) { side.value(world.sizes()) > 0 }
+    } by {
+      side_is_a_size(side, world)
+      prove count.value() * product.value(world.sizes()) > 0
+    }
+
+    return true
+  }
+
+  false
+}
+
+proof fn scaling(comparison: Comparison, times: Int, world: World, margin: Int) {
+  require times > 0
+
+  spec (large, small) =
+    (comparison.large.value(world.sizes()), comparison.small.value(world.sizes()))
+  claim comparison.holds(world, margin)
+    == comparison.relation.holds(large * times, small * times, margin)
+}
+
+proof fn chaining(first: Relation, second: Relation, a: Int, b: Int, c: Int, margin: Int) {
+  require first.holds(a, b, margin), second.holds(b, c, margin), c >= 0, margin >= 1
+
+  claim first.stronger(second).holds(a, c, margin)
 }

@@ -37,9 +37,11 @@ internal data Ratios { large: Fraction, small: Fraction }
 
 // Whether the comparison is true, if to dwarf something is to be over `margin` times its size.
 internal spec fn Comparison.holds(self, world: World, margin: Int) -> Bool {
-  large = @large.value(world.sizes())
-  small = @small.value(world.sizes())
-  match @relation {
+  @relation.holds(@large.value(world.sizes()), @small.value(world.sizes()), margin)
+}
+
+internal spec fn Relation.holds(self, large: Int, small: Int, margin: Int) -> Bool {
+  match self {
     :larger => large > small
     :same_size => large == small
     :dwarfs => large > margin * small
