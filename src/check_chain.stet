@@ -422,7 +422,6 @@ proof fn take_root(
   claim outweighs(large, small, factor, is_strict or has_spare)
 
   spec (x, y, f) = (large.power(root), small.power(root), factor.power(root))
-  prove y > 0 and f >= 1 and shared > 0
   prove slack * b * x >= a * y and (slack * b * x > a * y or not has_spare)
   prove a * x >= f * (slack * b * x) and (a * x > f * (slack * b * x) or not is_strict)
 

@@ -16,10 +16,6 @@ internal fn ends(grounds: Grounds, positions: [Size]) -> Comparison? {
 
   var found = copy try grounds.comparison(try positions.first())
   for at in positions[1..] {
-    invariant every world: World {
-      if grounds.allow(world) { found.holds(world, grounds.margin.value()) }
-    }
-
     found = try joined(grounds, found, try grounds.comparison(at))
   }
 

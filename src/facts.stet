@@ -239,6 +239,7 @@ fn Facts.add(edit self, large: Expr, relation: Relation, small: Expr) fails Refu
       earlier.large.value(world) == comparison.large.value(world)
         and earlier.small.value(world) == comparison.small.value(world)
     } by {
+      // Each side is the same sum as before.
       equal_sums_agree(earlier.large, comparison.large, world)
       equal_sums_agree(earlier.small, comparison.small, world)
     }

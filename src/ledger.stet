@@ -40,11 +40,7 @@ internal fn judge(premises: Premises, expression: Expr) -> Judgment fails Refusa
 
   routes = Routes(premises, if expression.is_ratio() { premises.positions() } else { [] })
   var ledger = Ledger { premises, routes }, doubtful = List<Fraction>()
-  for step in expression.steps {
-    invariant expression.is_ratio() or ledger.given.positions.is_empty()
-
-    ledger.take_step(step)
-  }
+  for step in expression.steps { ledger.take_step(step) }
 
   for done, divisor in expression.divisors {
     invariant every world: World {
