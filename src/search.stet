@@ -18,9 +18,9 @@ import ./routes { Route, Routes }
 import ./sum { Sum, Term, once }
 import ./tangle
 
-// With fewer multiples of comparisons than this, the solver is quick to find that there's no
-// argument.
-const many_multiples = 64
+// If the multiples of comparisons have fewer terms than this in all, the solver is quicker than a
+// search for a counterexample that fails.
+const many_terms = 400
 
 internal type Search {
   internal readonly premises: read Premises,
@@ -111,7 +111,7 @@ internal fn Search.argue(edit self, goal: Sum) -> Argument? {
 internal fn Search.add_up(edit self, goal: Sum) -> Argument? {
   factor = @ample_factor(goal)
   multiples = @multiples(goal)
-  is_refuted = multiples.size >= many_multiples and @has_counterexample(goal, factor)
+  is_refuted = @term_count(multiples) >= many_terms and @has_counterexample(goal, factor)
 
   // A chain that takes a root leans on more than this factor, so a counterexample may not count.
   // That takes a negligibility and a product among the comparisons.
@@ -121,6 +121,14 @@ internal fn Search.add_up(edit self, goal: Sum) -> Argument? {
   if is_refuted and not reasons.any(reason => reason.takes_root()) { return none }
 
   @mix(goal, reasons, factor)
+}
+
+fn Search.term_count(self, reasons: [Reason]) -> Int {
+  reasons
+    .flat_map(reason => reason.comparisons())
+    .sum(
+      at => @premises.comparisons[at].large.terms.size + @premises.comparisons[at].small.terms.size
+    )
 }
 
 // Whether it finds sizes that meet the comparisons at a factor, and make the goal negative.

@@ -119,6 +119,14 @@ test "an average of twelve prices is weighed, whether or not one weight is negli
   expect found.set_aside.size == if is_negligible { 2 } else { 0 }
 }
 
+test "an average of fewer prices takes no longer" {
+  count = each(7, 8, 9)
+  (claims, average) = weighted_average(count, low: "1", high: "5")
+  var facts = prices()
+  state(edit facts, "{claims.join("; ")}; 5 > p{count}; q{count} << q1")
+  expect assess(facts, "{average} - 5").signs == :negative
+}
+
 test "an average of prices is weighed, whatever its bounds and whatever is negligible" {
   var rng = random.new(u64(each(0..6))), facts = prices()
   (low, high) = [("1", "5"), ("0.3", "4.99"), ("20", "1000")][rng.below(3)]
