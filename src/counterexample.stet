@@ -102,18 +102,19 @@ fn moved(polynomial: [Integer], size: Figure, is_strict: Bool) -> Figure {
     )
   }
 
-  // Beyond these ranks, the highest or the lowest power outweighs all the rest.
-  reach = ((polynomial.map(number => number.magnitude.bit_length()).max() else 0) + 1) << places
+  // Far enough up, the highest power outweighs all the rest, and so does the lowest far enough
+  // down.
   var unmet = (size.top.magnitude.bit_length() - size.bottom.magnitude.bit_length()) << places
   signs = polynomial.map(number => number.sign()).filter(sign => sign != 0)
-  var met = if signs.last() == 1 {
-    reach
-  } else if signs.first() == 1 {
-    -reach
-  } else {
-    return of_rank(unmet - (8 << places))
+  if signs.last() != 1 and signs.first() != 1 { return of_rank(unmet - (8 << places)) }
+
+  var step = if signs.last() == 1 { 1 << places } else { -(1 << places) }
+  while value_at(polynomial, of_rank(unmet + step)).sign() <= 0 {
+    unmet += step
+    step *= 2
   }
 
+  var met = unmet + step
   while (met - unmet).abs() > 1 {
     middle = (met + unmet) >> 1
     if value_at(polynomial, of_rank(middle)).sign() > 0 { met = middle } else { unmet = middle }

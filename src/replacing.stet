@@ -18,20 +18,17 @@ import ./tangle
 const most_steps = 30_000_000
 
 // Returns sums of a goal's products that may be taken as zero. Any that's zero by replacing is a
-// mix of them. If it can't tell which those are, it returns each product that an equation bears on,
-// since it's safer to keep a small term than to lose one.
+// mix of them. If it can't tell which those are, it returns each product, since it's safer to keep
+// a small term than to lose one.
 internal fn zeros(premises: Premises, goal: Sum) -> List<Sum> {
   if is_size(goal) or is_size(goal.negated()) { return [] }
 
   equalities = premises.stated().filter(comparison => not comparison.is_strict())
   claims = tangle.joined_to(goal.names(), equalities)
   products = goal.terms.keys()
-  if replaced(premises.quantities, claims, products) is some(sums) {
-    return dependencies(products, sums)
-  }
-
-  names = Set.of(claims.flat_map(comparison => comparison.names()))
-  products.filter(product => product.names.any(name => names.has(name))).map(each => Sum.of(each))
+  sums = replaced(premises.quantities, claims, products)
+    else return products.map(product => Sum.of(product))
+  dependencies(products, sums)
 }
 
 // Returns what each product comes to, times something that's the same for all.

@@ -179,7 +179,7 @@ internal fn Search.is_near_negligibility(self, sum: Sum) -> Bool {
       .any(at => comparisons[at].relation is :dwarfs)
 }
 
-// Returns sums of sizes that are exactly zero, and that bear on the goal.
+// Returns sums of sizes that count as zero when terms are canceled, and that bear on the goal.
 internal fn Search.exact_zeros(edit self, goal: Sum) -> List<Sum> {
   one = Integer.from_int(1)
   var zeros = List<Sum>()

@@ -82,8 +82,8 @@ test "a long run of replacements isn't multiplied out to see that nothing cancel
 }
 
 test "a small term is kept where the equal sizes are too knotted to tell" {
-  facts = stated("g h r s fee", "g = 1 + r + s; h = 1 + r + s*s; s = 2*r*r; fee << 1")
-  expect_all_kept(facts, "g^200 - h^200 + fee")
+  facts = stated("g h r s u fee", "g = 1 + r + s; h = 1 + r + s*s; s = 2*r*r; fee << u")
+  expect_all_kept(facts, "g^200 - h^200 + u + fee")
 }
 
 // P and Q stand for two different quantities.
