@@ -209,17 +209,12 @@ fn argue_against(edit search: Search, comparison: Comparison) -> Argument? {
   shortfall = comparison.small.minus(comparison.large)
   match comparison.relation {
     :larger => search.add_up(shortfall)
-    :same_size => argue_above_zero(edit search, shortfall)
-      else argue_above_zero(edit search, shortfall.negated())
+    :same_size => search.add_up(shortfall, is_strict: true)
+      else search.add_up(shortfall.negated(), is_strict: true)
     :dwarfs => {
       // Nothing is negligible beside what some multiple of it would reach.
       factor = search.ample_factor(comparison.small.plus(comparison.large))
       search.add_up(comparison.small.times_number(factor).minus(comparison.large))
     }
   }
-}
-
-fn argue_above_zero(edit search: Search, goal: Sum) -> Argument? {
-  argument = try search.add_up(goal)
-  if argument.is_strict { argument } else { none }
 }

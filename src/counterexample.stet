@@ -1,4 +1,4 @@
-// Looks for sizes that meet the comparisons, and make a goal negative.
+// Looks for sizes that meet the comparisons, and not a goal.
 //
 // The solver is slowest where there's no argument to find, since it has to rule out every one. A
 // counterexample does that at once. Finding one is guesswork, but the arithmetic is exact, so one
@@ -8,46 +8,48 @@ import big { Integer }
 import ./balance { quotient }
 import ./sum { Sum }
 
+// A sum of sizes that mustn't be negative, or if it's strict, zero either.
+internal data Need { sum: Sum, is_strict: Bool }
+
 // Both are above zero.
 data Figure { top: Integer, bottom: Integer }
 
 // It gives up after this many moves for each comparison and each quantity.
 const moves_each = 3
 
-// It also gives up if a term would have about this many bits.
-const most_bits = 1 << 18
-
 // A size that's rounded has this many bits after its first.
-const places = 24
+const places = 32
 
-// Returns whether it finds sizes above zero at which no gap is negative, and the goal is. It starts
-// with each at 1, and keeps moving one just far enough to meet something that isn't met.
-internal fn is_found(gaps: [Sum], goal: Sum) -> Bool {
-  needs = gaps + [goal.negated()]
-  names = needs.map(need => Set.of(need.names()).keys())
+// A strict bound is passed by one part in this many. That's more than rounding changes any power.
+const clearance = 1 << 20
+
+// Returns whether it finds sizes above zero that meet all the needs. It starts with each at 1, and
+// keeps moving one just far enough for the first need that isn't met.
+internal fn is_found(needs: [Need]) -> Bool {
+  names = needs.map(need => Set.of(need.sum.names()).keys())
   var sizes = Map<Text, Figure>(), last_moved = Map<Text, Int>()
   for name in names.flat_map(own => own) {
     sizes[name] = Figure { top: Integer.from_int(1), bottom: Integer.from_int(1) }
   }
 
-  // The goal comes last, so it's only pursued while the comparisons are met.
+  // Sizes that outgrow all the needs put together are chasing each other.
+  most_bits = 2 * needs.sum(need => need.bits())
   var is_met = List.filled(needs.size, false)
   for move in 1..=moves_each * (needs.size + sizes.size) {
     var at = 0
-    while is_met[at] or meets(coefficients(needs[at], "", sizes)[0], is_strict: at == gaps.size) {
+    while at < needs.size and (is_met[at] or needs[at].is_met_by(sizes)) {
       is_met[at] = true
-      if at == gaps.size { return true }
-
       at += 1
     }
 
-    name = names[at].min_by(own => last_moved.get(own) else 0) else return false
-    size = moved(coefficients(needs[at], name, sizes), sizes[name], is_strict: at == gaps.size)
-    for other, need in needs {
-      if not names[other].has(name) { continue }
-      if size.bits() * need.degree(name) > most_bits { return false }
+    if at == needs.size { return true }
 
-      is_met[other] = false
+    name = names[at].min_by(own => last_moved.get(own) else 0) else return false
+    size = moved(coefficients(needs[at].sum, name, sizes), sizes[name], needs[at].is_strict)
+    if size.bits() > most_bits { return false }
+
+    for other, own in names {
+      if own.has(name) { is_met[other] = false }
     }
 
     sizes[name] = size
@@ -57,8 +59,18 @@ internal fn is_found(gaps: [Sum], goal: Sum) -> Bool {
   false
 }
 
-fn meets(value: Integer, is_strict: Bool) -> Bool {
-  value.sign() > 0 or (value.is_zero() and not is_strict)
+fn Need.is_met_by(self, sizes: Map<Text, Figure>) -> Bool {
+  value = coefficients(@sum, "", sizes)[0]
+  value.sign() > 0 or (value.is_zero() and not @is_strict)
+}
+
+// About how long its longest term is, at sizes that are rounded.
+fn Need.bits(self) -> Int {
+  lengths = @sum.terms.map((product, count) => {
+    count.magnitude.bit_length() + 2 * places * product.names.size
+  })
+
+  lengths.max() else 0
 }
 
 fn Figure.bits(self) -> Int { @top.magnitude.bit_length() + @bottom.magnitude.bit_length() }
@@ -96,10 +108,7 @@ fn moved(polynomial: [Integer], size: Figure, is_strict: Bool) -> Figure {
   // A bound has to be met exactly, or there may be no room between it and the goal.
   if polynomial is [constant, slope] and constant.sign() * slope.sign() < 0 {
     nudge = if is_strict { slope.sign() } else { 0 }
-    return lowest_terms(
-      constant.abs().mul_int((1 << places) + nudge),
-      slope.abs().mul_int(1 << places),
-    )
+    return lowest_terms(constant.abs().mul_int(clearance + nudge), slope.abs().mul_int(clearance))
   }
 
   // Far enough up, the highest power outweighs all the rest, and so does the lowest far enough

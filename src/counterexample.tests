@@ -1,6 +1,9 @@
 import ./helpers { sum_of }
 
-fn found(gaps: [Str], goal: Str) -> Bool { is_found(gaps.map(gap => sum_of(gap)), sum_of(goal)) }
+fn found(gaps: [Str], goal: Str) -> Bool {
+  needs = gaps.map(gap => Need { sum: sum_of(gap), is_strict: false })
+  is_found(needs + [Need { sum: sum_of(goal).negated(), is_strict: true }])
+}
 
 expect found(["a - b"], "a - 2*b") and not found(["a - b"], "2*a - b")
 expect found([], "-1") and not found([], "0") and not found(["-1"], "-a")

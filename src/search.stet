@@ -9,7 +9,7 @@ import ./balance
 import ./bounds
 import ./chains { Chains }
 import ./comparison { Comparison }
-import ./counterexample
+import ./counterexample { Need }
 import ./grounds { Grounds, Nonzero }
 import ./premises { Premises }
 import ./product { Product }
@@ -20,7 +20,7 @@ import ./tangle
 
 // If the multiples of comparisons have fewer terms than this in all, the solver is quicker than a
 // search for a counterexample that fails.
-const many_terms = 400
+const many_terms = 200
 
 internal type Search {
   internal readonly premises: read Premises,
@@ -107,11 +107,13 @@ internal fn Search.argue(edit self, goal: Sum) -> Argument? {
   if multiplied.is_strict { multiplied } else { added else multiplied }
 }
 
-// Argues by adding up comparisons and plain chains.
-internal fn Search.add_up(edit self, goal: Sum) -> Argument? {
+// Argues by adding up comparisons and plain chains. With `is_strict`, only a strict argument will
+// do.
+internal fn Search.add_up(edit self, goal: Sum, is_strict: Bool = false) -> Argument? {
   factor = @ample_factor(goal)
   multiples = @multiples(goal)
-  is_refuted = @term_count(multiples) >= many_terms and @has_counterexample(goal, factor)
+  is_hard = not @is_linear(goal) and @term_count(multiples) >= many_terms
+  is_refuted = is_hard and @has_counterexample(goal, factor, is_strict)
 
   // A chain that takes a root leans on more than this factor, so a counterexample may not count.
   // That takes a negligibility and a product among the comparisons.
@@ -120,7 +122,8 @@ internal fn Search.add_up(edit self, goal: Sum) -> Argument? {
   reasons = @reasons(goal, multiples, factor)
   if is_refuted and not reasons.any(reason => reason.takes_root()) { return none }
 
-  @mix(goal, reasons, factor)
+  argument = try @mix(goal, reasons, factor)
+  if is_strict and not argument.is_strict { none } else { argument }
 }
 
 fn Search.term_count(self, reasons: [Reason]) -> Int {
@@ -131,13 +134,19 @@ fn Search.term_count(self, reasons: [Reason]) -> Int {
     )
 }
 
-// Whether it finds sizes that meet the comparisons at a factor, and make the goal negative.
-fn Search.has_counterexample(self, goal: Sum, factor: Integer) -> Bool {
+// Whether it finds sizes that meet the comparisons at a factor, and make the goal negative. Against
+// a strict argument zero will do, but the comparisons then have to be met strictly.
+fn Search.has_counterexample(self, goal: Sum, factor: Integer, is_strict: Bool) -> Bool {
   claims = @grounds.relied_on.map(at => @premises.comparisons[at])
   names = goal.names() + claims.flat_map(stated => stated.names())
   if names.any(name => @premises.quantities.signs(name) is :zero) { return false }
 
-  counterexample.is_found(claims.map(stated => stated.gap(Product.one(), factor)), goal)
+  needs = claims.map(stated => {
+    Need { sum: stated.gap(Product.one(), factor), is_strict: is_strict and stated.is_strict() }
+  })
+
+  // The goal comes last, so it's only pursued while the comparisons are met.
+  counterexample.is_found(needs + [Need { sum: goal.negated(), is_strict: not is_strict }])
 }
 
 // Argues by multiplying comparisons together with their numbers. Each negative term of the goal has

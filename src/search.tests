@@ -66,11 +66,13 @@ test "a counterexample hides no argument" (seed: u64) {
   for _ in 0..5 {
     goal = sum_of("{drawn_sum(edit rng, "+")} - {drawn_sum(edit rng, "-")}")
     factor = search.ample_factor(goal)
-    if not search.has_counterexample(goal, factor) { continue }
+    is_strict = rng.below(2) == 0
+    if not search.has_counterexample(goal, factor, is_strict) { continue }
 
     reasons = search.reasons(goal, search.multiples(goal), factor)
     takes_root = reasons.any(reason => reason.takes_root())
-    expect takes_root or search.mix(goal, reasons, factor) is none
+    found = search.mix(goal, reasons, factor)
+    expect takes_root or found is none or (is_strict and found?.is_strict == false)
     expect not takes_root or not search.multiplied.is_empty()
   }
 }

@@ -80,6 +80,12 @@ test "five years' growth is bounded from both sides" {
   expect state(edit facts, "(1 + r)^60 > 4") fails :circular(_)
 }
 
+test "five years' growth is given a name, and that's bounded from both sides" {
+  var facts = positive("r growth")
+  state(edit facts, "growth = (1 + r)^60; growth > 2; 3 > growth")
+  expect state(edit facts, "growth > 4") fails :circular(_)
+}
+
 test "any large power is bounded from both sides, and can't then be put outside" {
   var rng = random.new(u64(each(0..12))), facts = positive("r s P")
   form = ["(1 + r)^N", "(1 + r/12)^N", "P*(1 + r)^N", "(1 + r)^N + s", "(r + s)^N"][rng.below(5)]
