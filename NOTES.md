@@ -9,7 +9,9 @@ None.
 3. A quantity minus itself is exactly zero, however little I know about it. So is a ratio minus
    itself, once its divisors are known not to be.
 4. Terms cancel before any are neglected, so a small term is still there when the large ones go,
-   whether they're like terms or I've declared their sizes equal.
+   whether they're like terms or I've declared their sizes equal. Terms of known signs cancel if they
+   come to zero when quantities are replaced by what they're the same size as, directly or along a
+   chain, and inside products, powers and ratios too.
 5. A size claim that goes in a circle is refused, whatever order I made the claims in, and a refusal
    leaves my facts as they were.
 6. If the sign is open, I'm told what to find out, and I can give the answer back as a fact.
@@ -23,7 +25,7 @@ None.
 14. A positive or negative power gets the same signs as it does written out.
 15. Comparisons chain wherever a side of one prints the same as a side of another. A ring of them is
     refused unless all are equal sizes, and with positive quantities, one end of a chain minus the
-    other gets the sign that the chain forces.
+    other gets the sign that the chain forces. Facts that can all be true are never refused as circular.
 
 ## Other rules
 - "Negligible" means smaller by any factor. `1000 * leak` is still negligible beside `flow` if `leak`
@@ -51,6 +53,8 @@ None.
   any sum.
 - `relies_on` and `margin` are enough for the sign, but needn't be the least that is.
 - Terms that cancel by equal sizes stay in `kept`, unless something else dwarfs them.
+- Large terms also cancel if equal sizes make them come to a mix of the formula's dwarfed terms. So if
+  `g` is `1 + r`, then `g - 1 + r` keeps a negligible `r`, since it's also `g - (1 + r) + 2*r`.
 - A dwarfed term is kept if it's shown to be larger in size than what the other kept terms come to, or
   if what's kept would otherwise rule out a definite sign. Where any of several would do, just enough
   are kept. Otherwise it's set aside, even where the large terms might nearly cancel.

@@ -59,6 +59,10 @@ Comparisons with one term on each side are multiplied together, and their number
 `w` is under 2, `h` under 3 and `d` under 4, then `24 - w*h*d` is positive, and declaring `w*h*d`
 larger than 24 is refused as a circle.
 
+Comparisons chain wherever a side of one prints the same as a side of another, whatever is in it. If
+`a/(a + b)` is larger than `c/(c + d)`, and that's larger than `e/(e + f)`, then the first minus the
+last is positive. A ring of comparisons is refused, unless all are equal sizes.
+
 ## Asking
 Build an `Expr` with `plus`, `minus`, `times`, `divided_by`, `power`, `negated` and `rough.number`, or
 read one from text with `rough.parse`. Like terms cancel at once, and small ones are never dropped
@@ -79,6 +83,10 @@ Signs come from all the terms, and not from `kept`. If `a` is larger than `b` an
 `a - b - c` is still open, because `a - b` may be smaller than `c`. If `a` and `b` are the same size
 they cancel, so `c` isn't set aside at all. Nor is it once it's known to outweigh `a - b`, as when
 `b + c` is larger than `a`. If the sign is definite, enough is kept that assessing `kept` allows it.
+
+Terms of known signs also cancel if they come to zero when quantities are replaced by what they're the
+same size as, even inside products, powers and ratios. If `g` is the same size as `1 + r`, then
+`g^3 - (1 + r)^3 + fee` keeps `fee`, however small it is. The sign may still be open.
 
 ## Ratios
 `/` binds like `*`, and a decimal such as `0.9` is exact. A ratio is kept and printed as one top over
@@ -164,13 +172,14 @@ on every call", the call panics rather than break it.
   from is checked on every call.
 - **So is `power`,** wherever both the base and the power have a value. A power divides by zero just
   where its base does, or where the base is zero and the exponent is negative. The call is refused just
-  when the exponent is beyond 999 either way.
+  when the exponent is beyond 999 either way. A power remembers at most two more steps than its base
+  does, whatever the exponent. The memory that it takes is only measured.
 - **An expression minus itself is zero.** It has no terms left, and an expression with none is assessed
   as zero, relying on nothing. If it has a divisor, it may rely on negligibility, be refused, or have a
   divisor listed and no sign.
 - **Setting terms aside loses none.** The kept and the set-aside terms add up to the expression. That
   some are kept if any are set aside is checked on every call. That the right ones are set aside isn't
-  proved, and REVIEWS.md has a case where they aren't.
+  proved.
 - **Each reason for a set-aside term or a rough form is a negligibility that was declared.** That it's
   a good reason, and that the rough form is close, are only tested.
 
@@ -181,6 +190,10 @@ on every call", the call panics rather than break it.
 - That circles are refused, and that true comparisons and narrowings aren't. The proofs would allow
   refusing all of them, or none. Drawn sets of claims are tried in every order, and have to be refused
   in all or in none. Those between single terms are compared with a slow model of what's possible.
+- That a ring is refused whatever its sides hold, and that the ends of a chain get their sign. Drawn
+  rings and chains of sums, products, powers and ratios are declared in shuffled orders.
+- That cutting a long search short by a counterexample loses no sign and no circle. Drawn cases are
+  compared with the full search.
 - How many signs are ruled out, since the proof would allow ruling out none. For sums of three
   quantities, the directions are compared with those that a grid of values reaches. For one term minus
   another, each sign that the model forces has to be given.
@@ -188,6 +201,7 @@ on every call", the call panics rather than break it.
   panic or call true facts contradictory.
 - That what's set aside is dwarfed by terms that don't cancel, which comparisons are open, and that
   true answers to the questions, as they're printed, lead to the true sign.
+- That a small term is kept when the large ones cancel by equal sizes, on drawn replacements.
 - That a term which is known to decide the result is kept, and that `kept` allows a definite sign.
 - That a rough form is off by only a negligible part of itself, wherever the negligibilities that it
   lists hold. Drawn ratios are tried on exact figures, some of which nearly cancel.
@@ -196,8 +210,8 @@ on every call", the call panics rather than break it.
 - That ratios which each push the same way give their sum's sign, which factors of a ratio are
   canceled, and that a comparison of ratios prints as it was stated.
 - That a positive or negative power gets the same signs as it does written out in parentheses. Drawn
-  powers have to be the very same expression as those forms. Without the parentheses, as in `c*B*B`
-  for `c*B^2`, more or fewer signs may be left open.
+  powers have to have the same terms, factors and divisors as those forms, and get the same reports.
+  Without the parentheses, as in `c*B*B` for `c*B^2`, more or fewer signs may be left open.
 
 ## Limits
 - A sign may be left open that deeper algebra would settle. `(a - b)*(a - b)` is known not to be
@@ -205,21 +219,32 @@ on every call", the call panics rather than break it.
 - Bounds are multiplied with their numbers only to weigh one term against another. For the box above,
   `25 - w*h*d - x` is left open even if `x` is under 1.
 - Impossible claims that need deeper algebra on sums may be accepted, such as that `2*a*b` is larger
-  than `a*a + b*b`. `assess` fails with `:contradictory` only if it runs into one.
+  than `a*a + b*b`. `assess` fails with `:contradictory` only if it runs into one. So may a
+  circle through a power: `(b + c)^3` is accepted as larger than `a^3`, after `a` is larger than `b + c`.
+- A chain through a ratio may give no sign unless the declared signs alone show that its divisors aren't
+  zero. A ring is refused either way.
+- Terms aren't seen to cancel where only deeper algebra would show it, so a small one may be set aside.
+  If `a^3 + a` is the same size as `b^3 + b`, then `a` and `b` are too, but no replacing shows that.
+- Where equal sizes are too knotted to solve, or would multiply out beyond about `(1 + r)^200`, the terms
+  are taken to cancel. Small terms are then kept that could have been set aside.
+- A squared sum in a side is the square of the sum of sizes. If `fee` is 4 and `loss` is -7, the side
+  `(fee + loss)^2` is 121, and not 9.
+- Only 0 to 9 are digits, so `x²` is a name and not a power.
 - An argument that needs numbers of about a million digits may be passed over.
 - A sum that divides both a top and its bottom isn't canceled, so `(a - b)/(a - b)` prints as that.
 - A top or a bottom stays whole in the rough form unless adding up comparisons shows that its opposed
   terms are far enough apart.
 - A power is multiplied out in full, so a large one takes as long as it would written out, and
-  `(a + b + c)^999` is out of reach. A negative power of a sum also keeps each lower power, so
-  `1/(1 + r)^999` needs far less memory than `(1 + r)^-999`.
+  `(a + b + c)^999` is out of reach. Weighing a large power against a number is slow, and so is
+  giving its exact size once it has been bounded.
 - A formula's parentheses can nest 199 deep.
 - It's meant for dozens of quantities. These are the longest times that were measured:
 
 | Job | Time |
 |-|-|
 | Assessing a sum of related terms, with no products | 2 s for 50 terms, and 20 s for 100 |
-| The same, with each term between two numbers and a product among the claims | 3 s for 30, and 12 s for 40, but 90 s for 30 and a negligible one |
+| The same, with each term between two numbers and a product among the claims | Under 1 s for 30, and 4 s for 30 and a negligible one |
+| A weighted average of bounded prices, less a number, with one weight negligible | 1 s for 12, 3 s for 15, and 8 s for 20 |
 | Assessing a product of brackets such as `(1 - e)`, less 1 | Under 1 s for 8, and 16 s for 10 |
 | Assessing a product of sums, under a dozen claims that mix sums and products | Usually under 1 s, but 45 s for one drawn set in 2,500 |
 | Declaring a tangle of sums and products that are bounded from both sides | 2 s for 50 claims, and 30 s for 100 |
@@ -233,6 +258,9 @@ on every call", the call panics rather than break it.
 | The same for `(1 + r)^n - 1` | 2 s for 360, and 40 s for 999 |
 | The same for `(a - b)^n`, where `b` is larger than `a` | 11 s for 360, and over 200 s for 999 |
 | The same for `(a + b + c)^n` | 5 s for 100 |
-| The same for `(1 + r)^-n` | 4 s and 0.7 GB for 360, and 20 s and 3 GB for 600 |
-| A loan's payment, `P*r/(1 - (1 + r)^-360)` | 5 s and 0.7 GB, or 12 s and 4 GB if `r` is negligible beside 1 |
-| Declaring that 2 is larger than `(1 + r)^n`, and then assessing `1 - r` | Under 1 s for 60, and 24 s and 4 GB for 360 |
+| The same for `(1 + r)^-n` | 1 s for 360, 3 s for 500, and 30 s and 0.15 GB for 999 |
+| The same for `(1 + r)^360 - 2`, where `r` is under 0.001 | 145 s and 2 GB |
+| A loan's payment, `P*r/(1 - (1 + r)^-360)` | 2 s, or 12 s and 4 GB if `r` is negligible beside 1 |
+| Declaring that 2 is larger than `(1 + r)^n`, and then assessing `1 - r` | Under 1 s for 120, and 3 s for 360 |
+| Declaring that `(1 + r)^n` lies between 2 and 3 | Under 1 s for 120, and 13 s for 360 |
+| Declaring that `(1 + r)^60` is larger than 2, and then that it's the same size as 2.5 | 180 s |
