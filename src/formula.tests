@@ -69,6 +69,11 @@ test "an error says where it is" {
   expect parse("(".repeat(1000)) fails TooDeep {}
 }
 
+test "parentheses can nest 199 deep" {
+  expect expanded("{"(".repeat(199)}a{")".repeat(199)}") == "a"
+  expect parse("{"(".repeat(200)}a{")".repeat(200)}") fails TooDeep {}
+}
+
 test "a name is whatever reads back as one quantity" (text: Text) {
   if is_name(text) { expect parse(text) == expr.quantity(text) }
 }

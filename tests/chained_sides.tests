@@ -136,3 +136,15 @@ test "a chain is of sizes, so its ends' signs still count" {
   state(edit facts, "a > d/(b + c); x > d/(b + c); d/(b + c) > 3")
   expect signs_of(facts, "a + 3") == :negative and signs_of(facts, "x - 3") == :nonzero
 }
+
+test "a chain runs through equal ratios to a negligibility, and is listed when it's closed" {
+  var facts = positive("a b c d e f x")
+  state(edit facts, "a/(a + b) = c/(c + d); c/(c + d) > e/f; x << e/f")
+  found = assess(facts, "a/(a + b) - 50*x")
+  expect found.signs == :positive and found.margin.to_int() == 50 and "{found.kept}" == "a/(a + b)"
+  expect texts(found.relies_on) == ["x is negligible beside e/f"]
+  expect refusal(facts, "x = a/(a + b)")
+    == "circular: x is the same size as a/(|a| + |b|); "
+      + "a/(|a| + |b|) is the same size as c/(|c| + |d|); c/(|c| + |d|) is larger than e/f; "
+      + "x is negligible beside e/f"
+}

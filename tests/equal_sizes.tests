@@ -56,6 +56,14 @@ test "what's left is kept, even if it's like one of the terms that cancel" {
   expect set_aside(facts, "g - 1 + r*r") == ["r*r"]
 }
 
+test "what's left when the large terms cancel can dwarf a smaller term" {
+  facts = stated("g r fee tip", "g = 1 + r; fee << 1; tip << fee")
+  formula = "g^2 - (1 + r)^2 + fee - tip"
+  found = assess(facts, formula)
+  expect found.signs == :positive and texts(found.relies_on) == ["tip is negligible beside fee"]
+  expect "{found.kept}" == "fee + g*g - 1 - 2*r - r*r" and set_aside(facts, formula) == ["-tip"]
+}
+
 test "terms cancel by their sizes, where their signs oppose them" {
   var facts = positive("r fee")
   declare_all(edit facts, "g", :negative)

@@ -38,6 +38,12 @@ pub fn refusal(take facts: Facts, comparisons: Str) -> Text {
   "accepted"
 }
 
+// The same for assessing a formula.
+pub fn refusal_to_assess(facts: Facts, formula: Str) -> Text {
+  _ = assess(facts, formula) catch rough.Refusal(refused) { return "{refused}" }
+  "accepted"
+}
+
 // Returns facts about the quantities a to f, which all have the same possible signs.
 pub fn given(comparisons: Str, signs: Signs = :positive) -> Facts {
   var facts = Facts.new()

@@ -1,7 +1,7 @@
 // Whole powers, as a user meets them.
 
 import rough
-import ./helpers { assess, given, positive, refusal, signs_of, state }
+import ./helpers { assess, declare_all, given, positive, refusal, signs_of, state }
 
 fn raised(base: Str, exponent: Int) -> Text { "{rough.parse(base).power(exponent)}" }
 
@@ -65,6 +65,14 @@ test "a power can be a side wherever what it comes to can" {
   expect state(edit facts, "v^3 > 8") fails :circular(_)
   expect state(edit facts, "(v - w)^2 > 1") fails :not_a_size(_)
   expect refusal(facts, "(v + w)^2 > w^-2; (v - w)^0 > w") == "accepted"
+}
+
+test "a squared sum in a side is the square of the sum of sizes" {
+  var facts = positive("gain fee")
+  declare_all(edit facts, "loss", :negative)
+  state(edit facts, "gain > (fee + loss)^2")
+  found = assess(facts, "gain - (fee - loss)^2")
+  expect found.signs == :positive and found.relies_on.is_empty()
 }
 
 test "a series may begin with a power of 0, whatever is known of its base" {

@@ -1,7 +1,7 @@
 // Which declarations are turned down.
 
-import rough { Signs }
-import ./helpers { declare_all, given, state }
+import rough { Facts, Signs }
+import ./helpers { declare_all, given, positive, refusal, refusal_to_assess, state }
 
 test "a circle is refused, whatever it's made of and whatever the signs" {
   circle = each(
@@ -93,6 +93,26 @@ test "a contradiction that isn't a circle can be accepted, and is reported where
   expect facts.assess(rough.parse("(a - b)*(a - b)")) fails :contradictory
 }
 
+test "each refusal says what's wrong" {
+  var facts = positive("a b")
+  declare_all(edit facts, "z", :zero)
+  expect refusal_to_declare(facts, "2x")
+    == "\"2x\" isn't a name: use letters, digits and _, and no digit first"
+  expect refusal_to_declare(facts, "a") == "a is already declared"
+  expect refusal(facts, "a: negative") == "a was declared not to have that sign"
+  expect refusal(facts, "z > a") == "z can't both be zero and have the size that it's said to"
+  expect refusal(facts, "a - b > 1")
+    == "a - b can't be compared: a side can't be 0, or both add and subtract"
+
+  state(edit facts, "2*a*b > a*a + b*b")
+  expect refusal_to_assess(facts, "(a - b)*(a - b)") == "the facts can't all be true"
+}
+
+fn refusal_to_declare(take facts: Facts, name: Str) -> Text {
+  _ = facts.declare(name, :positive) catch refused { return "{refused}" }
+  "accepted"
+}
+
 const sides: List<Text> = [
   "a", "b", "c", "1", "2*a", "a*b", "a*c", "b*c", "b*b", "a + b", "b + 2*c", "a*a + 1",
 ]
@@ -102,7 +122,7 @@ test "once a claim is accepted, its opposite is refused" (
   signs: [Signs; 3],
   claims: [(u8, u8, u8); 6],
 ) {
-  var facts = rough.Facts.new()
+  var facts = Facts.new()
   for at, own in signs { _ = facts.declare(sides[at], own) }
   for (left, kind, right) in claims {
     (first, second) = (sides[left % sides.size], sides[right % sides.size])

@@ -63,3 +63,9 @@ test "there's none if nothing is dropped, it isn't a ratio, or it may divide by 
   expect roughly(facts, each("a/(a + c)", "a + b", "(a + b)/(d - e)", "a/b - a/b")) == "none"
   expect roughly(facts, "0.5*a + b") == "a/2"
 }
+
+test "a decimal or a division makes a ratio, even if its bottom comes to 1" {
+  facts = given("b << a; b << a")
+  expect roughly(facts, "3*a + b") == "none"
+  expect roughly(facts, each("3.0*a + b", "(3*a + b)/1")) == "3*a"
+}

@@ -1,7 +1,7 @@
 // What follows from signs alone.
 
 import rough { Facts, Signs }
-import ./helpers { assess, declare_all, positive, signs_of }
+import ./helpers { assess, declare_all, positive, refusal_to_assess, signs_of }
 
 test "terms that pull the same way decide a sum, and opposed ones don't" {
   var facts = Facts.new()
@@ -33,4 +33,17 @@ test "a name has to be well formed, new when it's declared and declared when it'
   expect facts.declare("a", :negative) fails :already_declared("a")
   expect assess(facts, "a + b") fails :not_declared("b")
   expect signs_of(facts, "a") == :positive
+}
+
+test "a name that cancels needn't be declared, unless it's in a divisor" {
+  facts = positive("a x")
+  expect signs_of(facts, "a + z - z") == :positive
+  expect refusal_to_assess(facts, "a + z/z") == "z isn't declared"
+}
+
+test "a raised digit is part of a name, and not a power" {
+  var facts = positive("a x")
+  expect refusal_to_assess(facts, "x² - x*x") == "x² isn't declared"
+  declare_all(edit facts, "x²", :negative)
+  expect signs_of(facts, "x² - x^2") == :negative
 }

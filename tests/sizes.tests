@@ -33,6 +33,12 @@ test "reliance on negligibility is listed, with the margin that it needs" {
   expect assess(given("b*b << a*a"), "a - 3*b").margin.to_int() == 9
 }
 
+test "a negligibility that's declared twice is listed once" {
+  found = assess(given("b << a; b << a"), "a - 7*b")
+  expect found.signs == :positive and found.margin.to_int() == 7
+  expect texts(found.relies_on) == ["b is negligible beside a"]
+}
+
 test "a sign that needs no negligibility lists none" {
   found = assess(given("b << a; a > c; c > b"), each("a + b", "a - b"))
   expect found.signs == :positive and found.relies_on.is_empty() and found.margin.to_int() == 1
