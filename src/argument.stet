@@ -1,8 +1,8 @@
 // An argument that a sum of sizes isn't negative.
 
 import big { Integer }
-import ./chains { Chain }
-import ./check_chain { share_of }
+import ./compounds { Compound }
+import ./check_compound { share_of }
 import ./premises { Premises }
 import ./product { Product }
 import ./ratio { most_bits }
@@ -12,11 +12,11 @@ import ./world { World }
 
 // Each reason says that some sum of sizes, its gap, isn't negative.
 internal type Reason =
-  | size(Product)            // No size is negative.
-  | zero(Product)            // This product has a factor that's declared to be zero.
-  | multiple(Size, Product)  // The comparison at this position, times a product.
-  | route(Route, Product)    // What a route says of its ends, times a product.
-  | link(Term, Term, Chain)  // The first term is at least as large as the second.
+  | size(Product)               // No size is negative.
+  | zero(Product)               // This product has a factor that's declared to be zero.
+  | multiple(Size, Product)     // The comparison at this position, times a product.
+  | route(Route, Product)       // What a route says of its ends, times a product.
+  | link(Term, Term, Compound)  // The first term is at least as large as the second.
 
 // Shows that a goal isn't negative, because `goal_weight` times the goal is the sum of the reasons'
 // gaps, each times its weight. If it's strict, one of those gaps is above zero.
@@ -30,14 +30,16 @@ internal data Argument {
 }
 
 // Returns the ratio by which each negligible thing has to be dwarfed. It's more than the factor if
-// a chain needs leeway, or takes a root: a is 3 times b only if a*a is 9 times b*b.
+// a compound needs leeway, or takes a root: a is 3 times b only if a*a is 9 times b*b.
 // Returns none if it's too long to write out, since each root doubles its length.
 internal fn Argument.margin(self) -> Integer? {
   var power = 1, leeway = Integer.from_int(1)
   for (reason, _) in @reasons {
-    if reason is :link(_, _, chain) and chain.dwarfs() {
-      if chain.leeway().compare(leeway) > 0 { leeway = chain.leeway() }
-      if @factor.to_int() != 1 { power = max(power, try share_of(chain.root, chain.margins)) }
+    if reason is :link(_, _, compound) and compound.dwarfs() {
+      if compound.leeway().compare(leeway) > 0 { leeway = compound.leeway() }
+      if @factor.to_int() != 1 {
+        power = max(power, try share_of(compound.root, compound.margins))
+      }
     }
   }
 
@@ -52,8 +54,8 @@ internal fn Reason.gap(self, premises: Premises, factor: Integer) -> Sum {
     :zero(product) => Sum.of(product).negated()
     :multiple(at, by) => premises.comparisons[at].gap(by, factor)
     :route(route, by) => route.ends.gap(by, factor)
-    :link(large, small, chain) => {
-      count = if chain.dwarfs() { small.value.mul(factor) } else { small.value }
+    :link(large, small, compound) => {
+      count = if compound.dwarfs() { small.value.mul(factor) } else { small.value }
       Sum.of(large.key, large.value).minus(Sum.of(small.key, count))
     }
   }
@@ -61,7 +63,9 @@ internal fn Reason.gap(self, premises: Premises, factor: Integer) -> Sum {
 
 // Whether it takes a root of some negligibilities, as in finding that a dwarfs b if a*a dwarfs b*b.
 internal fn Reason.takes_root(self) -> Bool {
-  self is :link(_, _, chain) and chain.dwarfs() and chain.root.compare(chain.margins) > 0
+  self is :link(_, _, compound)
+    and compound.dwarfs()
+    and compound.root.compare(compound.margins) > 0
 }
 
 // The positions of the comparisons that the reason rests on.
@@ -70,6 +74,6 @@ internal fn Reason.comparisons(self) -> List<Size> {
     :size(_) | :zero(_) => []
     :multiple(at, _) => [at]
     :route(route, _) => route.positions
-    :link(_, _, chain) => chain.steps.map(((step, _)) => step.comparison)
+    :link(_, _, compound) => compound.components.map(((component, _)) => component.comparison)
   }
 }

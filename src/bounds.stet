@@ -1,11 +1,11 @@
-// Multiplies comparisons together with their numbers, where plain chains leave the numbers out.
+// Multiplies comparisons together with their numbers, where plain compounds leave the numbers out.
 //
 // It looks for a circle, in which all the quantities divide out and what's left is false. Only the
 // quantities' exponents have to cancel, so the numbers just decide which way the solver goes.
 
 import big { Integer }
 import ./balance
-import ./chains { Chain, Numbers, Step, log_ratio }
+import ./compounds { Compound, Numbers, Component, log_ratio }
 import ./comparison { Relation }
 import ./grounds { Grounds, Nonzero }
 import ./premises { Premises }
@@ -25,35 +25,36 @@ internal fn circle(premises: Premises) -> List<Size>? {
   exponents.keys().sorted().map(at => edges[at].at)
 }
 
-// Returns a chain from `large` down to `small`, and a strict one if possible. It supposes the
+// Returns a compound from `large` down to `small`, and a strict one if possible. It supposes the
 // opposite, and looks for a circle. If the large term's count is 0, the small one has to be zero.
-internal fn chain(grounds: Grounds, large: Term, small: Term) -> Chain? {
+internal fn compound(grounds: Grounds, large: Term, small: Term) -> Compound? {
   premises = grounds.premises
   nonzero = grounds.nonzero(small.key)
   if nonzero.declared_zero(premises.quantities) is some(name) {
     numbers = Numbers { leeway: Integer.from_int(1), nonzero_by: nonzero.shown_by[name] }
-    return Chain { root: Integer.from_int(0), is_strict: true, numbers }
+    return Compound { root: Integer.from_int(0), is_strict: true, numbers }
   }
 
   usable = tangle.positions_joined_to(large.key.names + small.key.names, premises.comparisons)
     .filter(at => grounds.comparison(at) is not none)
   edges = edges_of(premises, usable).filter(edge => nonzero.covers(edge.large.key))
   supposed = premises.comparisons.size
-  if large.value.is_zero() { return short_chain(edges, supposed, nonzero) }
+  if large.value.is_zero() { return short_compound(edges, supposed, nonzero) }
 
   opposite = Edge { at: supposed, large: small, relation: :larger, small: large }
-  found = try short_chain(edges + [opposite], supposed, nonzero)
+  found = try short_compound(edges + [opposite], supposed, nonzero)
   if found.is_strict { return found }
 
-  short_chain(edges + [Edge { ..opposite, relation: :same_size }], supposed, nonzero) else found
+  short_compound(edges + [Edge { ..opposite, relation: :same_size }], supposed, nonzero) else found
 }
 
-// Finds a circle, and returns it as a chain against the edge at the position `supposed`. A circle
-// whose numbers are too long to write out mustn't hide another, so it then tries without each edge.
-fn short_chain(take edges: List<Edge>, supposed: Size, nonzero: Nonzero) -> Chain? {
+// Finds a circle, and returns it as a compound against the edge at the position `supposed`. A
+// circle whose numbers are too long to write out mustn't hide another, so it then tries without
+// each edge.
+fn short_compound(take edges: List<Edge>, supposed: Size, nonzero: Nonzero) -> Compound? {
   var exponents = try exponents_of_circle(edges)
   loop {
-    if chain_of(edges, exponents, supposed, nonzero) is some(found) { return found }
+    if compound_of(edges, exponents, supposed, nonzero) is some(found) { return found }
 
     var spares = exponents.keys()
     loop {
@@ -67,13 +68,13 @@ fn short_chain(take edges: List<Edge>, supposed: Size, nonzero: Nonzero) -> Chai
 }
 
 // Returns none if the circle's numbers are too long to write out.
-fn chain_of(
+fn compound_of(
   edges: [Edge],
   exponents: Map<Int, Integer>,
   supposed: Size,
   nonzero: Nonzero,
-) -> Chain? {
-  var found = Chain { root: Integer.from_int(0) }, nonzero_by = Set<Size>()
+) -> Compound? {
+  var found = Compound { root: Integer.from_int(0) }, nonzero_by = Set<Size>()
   var large_numbers = Ratio.one(), small_numbers = Ratio.one()
   for at, exponent in exponents {
     edge = edges[at]
@@ -82,7 +83,7 @@ fn chain_of(
     if edge.at == supposed {
       found.root = exponent
     } else {
-      found.add(Step { comparison: edge.at, small: edge.small.key }, edge.relation, exponent)
+      found.add(Component { comparison: edge.at, small: edge.small.key }, edge.relation, exponent)
       if edge.relation is :same_size { nonzero_by.add_all(nonzero.behind(edge.large.key)) }
     }
   }
@@ -96,7 +97,7 @@ fn chain_of(
     Integer.from_int(1)
   }
 
-  Chain { ..found, numbers: Numbers { leeway, nonzero_by } }
+  Compound { ..found, numbers: Numbers { leeway, nonzero_by } }
 }
 
 // Returns a whole number whose power is at least n. It's the least one, to within a part in 2^32.

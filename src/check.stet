@@ -2,7 +2,7 @@
 
 import big { Integer }
 import ./argument { Argument, Reason }
-import ./check_chain
+import ./check_compound
 import ./check_route
 import ./comparison { Comparison }
 import ./grounds { Grounds, side_is_a_size, sizes_multiply }
@@ -167,9 +167,9 @@ fn read_reason(grounds: Grounds, reason: Reason, factor: Integer) -> (Sum, Signs
     :multiple(at, by) => return read_multiple(grounds, try grounds.comparison(at), by, factor)
     :route(route, by) =>
       return read_multiple(grounds, try check_route.ends(grounds, route.positions), by, factor)
-    :link(large, small, chain) => {
-      times = if chain.dwarfs() { factor } else { Integer.from_int(1) }
-      check_chain.link_signs(grounds, large, small, times, chain)
+    :link(large, small, compound) => {
+      times = if compound.dwarfs() { factor } else { Integer.from_int(1) }
+      check_compound.link_signs(grounds, large, small, times, compound)
     }
   }
 

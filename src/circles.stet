@@ -39,7 +39,7 @@ fn ring_closed_by(premises: Premises, comparison: Comparison) -> Refusal? {
 }
 
 fn objection_by_search(premises: Premises, comparison: Comparison) -> Refusal? {
-  // Equal sizes can be chained only once they're known not to be zero, so suppose that the
+  // Equal sizes can be multiplied only once they're known not to be zero, so suppose that the
   // comparison is true, and see what that shows not to be.
   claims = premises.stated() + [comparison]
   before = with_zeros_ruled_out(premises.quantities, premises.comparisons)
@@ -89,7 +89,7 @@ fn differing_names(before: Quantities, after: Quantities) -> List<Text> {
   })
 }
 
-// Whether a comparison is between two products, and chains can use all that it says.
+// Whether a comparison is between two products, and compounds can use all that it says.
 fn is_plain(comparison: Comparison, quantities: Quantities) -> Bool {
   comparison.large.is_product()
     and comparison.small.is_product()

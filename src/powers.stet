@@ -1,4 +1,4 @@
-// A product with an exponent on each name. Checking a chain may take exponents that are far too
+// A product with an exponent on each name. Checking a compound may take exponents that are far too
 // large to write out as a Product.
 
 import big { Integer }

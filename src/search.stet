@@ -7,7 +7,7 @@ import big { Integer }
 import ./argument { Argument, Reason }
 import ./balance
 import ./bounds
-import ./chains { Chains }
+import ./compounds { Compounds }
 import ./comparison { Comparison }
 import ./counterexample { Need }
 import ./grounds { Grounds, Nonzero }
@@ -25,13 +25,13 @@ const many_terms = 200
 internal type Search {
   internal readonly premises: read Premises,
   grounds: Grounds,
-  chains: Chains,
+  compounds: Compounds,
   routes: Routes,
   bridges: List<Route>,
 
-  // The comparisons that say more than plain chains can use, such as those with sums or numbers,
+  // The comparisons that say more than plain compounds can use, such as those with sums or numbers,
   // and the quantities that comparisons join to one.
-  beyond_chains: List<Size>,
+  beyond_compounds: List<Size>,
   joined_beyond: Set<Text>,
 
   // The quantities that comparisons join to a product of several, and the comparisons of the rest.
@@ -47,12 +47,12 @@ internal type Search {
 internal fn Search.new(premises: Premises, usable: [Size]) -> Search {
   claim identical(result.premises, premises)
 
-  var beyond_chains = List<Size>(), nonzero_by = Map<Text, List<Size>>()
+  var beyond_compounds = List<Size>(), nonzero_by = Map<Text, List<Size>>()
   for at in usable {
     comparison = premises.comparisons[at]
     large = premises.nonzero_large_side(comparison)
     if large is none or not comparison.large.is_product() or not comparison.small.is_product() {
-      beyond_chains.push(at)
+      beyond_compounds.push(at)
     }
 
     if large is some(term) {
@@ -66,20 +66,20 @@ internal fn Search.new(premises: Premises, usable: [Size]) -> Search {
   linear =
     usable.filter(at => not premises.comparisons[at].names().any(name => multiplied.has(name)))
 
-  beyond = beyond_chains.flat_map(at => premises.comparisons[at].names())
+  beyond = beyond_compounds.flat_map(at => premises.comparisons[at].names())
   joined_beyond = Set.of(tangle.joined_to(beyond, claims).flat_map(stated => stated.names()))
 
-  chains = Chains(premises, usable)
+  compounds = Compounds(premises, usable)
   routes = Routes(premises, usable.filter(at => has_nonzero_bottoms(premises, at)))
   grounds = Grounds { premises, relied_on: copy usable, margin: Integer.from_int(1) }
   nonzero = grounds.nonzero(Product.one())
   Search {
     premises,
     grounds,
-    chains,
+    compounds,
     bridges: routes.bridges(),
     routes,
-    beyond_chains,
+    beyond_compounds,
     joined_beyond,
     multiplied,
     linear,
@@ -107,15 +107,15 @@ internal fn Search.argue(edit self, goal: Sum) -> Argument? {
   if multiplied.is_strict { multiplied } else { added else multiplied }
 }
 
-// Argues by adding up comparisons and plain chains. With `is_strict`, only a strict argument will
-// do.
+// Argues by adding up comparisons and plain compounds. With `is_strict`, only a strict argument
+// will do.
 internal fn Search.add_up(edit self, goal: Sum, is_strict: Bool = false) -> Argument? {
   factor = @ample_factor(goal)
   multiples = @multiples(goal)
   is_hard = not @is_linear(goal) and @term_count(multiples) >= many_terms
   is_refuted = is_hard and @has_counterexample(goal, factor, is_strict)
 
-  // A chain that takes a root leans on more than this factor, so a counterexample may not count.
+  // A compound that takes a root leans on more than this factor, so a counterexample may not count.
   // That takes a negligibility and a product among the comparisons.
   if is_refuted and (@multiplied.is_empty() or not @is_near_negligibility(goal)) { return none }
 
@@ -162,9 +162,9 @@ internal fn Search.multiply_up(self, goal: Sum) -> Argument? {
   for term in light {
     small: Term = MapEntry { key: term.key, value: term.value.mul_int(light.size) }
     for large in heavy {
-      chain = bounds.chain(@grounds, large, small) else continue
-      reasons.push(:link(large, small, chain))
-      if chain.is_strict { break }
+      compound = bounds.compound(@grounds, large, small) else continue
+      reasons.push(:link(large, small, compound))
+      if compound.is_strict { break }
     }
   }
 
@@ -198,8 +198,8 @@ internal fn Search.exact_zeros(edit self, goal: Sum) -> List<Sum> {
       :zero(_) => true
       :multiple(at, _) => not @premises.comparisons[at].is_strict()
       :route(route, _) => not route.ends.is_strict()
-      :link(large, small, chain) =>
-        not chain.is_strict and @chains.find(small.key, large.key) is not none
+      :link(large, small, compound) =>
+        not compound.is_strict and @compounds.find(small.key, large.key) is not none
     }
 
     if is_exact { zeros.push(reason.gap(@premises, one)) }
@@ -213,14 +213,14 @@ internal fn Search.exact_zeros(edit self, goal: Sum) -> List<Sum> {
 
 // Returns the differences of opposed terms that multiplying with numbers shows to be equal.
 fn Search.equal_terms(self, goal: Sum) -> List<Sum> {
-  if @beyond_chains.all(at => @premises.comparisons[at].is_strict()) { return [] }
+  if @beyond_compounds.all(at => @premises.comparisons[at].is_strict()) { return [] }
 
   var zeros = List<Sum>()
   for down in added_terms(goal.negated()) {
     for up in added_terms(goal) {
-      if bounds.chain(@grounds, up, down) is some(chain)
-          and not chain.is_strict
-          and bounds.chain(@grounds, down, up) is not none {
+      if bounds.compound(@grounds, up, down) is some(compound)
+          and not compound.is_strict
+          and bounds.compound(@grounds, down, up) is not none {
         zeros.push(Sum.of(up.key, up.value).minus(Sum.of(down.key, down.value)))
       }
     }
@@ -283,15 +283,15 @@ fn Search.is_linear(self, goal: Sum) -> Bool {
   goal.is_linear() and not goal.names().any(name => @multiplied.has(name))
 }
 
-// Returns each comparison that's beyond chains, both as it stands and, if that could help,
+// Returns each comparison that's beyond compounds, both as it stands and, if that could help,
 // multiplied to match a term of the goal. So is each bridge, and any other route is as it stands.
 fn Search.multiples(self, goal: Sum) -> List<Reason> {
   if @is_linear(goal) {
-    return @beyond_chains.map(at => :multiple(at, Product.one()))
+    return @beyond_compounds.map(at => :multiple(at, Product.one()))
   }
 
   var reasons = List<Reason>()
-  for at in @beyond_chains {
+  for at in @beyond_compounds {
     for by in multipliers(@premises.comparisons[at], goal) { reasons.push(:multiple(at, by)) }
   }
 
@@ -336,8 +336,8 @@ fn Search.reasons(edit self, goal: Sum, multiples: [Reason], factor: Integer) ->
   var reasons = @sizes(heavy.union(light))
   for large in heavy {
     for small in light {
-      if large != small and @chains.find(large, small) is some(chain) {
-        reasons.push(:link(once(large), once(small), chain))
+      if large != small and @compounds.find(large, small) is some(compound) {
+        reasons.push(:link(once(large), once(small), compound))
       }
     }
   }
@@ -410,7 +410,7 @@ fn Search.strict_unless_zero(self, reason: Reason) -> Product? {
     :zero(_) => none
     :multiple(at, by) => if @premises.comparisons[at].is_strict() { by } else { none }
     :route(route, by) => if route.ends.is_strict() { by } else { none }
-    :link(large, _, chain) => if chain.is_strict and not large.value.is_zero() {
+    :link(large, _, compound) => if compound.is_strict and not large.value.is_zero() {
       large.key
     } else {
       none
@@ -423,7 +423,7 @@ internal fn Search.cited(self, argument: Argument) -> Set<Size> {
   var cited = Set<Size>()
   for (reason, _) in argument.reasons {
     cited.extend(reason.comparisons())
-    if reason is :link(_, _, chain) and chain.numbers is some(numbers) {
+    if reason is :link(_, _, compound) and compound.numbers is some(numbers) {
       cited.add_all(numbers.nonzero_by)
     }
   }

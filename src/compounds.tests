@@ -3,12 +3,12 @@ import ./signs { Signs }
 
 fn compare(lines: [Str], large: Str, small: Str, signs: Signs = :positive) -> Str {
   premises = premises_of(lines, signs)
-  var chains = Chains(premises, premises.positions())
-  chain = chains.find(product_of(large), product_of(small)) else return "?"
-  if chain.dwarfs() { ">>" } else if chain.is_strict { ">" } else { ">=" }
+  var compounds = Compounds(premises, premises.positions())
+  compound = compounds.find(product_of(large), product_of(small)) else return "?"
+  if compound.dwarfs() { ">>" } else if compound.is_strict { ">" } else { ">=" }
 }
 
-test "a chain is as strong as its strongest step" {
+test "a compound is as strong as its strongest component" {
   expect compare(["a = b", "b = c"], "c", "a") == ">="
   expect compare(["a = b", "b > c"], "a", "c") == ">"
   expect compare(["a > b", "b >> c", "c > d"], "a", "d") == ">>"

@@ -1,15 +1,15 @@
-// Checks a chain, without trusting the search that found it.
+// Checks a compound, without trusting the search that found it.
 
 import big { Integer }
-import ./chains { Chain, Step }
+import ./compounds { Compound, Component }
 import ./grounds { Grounds, Nonzero, side_is_a_size, sizes_multiply }
 import ./powers { Powers, one_stays_one }
 import ./signs { Signs }
 import ./sum { Term, once }
 import ./world { World }
 
-// What multiplying some steps together has shown: `large` is above zero, and is at least `small`
-// times the margin to the power `margins`.
+// What multiplying some components together has shown: `large` is above zero, and is at least
+// `small` times the margin to the power `margins`.
 data Multiplied { large: Side, small: Side, margins: Integer, is_strict: Bool }
 
 data Side { number: Integer = Integer.from_int(1), powers: Powers = Powers.one() }
@@ -38,14 +38,14 @@ spec fn outweighs(large: Int, small: Int, factor: Int, is_strict: Bool) -> Bool 
     and (large > factor * small or not is_strict)
 }
 
-// Returns the signs that the chain leaves for the size of `large` less `factor` times that of
-// `small`. A chain that doesn't hold up leaves them unknown.
+// Returns the signs that the compound leaves for the size of `large` less `factor` times that of
+// `small`. A compound that doesn't hold up leaves them unknown.
 internal fn link_signs(
   grounds: Grounds,
   large: Term,
   small: Term,
   factor: Integer,
-  chain: Chain,
+  compound: Compound,
 ) -> Signs {
   claim every world: World {
     if grounds.allow(world) {
@@ -61,14 +61,20 @@ internal fn link_signs(
   }
 
   // If the small term is zero, there's nothing to show.
-  is_strict = read_chain(grounds, large, small, factor, chain) else return :unknown
+  is_strict = read_compound(grounds, large, small, factor, compound) else return :unknown
   is_positive = not large.value.is_zero() and grounds.size_signs(large.key) is :positive
   if is_strict and is_positive { :positive } else { :nonnegative }
 }
 
-// Supposes that the small term isn't zero, and returns whether the chain shows that the large one
-// is over `factor` times as large, or just at least that. Returns none if it shows neither.
-fn read_chain(grounds: Grounds, large: Term, small: Term, factor: Integer, chain: Chain) -> Bool? {
+// Supposes that the small term isn't zero, and returns whether the compound shows that the large
+// one is over `factor` times as large, or just at least that. Returns none if it shows neither.
+fn read_compound(
+  grounds: Grounds,
+  large: Term,
+  small: Term,
+  factor: Integer,
+  compound: Compound,
+) -> Bool? {
   require factor.sign() > 0
   claim if result is some(is_strict) {
     every world: World {
@@ -80,17 +86,17 @@ fn read_chain(grounds: Grounds, large: Term, small: Term, factor: Integer, chain
 
   nonzero = grounds.nonzero(small.key)
   if nonzero.declared_zero(grounds.premises.quantities) is not none { return true }
-  if chain.root.negative { return none }
+  if compound.root.negative { return none }
 
-  steps = try multiply_steps(grounds, nonzero, chain)
-  left = try steps.small.times(large, chain.root)
-  right = try steps.large.times(small, chain.root)
+  multiplied = try multiply_components(grounds, nonzero, compound)
+  left = try multiplied.small.times(large, compound.root)
+  right = try multiplied.large.times(small, compound.root)
   if left.powers != right.powers or right.number.sign() <= 0 { return none }
 
-  slack = try slack_of(grounds.margin, steps.margins, factor, chain, right.number)
+  slack = try slack_of(grounds.margin, multiplied.margins, factor, compound, right.number)
   order = slack.mul(left.number).compare(right.number)
-  is_strict = steps.is_strict or order > 0
-  if order < 0 or (chain.root.is_zero() and not is_strict) { return none }
+  is_strict = multiplied.is_strict or order > 0
+  if order < 0 or (compound.root.is_zero() and not is_strict) { return none }
 
   prove every world: World {
     if grounds.allow(world) and size_of(large, world) >= 0 and size_of(small, world) > 0 {
@@ -99,14 +105,14 @@ fn read_chain(grounds: Grounds, large: Term, small: Term, factor: Integer, chain
   } by {
     spec shared = left.powers.value(world.sizes())
     take_root(
-      steps.large.value(world.sizes()),
-      steps.small.value(world.sizes()),
-      grounds.margin.value().power(steps.margins.value()),
-      steps.is_strict,
+      multiplied.large.value(world.sizes()),
+      multiplied.small.value(world.sizes()),
+      grounds.margin.value().power(multiplied.margins.value()),
+      multiplied.is_strict,
       size_of(large, world),
       size_of(small, world),
       factor.value(),
-      chain.root.value(),
+      compound.root.value(),
       slack.value(),
       left.number.value(),
       right.number.value(),
@@ -156,44 +162,43 @@ fn raised(number: Integer, exponent: Integer) -> Integer? {
   number.pow(times)
 }
 
-fn multiply_steps(grounds: Grounds, nonzero: Nonzero, chain: Chain) -> Multiplied? {
-  claim if result is some(steps) {
-    not steps.margins.negative and every world: World {
-      if grounds.allow(world) and nonzero.holds(world) {
-        steps.holds(world, grounds.margin.value())
-      }
+fn multiply_components(grounds: Grounds, nonzero: Nonzero, compound: Compound) -> Multiplied? {
+  claim if result is some(all) {
+    not all.margins.negative and every world: World {
+      if grounds.allow(world) and nonzero.holds(world) { all.holds(world, grounds.margin.value()) }
     }
   }
 
-  var steps = Multiplied {
+  var so_far = Multiplied {
     large: Side {},
     small: Side {},
     margins: Integer.from_int(0),
     is_strict: false,
   }
 
-  for (step, exponent) in chain.steps {
-    // Each step is an inequality between sizes, so their product is one too.
+  for (component, exponent) in compound.components {
+    // Each component is an inequality between sizes, so their product is one too.
     invariant every world: World {
       if grounds.allow(world) and nonzero.holds(world) {
-        steps.holds(world, grounds.margin.value())
+        so_far.holds(world, grounds.margin.value())
       }
     }
 
-    invariant not steps.margins.negative
+    invariant not so_far.margins.negative
 
     if exponent.sign() <= 0 { return none }
 
-    (large, small, is_strict, dwarfs) = try read_step(grounds, nonzero, step, chain.numbers is none)
-    spec before = steps
-    steps.large = try steps.large.times(large, exponent)
-    steps.small = try steps.small.times(small, exponent)
-    if dwarfs { steps.margins = steps.margins.add(exponent) }
-    if is_strict { steps.is_strict = true }
+    (large, small, is_strict, dwarfs) =
+      try read_component(grounds, nonzero, component, compound.numbers is none)
+    spec before = so_far
+    so_far.large = try so_far.large.times(large, exponent)
+    so_far.small = try so_far.small.times(small, exponent)
+    if dwarfs { so_far.margins = so_far.margins.add(exponent) }
+    if is_strict { so_far.is_strict = true }
 
     prove every world: World {
       if grounds.allow(world) and nonzero.holds(world) {
-        steps.holds(world, grounds.margin.value())
+        so_far.holds(world, grounds.margin.value())
       }
     } by {
       spec margin = grounds.margin.value()
@@ -213,15 +218,15 @@ fn multiply_steps(grounds: Grounds, nonzero: Nonzero, chain: Chain) -> Multiplie
     }
   }
 
-  steps
+  so_far
 }
 
-// Returns a step's large and small terms, whether the first is strictly larger, and whether it
+// Returns a component's large and small terms, whether the first is strictly larger, and whether it
 // dwarfs the second.
-fn read_step(
+fn read_component(
   grounds: Grounds,
   nonzero: Nonzero,
-  step: Step,
+  component: Component,
   drops_numbers: Bool,
 ) -> (Term, Term, Bool, Bool)? {
   claim if result is some((large, small, is_strict, dwarfs)) {
@@ -237,9 +242,13 @@ fn read_step(
     }
   }
 
-  comparison = try grounds.comparison(step.comparison)
+  comparison = try grounds.comparison(component.comparison)
   large = try comparison.large.only_term()
-  small: Term = MapEntry { key: step.small, value: try comparison.small.terms.get(step.small) }
+  small: Term = MapEntry {
+    key: component.small,
+    value: try comparison.small.terms.get(component.small),
+  }
+
   if not nonzero.covers(large.key) { return none }
 
   (is_strict, dwarfs) = (comparison.is_strict(), comparison.relation is :dwarfs)
@@ -273,27 +282,27 @@ fn read_step(
   (once(large.key), once(small.key), is_strict, dwarfs)
 }
 
-// Returns a number by which margin^margins exceeds factor^root, if it allows for the chain's
+// Returns a number by which margin^margins exceeds factor^root, if it allows for the compound's
 // leeway. It needn't be more than `enough`, and the most that it could be may be too large to work
 // out.
 fn slack_of(
   margin: Integer,
   margins: Integer,
   factor: Integer,
-  chain: Chain,
+  compound: Compound,
   enough: Integer,
 ) -> Integer? {
-  require factor.sign() > 0 and not margins.negative and not chain.root.negative
+  require factor.sign() > 0 and not margins.negative and not compound.root.negative
   claim if result is some(slack) {
     slack.value() >= 1
       and margin.value().power(margins.value())
-        >= slack.value() * factor.value().power(chain.root.value())
+        >= slack.value() * factor.value().power(compound.root.value())
   }
 
-  leeway = chain.leeway()
+  leeway = compound.leeway()
   rest = (try margin.div_rem_floor(leeway)).quotient
   if leeway.sign() <= 0 or rest.sign() <= 0 { return none }
-  if not margin_covers(rest, margins, factor, chain.root) { return none }
+  if not margin_covers(rest, margins, factor, compound.root) { return none }
 
   doublings = Integer.from_int(enough.magnitude.bit_length())
   used = if margins.compare(doublings) < 0 { margins } else { doublings }
@@ -320,7 +329,7 @@ fn margin_covers(margin: Integer, margins: Integer, factor: Integer, root: Integ
   true
 }
 
-// Returns how many factors each of a chain's margins has to stand for, once the root is taken.
+// Returns how many factors each of a compound's margins has to stand for, once the root is taken.
 internal fn share_of(root: Integer, margins: Integer) -> Size? {
   Size.of(try (try root.div_rounded(margins, :ceiling)).to_int())
 }
@@ -397,7 +406,7 @@ proof fn sharing(margin: Int, leeway: Int, rest: Int, margins: Int, used: Int) {
   power_of_sum(leeway, used, margins - used)
 }
 
-// Divides out what the steps have in common with the conclusion, and takes the root.
+// Divides out what the components have in common with the conclusion, and takes the root.
 proof fn take_root(
   a: Int,
   b: Int,

@@ -1,4 +1,5 @@
-// Compares two products, by multiplying declared comparisons together.
+// Compares two products, by multiplying declared comparisons together into a compound. If a is
+// larger than b and c dwarfs d, then their compound says that a*c dwarfs b*d.
 //
 // A product's logarithm is the sum of its factors' logarithms, so this is a search for sums that
 // cancel. It finds every conclusion that follows from comparisons of plain products.
@@ -11,56 +12,56 @@ import ./product { Product }
 import ./sum { Sum }
 
 // Says that a comparison's large side is at least as large as one product from its small side.
-internal data Step { comparison: Size, small: Product }
+internal data Component { comparison: Size, small: Product }
 
-// Shows that one term is at least as large as another. Multiplying the steps together, each raised
-// to its exponent, gives that conclusion raised to `root`. A root of 0 shows that the small term is
-// zero, since otherwise the steps would be a circle.
-internal data Chain {
-  steps: List<(Step, Integer)> = [],
+// Shows that one term is at least as large as another. Multiplying the components together, each
+// raised to its exponent, gives that conclusion raised to `root`. A root of 0 shows that the small
+// term is zero, since otherwise the components would be a circle.
+internal data Compound {
+  components: List<(Component, Integer)> = [],
   root: Integer,
   is_strict: Bool = false,
 
-  // The total of the exponents of the steps in which one thing dwarfs another.
+  // The total of the exponents of the components in which one thing dwarfs another.
   margins: Integer = Integer.from_int(0),
 
-  // Without these, each step's numbers are left out, which it has to be true without.
+  // Without these, each component's numbers are left out, which it has to be true without.
   numbers: Numbers? = none,
 }
 
-// What a chain needs if it multiplies its steps with their numbers.
+// What a compound needs if it multiplies its components with their numbers.
 internal data Numbers {
   // Where one thing dwarfs another, this ratio makes up for the numbers that go the other way.
   leeway: Integer,
 
-  // The comparisons which show that its steps aren't zero, as long as its small term isn't.
+  // The comparisons which show that its components aren't zero, as long as its small term isn't.
   nonzero_by: Set<Size>,
 }
 
-internal fn Chain.leeway(self) -> Integer { @numbers?.leeway else Integer.from_int(1) }
+internal fn Compound.leeway(self) -> Integer { @numbers?.leeway else Integer.from_int(1) }
 
-internal fn Chain.dwarfs(self) -> Bool { not @margins.is_zero() }
+internal fn Compound.dwarfs(self) -> Bool { not @margins.is_zero() }
 
-internal fn Chain.add(edit self, step: Step, relation: Relation, exponent: Integer) {
-  @steps.push((step, exponent))
+internal fn Compound.add(edit self, component: Component, relation: Relation, exponent: Integer) {
+  @components.push((component, exponent))
   if relation is not :same_size { @is_strict = true }
   if relation is :dwarfs { @margins = @margins.add(exponent) }
 }
 
 // `ratio` is the logarithm of the large product over the small one.
-data Edge { step: Step, relation: Relation, ratio: Sum }
+data Edge { component: Component, relation: Relation, ratio: Sum }
 
-internal type Chains {
+internal type Compounds {
   edges: List<Edge>,
   downward: Reach,
   upward: Reach,
 
-  // The answers so far, since arguments about one set of claims mostly need the same chains.
-  known: Map<(Product, Product), Chain?> = Map(),
+  // The answers so far, since arguments about one set of claims mostly need the same compounds.
+  known: Map<(Product, Product), Compound?> = Map(),
 }
 
 // Uses only the comparisons at the positions in `usable`.
-internal fn Chains.new(premises: Premises, usable: [Size]) -> Chains {
+internal fn Compounds.new(premises: Premises, usable: [Size]) -> Compounds {
   var edges = List<Edge>()
   for at in usable {
     comparison = premises.comparisons[at]
@@ -68,46 +69,54 @@ internal fn Chains.new(premises: Premises, usable: [Size]) -> Chains {
     for small, count in comparison.small.terms {
       if count.compare(large.value) < 0 { continue }
 
-      step = Step { comparison: at, small }
-      edges.push(Edge { step, relation: comparison.relation, ratio: log_ratio(large.key, small) })
+      component = Component { comparison: at, small }
+      edges.push(Edge {
+        component,
+        relation: comparison.relation,
+        ratio: log_ratio(large.key, small),
+      })
     }
   }
 
-  Chains { downward: Reach(edges, is_upward: false), upward: Reach(edges, is_upward: true), edges }
+  Compounds {
+    downward: Reach(edges, is_upward: false),
+    upward: Reach(edges, is_upward: true),
+    edges,
+  }
 }
 
-// Returns the strongest chain from `large` down to `small`, if there is one.
-internal fn Chains.find(edit self, large: Product, small: Product) -> Chain? {
+// Returns the strongest compound from `large` down to `small`, if there is one.
+internal fn Compounds.find(edit self, large: Product, small: Product) -> Compound? {
   // Common factors don't matter, so many pairs of products share an answer.
   ends = large.without_common(small)
-  if @known.get(ends) is some(chain) { return chain }
+  if @known.get(ends) is some(compound) { return compound }
 
   (top, bottom) = ends
   below = @downward.edges_from(top)
   above = @upward.edges_from(bottom)
   candidates = below.keys().filter(at => above.has(at))
-  chain = if candidates.is_empty() { none } else { @strongest(candidates, top, bottom) }
-  @known[ends] = chain
-  chain
+  compound = if candidates.is_empty() { none } else { @strongest(candidates, top, bottom) }
+  @known[ends] = compound
+  compound
 }
 
-fn Chains.strongest(self, candidates: [Size], large: Product, small: Product) -> Chain? {
-  chain = try @solve(candidates, large, small, none)
-  if chain.dwarfs() { return chain }
+fn Compounds.strongest(self, candidates: [Size], large: Product, small: Product) -> Compound? {
+  compound = try @solve(candidates, large, small, none)
+  if compound.dwarfs() { return compound }
   if @solve(candidates, large, small, :dwarfs) is some(stronger) { return stronger }
-  if chain.is_strict { return chain }
+  if compound.is_strict { return compound }
 
-  @solve(candidates, large, small, :larger) else chain
+  @solve(candidates, large, small, :larger) else compound
 }
 
-// Returns a chain of the candidate edges. If a relation is needed, some step has it.
-fn Chains.solve(
+// Returns a compound of the candidate edges. If a relation is needed, some component has it.
+fn Compounds.solve(
   self,
   candidates: [Size],
   large: Product,
   small: Product,
   needed: Relation?,
-) -> Chain? {
+) -> Compound? {
   var sums = List<Sum>(), wanted = List<Int>()
   for at in candidates {
     if needed == @edges[at].relation { wanted.push(sums.size) }
@@ -119,15 +128,15 @@ fn Chains.solve(
 
   sums.push(log_ratio(small, large))
   weights = try balance.weights(sums, wanted)
-  var chain = Chain { root: weights[candidates.size] }
+  var compound = Compound { root: weights[candidates.size] }
   for position, at in candidates {
     if weights[position].is_zero() { continue }
 
     edge = @edges[at]
-    chain.add(edge.step, edge.relation, weights[position])
+    compound.add(edge.component, edge.relation, weights[position])
   }
 
-  if chain.root.is_zero() { none } else { chain }
+  if compound.root.is_zero() { none } else { compound }
 }
 
 internal fn log_ratio(large: Product, small: Product) -> Sum {
@@ -137,7 +146,7 @@ internal fn log_ratio(large: Product, small: Product) -> Sum {
   ratio
 }
 
-// Narrows the search to the edges that could be in a chain from a given product. Going down, an
+// Narrows the search to the edges that could be in a compound from a given product. Going down, an
 // edge needs the factors of its large side and gives those of its small side, and it's no use if
 // nothing gives what it needs. Going up, it's the other way round.
 type Reach {
