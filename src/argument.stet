@@ -6,7 +6,7 @@ import ./check_compound { share_of }
 import ./premises { Premises }
 import ./product { Product }
 import ./ratio { most_bits }
-import ./routes { Route }
+import ./chains { Chain }
 import ./sum { Sum, Term }
 import ./world { World }
 
@@ -15,7 +15,7 @@ internal type Reason =
   | size(Product)               // No size is negative.
   | zero(Product)               // This product has a factor that's declared to be zero.
   | multiple(Size, Product)     // The comparison at this position, times a product.
-  | route(Route, Product)       // What a route says of its ends, times a product.
+  | chain(Chain, Product)       // What a chain says of its ends, times a product.
   | link(Term, Term, Compound)  // The first term is at least as large as the second.
 
 // Shows that a goal isn't negative, because `goal_weight` times the goal is the sum of the reasons'
@@ -53,7 +53,7 @@ internal fn Reason.gap(self, premises: Premises, factor: Integer) -> Sum {
     :size(product) => Sum.of(product)
     :zero(product) => Sum.of(product).negated()
     :multiple(at, by) => premises.comparisons[at].gap(by, factor)
-    :route(route, by) => route.ends.gap(by, factor)
+    :chain(chain, by) => chain.ends.gap(by, factor)
     :link(large, small, compound) => {
       count = if compound.dwarfs() { small.value.mul(factor) } else { small.value }
       Sum.of(large.key, large.value).minus(Sum.of(small.key, count))
@@ -73,7 +73,7 @@ internal fn Reason.comparisons(self) -> List<Size> {
   match self {
     :size(_) | :zero(_) => []
     :multiple(at, _) => [at]
-    :route(route, _) => route.positions
+    :chain(chain, _) => chain.positions
     :link(_, _, compound) => compound.components.map(((component, _)) => component.comparison)
   }
 }

@@ -3,7 +3,7 @@
 import big { Integer }
 import ./argument { Argument, Reason }
 import ./check_compound
-import ./check_route
+import ./check_chain
 import ./comparison { Comparison }
 import ./grounds { Grounds, side_is_a_size, sizes_multiply }
 import ./product { Product }
@@ -165,8 +165,8 @@ fn read_reason(grounds: Grounds, reason: Reason, factor: Integer) -> (Sum, Signs
     :size(product) => grounds.size_signs(product)
     :zero(product) => grounds.size_signs(product).negated()
     :multiple(at, by) => return read_multiple(grounds, try grounds.comparison(at), by, factor)
-    :route(route, by) =>
-      return read_multiple(grounds, try check_route.ends(grounds, route.positions), by, factor)
+    :chain(chain, by) =>
+      return read_multiple(grounds, try check_chain.ends(grounds, chain.positions), by, factor)
     :link(large, small, compound) => {
       times = if compound.dwarfs() { factor } else { Integer.from_int(1) }
       check_compound.link_signs(grounds, large, small, times, compound)

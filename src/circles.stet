@@ -10,7 +10,7 @@ import ./premises { Premises }
 import ./product { Product }
 import ./quantities { Quantities }
 import ./refusal { Refusal }
-import ./routes { Routes }
+import ./chains { Chains }
 import ./search { Search }
 import ./sum { Sum }
 import ./tangle
@@ -23,11 +23,11 @@ internal fn objection(premises: Premises, comparison: Comparison) -> Refusal? {
 // Finds a ring of comparisons that meet end to end, and aren't all of equal sizes. Their divisors
 // were known not to be zero when they were declared.
 fn ring_closed_by(premises: Premises, comparison: Comparison) -> Refusal? {
-  routes = Routes(premises, premises.positions())
+  chains = Chains(premises, premises.positions())
   var readings: List<Comparison> = [comparison]
   if not comparison.is_strict() { readings.push(comparison.turned_round()) }
   for reading in readings {
-    back = routes.between(reading.stated().small, reading.stated().large) else continue
+    back = chains.between(reading.stated().small, reading.stated().large) else continue
     if comparison.is_strict() or back.ends.is_strict() {
       return :circular(
         led_by(comparison, back.positions.sorted().map(at => premises.comparisons[at]))

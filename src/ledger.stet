@@ -10,7 +10,7 @@ import ./polynomial { Polynomial }
 import ./premises { Premises }
 import ./raising { Raised }
 import ./refusal { Refusal }
-import ./routes { Routes }
+import ./chains { Chains }
 import ./steps { Step }
 import ./sum { Sum }
 import ./verdict { Reliance, Verdict }
@@ -38,8 +38,8 @@ internal fn judge(premises: Premises, expression: Expr) -> Judgment fails Refusa
     succeeds and result.doubtful.is_empty() and result.verdict.reliance.positions.is_empty()
   }
 
-  routes = Routes(premises, if expression.is_ratio() { premises.positions() } else { [] })
-  var ledger = Ledger { premises, routes }, doubtful = List<Fraction>()
+  chains = Chains(premises, if expression.is_ratio() { premises.positions() } else { [] })
+  var ledger = Ledger { premises, chains }, doubtful = List<Fraction>()
   for step in expression.steps { ledger.take_step(step) }
 
   for done, divisor in expression.divisors {
@@ -66,7 +66,7 @@ internal fn judge(premises: Premises, expression: Expr) -> Judgment fails Refusa
 // `given` is what it takes to show that the divisors which have passed so far aren't zero.
 type Ledger {
   premises: read Premises,
-  routes: Routes,
+  chains: Chains,
   given: Reliance = Reliance {},
   entries: List<Entry> = [],
 }
@@ -292,6 +292,6 @@ fn Ledger.of_top(self, fraction: Fraction) -> Verdict fails Refusal {
 fn Ledger.canceled_divisors(self, fraction: Fraction) -> List<Sum> {
   shared = @premises.comparisons.filter_map(stated => stated.shared_divisor(fraction.bottom))
   var divisors = List<Sum>()
-  for divisor in shared + @routes.canceled_from(fraction.top.sum) { divisors.push_unique(divisor) }
+  for divisor in shared + @chains.canceled_from(fraction.top.sum) { divisors.push_unique(divisor) }
   divisors
 }

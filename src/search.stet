@@ -14,7 +14,7 @@ import ./grounds { Grounds, Nonzero }
 import ./premises { Premises }
 import ./product { Product }
 import ./replacing
-import ./routes { Route, Routes }
+import ./chains { Chain, Chains }
 import ./sum { Sum, Term, once }
 import ./tangle
 
@@ -26,8 +26,8 @@ internal type Search {
   internal readonly premises: read Premises,
   grounds: Grounds,
   compounds: Compounds,
-  routes: Routes,
-  bridges: List<Route>,
+  chains: Chains,
+  bridges: List<Chain>,
 
   // The comparisons that say more than plain compounds can use, such as those with sums or numbers,
   // and the quantities that comparisons join to one.
@@ -70,15 +70,15 @@ internal fn Search.new(premises: Premises, usable: [Size]) -> Search {
   joined_beyond = Set.of(tangle.joined_to(beyond, claims).flat_map(stated => stated.names()))
 
   compounds = Compounds(premises, usable)
-  routes = Routes(premises, usable.filter(at => has_nonzero_bottoms(premises, at)))
+  chains = Chains(premises, usable.filter(at => has_nonzero_bottoms(premises, at)))
   grounds = Grounds { premises, relied_on: copy usable, margin: Integer.from_int(1) }
   nonzero = grounds.nonzero(Product.one())
   Search {
     premises,
     grounds,
     compounds,
-    bridges: routes.bridges(),
-    routes,
+    bridges: chains.bridges(),
+    chains,
     beyond_compounds,
     joined_beyond,
     multiplied,
@@ -88,7 +88,7 @@ internal fn Search.new(premises: Premises, usable: [Size]) -> Search {
   }
 }
 
-// Whether the declared signs show that, so that a route needn't cite anything else.
+// Whether the declared signs show that, so that a chain needn't cite anything else.
 fn has_nonzero_bottoms(premises: Premises, at: Size) -> Bool {
   ratios = premises.comparisons[at].ratios else return true
   not premises.quantities.side_may_be_zero(ratios.large.bottom.sum)
@@ -197,7 +197,7 @@ internal fn Search.exact_zeros(edit self, goal: Sum) -> List<Sum> {
       :size(_) => false
       :zero(_) => true
       :multiple(at, _) => not @premises.comparisons[at].is_strict()
-      :route(route, _) => not route.ends.is_strict()
+      :chain(chain, _) => not chain.ends.is_strict()
       :link(large, small, compound) =>
         not compound.is_strict and @compounds.find(small.key, large.key) is not none
     }
@@ -284,7 +284,7 @@ fn Search.is_linear(self, goal: Sum) -> Bool {
 }
 
 // Returns each comparison that's beyond compounds, both as it stands and, if that could help,
-// multiplied to match a term of the goal. So is each bridge, and any other route is as it stands.
+// multiplied to match a term of the goal. So is each bridge, and any other chain is as it stands.
 fn Search.multiples(self, goal: Sum) -> List<Reason> {
   if @is_linear(goal) {
     return @beyond_compounds.map(at => :multiple(at, Product.one()))
@@ -298,13 +298,13 @@ fn Search.multiples(self, goal: Sum) -> List<Reason> {
   if @is_plain(goal) { return reasons }
 
   for bridge in @bridges {
-    for by in multipliers(bridge.ends, goal) { reasons.push(:route(bridge, by)) }
+    for by in multipliers(bridge.ends, goal) { reasons.push(:chain(bridge, by)) }
   }
 
-  for route in @routes.about(goal) {
-    gap = (copy route.ends.large).minus(route.ends.small)
-    if route.positions.size > 1 and gap.terms.all((product, _) => goal.terms.has(product)) {
-      reasons.push(:route(route, Product.one()))
+  for chain in @chains.about(goal) {
+    gap = (copy chain.ends.large).minus(chain.ends.small)
+    if chain.positions.size > 1 and gap.terms.all((product, _) => goal.terms.has(product)) {
+      reasons.push(:chain(chain, Product.one()))
     }
   }
 
@@ -409,7 +409,7 @@ fn Search.strict_unless_zero(self, reason: Reason) -> Product? {
     :size(product) => product
     :zero(_) => none
     :multiple(at, by) => if @premises.comparisons[at].is_strict() { by } else { none }
-    :route(route, by) => if route.ends.is_strict() { by } else { none }
+    :chain(chain, by) => if chain.ends.is_strict() { by } else { none }
     :link(large, _, compound) => if compound.is_strict and not large.value.is_zero() {
       large.key
     } else {

@@ -1,4 +1,4 @@
-// Checks a route, without trusting the search that found it.
+// Checks a chain, without trusting the search that found it.
 
 import ./comparison { Comparison, Relation, is_size }
 import ./grounds { Grounds, side_is_a_size }
