@@ -5,7 +5,7 @@ import ./compounds { Compound }
 import ./check_compound { share_of }
 import ./premises { Premises }
 import ./product { Product }
-import ./ratio { most_bits }
+import ./long_number { most_bits }
 import ./chains { Chain }
 import ./sum { Sum, Term }
 import ./world { World }

@@ -9,7 +9,7 @@ import ./compounds { Compound, Numbers, Component, log_ratio }
 import ./comparison { Relation }
 import ./grounds { Grounds, Nonzero }
 import ./premises { Premises }
-import ./ratio { Ratio }
+import ./long_number { LongNumber }
 import ./sum { Term }
 import ./tangle
 
@@ -75,7 +75,7 @@ fn compound_of(
   nonzero: Nonzero,
 ) -> Compound? {
   var found = Compound { root: Integer.from_int(0) }, nonzero_by = Set<Size>()
-  var large_numbers = Ratio.one(), small_numbers = Ratio.one()
+  var large_numbers = LongNumber.one(), small_numbers = LongNumber.one()
   for at, exponent in exponents {
     edge = edges[at]
     large_numbers.multiply(edge.large.value, exponent)
@@ -139,7 +139,7 @@ fn exponents_of_circle(edges: [Edge]) -> Map<Int, Integer>? {
 // Whether the product of some edges is false, given that their quantities divide out. Negligibility
 // outweighs any numbers, and being strictly larger only settles a tie.
 fn is_false(edges: [Edge], exponents: Map<Int, Integer>) -> Bool? {
-  var dwarfing = Integer.from_int(0), strict = Integer.from_int(0), shortfall = Ratio.one()
+  var dwarfing = Integer.from_int(0), strict = Integer.from_int(0), shortfall = LongNumber.one()
   for at, exponent in exponents {
     edge = edges[at]
     if edge.relation is :dwarfs { dwarfing = dwarfing.add(exponent) }

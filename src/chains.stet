@@ -34,10 +34,10 @@ internal fn Chains.new(premises: Premises, usable: [Size]) -> Chains {
   if not usable.any(at => premises.comparisons[at].divides_by_quantity()) { return chains }
 
   for at in usable {
-    stated = premises.comparisons[at].stated()
-    small = "{stated.small}"
-    _ = chains.nodes.get_or_insert(small, Node(stated.small))
-    chains.nodes.get_or_insert("{stated.large}", Node(stated.large)).exits.push((at, small))
+    sides = premises.comparisons[at].sides()
+    small = "{sides.small}"
+    _ = chains.nodes.get_or_insert(small, Node(sides.small))
+    chains.nodes.get_or_insert("{sides.large}", Node(sides.large)).exits.push((at, small))
   }
 
   chains
@@ -127,7 +127,7 @@ fn Chains.walk(self, start: Text, is_bridge: Bool) -> Map<Text, Way> {
 
 fn Chains.chain(self, way: Way) -> Chain {
   Way { positions, relation } = way
-  first = @premises.comparisons[positions[0]].stated()
-  last = @premises.comparisons[positions[positions.size - 1]].stated()
+  first = @premises.comparisons[positions[0]].sides()
+  last = @premises.comparisons[positions[positions.size - 1]].sides()
   Chain { positions, ends: Comparison.of_ratios(first.large, relation, last.small) }
 }

@@ -33,7 +33,7 @@ fn joined(grounds: Grounds, first: Comparison, second: Comparison) -> Comparison
     }
   }
 
-  (upper, lower) = (first.stated(), second.stated())
+  (upper, lower) = (first.sides(), second.sides())
   (p, q, r) = (upper.large.bottom.sum, upper.small.bottom.sum, lower.small.bottom.sum)
   if not (is_above_zero(grounds, p) and is_above_zero(grounds, q) and is_above_zero(grounds, r)) {
     return none

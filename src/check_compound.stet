@@ -3,18 +3,18 @@
 import big { Integer }
 import ./compounds { Compound, Component }
 import ./grounds { Grounds, Nonzero, side_is_a_size, sizes_multiply }
-import ./powers { Powers, one_stays_one }
+import ./long_product { LongProduct, one_stays_one }
 import ./signs { Signs }
 import ./sum { Term, once }
 import ./world { World }
 
 // What multiplying some components together has shown: `large` is above zero, and is at least
 // `small` times the margin to the power `margins`.
-data Multiplied { large: Side, small: Side, margins: Integer, is_strict: Bool }
+data Multiplied { large: LongTerm, small: LongTerm, margins: Integer, is_strict: Bool }
 
-data Side { number: Integer = Integer.from_int(1), powers: Powers = Powers.one() }
+data LongTerm { number: Integer = Integer.from_int(1), product: LongProduct = LongProduct.one() }
 
-spec fn Side.value(self, world: World) -> Int { @number.value() * @powers.value(world) }
+spec fn LongTerm.value(self, world: World) -> Int { @number.value() * @product.value(world) }
 
 spec fn size_of(term: Term, world: World) -> Int {
   term.value.value() * term.key.value(world.sizes())
@@ -91,7 +91,7 @@ fn read_compound(
   multiplied = try multiply_components(grounds, nonzero, compound)
   left = try multiplied.small.times(large, compound.root)
   right = try multiplied.large.times(small, compound.root)
-  if left.powers != right.powers or right.number.sign() <= 0 { return none }
+  if left.product != right.product or right.number.sign() <= 0 { return none }
 
   slack = try slack_of(grounds.margin, multiplied.margins, factor, compound, right.number)
   order = slack.mul(left.number).compare(right.number)
@@ -103,7 +103,7 @@ fn read_compound(
       outweighs(size_of(large, world), size_of(small, world), factor.value(), is_strict)
     }
   } by {
-    spec shared = left.powers.value(world.sizes())
+    spec shared = left.product.value(world.sizes())
     take_root(
       multiplied.large.value(world.sizes()),
       multiplied.small.value(world.sizes()),
@@ -123,22 +123,22 @@ fn read_compound(
   is_strict
 }
 
-// Returns a side times a power of a term, unless the exponent is too large for its number.
-fn Side.times(self, term: Term, exponent: Integer) -> Side? {
+// Returns this times a power of a term, unless the exponent is too large for its number.
+fn LongTerm.times(self, term: Term, exponent: Integer) -> LongTerm? {
   require not exponent.negative
-  claim if result is some(side) {
+  claim if result is some(both) {
     every world: World {
-      side.value(world.sizes())
+      both.value(world.sizes())
         == @value(world.sizes()) * size_of(term, world).power(exponent.value())
     }
   }
 
-  // A name with an exponent of 0 would keep equal powers from being `==`.
+  // A name with an exponent of 0 would keep equal products from being `==`.
   if exponent.is_zero() { return self }
 
-  var side = copy self
-  side.number = side.number.mul(try raised(term.value, exponent))
-  side.powers.multiply(term.key, exponent)
+  var both = copy self
+  both.number = both.number.mul(try raised(term.value, exponent))
+  both.product.multiply(term.key, exponent)
   prove every world: World {
     size_of(term, world).power(exponent.value())
       == term.value.value().power(exponent.value())
@@ -147,7 +147,7 @@ fn Side.times(self, term: Term, exponent: Integer) -> Side? {
     power_of_product(term.value.value(), term.key.value(world.sizes()), exponent.value())
   }
 
-  side
+  both
 }
 
 fn raised(number: Integer, exponent: Integer) -> Integer? {
@@ -170,8 +170,8 @@ fn multiply_components(grounds: Grounds, nonzero: Nonzero, compound: Compound) -
   }
 
   var so_far = Multiplied {
-    large: Side {},
-    small: Side {},
+    large: LongTerm {},
+    small: LongTerm {},
     margins: Integer.from_int(0),
     is_strict: false,
   }

@@ -27,7 +27,7 @@ fn ring_closed_by(premises: Premises, comparison: Comparison) -> Refusal? {
   var readings: List<Comparison> = [comparison]
   if not comparison.is_strict() { readings.push(comparison.turned_round()) }
   for reading in readings {
-    back = chains.between(reading.stated().small, reading.stated().large) else continue
+    back = chains.between(reading.sides().small, reading.sides().large) else continue
     if comparison.is_strict() or back.ends.is_strict() {
       return :circular(
         led_by(comparison, back.positions.sorted().map(at => premises.comparisons[at]))
@@ -41,7 +41,7 @@ fn ring_closed_by(premises: Premises, comparison: Comparison) -> Refusal? {
 fn objection_by_search(premises: Premises, comparison: Comparison) -> Refusal? {
   // Equal sizes can be multiplied only once they're known not to be zero, so suppose that the
   // comparison is true, and see what that shows not to be.
-  claims = premises.stated() + [comparison]
+  claims = premises.once_each() + [comparison]
   before = with_zeros_ruled_out(premises.quantities, premises.comparisons)
   after = with_zeros_ruled_out(before, claims)
   tangled = tangle.tangled(after, claims)
@@ -68,7 +68,7 @@ internal fn objection_to_narrowing(premises: Premises, narrowed: Quantities) -> 
   before = with_zeros_ruled_out(premises.quantities, premises.comparisons)
   after = with_zeros_ruled_out(narrowed, premises.comparisons)
   suspects =
-    tangle.joined_to(differing_names(before, after), tangle.tangled(after, premises.stated()))
+    tangle.joined_to(differing_names(before, after), tangle.tangled(after, premises.once_each()))
   objection_to_all(after, suspects)
 }
 

@@ -27,7 +27,7 @@ test "leaving claims out of the search loses no circle" (seed: u64) {
     if premises.comparisons.has(comparison) { continue }
 
     is_refused = objection(premises, comparison) is not none
-    claims = premises.stated() + [comparison]
+    claims = premises.once_each() + [comparison]
     expect is_refused == has_circle(premises.quantities, claims)
     if not is_refused { premises.add(comparison) }
   }

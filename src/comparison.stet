@@ -27,13 +27,14 @@ pub type Comparison {
 
   // The sides as they were stated, if either has a bottom. Each of the sums above is then one
   // side's top times the other's bottom. It's shared, since comparisons are often copied.
-  internal readonly ratios: Frozen<Ratios>? = none,
+  internal readonly ratios: Frozen<Sides>? = none,
 }
   claim is_size(@large) and is_size(@small)
 
 pub Comparison is Equal
 
-internal data Ratios { large: Fraction, small: Fraction }
+// The two sides of a comparison, before they're multiplied by their bottoms.
+internal data Sides { large: Fraction, small: Fraction }
 
 // Whether the comparison is true, if to dwarf something is to be over `margin` times its size.
 internal spec fn Comparison.holds(self, world: World, margin: Int) -> Bool {
@@ -90,7 +91,7 @@ internal fn Comparison.of_ratios(
     relation,
     small.top.sum.times(large.bottom.sum),
   )
-  Comparison { ..multiplied, ratios: Frozen.of(Ratios { large, small }) }
+  Comparison { ..multiplied, ratios: Frozen.of(Sides { large, small }) }
 }
 
 // Returns the large side less the small one, times a product. If the small side is negligible, it's
@@ -107,12 +108,12 @@ internal fn Comparison.gap(self, by: Product, factor: Integer) -> Sum {
   @large.times_term(by, one).minus(@small.times_term(by, times))
 }
 
-pub fn Comparison.large_side(self) -> Expr { expr.of_fraction(@stated().large) }
+pub fn Comparison.large_side(self) -> Expr { expr.of_fraction(@sides().large) }
 
-pub fn Comparison.small_side(self) -> Expr { expr.of_fraction(@stated().small) }
+pub fn Comparison.small_side(self) -> Expr { expr.of_fraction(@sides().small) }
 
-internal fn Comparison.stated(self) -> Ratios {
-  @ratios?.value else Ratios { large: Fraction.of(@large), small: Fraction.of(@small) }
+internal fn Comparison.sides(self) -> Sides {
+  @ratios?.value else Sides { large: Fraction.of(@large), small: Fraction.of(@small) }
 }
 
 internal fn Comparison.divides_by_quantity(self) -> Bool {
@@ -144,7 +145,7 @@ internal fn Comparison.turned_round(self) -> Comparison {
     large: @small,
     relation: @relation,
     small: @large,
-    ratios: @ratios.map(ratios => Frozen.of(Ratios { large: ratios.small, small: ratios.large })),
+    ratios: @ratios.map(ratios => Frozen.of(Sides { large: ratios.small, small: ratios.large })),
   }
 }
 
@@ -157,7 +158,7 @@ internal fn Comparison.is_strict(self) -> Bool { @relation is not :same_size }
 
 pub Comparison is Shown {
   fn text(self) -> Text {
-    sides = @stated()
+    sides = @sides()
     (large, small) = (sides.large.side_text(), sides.small.side_text())
     match @relation {
       :larger => "{large} is larger than {small}"

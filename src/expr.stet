@@ -80,7 +80,7 @@ pub fn number(n: Integer) -> Expr {
 // Whether every term has canceled. It may still divide by zero, as `1/x - 1/x` does if x is zero.
 pub fn Expr.is_zero(self) -> Bool { @fraction.top.is_zero() }
 
-// Whether it was written with a division or a decimal.
+// Whether it was written with a division, a decimal or a negative power.
 internal fn Expr.is_ratio(self) -> Bool { not @divisors.is_empty() }
 
 pub fn Expr.plus(take self, other: Expr) -> Expr {

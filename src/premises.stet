@@ -17,14 +17,14 @@ internal fn Premises.add(edit self, comparison: Comparison) {
 }
 
 // Returns the comparisons as they were added, with each one of equal sizes listed once.
-internal fn Premises.stated(self) -> List<Comparison> {
-  var stated = List<Comparison>(), is_repeat = false
+internal fn Premises.once_each(self) -> List<Comparison> {
+  var listed = List<Comparison>(), is_repeat = false
   for comparison in @comparisons {
-    if not is_repeat { stated.push(comparison) }
+    if not is_repeat { listed.push(comparison) }
     is_repeat = not is_repeat and comparison.relation is :same_size
   }
 
-  stated
+  listed
 }
 
 internal fn Premises.positions(self) -> List<Size> { List.filled_by(@comparisons.size, at => at) }

@@ -1,4 +1,4 @@
-// Raises a fraction to a power, and keeps only the last product.
+// Raises a fraction to a power for `^`, and keeps only the last product.
 
 import ./fraction { Fraction }
 import ./value { Value, multiplying_alike, sign_of_product }

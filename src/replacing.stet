@@ -23,7 +23,7 @@ const most_steps = 30_000_000
 internal fn zeros(premises: Premises, goal: Sum) -> List<Sum> {
   if is_size(goal) or is_size(goal.negated()) { return [] }
 
-  equalities = premises.stated().filter(comparison => not comparison.is_strict())
+  equalities = premises.once_each().filter(comparison => not comparison.is_strict())
   claims = tangle.joined_to(goal.names(), equalities)
   products = goal.terms.keys()
   sums = replaced(premises.quantities, claims, products)
@@ -36,8 +36,8 @@ fn replaced(quantities: Quantities, claims: [Comparison], products: [Product]) -
   var system = System { quantities, terms: products.map(product => Sum.of(product)) }
   for comparison in claims {
     system.add_equation((copy comparison.large).minus(comparison.small))
-    system.add_divisor(comparison.stated().large.bottom.sum)
-    system.add_divisor(comparison.stated().small.bottom.sum)
+    system.add_divisor(comparison.sides().large.bottom.sum)
+    system.add_divisor(comparison.sides().small.bottom.sum)
   }
 
   while system.cheapest_name() is some(name) {

@@ -3,7 +3,7 @@ import ./signs { Signs }
 
 fn left_of(lines: [Str], signs: Signs = :positive) -> Int {
   premises = premises_of(lines, signs)
-  tangled(premises.quantities, premises.stated()).size
+  tangled(premises.quantities, premises.once_each()).size
 }
 
 test "a chain comes loose from either end, and a loop doesn't" {
@@ -27,6 +27,6 @@ test "what may have to be zero isn't free to be large" {
 }
 
 test "claims are joined by their quantities, and not by numbers" {
-  claims = premises_of(["a > 1", "c > d", "e > 1", "b+c > a"]).stated()
+  claims = premises_of(["a > 1", "c > d", "e > 1", "b+c > a"]).once_each()
   expect joined_to(["d"], claims) == [claims[0], claims[1], claims[3]]
 }

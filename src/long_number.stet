@@ -10,11 +10,11 @@ internal const most_bits = 1 << 22
 const places = 40
 
 // Each number above 1, with its exponent. Those with negative exponents are the denominator.
-internal type Ratio { exponents: Map<Integer, Integer> }
+internal type LongNumber { exponents: Map<Integer, Integer> }
 
-internal fn Ratio.one() -> Ratio { Ratio { exponents: Map() } }
+internal fn LongNumber.one() -> LongNumber { LongNumber { exponents: Map() } }
 
-internal fn Ratio.multiply(edit self, number: Integer, exponent: Integer) {
+internal fn LongNumber.multiply(edit self, number: Integer, exponent: Integer) {
   require number.sign() > 0
 
   if number.to_int() == 1 { return }
@@ -25,7 +25,7 @@ internal fn Ratio.multiply(edit self, number: Integer, exponent: Integer) {
 
 // Returns -1, 0 or 1 as the fraction is below, at or above 1. Returns none if it's very close, and
 // too long to write out.
-internal fn Ratio.against_one(self) -> Int? {
+internal fn LongNumber.against_one(self) -> Int? {
   var estimate = Integer.from_int(0), error = Integer.from_int(0)
   for number, exponent in @exponents {
     estimate = estimate.add(logarithm(number).mul(exponent))
@@ -38,10 +38,10 @@ internal fn Ratio.against_one(self) -> Int? {
 }
 
 // Returns none if it's too long to write out.
-internal fn Ratio.numerator(self) -> Integer? { @part(1) }
+internal fn LongNumber.numerator(self) -> Integer? { @part(1) }
 
 // Multiplies out the numbers whose exponents have a sign, unless that would be too long.
-fn Ratio.part(self, sign: Int) -> Integer? {
+fn LongNumber.part(self, sign: Int) -> Integer? {
   powers = @exponents.entry_list().filter(power => power.value.sign() == sign)
   var length = Integer.from_int(0)
   for power in powers {

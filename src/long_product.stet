@@ -9,10 +9,10 @@ data Power { name: Text, exponent: Integer } where not exponent.negative
 
 // The names are sorted and distinct, so that `==` finds equal products. `products` counts those
 // that were multiplied, since in a claim each one's value has its own multiplier.
-internal type Powers { powers: List<Power> = [], products: Integer = Integer.from_int(0) }
+internal type LongProduct { powers: List<Power> = [], products: Integer = Integer.from_int(0) }
   claim degree(@powers) <= most_factors * @products.value()
 
-internal spec fn Powers.value(self, world: World) -> Int {
+internal spec fn LongProduct.value(self, world: World) -> Int {
   raised(@powers, world)
     * world.denominator.power(most_factors * @products.value() - degree(@powers))
 }
@@ -24,13 +24,13 @@ spec fn raised(powers: [Power], world: World) -> Int {
 
 spec fn degree(powers: [Power]) -> Int { powers.sum(power => power.exponent.value()) }
 
-internal fn Powers.one() -> Powers {
+internal fn LongProduct.one() -> LongProduct {
   claim every world: World { result.value(world) == 1 }
 
-  Powers {}
+  LongProduct {}
 }
 
-internal fn Powers.multiply(edit self, product: Product, exponent: Integer) {
+internal fn LongProduct.multiply(edit self, product: Product, exponent: Integer) {
   require not exponent.negative
   claim every world: World {
     @value(world) == (old self).value(world) * product.value(world).power(exponent.value())

@@ -1,7 +1,7 @@
 fn compared(powers: [(Integer, Int)]) -> Int? {
-  var ratio = Ratio.one()
-  for (number, exponent) in powers { ratio.multiply(number, Integer.from_int(exponent)) }
-  ratio.against_one()
+  var total = LongNumber.one()
+  for (number, exponent) in powers { total.multiply(number, Integer.from_int(exponent)) }
+  total.against_one()
 }
 
 fn whole(n: Int) -> Integer { Integer.from_int(n) }
