@@ -55,7 +55,7 @@ fn objection_by_search(premises: Premises, comparison: Comparison) -> Refusal? {
     // The search misses nothing about sums of quantities, or about plain products. So if there's a
     // circle among just one of those kinds, it has shown from this claim.
     if suspects.all(suspect => suspect.is_linear()) { return none }
-    if is_plain(comparison, after) and others.all(other => is_plain(other, before)) { return none }
+    if comparison.is_plain(after) and others.all(other => other.is_plain(before)) { return none }
   }
 
   refusal = try objection_to_all(after, suspects)
@@ -87,13 +87,6 @@ fn differing_names(before: Quantities, after: Quantities) -> List<Text> {
   after.declared.filter_map((name, signs) => {
     if signs.squared() != before.signs(name).squared() { some(name) } else { none }
   })
-}
-
-// Whether a comparison is between two products, and compounds can use all that it says.
-fn is_plain(comparison: Comparison, quantities: Quantities) -> Bool {
-  comparison.large.is_product()
-    and comparison.small.is_product()
-    and (comparison.is_strict() or not quantities.side_may_be_zero(comparison.large))
 }
 
 // Returns a circle with one claim first, and each other one once.

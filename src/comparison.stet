@@ -5,6 +5,7 @@ import ./expr { Expr }
 import ./fraction { Fraction }
 import ./polynomial { Polynomial }
 import ./product { Product }
+import ./quantities { Quantities }
 import ./sum { Sum }
 import ./world { World, scale_clears }
 
@@ -153,6 +154,14 @@ internal fn Comparison.turned_round(self) -> Comparison {
 internal fn Comparison.names(self) -> List<Text> { @large.names() + @small.names() }
 
 internal fn Comparison.is_linear(self) -> Bool { @large.is_linear() and @small.is_linear() }
+
+// Whether it's between two products with no numbers in front, and its large side can't be zero. A
+// compound can then use all that it says.
+internal fn Comparison.is_plain(self, quantities: Quantities) -> Bool {
+  @large.is_product()
+    and @small.is_product()
+    and (@is_strict() or not quantities.side_may_be_zero(@large))
+}
 
 internal fn Comparison.is_strict(self) -> Bool { @relation is not :same_size }
 

@@ -13,7 +13,7 @@ internal fn terms_to_keep(edit search: Search, sum: Sum, dwarfed: Sum, signs: Si
   claim identical(search.premises, old search.premises)
 
   // Without sums or numbers, terms that don't cancel exactly can be any distance apart.
-  if search.is_plain(sum) { return Sum.zero() }
+  if search.survey.is_all_plain(sum) { return Sum.zero() }
 
   var aside = copy dwarfed
   loop {
@@ -62,7 +62,7 @@ fn outweighing(edit search: Search, sum: Sum, aside: Sum) -> Term? {
 fn is_above_zero(edit search: Search, goal: Sum) -> Bool {
   if search.argue(goal)?.is_strict == true { return true }
 
-  common = goal.common_factor(name => search.is_nonzero(name))
+  common = goal.common_factor(name => search.survey.is_nonzero(name))
   not common.names.is_empty() and search.argue(goal.divided_by(common))?.is_strict == true
 }
 

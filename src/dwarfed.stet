@@ -91,7 +91,7 @@ internal fn split(edit search: Search, sum: Sum, signs: Signs) -> (Sum, List<Dwa
       }
   }
 
-  if not search.is_near_negligibility(sum) { return (sum, []) }
+  if not search.survey.is_near_negligibility(sum) { return (sum, []) }
 
   reasons = reasons_for_dwarfed(edit search, sum)
   var dwarfed = Sum.zero()

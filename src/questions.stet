@@ -80,7 +80,7 @@ fn questions(edit search: Search, sum: Sum, kept: Sum) -> List<Question> {
   // Nothing pushes the other way, so all that's open is whether anything pushes at all.
   sum.ordered_terms()
     .filter(term => search.premises.quantities.product_signs(term.key) is not :zero)
-    .flat_map(term => term.key.names.filter(name => not search.is_nonzero(name)))
+    .flat_map(term => term.key.names.filter(name => not search.survey.is_nonzero(name)))
     .map(name => :sign(name))
 }
 

@@ -7,15 +7,16 @@ import big { Integer }
 import ./argument { Argument, Reason }
 import ./balance
 import ./bounds
-import ./compounds { Compounds }
+import ./chains { Chain, Chains }
 import ./comparison { Comparison }
+import ./compounds { Compounds }
 import ./counterexample { Need }
 import ./grounds { Grounds, Nonzero }
 import ./premises { Premises }
 import ./product { Product }
 import ./replacing
-import ./chains { Chain, Chains }
 import ./sum { Sum, Term, once }
+import ./survey { Survey }
 import ./tangle
 
 // If the multiples of comparisons have fewer terms than this in all, the solver is quicker than a
@@ -24,22 +25,12 @@ const many_terms = 200
 
 internal type Search {
   internal readonly premises: read Premises,
-  grounds: Grounds,
+  internal readonly survey: Survey,
   compounds: Compounds,
   chains: Chains,
   bridges: List<Chain>,
 
-  // The comparisons that say more than plain compounds can use, such as those with sums or numbers,
-  // and the quantities that comparisons join to one.
-  beyond_compounds: List<Size>,
-  joined_beyond: Set<Text>,
-
-  // The quantities that comparisons join to a product of several, and the comparisons of the rest.
-  multiplied: Set<Text>,
-  linear: List<Size>,
-
-  // The quantities that aren't zero, and for each, any comparisons which show that by themselves.
-  nonzero: Nonzero,
+  // For each quantity, any comparisons which show by themselves that it isn't zero.
   nonzero_by: Map<Text, List<Size>>,
 }
 
@@ -47,43 +38,19 @@ internal type Search {
 internal fn Search.new(premises: Premises, usable: [Size]) -> Search {
   claim identical(result.premises, premises)
 
-  var beyond_compounds = List<Size>(), nonzero_by = Map<Text, List<Size>>()
+  var nonzero_by = Map<Text, List<Size>>()
   for at in usable {
-    comparison = premises.comparisons[at]
-    large = premises.nonzero_large_side(comparison)
-    if large is none or not comparison.large.is_product() or not comparison.small.is_product() {
-      beyond_compounds.push(at)
-    }
-
-    if large is some(term) {
-      for name in term.key.names { nonzero_by.get_or_insert(name, []).push(at) }
-    }
+    large = premises.nonzero_large_side(premises.comparisons[at]) else continue
+    for name in large.key.names { nonzero_by.get_or_insert(name, []).push(at) }
   }
 
-  claims = usable.map(at => premises.comparisons[at])
-  in_products = claims.filter(stated => not stated.is_linear()).flat_map(stated => stated.names())
-  multiplied = Set.of(tangle.joined_to(in_products, claims).flat_map(stated => stated.names()))
-  linear =
-    usable.filter(at => not premises.comparisons[at].names().any(name => multiplied.has(name)))
-
-  beyond = beyond_compounds.flat_map(at => premises.comparisons[at].names())
-  joined_beyond = Set.of(tangle.joined_to(beyond, claims).flat_map(stated => stated.names()))
-
-  compounds = Compounds(premises, usable)
   chains = Chains(premises, usable.filter(at => has_nonzero_bottoms(premises, at)))
-  grounds = Grounds { premises, relied_on: copy usable, margin: Integer.from_int(1) }
-  nonzero = grounds.nonzero(Product.one())
   Search {
     premises,
-    grounds,
-    compounds,
+    survey: Survey(premises, usable),
+    compounds: Compounds(premises, usable),
     bridges: chains.bridges(),
     chains,
-    beyond_compounds,
-    joined_beyond,
-    multiplied,
-    linear,
-    nonzero,
     nonzero_by,
   }
 }
@@ -98,7 +65,9 @@ fn has_nonzero_bottoms(premises: Premises, at: Size) -> Bool {
 // Returns an argument that the goal isn't negative, and if possible that it isn't zero either.
 internal fn Search.argue(edit self, goal: Sum) -> Argument? {
   added = @add_up(goal)
-  if added?.is_strict == true or @is_linear(goal) or @is_plain(goal) { return added }
+  if added?.is_strict == true or @survey.is_all_linear(goal) or @survey.is_all_plain(goal) {
+    return added
+  }
 
   // With more negative terms it could show a goal whose opposite isn't refused as a circle.
   if goal.terms.size > 2 and goal.terms.count((_, count) => count.negative) > 1 { return added }
@@ -112,12 +81,14 @@ internal fn Search.argue(edit self, goal: Sum) -> Argument? {
 internal fn Search.add_up(edit self, goal: Sum, is_strict: Bool = false) -> Argument? {
   factor = @ample_factor(goal)
   multiples = @multiples(goal)
-  is_hard = not @is_linear(goal) and @term_count(multiples) >= many_terms
+  is_hard = not @survey.is_all_linear(goal) and @term_count(multiples) >= many_terms
   is_refuted = is_hard and @has_counterexample(goal, factor, is_strict)
 
   // A compound that takes a root leans on more than this factor, so a counterexample may not count.
   // That takes a negligibility and a product among the comparisons.
-  if is_refuted and (@multiplied.is_empty() or not @is_near_negligibility(goal)) { return none }
+  if is_refuted and (not @survey.has_products() or not @survey.is_near_negligibility(goal)) {
+    return none
+  }
 
   reasons = @reasons(goal, multiples, factor)
   if is_refuted and not reasons.any(reason => reason.takes_root()) { return none }
@@ -137,7 +108,7 @@ fn Search.term_count(self, reasons: [Reason]) -> Int {
 // Whether it finds sizes that meet the comparisons at a factor, and make the goal negative. Against
 // a strict argument zero will do, but the comparisons then have to be met strictly.
 fn Search.has_counterexample(self, goal: Sum, factor: Integer, is_strict: Bool) -> Bool {
-  claims = @grounds.relied_on.map(at => @premises.comparisons[at])
+  claims = @survey.usable.map(at => @premises.comparisons[at])
   names = goal.names() + claims.flat_map(stated => stated.names())
   if names.any(name => @premises.quantities.signs(name) is :zero) { return false }
 
@@ -158,11 +129,12 @@ internal fn Search.multiply_up(self, goal: Sum) -> Argument? {
     heavy.push(MapEntry { key: Product.one(), value: Integer.from_int(0) })
   }
 
+  grounds = @survey.grounds()
   var reasons = @sizes(Set.of(goal.terms.keys()))
   for term in light {
     small: Term = MapEntry { key: term.key, value: term.value.mul_int(light.size) }
     for large in heavy {
-      compound = bounds.compound(@grounds, large, small) else continue
+      compound = bounds.compound(grounds, large, small) else continue
       reasons.push(:link(large, small, compound))
       if compound.is_strict { break }
     }
@@ -173,19 +145,6 @@ internal fn Search.multiply_up(self, goal: Sum) -> Argument? {
 
 fn added_terms(sum: Sum) -> List<Term> {
   sum.terms.entry_list().filter(term => not term.value.negative)
-}
-
-// Whether each comparison that bears on a sum is between two products, with no numbers.
-internal fn Search.is_plain(self, sum: Sum) -> Bool {
-  not sum.names().any(name => @joined_beyond.has(name))
-}
-
-// Whether a declaration of negligibility bears on a sum.
-internal fn Search.is_near_negligibility(self, sum: Sum) -> Bool {
-  comparisons = @premises.comparisons
-  comparisons.any(comparison => comparison.relation is :dwarfs)
-    and tangle.positions_joined_to(sum.names(), comparisons)
-      .any(at => comparisons[at].relation is :dwarfs)
 }
 
 // Returns sums of sizes that count as zero when terms are canceled, and that bear on the goal.
@@ -206,21 +165,22 @@ internal fn Search.exact_zeros(edit self, goal: Sum) -> List<Sum> {
   }
 
   // The reasons miss nothing about sums of quantities, or about plain products.
-  if @is_linear(goal) or @is_plain(goal) { return zeros }
+  if @survey.is_all_linear(goal) or @survey.is_all_plain(goal) { return zeros }
 
   zeros + @equal_terms(goal) + replacing.zeros(@premises, goal)
 }
 
 // Returns the differences of opposed terms that multiplying with numbers shows to be equal.
 fn Search.equal_terms(self, goal: Sum) -> List<Sum> {
-  if @beyond_compounds.all(at => @premises.comparisons[at].is_strict()) { return [] }
+  if @survey.not_plain.all(at => @premises.comparisons[at].is_strict()) { return [] }
 
+  grounds = @survey.grounds()
   var zeros = List<Sum>()
   for down in added_terms(goal.negated()) {
     for up in added_terms(goal) {
-      if bounds.compound(@grounds, up, down) is some(compound)
+      if bounds.compound(grounds, up, down) is some(compound)
           and not compound.is_strict
-          and bounds.compound(@grounds, down, up) is not none {
+          and bounds.compound(grounds, down, up) is not none {
         zeros.push(Sum.of(up.key, up.value).minus(Sum.of(down.key, down.value)))
       }
     }
@@ -277,25 +237,19 @@ fn total_count(sum: Sum) -> Integer {
   total
 }
 
-// Whether no quantities are multiplied together in the goal, or in any comparison that bears on it.
-// Then all that follows can be had by adding up the comparisons as they stand.
-fn Search.is_linear(self, goal: Sum) -> Bool {
-  goal.is_linear() and not goal.names().any(name => @multiplied.has(name))
-}
-
-// Returns each comparison that's beyond compounds, both as it stands and, if that could help,
+// Returns each comparison that isn't plain, both as it stands and, if that could help,
 // multiplied to match a term of the goal. So is each bridge, and any other chain is as it stands.
 fn Search.multiples(self, goal: Sum) -> List<Reason> {
-  if @is_linear(goal) {
-    return @beyond_compounds.map(at => :multiple(at, Product.one()))
+  if @survey.is_all_linear(goal) {
+    return @survey.not_plain.map(at => :multiple(at, Product.one()))
   }
 
   var reasons = List<Reason>()
-  for at in @beyond_compounds {
+  for at in @survey.not_plain {
     for by in multipliers(@premises.comparisons[at], goal) { reasons.push(:multiple(at, by)) }
   }
 
-  if @is_plain(goal) { return reasons }
+  if @survey.is_all_plain(goal) { return reasons }
 
   for bridge in @bridges {
     for by in multipliers(bridge.ends, goal) { reasons.push(:chain(bridge, by)) }
@@ -327,8 +281,8 @@ fn Search.reasons(edit self, goal: Sum, multiples: [Reason], factor: Integer) ->
   (heavy, light) = @heavy_and_light(goal, multiples, factor)
 
   // The comparisons themselves may be far fewer than the links that they make.
-  if @is_linear(goal) and heavy.size * light.size > @linear.size {
-    stated: List<Reason> = @linear.map(at => :multiple(at, Product.one()))
+  if @survey.is_all_linear(goal) and heavy.size * light.size > @survey.linear.size {
+    stated: List<Reason> = @survey.linear.map(at => :multiple(at, Product.one()))
     (all_heavy, all_light) = @heavy_and_light(goal, stated, factor)
     return @sizes(all_heavy.union(all_light)) + stated
   }
@@ -397,10 +351,8 @@ fn Search.mix(self, goal: Sum, reasons: [Reason], factor: Integer) -> Argument? 
   }
 }
 
-internal fn Search.is_nonzero(self, name: Str) -> Bool { @nonzero.shown_by.has(name) }
-
 fn Search.is_strict(self, reason: Reason) -> Bool {
-  @strict_unless_zero(reason) is some(product) and @nonzero.covers(product)
+  @strict_unless_zero(reason) is some(product) and @survey.nonzero.covers(product)
 }
 
 // If the reason's gap is above zero as long as some product is, returns that product.
@@ -434,7 +386,7 @@ internal fn Search.cited(self, argument: Argument) -> Set<Size> {
     if not @premises.quantities.signs(name).may_be_zero { continue }
 
     showing = @nonzero_by.get(name) else {
-      cited.add_all(@nonzero.shown_by[name])
+      cited.add_all(@survey.nonzero.shown_by[name])
       continue
     }
 

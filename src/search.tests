@@ -73,7 +73,7 @@ test "a counterexample hides no argument" (seed: u64) {
     takes_root = reasons.any(reason => reason.takes_root())
     found = search.mix(goal, reasons, factor)
     expect takes_root or found is none or (is_strict and found?.is_strict == false)
-    expect not takes_root or not search.multiplied.is_empty()
+    expect not takes_root or search.survey.has_products()
   }
 }
 
