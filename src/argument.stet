@@ -77,3 +77,18 @@ internal fn Reason.comparisons(self) -> List<Size> {
     :link(_, _, compound) => compound.components.map(((component, _)) => component.comparison)
   }
 }
+
+// If the reason's gap is above zero as long as some product is, returns that product.
+internal fn Reason.strict_unless_zero(self, premises: Premises) -> Product? {
+  match self {
+    :size(product) => product
+    :zero(_) => none
+    :multiple(at, by) => if premises.comparisons[at].is_strict() { by } else { none }
+    :chain(chain, by) => if chain.ends.is_strict() { by } else { none }
+    :link(large, _, compound) => if compound.is_strict and not large.value.is_zero() {
+      large.key
+    } else {
+      none
+    }
+  }
+}

@@ -1,3 +1,4 @@
+import ./citing
 import ./helpers { premises_of, sum_of }
 import ./search { Search }
 
@@ -16,7 +17,7 @@ fn checked(
   finding_signs(grounds, sum_of(asked), Finding {
     aim: :not_negative,
     argument,
-    cited: search.cited(argument),
+    cited: citing.behind(search.survey, argument),
   })
 }
 

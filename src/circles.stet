@@ -5,12 +5,13 @@
 
 import ./argument { Argument }
 import ./bounds
+import ./chains { Chains }
+import ./citing
 import ./comparison { Comparison }
 import ./premises { Premises }
 import ./product { Product }
 import ./quantities { Quantities }
 import ./refusal { Refusal }
-import ./chains { Chains }
 import ./search { Search }
 import ./sum { Sum }
 import ./tangle
@@ -194,7 +195,7 @@ fn refusal_of(
     }
   }
 
-  cited = search.cited(argument).keys().sorted().map(at => stated.comparisons[at])
+  cited = citing.behind(search.survey, argument).keys().sorted().map(at => stated.comparisons[at])
   :circular(led_by(comparison, cited))
 }
 

@@ -2,7 +2,9 @@
 
 import ./argument { Argument }
 import ./check { Aim, Finding }
+import ./citing
 import ./evidence { Evidence, Factor, Part }
+import ./mixing
 import ./polynomial { Polynomial }
 import ./premises { Premises }
 import ./refusal { Refusal }
@@ -117,7 +119,7 @@ fn add_findings(edit search: Search, sum: Sum, edit findings: List<Finding>) -> 
 
     goal = aim.goal(quantities, sum)
     argument = argument_for(edit search, aim, goal) else continue
-    finding = Finding { aim, cited: search.cited(argument), argument }
+    finding = Finding { aim, cited: citing.behind(search.survey, argument), argument }
     narrowed = signs.intersection(finding.expected_signs()) else fail :contradictory
     if narrowed != signs { findings.push(finding) }
     signs = narrowed
@@ -130,7 +132,7 @@ fn add_findings(edit search: Search, sum: Sum, edit findings: List<Finding>) -> 
 fn argument_for(edit search: Search, aim: Aim, goal: Sum) -> Argument? {
   if aim is not :zero {
     found = try search.argue(goal)
-    tight = search.tightened(goal, found)
+    tight = mixing.tightened(search.survey, goal, found)
     if tight.margin() is not none { return tight }
   }
 

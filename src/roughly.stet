@@ -5,6 +5,7 @@
 
 import ./canceling { push_of }
 import ./check { sizes_of }
+import ./citing
 import ./comparison { Comparison }
 import ./dwarfed
 import ./expr { Expr }
@@ -91,7 +92,7 @@ fn cited_for_dwarfing(edit search: Search, floor: Sum, multiples: Sum) -> Set<Si
     used = argument.reasons.flat_map(((reason, _)) => reason.comparisons())
     if not used.any(at => search.premises.comparisons[at].relation is :dwarfs) { return none }
 
-    cited.add_all(search.cited(argument))
+    cited.add_all(citing.behind(search.survey, argument))
   }
 
   cited

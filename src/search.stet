@@ -1,7 +1,6 @@
 // Looks for an argument that a sum of sizes isn't negative.
 //
-// It gathers the reasons that bear on the sum, and asks the solver for a mix of them that adds up
-// to it. So a large term that outweighs either of two others isn't taken to outweigh both.
+// It gathers the reasons that bear on the sum, and asks for a mix of them that adds up to it.
 
 import big { Integer }
 import ./argument { Argument, Reason }
@@ -12,6 +11,7 @@ import ./comparison { Comparison }
 import ./compounds { Compounds }
 import ./counterexample { Need }
 import ./grounds { Grounds, Nonzero }
+import ./mixing
 import ./premises { Premises }
 import ./product { Product }
 import ./replacing
@@ -29,20 +29,11 @@ internal type Search {
   compounds: Compounds,
   chains: Chains,
   bridges: List<Chain>,
-
-  // For each quantity, any comparisons which show by themselves that it isn't zero.
-  nonzero_by: Map<Text, List<Size>>,
 }
 
 // Uses only the comparisons at the positions in `usable`.
 internal fn Search.new(premises: Premises, usable: [Size]) -> Search {
   claim identical(result.premises, premises)
-
-  var nonzero_by = Map<Text, List<Size>>()
-  for at in usable {
-    large = premises.nonzero_large_side(premises.comparisons[at]) else continue
-    for name in large.key.names { nonzero_by.get_or_insert(name, []).push(at) }
-  }
 
   chains = Chains(premises, usable.filter(at => has_nonzero_bottoms(premises, at)))
   Search {
@@ -51,7 +42,6 @@ internal fn Search.new(premises: Premises, usable: [Size]) -> Search {
     compounds: Compounds(premises, usable),
     bridges: chains.bridges(),
     chains,
-    nonzero_by,
   }
 }
 
@@ -93,7 +83,7 @@ internal fn Search.add_up(edit self, goal: Sum, is_strict: Bool = false) -> Argu
   reasons = @reasons(goal, multiples, factor)
   if is_refuted and not reasons.any(reason => reason.takes_root()) { return none }
 
-  argument = try @mix(goal, reasons, factor)
+  argument = try mixing.mix(@survey, goal, reasons, factor)
   if is_strict and not argument.is_strict { none } else { argument }
 }
 
@@ -140,7 +130,7 @@ internal fn Search.multiply_up(self, goal: Sum) -> Argument? {
     }
   }
 
-  @mix(goal, reasons, Integer.from_int(1))
+  mixing.mix(@survey, goal, reasons, Integer.from_int(1))
 }
 
 fn added_terms(sum: Sum) -> List<Term> {
@@ -187,32 +177,6 @@ fn Search.equal_terms(self, goal: Sum) -> List<Sum> {
   }
 
   zeros
-}
-
-// Returns the same argument at the smallest factor for which it works.
-internal fn Search.tightened(self, goal: Sum, argument: Argument) -> Argument {
-  // At another factor, other amounts of the products may be left over.
-  var reasons = argument.reasons.map(((reason, _)) => reason), products = Set.of(goal.terms.keys())
-  for reason in reasons {
-    products.extend(reason.gap(@premises, argument.factor).terms.keys())
-  }
-
-  for product in products { reasons.push(:size(product)) }
-
-  // The factor is usually small, so this works up from 1 before it bisects.
-  var best = argument, too_small = Integer.from_int(0)
-  while too_small.add_int(1).compare(best.factor) < 0 {
-    (doubled, halfway) = (too_small.mul_int(2).add_int(1), too_small.add(best.factor).shr(1))
-    factor = if doubled.compare(halfway) < 0 { doubled } else { halfway }
-    if @mix(goal, reasons, factor) is some(tighter)
-        and (tighter.is_strict or not argument.is_strict) {
-      best = tighter
-    } else {
-      too_small = factor
-    }
-  }
-
-  best
 }
 
 // Returns a factor that's larger than any ratio which adding up the goal and the comparisons can
@@ -326,76 +290,4 @@ fn Search.sizes(self, products: Set<Product>) -> List<Reason> {
   }
 
   reasons
-}
-
-// Finds a mix of the reasons that adds up to the goal, with a strict one in it if possible.
-fn Search.mix(self, goal: Sum, reasons: [Reason], factor: Integer) -> Argument? {
-  sums = reasons.map(reason => reason.gap(@premises, factor)) + [goal.negated()]
-  strict = List.filled_by(reasons.size, at => at).filter(at => @is_strict(reasons[at]))
-
-  var weights = try balance.weights(sums, [reasons.size])
-  if strict.all(at => weights[at].is_zero()) and balance.weights(sums, strict) is some(more) {
-    for at, edit weight in weights { weight = weight.add(more[at]) }
-  }
-
-  var used = List<(Reason, Integer)>()
-  for at, reason in reasons {
-    if not weights[at].is_zero() { used.push((reason, weights[at])) }
-  }
-
-  Argument {
-    reasons: used,
-    goal_weight: weights[reasons.size],
-    is_strict: strict.any(at => not weights[at].is_zero()),
-    factor,
-  }
-}
-
-fn Search.is_strict(self, reason: Reason) -> Bool {
-  @strict_unless_zero(reason) is some(product) and @survey.nonzero.covers(product)
-}
-
-// If the reason's gap is above zero as long as some product is, returns that product.
-fn Search.strict_unless_zero(self, reason: Reason) -> Product? {
-  match reason {
-    :size(product) => product
-    :zero(_) => none
-    :multiple(at, by) => if @premises.comparisons[at].is_strict() { by } else { none }
-    :chain(chain, by) => if chain.ends.is_strict() { by } else { none }
-    :link(large, _, compound) => if compound.is_strict and not large.value.is_zero() {
-      large.key
-    } else {
-      none
-    }
-  }
-}
-
-// Returns the positions of all the comparisons that an argument rests on.
-internal fn Search.cited(self, argument: Argument) -> Set<Size> {
-  var cited = Set<Size>()
-  for (reason, _) in argument.reasons {
-    cited.extend(reason.comparisons())
-    if reason is :link(_, _, compound) and compound.numbers is some(numbers) {
-      cited.add_all(numbers.nonzero_by)
-    }
-  }
-
-  // A strict argument may also need a comparison to show that a quantity isn't zero.
-  (strict, _) = argument.reasons.first_where(((reason, _)) => @is_strict(reason)) else return cited
-  for name in (@strict_unless_zero(strict) else panic("the reason is strict")).names {
-    if not @premises.quantities.signs(name).may_be_zero { continue }
-
-    showing = @nonzero_by.get(name) else {
-      cited.add_all(@survey.nonzero.shown_by[name])
-      continue
-    }
-
-    if showing.any(at => cited.has(at)) { continue }
-
-    cited.add(
-      showing.first_where(at => @premises.comparisons[at].relation is not :dwarfs) else showing[0]
-    )
-  }
-
-  cited
 }

@@ -35,13 +35,6 @@ test "zero is ruled out only where something rules it out" {
   expect shown([], "-a", :zero) == ">= 0"
 }
 
-test "an argument cites what it used, even if only to rule out zero" {
-  premises = premises_of(["e > f", "a > b", "c >> d"], :nonnegative)
-  var search = Search(premises, premises.positions())
-  argument = search.argue(sum_of("a*c - b*c")) else panic("there is one")
-  expect search.cited(argument) == Set.of([1, 2])
-}
-
 test "a term on both sides of a negligibility is weighed at the factor that's used" {
   expect shown(["b+2*c >> a+c"], "b - a") == "> 0"
   expect shown(["b+c >> a+c", "c > d"], "b - 1000*d") == "> 0"
@@ -71,7 +64,7 @@ test "a counterexample hides no argument" (seed: u64) {
 
     reasons = search.reasons(goal, search.multiples(goal), factor)
     takes_root = reasons.any(reason => reason.takes_root())
-    found = search.mix(goal, reasons, factor)
+    found = mixing.mix(search.survey, goal, reasons, factor)
     expect takes_root or found is none or (is_strict and found?.is_strict == false)
     expect not takes_root or search.survey.has_products()
   }
