@@ -8,7 +8,6 @@ import ./product { Product }
 import ./long_number { most_bits }
 import ./chains { Chain }
 import ./sum { Sum, Term }
-import ./world { World }
 
 // Each reason says that some sum of sizes, its gap, isn't negative.
 internal type Reason =

@@ -9,7 +9,7 @@ import ./chains { Chains }
 import ./citing
 import ./comparison { Comparison }
 import ./premises { Premises }
-import ./product { Product }
+import ./product
 import ./quantities { Quantities }
 import ./refusal { Refusal }
 import ./search { Search }

@@ -9,7 +9,6 @@ import ./expr { Expr }
 import ./formula
 import ./ledger
 import ./premises { Premises }
-import ./quantities { Quantities }
 import ./refusal { Refusal }
 import ./search { Search }
 import ./sides

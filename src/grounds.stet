@@ -6,7 +6,7 @@ import ./premises { Premises }
 import ./product { Product, multiplied }
 import ./quantities { Quantities }
 import ./signs { Signs }
-import ./sum { Sum, Term, total }
+import ./sum { Sum }
 import ./world { World }
 
 // All the declared signs and comparisons, but of those that say something is negligible, only the

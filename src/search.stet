@@ -4,20 +4,15 @@
 
 import big { Integer }
 import ./argument { Argument, Reason }
-import ./balance
 import ./bounds
-import ./chains { Chain, Chains }
-import ./comparison { Comparison }
-import ./compounds { Compounds }
 import ./counterexample { Need }
-import ./grounds { Grounds, Nonzero }
+import ./gathering { Gatherer }
 import ./mixing
 import ./premises { Premises }
 import ./product { Product }
 import ./replacing
-import ./sum { Sum, Term, once }
+import ./sum { Sum, Term }
 import ./survey { Survey }
-import ./tangle
 
 // If the multiples of comparisons have fewer terms than this in all, the solver is quicker than a
 // search for a counterexample that fails.
@@ -26,30 +21,14 @@ const many_terms = 200
 internal type Search {
   internal readonly premises: read Premises,
   internal readonly survey: Survey,
-  compounds: Compounds,
-  chains: Chains,
-  bridges: List<Chain>,
+  gatherer: Gatherer,
 }
 
 // Uses only the comparisons at the positions in `usable`.
 internal fn Search.new(premises: Premises, usable: [Size]) -> Search {
   claim identical(result.premises, premises)
 
-  chains = Chains(premises, usable.filter(at => has_nonzero_bottoms(premises, at)))
-  Search {
-    premises,
-    survey: Survey(premises, usable),
-    compounds: Compounds(premises, usable),
-    bridges: chains.bridges(),
-    chains,
-  }
-}
-
-// Whether the declared signs show that, so that a chain needn't cite anything else.
-fn has_nonzero_bottoms(premises: Premises, at: Size) -> Bool {
-  ratios = premises.comparisons[at].ratios else return true
-  not premises.quantities.side_may_be_zero(ratios.large.bottom.sum)
-    and not premises.quantities.side_may_be_zero(ratios.small.bottom.sum)
+  Search { premises, survey: Survey(premises, usable), gatherer: Gatherer(premises, usable) }
 }
 
 // Returns an argument that the goal isn't negative, and if possible that it isn't zero either.
@@ -69,8 +48,8 @@ internal fn Search.argue(edit self, goal: Sum) -> Argument? {
 // Argues by adding up comparisons and plain compounds. With `is_strict`, only a strict argument
 // will do.
 internal fn Search.add_up(edit self, goal: Sum, is_strict: Bool = false) -> Argument? {
-  factor = @ample_factor(goal)
-  multiples = @multiples(goal)
+  multiples = @gatherer.multiples(@survey, goal)
+  factor = gathering.ample_factor(@premises, goal, multiples)
   is_hard = not @survey.is_all_linear(goal) and @term_count(multiples) >= many_terms
   is_refuted = is_hard and @has_counterexample(goal, factor, is_strict)
 
@@ -80,7 +59,7 @@ internal fn Search.add_up(edit self, goal: Sum, is_strict: Bool = false) -> Argu
     return none
   }
 
-  reasons = @reasons(goal, multiples, factor)
+  reasons = @gatherer.reasons(@survey, goal, multiples, factor)
   if is_refuted and not reasons.any(reason => reason.takes_root()) { return none }
 
   argument = try mixing.mix(@survey, goal, reasons, factor)
@@ -120,7 +99,7 @@ internal fn Search.multiply_up(self, goal: Sum) -> Argument? {
   }
 
   grounds = @survey.grounds()
-  var reasons = @sizes(Set.of(goal.terms.keys()))
+  var reasons = gathering.sizes(@premises, Set.of(goal.terms.keys()))
   for term in light {
     small: Term = MapEntry { key: term.key, value: term.value.mul_int(light.size) }
     for large in heavy {
@@ -141,14 +120,14 @@ fn added_terms(sum: Sum) -> List<Term> {
 internal fn Search.exact_zeros(edit self, goal: Sum) -> List<Sum> {
   one = Integer.from_int(1)
   var zeros = List<Sum>()
-  for reason in @reasons(goal, @multiples(goal), one) {
+  for reason in @gatherer.reasons(@survey, goal, @gatherer.multiples(@survey, goal), one) {
     is_exact = match reason {
       :size(_) => false
       :zero(_) => true
       :multiple(at, _) => not @premises.comparisons[at].is_strict()
       :chain(chain, _) => not chain.ends.is_strict()
       :link(large, small, compound) =>
-        not compound.is_strict and @compounds.find(small.key, large.key) is not none
+        not compound.is_strict and @gatherer.compounds.find(small.key, large.key) is not none
     }
 
     if is_exact { zeros.push(reason.gap(@premises, one)) }
@@ -179,115 +158,8 @@ fn Search.equal_terms(self, goal: Sum) -> List<Sum> {
   zeros
 }
 
-// Returns a factor that's larger than any ratio which adding up the goal and the comparisons can
-// force. Whatever follows that way when negligible things are small enough follows at this factor.
+// Returns a factor at which whatever follows by adding up, when negligible things are small enough,
+// follows for this goal.
 internal fn Search.ample_factor(self, goal: Sum) -> Integer {
-  one = Integer.from_int(1)
-  var factor = total_count(goal).add(one)
-  for reason in @multiples(goal) {
-    // The sides are counted apart, since a term that's on both doesn't cancel at a larger factor.
-    for at in reason.comparisons() {
-      comparison = @premises.comparisons[at]
-      factor = factor.mul(total_count(comparison.large).add(total_count(comparison.small)).add(one))
-    }
-  }
-
-  factor
-}
-
-fn total_count(sum: Sum) -> Integer {
-  var total = Integer.from_int(0)
-  for _, count in sum.terms { total = total.add(count.abs()) }
-  total
-}
-
-// Returns each comparison that isn't plain, both as it stands and, if that could help,
-// multiplied to match a term of the goal. So is each bridge, and any other chain is as it stands.
-fn Search.multiples(self, goal: Sum) -> List<Reason> {
-  if @survey.is_all_linear(goal) {
-    return @survey.not_plain.map(at => :multiple(at, Product.one()))
-  }
-
-  var reasons = List<Reason>()
-  for at in @survey.not_plain {
-    for by in multipliers(@premises.comparisons[at], goal) { reasons.push(:multiple(at, by)) }
-  }
-
-  if @survey.is_all_plain(goal) { return reasons }
-
-  for bridge in @bridges {
-    for by in multipliers(bridge.ends, goal) { reasons.push(:chain(bridge, by)) }
-  }
-
-  for chain in @chains.about(goal) {
-    gap = (copy chain.ends.large).minus(chain.ends.small)
-    if chain.positions.size > 1 and gap.terms.all((product, _) => goal.terms.has(product)) {
-      reasons.push(:chain(chain, Product.one()))
-    }
-  }
-
-  reasons
-}
-
-fn multipliers(comparison: Comparison, goal: Sum) -> Set<Product> {
-  var found = Set.of([Product.one()])
-  for own in comparison.large.terms.keys() + comparison.small.terms.keys() {
-    for product, _ in goal.terms {
-      if product.without(own) is some(by) { found.add(by) }
-    }
-  }
-
-  found
-}
-
-// Returns the reasons that bear on a goal.
-fn Search.reasons(edit self, goal: Sum, multiples: [Reason], factor: Integer) -> List<Reason> {
-  (heavy, light) = @heavy_and_light(goal, multiples, factor)
-
-  // The comparisons themselves may be far fewer than the links that they make.
-  if @survey.is_all_linear(goal) and heavy.size * light.size > @survey.linear.size {
-    stated: List<Reason> = @survey.linear.map(at => :multiple(at, Product.one()))
-    (all_heavy, all_light) = @heavy_and_light(goal, stated, factor)
-    return @sizes(all_heavy.union(all_light)) + stated
-  }
-
-  var reasons = @sizes(heavy.union(light))
-  for large in heavy {
-    for small in light {
-      if large != small and @compounds.find(large, small) is some(compound) {
-        reasons.push(:link(once(large), once(small), compound))
-      }
-    }
-  }
-
-  reasons + multiples
-}
-
-// The goal's positive terms have to outweigh its negative ones. A comparison puts its small side
-// with the first group, as long as its large side is outweighed with the second.
-fn Search.heavy_and_light(
-  self,
-  goal: Sum,
-  multiples: [Reason],
-  factor: Integer,
-) -> (Set<Product>, Set<Product>) {
-  var heavy = Set<Product>(), light = Set<Product>()
-  for sum in [goal] + multiples.map(reason => reason.gap(@premises, factor).negated()) {
-    for product, count in sum.terms {
-      if count.negative { light.add(product) } else { heavy.add(product) }
-    }
-  }
-
-  (heavy, light)
-}
-
-// Returns what's known of each product by itself.
-fn Search.sizes(self, products: Set<Product>) -> List<Reason> {
-  var reasons = List<Reason>()
-  for product in products {
-    reasons.push(:size(product))
-    if @premises.quantities.product_signs(product) is :zero { reasons.push(:zero(product)) }
-  }
-
-  reasons
+  gathering.ample_factor(@premises, goal, @gatherer.multiples(@survey, goal))
 }

@@ -62,7 +62,8 @@ test "a counterexample hides no argument" (seed: u64) {
     is_strict = rng.below(2) == 0
     if not search.has_counterexample(goal, factor, is_strict) { continue }
 
-    reasons = search.reasons(goal, search.multiples(goal), factor)
+    multiples = search.gatherer.multiples(search.survey, goal)
+    reasons = search.gatherer.reasons(search.survey, goal, multiples, factor)
     takes_root = reasons.any(reason => reason.takes_root())
     found = mixing.mix(search.survey, goal, reasons, factor)
     expect takes_root or found is none or (is_strict and found?.is_strict == false)

@@ -1,7 +1,7 @@
 // What follows from the signs of a product's factors.
 
 import rough
-import ./helpers { assess, declare_all, given, signs_of, state, texts }
+import ./helpers { assess, declare_all, given, signs_of, texts }
 
 test "a product of sums has the sign of its factors" {
   facts = given("a > b; c > d; e > f")
