@@ -7,6 +7,7 @@ import ./product { Product }
 import ./quantities { Quantities }
 import ./search { Search }
 import ./sum { Sum, Term }
+import ./zeros
 
 // What's left of a sum, once all that's known to cancel has.
 internal type Leftover { groups: List<Group> }
@@ -28,7 +29,11 @@ internal fn of(edit search: Search, sum: Sum) -> Leftover {
     var pushes = Sum.zero()
     for term in terms { pushes.add_term(term.key, push_of(term, quantities)) }
 
-    var group = Group { zeros: search.exact_zeros(pushes), left: pushes }
+    var group = Group {
+      zeros: zeros.bearing_on(search.survey, edit search.gatherer, pushes),
+      left: pushes,
+    }
+
     _ = group.cancel([])
     groups.push(group)
   }
@@ -71,12 +76,12 @@ fn Group.cancel(edit self, small: [Product]) -> Bool {
   if @zeros.is_empty() { return false }
 
   stand_ins = either_way(small.map(product => Sum.of(product)))
-  zeros = either_way(@zeros)
+  signed_zeros = either_way(@zeros)
   var has_changed = false
   loop {
     terms = @left.terms.entry_list().filter(term => not small.has(term.key))
     sums = terms.map(term => Sum.of(term.key, term.value)) + copy stand_ins
-    shares = balance.weights((copy sums) + copy zeros, List.filled_by(terms.size, at => at))
+    shares = balance.weights((copy sums) + copy signed_zeros, List.filled_by(terms.size, at => at))
       else return has_changed
 
     // The term with the largest share is used up.

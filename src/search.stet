@@ -10,7 +10,6 @@ import ./gathering { Gatherer }
 import ./mixing
 import ./premises { Premises }
 import ./product { Product }
-import ./replacing
 import ./sum { Sum, Term }
 import ./survey { Survey }
 
@@ -21,7 +20,7 @@ const many_terms = 200
 internal type Search {
   internal readonly premises: read Premises,
   internal readonly survey: Survey,
-  gatherer: Gatherer,
+  internal gatherer: Gatherer,
 }
 
 // Uses only the comparisons at the positions in `usable`.
@@ -92,8 +91,8 @@ fn Search.has_counterexample(self, goal: Sum, factor: Integer, is_strict: Bool) 
 // Argues by multiplying comparisons together with their numbers. Each negative term of the goal has
 // to be outweighed by an equal share of one positive term, or else be zero.
 internal fn Search.multiply_up(self, goal: Sum) -> Argument? {
-  var heavy = added_terms(goal)
-  light = added_terms(goal.negated())
+  var heavy = goal.added_terms()
+  light = goal.negated().added_terms()
   if heavy.is_empty() {
     heavy.push(MapEntry { key: Product.one(), value: Integer.from_int(0) })
   }
@@ -110,52 +109,6 @@ internal fn Search.multiply_up(self, goal: Sum) -> Argument? {
   }
 
   mixing.mix(@survey, goal, reasons, Integer.from_int(1))
-}
-
-fn added_terms(sum: Sum) -> List<Term> {
-  sum.terms.entry_list().filter(term => not term.value.negative)
-}
-
-// Returns sums of sizes that count as zero when terms are canceled, and that bear on the goal.
-internal fn Search.exact_zeros(edit self, goal: Sum) -> List<Sum> {
-  one = Integer.from_int(1)
-  var zeros = List<Sum>()
-  for reason in @gatherer.reasons(@survey, goal, @gatherer.multiples(@survey, goal), one) {
-    is_exact = match reason {
-      :size(_) => false
-      :zero(_) => true
-      :multiple(at, _) => not @premises.comparisons[at].is_strict()
-      :chain(chain, _) => not chain.ends.is_strict()
-      :link(large, small, compound) =>
-        not compound.is_strict and @gatherer.compounds.find(small.key, large.key) is not none
-    }
-
-    if is_exact { zeros.push(reason.gap(@premises, one)) }
-  }
-
-  // The reasons miss nothing about sums of quantities, or about plain products.
-  if @survey.is_all_linear(goal) or @survey.is_all_plain(goal) { return zeros }
-
-  zeros + @equal_terms(goal) + replacing.zeros(@premises, goal)
-}
-
-// Returns the differences of opposed terms that multiplying with numbers shows to be equal.
-fn Search.equal_terms(self, goal: Sum) -> List<Sum> {
-  if @survey.not_plain.all(at => @premises.comparisons[at].is_strict()) { return [] }
-
-  grounds = @survey.grounds()
-  var zeros = List<Sum>()
-  for down in added_terms(goal.negated()) {
-    for up in added_terms(goal) {
-      if bounds.compound(grounds, up, down) is some(compound)
-          and not compound.is_strict
-          and bounds.compound(grounds, down, up) is not none {
-        zeros.push(Sum.of(up.key, up.value).minus(Sum.of(down.key, down.value)))
-      }
-    }
-  }
-
-  zeros
 }
 
 // Returns a factor at which whatever follows by adding up, when negligible things are small enough,

@@ -64,6 +64,10 @@ internal fn Sum.only_term(self) -> Term? {
   if @terms.size == 1 { @terms.entry_list()[0] } else { none }
 }
 
+internal fn Sum.added_terms(self) -> List<Term> {
+  @terms.entry_list().filter(term => not term.value.negative)
+}
+
 internal fn Sum.add_term(edit self, product: Product, count: Integer) {
   claim every world: World {
     @value(world) == (old self).value(world) + count.value() * product.value(world)
