@@ -5,14 +5,21 @@
 // that's found is real.
 
 import big { Integer }
+import ./argument { Reason }
 import ./balance { quotient }
+import ./product { Product }
 import ./sum { Sum }
+import ./survey { Survey }
 
 // A sum of sizes that mustn't be negative, or if it's strict, zero either.
-internal data Need { sum: Sum, is_strict: Bool }
+data Need { sum: Sum, is_strict: Bool }
 
 // Both are above zero.
 data Figure { top: Integer, bottom: Integer }
+
+// If the multiples of comparisons have fewer terms than this in all, the solver is quicker than a
+// search for a counterexample that fails.
+const many_terms = 200
 
 // It gives up after this many moves for each comparison and each quantity.
 const moves_each = 3
@@ -23,9 +30,34 @@ const places = 32
 // A strict bound is passed by one part in this many. That's more than rounding changes any power.
 const clearance = 1 << 20
 
+// Whether the solver would be slow enough on a goal's multiples to be worth cutting short.
+internal fn is_worth_seeking(survey: Survey, goal: Sum, multiples: [Reason]) -> Bool {
+  if survey.is_all_linear(goal) { return false }
+
+  comparisons = survey.premises.comparisons
+  positions = multiples.flat_map(reason => reason.comparisons())
+  positions.sum(at => comparisons[at].large.terms.size + comparisons[at].small.terms.size)
+    >= many_terms
+}
+
+// Whether it finds sizes that meet the usable comparisons at a factor, and make the goal negative.
+// Against a strict argument zero will do, but the comparisons then have to be met strictly.
+internal fn refutes(survey: Survey, goal: Sum, factor: Integer, is_strict: Bool) -> Bool {
+  claims = survey.usable.map(at => survey.premises.comparisons[at])
+  names = goal.names() + claims.flat_map(stated => stated.names())
+  if names.any(name => survey.premises.quantities.signs(name) is :zero) { return false }
+
+  needs = claims.map(stated => {
+    Need { sum: stated.gap(Product.one(), factor), is_strict: is_strict and stated.is_strict() }
+  })
+
+  // The goal comes last, so it's only pursued while the comparisons are met.
+  is_found(needs + [Need { sum: goal.negated(), is_strict: not is_strict }])
+}
+
 // Returns whether it finds sizes above zero that meet all the needs. It starts with each at 1, and
 // keeps moving one just far enough for the first need that isn't met.
-internal fn is_found(needs: [Need]) -> Bool {
+fn is_found(needs: [Need]) -> Bool {
   names = needs.map(need => Set.of(need.sum.names()).keys())
   var sizes = Map<Text, Figure>(), last_moved = Map<Text, Int>()
   for name in names.flat_map(own => own) {

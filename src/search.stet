@@ -1,21 +1,18 @@
 // Looks for an argument that a sum of sizes isn't negative.
 //
-// It gathers the reasons that bear on the sum, and asks for a mix of them that adds up to it.
+// That sum is the goal. The survey says what kind of argument it needs, the gatherer lists the
+// reasons that bear on it, and mixing weighs those so that they add up to it.
 
 import big { Integer }
 import ./argument { Argument, Reason }
 import ./bounds
-import ./counterexample { Need }
+import ./counterexample
 import ./gathering { Gatherer }
 import ./mixing
 import ./premises { Premises }
 import ./product { Product }
 import ./sum { Sum, Term }
 import ./survey { Survey }
-
-// If the multiples of comparisons have fewer terms than this in all, the solver is quicker than a
-// search for a counterexample that fails.
-const many_terms = 200
 
 internal type Search {
   internal readonly premises: read Premises,
@@ -49,43 +46,30 @@ internal fn Search.argue(edit self, goal: Sum) -> Argument? {
 internal fn Search.add_up(edit self, goal: Sum, is_strict: Bool = false) -> Argument? {
   multiples = @gatherer.multiples(@survey, goal)
   factor = gathering.ample_factor(@premises, goal, multiples)
-  is_hard = not @survey.is_all_linear(goal) and @term_count(multiples) >= many_terms
-  is_refuted = is_hard and @has_counterexample(goal, factor, is_strict)
-
-  // A compound that takes a root leans on more than this factor, so a counterexample may not count.
-  // That takes a negligibility and a product among the comparisons.
-  if is_refuted and (not @survey.has_products() or not @survey.is_near_negligibility(goal)) {
-    return none
-  }
-
-  reasons = @gatherer.reasons(@survey, goal, multiples, factor)
-  if is_refuted and not reasons.any(reason => reason.takes_root()) { return none }
-
+  reasons = try @reasons_worth_mixing(goal, multiples, factor, is_strict)
   argument = try mixing.mix(@survey, goal, reasons, factor)
   if is_strict and not argument.is_strict { none } else { argument }
 }
 
-fn Search.term_count(self, reasons: [Reason]) -> Int {
-  reasons
-    .flat_map(reason => reason.comparisons())
-    .sum(
-      at => @premises.comparisons[at].large.terms.size + @premises.comparisons[at].small.terms.size
-    )
-}
+// Returns the reasons that bear on a goal, or none if a counterexample shows that no mix of them
+// will do.
+fn Search.reasons_worth_mixing(
+  edit self,
+  goal: Sum,
+  multiples: [Reason],
+  factor: Integer,
+  is_strict: Bool,
+) -> List<Reason>? {
+  is_refuted = counterexample.is_worth_seeking(@survey, goal, multiples)
+    and counterexample.refutes(@survey, goal, factor, is_strict)
+  if not is_refuted { return @gatherer.reasons(@survey, goal, multiples, factor) }
 
-// Whether it finds sizes that meet the comparisons at a factor, and make the goal negative. Against
-// a strict argument zero will do, but the comparisons then have to be met strictly.
-fn Search.has_counterexample(self, goal: Sum, factor: Integer, is_strict: Bool) -> Bool {
-  claims = @survey.usable.map(at => @premises.comparisons[at])
-  names = goal.names() + claims.flat_map(stated => stated.names())
-  if names.any(name => @premises.quantities.signs(name) is :zero) { return false }
+  // Only a compound that takes a root can get round it, since that leans on more than this factor.
+  // It takes a product among the comparisons, and a negligibility that bears on the goal.
+  if not @survey.has_products() or not @survey.is_near_negligibility(goal) { return none }
 
-  needs = claims.map(stated => {
-    Need { sum: stated.gap(Product.one(), factor), is_strict: is_strict and stated.is_strict() }
-  })
-
-  // The goal comes last, so it's only pursued while the comparisons are met.
-  counterexample.is_found(needs + [Need { sum: goal.negated(), is_strict: not is_strict }])
+  reasons = @gatherer.reasons(@survey, goal, multiples, factor)
+  if reasons.any(reason => reason.takes_root()) { reasons } else { none }
 }
 
 // Argues by multiplying comparisons together with their numbers. Each negative term of the goal has
@@ -111,8 +95,8 @@ internal fn Search.multiply_up(self, goal: Sum) -> Argument? {
   mixing.mix(@survey, goal, reasons, Integer.from_int(1))
 }
 
-// Returns a factor at which whatever follows by adding up, when negligible things are small enough,
-// follows for this goal.
+// Returns a factor that stands for "any multiple" in adding up a goal. Whatever follows that way
+// when negligible things are small enough follows at this factor.
 internal fn Search.ample_factor(self, goal: Sum) -> Integer {
   gathering.ample_factor(@premises, goal, @gatherer.multiples(@survey, goal))
 }

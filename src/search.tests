@@ -60,7 +60,7 @@ test "a counterexample hides no argument" (seed: u64) {
     goal = sum_of("{drawn_sum(edit rng, "+")} - {drawn_sum(edit rng, "-")}")
     factor = search.ample_factor(goal)
     is_strict = rng.below(2) == 0
-    if not search.has_counterexample(goal, factor, is_strict) { continue }
+    if not counterexample.refutes(search.survey, goal, factor, is_strict) { continue }
 
     multiples = search.gatherer.multiples(search.survey, goal)
     reasons = search.gatherer.reasons(search.survey, goal, multiples, factor)
