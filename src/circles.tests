@@ -5,7 +5,7 @@ import ./signs { Signs }
 
 // Argues against every claim from all of them, with none left out and no shortcut.
 fn has_circle(quantities: Quantities, claims: [Comparison]) -> Bool {
-  objection_to_all(with_zeros_ruled_out(quantities, claims), claims) is not none
+  add_up_or_multiply(with_zeros_ruled_out(quantities, claims), claims) is not none
 }
 
 fn drawn_side(edit rng: random.Rng, terms: [Str]) -> Sum {
@@ -26,7 +26,7 @@ test "leaving claims out of the search loses no circle" (seed: u64) {
     comparison = Comparison(drawn_side(edit rng, terms), relation, drawn_side(edit rng, terms))
     if premises.comparisons.has(comparison) { continue }
 
-    is_refused = objection(premises, comparison) is not none
+    is_refused = refusal_to_add(premises, comparison) is not none
     claims = premises.once_each() + [comparison]
     expect is_refused == has_circle(premises.quantities, claims)
     if not is_refused { premises.add(comparison) }

@@ -98,7 +98,7 @@ pub fn Facts.narrow(edit self, name: Str, signs: Signs) fails Refusal {
 
   var narrowed = @premises.quantities
   narrowed.declared[name] = after
-  if circles.objection_to_narrowing(@premises, narrowed) is some(refusal) { fail refusal }
+  if circles.refusal_to_narrow(@premises, narrowed) is some(refusal) { fail refusal }
 
   @premises.quantities = narrowed
 }
@@ -246,7 +246,7 @@ fn Facts.add(edit self, large: Expr, relation: Relation, small: Expr) fails Refu
     return
   }
 
-  if circles.objection(@premises, comparison) is some(refusal) { fail refusal }
+  if circles.refusal_to_add(@premises, comparison) is some(refusal) { fail refusal }
 
   @premises.add(comparison)
 }

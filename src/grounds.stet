@@ -117,6 +117,10 @@ fn Nonzero.add(edit self, product: Product, shown_by: Set<Size>) {
 // Returns the quantities that can't be zero, supposing that a product isn't. Besides those that are
 // declared not to be, they're the factors of a term that's larger than something, or is the same
 // size as something that isn't zero.
+//
+// The check and the search both go by this. Of the ways to show it for a quantity it records the
+// first, so citing.stet looks for a better one to list. circles.stet has its own version, for
+// claims that aren't accepted yet.
 internal fn Grounds.nonzero(self, supposed: Product) -> Nonzero {
   claim every world: World {
     if @allow(world) and supposed.value(world.sizes()) != 0 { result.holds(world) }
