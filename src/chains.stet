@@ -7,6 +7,7 @@ import ./comparison { Comparison, Relation }
 import ./division
 import ./fraction { Fraction }
 import ./premises { Premises }
+import ./product { Product }
 import ./sum { Sum }
 
 // The comparisons at some positions, in order, and what they say of the first and the last side.
@@ -96,9 +97,9 @@ internal fn Chains.canceled_from(self, top: Sum) -> List<Sum> {
   if @nodes.is_empty() or top.is_zero() { return [] }
 
   // The top may have a number in it that the ends don't.
-  plain = division.without_number(top)
+  bare = division.by_term(top, Product.one(), division.common_number(top))
   @about(top).filter_map(chain => {
-    quotient = try division.exactly((copy chain.ends.large).minus(chain.ends.small), plain)
+    quotient = try division.exactly((copy chain.ends.large).minus(chain.ends.small), bare)
     if quotient.names().is_empty() { none } else { some(quotient) }
   })
 }

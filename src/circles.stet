@@ -13,6 +13,7 @@ import ./bounds
 import ./chains { Chains }
 import ./citing
 import ./comparison { Comparison }
+import ./division
 import ./premises { Premises }
 import ./quantities { Quantities }
 import ./refusal { Refusal }
@@ -143,11 +144,11 @@ fn argue_against(edit search: Search, comparison: Comparison) -> Argument? {
 // other, nothing that they have in common is.
 fn without_common_factor(comparison: Comparison, quantities: Quantities) -> Comparison {
   (large, small) = (comparison.large, comparison.small)
-  common = large.plus(small)
-    .common_factor(name => comparison.is_strict() or not quantities.signs(name).may_be_zero)
+  common = division.common_product(large, small)
+    .only(name => comparison.is_strict() or not quantities.signs(name).may_be_zero)
   if common.names.is_empty() { return comparison }
 
-  Comparison(large.divided_by(common), comparison.relation, small.divided_by(common))
+  Comparison(division.by_term(large, common), comparison.relation, division.by_term(small, common))
 }
 
 // Words the argument against a claim in terms of the premises as they were stated.

@@ -1,6 +1,7 @@
 // Finds the dwarfed terms that decide a result all the same, because the large ones nearly cancel.
 
 import ./check { Aim }
+import ./division
 import ./inquiry
 import ./polynomial { Polynomial }
 import ./search { Search }
@@ -46,9 +47,9 @@ internal fn terms_to_keep(edit search: Search, sum: Sum, dwarfed: Sum, signs: Si
 fn outweighing(edit search: Search, sum: Sum, aside: Sum) -> Term? {
   // A factor of all the kept terms doesn't bear on how they cancel, so its sign needn't be known.
   kept = (copy sum).minus(aside)
-  common = kept.common_factor(_ => true)
+  common = division.common_product(kept)
   least = [Aim.not_negative, Aim.not_positive].map(aim => {
-    aim.goal(search.premises.quantities, kept.divided_by(common)).times(Sum.of(common))
+    aim.goal(search.premises.quantities, division.by_term(kept, common)).times(Sum.of(common))
   })
 
   for term in aside.ordered_terms() {
@@ -62,8 +63,8 @@ fn outweighing(edit search: Search, sum: Sum, aside: Sum) -> Term? {
 fn is_above_zero(edit search: Search, goal: Sum) -> Bool {
   if search.argue(goal)?.is_strict == true { return true }
 
-  common = goal.common_factor(name => search.survey.is_nonzero(name))
-  not common.names.is_empty() and search.argue(goal.divided_by(common))?.is_strict == true
+  common = division.common_product(goal).only(name => search.survey.is_nonzero(name))
+  not common.names.is_empty() and search.argue(division.by_term(goal, common))?.is_strict == true
 }
 
 // Whether the sign is definite, and assessing what's kept wouldn't allow it.

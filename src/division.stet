@@ -1,4 +1,4 @@
-// Divides one sum by another, where that leaves nothing over.
+// Divides sums where that leaves nothing over, and finds the factors that their terms share.
 
 import big { Integer, Nat }
 import ./product { Product }
@@ -52,33 +52,61 @@ fn term_over(product: Product, count: Integer, by: Product, by_count: Integer) -
 }
 
 // Returns the largest term that divides every term of both sums. Its number is positive.
-internal fn common_term(first: Sum, second: Sum = Sum.zero()) -> Sum {
+internal fn common_term(first: Sum, second: Sum = Sum.zero()) -> Term {
   require not first.is_zero()
 
-  var product = copy first.terms.keys()[0], count = Nat.zero()
-  narrow_to_divide(edit product, edit count, first)
-  narrow_to_divide(edit product, edit count, second)
-  Sum.of(product, count.to_integer())
+  MapEntry { key: common_product(first, second), value: common_number(first, second) }
 }
 
-fn narrow_to_divide(edit product: Product, edit count: Nat, sum: Sum) {
-  for own, own_count in sum.terms {
-    if product.names.is_empty() and count.to_u64() == 1 { return }
+// Returns the names that divide every term of both sums. There are none if the first is zero.
+internal fn common_product(first: Sum, second: Sum = Sum.zero()) -> Product {
+  for product, _ in first.terms { return shared_with(shared_with(product, first), second) }
+
+  Product.one()
+}
+
+fn shared_with(take product: Product, sum: Sum) -> Product {
+  for own, _ in sum.terms {
+    if product.names.is_empty() { break }
 
     (unshared, _) = product.without_common(own)
     product = product.without(unshared) else panic("what's left of a product is a factor of it")
-    count = count.gcd(own_count.magnitude)
   }
+
+  product
 }
 
 // Returns the largest number that divides every term of both sums.
 internal fn common_number(first: Sum, second: Sum = Sum.zero()) -> Integer {
-  common_term(first, second).terms.values()[0]
+  gcd_with(gcd_with(Nat.zero(), first), second).to_integer()
 }
 
-internal fn by_number(sum: Sum, number: Integer) -> Sum {
-  exactly(sum, Sum.of(Product.one(), number)) else panic("each term has the factor")
+fn gcd_with(take number: Nat, sum: Sum) -> Nat {
+  for _, count in sum.terms {
+    if number.to_u64() == 1 { break }
+
+    number = number.gcd(count.magnitude)
+  }
+
+  number
 }
 
-// Returns a sum with the largest number that divides every term divided out.
-internal fn without_number(sum: Sum) -> Sum { by_number(sum, common_number(sum)) }
+// Divides out a product and a number that divide every term. The terms stay in their order.
+internal fn by_term(sum: Sum, product: Product, count: Integer = Integer.from_int(1)) -> Sum {
+  var quotient = Sum.zero()
+  for own, own_count in sum.terms {
+    term = term_over(own, own_count, product, count) else panic("each term has the factor")
+    quotient.add_term(term.key, term.value)
+  }
+
+  quotient
+}
+
+// Returns the same sum with its terms in the order that `exactly` would leave them in. Where
+// several arguments would do, the order of a sum's terms decides which is found, and so what an
+// answer lists.
+internal fn reordered(sum: Sum) -> Sum {
+  var ordered = Sum.zero()
+  for product in highest_first(sum) { ordered.add_term(product, sum.terms[product]) }
+  ordered
+}

@@ -25,6 +25,20 @@ test "dividing undoes multiplying" (first: [Count; 6], second: [Count; 6]) {
   if not divisor.is_zero() { expect exactly(factor.times(divisor), divisor) == factor }
 }
 
-expect "{common_term(sum_of("-6*a*a*b - 4*a*a*a*c"))}" == "2*a*a"
-expect "{common_term(sum_of("6*a*b"), sum_of("9*b*c + 15*b"))}" == "3*b"
-expect "{common_term(sum_of("a + b"), sum_of("2*a"))}" == "1"
+fn common(first: Str, second: Str = "0") -> Text {
+  term = common_term(sum_of(first), sum_of(second))
+  "{Sum.of(term.key, term.value)}"
+}
+
+expect common("-6*a*a*b - 4*a*a*a*c") == "2*a*a"
+expect common("6*a*b", "9*b*c + 15*b") == "3*b"
+expect common("a + b", "2*a") == "1"
+
+test "dividing by a common term gives what long division does" (counts: [Count; 6]) {
+  sum = drawn(counts).times(sum_of(each("1", "6*a*c")))
+  if sum.is_zero() { return }
+
+  term = common_term(sum)
+  expect reordered(by_term(sum, term.key, term.value)).terms.entry_list()
+    == exactly(sum, Sum.of(term.key, term.value))?.terms.entry_list()
+}

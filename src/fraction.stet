@@ -30,7 +30,8 @@ internal fn Fraction.reduced(take self) -> Fraction {
   if @bottom.sum.is_one() or @bottom.is_zero() { return self }
   if @top.is_zero() { return Fraction { top: @top } }
 
-  var common = division.common_term(@bottom.sum, @top.sum)
+  term = division.common_term(@bottom.sum, @top.sum)
+  var common = Sum.of(term.key, term.value)
   if @bottom.sum.terms.all((_, count) => count.negative) { common = common.negated() }
   if common.is_one() { return self }
 

@@ -80,6 +80,11 @@ internal fn Product.without(self, factor: Product) -> Product? {
   Product { names }
 }
 
+// Returns the product of those of its factors that are wanted.
+internal fn Product.only(self, is_wanted: fn(Text) -> Bool) -> Product {
+  Product { names: @names.filter(is_wanted) }
+}
+
 // Returns both products with the factors that they share divided out.
 internal fn Product.without_common(self, other: Product) -> (Product, Product) {
   var own = List<Text>(), others = copy other.names

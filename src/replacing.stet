@@ -77,7 +77,7 @@ fn leading(sum: Sum, name: Str, degree: Size, taken: Size) -> Sum {
     if product.degree(name) == degree { terms.add_term(product, count) }
   }
 
-  if terms.is_zero() { terms } else { terms.divided_by(Product.power(name, taken)) }
+  if terms.is_zero() { terms } else { division.by_term(terms, Product.power(name, taken)) }
 }
 
 fn Rule.replacements_in(self, sum: Sum) -> Int {
@@ -121,8 +121,9 @@ fn System.add_divisor(edit self, divisor: Sum) {
 fn System.add_equation(edit self, equation: Sum) {
   if equation.is_zero() { return }
 
-  names = equation.common_factor(name => not @quantities.signs(name).may_be_zero)
-  @equations.push(division.without_number(equation.divided_by(names)))
+  common = division.common_term(equation)
+  names = common.key.only(name => not @quantities.signs(name).may_be_zero)
+  @equations.push(division.reordered(division.by_term(equation, names, common.value)))
 }
 
 // Returns the best equation to solve for a name. It has the lowest power of it.
@@ -226,7 +227,7 @@ fn Mix.less(self, other: Mix, count: Integer, per: Integer) -> Mix {
   replaced = @replaced.times_number(per).minus(other.replaced.times_number(count))
   common = division.common_number(products, replaced)
   Mix {
-    products: division.by_number(products, common),
-    replaced: division.by_number(replaced, common),
+    products: division.reordered(division.by_term(products, Product.one(), common)),
+    replaced: division.reordered(division.by_term(replaced, Product.one(), common)),
   }
 }

@@ -6,7 +6,7 @@
 import big { Integer }
 import ./division
 import ./product { Product }
-import ./sum { Sum }
+import ./sum { Sum, Term }
 
 // One term times some sums.
 internal data Factored { count: Integer, product: Product, sums: List<Sum> }
@@ -100,8 +100,8 @@ fn Factored.with_terms_taken_out(self) -> Factored {
     if sum.is_zero() { return self }
 
     common = division.common_term(sum)
-    rest = division.exactly(sum, common) else panic("each term has the factor")
-    factored = factored.times(as_factored(common, :sum([]))).times(as_factored(rest, :sum([])))
+    rest = division.reordered(division.by_term(sum, common.key, common.value))
+    factored = factored.times(of_term(common)).times(as_factored(rest, :sum([])))
   }
 
   factored
@@ -126,11 +126,10 @@ internal fn of_product(left: Sum, left_shape: Shape, right: Sum, right_shape: Sh
   :product(first.times(second))
 }
 
-fn as_factored(sum: Sum, shape: Shape) -> Factored {
-  if sum.only_term() is some(term) {
-    return Factored { count: term.value, product: term.key, sums: [] }
-  }
+fn of_term(term: Term) -> Factored { Factored { count: term.value, product: term.key, sums: [] } }
 
+fn as_factored(sum: Sum, shape: Shape) -> Factored {
+  if sum.only_term() is some(term) { return of_term(term) }
   if shape is :product(factored) { return factored }
 
   Factored { count: Integer.from_int(1), product: Product.one(), sums: [copy sum] }
@@ -147,8 +146,8 @@ internal fn Shape.parts(self, sum: Sum) -> List<Factored> {
 fn with_common_factor(sum: Sum) -> Factored? {
   if sum.terms.size < 2 { return none }
 
-  common = sum.common_factor(_ => true)
+  common = division.common_product(sum)
   if common.names.is_empty() { return none }
 
-  Factored { count: Integer.from_int(1), product: common, sums: [sum.divided_by(common)] }
+  Factored { count: Integer.from_int(1), product: common, sums: [division.by_term(sum, common)] }
 }

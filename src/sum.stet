@@ -165,29 +165,6 @@ internal fn Sum.times(self, other: Sum) -> Sum {
   sum
 }
 
-// Returns what all the terms have in common, among the quantities that are allowed.
-internal fn Sum.common_factor(self, is_allowed: fn(Text) -> Bool) -> Product {
-  products = @terms.keys()
-  var common = Product.one()
-  for name in (products.first() else return common).names {
-    wider = common.times(Product.of(name))
-    if is_allowed(name) and products.all(product => product.without(wider) is not none) {
-      common = wider
-    }
-  }
-
-  common
-}
-
-internal fn Sum.divided_by(self, common_factor: Product) -> Sum {
-  var quotient = Sum.zero()
-  for product, count in @terms {
-    quotient.add_term(product.without(common_factor) else panic("each term has the factor"), count)
-  }
-
-  quotient
-}
-
 // Terms that are added come before those that are subtracted, as in "3*a + b*c - 1".
 internal fn Sum.ordered_terms(self) -> List<Term> {
   claim every world: World { total(result, world) == @value(world) }

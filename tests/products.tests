@@ -37,3 +37,9 @@ test "an expression that's built from itself many times over stays small" {
   for _ in 0..20 { level = level.plus(rough.parse("e").times(level)) }
   expect facts.assess(level).signs == :positive
 }
+
+// What's listed here would change if a factor's terms were weighed in the order they're written.
+test "a factor with a common term taken out relies on no more than it needs" {
+  found = assess(given("c = a; c << e; b << e; b << a"), "(2*b*e + 2*b*c - 2*b*b)*(d + 1)/(4*b)")
+  expect found.signs == :positive and texts(found.relies_on) == ["b is negligible beside a"]
+}
