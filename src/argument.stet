@@ -1,12 +1,13 @@
 // An argument that a sum of sizes isn't negative.
 
 import big { Integer }
-import ./compounds { Compound }
+import ./chains { Chain }
 import ./check_compound { share_of }
+import ./comparison { Comparison }
+import ./compounds { Compound }
+import ./long_number { most_bits }
 import ./premises { Premises }
 import ./product { Product }
-import ./long_number { most_bits }
-import ./chains { Chain }
 import ./sum { Sum, Term }
 
 // Each reason says that some sum of sizes, its gap, isn't negative.
@@ -45,6 +46,14 @@ internal fn Argument.margin(self) -> Integer? {
   if power > 1 and power > most_bits / @factor.magnitude.bit_length() { return none }
 
   @factor.pow(power).mul(leeway)
+}
+
+// Returns the declarations of negligibility that its reasons use, in the order that they were made.
+internal fn Argument.negligibilities(self, premises: Premises) -> List<Comparison> {
+  claim every used in result { used.relation is :dwarfs and premises.comparisons.has(used) }
+
+  positions = Set.of(@reasons.flat_map(((reason, _)) => reason.comparisons())).keys().sorted()
+  positions.map(at => premises.comparisons[at]).filter(used => used.relation is :dwarfs)
 }
 
 internal fn Reason.gap(self, premises: Premises, factor: Integer) -> Sum {

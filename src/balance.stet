@@ -4,6 +4,7 @@
 // against the opposite of a claim, then the claim is true.
 
 import big { Integer, Nat }
+import ./division { whole_quotient }
 import ./product { Product }
 import ./sum { Sum }
 
@@ -281,7 +282,7 @@ fn reduce(edit row: Row) {
   }
 
   common = divisor.to_integer()
-  for _, edit factor in row { factor = quotient(factor, common) }
+  for _, edit factor in row { factor = whole_quotient(factor, common) }
 }
 
 // Returns the smallest whole weights that meet the equations when `raised` is the only free weight
@@ -291,18 +292,15 @@ fn Table.weights_when_raised(self, equations: [Equation], raised: Int) -> Map<In
   scales = moved.map(equation => @factor(equation.row, equation.solved))
   var common = Integer.from_int(1)
   for scale in scales {
-    common = common.mul(quotient(scale, scale.magnitude.gcd(common.magnitude).to_integer()))
+    common = common.mul(whole_quotient(scale, scale.magnitude.gcd(common.magnitude).to_integer()))
   }
 
   var found: Row = Map.of_pairs([(raised, common)])
   for at, equation in moved {
-    found[equation.solved] = @factor(equation.row, raised).neg().mul(quotient(common, scales[at]))
+    found[equation.solved] =
+      @factor(equation.row, raised).neg().mul(whole_quotient(common, scales[at]))
   }
 
   reduce(edit found)
   found
-}
-
-internal fn quotient(n: Integer, divisor: Integer) -> Integer {
-  (n.div_rem_floor(divisor) else panic("the divisor isn't zero")).quotient
 }

@@ -4,9 +4,8 @@
 import big { Integer }
 import ./balance
 import ./product { Product }
-import ./quantities { Quantities }
 import ./search { Search }
-import ./sum { Sum, Term }
+import ./sum { Sum }
 import ./zeros
 
 // What's left of a sum, once all that's known to cancel has.
@@ -23,12 +22,8 @@ internal fn of(edit search: Search, sum: Sum) -> Leftover {
     return Leftover { groups: [Group { left: sum, zeros: [] }] }
   }
 
-  quantities = search.premises.quantities
   var groups = List<Group>()
-  for _, terms in sum.terms.entry_list().group_by(term => quantities.two_way_factors(term.key)) {
-    var pushes = Sum.zero()
-    for term in terms { pushes.add_term(term.key, push_of(term, quantities)) }
-
+  for pushes in search.premises.quantities.pushes(sum) {
     var group = Group {
       zeros: zeros.bearing_on(search.survey, edit search.gatherer, pushes),
       left: pushes,
@@ -62,12 +57,6 @@ internal fn Leftover.cancel_down_to(edit self, small: [Product]) -> Bool {
   }
 
   has_changed
-}
-
-// Returns how many times its product's size a term is, if each unknown sign is positive.
-internal fn push_of(term: Term, quantities: Quantities) -> Integer {
-  flips = term.key.names.count(name => quantities.signs(name) is :negative | :nonpositive)
-  if flips % 2 == 0 { term.value } else { term.value.neg() }
 }
 
 // Takes out each share of the other terms that adds up to a mix of the zeros and the small

@@ -99,7 +99,7 @@ internal fn Chains.canceled_from(self, top: Sum) -> List<Sum> {
   // The top may have a number in it that the ends don't.
   bare = division.by_term(top, Product.one(), division.common_number(top))
   @about(top).filter_map(chain => {
-    quotient = try division.exactly((copy chain.ends.large).minus(chain.ends.small), bare)
+    quotient = try division.exactly(chain.ends.difference(), bare)
     if quotient.names().is_empty() { none } else { some(quotient) }
   })
 }

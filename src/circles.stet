@@ -127,7 +127,7 @@ fn argue_against_each(
 
 // Returns an argument for the opposite of a claim, if there is one.
 fn argue_against(edit search: Search, comparison: Comparison) -> Argument? {
-  shortfall = comparison.small.minus(comparison.large)
+  shortfall = comparison.turned_round().difference()
   match comparison.relation {
     :larger => search.add_up(shortfall)
     :same_size => search.add_up(shortfall, is_strict: true)

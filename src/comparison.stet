@@ -95,6 +95,9 @@ internal fn Comparison.of_ratios(
   Comparison { ..multiplied, ratios: Frozen.of(Sides { large, small }) }
 }
 
+// Returns the large side less the small one.
+internal fn Comparison.difference(self) -> Sum { (copy @large).minus(@small) }
+
 // Returns the large side less the small one, times a product. If the small side is negligible, it's
 // first multiplied by `factor`.
 internal fn Comparison.gap(self, by: Product, factor: Integer) -> Sum {

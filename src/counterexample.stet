@@ -6,7 +6,7 @@
 
 import big { Integer }
 import ./argument { Reason }
-import ./balance { quotient }
+import ./division { whole_quotient }
 import ./product { Product }
 import ./sum { Sum }
 import ./survey { Survey }
@@ -128,7 +128,7 @@ fn coefficients(sum: Sum, name: Str, sizes: Map<Text, Figure>) -> List<Integer> 
     }
 
     edit total = found[product.degree(name)]
-    total = total.add(top.mul(quotient(common, bottom)))
+    total = total.add(top.mul(whole_quotient(common, bottom)))
   }
 
   found
@@ -166,7 +166,7 @@ fn moved(polynomial: [Integer], size: Figure, is_strict: Bool) -> Figure {
 
 fn lowest_terms(top: Integer, bottom: Integer) -> Figure {
   common = top.magnitude.gcd(bottom.magnitude).to_integer()
-  Figure { top: quotient(top, common), bottom: quotient(bottom, common) }
+  Figure { top: whole_quotient(top, common), bottom: whole_quotient(bottom, common) }
 }
 
 // Rounded sizes are ranked in order, like floats. Rank 0 is 1, and each 2^places ranks double it.

@@ -110,3 +110,8 @@ internal fn reordered(sum: Sum) -> Sum {
   for product in highest_first(sum) { ordered.add_term(product, sum.terms[product]) }
   ordered
 }
+
+// Divides one whole number by another, and rounds down.
+internal fn whole_quotient(n: Integer, divisor: Integer) -> Integer {
+  (n.div_rem_floor(divisor) else panic("the divisor isn't zero")).quotient
+}

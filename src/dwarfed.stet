@@ -189,9 +189,5 @@ fn negligibility_behind(edit search: Search, goal: Sum) -> List<Comparison> {
   }
 
   argument = search.argue(goal) else return []
-  positions =
-    Set.of(argument.reasons.flat_map(((reason, _)) => reason.comparisons())).keys().sorted()
-  positions
-    .map(at => search.premises.comparisons[at])
-    .filter(comparison => comparison.relation is :dwarfs)
+  argument.negligibilities(search.premises)
 }

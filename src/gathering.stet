@@ -63,8 +63,8 @@ fn Gatherer.multiples_of_chains(self, goal: Sum) -> List<Reason> {
   }
 
   for chain in @chains.about(goal) {
-    gap = (copy chain.ends.large).minus(chain.ends.small)
-    if chain.positions.size > 1 and gap.terms.all((product, _) => goal.terms.has(product)) {
+    if chain.positions.size > 1
+        and chain.ends.difference().terms.all((product, _) => goal.terms.has(product)) {
       reasons.push(:chain(chain, Product.one()))
     }
   }

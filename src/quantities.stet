@@ -86,6 +86,23 @@ internal fn Quantities.two_way_factors(self, product: Product) -> List<Text> {
     )
 }
 
+// Groups a sum's terms by the unknown signs that bear on them. Returns each group as a sum of
+// sizes, which is what it comes to if those signs are all positive.
+internal fn Quantities.pushes(self, sum: Sum) -> List<Sum> {
+  var groups = List<Sum>()
+  for _, terms in sum.terms.entry_list().group_by(term => @two_way_factors(term.key)) {
+    var group = Sum.zero()
+    for term in terms {
+      flips = term.key.names.count(name => @signs(name) is :negative | :nonpositive)
+      group.add_term(term.key, if flips % 2 == 0 { term.value } else { term.value.neg() })
+    }
+
+    groups.push(group)
+  }
+
+  groups
+}
+
 internal fn Quantities.side_may_be_zero(self, side: Sum) -> Bool {
   side.terms.all((product, _) => @product_signs(product).may_be_zero)
 }

@@ -35,7 +35,7 @@ internal fn zeros(premises: Premises, goal: Sum) -> List<Sum> {
 fn replaced(quantities: Quantities, claims: [Comparison], products: [Product]) -> List<Sum>? {
   var system = System { quantities, terms: products.map(product => Sum.of(product)) }
   for comparison in claims {
-    system.add_equation((copy comparison.large).minus(comparison.small))
+    system.add_equation(comparison.difference())
     system.add_divisor(comparison.sides().large.bottom.sum)
     system.add_divisor(comparison.sides().small.bottom.sum)
   }

@@ -3,7 +3,6 @@
 // It isn't enough that a term is dwarfed by another. To leave it out has to change the top, or the
 // bottom, by a negligible part of what's left, and what's left may nearly cancel.
 
-import ./canceling { push_of }
 import ./check { sizes_of }
 import ./citing
 import ./comparison { Comparison }
@@ -67,13 +66,8 @@ fn simplified(
 // unknown signs bear on to push one way, and all the others to push against them.
 fn floors(quantities: Quantities, sum: Sum) -> List<Sum> {
   var found = List<Sum>()
-  for _, terms in sum.terms.entry_list().group_by(term => quantities.two_way_factors(term.key)) {
-    var pushes = Sum.zero(), others = sizes_of(sum)
-    for term in terms {
-      pushes.add_term(term.key, push_of(term, quantities))
-      others.add_term(term.key, term.value.abs().neg())
-    }
-
+  for pushes in quantities.pushes(sum) {
+    others = sizes_of(sum).minus(sizes_of(pushes))
     found.push(pushes.negated().minus(others))
     found.push(pushes.minus(others))
   }
@@ -89,8 +83,7 @@ fn cited_for_dwarfing(edit search: Search, floor: Sum, multiples: Sum) -> Set<Si
   var cited = Set<Size>()
   for product, count in multiples.terms {
     argument = try search.argue((copy floor).minus(Sum.of(product, count)))
-    used = argument.reasons.flat_map(((reason, _)) => reason.comparisons())
-    if not used.any(at => search.premises.comparisons[at].relation is :dwarfs) { return none }
+    if argument.negligibilities(search.premises).is_empty() { return none }
 
     cited.add_all(citing.behind(search.survey, argument))
   }
