@@ -42,8 +42,8 @@ test "a chain runs through a ratio in its middle" {
   expect signs_of(facts, "a - 3") == :positive
   expect refusal(facts, "3 > a").starts_with("circular") and refusal(facts, "a > 3") == "accepted"
 
-  var prices = positive("price fee tax cost n rival")
-  state(edit prices, "price > fee + tax; fee + tax > cost/n; cost/n > rival")
+  prices =
+    positive("price fee tax cost n rival", "price > fee + tax; fee + tax > cost/n; cost/n > rival")
   found = assess(prices, "price - rival")
   expect found.signs == :positive and found.questions.is_empty()
 }
@@ -85,9 +85,9 @@ fn in_any_order(edit rng: Rng, take claims: List<Text>) -> Text {
 }
 
 test "one end of any chain minus the other has the sign that the chain forces" (seed: u64) {
-  var rng = random.new(seed), facts = positive("a b c x0 x1 x2 x3 x4")
+  var rng = random.new(seed)
   chain = drawn_chain(edit rng)
-  state(edit facts, in_any_order(edit rng, chain.claims(edit rng)))
+  facts = positive("a b c x0 x1 x2 x3 x4", in_any_order(edit rng, chain.claims(edit rng)))
 
   (first, last) = (chain.sides[0], chain.sides[chain.symbols.size])
   forced = if chain.symbols.all(symbol => symbol == "=") { Signs.zero } else { :positive }
@@ -138,8 +138,7 @@ test "a chain is of sizes, so its ends' signs still count" {
 }
 
 test "a chain runs through equal ratios to a negligibility, and is listed when it's closed" {
-  var facts = positive("a b c d e f x")
-  state(edit facts, "a/(a + b) = c/(c + d); c/(c + d) > e/f; x << e/f")
+  facts = positive("a b c d e f x", "a/(a + b) = c/(c + d); c/(c + d) > e/f; x << e/f")
   found = assess(facts, "a/(a + b) - 50*x")
   expect found.signs == :positive and found.margin.to_int() == 50 and "{found.kept}" == "a/(a + b)"
   expect texts(found.relies_on) == ["x is negligible beside e/f"]

@@ -21,15 +21,13 @@ test "ratios of the same size are printed as ratios, whichever way round they're
 }
 
 test "a decimal bounds a ratio exactly" {
-  var facts = positive("out supply")
-  state(edit facts, "out/supply > 0.9")
+  facts = positive("out supply", "out/supply > 0.9")
   expect signs_of(facts, each("out - 0.8*supply", "out - 0.9*supply")) == :positive
   expect signs_of(facts, "out - 0.95*supply") == :unknown
 }
 
 test "a negligible ratio is listed as a ratio, with the margin that it needs" {
-  var facts = positive("R1 R2")
-  state(edit facts, "R1/R2 << 1")
+  facts = positive("R1 R2", "R1/R2 << 1")
   found = assess(facts, "R2/(R1 + R2) - 0.99")
   expect found.signs == :positive and found.margin.to_int() == 99
   expect texts(found.relies_on) == ["R1/R2 is negligible beside 1"]

@@ -2,13 +2,7 @@
 
 import random { Rng }
 import rough { Facts }
-import ./helpers { assess, declare_all, positive, signs_of, state, texts }
-
-fn stated(names: Str, comparisons: Str) -> Facts {
-  var facts = positive(names)
-  state(edit facts, comparisons)
-  facts
-}
+import ./helpers { assess, declare_all, numbered, positive, signs_of, state, texts }
 
 fn set_aside(facts: Facts, formula: Str) -> List<Text> {
   texts(assess(facts, formula).set_aside.map(aside => aside.term))
@@ -20,34 +14,34 @@ fn expect_all_kept(facts: Facts, formula: Str) {
 }
 
 test "a small term is kept when the large ones are equal by way of a ratio" {
-  facts = stated("x y a b n t", "x = (a + b)/n; y = (a + b)/n; t << x")
+  facts = positive("x y a b n t", "x = (a + b)/n; y = (a + b)/n; t << x")
   expect signs_of(facts, "x - y") == :zero
   expect signs_of(facts, "x + y + t") == :positive and set_aside(facts, "x + y + t") == ["t"]
   expect_all_kept(facts, each("x - y + t", "x^3 - y^3 + t*x*x"))
 
   expect_all_kept(
-    stated("price cost n fee tax tip", "price = cost/n; cost/n = fee + tax; tip << price"),
+    positive("price cost n fee tax tip", "price = cost/n; cost/n = fee + tax; tip << price"),
     each("price - fee - tax + tip", "price^3 - (fee + tax)^3 + tip*price^2"),
   )
 }
 
 test "a small term is kept when the large ones are equal inside a power" {
-  facts = stated("g r fee", "g = 1 + r; fee << 1")
+  facts = positive("g r fee", "g = 1 + r; fee << 1")
   expect_all_kept(facts, each("g^3 - (1 + r)^3 + fee", "g^12 - (1 + r)^12 + fee"))
   expect signs_of(facts, "2*g^3 - (1 + r)^3 + fee") == :positive
   expect set_aside(facts, "2*g^3 - (1 + r)^3 + fee") == ["fee"]
 }
 
 test "a small term is kept when the large ones are equal by several replacements" {
-  expect_all_kept(stated("a b c e", "a = 2*b; b = c; e << a^3"), "a^3 - 4*b^3 - 4*c^3 + e")
+  expect_all_kept(positive("a b c e", "a = 2*b; b = c; e << a^3"), "a^3 - 4*b^3 - 4*c^3 + e")
   expect_all_kept(
-    stated("area w h a b c d e", "area = w*h; w = a + b; h = c + d; e << area"),
+    positive("area w h a b c d e", "area = w*h; w = a + b; h = c + d; e << area"),
     "area - (a + b)*(c + d) + e",
   )
 }
 
 test "what's left is kept, even if it's like one of the terms that cancel" {
-  facts = stated("g r t", "g = 1 + r; r << 1; t = r")
+  facts = positive("g r t", "g = 1 + r; r << 1; t = r")
   (left, kept) = each(("t", "t"), ("r", "2*r"), ("5*r", "2*r"), ("r*r", "2*r*r"))
   found = assess(facts, "g^3 - (1 + r)^3 + {left}")
   expect "{found.kept}".replace(" - ", " + ").split_text(" + ").has(kept)
@@ -57,7 +51,7 @@ test "what's left is kept, even if it's like one of the terms that cancel" {
 }
 
 test "what's left when the large terms cancel can dwarf a smaller term" {
-  facts = stated("g r fee tip", "g = 1 + r; fee << 1; tip << fee")
+  facts = positive("g r fee tip", "g = 1 + r; fee << 1; tip << fee")
   formula = "g^2 - (1 + r)^2 + fee - tip"
   found = assess(facts, formula)
   expect found.signs == :positive and texts(found.relies_on) == ["tip is negligible beside fee"]
@@ -74,12 +68,12 @@ test "terms cancel by their sizes, where their signs oppose them" {
 }
 
 test "a quantity that's declared in terms of itself is replaced too" {
-  facts = stated("a b c t", "a = b + c; b = a*a; t << b^3")
+  facts = positive("a b c t", "a = b + c; b = a*a; t << b^3")
   expect_all_kept(facts, "b^3 - (b + c)^6 + t")
 }
 
 test "a long run of replacements isn't multiplied out to see that nothing cancels" {
-  var facts = positive(List.filled_by(25, n => "x{n} r{n}").join(" ") + " t")
+  var facts = positive("t {numbered("x r", 25)}")
   step = each("A = B*B", "A = B*(1 + R)")
   for n in 0..24 {
     state(edit facts, step.replace("A", "x{n}").replace("B", "x{n + 1}").replace("R", "r{n}"))
@@ -90,7 +84,7 @@ test "a long run of replacements isn't multiplied out to see that nothing cancel
 }
 
 test "a small term is kept where the equal sizes are too knotted to tell" {
-  facts = stated("g h r s u fee", "g = 1 + r + s; h = 1 + r + s*s; s = 2*r*r; fee << u")
+  facts = positive("g h r s u fee", "g = 1 + r + s; h = 1 + r + s*s; s = 2*r*r; fee << u")
   expect_all_kept(facts, "g^200 - h^200 + u + fee")
 }
 
@@ -134,7 +128,7 @@ fn drawn_replacement(edit rng: Rng) -> (Facts, Text, Text) {
 
   claims.push("t << {large}")
   rng.shuffle(edit claims)
-  (stated("x y a b c u v t", claims.join("; ")), large, replaced)
+  (positive("x y a b c u v t", claims.join("; ")), large, replaced)
 }
 
 test "a small term is kept just when the large ones come to zero by replacing" (seed: u64) {

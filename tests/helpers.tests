@@ -5,10 +5,19 @@ pub fn declare_all(edit facts: Facts, names: Str, signs: Signs) {
   for name in names.words() { _ = facts.declare(name, signs) }
 }
 
-pub fn positive(names: Str) -> Facts {
+// Declares the names as positive, and then states any comparisons.
+pub fn positive(names: Str, comparisons: Str = "") -> Facts {
   var facts = Facts.new()
   declare_all(edit facts, names, :positive)
+  state(edit facts, comparisons)
   facts
+}
+
+// Returns names such as "p0 q0 p1 q1", for the letters "p q" and a count of 2.
+pub fn numbered(letters: Str, count: Size, first: Int = 0) -> Text {
+  List
+    .filled_by(count, n => letters.words().map(letter => "{letter}{first + n}").join(" "))
+    .join(" ")
 }
 
 pub fn assess(facts: Facts, formula: Str) -> Assessment { facts.assess(rough.parse(formula)) }

@@ -39,8 +39,7 @@ test "compound interest beats simple interest" {
 }
 
 test "a negative power is a ratio, and has a rough form" {
-  var facts = positive("r")
-  state(edit facts, "r << 1")
+  facts = positive("r", "r << 1")
   found = assess(facts, "(1 + r)^-3 - (1 - 3*r)")
   expect found.signs == :positive
   expect found.rough_form is some(rough_form) and "{rough_form.form}" == "6*r*r"
@@ -59,8 +58,7 @@ test "a negative power divides by its base" {
 }
 
 test "a power can be a side wherever what it comes to can" {
-  var facts = positive("v w")
-  state(edit facts, "2 > v")
+  var facts = positive("v w", "2 > v")
   expect signs_of(facts, "8 - v^3") == :positive
   expect state(edit facts, "v^3 > 8") fails :circular(_)
   expect state(edit facts, "(v - w)^2 > 1") fails :not_a_size(_)

@@ -1,7 +1,7 @@
 // The signs of ratios, and what's said when a divisor may be zero.
 
 import rough
-import ./helpers { assess, declare_all, given, positive, signs_of, state, texts }
+import ./helpers { assess, declare_all, given, positive, signs_of, texts }
 
 test "terms are put over one bottom, and cancel there" {
   found = assess(
@@ -79,8 +79,7 @@ test "the questions are about whichever of the top and the bottom is open" {
 }
 
 test "each dwarfed term of the top is set aside over the whole bottom" {
-  var facts = positive("price cost fee")
-  state(edit facts, "price > cost; fee << price")
+  facts = positive("price cost fee", "price > cost; fee << price")
   found = assess(facts, "(price + fee)/(price - cost + fee)")
   expect "{found.kept}" == "price/(fee + price - cost)"
   expect texts(found.set_aside.map(aside => aside.term)) == ["fee/(fee + price - cost)"]

@@ -14,8 +14,7 @@ test "terms cancel before any are dropped" {
 }
 
 test "an amplifier's gain is roughly set by its feedback" {
-  var facts = positive("A b")
-  state(edit facts, "1 << A*b")
+  facts = positive("A b", "1 << A*b")
   expect "{assess(facts, "A/(1 + A*b)")}".lines()
     == ["sign: positive", "kept: A/(1 + A*b)", "roughly: 1/b, as 1 is negligible beside A*b"]
   expect assess(facts, "A/(1 + A*b) - 1/b").signs == :negative
@@ -23,8 +22,7 @@ test "an amplifier's gain is roughly set by its feedback" {
 }
 
 test "a top or a bottom stays whole if what would be left might nearly cancel" {
-  var facts = positive("price cost fee rent")
-  state(edit facts, "price > cost; fee << price")
+  facts = positive("price cost fee rent", "price > cost; fee << price")
   expect assess(facts, "rent/(price - cost + fee)").signs == :positive
   expect roughly(facts, each("rent/(price - cost + fee)", "(price - cost + fee)/rent")) == "none"
   expect roughly(facts, "(price - cost + fee)/(price + fee)") == "(fee + price - cost)/price"

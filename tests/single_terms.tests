@@ -1,7 +1,7 @@
 // What follows from multiplying comparisons together, numbers and all.
 
 import rough
-import ./helpers { assess, given, positive, refusal, signs_of, state, texts }
+import ./helpers { assess, given, numbered, positive, refusal, signs_of, state, texts }
 
 const box = "2 > a; 3 > b; 4 > c"
 
@@ -15,8 +15,7 @@ test "a volume is below the product of its bounds, and may be just below" {
 test "a circle through numbers is listed in full, whichever of its claims comes last" {
   var claims: List<Text> = ["2 > w", "3 > h", "4 > d", "d*h*w > 24"]
   last = claims.remove(each(0..4))
-  var facts = positive("w h d")
-  state(edit facts, claims.join("; "))
+  facts = positive("w h d", claims.join("; "))
   expect refusal(facts, last)
     == "circular: {([last] + claims).join("; ").replace(">", "is larger than")}"
 }
@@ -68,7 +67,7 @@ test "a margin is shared between the negligibilities that are multiplied" {
 
 // Declares that each quantity is larger than the square of the next, and that the last is over 2.
 fn chain_of_squares(length: Size) -> rough.Facts {
-  var facts = positive(List.filled_by(length + 1, n => "x{n}").join(" ") + " y")
+  var facts = positive("y {numbered("x", length + 1)}")
   for n in 0..length { state(edit facts, "x{n} > x{n + 1}*x{n + 1}") }
   state(edit facts, "x{length} > 2; y*y*y > x0")
   facts
@@ -92,7 +91,7 @@ test "equal terms cancel though they share a factor that may have any sign" {
 }
 
 test "a margin that's too long doesn't hide an argument with a short one" {
-  var facts = positive(List.filled_by(31, n => "x{n}").join(" "))
+  var facts = positive(numbered("x", 31))
   for n in 0..30 { state(edit facts, "x{n}*x{n} > x{n + 1}") }
   state(edit facts, "1 << x30; 1 << 6*x0*x0*x0")
   expect signs_of(facts, "x0 - 3") == :positive

@@ -1,7 +1,7 @@
 // What follows from comparisons, and what an answer says that it relies on.
 
 import rough { Facts }
-import ./helpers { assess, declare_all, given, signs_of, state, texts }
+import ./helpers { assess, declare_all, given, numbered, positive, signs_of, state, texts }
 
 test "the larger term decides" {
   expect signs_of(given("a > b; b > c"), "a - c") == :positive
@@ -65,8 +65,7 @@ test "a term of unknown sign can be outweighed, or can outweigh the rest" {
 }
 
 test "a long chain of squares is checked without being written out" {
-  var facts = given("")
-  for n in 0..=80 { declare_all(edit facts, "x{n}", :positive) }
+  var facts = positive(numbered("x", 81))
   for n in 0..80 { state(edit facts, "x{n} > x{n + 1}*x{n + 1}") }
   state(edit facts, "x80 > 1")
   expect signs_of(facts, "x0 - 1") == :positive
@@ -74,8 +73,7 @@ test "a long chain of squares is checked without being written out" {
 
 // Declares that each quantity, to some power, is larger than the next, and that the last is huge.
 fn chain_of_roots(length: Size, power: Size) -> Facts {
-  var facts = given("")
-  for n in 0..=length { declare_all(edit facts, "x{n}", :positive) }
+  var facts = positive("a {numbered("x", length + 1)}")
   for n in 0..length {
     state(edit facts, "{List.filled(power, "x{n}").join("*")} > x{n + 1}")
   }

@@ -2,7 +2,7 @@
 
 import random
 import rough { Facts }
-import ./helpers { assess, given, positive, state }
+import ./helpers { assess, given, numbered, positive, state }
 
 test "a sum of forty terms is weighed, however they're related" {
   // Each one is declared of every three neighbors, as A, B and C.
@@ -19,8 +19,7 @@ test "a sum of forty terms is weighed, however they're related" {
     "A << 1000",
   )
 
-  var facts = positive(List.filled_by(42, n => "x{n}").join(" ") + " leak")
-  state(edit facts, "leak << x0")
+  var facts = positive("leak {numbered("x", 42)}", "leak << x0")
   for n in 0..40 {
     state(
       edit facts,
@@ -59,7 +58,7 @@ test "a product of sums is weighed under a handful of claims about sums of produ
 }
 
 test "a sum of many ratios is weighed without going through all of its top" {
-  var facts = positive(List.filled_by(8, n => "a{n} b{n} x{n}").join(" ") + " leak flow")
+  var facts = positive("leak flow {numbered("a b x", 8)}")
   for n in 0..8 { state(edit facts, "a{n} > b{n}") }
   state(edit facts, "leak << flow")
   found = assess(facts, List.filled_by(8, n => "x{n}/(a{n} - b{n})").join(" + "))
@@ -75,19 +74,18 @@ test "the payment on a loan of two hundred months is weighed" {
 }
 
 test "five years' growth is bounded from both sides" {
-  var facts = positive("r")
-  state(edit facts, each("(1 + r)^60 > 2; 3 > (1 + r)^60", "3 > (1 + r)^60; (1 + r)^60 > 2"))
+  var facts =
+    positive("r", each("(1 + r)^60 > 2; 3 > (1 + r)^60", "3 > (1 + r)^60; (1 + r)^60 > 2"))
   expect state(edit facts, "(1 + r)^60 > 4") fails :circular(_)
 }
 
 test "five years' growth is given a name, and that's bounded from both sides" {
-  var facts = positive("r growth")
-  state(edit facts, "growth = (1 + r)^60; growth > 2; 3 > growth")
+  var facts = positive("r growth", "growth = (1 + r)^60; growth > 2; 3 > growth")
   expect state(edit facts, "growth > 4") fails :circular(_)
 }
 
 test "any large power is bounded from both sides, and can't then be put outside" {
-  var rng = random.new(u64(each(0..12))), facts = positive("r s P")
+  var rng = random.new(u64(each(0..12)))
   form = ["(1 + r)^N", "(1 + r/12)^N", "P*(1 + r)^N", "(1 + r)^N + s", "(r + s)^N"][rng.below(5)]
   power = form.replace("N", "{48 + rng.below(25)}")
   low = 2 + rng.below(100)
@@ -98,7 +96,7 @@ test "any large power is bounded from both sides, and can't then be put outside"
     ["", "2 > r", "s > r"][rng.below(3)],
   ]
   rng.shuffle(edit claims)
-  state(edit facts, claims.join("; "))
+  var facts = positive("r s P", claims.join("; "))
   expect state(edit facts, "{power} > {high}") fails :circular(_)
 }
 
@@ -110,16 +108,14 @@ fn weighted_average(count: Size, low: Str, high: Str) -> (List<Text>, Text) {
   (claims, "({top})/({List.filled_by(count, n => "q{n + 1}").join(" + ")})")
 }
 
-fn prices() -> Facts {
-  positive(List.filled_by(12, n => "p{n + 1} q{n + 1}").join(" "))
+fn prices(comparisons: [Text]) -> Facts {
+  positive(numbered("p q", 12, first: 1), comparisons.join("; "))
 }
 
 test "an average of twelve prices is weighed, whether or not one weight is negligible" {
   (claims, average) = weighted_average(12, low: "1", high: "5")
   is_negligible = each(true, false)
-  var facts = prices()
-  state(edit facts, claims.join("; "))
-  state(edit facts, "5 > p12; {if is_negligible { "q12 << q1" } else { "q1 > q12" }}")
+  facts = prices(claims + ["5 > p12", if is_negligible { "q12 << q1" } else { "q1 > q12" }])
   found = assess(facts, "{average} - 5")
   expect found.signs == :negative and found.relies_on.is_empty()
   expect found.set_aside.size == if is_negligible { 2 } else { 0 }
@@ -128,13 +124,12 @@ test "an average of twelve prices is weighed, whether or not one weight is negli
 test "an average of fewer prices takes no longer" {
   count = each(7, 8, 9)
   (claims, average) = weighted_average(count, low: "1", high: "5")
-  var facts = prices()
-  state(edit facts, "{claims.join("; ")}; 5 > p{count}; q{count} << q1")
+  facts = prices(claims + ["5 > p{count}", "q{count} << q1"])
   expect assess(facts, "{average} - 5").signs == :negative
 }
 
 test "an average of prices is weighed, whatever its bounds and whatever is negligible" {
-  var rng = random.new(u64(each(0..6))), facts = prices()
+  var rng = random.new(u64(each(0..6)))
   (low, high) = [("1", "5"), ("0.3", "4.99"), ("20", "1000")][rng.below(3)]
   var (claims, average) = weighted_average(11, low, high)
   other = 1 + rng.below(10)
@@ -142,7 +137,6 @@ test "an average of prices is weighed, whatever its bounds and whatever is negli
   claims.push(["q11 << q{other}", "q11 << 1", "q11/q{other} << 1", "p11 << p{other}"][rng.below(4)])
   claims.push(["", "p1 = p2", "q1 > q2", "p1*q1 > 3"][rng.below(4)])
   rng.shuffle(edit claims)
-  state(edit facts, claims.join("; "))
-  found = assess(facts, "{average} - {high}")
+  found = assess(prices(claims), "{average} - {high}")
   expect found.signs == :negative and not found.set_aside.is_empty()
 }

@@ -1,14 +1,12 @@
 // What follows from the signs of the ratios that an expression was built from.
 
 import rough
-import ./helpers { assess, declare_all, given, positive, signs_of, state, texts }
+import ./helpers { assess, declare_all, given, positive, signs_of, texts }
 
 const three = "x/(a - b) + y/(c - d) + z/(f - g)"
 
 fn three_gaps() -> rough.Facts {
-  var facts = positive("a b c d f g p q x y z")
-  state(edit facts, "a > b; c > d; f > g; p > q")
-  facts
+  positive("a b c d f g p q x y z", "a > b; c > d; f > g; p > q")
 }
 
 test "ratios that each push the same way decide their sum, wherever it's used" {
