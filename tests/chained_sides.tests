@@ -1,8 +1,8 @@
 // Comparisons that meet end to end, where the small side of one is the large side of the next.
 
 import random { Rng }
-import rough { Facts, Signs }
-import ./helpers { assess, declare_all, given, positive, refusal, signs_of, state, texts }
+import rough { Facts, Relation, Signs }
+import ./helpers { assess, declare_all, given, positive, refusal, signs_of, state, texts, worded }
 
 const shares: List<Text> = ["a/(a + b)", "c/(c + d)", "e/(e + f)"]
 
@@ -56,27 +56,35 @@ const forms: List<Text> = [
   "X/(b + c)^2", "(X/(1 + c))^2", "a/c + X/(1 + b)",
 ]
 
-// `symbols` has the relation of each side to the next, which it's at least as large as.
-data Chain { sides: List<Text>, symbols: List<Text> }
+// `relations` has the relation of each side to the next, which it's at least as large as.
+data Chain { sides: List<Text>, relations: List<Relation> }
 
 fn drawn_chain(edit rng: Rng) -> Chain {
   var sides =
     List.filled_by(2 + rng.below(4), at => { forms[rng.below(forms.size)].replace("X", "x{at}") })
 
   if rng.below(4) == 0 { sides[0] = "0.9" }
-  symbols: List<Text> = List.filled_by(sides.size - 1, _ => [">", ">>", "=", "="][rng.below(4)])
-  Chain { sides, symbols }
+  relations = List.filled_by(sides.size - 1, _ => drawn_relation(edit rng))
+  Chain { sides, relations }
 }
 
-fn worded(edit rng: Rng, large: Str, symbol: Str, small: Str) -> Text {
-  if symbol == ">>" { return "{small} << {large}" }
-  if symbol == "=" and rng.below(2) == 0 { return "{small} = {large}" }
-
-  "{large} {symbol} {small}"
+fn drawn_relation(edit rng: Rng) -> Relation {
+  [Relation.larger, :dwarfs, :same_size, :same_size][rng.below(4)]
 }
+
+// Equal sizes may be stated either way round.
+fn drawn_wording(edit rng: Rng, large: Str, relation: Relation, small: Str) -> Text {
+  is_turned_round = relation is :same_size and rng.below(2) == 0
+  if is_turned_round { worded(small, relation, large) } else { worded(large, relation, small) }
+}
+
+fn Chain.is_all_equal(self) -> Bool { @relations.all(relation => relation is :same_size) }
 
 fn Chain.claims(self, edit rng: Rng) -> List<Text> {
-  List.filled_by(@symbols.size, at => worded(edit rng, @sides[at], @symbols[at], @sides[at + 1]))
+  List.filled_by(
+    @relations.size,
+    at => drawn_wording(edit rng, @sides[at], @relations[at], @sides[at + 1]),
+  )
 }
 
 fn in_any_order(edit rng: Rng, take claims: List<Text>) -> Text {
@@ -89,11 +97,11 @@ test "one end of any chain minus the other has the sign that the chain forces" (
   chain = drawn_chain(edit rng)
   facts = positive("a b c x0 x1 x2 x3 x4", in_any_order(edit rng, chain.claims(edit rng)))
 
-  (first, last) = (chain.sides[0], chain.sides[chain.symbols.size])
-  forced = if chain.symbols.all(symbol => symbol == "=") { Signs.zero } else { :positive }
+  (first, last) = (chain.sides[0], chain.sides[chain.relations.size])
+  forced = if chain.is_all_equal() { Signs.zero } else { :positive }
   found = assess(facts, "{first} - ({last})")
   expect found.signs == forced and signs_of(facts, "{last} - ({first})") == forced.negated()
-  expect chain.symbols.has(">>") or found.relies_on.is_empty()
+  expect chain.relations.has(:dwarfs) or found.relies_on.is_empty()
 }
 
 test "any ring is refused in any order, unless it's all of equal sizes" (seed: u64) {
@@ -104,14 +112,14 @@ test "any ring is refused in any order, unless it's all of equal sizes" (seed: u
   // The second leaves each of b and c free to be zero, though their sum isn't.
   state(edit facts, ["b > 0.5; c > 0.5", "b + c > 0.5"][rng.below(2)])
   chain = drawn_chain(edit rng)
-  closing = [">", ">>", "=", "="][rng.below(4)]
+  closing = drawn_relation(edit rng)
   ring = chain.claims(edit rng)
-    + [worded(edit rng, chain.sides[chain.symbols.size], closing, chain.sides[0])]
+    + [drawn_wording(edit rng, chain.sides[chain.relations.size], closing, chain.sides[0])]
 
   said = refusal(facts, in_any_order(edit rng, ring))
   if said.starts_with("may divide by zero") { return }
 
-  can_be_true = closing == "=" and chain.symbols.all(symbol => symbol == "=")
+  can_be_true = closing is :same_size and chain.is_all_equal()
   expect if can_be_true { said == "accepted" } else { said.starts_with("circular") }
 }
 

@@ -4,16 +4,11 @@
 import big { Integer }
 import random { Rng }
 import rough { Assessment, Facts, Signs }
-import scan { Scanner }
-import ./fractions { Fraction, allows, exceeds, whole }
+import ./figures { Claim, claims_of, exact_value, far, tiny, true_claim, value_of }
+import ./fractions { Fraction, allows, exceeds, is_equal, sign_of, whole }
 import ./helpers { assess, given, refusal, signs_of, state }
 
 const names: List<Text> = ["a", "b", "c", "d"]
-const scale = Integer.from_int(10).pow(60)
-const tiny = Fraction { ..whole(1), bottom: scale }
-
-// Sizes are either within a few powers of ten of each other, or about a scale apart.
-const far = Integer.from_int(10).pow(40)
 
 fn pick(edit rng: Rng, words: [Text]) -> Text { words[rng.below(words.size)] }
 
@@ -43,76 +38,13 @@ fn drawn_formula(edit rng: Rng, depth: Int) -> Text {
   "({left} {pick(edit rng, ["+", "-", "*", "/", "/", "/"])} {right})"
 }
 
-// Returns none if the formula divides by zero anywhere.
-fn value_of(formula: Str, values: [Fraction]) -> Fraction? {
-  var input = scan.new(formula)
-  read_sum(edit input, values)
-}
-
-fn read_sum(edit input: Scanner, values: [Fraction]) -> Fraction? {
-  var total = whole(0), term = try read_factor(edit input, values)
-  loop {
-    if input.eat_token("*") {
-      term = term.times(try read_factor(edit input, values))
-    } else if input.eat_token("/") {
-      term = try term.over(try read_factor(edit input, values))
-    } else if input.eat_token("+") or input.skip_to_token() == '-' {
-      total = total.plus(term)
-      term = try read_factor(edit input, values)
-    } else {
-      return total.plus(term)
-    }
-  }
-}
-
-fn read_factor(edit input: Scanner, values: [Fraction]) -> Fraction? {
-  if input.eat_token("-") { return whole(-1).times(try read_factor(edit input, values)) }
-
-  base = try read_base(edit input, values)
-  if not input.eat_token("^") { return base }
-
-  exponent = input.eat_word(ascii_set("-0123456789")).to_int() else panic("there's an exponent")
-  raised = Fraction { top: base.top.pow(exponent.abs()), bottom: base.bottom.pow(exponent.abs()) }
-  if exponent < 0 { whole(1).over(raised) } else { raised }
-}
-
-fn read_base(edit input: Scanner, values: [Fraction]) -> Fraction? {
-  if input.eat_token("0.5") { return whole(1).over(whole(2)) }
-  if input.eat_token("(") {
-    inner = try read_sum(edit input, values)
-    expect input.eat_token(")")
-    return inner
-  }
-
-  word = input.eat_word(ascii_set("abcd0123456789"))
-  if word.to_int() is some(n) { whole(n) } else { values[word[0] - 'a'] }
-}
-
-fn exact_value(formula: Str, values: [Fraction]) -> Fraction {
-  value_of(formula, values) else panic("it doesn't divide by zero")
-}
-
-fn is_equal(first: Fraction, second: Fraction) -> Bool { first.minus(second).top.is_zero() }
-
-// Returns the strongest claim that's true of two sides, unless one divides by zero.
-fn true_claim(first: Str, second: Str, values: [Fraction]) -> Text? {
-  sizes = values.map(value => value.size())
-  (left, right) = (try value_of(first, sizes), try value_of(second, sizes))
-  if is_equal(left, right) { return "{first} = {second}" }
-  if exceeds(right, left, Integer.from_int(1)) { return true_claim(second, first, values) }
-
-  if exceeds(left, right, far) { "{second} << {first}" } else { "{first} > {second}" }
-}
-
-fn sign_of(value: Fraction) -> Signs { [Signs.negative, :zero, :positive][value.top.sign() + 1] }
-
 const sides: List<Text> = [
   "a", "b", "c", "d", "a", "b", "c", "d", "1", "1", "0.5", "a*b", "c + d", "a/b", "c/d", "1/c",
   "b/(a + b)", "(a + 2*c)/d",
 ]
 
 // The declared signs and the claims are all true of the values.
-data Drawn { values: List<Fraction>, signs: List<Signs>, claims: List<Text>, facts: Facts }
+data Drawn { values: List<Fraction>, signs: List<Signs>, claims: List<Claim>, facts: Facts }
 
 fn drawn_facts(edit rng: Rng) -> Drawn {
   var drawn = Drawn { values: drawn_values(edit rng), signs: [], claims: [], facts: Facts.new() }
@@ -125,7 +57,7 @@ fn drawn_facts(edit rng: Rng) -> Drawn {
 
   for _ in 0..rng.below(9) {
     stated = true_claim(pick(edit rng, sides), pick(edit rng, sides), drawn.values) else continue
-    state(edit drawn.facts, stated) catch :may_divide_by_zero(_) { continue }
+    state(edit drawn.facts, stated.line()) catch :may_divide_by_zero(_) { continue }
     drawn.claims.push(stated)
   }
 
@@ -190,23 +122,15 @@ test "answering the questions truly leads to a ratio's sign, or to its refusal" 
     for question in found.questions {
       match question {
         :sign(name) => drawn.facts.narrow(name, sign_of(drawn.values[name[0] - 'a']))
-        :sizes(pair) => state(
-          edit drawn.facts,
-          true_claim("{pair.first}", "{pair.second}", drawn.values)
-            else panic("there's no divisor"),
-        )
+        :sizes(pair) => {
+          answer = true_claim("{pair.first}", "{pair.second}", drawn.values)
+          state(edit drawn.facts, (answer else panic("there's no divisor")).line())
+        }
       }
     }
   }
 
   panic("the questions never end")
-}
-
-fn is_met(stated: Str, values: [Fraction]) -> Bool {
-  symbol = if stated.contains("<<") { " << " } else if stated.has('>') { " > " } else { " = " }
-  (first, some(second)) = stated.cut_text(symbol) else panic("there are two sides")
-  truth = true_claim(first, second, values)
-  truth == "{stated}" or (symbol == " > " and truth == "{second} << {first}")
 }
 
 test "a rough form is off by a negligible part of itself, wherever what it lists is true" (
@@ -217,8 +141,8 @@ test "a rough form is off by a negligible part of itself, wherever what it lists
   for _ in 0..4 {
     formula = "{drawn_formula(edit rng, rng.below(2))}/{drawn_formula(edit rng, rng.below(2))}"
     found = drawn.answer(formula)?.rough_form else continue
-    needed = drawn.claims.filter(stated => not stated.contains("<<"))
-      + found.because.map(reason => "{reason.small_side()} << {reason.large_side()}")
+    needed =
+      drawn.claims.filter(stated => stated.relation is not :dwarfs) + claims_of(found.because)
 
     // One value at a time is drawn again, so the negligibilities that aren't listed may fail.
     var values = copy drawn.values
@@ -232,7 +156,7 @@ test "a rough form is off by a negligible part of itself, wherever what it lists
       var moved = copy values
       at = rng.below(names.size)
       moved[at] = drawn_values(edit rng)[0]
-      if allows(drawn.signs[at], moved[at]) and needed.all(stated => is_met(stated, moved)) {
+      if allows(drawn.signs[at], moved[at]) and needed.all(stated => stated.is_met(moved, far)) {
         values = moved
       }
     }

@@ -5,7 +5,7 @@
 import big { Integer }
 import random
 import rough { Facts, Relation, Signs }
-import ./helpers { assess, state }
+import ./helpers { assess, state, worded }
 
 const names: List<Text> = ["a", "b", "c"]
 
@@ -18,13 +18,7 @@ fn Term.formula(self) -> Text {
   text
 }
 
-fn Claim.line(self) -> Text {
-  match @relation {
-    :larger => "{@large.formula()} > {@small.formula()}"
-    :same_size => "{@large.formula()} = {@small.formula()}"
-    :dwarfs => "{@small.formula()} << {@large.formula()}"
-  }
-}
+fn Claim.line(self) -> Text { worded(@large.formula(), @relation, @small.formula()) }
 
 // The sign of a term, where each quantity has the sign -1, 0 or 1.
 fn Term.sign(self, signs: [Int; 3]) -> Int {

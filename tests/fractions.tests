@@ -32,6 +32,12 @@ pub fn allows(signs: Signs, value: Fraction) -> Bool {
   }
 }
 
+pub fn sign_of(value: Fraction) -> Signs {
+  [Signs.negative, :zero, :positive][value.top.sign() + 1]
+}
+
+pub fn is_equal(first: Fraction, second: Fraction) -> Bool { first.minus(second).top.is_zero() }
+
 pub fn exceeds(large: Fraction, small: Fraction, times: Integer) -> Bool {
   large.minus(small.times(Fraction { ..whole(1), top: times })).top.sign() > 0
 }

@@ -1,4 +1,4 @@
-import rough { Assessment, Facts, Signs }
+import rough { Assessment, Facts, Relation, Signs }
 
 // Declares each of the names, which are separated by spaces.
 pub fn declare_all(edit facts: Facts, names: Str, signs: Signs) {
@@ -38,6 +38,15 @@ pub fn state(edit facts: Facts, comparisons: Str) {
     } else {
       expect line.is_blank()
     }
+  }
+}
+
+// Writes a comparison as `state` reads it.
+pub fn worded(large: Str, relation: Relation, small: Str) -> Text {
+  match relation {
+    :larger => "{large} > {small}"
+    :same_size => "{large} = {small}"
+    :dwarfs => "{small} << {large}"
   }
 }
 

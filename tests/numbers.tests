@@ -2,42 +2,24 @@
 // package.
 
 import big { Integer }
-import rough { Assessment, Expr, Facts, Relation, Signs }
-import ./fractions { Fraction, allows, exceeds, whole }
+import rough { Expr, Facts, Signs }
+import ./figures { Claim, claims_of, exact_value, far, scale, tiny, true_claim }
+import ./fractions { Fraction, allows, exceeds, sign_of, whole }
 import ./helpers { assess, declare_all, given, refusal, state }
-
-// A figure is a number of halves, times a power of a scale that's far larger than any count here.
-const scale = Integer.from_int(10).pow(60)
 
 type Halves = Int where -4 <= it <= 4
 type Order = Int where -1 <= it <= 1
+
+// A figure is a number of halves, times a power of the scale.
 data Figure { halves: Halves, order: Order, declared: Signs }
 
-fn Figure.sign(self) -> Signs { [Signs.negative, :zero, :positive][@halves.sign() + 1] }
+fn Figure.sign(self) -> Signs { sign_of(@value()) }
 
 fn Figure.value(self) -> Fraction {
   Fraction { top: scale.pow(@order + 1).mul_int(@halves), bottom: scale.mul_int(2) }
 }
 
-// Works out a formula with no parentheses, such as "2*a + -3*b*c", given the values of a to d.
-fn value_of(formula: Str, values: [Fraction]) -> Fraction {
-  var total = whole(0)
-  for term in formula.split('+') {
-    var product = whole(1)
-    for word in term.split('*') {
-      factor = if word.trim().to_int() is some(n) { whole(n) } else { values[word.trim()[0] - 'a'] }
-      product = product.times(factor)
-    }
-
-    total = total.plus(product)
-  }
-
-  total
-}
-
-fn size_of(side: Str, figures: [Figure]) -> Fraction {
-  value_of(side, figures.map(figure => figure.value().size()))
-}
+fn values_of(figures: [Figure]) -> List<Fraction> { figures.map(figure => figure.value()) }
 
 const sides: List<Text> = [
   "a", "b", "c", "d", "a", "b", "c", "d", "1", "2*a", "a*b", "c*d", "a*c", "b*b", "a + b", "c + d",
@@ -61,31 +43,12 @@ fn true_facts(figures: [Figure], pairs: [(u8, u8)]) -> Facts {
   facts
 }
 
-data Claim { large: Text, relation: Relation, small: Text }
-
-fn true_claim(first: Str, second: Str, figures: [Figure]) -> Claim {
-  is_reversed = exceeds(size_of(second, figures), size_of(first, figures), Integer.from_int(1))
-  (left, right) = if is_reversed { (second, first) } else { (first, second) }
-  (large, small) = (size_of(left, figures), size_of(right, figures))
-  relation: Relation = if exceeds(large, small, scale.shr(20)) {
-    :dwarfs
-  } else if exceeds(large, small, Integer.from_int(1)) {
-    :larger
-  } else {
-    :same_size
-  }
-
-  Claim { large: left, relation, small: right }
+fn truth_of(first: Str, second: Str, figures: [Figure]) -> Claim {
+  true_claim(first, second, values_of(figures)) else panic("there's no divisor")
 }
 
 fn declare_truth(edit facts: Facts, first: Str, second: Str, figures: [Figure]) {
-  truth = true_claim(first, second, figures)
-  (large, small) = (rough.parse(truth.large), rough.parse(truth.small))
-  match truth.relation {
-    :dwarfs => facts.negligible(small, beside: large)
-    :larger => facts.larger(large, than: small)
-    :same_size => facts.same_size(large, small)
-  }
+  state(edit facts, truth_of(first, second, figures).line())
 }
 
 type Quantity = Int where 0 <= it <= 3
@@ -143,7 +106,7 @@ test "true facts are accepted, and the true sign is never ruled out" (
     (expression, value) = calculate(keys[..count], figures)
     found = facts.assess(expression)
     expect allows(found.signs, value)
-    expect found.margin.compare(scale.shr(20)) <= 0
+    expect found.margin.compare(far) <= 0
   }
 }
 
@@ -228,7 +191,7 @@ test "answering the questions truly leads to the true sign" (
 fn size_as_printed(side: Str, figures: [Figure]) -> Fraction {
   var total = whole(0)
   for term in side.split('+') {
-    value = value_of(term.replace("|", ""), figures.map(figure => figure.value()))
+    value = exact_value(term.replace("|", ""), values_of(figures))
     total = total.plus(if term.has('|') { value.size() } else { value })
   }
 
@@ -259,7 +222,7 @@ test "a true answer to a question as it's printed leads to the true sign, and pr
   if order == 0 { facts.same_size(large, small) } else { facts.larger(large, than: small) }
   found = assess(facts, formula).signs
   expect found.is_definite()
-  expect allows(found, value_of(formula, figures.map(figure => figure.value())))
+  expect allows(found, exact_value(formula, values_of(figures)))
 
   // The refusal of the opposite answer ends with the true one.
   said = refusal(facts, "{small} > {large}").split(';').last() else panic("there's a circle")
@@ -273,25 +236,7 @@ fn terms_of(expression: Expr) -> List<Text> {
 }
 
 fn size_of_terms(expression: Expr, figures: [Figure]) -> Fraction {
-  size_of(terms_of(expression).join("+"), figures)
-}
-
-fn Claim.is_met(self, values: [Fraction], margin: Integer) -> Bool {
-  sizes = values.map(value => value.size())
-  (large, small) = (value_of(@large, sizes), value_of(@small, sizes))
-  match @relation {
-    :dwarfs => exceeds(large, small, margin)
-    :larger => exceeds(large, small, Integer.from_int(1))
-    :same_size => large.minus(small).top.is_zero()
-  }
-}
-
-fn listed(found: Assessment) -> List<Claim> {
-  found.relies_on.map(relied => Claim {
-    large: "{relied.large_side()}",
-    relation: relied.relation,
-    small: "{relied.small_side()}",
-  })
+  exact_value(terms_of(expression).join("+"), figures.map(figure => figure.value().size()))
 }
 
 // Grows or shrinks one value for as long as the claims are met, to within a part in 2^20.
@@ -331,7 +276,7 @@ fn keeps_its_sign(
       // Moving the values toward each other uses up several margins at once.
       is_small = exceeds(whole(1), start[at].size(), Integer.from_int(1000))
       push(edit together, at, grows == is_small, claims, margin)
-      if not [alone, together].all(values => allows(signs, value_of(formula, values))) {
+      if not [alone, together].all(values => allows(signs, exact_value(formula, values))) {
         return false
       }
     }
@@ -351,15 +296,15 @@ test "a tiny fraction may come right up to the margin" {
   )
 
   found = given(claims).assess(rough.parse(formula))
-  tiny = Fraction { ..whole(1), bottom: scale }
   third = Fraction { ..whole(1), bottom: Integer.from_int(3) }
   start = [tiny, tiny, third, third]
   expect found.signs == :positive
-  expect keeps_its_sign(formula, :positive, start, listed(found), found.margin)
+  listed = claims_of(found.relies_on)
+  expect keeps_its_sign(formula, :positive, start, listed, found.margin)
 
   // These margins and lists are the least that would do, so the values have to expose smaller ones.
-  expect not keeps_its_sign(formula, :positive, start, listed(found), found.margin.add_int(-1))
-  expect not keeps_its_sign(formula, :positive, start, listed(found)[1..], found.margin)
+  expect not keeps_its_sign(formula, :positive, start, listed, found.margin.add_int(-1))
+  expect not keeps_its_sign(formula, :positive, start, listed[1..], found.margin)
 }
 
 type Count = Int where 1 <= it <= 9
@@ -371,7 +316,7 @@ test "the sign holds where only the listed negligibilities are met, by just the 
 ) {
   facts = true_facts(figures, pairs)
   claims = pairs.map(((first, second)) => {
-    true_claim(sides[first % sides.size], sides[second % sides.size], figures)
+    truth_of(sides[first % sides.size], sides[second % sides.size], figures)
   })
 
   exact = claims.filter(stated => stated.relation is not :dwarfs)
@@ -386,8 +331,8 @@ test "the sign holds where only the listed negligibilities are met, by just the 
       }
 
       found = facts.assess(rough.parse(formula))
-      start = figures.map(figure => figure.value())
-      expect keeps_its_sign(formula, found.signs, start, exact + listed(found), found.margin)
+      needed = exact + claims_of(found.relies_on)
+      expect keeps_its_sign(formula, found.signs, values_of(figures), needed, found.margin)
     }
   }
 }

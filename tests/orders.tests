@@ -2,7 +2,7 @@
 
 import random
 import rough { Signs }
-import ./helpers { given, state }
+import ./helpers { given, state, worded }
 
 fn orders(claims: [Text]) -> List<List<Text>> {
   if claims.is_empty() { return [[]] }
@@ -165,12 +165,7 @@ test "the claims that a refusal lists are a circle by themselves" (seed: u64) {
     state(edit facts, stated) catch rough.Refusal(refusal) {
       :circular(circle) = refusal else continue
       listed = circle.map(comparison => {
-        (large, small) = (comparison.large_side(), comparison.small_side())
-        match comparison.relation {
-          :larger => "{large} > {small}"
-          :dwarfs => "{small} << {large}"
-          :same_size => "{large} = {small}"
-        }
+        worded("{comparison.large_side()}", comparison.relation, "{comparison.small_side()}")
       })
 
       expect is_refused(listed, :positive)

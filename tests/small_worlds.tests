@@ -1,28 +1,22 @@
 // For sums of three quantities, tries every way of giving them values from a list that has sizes
 // both close together and far apart. The package should find exactly the directions that those do.
 
-import rough { Facts, Signs }
-import ./helpers { assess, state }
+import rough { Facts, Relation, Signs }
+import ./helpers { assess, state, worded }
 
 const names: List<Text> = ["a", "b", "c"]
 const sizes = [0, 10, 11, 12, 1_000, 1_001, 1_002, 100_000, 100_001, 100_002]
 
-table Kind   | symbol: Str {
-  larger     | ">"
-  negligible | "<<"
-  same       | "="
-}
-
 type Quantity = Int where 0 <= it <= 2
 type Count = Int where -2 <= it <= 2
-data Claim { left: Quantity, kind: Kind, right: Quantity }
+data Claim { large: Quantity, relation: Relation, small: Quantity }
 
 fn Claim.is_true_of(self, values: [Int; 3]) -> Bool {
-  (left, right) = (values[@left].abs(), values[@right].abs())
-  match @kind {
-    :larger => left > right
-    :negligible => 50 * left < right
-    :same => left == right
+  (large, small) = (values[@large].abs(), values[@small].abs())
+  match @relation {
+    :larger => large > small
+    :dwarfs => large > 50 * small
+    :same_size => large == small
   }
 }
 
@@ -58,7 +52,7 @@ test "just the impossible is refused, and just the possible directions are left"
   var facts = Facts.new(), worlds = all_worlds(signs)
   for at, name in names { _ = facts.declare(name, signs[at]) }
   for stated in claims {
-    line = "{names[stated.left]} {stated.kind.symbol} {names[stated.right]}"
+    line = worded(names[stated.large], stated.relation, names[stated.small])
     if worlds.any(values => stated.is_true_of(values)) {
       state(edit facts, line)
       worlds.retain(values => stated.is_true_of(values))
