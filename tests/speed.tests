@@ -1,8 +1,60 @@
-// No kind of comparison should keep a user waiting. What fails these tests is their time limit.
+// Jobs well beyond a first sketch of a design, which shouldn't keep a user waiting. Each test
+// checks its answer, and fails by its time limit if that's slow to come. One that's too slow to run
+// without optimizing goes in a script under test/.
 
 import random
 import rough { Facts }
-import ./helpers { assess, given, numbered, positive, state }
+import ./helpers { assess, declare_all, given, numbered, positive, state }
+
+// Returns "x0 - x1 + x2 - x3", and so on for an even count of terms.
+fn alternating(count: Size) -> Text {
+  List.filled_by(count / 2, n => "x{2 * n} - x{2 * n + 1}").join(" + ")
+}
+
+test "a hundred terms are weighed against each other" {
+  var facts = positive(numbered("x", 100))
+  for n in 1..100 { state(edit facts, "x{n - 1} > x{n}") }
+  found = assess(facts, alternating(100))
+  expect found.signs == :positive
+}
+
+test "a product of a thousand terms comes down to one" {
+  var facts = positive(numbered("x", 20))
+  for n in 1..20 { state(edit facts, "x{n} << x{n - 1}") }
+  found = assess(facts, List.filled_by(10, n => "(x{2 * n} - x{2 * n + 1})").join("*"))
+  expect found.signs == :positive and found.relies_on.size == 10 and found.set_aside.size == 1023
+}
+
+test "a circle of three hundred comparisons is refused" {
+  var facts = positive(numbered("x", 300))
+  for n in 1..300 { state(edit facts, "x{n - 1} > x{n}") }
+  expect state(edit facts, "x299 > x0") fails :circular(_)
+}
+
+test "a chain of a hundred sums is declared, and can't be closed" {
+  var facts = positive(numbered("x", 202), "1 > x0*x1")
+  for n in 1..=100 { state(edit facts, "x{2 * n - 2} > x{2 * n} + x{2 * n + 1}") }
+  expect state(edit facts, "x200 > x0") fails :circular(_)
+}
+
+// Thirty quantities that each lie between two numbers.
+fn thirty_bounded() -> Facts {
+  bounds = List.filled_by(30, n => "x{n} > {n + 2}; {2 * n + 5} > x{n}")
+  positive(numbered("x", 30), bounds.join("; "))
+}
+
+test "thirty quantities that each lie between two numbers are weighed in a moment" {
+  found = assess(thirty_bounded(), alternating(30))
+  expect found.signs == :unknown and found.open_comparisons.size > 100
+}
+
+test "thirty bounded quantities are weighed in seconds, with a product among the claims" {
+  set_time_limit(90s)
+
+  var facts = thirty_bounded()
+  state(edit facts, "x0*x1 > x2")
+  expect assess(facts, alternating(30)).signs == :unknown
+}
 
 test "a sum of forty terms is weighed, however they're related" {
   // Each one is declared of every three neighbors, as A, B and C.
@@ -27,10 +79,19 @@ test "a sum of forty terms is weighed, however they're related" {
     )
   }
 
-  found = assess(facts, List.filled_by(20, n => "x{2 * n} - x{2 * n + 1}").join(" + ") + " - leak")
+  found = assess(facts, "{alternating(40)} - leak")
 
   // Equal sizes cancel, and leave the leak.
   expect found.set_aside.any(aside => "{aside.term}" == "-leak") == (pattern != "A = B")
+}
+
+test "six claims about sums of products are weighed in a moment" {
+  var facts = positive("a b c")
+  declare_all(edit facts, "d", :unknown)
+  declare_all(edit facts, "e", :negative)
+  state(edit facts, "20 + 2*e << b*c; 10*a*a*e + 3*d > 1 + 3*e; e + 10*c > 2*b*c + a + d*e")
+  state(edit facts, "a*b + 3*d << 10*c*c + a*b*d + c*d; 10*a*b + 2*b > a; b = e")
+  expect assess(facts, "(3*a - 3*d*e + a*b + a*b*e)*(b*d*e - e)*(a*e - d)").signs == :unknown
 }
 
 fn drawn_sum(edit rng: random.Rng, between: Str) -> Text {
@@ -67,6 +128,13 @@ test "a sum of many ratios is weighed without going through all of its top" {
 
 test "divisors may be nested forty deep" {
   expect assess(given(""), "{"1/(a + ".repeat(40)}b{")".repeat(40)}").signs == :positive
+}
+
+test "the largest powers of a single term are weighed" {
+  var facts = positive(numbered("x", 2), "2 > x0; x0 > x1")
+  expect assess(facts, each("2^999 - x0^999", "x1^-999 - x0^-999", "1.05^999 - 1")).signs
+    == :positive
+  expect state(edit facts, "x0^999 > 2^999") fails :circular(_)
 }
 
 test "the payment on a loan of two hundred months is weighed" {
