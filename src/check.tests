@@ -28,7 +28,7 @@ test "an argument holds up only for its own goal" {
 }
 
 test "an argument can use negligibility only if it's relied on, and by a wide enough margin" {
-  lines = [each("a >> b", "a >> b+c", "2*a >> b")]
+  lines = [each("b << a", "b+c << a", "b << 2*a")]
   expect checked(lines, "a - 5*b", "a - 5*b") == :positive
   expect checked(lines, "a - 5*b", "a - 5*b", relied_on: []) == :unknown
   expect checked(lines, "a - 5*b", "a - 5*b", margin: 4) == :unknown

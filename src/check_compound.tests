@@ -26,8 +26,8 @@ test "a compound holds up only on the comparisons that it was made from" {
 }
 
 test "a compound can use negligibility only if it's relied on, and by a wide enough margin" {
-  expect checked(["a >> b"], ["a >> b"], factor: 3, margin: 3) == :positive
-  expect checked(["a >> b"], ["a >> b"], relied_on: []) == :unknown
-  expect checked(["a*a >> b*b"], ["a*a >> b*b"], factor: 3, margin: 9) == :positive
-  expect checked(["a*a >> b*b"], ["a*a >> b*b"], factor: 3, margin: 8) == :unknown
+  expect checked(["b << a"], ["b << a"], factor: 3, margin: 3) == :positive
+  expect checked(["b << a"], ["b << a"], relied_on: []) == :unknown
+  expect checked(["b*b << a*a"], ["b*b << a*a"], factor: 3, margin: 9) == :positive
+  expect checked(["b*b << a*a"], ["b*b << a*a"], factor: 3, margin: 8) == :unknown
 }

@@ -16,10 +16,10 @@ test "a term's size isn't spent twice" {
 }
 
 test "a term outweighs any number of those that it dwarfs, if it isn't needed elsewhere" {
-  expect shown(["a >> b", "a >> c"], "a - 1000*b - c") == "> 0"
-  expect shown(["a > b", "a >> c"], "a - b - c") == "?"
-  expect shown(["a > b", "a >> c"], "1001*a - 1000*b - c") == "> 0"
-  expect shown(["1000*a > b", "b >> c"], "a - 1000*c") == "> 0"
+  expect shown(["b << a", "c << a"], "a - 1000*b - c") == "> 0"
+  expect shown(["a > b", "c << a"], "a - b - c") == "?"
+  expect shown(["a > b", "c << a"], "1001*a - 1000*b - c") == "> 0"
+  expect shown(["1000*a > b", "c << b"], "a - 1000*c") == "> 0"
 }
 
 test "a comparison of sums is chained and multiplied" {
@@ -36,9 +36,9 @@ test "zero is ruled out only where something rules it out" {
 }
 
 test "a term on both sides of a negligibility is weighed at the factor that's used" {
-  expect shown(["b+2*c >> a+c"], "b - a") == "> 0"
-  expect shown(["b+c >> a+c", "c > d"], "b - 1000*d") == "> 0"
-  expect shown(["b+1000*a >> a"], "b - a") == "> 0"
+  expect shown(["a+c << b+2*c"], "b - a") == "> 0"
+  expect shown(["a+c << b+c", "c > d"], "b - 1000*d") == "> 0"
+  expect shown(["a << b+1000*a"], "b - a") == "> 0"
 }
 
 fn drawn_sum(edit rng: random.Rng, between: Str) -> Text {
@@ -50,7 +50,7 @@ fn drawn_sum(edit rng: random.Rng, between: Str) -> Text {
 test "a counterexample hides no argument" (seed: u64) {
   var rng = random.new(seed)
   lines = List.filled_by(rng.below(5), _ => {
-    "{drawn_sum(edit rng, "+")} {[">", ">", ">>", "="][rng.below(4)]} {drawn_sum(edit rng, "+")}"
+    "{drawn_sum(edit rng, "+")} {[">", ">", "<<", "="][rng.below(4)]} {drawn_sum(edit rng, "+")}"
   })
 
   signs = [Signs.positive, :positive, :unknown, :zero][rng.below(4)]
@@ -72,7 +72,7 @@ test "a counterexample hides no argument" (seed: u64) {
 }
 
 test "an argument that takes a root is found, however many comparisons there are" {
-  roots = List.filled_by(12, n => "x{n}*x{n} > x{n + 1}") + ["x12 >> 1"]
+  roots = List.filled_by(12, n => "x{n}*x{n} > x{n + 1}") + ["1 << x12"]
   others = List.filled_by(40, n => "2*y{n} > y{n + 1}")
   premises = premises_of((roots + others).map(line => line[..]))
   var search = Search(premises, premises.positions())

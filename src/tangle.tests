@@ -7,8 +7,8 @@ fn left_of(lines: [Str], signs: Signs = :positive) -> Int {
 }
 
 test "a chain comes loose from either end, and a loop doesn't" {
-  expect left_of(["a > b+c", "b >> d*e", "d > 1"]) == 0
-  expect left_of(["1 > a", "a > b+c", "b >> d*e"]) == 0
+  expect left_of(["a > b+c", "d*e << b", "d > 1"]) == 0
+  expect left_of(["1 > a", "a > b+c", "d*e << b"]) == 0
   expect left_of(["2 > a", "a > b", "b > 1"]) == 3
   expect left_of(["a > b", "2*b > a", "c > a", "b > d"]) == 2
 }

@@ -6,7 +6,7 @@ fn product(premises: Premises, first: Str, second: Str) -> Verdict {
 }
 
 test "a product relies on what both factors do, by the larger margin" {
-  premises = premises_of(["a >> b", "c >> d", "e >> f"])
+  premises = premises_of(["b << a", "d << c", "f << e"])
   found = product(premises, "5*f - e", "a - 7*b")
   expect found.signs == :negative and found.reliance.margin.to_int() == 7
   expect found.reliance.listed(premises).map(relied => "{relied}")
@@ -14,6 +14,6 @@ test "a product relies on what both factors do, by the larger margin" {
 }
 
 test "a product relies on nothing that its signs don't need" {
-  found = product(premises_of(["a >> b"]), "a - 7*b", each("0", "c - d"))
+  found = product(premises_of(["b << a"]), "a - 7*b", each("0", "c - d"))
   expect found.reliance == Reliance {}
 }
