@@ -148,6 +148,13 @@ test "a ratio that's printed reads back" (tree: Tree) {
   expect expanded(printed) == printed
 }
 
+// So the claim that `power` holds no more steps for a larger exponent covers formulas too.
+test "a power in a formula is just what `power` makes" {
+  base = each("(1 + r)", "(1/(1 + r))", "(1 + r/12)")
+  exponent = each(-100, 100)
+  expect parse(base).steps.size <= 2 and parse("{base}^{exponent}") == parse(base).power(exponent)
+}
+
 // Only its steps differ. tests/drawn_ratios.tests compares the reports that those lead to.
 fn is_same_but_for_steps(first: Str, second: Str) -> Bool {
   (one, other) = (parse(first), parse(second))
