@@ -111,7 +111,8 @@ sides by their bottoms. It prints as the ratios, as in "gain/(|fee| + |loss|) is
 ### How comparisons combine
 Comparisons with one term on each side are multiplied together, and their numbers count exactly. If
 `w` is under 2, `h` under 3 and `d` under 4, then `24 - w*h*d` is positive, and declaring `w*h*d`
-larger than 24 is refused as a circle.
+larger than 24 is refused as a circle. Wherever such comparisons force the sign of one term minus
+another, that sign is given.
 
 Comparisons chain wherever a side of one prints the same as a side of another, whatever is in it. If
 `a/(a + b)` is larger than `c/(c + d)`, and that's larger than `e/(e + f)`, then the first minus the
